@@ -1,0 +1,11 @@
+// The steps that the server's tests share. They run the real server on a simulated network, disk
+// and clock.
+import server/scenarios { TestClient, anonymous, as_user }
+
+fn enter(path: Str, name: Str) -> TestClient {
+  as_user(name).with_login(anonymous().post(path, "name={name}&password={name}+password", :form))
+}
+
+pub fn sign_up(name: Str) -> TestClient { enter("/join", name) }
+
+pub fn log_in(name: Str) -> TestClient { enter("/login", name) }

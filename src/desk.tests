@@ -1,6 +1,10 @@
 // The steps that the server's tests share. They run the real server on a simulated network, disk
 // and clock.
+import json
 import server/scenarios { TestClient, anonymous, as_user }
+import ./main
+
+pub fn with_server(scene: fn()) { scenarios.run(main.main, scene) }
 
 fn enter(path: Str, name: Str) -> TestClient {
   as_user(name).with_login(anonymous().post(path, "name={name}&password={name}+password", :form))
@@ -9,3 +13,9 @@ fn enter(path: Str, name: Str) -> TestClient {
 pub fn sign_up(name: Str) -> TestClient { enter("/join", name) }
 
 pub fn log_in(name: Str) -> TestClient { enter("/login", name) }
+
+// Returns the new conversation's path.
+pub fn open_conversation(customer: TestClient) -> Text {
+  body = json.object().put("subject", "Help for {customer.name}").put("text", "My job won't start.")
+  "/conversations/{customer.post("/conversations", body.finish()).text_at("id")}"
+}

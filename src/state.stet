@@ -6,25 +6,97 @@ import server/store
 pub data Person { id: Text, name: Text }
 
 pub type Title = Text where 1 <= it.size <= 300
+pub type MessageText = Text where 1 <= it.size <= 20_000
 
-pub data Conversation { customer: Person, subject: Title }
+// Its messages are numbered from 1 to `last_message`.
+pub data Conversation { customer: Person, subject: Title, updated: Moment, last_message: Int = 0 }
 
-pub type State { pub conversations: store.Table<Text, Conversation> = store.Table() }
+pub data ConversationIndexes { customer: store.Index<(Text, Moment)> }
+
+pub ConversationIndexes is store.Indexes<Text, Conversation> {
+  fn add_keys(edit self, _id: Text, conversation: Conversation) {
+    @customer.add((conversation.customer.id, conversation.updated))
+  }
+}
+
+pub data Message { at: Moment, body: Body }
+pub type Body = question(Question)
+pub data Question { customer: Person, text: MessageText }
+
+// A conversation's id and a message's number in it.
+pub type MessageKey = (Text, Int)
+
+pub data MessageIndexes { asked_by: store.Index<Text> }
+
+pub MessageIndexes is store.Indexes<MessageKey, Message> {
+  fn add_keys(edit self, _key: MessageKey, message: Message) {
+    match message.body {
+      :question(question) => @asked_by.add(question.customer.id)
+    }
+  }
+}
+
+pub type State {
+  pub conversations: store.Table<Text, Conversation, store.InMemory, ConversationIndexes> =
+    store.Table(),
+  pub messages: store.Table<MessageKey, Message, store.InMemory, MessageIndexes> = store.Table(),
+}
+
 pub State is store.Tables
 
 pub const database = saved_state.Database<State>.new()
+
+pub fn State.conversation(self, id: Str) -> Conversation {
+  @conversations.get(id) else panic("the id came from the store, and no conversation is removed")
+}
+
+pub fn State.message(self, id: Str, number: Int) -> Message {
+  @messages.get((id, number))
+    else panic("the number came from the store, and no message is removed")
+}
+
+// Adds a message at the end of a conversation, and returns its number.
+pub fn State.append(edit self, id: Str, take message: Message) -> Int {
+  var conversation = @conversation(id)
+  number = conversation.last_message + 1
+  conversation.last_message = number
+  conversation.updated = message.at
+  @conversations.put(id, conversation)
+  @messages.insert((id, number), message)
+  number
+}
+
+// Anyone can sign up, so this limits what one customer can store.
+const max_questions = 5_000
 
 pub State is saved_state.Stored {
   keeps_members = true
 
   fn rules(before: State, after: State, edit tx: Tx) {
     // A new table won't compile until it's listed here.
-    State { conversations } = after
+    State { conversations, messages } = after
 
     stays_with_customer = conversations.all_changes(before.conversations, (_, was, now) => {
       now?.customer.id == some(was?.customer.id else tx.user_id)
     })
 
     tx.guard_rule("a conversation stays with the customer who opened it", stays_with_customer)
+
+    messages_are_fixed = messages.all_old_rows(before.messages, _ => false)
+    tx.guard_rule("a message never changes", messages_are_fixed)
+
+    true_senders = messages.all_changes(before.messages, ((id, _), _, now) => match now?.body {
+      some(:question(question)) => question.customer.id == tx.user_id
+        and conversations.get(id)?.customer.id == some(tx.user_id)
+      none => true
+    })
+
+    tx.guard_rule("a message comes from its sender, who may write there", true_senders)
+
+    tx.guard_rule(
+      "a customer writes at most 5,000 messages",
+      messages.count_by(it => it.asked_by, tx.user_id) <= max_questions,
+      message: "You have written too many messages.",
+    )
   }
 }

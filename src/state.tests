@@ -4,14 +4,23 @@
 fn person(name: Str) -> Person { Person { id: name, name } }
 
 fn open(edit state: State, id: Str, customer: Str) {
-  state.conversations.put(id, Conversation { customer: person(customer), subject: "Help" })
+  state.conversations.put(id, Conversation {
+    customer: person(customer),
+    subject: "Help",
+    updated: Moment.epoch(),
+  })
+}
+
+fn question(customer: Str, text: MessageText) -> Message {
+  Message { at: Moment.epoch(), body: :question(Question { customer: person(customer), text }) }
 }
 
 // Returns whether the rules let `user_id` make this edit, starting from a State in which Ann has
-// the conversation "c".
+// asked a question in the conversation "c".
 fn is_allowed(user_id: Str, make_edit: fn(edit State)) -> Bool {
   var before = State {}
   open(edit before, "c", "ann")
+  _ = before.append("c", question("ann", "Why?"))
   var after = copy before, tx = saved_state.fake_tx(user_id, Moment.epoch())
   make_edit(edit after)
   saved_state.run_rules(before, after, edit tx)
@@ -23,4 +32,24 @@ test "a conversation stays with the customer who opened it" {
   expect not is_allowed("bo", state => open(edit state, "d", "ann"))
   expect not is_allowed("bo", state => open(edit state, "c", "bo"))
   expect not is_allowed("ann", state => state.conversations.remove("c"))
+}
+
+test "a message never changes" {
+  expect not is_allowed("ann", state => state.messages.put(("c", 1), question("ann", "How?")))
+  expect not is_allowed("ann", state => state.messages.remove(("c", 1)))
+}
+
+test "only its customer asks in a conversation" {
+  expect is_allowed("ann", state => _ = state.append("c", question("ann", "How?")))
+  expect not is_allowed("ann", state => _ = state.append("c", question("bo", "How?")))
+  expect not is_allowed("bo", state => _ = state.append("c", question("bo", "How?")))
+}
+
+fn ask_until(edit state: State, total: Int) {
+  for _ in 1..total { _ = state.append("c", question("ann", "How?")) }
+}
+
+test "a customer writes at most 5,000 messages" {
+  expect is_allowed("ann", state => ask_until(edit state, 5_000))
+  expect not is_allowed("ann", state => ask_until(edit state, 5_001))
 }

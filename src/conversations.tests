@@ -1,0 +1,40 @@
+import server/scenarios { anonymous, kill, start, wait }
+import ./desk { open_conversation, sign_up, with_server }
+
+with scenarios
+
+test "a customer's messages are kept in order, through a crash" {
+  with_server(() => {
+    ann = sign_up("ann")
+    path = open_conversation(ann)
+    expect ann.post("{path}/messages", `{"text":"Any news?"}`).int_at("number") == 2
+
+    kill()
+    start([])
+    first = ann.get("{path}/messages?limit=1")
+    expect first.text_at("items.0.type") == "question" and first.text_at("items.0.from") == "ann"
+    second = ann.get("{path}/messages?from={first.text_at("next")}")
+    expect second.text_at("items.0.text") == "Any news?" and second.json_at("next") == "null"
+  })
+}
+
+test "a customer's conversations are listed with the latest active first" {
+  with_server(() => {
+    ann = sign_up("ann")
+    (older, _) = (open_conversation(ann), open_conversation(ann))
+    wait(1m)
+    _ = ann.post("{older}/messages", `{"text":"Any news?"}`)
+    listed = ann.get("/conversations")
+    expect listed.int_at("items.size") == 2 and older.ends_with(listed.text_at("items.0.id"))
+  })
+}
+
+test "another customer can't find, read or write in a conversation" {
+  with_server(() => {
+    (path, bo) = (open_conversation(sign_up("ann")), sign_up("bo"))
+    expect bo.get("/conversations").int_at("items.size") == 0
+    expect bo.get("{path}/messages").status() == 404
+    expect bo.post("{path}/messages", `{"text":"Hello"}`).status() == 404
+    expect anonymous().get("{path}/messages").status() == 401
+  })
+}

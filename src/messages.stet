@@ -1,0 +1,28 @@
+// A conversation's messages, as its readers see them.
+import json { Json }
+import server/http { Created, Reply, Response }
+import ./paging { Listing, Wanted }
+import ./state { Message, State }
+
+pub type MessageView = question(TextView)
+pub MessageView is Json { tag = :member("type") }
+
+pub data TextView { number: Int, at: Moment, from: Text, text: Text }
+
+fn view_of(number: Int, message: Message) -> MessageView {
+  at = message.at
+  match message.body {
+    :question(asked) =>
+      :question(TextView { number, at, from: asked.customer.name, text: asked.text })
+  }
+}
+
+pub fn page(state: State, conversation: Str, wanted: Wanted) -> Listing<MessageView> {
+  rows = state.messages.all().under(conversation)
+  paging.listing(rows.page(wanted.from, wanted.limit, ((_, number), row) => view_of(number, row)))
+}
+
+// The response to a request that added a message.
+pub fn created(state: State, conversation: Str, number: Int) -> Response {
+  Created(view_of(number, state.message(conversation, number))).respond()
+}

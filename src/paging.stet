@@ -1,0 +1,17 @@
+// What every list takes in its query, and gives in its response.
+import json { Json }
+import server/http
+import server/store
+
+type PageSize = Int where 1 <= it <= 200
+
+// `from` is the `next` of the page before.
+pub data Wanted is http.Query { from: Text = "", limit: PageSize = 50 }
+
+pub data Listing<T> { items: List<T>, next: Text? }
+pub Listing<T: Json> is Json { writes_null = true }
+
+pub fn listing<T: Owned>(take page: store.Page<T>) -> Listing<T> {
+  store.Page { items, next } = take page
+  Listing { items, next }
+}

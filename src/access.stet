@@ -1,5 +1,6 @@
 // Who may do what.
 import error
+import server/http { MaybeStaff }
 import server/saved_state { Tx }
 import ./state { Conversation, Person, State }
 
@@ -16,4 +17,22 @@ pub fn own_conversation(state: State, member: Str, id: Str) -> Conversation {
   conversation = error.found(state.conversations.get(id))
   if conversation.customer.id != member { fail error.not_found() }
   conversation
+}
+
+// Agents read every conversation, and a customer reads their own.
+pub fn check_may_read(state: State, caller: MaybeStaff<Text>, id: Str) {
+  claim succeeds
+    == (state.conversations.row(id) is some(conversation)
+      and (caller.staff is not none or conversation.customer.id == caller.caller.id))
+
+  if caller.staff is none {
+    _ = own_conversation(state, caller.caller.id, id)
+  } else if not state.conversations.has(id) {
+    fail error.not_found()
+  }
+}
+
+// The customer whose conversations the caller may list, or none if they may list everyone's.
+pub fn only_customer(caller: MaybeStaff<Text>) -> Str? {
+  if caller.staff is none { caller.caller.id } else { none }
 }

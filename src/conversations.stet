@@ -1,6 +1,7 @@
 // The routes for customers' conversations with the help desk.
+import error
 import json { Json }
-import server/http { Created, Reply, Request, Response, SignedIn }
+import server/http { Created, MaybeStaff, Reply, Request, Response, SignedIn }
 import server/verbs { Verbs }
 import ./access
 import ./messages { MessageView }
@@ -12,13 +13,21 @@ pub fn add_routes(edit router: http.Router<Text>) {
   router.read("GET /conversations", list)
   router.write("POST /conversations/:id/messages", ask)
   router.read("GET /conversations/:id/messages", list_messages)
+  router.write("POST /conversations/:id/read", mark_read)
 }
 
-data ConversationView is Json { id: Text, customer: Text, subject: Text, updated: Moment }
+data ConversationView is Json {
+  id: Text,
+  customer: Text,
+  subject: Text,
+  updated: Moment,
+  has_unread: Bool,
+}
 
 fn view_of(id: Str, conversation: Conversation) -> ConversationView {
   Conversation { customer, subject, updated, .. } = conversation
-  ConversationView { id, customer: customer.name, subject, updated }
+  has_unread = conversation.last_from_desk > conversation.read_through
+  ConversationView { id, customer: customer.name, subject, updated, has_unread }
 }
 
 data NewConversation is Json { subject: Title, text: MessageText }
@@ -35,10 +44,17 @@ fn open(caller: SignedIn<Text>, request: Request, new: NewConversation) -> Respo
 }
 
 // The most recently active come first.
-fn list(caller: SignedIn<Text>, request: Request, wanted: Wanted) -> Listing<ConversationView> {
+fn list(caller: MaybeStaff<Text>, request: Request, wanted: Wanted) -> Listing<ConversationView> {
   database.read(request, state => {
-    rows = state.conversations.all_by(it => it.customer).under(caller.id).reversed()
-    paging.listing(rows.page(wanted.from, wanted.limit, (id, row) => view_of(id, row)))
+    paging.listing(
+      if access.only_customer(caller) is some(customer) {
+        rows = state.conversations.all_by(it => it.customer).under(customer).reversed()
+        rows.page(wanted.from, wanted.limit, (id, row) => view_of(id, row))
+      } else {
+        rows = state.conversations.all_by(it => it.updated).reversed()
+        rows.page(wanted.from, wanted.limit, (id, row) => view_of(id, row))
+      }
+    )
   })
 }
 
@@ -54,13 +70,29 @@ fn ask(caller: SignedIn<Text>, request: Request, id: Str, new: NewQuestion) -> R
 }
 
 fn list_messages(
-  caller: SignedIn<Text>,
+  caller: MaybeStaff<Text>,
   request: Request,
   id: Str,
   wanted: Wanted,
 ) -> Listing<MessageView> {
   database.read(request, state => {
-    _ = access.own_conversation(state, caller.id, id)
+    access.check_may_read(state, caller, id)
     messages.page(state, id, wanted)
+  })
+}
+
+// The client names the last message that it showed, so that one which came since stays unread.
+data Read is Json { through: Size }
+
+fn mark_read(caller: SignedIn<Text>, request: Request, id: Str, seen: Read) -> Response {
+  database.write(request, caller, (state, tx) => {
+    var conversation = access.own_conversation(state, tx.user_id, id)
+    if seen.through > conversation.last_message {
+      fail error.bad_request("There is no message with that number.", code: "no_such_message")
+    }
+
+    conversation.read_through = max(conversation.read_through, seen.through)
+    state.conversations.put(id, conversation)
+    http.empty(204)
   })
 }

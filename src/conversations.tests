@@ -1,5 +1,5 @@
 import server/scenarios { anonymous, kill, start, wait }
-import ./desk { open_conversation, sign_up, with_server }
+import ./desk { new_agent, open_conversation, sign_up, with_server }
 
 with scenarios
 
@@ -36,5 +36,25 @@ test "another customer can't find, read or write in a conversation" {
     expect bo.get("{path}/messages").status() == 404
     expect bo.post("{path}/messages", `{"text":"Hello"}`).status() == 404
     expect anonymous().get("{path}/messages").status() == 401
+  })
+}
+
+test "a reply is unread until the customer marks it" {
+  with_server(() => {
+    (ann, gus) = (sign_up("ann"), new_agent("gus"))
+    path = open_conversation(ann)
+    expect gus.get("/conversations").text_at("items.0.customer") == "ann"
+    expect ann.get("/conversations").json_at("items.0.has_unread") == "false"
+    expect gus.post("{path}/replies", `{"text":"Try again."}`).status() == 201
+    expect ann.get("{path}/messages").text_at("items.1.from") == "gus"
+
+    expect gus.post("{path}/read", `{"through":2}`).status() == 404
+    expect ann.post("{path}/read", `{"through":3}`).status() == 400
+    expect ann.get("/conversations").json_at("items.0.has_unread") == "true"
+
+    // A late request doesn't make anything unread again.
+    expect ann.post("{path}/read", `{"through":2}`).status() == 204
+    expect ann.post("{path}/read", `{"through":1}`).status() == 204
+    expect ann.get("/conversations").json_at("items.0.has_unread") == "false"
   })
 }

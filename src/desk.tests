@@ -4,7 +4,9 @@ import json
 import server/scenarios { TestClient, anonymous, as_user }
 import ./main
 
-pub fn with_server(scene: fn()) { scenarios.run(main.main, scene) }
+pub fn with_server(scene: fn()) {
+  scenarios.run(main.main, settings: ["ADMIN_NAME=boss", "ADMIN_PASSWORD=boss password"], scene)
+}
 
 fn enter(path: Str, name: Str) -> TestClient {
   as_user(name).with_login(anonymous().post(path, "name={name}&password={name}+password", :form))
@@ -13,6 +15,12 @@ fn enter(path: Str, name: Str) -> TestClient {
 pub fn sign_up(name: Str) -> TestClient { enter("/join", name) }
 
 pub fn log_in(name: Str) -> TestClient { enter("/login", name) }
+
+pub fn new_agent(name: Str) -> TestClient {
+  agent = sign_up(name)
+  expect log_in("boss").put("/agents/{name}", "").status() == 204
+  agent
+}
 
 // Returns the new conversation's path.
 pub fn open_conversation(customer: TestClient) -> Text {

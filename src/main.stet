@@ -11,11 +11,13 @@ import server/members
 import server/saved_state
 import ./accounts
 import ./conversations
-import ./state { database }
+import ./replies
+import ./state { admin_role, agent_role, database }
 
 fn add_routes(edit router: http.Router<Text>) {
   accounts.add_routes(edit router)
   conversations.add_routes(edit router)
+  replies.add_routes(edit router)
   router.health("/healthz", () => true)
 }
 
@@ -27,11 +29,12 @@ pub fn main() {
   system.private_file_modes()  // so that this machine's other users can't read what it saves
   host = settings.host("HOST") else "127.0.0.1"
   port = settings.port("PORT") else 8080
-  http_config = http.Config { max_body: 256 << 10, logged_params: ["id"] }
+  http_config = http.Config { max_body: 256 << 10, logged_params: ["id"], staff_role: agent_role }
 
   // Check the settings first, since opening the data may upgrade it, and that can't be undone.
   http_config.validate(host)
   with saved_state.Store = database.open() {
+    members.add_admin_from_env("ADMIN_NAME", "ADMIN_PASSWORD", database, admin_role)
     cores.each(config.core_count(port), _ => {
       http.serve(
         host,

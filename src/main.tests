@@ -1,13 +1,21 @@
 import server/access_test { Customer }
 import server/request_search
 import server/scenarios
-import ./desk { log_in, open_conversation, sign_up, with_server }
+import ./desk { log_in, new_agent, open_conversation, sign_up, with_server }
 
 // These tests find each route by themselves, starting from what this sends.
 fn set_up_customer(name: Str) -> Customer {
   (owner, spare) = (sign_up(name), log_in(name))
-  _ = open_conversation(owner)
-  Customer { people: [owner], leavers: [(spare, spare.new_request("POST", "/logout", ""))] }
+  agent = new_agent(if name == access_test.names[0] { "gus" } else { "hal" })
+  path = open_conversation(owner)
+  _ = agent.post("{path}/replies", `{"text":"Try again."}`)
+  _ = owner.post("{path}/read", `{"through":1}`)
+  Customer {
+    people: [owner],
+    staff: [log_in("boss"), agent],
+    staff_only: ["/agents/*", "/conversations/:id/replies"],
+    leavers: [(spare, spare.new_request("POST", "/logout", ""))],
+  }
 }
 
 test "each route keeps customers apart" with scenarios {

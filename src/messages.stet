@@ -4,7 +4,7 @@ import server/http { Created, Reply, Response }
 import ./paging { Listing, Wanted }
 import ./state { Message, State }
 
-pub type MessageView = question(TextView)
+pub type MessageView = question(TextView) | reply(TextView)
 pub MessageView is Json { tag = :member("type") }
 
 pub data TextView { number: Int, at: Moment, from: Text, text: Text }
@@ -14,6 +14,7 @@ fn view_of(number: Int, message: Message) -> MessageView {
   match message.body {
     :question(asked) =>
       :question(TextView { number, at, from: asked.customer.name, text: asked.text })
+    :reply(reply) => :reply(TextView { number, at, from: reply.agent.name, text: reply.text })
   }
 }
 

@@ -5,23 +5,35 @@ import server/store
 // A member, with the name that they had at the time.
 pub data Person { id: Text, name: Text }
 
+// Customers have role 0. The admin is an agent who also appoints the others.
+pub const agent_role = 1
+pub const admin_role = 2
+
 pub type Title = Text where 1 <= it.size <= 300
 pub type MessageText = Text where 1 <= it.size <= 20_000
 
-// Its messages are numbered from 1 to `last_message`.
-pub data Conversation { customer: Person, subject: Title, updated: Moment, last_message: Int = 0 }
+pub data Conversation {
+  customer: Person,
+  subject: Title,
+  updated: Moment,
+  last_message: Int = 0,    // Messages are numbered from 1.
+  last_from_desk: Int = 0,  // the last message that the customer didn't write
+  read_through: Int = 0,    // the last message that the customer has marked as read
+}
 
-pub data ConversationIndexes { customer: store.Index<(Text, Moment)> }
+pub data ConversationIndexes { customer: store.Index<(Text, Moment)>, updated: store.Index<Moment> }
 
 pub ConversationIndexes is store.Indexes<Text, Conversation> {
   fn add_keys(edit self, _id: Text, conversation: Conversation) {
     @customer.add((conversation.customer.id, conversation.updated))
+    @updated.add(conversation.updated)
   }
 }
 
 pub data Message { at: Moment, body: Body }
-pub type Body = question(Question)
+pub type Body = question(Question) | reply(AgentReply)
 pub data Question { customer: Person, text: MessageText }
+pub data AgentReply { agent: Person, text: MessageText }
 
 // A conversation's id and a message's number in it.
 pub type MessageKey = (Text, Int)
@@ -32,6 +44,7 @@ pub MessageIndexes is store.Indexes<MessageKey, Message> {
   fn add_keys(edit self, _key: MessageKey, message: Message) {
     match message.body {
       :question(question) => @asked_by.add(question.customer.id)
+      :reply(_) => {}
     }
   }
 }
@@ -61,6 +74,7 @@ pub fn State.append(edit self, id: Str, take message: Message) -> Int {
   number = conversation.last_message + 1
   conversation.last_message = number
   conversation.updated = message.at
+  if message.body is not :question(_) { conversation.last_from_desk = number }
   @conversations.put(id, conversation)
   @messages.insert((id, number), message)
   number
@@ -82,12 +96,19 @@ pub State is saved_state.Stored {
 
     tx.guard_rule("a conversation stays with the customer who opened it", stays_with_customer)
 
+    read_by_customer = conversations.all_changes(before.conversations, (_, was, now) => {
+      was?.read_through == now?.read_through or now?.customer.id == some(tx.user_id)
+    })
+
+    tx.guard_rule("only its customer marks a conversation as read", read_by_customer)
+
     messages_are_fixed = messages.all_old_rows(before.messages, _ => false)
     tx.guard_rule("a message never changes", messages_are_fixed)
 
     true_senders = messages.all_changes(before.messages, ((id, _), _, now) => match now?.body {
       some(:question(question)) => question.customer.id == tx.user_id
         and conversations.get(id)?.customer.id == some(tx.user_id)
+      some(:reply(reply)) => reply.agent.id == tx.user_id and tx.role >= agent_role
       none => true
     })
 

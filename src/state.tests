@@ -15,13 +15,21 @@ fn question(customer: Str, text: MessageText) -> Message {
   Message { at: Moment.epoch(), body: :question(Question { customer: person(customer), text }) }
 }
 
+fn reply(agent: Str) -> Message {
+  Message {
+    at: Moment.epoch(),
+    body: :reply(AgentReply { agent: person(agent), text: "Because." }),
+  }
+}
+
 // Returns whether the rules let `user_id` make this edit, starting from a State in which Ann has
-// asked a question in the conversation "c".
+// asked a question in the conversation "c". Gus is an agent.
 fn is_allowed(user_id: Str, make_edit: fn(edit State)) -> Bool {
   var before = State {}
   open(edit before, "c", "ann")
   _ = before.append("c", question("ann", "Why?"))
-  var after = copy before, tx = saved_state.fake_tx(user_id, Moment.epoch())
+  role = if user_id == "gus" { agent_role } else { 0 }
+  var after = copy before, tx = saved_state.fake_tx(user_id, Moment.epoch(), role)
   make_edit(edit after)
   saved_state.run_rules(before, after, edit tx)
   tx.broken_rule is none
@@ -43,6 +51,20 @@ test "only its customer asks in a conversation" {
   expect is_allowed("ann", state => _ = state.append("c", question("ann", "How?")))
   expect not is_allowed("ann", state => _ = state.append("c", question("bo", "How?")))
   expect not is_allowed("bo", state => _ = state.append("c", question("bo", "How?")))
+}
+
+test "only an agent replies, and under their own name" {
+  expect is_allowed("gus", state => _ = state.append("c", reply("gus")))
+  expect not is_allowed("gus", state => _ = state.append("c", reply("hal")))
+  expect not is_allowed("ann", state => _ = state.append("c", reply("ann")))
+}
+
+fn mark_read(edit state: State) {
+  _ = state.conversations.update("c", row => row.read_through = 1)
+}
+
+test "only its customer marks a conversation as read" {
+  expect is_allowed("ann", mark_read) and not is_allowed("gus", mark_read)
 }
 
 fn ask_until(edit state: State, total: Int) {

@@ -27,3 +27,9 @@ pub fn open_conversation(customer: TestClient) -> Text {
   body = json.object().put("subject", "Help for {customer.name}").put("text", "My job won't start.")
   "/conversations/{customer.post("/conversations", body.finish()).text_at("id")}"
 }
+
+// Returns the new passage's id.
+pub fn save_passage(agent: TestClient, lines: [Str]) -> Text {
+  body = json.object().put("title", "Running jobs").put("text", lines.join("\n"))
+  agent.post("/passages", body.finish()).text_at("id")
+}

@@ -11,12 +11,14 @@ import server/members
 import server/saved_state
 import ./accounts
 import ./conversations
+import ./passages
 import ./replies
 import ./state { admin_role, agent_role, database }
 
 fn add_routes(edit router: http.Router<Text>) {
   accounts.add_routes(edit router)
   conversations.add_routes(edit router)
+  passages.add_routes(edit router)
   replies.add_routes(edit router)
   router.health("/healthz", () => true)
 }

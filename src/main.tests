@@ -1,19 +1,20 @@
 import server/access_test { Customer }
 import server/request_search
 import server/scenarios
-import ./desk { log_in, new_agent, open_conversation, sign_up, with_server }
+import ./desk { log_in, new_agent, open_conversation, save_passage, sign_up, with_server }
 
 // These tests find each route by themselves, starting from what this sends.
 fn set_up_customer(name: Str) -> Customer {
   (owner, spare) = (sign_up(name), log_in(name))
   agent = new_agent(if name == access_test.names[0] { "gus" } else { "hal" })
+  _ = save_passage(agent, [`cd /home/{{user}}`, "make"])
   path = open_conversation(owner)
   _ = agent.post("{path}/replies", `{"text":"Try again."}`)
   _ = owner.post("{path}/read", `{"through":1}`)
   Customer {
     people: [owner],
     staff: [log_in("boss"), agent],
-    staff_only: ["/agents/*", "/conversations/:id/replies"],
+    staff_only: ["/agents/*", "/passages/*", "/conversations/:id/replies"],
     leavers: [(spare, spare.new_request("POST", "/logout", ""))],
   }
 }

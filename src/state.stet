@@ -1,6 +1,7 @@
 // The stored data, and the rules that every change to it follows.
 import server/saved_state { Tx }
 import server/store
+import ./template { Line }
 
 // A member, with the name that they had at the time.
 pub data Person { id: Text, name: Text }
@@ -49,10 +50,17 @@ pub MessageIndexes is store.Indexes<MessageKey, Message> {
   }
 }
 
+// Its versions are numbered from 1 to `latest`.
+pub data Passage { title: Title, latest: Int }
+
+pub data Version { author: Person, at: Moment, lines: List<Line> }
+
 pub type State {
   pub conversations: store.Table<Text, Conversation, store.InMemory, ConversationIndexes> =
     store.Table(),
   pub messages: store.Table<MessageKey, Message, store.InMemory, MessageIndexes> = store.Table(),
+  pub passages: store.Table<Text, Passage> = store.Table(),
+  pub versions: store.Table<(Text, Int), Version> = store.Table(),
 }
 
 pub State is store.Tables
@@ -66,6 +74,10 @@ pub fn State.conversation(self, id: Str) -> Conversation {
 pub fn State.message(self, id: Str, number: Int) -> Message {
   @messages.get((id, number))
     else panic("the number came from the store, and no message is removed")
+}
+
+pub fn State.version(self, passage: Str, number: Int) -> Version {
+  @versions.get((passage, number)) else panic("a passage has every version up to its latest")
 }
 
 // Adds a message at the end of a conversation, and returns its number.
@@ -88,7 +100,7 @@ pub State is saved_state.Stored {
 
   fn rules(before: State, after: State, edit tx: Tx) {
     // A new table won't compile until it's listed here.
-    State { conversations, messages } = after
+    State { conversations, messages, passages: _, versions } = after
 
     stays_with_customer = conversations.all_changes(before.conversations, (_, was, now) => {
       now?.customer.id == some(was?.customer.id else tx.user_id)
@@ -113,6 +125,12 @@ pub State is saved_state.Stored {
     })
 
     tx.guard_rule("a message comes from its sender, who may write there", true_senders)
+
+    versions_are_fixed = versions.all_changes(before.versions, (_, was, _) => {
+      was is none and tx.role >= agent_role
+    })
+
+    tx.guard_rule("only an agent adds a version, and it never changes", versions_are_fixed)
 
     tx.guard_rule(
       "a customer writes at most 5,000 messages",

@@ -22,12 +22,17 @@ fn reply(agent: Str) -> Message {
   }
 }
 
+fn version(text: Str) -> Version {
+  Version { author: person("gus"), at: Moment.epoch(), lines: [Line.parse(text)] }
+}
+
 // Returns whether the rules let `user_id` make this edit, starting from a State in which Ann has
-// asked a question in the conversation "c". Gus is an agent.
+// asked a question in the conversation "c". Gus is an agent, who has saved the passage "p".
 fn is_allowed(user_id: Str, make_edit: fn(edit State)) -> Bool {
   var before = State {}
   open(edit before, "c", "ann")
   _ = before.append("c", question("ann", "Why?"))
+  before.versions.insert(("p", 1), version("make"))
   role = if user_id == "gus" { agent_role } else { 0 }
   var after = copy before, tx = saved_state.fake_tx(user_id, Moment.epoch(), role)
   make_edit(edit after)
@@ -74,4 +79,10 @@ fn ask_until(edit state: State, total: Int) {
 test "a customer writes at most 5,000 messages" {
   expect is_allowed("ann", state => ask_until(edit state, 5_000))
   expect not is_allowed("ann", state => ask_until(edit state, 5_001))
+}
+
+test "only an agent adds a version, and it never changes" {
+  expect is_allowed("gus", state => state.versions.put(("p", 2), version("make all")))
+  expect not is_allowed("ann", state => state.versions.put(("p", 2), version("make all")))
+  expect not is_allowed("gus", state => state.versions.put(("p", 1), version("make all")))
 }

@@ -1,0 +1,111 @@
+// The routes for saved passages. Only agents see them.
+import error
+import json { Json }
+import server/http { Created, Reply, Request, Response, Staff }
+import server/verbs { Verbs }
+import ./access
+import ./paging { Listing, Wanted }
+import ./state { database, Passage, State, Title, Version }
+import ./template { DetailName, Details, Line }
+
+pub fn add_routes(edit router: http.Router<Text>) {
+  router.write("POST /passages", save)
+  router.read("GET /passages", list)
+  router.read("GET /passages/:id", show)
+  router.read("POST /passages/:id/draft", draft)
+}
+
+const max_bytes = 10_000
+const max_lines = 200
+const max_blanks = 100
+
+type PassageText = Text where it.size <= max_bytes
+
+fn parse(text: Str) -> List<Line> { text.lines().map(line => Line.parse(line)) }
+
+fn check_size(lines: [Line]) {
+  fits = lines.size <= max_lines
+    and lines.sum(line => line.blanks().size) <= max_blanks
+    and template.fill(lines, Details()).size <= max_bytes
+
+  if not fits {
+    fail error.bad_request(
+      "A passage has at most 10,000 bytes, 200 lines and 100 blanks.",
+      code: "passage_too_large",
+    )
+  }
+}
+
+data LineView { line: Int, text: Text }
+
+data PassageView is Json {
+  id: Text,
+  title: Text,
+  version: Int,
+  author: Text,
+  at: Moment,
+  lines: List<LineView>,
+  details: List<DetailName>,
+}
+
+fn view_of(state: State, id: Str) -> PassageView {
+  passage = error.found(state.passages.get(id))
+  version = state.version(id, passage.latest)
+  lines = version.lines
+  PassageView {
+    id,
+    title: passage.title,
+    version: passage.latest,
+    author: version.author.name,
+    at: version.at,
+    lines: List.filled_by(lines.size, i => LineView { line: i + 1, text: lines[i].source() }),
+    details: template.missing(lines, Details()),
+  }
+}
+
+data NewPassage is Json { title: Title, text: PassageText }
+
+fn save(caller: Staff<Text>, request: Request, new: NewPassage) -> Response {
+  if new.text.is_blank() {
+    fail error.bad_request("A passage needs some text.", code: "no_text")
+  }
+
+  lines = parse(new.text)
+  check_size(lines)
+  database.write(request, caller, (state, tx) => {
+    id = tx.new_id()
+    state.passages.insert(id, Passage { title: new.title, latest: 1 })
+    state.versions.insert((id, 1), Version { author: access.author(tx), at: tx.now, lines })
+    Created(view_of(state, id)).respond()
+  })
+}
+
+data PassageSummary is Json { id: Text, title: Text, version: Int }
+
+fn list(_: Staff<Text>, request: Request, wanted: Wanted) -> Listing<PassageSummary> {
+  database.read(request, state => {
+    paging.listing(state.passages.all().page(wanted.from, wanted.limit, (id, passage) => {
+      PassageSummary { id, title: passage.title, version: passage.latest }
+    }))
+  })
+}
+
+fn show(_: Staff<Text>, request: Request, id: Str) -> PassageView {
+  database.read(request, state => view_of(state, id))
+}
+
+data DraftFor is Json { details: Details = Details() }
+data Draft is Json { version: Int, text: Text, missing: List<DetailName> }
+
+// Fills in the latest version, for the agent to edit and send. It saves nothing.
+fn draft(_: Staff<Text>, request: Request, id: Str, wanted: DraftFor) -> Draft {
+  database.read(request, state => {
+    version = error.found(state.passages.get(id)).latest
+    lines = state.version(id, version).lines
+    Draft {
+      version,
+      text: template.fill(lines, wanted.details),
+      missing: template.missing(lines, wanted.details),
+    }
+  })
+}

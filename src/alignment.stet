@@ -1,0 +1,86 @@
+// Works out what an agent did with each line of the passages that a reply came from.
+import ./likeness
+import ./template { Details, Line }
+
+// The number is a line's position in the reply, from 0.
+// - `kept`: it was sent exactly as it was filled in.
+// - `edited`: something like it was sent, or it can't be told which of its copies was.
+// - `removed`: nothing like it was sent. Blank lines have this too, since they can't be wrong.
+pub type Fate = kept(Size) | edited(Size) | removed
+
+// A passage's line with its details filled in, and the words that it's recognized by once edited.
+pub data Drafted { text: Text, words: List<Text> }
+
+// Details don't count as likeness, or a greeting would resemble every path with the same name.
+pub fn Drafted.new(line: Line, details: Details) -> Drafted {
+  text = line.fill(details)
+  own_words = line.pieces.flat_map(piece => match piece {
+    :literal(literal) => likeness.words(literal)
+    :blank(_) => List<Text>()
+  })
+
+  Drafted {
+    text,
+    words: if own_words.is_empty() { likeness.words_of_line(text) } else { own_words },
+  }
+}
+
+// `draft` has the lines of all of the reply's passages. Lines may have been sent in any order.
+pub fn align(draft: [Drafted], reply: [Str]) -> List<Fate> {
+  texts = draft.map(line => line.text[..])
+  kept = List.filled_by(draft.size, i => find_kept(texts, i, reply))
+
+  // A line that was kept explains its place in the reply, so it isn't an edit of a similar one.
+  var is_explained = List.filled(reply.size, false)
+  for place in kept {
+    if place is some(at) { is_explained[at] = true }
+  }
+
+  index = likeness.Index(reply)
+  List.filled_by(draft.size, i => {
+    if kept[i] is some(at) { return Fate.kept(at) }
+    if texts[i].is_blank() { return Fate.removed }
+    scores = index.scores(draft[i].words)
+    similar = positions(reply.size, at => scores[at] > 0 and not is_explained[at])
+    best = similar.max_by(at => (shared_neighbors(texts, i, reply, at), scores[at], -at))
+    if (best else reply.find(texts[i])) is some(at) { Fate.edited(at) } else { Fate.removed }
+  })
+}
+
+// Where the draft's line `i` is in the reply, if there's no doubt about it.
+fn find_kept(draft: [Str], i: Size, reply: [Str]) -> Size? {
+  text = draft[i]
+  if text.is_blank() { return none }
+  copies = positions(reply.size, at => reply[at] == text)
+
+  // With fewer copies than were drafted, this one may have been removed.
+  if copies.size != draft.count(other => other == text) { return none }
+
+  // Copies pair up in order, unless the agent has moved them.
+  at = copies[draft[..i].count(other => other == text)]
+  if copies.size == 1 or shared_neighbors(draft, i, reply, at) > 0 { at } else { none }
+}
+
+fn positions(size: Size, is_wanted: fn(Size) -> Bool) -> List<Size> {
+  var found = List<Size>()
+  for at in 0..size {
+    if is_wanted(at) { found.push(at) }
+  }
+
+  found
+}
+
+// On how many sides the two lines have the same neighbor, leaving out blank lines.
+fn shared_neighbors(draft: [Str], i: Size, reply: [Str], at: Size) -> Int {
+  same_above = line_above(draft, i) is some(above) and line_above(reply, at) == some(above)
+  same_below = line_below(draft, i) is some(below) and line_below(reply, at) == some(below)
+  [same_above, same_below].count(is_same => is_same)
+}
+
+fn line_above(lines: [Str], at: Size) -> Str? {
+  lines[..at].last_where(line => not line.is_blank())
+}
+
+fn line_below(lines: [Str], at: Size) -> Str? {
+  lines[at + 1..].first_where(line => not line.is_blank())
+}

@@ -1,0 +1,83 @@
+// Lines are separated by "|". Each one's fate is shown as =N if it was kept as the reply's line N,
+// as ~N if it was edited into that line, and as - if it was removed.
+fn fates(passage: Str, reply: Str) -> Text {
+  var details = Details()
+  details["user"] = "ann"
+  draft = passage.split('|').map(text => Drafted(Line.parse(text), details))
+  shown = align(draft, reply.split('|').list()).map(fate => match fate {
+    :kept(at) => "={at + 1}"
+    :edited(at) => "~{at + 1}"
+    :removed => "-"
+  })
+
+  shown.join(" ")
+}
+
+test "lines are followed through trimming, moving and the agent's own words" {
+  expect fates(`cd /home/{{user}}||make|sbatch job.sh`, "Hello|cd /home/ann|sbatch job.sh")
+    == "=2 - - =3"
+
+  expect fates("sinfo|squeue|sacct", "sacct|sinfo|squeue") == "=2 =3 =1"
+  expect fates("make", "") == "-"
+}
+
+test "a removed line isn't mistaken for one that was sent" {
+  expect fates("sbatch -p cpu job.sh|sbatch -p gpu job.sh", "sbatch -p gpu job.sh") == "- =1"
+  expect fates(`ls /home/{{user}}`, "Hi ann,") == "-"
+  expect fates("sbatch --mem=4 job.sh", "Your job is in the queue.") == "-"
+}
+
+test "any change to a line is an edit" {
+  expect fates(
+    "sbatch --mem=4 job.sh",
+    each(
+      "sbatch --mem=4 -t 10 job.sh",
+      "  sbatch --mem=4 job.sh",
+      "SBATCH --MEM=4 JOB.SH",
+      "sbatch --mem=4",
+      "cd work && sbatch --mem=4 job.sh && squeue --me --long",
+      "sbatch --mem=4 \\|  job.sh",
+    ),
+  ) == "~1"
+
+  expect fates(`cd /home/{{user}}`, "cd /home/bo") == "~1"
+  expect fates(`ssh {{name}}@{{host}}`, "ssh ann@login1") == "~1"
+  expect fates("]]", "  ]]") == "~1"
+  expect fates("请先加载模块", "请先加载这个模块") == "~1"
+  expect fates("cd work|make all", "cd work; make all") == "~1 ~1"
+}
+
+test "a command is followed out of a long line into the agent's own sentence" {
+  passage = "Once everything has been compiled and copied over, submit it by sbatch --mem=4"
+  expect fates(passage, "As we said on the phone, you could try sbatch --mem=4 today") == "~1"
+}
+
+test "a repeated line counts as kept only if it's clear which copy is which" {
+  passage = "cd a|make|ls a|cd b|make|ls b"
+  expect fates(passage, passage) == "=1 =2 =3 =4 =5 =6"
+  expect fates(passage, "cd b|make|ls b") == "- ~2 - =1 ~2 =3"
+  expect fates(passage, "cd b|make|ls b|cd a|make|ls a") == "=4 ~5 =6 =1 ~2 =3"
+  expect fates(passage, "cd a|make -j|ls a|cd b|make|ls b") == "=1 ~2 =3 =4 ~5 =6"
+}
+
+type Command = make | make_all | run | blank
+
+test "no line that was sent is lost, and no two are kept in one place" (
+  drafted: List<Command>,
+  sent: List<Command>,
+) {
+  (texts, reply) = (drafted.map(text_of), sent.map(text_of))
+  found = align(texts.map(text => Drafted(Line.parse(text), Details())), reply)
+  for i, fate in found {
+    if fate is :kept(at) {
+      expect reply[at] == texts[i] and found.count(it => it == fate) == 1
+    }
+
+    if texts[i] != "" and reply.has(texts[i]) { expect fate is not :removed }
+    if texts[i] == "run" and not reply.has("run") { expect fate is :removed }
+  }
+}
+
+fn text_of(command: Command) -> Str {
+  if command is :blank { "" } else { command.name }
+}

@@ -45,7 +45,7 @@ test "a reply is unread until the customer marks it" {
     path = open_conversation(ann)
     expect gus.get("/conversations").text_at("items.0.customer") == "ann"
     expect ann.get("/conversations").json_at("items.0.has_unread") == "false"
-    expect gus.post("{path}/replies", `{"text":"Try again."}`).status() == 201
+    expect desk.reply(gus, path, [], ["Try again."]).status() == 201
     expect ann.get("{path}/messages").text_at("items.1.from") == "gus"
 
     expect gus.post("{path}/read", `{"through":2}`).status() == 404

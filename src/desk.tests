@@ -1,7 +1,7 @@
 // The steps that the server's tests share. They run the real server on a simulated network, disk
 // and clock.
 import json
-import server/scenarios { TestClient, anonymous, as_user }
+import server/scenarios { Reply, TestClient, anonymous, as_user }
 import ./main
 
 pub fn with_server(scene: fn()) {
@@ -32,4 +32,20 @@ pub fn open_conversation(customer: TestClient) -> Text {
 pub fn save_passage(agent: TestClient, lines: [Str]) -> Text {
   body = json.object().put("title", "Running jobs").put("text", lines.join("\n"))
   agent.post("/passages", body.finish()).text_at("id")
+}
+
+data Source is json.Json { passage: Text, version: Int, details: Map<Text, Text> }
+
+// Sends `lines` as a reply that was made from that version of each of `passages`.
+pub fn reply(
+  agent: TestClient,
+  path: Str,
+  passages: [Text],
+  lines: [Str],
+  details: [(Text, Text)] = [],
+  version: Int = 1,
+) -> Reply {
+  sources = passages.map(passage => Source { passage, version, details: Map.of_pairs(details) })
+  body = json.object().put("text", lines.join("\n")).put("sources", sources)
+  agent.post("{path}/replies", body.finish())
 }

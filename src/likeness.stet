@@ -43,7 +43,9 @@ pub fn Index.new(reply: [Str]) -> Index {
     in_order = words_of_line(text)
     distinct = Set.of(in_order)
     index.word_counts.push(distinct.size)
-    for key in distinct.union(phrases(in_order)) { index.lines_with.get_or_insert(key, []).push(at) }
+    for key in distinct.union(phrases(in_order)) {
+      index.lines_with.get_or_insert(key, []).push(at)
+    }
   }
 
   index
@@ -64,9 +66,9 @@ pub fn Index.scores(self, words: [Text]) -> List<Int> {
   distinct = Set.of(words)
   (shared, shared_phrases) = (@hits(distinct), @hits(phrases(words)))
   List.filled_by(shared.size, at => {
-    has_half = 2 * shared[at] >= distinct.size        // reworded, or joined to another line
-    is_a_piece = 2 * shared[at] > @word_counts[at]    // trimmed, or split
-    is_quoted = shared_phrases[at] > 0                // lifted into the agent's own sentence
+    has_half = 2 * shared[at] >= distinct.size      // reworded, or joined to another line
+    is_a_piece = 2 * shared[at] > @word_counts[at]  // trimmed, or split
+    is_quoted = shared_phrases[at] > 0              // lifted into the agent's own sentence
     if has_half or is_a_piece or is_quoted { shared[at] } else { 0 }
   })
 }

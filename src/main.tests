@@ -7,9 +7,10 @@ import ./desk { log_in, new_agent, open_conversation, save_passage, sign_up, wit
 fn set_up_customer(name: Str) -> Customer {
   (owner, spare) = (sign_up(name), log_in(name))
   agent = new_agent(if name == access_test.names[0] { "gus" } else { "hal" })
-  _ = save_passage(agent, [`cd /home/{{user}}`, "make"])
+  passage = save_passage(agent, [`cd /home/{{user}}`, "make"])
   path = open_conversation(owner)
-  _ = agent.post("{path}/replies", `{"text":"Try again."}`)
+  _ = agent.post("/passages/{passage}/draft", `{"details":{"user":"someone","project":"astro"}}`)
+  _ = desk.reply(agent, path, [passage], ["cd /home/{name}", "make -j"], [("user", name)])
   _ = owner.post("{path}/read", `{"through":1}`)
   Customer {
     people: [owner],

@@ -1,23 +1,70 @@
 // The route by which agents answer customers.
 import error
 import json { Json }
-import server/http { Request, Response, Staff }
+import server/http { Created, Reply, Request, Response, Staff }
 import server/verbs { Verbs }
 import ./access
-import ./messages
-import ./state { database, AgentReply, Message, MessageText }
+import ./state { database, AgentReply, Message, MessageText, State, Usage }
+import ./template { Details }
+import ./tracking { Source, Tracking }
 
 pub fn add_routes(edit router: http.Router<Text>) {
   router.write("POST /conversations/:id/replies", send)
 }
 
-data NewReply is Json { text: MessageText }
+data NamedSource { passage: Text, version: Int, details: Details = Details() }
+type NamedSources = List<NamedSource> where it.size <= 10
+
+// `sources` has no default, since a reply that forgot it would never be corrected.
+data NewReply is Json { text: MessageText, sources: NamedSources }
+
+// The numbers of a passage's lines, by what became of them.
+data SourceView { passage: Text, kept: List<Int>, edited: List<Int>, removed: List<Int> }
+data SentView is Json { number: Int, sources: List<SourceView> }
+
+fn view_of(passage: Str, source: Source, tracked: Tracking) -> SourceView {
+  var view = SourceView { passage, kept: [], edited: [], removed: [] }
+  for i, line in source.lines {
+    match tracked.traces.first_where(trace => trace.span.start == i)?.is_edited {
+      some(false) => view.kept.push(i + 1)
+      some(true) => view.edited.push(i + 1)
+      none => if not line.source().is_blank() { view.removed.push(i + 1) }
+    }
+  }
+
+  view
+}
+
+fn look_up(state: State, named: NamedSource) -> Source {
+  version = state.versions.get((named.passage, named.version))
+    else fail error.bad_request("A source has no such passage or version.", code: "no_such_passage")
+
+  Source { lines: version.lines, details: named.details }
+}
 
 fn send(caller: Staff<Text>, request: Request, id: Str, new: NewReply) -> Response {
+  // A version never changes, so the alignment needn't hold up other writers.
+  sources = database.read(request, state => new.sources.map(named => look_up(state, named)))
+  trackings = request.compute(() => tracking.track(sources, new.text))
+
   database.write(request, caller, (state, tx) => {
     if not state.conversations.has(id) { fail error.not_found() }
-    reply = AgentReply { agent: access.author(tx), text: new.text }
+    agent = access.author(tx)
+    reply = AgentReply { agent, text: new.text }
     number = state.append(id, Message { at: tx.now, body: :reply(reply) })
-    messages.created(state, id, number)
+
+    var views = List<SourceView>()
+    for i, NamedSource { passage, version, .. } in new.sources {
+      state.usages.insert((id, number, i), Usage {
+        passage,
+        version,
+        agent,
+        tracking: trackings[i],
+      })
+
+      views.push(view_of(passage, sources[i], trackings[i]))
+    }
+
+    Created(SentView { number, sources: views }).respond()
   })
 }

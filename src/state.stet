@@ -2,6 +2,7 @@
 import server/saved_state { Tx }
 import server/store
 import ./template { Line }
+import ./tracking { Tracking }
 
 // A member, with the name that they had at the time.
 pub data Person { id: Text, name: Text }
@@ -55,12 +56,19 @@ pub data Passage { title: Title, latest: Int }
 
 pub data Version { author: Person, at: Moment, lines: List<Line> }
 
+// One use of a passage in a reply. Its traces' spans are lines of that `version`.
+pub data Usage { passage: Text, version: Int, agent: Person, tracking: Tracking }
+
+// The reply's MessageKey, and the passage's position among its sources.
+pub type UsageKey = (Text, Int, Int)
+
 pub type State {
   pub conversations: store.Table<Text, Conversation, store.InMemory, ConversationIndexes> =
     store.Table(),
   pub messages: store.Table<MessageKey, Message, store.InMemory, MessageIndexes> = store.Table(),
   pub passages: store.Table<Text, Passage> = store.Table(),
   pub versions: store.Table<(Text, Int), Version> = store.Table(),
+  pub usages: store.Table<UsageKey, Usage> = store.Table(),
 }
 
 pub State is store.Tables
@@ -100,7 +108,7 @@ pub State is saved_state.Stored {
 
   fn rules(before: State, after: State, edit tx: Tx) {
     // A new table won't compile until it's listed here.
-    State { conversations, messages, passages: _, versions } = after
+    State { conversations, messages, passages: _, versions, usages: _ } = after
 
     stays_with_customer = conversations.all_changes(before.conversations, (_, was, now) => {
       now?.customer.id == some(was?.customer.id else tx.user_id)

@@ -1,0 +1,49 @@
+// What's remembered of a passage that went into a reply, so that it can be corrected later.
+import ./alignment { Drafted, Fate }
+import ./template { DetailName, Details, Line }
+
+// A passage, with the details that the agent filled it in with.
+pub data Source { lines: List<Line>, details: Details }
+
+// Some consecutive lines of a passage, counted from 0.
+pub data Span { start: Size, end: Size } where start <= end
+
+// A passage's line that reached the customer as the reply's line number `line`, counted from 1.
+pub data Trace { span: Span, line: Int, is_edited: Bool }
+
+// A removed line has no trace. `confirmed` names the details that went out in a kept line. The
+// agent may have changed the others by hand, or held them back on purpose.
+pub data Tracking { details: Details, confirmed: List<DetailName>, traces: List<Trace> }
+
+// Returns one Tracking for each source.
+pub fn track(sources: [Source], reply: Str) -> List<Tracking> {
+  draft = sources.flat_map(source => source.lines.map(line => Drafted(line, source.details)))
+  fates = alignment.align(draft, reply.lines())
+  var trackings = List<Tracking>(), start = 0
+  for source in sources {
+    end = start + source.lines.size
+    trackings.push(tracking_of(source, fates[start..end]))
+    start = end
+  }
+
+  trackings
+}
+
+fn tracking_of(source: Source, fates: [Fate]) -> Tracking {
+  var traces = List<Trace>(), confirmed = List<DetailName>()
+  for i, fate in fates {
+    span = Span { start: i, end: i + 1 }
+    match fate {
+      :kept(at) => {
+        traces.push(Trace { span, line: at + 1, is_edited: false })
+        for name in source.lines[i].blanks() {
+          if source.details.has(name) { confirmed.push_unique(name) }
+        }
+      }
+      :edited(at) => traces.push(Trace { span, line: at + 1, is_edited: true })
+      :removed => {}
+    }
+  }
+
+  Tracking { details: source.details, confirmed, traces }
+}

@@ -49,3 +49,12 @@ pub fn reply(
   body = json.object().put("text", lines.join("\n")).put("sources", sources)
   agent.post("{path}/replies", body.finish())
 }
+
+data Wording is json.Json { line: Int, text: Text }
+
+// Replaces lines of that version of a passage.
+pub fn correct(agent: TestClient, passage: Str, version: Int, lines: [(Int, Text)]) -> Reply {
+  wordings = lines.map(((line, text)) => Wording { line, text })
+  body = json.object().put("version", version).put("reason", "Mistake {version}")
+  agent.post("/passages/{passage}/corrections", body.put("lines", wordings).finish())
+}

@@ -11,6 +11,7 @@ fn set_up_customer(name: Str) -> Customer {
   path = open_conversation(owner)
   _ = agent.post("/passages/{passage}/draft", `{"details":{"user":"someone","project":"astro"}}`)
   _ = desk.reply(agent, path, [passage], ["cd /home/{name}", "make -j"], [("user", name)])
+  _ = desk.correct(agent, passage, 1, [(1, `cd /work/{{user}}`), (2, "make all")])
   _ = owner.post("{path}/read", `{"through":1}`)
   Customer {
     people: [owner],

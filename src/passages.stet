@@ -5,7 +5,8 @@ import server/http { Created, Reply, Request, Response, Staff }
 import server/verbs { Verbs }
 import ./access
 import ./paging { Listing, Wanted }
-import ./state { database, Passage, State, Title, Version }
+import ./revision
+import ./state { database, Fix, Passage, Reason, State, Title, Version }
 import ./template { DetailName, Details, Line }
 
 pub fn add_routes(edit router: http.Router<Text>) {
@@ -13,6 +14,7 @@ pub fn add_routes(edit router: http.Router<Text>) {
   router.read("GET /passages", list)
   router.read("GET /passages/:id", show)
   router.read("POST /passages/:id/draft", draft)
+  router.write("POST /passages/:id/corrections", correct)
 }
 
 const max_bytes = 10_000
@@ -107,5 +109,48 @@ fn draft(_: Staff<Text>, request: Request, id: Str, wanted: DraftFor) -> Draft {
       text: template.fill(lines, wanted.details),
       missing: template.missing(lines, wanted.details),
     }
+  })
+}
+
+// `text` may have several lines, or be empty to withdraw the line.
+data NewWording { line: Int, text: PassageText }
+type NewWordings = List<NewWording> where 1 <= it.size <= max_lines
+data NewFix is Json { version: Int, reason: Reason, lines: NewWordings }
+
+fn replacements_in(lines: [Line], wordings: [NewWording]) -> Map<Int, List<Line>> {
+  var replacements = Map<Int, List<Line>>()
+  for NewWording { line, text } in wordings {
+    if not (1 <= line <= lines.size) or lines[line - 1].source().is_blank() {
+      fail error.bad_request("The passage has no text on such a line.", code: "no_such_line")
+    }
+
+    if replacements.has(line - 1) {
+      fail error.bad_request("A line is corrected twice.", code: "repeated_line")
+    }
+
+    wording = if text.is_blank() { List<Line>() } else { parse(text) }
+    if wording == [lines[line - 1]] {
+      fail error.bad_request("A line already has that wording.", code: "unchanged_line")
+    }
+
+    replacements[line - 1] = wording
+  }
+
+  replacements
+}
+
+fn correct(caller: Staff<Text>, request: Request, id: Str, new: NewFix) -> Response {
+  database.write(request, caller, (state, tx) => {
+    state.check_is_latest(id, new.version)
+    faulty = state.version(id, new.version).lines
+    revised = revision.revise(faulty, replacements_in(faulty, new.lines))
+    check_size(revised.lines)
+
+    latest = new.version + 1
+    fix = Fix { reason: new.reason, starts: revised.starts }
+    version = Version { author: access.author(tx), at: tx.now, lines: revised.lines, fix }
+    state.versions.insert((id, latest), version)
+    _ = state.passages.update(id, passage => passage.latest = latest)
+    Created(view_of(state, id)).respond()
   })
 }

@@ -1,3 +1,4 @@
+import tasks
 import server/scenarios
 import ./desk { new_agent, save_passage, with_server }
 
@@ -38,5 +39,48 @@ test "a passage that's empty or too large is refused" {
       body = json.object().put("title", "Jobs").put("text", text).finish()
       expect gus.post("/passages", body).status() == status
     }
+  })
+}
+
+test "a correction makes a new version" {
+  with_server(() => {
+    gus = new_agent("gus")
+    id = save_passage(gus, ["make", "rm -r src", "sbatch job.sh"])
+    expect desk.correct(gus, id, 1, [(2, ""), (1, "module load gcc\nmake")]).int_at("version") == 2
+    drafted = gus.post("/passages/{id}/draft", `{}`)
+    expect drafted.text_at("text") == "module load gcc\nmake\nsbatch job.sh"
+  })
+}
+
+test "a correction has to change lines that the passage has, and keep it within its size" {
+  with_server(() => {
+    gus = new_agent("gus")
+    id = save_passage(gus, ["make", "", "sbatch job.sh"])
+    cases: List<(List<(Int, Text)>, Text)> = [
+      ([(0, "a")], "no_such_line"),
+      ([(2, "a")], "no_such_line"),
+      ([(4, "a")], "no_such_line"),
+      ([(1, "a"), (1, "b")], "repeated_line"),
+      ([(1, "make")], "unchanged_line"),
+      ([(1, "a\n".repeat(199))], "passage_too_large"),
+    ]
+
+    for (lines, code) in cases {
+      expect desk.correct(gus, id, 1, lines).text_at("error") == code
+    }
+
+    expect gus.get("/passages/{id}").int_at("version") == 1
+  })
+}
+
+test "of two agents who correct the same version at once, one is told that it changed" {
+  with_server(() => {
+    agents = [new_agent("gus"), new_agent("hal")]
+    id = save_passage(agents[0], ["make"])
+    statuses = simulate(only: [], () => tasks.map_index(2, i => {
+      desk.correct(agents[i], id, 1, [(1, "make -j{i}")]).status()
+    }))
+
+    expect statuses.sorted() == [201, 409]
   })
 }

@@ -55,6 +55,8 @@ fn send(caller: Staff<Text>, request: Request, id: Str, new: NewReply) -> Respon
 
     var views = List<SourceView>()
     for i, NamedSource { passage, version, .. } in new.sources {
+      // An older version has a known mistake, and its correction may have gone out already.
+      state.check_is_latest(passage, version)
       state.usages.insert((id, number, i), Usage {
         passage,
         version,

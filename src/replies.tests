@@ -28,3 +28,14 @@ test "a reply with an unknown source, or none stated, isn't sent" {
     expect ann.get("{path}/messages").int_at("items.size") == 1
   })
 }
+
+test "a reply that was drafted before a correction isn't sent" {
+  with_server(() => {
+    (ann, gus) = (sign_up("ann"), new_agent("gus"))
+    (path, passage) = (open_conversation(ann), save_passage(gus, ["make"]))
+    _ = desk.correct(gus, passage, 1, [(1, "make all")])
+    expect desk.reply(gus, path, [passage], ["make"]).text_at("error") == "passage_changed"
+    expect ann.get("{path}/messages").int_at("items.size") == 1
+    expect desk.reply(gus, path, [passage], ["make all"], version: 2).status() == 201
+  })
+}

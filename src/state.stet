@@ -1,4 +1,5 @@
 // The stored data, and the rules that every change to it follows.
+import error
 import server/saved_state { Tx }
 import server/store
 import ./template { Line }
@@ -12,6 +13,7 @@ pub const agent_role = 1
 pub const admin_role = 2
 
 pub type Title = Text where 1 <= it.size <= 300
+pub type Reason = Text where 1 <= it.size <= 2_000
 pub type MessageText = Text where 1 <= it.size <= 20_000
 
 pub data Conversation {
@@ -54,7 +56,11 @@ pub MessageIndexes is store.Indexes<MessageKey, Message> {
 // Its versions are numbered from 1 to `latest`.
 pub data Passage { title: Title, latest: Int }
 
-pub data Version { author: Person, at: Moment, lines: List<Line> }
+// Every version but the first has a `fix`.
+pub data Version { author: Person, at: Moment, lines: List<Line>, fix: Fix? = none }
+
+// Why a version was made, in words for customers, and the `starts` from `revision.revise`.
+pub data Fix { reason: Reason, starts: List<Size> }
 
 // One use of a passage in a reply. Its traces' spans are lines of that `version`.
 pub data Usage { passage: Text, version: Int, agent: Person, tracking: Tracking }
@@ -86,6 +92,13 @@ pub fn State.message(self, id: Str, number: Int) -> Message {
 
 pub fn State.version(self, passage: Str, number: Int) -> Version {
   @versions.get((passage, number)) else panic("a passage has every version up to its latest")
+}
+
+// Fails with 404 if there's no such passage, and with 409 if `version` isn't its latest.
+pub fn State.check_is_latest(self, passage: Str, version: Int) {
+  if error.found(@passages.get(passage)).latest != version {
+    fail error.conflict("That isn't the passage's latest version.", code: "passage_changed")
+  }
 }
 
 // Adds a message at the end of a conversation, and returns its number.

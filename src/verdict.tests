@@ -1,0 +1,25 @@
+import ./template { Details }
+import ./tracking { Span }
+
+// What becomes of correcting `cd /home/{{user}}` to `fixed`, for a customer who has `current`.
+fn verdict_on(fixed: Str, current: Str, is_edited: Bool) -> Verdict? {
+  var details = Details()
+  details["user"] = "ann"
+  details["project"] = "astro"
+  trace = Trace { span: Span { start: 0, end: 1 }, line: 1, is_edited }
+  tracking = Tracking { details, confirmed: ["user"], traces: [trace] }
+  change = try change_for(tracking, [Line.parse(`cd /home/{{user}}`)], [Line.parse(fixed)])
+  judge(trace, change, current)
+}
+
+test verdict_on {
+  `cd /work/{{user}}`, "cd /home/ann", false    => some(:send)
+  `cd /home/{{user}}`, "cd /home/ann/a", true   => none
+  `cd /home/ann`, "cd /home/ann", false         => none
+  `cd /work/{{user}}`, "cd /home/ann/a", true   => some(:ask_agent(:edited))
+  `cd /work/{{user}}`, "cd /home/ann", true     => some(:ask_agent(:edited))
+  `cd /work/{{user}}`, "cd /work/ann", true     => some(:already_right)
+  `cd /work/{{user}}`, "cd /old/ann", false     => some(:ask_agent(:other_wording))
+  `cd /work/{{group}}`, "cd /home/ann", false   => some(:ask_agent(:needs_detail))
+  `cd /work/{{project}}`, "cd /home/ann", false => some(:ask_agent(:needs_detail))
+}

@@ -58,3 +58,16 @@ pub fn correct(agent: TestClient, passage: Str, version: Int, lines: [(Int, Text
   body = json.object().put("version", version).put("reason", "Mistake {version}")
   agent.post("/passages/{passage}/corrections", body.put("lines", wordings).finish())
 }
+
+// The new wording of each correction that a conversation shows.
+pub fn corrections(reader: TestClient, path: Str) -> List<Text> {
+  var found = List<Text>(), from = ""
+  loop {
+    page = json.parse(reader.get("{path}/messages?limit=200&from={from}").body)
+    for item in page.at("items").items() {
+      if item.at("type").text() == "correction" { found.push(item.at("now").text()) }
+    }
+
+    from = page.at("next").opt_text() else return found
+  }
+}

@@ -14,12 +14,14 @@ import ./conversations
 import ./passages
 import ./replies
 import ./state { admin_role, agent_role, database }
+import ./sweep
 
 fn add_routes(edit router: http.Router<Text>) {
   accounts.add_routes(edit router)
   conversations.add_routes(edit router)
   passages.add_routes(edit router)
   replies.add_routes(edit router)
+  sweep.start(edit router)
   router.health("/healthz", () => true)
 }
 

@@ -2,12 +2,23 @@
 import json { Json }
 import server/http { Created, Reply, Response }
 import ./paging { Listing, Wanted }
-import ./state { Message, State }
+import ./state { Correction, Message, State }
 
-pub type MessageView = question(TextView) | reply(TextView)
+pub type MessageView = question(TextView) | reply(TextView) | correction(CorrectionView)
 pub MessageView is Json { tag = :member("type") }
 
 pub data TextView { number: Int, at: Moment, from: Text, text: Text }
+
+pub data CorrectionView {
+  number: Int,
+  at: Moment,
+  from: Text?,
+  reply: Int,
+  line: Int,
+  was: Text,
+  now: Text,
+  reason: Text,
+}
 
 fn view_of(number: Int, message: Message) -> MessageView {
   at = message.at
@@ -15,6 +26,8 @@ fn view_of(number: Int, message: Message) -> MessageView {
     :question(asked) =>
       :question(TextView { number, at, from: asked.customer.name, text: asked.text })
     :reply(reply) => :reply(TextView { number, at, from: reply.agent.name, text: reply.text })
+    :correction(Correction { reply, line, was, now, reason, agent }) =>
+      :correction(CorrectionView { number, at, from: agent?.name, reply, line, was, now, reason })
   }
 }
 

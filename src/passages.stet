@@ -48,6 +48,7 @@ data PassageView is Json {
   at: Moment,
   lines: List<LineView>,
   details: List<DetailName>,
+  is_correcting: Bool,
 }
 
 fn view_of(state: State, id: Str) -> PassageView {
@@ -62,6 +63,7 @@ fn view_of(state: State, id: Str) -> PassageView {
     at: version.at,
     lines: List.filled_by(lines.size, i => LineView { line: i + 1, text: lines[i].source() }),
     details: template.missing(lines, Details()),
+    is_correcting: passage.sweep_at is not none,
   }
 }
 
@@ -150,7 +152,11 @@ fn correct(caller: Staff<Text>, request: Request, id: Str, new: NewFix) -> Respo
     fix = Fix { reason: new.reason, starts: revised.starts }
     version = Version { author: access.author(tx), at: tx.now, lines: revised.lines, fix }
     state.versions.insert((id, latest), version)
-    _ = state.passages.update(id, passage => passage.latest = latest)
+    _ = state.passages.update(id, passage => {
+      passage.latest = latest
+      passage.sweep_at = tx.now
+    })
+
     Created(view_of(state, id)).respond()
   })
 }

@@ -7,6 +7,6 @@ test "a line is followed as it's split, moved down and removed" {
 
   for i, expected in ["a1 a3 a4", "", "c"] {
     span = follow(follow(Span { start: i, end: i + 1 }, second.starts), third.starts)
-    expect third.lines[span.start..span.end] == lines_of(expected)
+    expect span.of(third.lines) == lines_of(expected)
   }
 }

@@ -35,26 +35,46 @@ pub ConversationIndexes is store.Indexes<Text, Conversation> {
 }
 
 pub data Message { at: Moment, body: Body }
-pub type Body = question(Question) | reply(AgentReply)
+pub type Body = question(Question) | reply(AgentReply) | correction(Correction)
 pub data Question { customer: Person, text: MessageText }
 pub data AgentReply { agent: Person, text: MessageText }
+
+// New wording for a line of an earlier reply. `now` may have several lines, and is empty if the
+// line is withdrawn. `agent` is none if the correction was sent automatically.
+pub data Correction { reply: Int, line: Int, was: Text, now: Text, reason: Reason, agent: Person? }
+
+// A line of a reply, counted from 1.
+pub data Place { conversation: Text, reply: Int, line: Int }
+pub Place is Ordered
+
+pub fn Correction.place(self, conversation: Str) -> Place {
+  Place { conversation, reply: @reply, line: @line }
+}
 
 // A conversation's id and a message's number in it.
 pub type MessageKey = (Text, Int)
 
-pub data MessageIndexes { asked_by: store.Index<Text> }
+pub data MessageIndexes { asked_by: store.Index<Text>, corrects: store.Index<Place> }
 
 pub MessageIndexes is store.Indexes<MessageKey, Message> {
-  fn add_keys(edit self, _key: MessageKey, message: Message) {
+  fn add_keys(edit self, key: MessageKey, message: Message) {
     match message.body {
       :question(question) => @asked_by.add(question.customer.id)
       :reply(_) => {}
+      :correction(correction) => @corrects.add(correction.place(key.0))
     }
   }
 }
 
-// Its versions are numbered from 1 to `latest`.
-pub data Passage { title: Title, latest: Int }
+// Its versions are numbered from 1 to `latest`. It has a `sweep_at` while its corrections are on
+// their way.
+pub data Passage { title: Title, latest: Int, sweep_at: Moment? = none }
+
+pub data PassageIndexes { sweep: store.Due }
+
+pub PassageIndexes is store.Indexes<Text, Passage> {
+  fn add_keys(edit self, _id: Text, passage: Passage) { @sweep.add(passage.sweep_at) }
+}
 
 // Every version but the first has a `fix`.
 pub data Version { author: Person, at: Moment, lines: List<Line>, fix: Fix? = none }
@@ -68,13 +88,21 @@ pub data Usage { passage: Text, version: Int, agent: Person, tracking: Tracking 
 // The reply's MessageKey, and the passage's position among its sources.
 pub type UsageKey = (Text, Int, Int)
 
+pub data UsageIndexes { version: store.Index<(Text, Int)> }
+
+pub UsageIndexes is store.Indexes<UsageKey, Usage> {
+  fn add_keys(edit self, _key: UsageKey, usage: Usage) {
+    @version.add((usage.passage, usage.version))
+  }
+}
+
 pub type State {
   pub conversations: store.Table<Text, Conversation, store.InMemory, ConversationIndexes> =
     store.Table(),
   pub messages: store.Table<MessageKey, Message, store.InMemory, MessageIndexes> = store.Table(),
-  pub passages: store.Table<Text, Passage> = store.Table(),
+  pub passages: store.Table<Text, Passage, store.InMemory, PassageIndexes> = store.Table(),
   pub versions: store.Table<(Text, Int), Version> = store.Table(),
-  pub usages: store.Table<UsageKey, Usage> = store.Table(),
+  pub usages: store.Table<UsageKey, Usage, store.InMemory, UsageIndexes> = store.Table(),
 }
 
 pub State is store.Tables
@@ -121,7 +149,7 @@ pub State is saved_state.Stored {
 
   fn rules(before: State, after: State, edit tx: Tx) {
     // A new table won't compile until it's listed here.
-    State { conversations, messages, passages: _, versions, usages: _ } = after
+    State { conversations, messages, passages: _, versions, usages } = after
 
     stays_with_customer = conversations.all_changes(before.conversations, (_, was, now) => {
       now?.customer.id == some(was?.customer.id else tx.user_id)
@@ -142,10 +170,26 @@ pub State is saved_state.Stored {
       some(:question(question)) => question.customer.id == tx.user_id
         and conversations.get(id)?.customer.id == some(tx.user_id)
       some(:reply(reply)) => reply.agent.id == tx.user_id and tx.role >= agent_role
+      some(:correction(correction)) => correction.agent is none
+        or (correction.agent?.id == some(tx.user_id) and tx.role >= agent_role)
       none => true
     })
 
     tx.guard_rule("a message comes from its sender, who may write there", true_senders)
+
+    only_to_recipients = messages.all_changes(before.messages, ((id, _), _, now) => {
+      some(:correction(correction)) = now?.body else return true
+      usages.all()
+        .under((id, correction.reply))
+        .any(row => row.value().tracking.traces.any(trace => {
+          trace.line == correction.line and (correction.agent is not none or not trace.is_edited)
+        }))
+    })
+
+    tx.guard_rule(
+      "a correction is to a line that was sent, and by an agent if edited",
+      only_to_recipients,
+    )
 
     versions_are_fixed = versions.all_changes(before.versions, (_, was, _) => {
       was is none and tx.role >= agent_role

@@ -8,6 +8,8 @@ pub data Source { lines: List<Line>, details: Details }
 // Some consecutive lines of a passage, counted from 0.
 pub data Span { start: Size, end: Size } where start <= end
 
+pub fn Span.of(self, lines: [Line]) -> [Line] { lines[@start..@end] }
+
 // A passage's line that reached the customer as the reply's line number `line`, counted from 1.
 pub data Trace { span: Span, line: Int, is_edited: Bool }
 

@@ -1,0 +1,32 @@
+// Puts a correction into a conversation.
+import ./state { Correction, Message, Person, Place, Reason, State }
+
+// The latest correction to a line, and its number in the conversation.
+fn latest_correction(state: State, place: Place) -> (Int, Correction)? {
+  latest = state.messages.all_with_key(it => it.corrects, place).reversed().limit(1).to_list()
+  ((_, number), message) = try latest.first()
+  :correction(correction) = message.body else panic("only corrections are in this index")
+  (number, correction)
+}
+
+// The wording that the customer was last given for a line, whether or not they've read it.
+pub fn current_wording(state: State, place: Place) -> Text {
+  if latest_correction(state, place) is some((_, correction)) { return correction.now }
+  :reply(reply) =
+    state.message(place.conversation, place.reply).body else panic("a place is in a reply")
+  reply.text.lines()[place.line - 1]
+}
+
+// Returns the new message's number. `agent` is none if nobody had to look at the correction.
+pub fn deliver(
+  edit state: State,
+  place: Place,
+  wording: Str,
+  reason: Reason,
+  agent: Person?,
+  at: Moment,
+) -> Int {
+  was = current_wording(state, place)
+  correction = Correction { reply: place.reply, line: place.line, was, now: wording, reason, agent }
+  state.append(place.conversation, Message { at, body: :correction(correction) })
+}

@@ -1,0 +1,98 @@
+import tasks
+import server/scenarios { wait }
+import ./desk { corrections, new_agent, open_conversation, save_passage, sign_up, with_server }
+
+with scenarios
+
+const advice: [Str] = ["module load gcc", `sbatch -A {{project}} --mem=4 job.sh`]
+const better = `sbatch -A {{project}} --mem=4G job.sh`
+
+test "a correction reaches those who were sent the line, with their own details" {
+  with_server(() => {
+    (ann, bo, cy, gus) = (sign_up("ann"), sign_up("bo"), sign_up("cy"), new_agent("gus"))
+    (for_ann, for_bo, for_cy) =
+      (open_conversation(ann), open_conversation(bo), open_conversation(cy))
+    passage = save_passage(gus, advice)
+    odd = `"é" {{x}} \1`
+    _ = desk.reply(
+      gus,
+      for_ann,
+      [passage],
+      ["Hi", "sbatch -A astro --mem=4 job.sh"],
+      [("project", "astro")],
+    )
+    _ = desk.reply(gus, for_bo, [passage], ["sbatch -A {odd} --mem=4 job.sh"], [("project", odd)])
+    _ = desk.reply(gus, for_cy, [passage], ["module load gcc"], [("project", "bio")])
+    original = ann.get("{for_ann}/messages").json_at("items.1")
+
+    expect desk.correct(gus, passage, 1, [(2, better)]).json_at("is_correcting") == "true"
+    wait(5s)
+    expect gus.get("/passages/{passage}").json_at("is_correcting") == "false"
+    expect corrections(ann, for_ann) == ["sbatch -A astro --mem=4G job.sh"]
+    expect corrections(bo, for_bo) == ["sbatch -A {odd} --mem=4G job.sh"]
+    expect corrections(cy, for_cy).is_empty()
+
+    shown = ann.get("{for_ann}/messages")
+    expect shown.json_at("items.1") == original
+    expect shown.int_at("items.2.reply") == 2 and shown.int_at("items.2.line") == 2
+    expect shown.text_at("items.2.was") == "sbatch -A astro --mem=4 job.sh"
+    expect shown.text_at("items.2.reason") == "Mistake 1"
+  })
+}
+
+test "a line is followed when a correction moves, splits or withdraws it" {
+  with_server(() => {
+    (ann, gus) = (sign_up("ann"), new_agent("gus"))
+    (path, passage) = (open_conversation(ann), save_passage(gus, ["sinfo", "make", "rm -r src"]))
+    _ = desk.reply(gus, path, [passage], ["make", "rm -r src"])
+    _ = desk.correct(gus, passage, 1, [(1, "sinfo\nsqueue"), (2, "cd a\nmake")])
+    wait(5s)
+    _ = ann.post("{path}/read", `{"through":3}`)
+    _ = desk.correct(gus, passage, 2, [(3, "cd b"), (5, "")])
+    wait(5s)
+    expect corrections(ann, path) == ["cd a\nmake", "cd b\nmake", ""]
+  })
+}
+
+test "a correction reaches more replies than fit in one step" {
+  with_server(() => {
+    (ann, gus) = (sign_up("ann"), new_agent("gus"))
+    (path, passage) = (open_conversation(ann), save_passage(gus, ["make"]))
+    for _ in 0..usages_per_step + 1 { _ = desk.reply(gus, path, [passage], ["make"]) }
+    _ = desk.correct(gus, passage, 1, [(1, "make all")])
+    wait(5s)
+    expect corrections(ann, path).size == usages_per_step + 1
+  })
+}
+
+test "whatever fails, a correction arrives once" {
+  with_server(() => {
+    (ann, gus) = (sign_up("ann"), new_agent("gus"))
+    (path, passage) = (open_conversation(ann), save_passage(gus, ["make"]))
+    for _ in 0..2 { _ = desk.reply(gus, path, [passage], ["make"]) }
+    simulate(() => {
+      _ = desk.correct(gus, passage, 1, [(1, "make all")])
+      wait(1s)
+    })
+
+    // The agent may have had no response, and sends it again.
+    _ = desk.correct(gus, passage, 1, [(1, "make all")])
+    wait(2m)
+    expect corrections(ann, path) == ["make all", "make all"]
+    expect ann.get("{path}/messages").int_at("items.4.number") == 5
+  })
+}
+
+test "a reply that races a correction is either refused or corrected" {
+  with_server(() => {
+    (ann, gus, hal) = (sign_up("ann"), new_agent("gus"), new_agent("hal"))
+    (path, passage) = (open_conversation(ann), save_passage(gus, ["make"]))
+    statuses = simulate(only: [], () => tasks.map_index(2, i => match i {
+      0 => desk.reply(gus, path, [passage], ["make"]).status()
+      else => desk.correct(hal, passage, 1, [(1, "make all")]).status()
+    }))
+
+    wait(5s)
+    expect (statuses, corrections(ann, path).size) is ([201, 201], 1) | ([409, 201], 0)
+  })
+}

@@ -17,6 +17,17 @@ pub fn current_wording(state: State, place: Place) -> Text {
   reply.text.lines()[place.line - 1]
 }
 
+// An unread correction is replaced, and the new one starts from the wording that the customer
+// knows.
+fn merge(take new: Correction, previous: (Int, Correction)?, read_through: Int) -> Correction {
+  (number, earlier) = previous else return new
+  if number <= read_through {
+    new
+  } else {
+    Correction { ..new, was: earlier.was, replaces: number }
+  }
+}
+
 // Returns the new message's number. `agent` is none if nobody had to look at the correction.
 pub fn deliver(
   edit state: State,
@@ -27,6 +38,8 @@ pub fn deliver(
   at: Moment,
 ) -> Int {
   was = current_wording(state, place)
-  correction = Correction { reply: place.reply, line: place.line, was, now: wording, reason, agent }
+  new = Correction { reply: place.reply, line: place.line, was, now: wording, reason, agent }
+  read_through = state.conversation(place.conversation).read_through
+  correction = merge(new, latest_correction(state, place), read_through)
   state.append(place.conversation, Message { at, body: :correction(correction) })
 }

@@ -26,14 +26,16 @@ fn view_of(number: Int, message: Message) -> MessageView {
     :question(asked) =>
       :question(TextView { number, at, from: asked.customer.name, text: asked.text })
     :reply(reply) => :reply(TextView { number, at, from: reply.agent.name, text: reply.text })
-    :correction(Correction { reply, line, was, now, reason, agent }) =>
+    :correction(Correction { reply, line, was, now, reason, agent, .. }) =>
       :correction(CorrectionView { number, at, from: agent?.name, reply, line, was, now, reason })
   }
 }
 
 pub fn page(state: State, conversation: Str, wanted: Wanted) -> Listing<MessageView> {
   rows = state.messages.all().under(conversation)
-  paging.listing(rows.page(wanted.from, wanted.limit, ((_, number), row) => view_of(number, row)))
+  paging.listing(rows.page(wanted.from, wanted.limit, (key, message) => {
+    if state.is_shown(key) { some(view_of(key.1, message)) } else { none }
+  }))
 }
 
 // The response to a request that added a message.

@@ -40,8 +40,17 @@ pub data Question { customer: Person, text: MessageText }
 pub data AgentReply { agent: Person, text: MessageText }
 
 // New wording for a line of an earlier reply. `now` may have several lines, and is empty if the
-// line is withdrawn. `agent` is none if the correction was sent automatically.
-pub data Correction { reply: Int, line: Int, was: Text, now: Text, reason: Reason, agent: Person? }
+// line is withdrawn. `agent` is none if the correction was sent automatically. `replaces` is the
+// number of an unread correction to the same line, which is then kept but no longer shown.
+pub data Correction {
+  reply: Int,
+  line: Int,
+  was: Text,
+  now: Text,
+  reason: Reason,
+  agent: Person?,
+  replaces: Int? = none,
+}
 
 // A line of a reply, counted from 1.
 pub data Place { conversation: Text, reply: Int, line: Int }
@@ -54,14 +63,21 @@ pub fn Correction.place(self, conversation: Str) -> Place {
 // A conversation's id and a message's number in it.
 pub type MessageKey = (Text, Int)
 
-pub data MessageIndexes { asked_by: store.Index<Text>, corrects: store.Index<Place> }
+pub data MessageIndexes {
+  asked_by: store.Index<Text>,
+  corrects: store.Index<Place>,
+  replaces: store.Index<MessageKey>,
+}
 
 pub MessageIndexes is store.Indexes<MessageKey, Message> {
   fn add_keys(edit self, key: MessageKey, message: Message) {
     match message.body {
       :question(question) => @asked_by.add(question.customer.id)
       :reply(_) => {}
-      :correction(correction) => @corrects.add(correction.place(key.0))
+      :correction(correction) => {
+        @corrects.add(correction.place(key.0))
+        if correction.replaces is some(number) { @replaces.add((key.0, number)) }
+      }
     }
   }
 }
@@ -116,6 +132,10 @@ pub fn State.conversation(self, id: Str) -> Conversation {
 pub fn State.message(self, id: Str, number: Int) -> Message {
   @messages.get((id, number))
     else panic("the number came from the store, and no message is removed")
+}
+
+pub fn State.is_shown(self, key: MessageKey) -> Bool {
+  @messages.count_by(it => it.replaces, key) == 0
 }
 
 pub fn State.version(self, passage: Str, number: Int) -> Version {
@@ -190,6 +210,17 @@ pub State is saved_state.Stored {
       "a correction is to a line that was sent, and by an agent if edited",
       only_to_recipients,
     )
+
+    latest_is_shown = messages.all_changes(before.messages, ((id, _), _, now) => {
+      some(:correction(correction)) = now?.body else return true
+      read_through = conversations.get(id)?.read_through else return false
+      of_line = messages.all_with_key(it => it.corrects, correction.place(id))
+      unread = of_line.after((id, read_through)).keys()
+      unread.all(key => after.is_shown(key) == (unread.last() == some(key)))
+        and (correction.replaces is none or unread.any(key => correction.replaces == some(key.1)))
+    })
+
+    tx.guard_rule("only the latest of a line's unread corrections is shown", latest_is_shown)
 
     versions_are_fixed = versions.all_changes(before.versions, (_, was, _) => {
       was is none and tx.role >= agent_role

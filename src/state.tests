@@ -27,8 +27,17 @@ fn version(text: Str) -> Version {
 }
 
 // A correction to a line of message 2.
-fn correction(line: Int, agent: Person? = none) -> Message {
-  fixed = Correction { reply: 2, line, was: "make", now: "make all", reason: "A slip", agent }
+fn correction(line: Int, agent: Person? = none, replaces: Int? = none) -> Message {
+  fixed = Correction {
+    reply: 2,
+    line,
+    was: "make",
+    now: "make all",
+    reason: "A slip",
+    agent,
+    replaces,
+  }
+
   Message { at: Moment.epoch(), body: :correction(fixed) }
 }
 
@@ -110,4 +119,15 @@ test "a correction is to a line that was sent, and by an agent if edited" {
   expect not is_allowed("ann", state => _ = state.append("c", correction(2, person("ann"))))
   expect not is_allowed("gus", state => _ = state.append("c", correction(2, person("hal"))))
   expect not is_allowed("gus", state => _ = state.append("c", correction(3, person("gus"))))
+}
+
+fn correct_twice(edit state: State, replaces: Int?) {
+  _ = state.append("c", correction(1))
+  _ = state.append("c", correction(1, replaces: replaces))
+}
+
+test "only the latest of a line's unread corrections is shown" {
+  expect is_allowed("", state => correct_twice(edit state, 3))
+  expect not is_allowed("", state => correct_twice(edit state, none))
+  expect not is_allowed("", state => _ = state.append("c", correction(1, replaces: 2)))
 }

@@ -59,6 +59,10 @@ pub fn correct(agent: TestClient, passage: Str, version: Int, lines: [(Int, Text
   agent.post("/passages/{passage}/corrections", body.put("lines", wordings).finish())
 }
 
+pub fn answer(agent: TestClient, review: Str, was: Str, now: Str) -> Reply {
+  agent.post("/reviews/{review}/send", json.object().put("was", was).put("now", now).finish())
+}
+
 // The new wording of each correction that a conversation shows.
 pub fn corrections(reader: TestClient, path: Str) -> List<Text> {
   var found = List<Text>(), from = ""

@@ -13,6 +13,7 @@ import ./accounts
 import ./conversations
 import ./passages
 import ./replies
+import ./reviews
 import ./state { admin_role, agent_role, database }
 import ./sweep
 
@@ -21,6 +22,7 @@ fn add_routes(edit router: http.Router<Text>) {
   conversations.add_routes(edit router)
   passages.add_routes(edit router)
   replies.add_routes(edit router)
+  reviews.add_routes(edit router)
   sweep.start(edit router)
   router.health("/healthz", () => true)
 }

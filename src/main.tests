@@ -1,6 +1,6 @@
 import server/access_test { Customer }
 import server/request_search
-import server/scenarios
+import server/scenarios { wait }
 import ./desk { log_in, new_agent, open_conversation, save_passage, sign_up, with_server }
 
 // These tests find each route by themselves, starting from what this sends.
@@ -12,11 +12,18 @@ fn set_up_customer(name: Str) -> Customer {
   _ = agent.post("/passages/{passage}/draft", `{"details":{"user":"someone","project":"astro"}}`)
   _ = desk.reply(agent, path, [passage], ["cd /home/{name}", "make -j"], [("user", name)])
   _ = desk.correct(agent, passage, 1, [(1, `cd /work/{{user}}`), (2, "make all")])
+  wait(1s)
+  _ = desk.answer(agent, agent.get("/reviews").text_at("items.0.id"), "make -j", "make -j all")
+  _ = desk.correct(agent, passage, 2, [(2, "make install")])
+  wait(1s)
+  _ = agent.delete("/reviews/{agent.get("/reviews").text_at("items.0.id")}")
+  _ = desk.correct(agent, passage, 3, [(2, "make check")])
+  wait(1s)
   _ = owner.post("{path}/read", `{"through":1}`)
   Customer {
     people: [owner],
     staff: [log_in("boss"), agent],
-    staff_only: ["/agents/*", "/passages/*", "/conversations/:id/replies"],
+    staff_only: ["/agents/*", "/passages/*", "/reviews/*", "/conversations/:id/replies"],
     leavers: [(spare, spare.new_request("POST", "/logout", ""))],
   }
 }

@@ -4,6 +4,7 @@ import server/saved_state { Tx }
 import server/store
 import ./template { Line }
 import ./tracking { Tracking }
+import ./verdict { Doubt }
 
 // A member, with the name that they had at the time.
 pub data Person { id: Text, name: Text }
@@ -112,6 +113,31 @@ pub UsageIndexes is store.Indexes<UsageKey, Usage> {
   }
 }
 
+// A UsageKey, and a trace's position in that usage.
+pub type TraceKey = (Text, Int, Int, Int)
+
+// A correction that waits for an agent. `faulty` and `fixed` have the customer's details in them.
+pub data Review {
+  trace: TraceKey,
+  place: Place,
+  agent: Person,
+  passage: Text,
+  reason: Reason,
+  doubt: Doubt,
+  faulty: Text,
+  fixed: Text,
+  at: Moment,
+}
+
+pub data ReviewIndexes { trace: store.Index<TraceKey>, agent: store.Index<(Text, Moment)> }
+
+pub ReviewIndexes is store.Indexes<Text, Review> {
+  fn add_keys(edit self, _id: Text, review: Review) {
+    @trace.add_unique(review.trace)
+    @agent.add((review.agent.id, review.at))
+  }
+}
+
 pub type State {
   pub conversations: store.Table<Text, Conversation, store.InMemory, ConversationIndexes> =
     store.Table(),
@@ -119,6 +145,7 @@ pub type State {
   pub passages: store.Table<Text, Passage, store.InMemory, PassageIndexes> = store.Table(),
   pub versions: store.Table<(Text, Int), Version> = store.Table(),
   pub usages: store.Table<UsageKey, Usage, store.InMemory, UsageIndexes> = store.Table(),
+  pub reviews: store.Table<Text, Review, store.InMemory, ReviewIndexes> = store.Table(),
 }
 
 pub State is store.Tables
@@ -169,7 +196,7 @@ pub State is saved_state.Stored {
 
   fn rules(before: State, after: State, edit tx: Tx) {
     // A new table won't compile until it's listed here.
-    State { conversations, messages, passages: _, versions, usages } = after
+    State { conversations, messages, passages: _, versions, usages, reviews: _ } = after
 
     stays_with_customer = conversations.all_changes(before.conversations, (_, was, now) => {
       now?.customer.id == some(was?.customer.id else tx.user_id)

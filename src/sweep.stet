@@ -7,8 +7,8 @@ import server/jobs
 import server/saved_state { Tx }
 import ./delivery
 import ./revision
-import ./state { database, Place, State, UsageKey }
-import ./verdict
+import ./state { database, Place, Reason, Review, State, TraceKey, Usage, UsageKey }
+import ./verdict { Change }
 
 pub fn start(edit router: http.Router<Text>) {
   router.background(() => jobs.when_due(database, s => s.passages.times(it => it.sweep), sweep))
@@ -53,13 +53,43 @@ fn advance(edit state: State, edit tx: Tx, key: UsageKey) -> Int {
       else continue
 
     changed += 1
-    place = Place { conversation: key.0, reply: key.1, line: trace.line }
-    outcome = verdict.judge(trace, change, delivery.current_wording(state, place))
-    if outcome is :send {
-      _ = delivery.deliver(edit state, place, change.fixed, fix.reason, none, tx.now)
-    }
+    settle(edit state, edit tx, (key.0, key.1, key.2, i), usage, change, fix.reason)
   }
 
   state.usages.put(key, usage)
   changed
+}
+
+// Sends one trace's correction, or hands it to the agent.
+fn settle(
+  edit state: State,
+  edit tx: Tx,
+  key: TraceKey,
+  usage: Usage,
+  change: Change,
+  reason: Reason,
+) {
+  (conversation, reply, _, position) = key
+  trace = usage.tracking.traces[position]
+  place = Place { conversation, reply, line: trace.line }
+
+  // An open review is out of date now. Its id goes with it, so that it can't be answered.
+  outdated = state.reviews.find(it => it.trace, key)
+  if outdated is some((id, _)) { state.reviews.remove(id) }
+
+  match verdict.judge(trace, change, delivery.current_wording(state, place)) {
+    :send => _ = delivery.deliver(edit state, place, change.fixed, reason, none, tx.now)
+    :already_right => {}
+    :ask_agent(doubt) => state.reviews.insert(tx.new_id(), Review {
+      trace: key,
+      place,
+      agent: usage.agent,
+      passage: usage.passage,
+      reason,
+      doubt,
+      faulty: if outdated is some((_, review)) { review.faulty } else { change.faulty },
+      fixed: change.fixed,
+      at: tx.now,
+    })
+  }
 }

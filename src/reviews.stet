@@ -1,0 +1,97 @@
+// The routes for corrections that went back to an agent. Any agent may settle one, so that none is
+// stuck with someone who is away or has left.
+import error
+import json { Json }
+import server/http { Request, Response, Staff }
+import server/verbs { Verbs }
+import ./access
+import ./delivery
+import ./messages
+import ./paging { Listing, Wanted }
+import ./state { database, Reason, Review, State }
+import ./verdict { Doubt }
+
+pub fn add_routes(edit router: http.Router<Text>) {
+  router.read("GET /reviews", list)
+  router.write("POST /reviews/:id/send", send)
+  router.write("DELETE /reviews/:id", dismiss)
+}
+
+data ReviewView is Json {
+  id: Text,
+  agent: Text,
+  conversation: Text,
+  reply: Int,
+  line: Int,
+  passage: Text,
+  reason: Text,
+  why: Doubt,
+  faulty: Text,
+  was: Text,
+  suggested: Text,
+}
+
+fn view_of(state: State, id: Str, review: Review) -> ReviewView {
+  ReviewView {
+    id,
+    agent: review.agent.name,
+    conversation: review.place.conversation,
+    reply: review.place.reply,
+    line: review.place.line,
+    passage: review.passage,
+    reason: review.reason,
+    why: review.doubt,
+    faulty: review.faulty,
+    was: delivery.current_wording(state, review.place),
+    suggested: review.fixed,
+  }
+}
+
+data Whose is http.Query { all: Bool = false }
+
+fn list(
+  caller: Staff<Text>,
+  request: Request,
+  whose: Whose,
+  wanted: Wanted,
+) -> Listing<ReviewView> {
+  database.read(request, state => {
+    by_agent = state.reviews.all_by(it => it.agent)
+    rows = if whose.all { by_agent } else { by_agent.under(caller.id) }
+    paging.listing(rows.page(wanted.from, wanted.limit, (id, review) => view_of(state, id, review)))
+  })
+}
+
+// There's room for the largest passage, with the largest detail in every blank.
+type Wording = Text where it.size <= 60_000
+
+// `was` repeats the review's. Two reviews can be about one line, and the answer to the second
+// mustn't undo the first unseen.
+data Answer is Json { was: Text, now: Wording, reason: Reason? }
+
+fn send(caller: Staff<Text>, request: Request, id: Str, answer: Answer) -> Response {
+  database.write(request, caller, (state, tx) => {
+    Review { place, reason, .. } = error.found(state.reviews.get(id))
+    if answer.was != delivery.current_wording(state, place) {
+      fail error.conflict("The customer has other wording for that line.", code: "line_changed")
+    }
+
+    if answer.now == answer.was {
+      fail error.bad_request("The customer already has that wording.", code: "unchanged_line")
+    }
+
+    state.reviews.remove(id)
+    agent = access.author(tx)
+    number =
+      delivery.deliver(edit state, place, answer.now, answer.reason else reason, agent, tx.now)
+    messages.created(state, place.conversation, number)
+  })
+}
+
+fn dismiss(caller: Staff<Text>, request: Request, id: Str) -> Response {
+  database.write(request, caller, (state, _) => {
+    if not state.reviews.has(id) { fail error.not_found() }
+    state.reviews.remove(id)
+    http.empty(204)
+  })
+}

@@ -1,0 +1,84 @@
+import tasks
+import server/scenarios { TestClient, wait }
+import ./desk { corrections, new_agent, open_conversation, save_passage, sign_up, with_server }
+
+with scenarios
+
+data Case { ann: TestClient, gus: TestClient, path: Text, passage: Text }
+
+// Gus sends Ann `sent`, which he made from `lines`, and then those are corrected.
+fn corrected(lines: [Str], sent: Str, fixes: [(Int, Text)]) -> Case {
+  (ann, gus) = (sign_up("ann"), new_agent("gus"))
+  (path, passage) = (open_conversation(ann), save_passage(gus, lines))
+  _ = desk.reply(gus, path, [passage], [sent], [("user", "ann")])
+  _ = desk.correct(gus, passage, 1, fixes)
+  wait(5s)
+  Case { ann, gus, path, passage }
+}
+
+fn first_review(agent: TestClient) -> Text { agent.get("/reviews").text_at("items.0.id") }
+
+test "a correction that overlaps an edit goes back to the agent who made it" {
+  with_server(() => {
+    Case { ann, gus, path, .. } =
+      corrected([`cd /home/{{user}}`], "cd /home/ann/run", [(1, `cd /work/{{user}}`)])
+
+    hal = new_agent("hal")
+    expect corrections(ann, path).is_empty()
+    expect hal.get("/reviews").int_at("items.size") == 0
+    expect hal.get("/reviews?all=true").text_at("items.0.agent") == "gus"
+
+    listed = gus.get("/reviews")
+    expect ["why", "faulty", "was", "suggested"].map(field => listed.text_at("items.0.{field}"))
+      == ["edited", "cd /home/ann", "cd /home/ann/run", "cd /work/ann"]
+
+    id = first_review(gus)
+    expect desk.answer(gus, id, "cd /home/ann/run", "cd /home/ann/run").status() == 400
+    expect desk.answer(gus, id, "cd /home/ann/run", "cd /work/ann/run").text_at("from") == "gus"
+    expect corrections(ann, path) == ["cd /work/ann/run"]
+    expect gus.get("/reviews").int_at("items.size") == 0
+  })
+}
+
+test "a later correction replaces an open review, and a dismissed one sends nothing" {
+  with_server(() => {
+    Case { ann, gus, path, passage } = corrected(["make 1"], "make 1 -j", [(1, "make 2")])
+    outdated = first_review(gus)
+    _ = desk.correct(gus, passage, 2, [(1, "make 3")])
+    wait(5s)
+    listed = gus.get("/reviews")
+    expect listed.int_at("items.size") == 1 and listed.text_at("items.0.suggested") == "make 3"
+    expect listed.text_at("items.0.faulty") == "make 1"
+    expect desk.answer(gus, outdated, "make 1 -j", "make 2 -j").status() == 404
+
+    expect gus.delete("/reviews/{first_review(gus)}").status() == 204
+    expect gus.get("/reviews").int_at("items.size") == 0 and corrections(ann, path).is_empty()
+  })
+}
+
+test "a correction that needs a new detail waits for the agent, until it's taken back" {
+  with_server(() => {
+    Case { ann, gus, path, passage } = corrected(["quota"], "quota", [(1, `quota {{project}}`)])
+    expect gus.get("/reviews").text_at("items.0.why") == "needs_detail"
+    _ = desk.correct(gus, passage, 2, [(1, "quota")])
+    wait(5s)
+    expect gus.get("/reviews").int_at("items.size") == 0 and corrections(ann, path).is_empty()
+  })
+}
+
+test "when two lines were joined, one answer can't undo the other unseen" {
+  with_server(() => {
+    Case { ann, gus, path, .. } =
+      corrected(["cd a", "make"], "cd a; make", [(1, "cd b"), (2, "gmake")])
+    listed = gus.get("/reviews")
+    wordings = ["cd b; make", "cd a; gmake"]
+    statuses = simulate(only: [], () => tasks.map_index(2, i => {
+      desk.answer(gus, listed.text_at("items.{i}.id"), "cd a; make", wordings[i]).status()
+    }))
+
+    expect statuses.sorted() == [201, 409]
+    was = gus.get("/reviews").text_at("items.0.was")
+    expect desk.answer(gus, first_review(gus), was, "cd b; gmake").status() == 201
+    expect corrections(ann, path) == ["cd b; gmake"]
+  })
+}

@@ -12,6 +12,7 @@ import server/saved_state
 import ./accounts
 import ./conversations
 import ./passages
+import ./recipients
 import ./replies
 import ./reviews
 import ./state { admin_role, agent_role, database }
@@ -22,6 +23,7 @@ fn add_routes(edit router: http.Router<Text>) {
   conversations.add_routes(edit router)
   passages.add_routes(edit router)
   replies.add_routes(edit router)
+  recipients.add_routes(edit router)
   reviews.add_routes(edit router)
   sweep.start(edit router)
   router.health("/healthz", () => true)

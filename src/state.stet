@@ -138,6 +138,10 @@ pub ReviewIndexes is store.Indexes<Text, Review> {
   }
 }
 
+// A record of a line that a correction reached. Its key is the passage, the new version and an id.
+pub data Finding { place: Place, outcome: Outcome }
+pub type Outcome = sent | returned_to_agent | already_right
+
 pub type State {
   pub conversations: store.Table<Text, Conversation, store.InMemory, ConversationIndexes> =
     store.Table(),
@@ -146,6 +150,7 @@ pub type State {
   pub versions: store.Table<(Text, Int), Version> = store.Table(),
   pub usages: store.Table<UsageKey, Usage, store.InMemory, UsageIndexes> = store.Table(),
   pub reviews: store.Table<Text, Review, store.InMemory, ReviewIndexes> = store.Table(),
+  pub findings: store.Table<(Text, Int, Text), Finding> = store.Table(),
 }
 
 pub State is store.Tables
@@ -196,7 +201,8 @@ pub State is saved_state.Stored {
 
   fn rules(before: State, after: State, edit tx: Tx) {
     // A new table won't compile until it's listed here.
-    State { conversations, messages, passages: _, versions, usages, reviews: _ } = after
+    State { conversations, messages, passages: _, versions, usages, reviews: _, findings: _ } =
+      after
 
     stays_with_customer = conversations.all_changes(before.conversations, (_, was, now) => {
       now?.customer.id == some(was?.customer.id else tx.user_id)

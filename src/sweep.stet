@@ -7,8 +7,10 @@ import server/jobs
 import server/saved_state { Tx }
 import ./delivery
 import ./revision
-import ./state { database, Place, Reason, Review, State, TraceKey, Usage, UsageKey }
-import ./verdict { Change }
+import ./state {
+  database, Finding, Outcome, Place, Reason, Review, State, TraceKey, Usage, UsageKey,
+}
+import ./verdict { Change, Verdict }
 
 pub fn start(edit router: http.Router<Text>) {
   router.background(() => jobs.when_due(database, s => s.passages.times(it => it.sweep), sweep))
@@ -77,7 +79,10 @@ fn settle(
   outdated = state.reviews.find(it => it.trace, key)
   if outdated is some((id, _)) { state.reviews.remove(id) }
 
-  match verdict.judge(trace, change, delivery.current_wording(state, place)) {
+  decided = verdict.judge(trace, change, delivery.current_wording(state, place))
+  finding = Finding { place, outcome: outcome_of(decided) }
+  state.findings.insert((usage.passage, usage.version, tx.new_id()), finding)
+  match decided {
     :send => _ = delivery.deliver(edit state, place, change.fixed, reason, none, tx.now)
     :already_right => {}
     :ask_agent(doubt) => state.reviews.insert(tx.new_id(), Review {
@@ -92,4 +97,10 @@ fn settle(
       at: tx.now,
     })
   }
+}
+
+table outcome_of(decided: Verdict) -> Outcome {
+  :send          => :sent
+  :already_right => :already_right
+  :ask_agent(_)  => :returned_to_agent
 }

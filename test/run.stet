@@ -1,0 +1,142 @@
+// Runs the built server on its largest inputs, and kills it in the middle of a large correction.
+import error
+import exec
+import json { Json }
+import settings
+import tasks
+import web
+
+data Joined is Json { token: Text }
+data Saved is Json { id: Text }
+data Sent is Json { number: Int }
+data Progress is Json { is_correcting: Bool }
+data Item is Json { number: Int = 0, now: Text? }
+data Page is Json { items: List<Item>, next: Text? }
+data Source is Json { passage: Text, version: Int = 1, details: Map<Text, Text> }
+data Wording is Json { line: Int, text: Text }
+
+const password = "a long password"
+
+// Starts the server, and waits until it says that it's ready.
+fn start() -> exec.Child {
+  program = settings.program("PROGRAM") else panic("PROGRAM isn't set")
+  options = exec.Start {
+    output: :pipe,
+    error: :inherit,
+    settings: [
+      exec.EnvVar { name: "ADMIN_NAME", value: "boss" },
+      exec.EnvVar { name: "ADMIN_PASSWORD", value: password },
+    ],
+    overrides: exec.any_environment(),
+  }
+
+  :started(server) = exec.start(program, options) else panic("the server didn't start")
+  if Exec.stream(server, :output)?.next() is none { panic("the server didn't start") }
+  server
+}
+
+fn enter(path: Url, name: Str) -> web.Client {
+  url = settings.url("URL") else panic("URL isn't set")
+  var api = web.Client { site: web.site(url) }
+  login = json.object().put("name", name).put("password", password).finish()
+  token = api.post_json<Joined>(path, login).token
+  api.auth = web.bearer_from_secret(copy token, url)
+  api
+}
+
+fn open(customer: web.Client) -> Text {
+  body = json.object().put("subject", "s".repeat(300)).put("text", "q".repeat(20_000))
+  customer.post_json<Saved>("/conversations", body.finish()).id
+}
+
+fn save(agent: web.Client, text: Str) -> Text {
+  body = json.object().put("title", "Jobs").put("text", text)
+  agent.post_json<Saved>("/passages", body.finish()).id
+}
+
+fn reply(agent: web.Client, conversation: Str, text: Str, sources: List<Source>) {
+  body = json.object().put("text", text).put("sources", sources)
+  _ = agent.post_json<Sent>("/conversations/{conversation}/replies", body.finish())
+}
+
+fn correct(agent: web.Client, passage: Str, lines: List<Wording>) {
+  body = json.object().put("version", 1).put("reason", "r".repeat(2_000)).put("lines", lines)
+  _ = agent.post_json<Saved>("/passages/{passage}/corrections", body.finish())
+}
+
+fn wait_for_corrections(agent: web.Client, passage: Str) {
+  for _ in 0..600 {
+    if not agent.get_json<Progress>("/passages/{passage}").is_correcting { return }
+    _ = tasks.sleep(100ms)
+  }
+
+  panic("the corrections didn't finish")
+}
+
+fn all_items(page_from: fn(Str) -> Page fails error.Error) -> List<Item> {
+  var items = List<Item>(), from = ""
+  loop {
+    page = page_from(from)
+    items.extend(page.items)
+    from = page.next else return items
+  }
+}
+
+fn messages(customer: web.Client, id: Str) -> List<Item> {
+  all_items(from => customer.get_json<Page>("/conversations/{id}/messages?limit=200&from={from}"))
+}
+
+// The most lines, blanks and bytes in a passage, with the largest detail in every blank.
+fn largest_passage(agent: web.Client, customer: web.Client) {
+  lines = List.filled_by(200, i => "step {i} {if i < 100 { `{{a}}` } else { "" }}".pad_end(48, '.'))
+  (passage, conversation) = (save(agent, lines.join("\n")), open(customer))
+  detail = "d".repeat(500)
+  sent = lines[80..].map(line => line.replace(`{{a}}`, detail))
+  reply(agent, conversation, sent.join("\n"), [
+    Source { passage, details: Map.of_pairs([("a", detail)]) },
+  ])
+  correct(agent, passage, List.filled_by(200, i => Wording { line: i + 1, text: lines[i] + "!" }))
+  wait_for_corrections(agent, passage)
+  if messages(customer, conversation).filter_map(item => item.now) != sent.map(line => line + "!") {
+    panic("the largest passage wasn't corrected exactly")
+  }
+}
+
+// The most sources and reply lines, where every line resembles every other.
+fn hardest_alignment(agent: web.Client, customer: web.Client) {
+  passage = save(agent, "a b\n".repeat(200))
+  sources = List.filled(10, Source { passage, details: Map() })
+  reply(agent, open(customer), "a\n".repeat(10_000), sources)
+  correct(agent, passage, List.filled_by(200, i => Wording { line: i + 1, text: "a c" }))
+  wait_for_corrections(agent, passage)
+  if all_items(from => agent.get_json<Page>("/reviews?limit=200&from={from}")).size != 2_000 {
+    panic("not every edited line went back to the agent")
+  }
+}
+
+const many_replies = 3_000
+
+fn main() {
+  var server = start()
+  (agent, customer) = (enter("/login", "boss"), enter("/join", "ann"))
+  largest_passage(agent, customer)
+  hardest_alignment(agent, customer)
+
+  (passage, conversation) = (save(agent, `sbatch --mem=4 {{job}}`), open(customer))
+  for i in 0..many_replies {
+    source = Source { passage, details: Map.of_pairs([("job", "job{i}")]) }
+    reply(agent, conversation, "sbatch --mem=4 job{i}", [source])
+  }
+
+  correct(agent, passage, [Wording { line: 1, text: `sbatch --mem=4G {{job}}` }])
+  _ = tasks.sleep(20ms)
+  _ = exec.stop(server, :kill, 0s)
+  server = start()
+  wait_for_corrections(agent, passage)
+
+  shown = messages(customer, conversation)
+  expected = List.filled_by(many_replies, i => "sbatch --mem=4G job{i}")
+  if shown.filter_map(item => item.now) != expected { panic("a correction is wrong or lost") }
+  if shown.last()?.number != some(1 + 2 * many_replies) { panic("a correction was sent twice") }
+  if exec.stop(server, :term, 10s) is not :exited(0) { panic("the server didn't stop cleanly") }
+}

@@ -27,6 +27,16 @@ pub fn Drafted.new(line: Line, details: Details) -> Drafted {
 
 // `draft` has the lines of all of the reply's passages. Lines may have been sent in any order.
 pub fn align(draft: [Drafted], reply: [Str]) -> List<Fate> {
+  claim result.size == draft.size
+  claim every i in 0..draft.size {
+    if result[i] is :kept(at) { at < reply.size and reply[at] == draft[i].text }
+  }
+
+  // A line that went out word for word is never lost.
+  claim every i in 0..draft.size {
+    if result[i] is :removed { draft[i].text.is_blank() or not reply.has(draft[i].text) }
+  }
+
   texts = draft.map(line => line.text[..])
   kept = List.filled_by(draft.size, i => find_kept(texts, i, reply))
 
@@ -49,6 +59,8 @@ pub fn align(draft: [Drafted], reply: [Str]) -> List<Fate> {
 
 // Where the draft's line `i` is in the reply, if there's no doubt about it.
 fn find_kept(draft: [Str], i: Size, reply: [Str]) -> Size? {
+  claim if result is some(at) { at < reply.size and reply[at] == draft[i] }
+
   text = draft[i]
   if text.is_blank() { return none }
   copies = positions(reply.size, at => reply[at] == text)

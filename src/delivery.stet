@@ -20,6 +20,13 @@ pub fn current_wording(state: State, place: Place) -> Text {
 // An unread correction is replaced, and the new one starts from the wording that the customer
 // knows.
 fn merge(take new: Correction, previous: (Int, Correction)?, read_through: Int) -> Correction {
+  claim result.now == (old new).now
+  claim if previous is some((number, earlier)) and number > read_through {
+    result.replaces == some(number) and result.was == earlier.was
+  } else {
+    result == old new
+  }
+
   (number, earlier) = previous else return new
   if number <= read_through {
     new

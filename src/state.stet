@@ -208,7 +208,9 @@ pub State is saved_state.Stored {
       now?.customer.id == some(was?.customer.id else tx.user_id)
     })
 
-    tx.guard_rule("a conversation stays with the customer who opened it", stays_with_customer)
+    kept_stays_with_customer =
+      tx.keeps_rule("a conversation stays with the customer who opened it", stays_with_customer)
+    proved require kept_stays_with_customer
 
     read_by_customer = conversations.all_changes(before.conversations, (_, was, now) => {
       was?.read_through == now?.read_through or now?.customer.id == some(tx.user_id)
@@ -217,7 +219,8 @@ pub State is saved_state.Stored {
     tx.guard_rule("only its customer marks a conversation as read", read_by_customer)
 
     messages_are_fixed = messages.all_old_rows(before.messages, _ => false)
-    tx.guard_rule("a message never changes", messages_are_fixed)
+    kept_messages_are_fixed = tx.keeps_rule("a message never changes", messages_are_fixed)
+    proved require kept_messages_are_fixed
 
     true_senders = messages.all_changes(before.messages, ((id, _), _, now) => match now?.body {
       some(:question(question)) => question.customer.id == tx.user_id

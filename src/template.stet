@@ -51,10 +51,28 @@ fn Piece.fill(self, details: Details) -> Text {
   }
 }
 
+spec fn bytes_for(piece: Piece, details: Details) -> [u8] {
+  match piece {
+    :literal(text) => text.bytes
+    :blank(name) => if details.has(name) {
+      details[name].bytes
+    } else {
+      `{{`.bytes + name.bytes + `}}`.bytes
+    }
+  }
+}
+
 // A blank that has no detail stays as it's written. Nothing inside a detail is taken for a blank.
 pub fn Line.fill(self, details: Details) -> Text {
+  claim result.bytes == @pieces.flat_map(piece => bytes_for(piece, details))
+
   var text = ""
-  for piece in @pieces { text.add(piece.fill(details)) }
+  for done, piece in @pieces {
+    invariant text.bytes == @pieces[..done].flat_map(earlier => bytes_for(earlier, details))
+
+    text.add(piece.fill(details))
+  }
+
   text
 }
 

@@ -31,7 +31,23 @@ pub fn track(sources: [Source], reply: Str) -> List<Tracking> {
   trackings
 }
 
+// The trace is of one line that was sent, and says truly where it went and whether it was edited.
+spec fn is_trace_of(trace: Trace, fates: [Fate]) -> Bool {
+  trace.span.end == trace.span.start + 1
+    and trace.span.end <= fates.size
+    and match fates[trace.span.start] {
+      :kept(at) => trace.line == at + 1 and not trace.is_edited
+      :edited(at) => trace.line == at + 1 and trace.is_edited
+      :removed => false
+    }
+}
+
 fn tracking_of(source: Source, fates: [Fate]) -> Tracking {
+  claim every trace in result.traces { is_trace_of(trace, fates) }
+  claim every i in 0..fates.size {
+    fates[i] is :removed or result.traces.any(trace => trace.span.start == i)
+  }
+
   var traces = List<Trace>(), confirmed = List<DetailName>()
   for i, fate in fates {
     span = Span { start: i, end: i + 1 }

@@ -27,6 +27,16 @@ pub fn change_for(tracking: Tracking, faulty: [Line], fixed: [Line]) -> Change? 
 
 // `current` is the wording that the customer was last given for the line.
 pub fn judge(trace: Trace, change: Change, current: Str) -> Verdict {
+  // Nothing is sent over an agent's edit, to someone without the mistake, or with a detail missing.
+  claim (result is :send)
+    == (not trace.is_edited
+      and change.has_every_detail
+      and current == change.faulty
+      and current != change.fixed)
+
+  // Nobody is passed over unless they have the new wording.
+  claim (result is :already_right) == (current == change.fixed)
+
   if current == change.fixed { return :already_right }
   if trace.is_edited { return :ask_agent(:edited) }
   if current != change.faulty { return :ask_agent(:other_wording) }

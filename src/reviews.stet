@@ -8,7 +8,8 @@ import ./access
 import ./delivery
 import ./messages
 import ./paging { Listing, Wanted }
-import ./state { database, Reason, Review, State }
+import ./state { database, Excerpt, Reason, Review, State, Usage }
+import ./template
 import ./verdict { Doubt }
 
 pub fn add_routes(edit router: http.Router<Text>) {
@@ -31,19 +32,26 @@ data ReviewView is Json {
   suggested: Text,
 }
 
+fn fill(state: State, usage: Usage, excerpt: Excerpt) -> Text {
+  lines = state.version(usage.passage, excerpt.version).lines
+  template.fill(excerpt.span.of(lines), usage.tracking.details)
+}
+
 fn view_of(state: State, id: Str, review: Review) -> ReviewView {
+  (conversation, reply, source, _) = review.trace
+  usage = state.usage((conversation, reply, source))
   ReviewView {
     id,
     agent: review.agent.name,
-    conversation: review.place.conversation,
-    reply: review.place.reply,
+    conversation,
+    reply,
     line: review.place.line,
-    passage: review.passage,
+    passage: usage.passage,
     reason: review.reason,
     why: review.doubt,
-    faulty: review.faulty,
+    faulty: fill(state, usage, review.faulty),
     was: delivery.current_wording(state, review.place),
-    suggested: review.fixed,
+    suggested: fill(state, usage, review.fixed),
   }
 }
 

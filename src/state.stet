@@ -3,7 +3,7 @@ import error
 import server/saved_state { Tx }
 import server/store
 import ./template { Line }
-import ./tracking { Tracking }
+import ./tracking { Span, Tracking }
 import ./verdict { Doubt }
 
 // A member, with the name that they had at the time.
@@ -116,16 +116,18 @@ pub UsageIndexes is store.Indexes<UsageKey, Usage> {
 // A UsageKey, and a trace's position in that usage.
 pub type TraceKey = (Text, Int, Int, Int)
 
-// A correction that waits for an agent. `faulty` and `fixed` have the customer's details in them.
+// Some lines of one version of a passage.
+pub data Excerpt { version: Int, span: Span }
+
+// A correction that waits for an agent.
 pub data Review {
   trace: TraceKey,
   place: Place,
   agent: Person,
-  passage: Text,
   reason: Reason,
   doubt: Doubt,
-  faulty: Text,
-  fixed: Text,
+  faulty: Excerpt,
+  fixed: Excerpt,
   at: Moment,
 }
 
@@ -172,6 +174,10 @@ pub fn State.is_shown(self, key: MessageKey) -> Bool {
 
 pub fn State.version(self, passage: Str, number: Int) -> Version {
   @versions.get((passage, number)) else panic("a passage has every version up to its latest")
+}
+
+pub fn State.usage(self, key: UsageKey) -> Usage {
+  @usages.get(key) else panic("the key came from the store, and no usage is removed")
 }
 
 // Fails with 404 if there's no such passage, and with 409 if `version` isn't its latest.

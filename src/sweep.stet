@@ -8,8 +8,9 @@ import server/saved_state { Tx }
 import ./delivery
 import ./revision
 import ./state {
-  database, Finding, Outcome, Place, Reason, Review, State, TraceKey, Usage, UsageKey,
+  database, Excerpt, Finding, Outcome, Place, Reason, Review, State, TraceKey, Usage, UsageKey,
 }
+import ./tracking { Span }
 import ./verdict { Change, Verdict }
 
 pub fn start(edit router: http.Router<Text>) {
@@ -40,7 +41,7 @@ fn sweep(edit state: State, edit tx: Tx, passage: Str) {
 
 // Takes a usage to its passage's next version, and returns how many of its lines that changed.
 fn advance(edit state: State, edit tx: Tx, key: UsageKey) -> Int {
-  var usage = state.usages.get(key) else panic("the key came from the table")
+  var usage = state.usage(key)
   faulty = state.version(usage.passage, usage.version)
   usage.version += 1
   fixed = state.version(usage.passage, usage.version)
@@ -55,19 +56,21 @@ fn advance(edit state: State, edit tx: Tx, key: UsageKey) -> Int {
       else continue
 
     changed += 1
-    settle(edit state, edit tx, (key.0, key.1, key.2, i), usage, change, fix.reason)
+    settle(edit state, edit tx, (key.0, key.1, key.2, i), usage, trace.span, change, fix.reason)
   }
 
   state.usages.put(key, usage)
   changed
 }
 
-// Sends one trace's correction, or hands it to the agent.
+// Sends one trace's correction, or hands it to the agent. `usage` has moved on already, and
+// `old_span` is where the trace was in the version before.
 fn settle(
   edit state: State,
   edit tx: Tx,
   key: TraceKey,
   usage: Usage,
+  old_span: Span,
   change: Change,
   reason: Reason,
 ) {
@@ -89,11 +92,14 @@ fn settle(
       trace: key,
       place,
       agent: usage.agent,
-      passage: usage.passage,
       reason,
       doubt,
-      faulty: if outdated is some((_, review)) { review.faulty } else { change.faulty },
-      fixed: change.fixed,
+      faulty: if outdated is some((_, review)) {
+        review.faulty
+      } else {
+        Excerpt { version: usage.version - 1, span: old_span }
+      },
+      fixed: Excerpt { version: usage.version, span: trace.span },
       at: tx.now,
     })
   }

@@ -2,11 +2,10 @@
 import ./likeness
 import ./template { Details, Line }
 
-// The number is a line's position in the reply, from 0.
-// - `kept`: it was sent exactly as it was filled in.
-// - `edited`: something like it was sent, or it can't be told which of its copies was.
-// - `removed`: nothing like it was sent. Blank lines have this too, since they can't be wrong.
-pub type Fate = kept(Size) | edited(Size) | removed
+// Where a line went, as positions in the reply from 0. `kept` is where it was sent exactly as it
+// was filled in. `edits` are where something like it was sent, or a copy that may be another's. A
+// removed line has neither, and nor does a blank one, since it can't be wrong.
+pub data Fate { kept: Size?, edits: List<Size> }
 
 // A passage's line with its details filled in, and the words that it's recognized by once edited.
 pub data Drafted { text: Text, words: List<Text> }
@@ -29,33 +28,65 @@ pub fn Drafted.new(line: Line, details: Details) -> Drafted {
 pub fn align(draft: [Drafted], reply: [Str]) -> List<Fate> {
   claim result.size == draft.size
   claim every i in 0..draft.size {
-    if result[i] is :kept(at) { at < reply.size and reply[at] == draft[i].text }
+    if result[i].kept is some(at) { at < reply.size and reply[at] == draft[i].text }
   }
 
   // A line that went out word for word is never lost.
   claim every i in 0..draft.size {
-    if result[i] is :removed { draft[i].text.is_blank() or not reply.has(draft[i].text) }
+    if reply.has(draft[i].text) and not draft[i].text.is_blank() {
+      result[i].kept is not none or result[i].edits.size > 0
+    }
   }
 
   texts = draft.map(line => line.text[..])
   kept = List.filled_by(draft.size, i => find_kept(texts, i, reply))
+  edits = find_edits(draft, kept, reply)
+  List.filled_by(draft.size, i => {
+    var fate = Fate { kept: kept[i], edits: edits[i] }
+    if fate.kept is none and fate.edits.is_empty() and not texts[i].is_blank() {
+      if reply.find(texts[i]) is some(at) { fate.edits.push(at) }
+    }
 
-  // A line that was kept explains its place in the reply, so it isn't an edit of a similar one.
+    fate
+  })
+}
+
+// For each line of the draft, the lines of the reply that may be edits of it.
+fn find_edits(draft: [Drafted], kept: [Size?], reply: [Str]) -> List<List<Size>> {
+  // A line that was kept explains its place in the reply, so that isn't an edit of a similar one.
   var is_explained = List.filled(reply.size, false)
   for place in kept {
     if place is some(at) { is_explained[at] = true }
   }
 
-  index = likeness.Index(reply)
-  List.filled_by(draft.size, i => {
-    if kept[i] is some(at) { return Fate.kept(at) }
-    if texts[i].is_blank() { return Fate.removed }
-    scores = index.scores(draft[i].words)
+  (texts, index) = (draft.map(line => line.text[..]), likeness.Index(reply))
+  var edits = List.filled(draft.size, List<Size>())
+  var likeliest = List.filled(reply.size, Origin { drafted: 0, score: 0 })
+  for i, line in draft {
+    scores = index.scores(line.words)
     similar = positions(reply.size, at => scores[at] > 0 and not is_explained[at])
+    for at in similar {
+      if scores[at] > likeliest[at].score {
+        likeliest[at] = Origin { drafted: i, score: scores[at] }
+      }
+    }
+
+    if kept[i] is not none { continue }
     best = similar.max_by(at => (shared_neighbors(texts, i, reply, at), scores[at], -at))
-    if (best else reply.find(texts[i])) is some(at) { Fate.edited(at) } else { Fate.removed }
-  })
+    if best is some(at) { edits[i].push(at) }
+  }
+
+  // A similar line that's left over is the rest of one that the agent split, or a copy of one.
+  taken = Set.of(edits.flat_map(places => places))
+  for at, origin in likeliest {
+    if origin.score > 0 and not taken.has(at) { edits[origin.drafted].push(at) }
+  }
+
+  edits
 }
+
+// The line of the draft that a line of the reply is most like.
+data Origin { drafted: Size, score: Int }
 
 // Where the draft's line `i` is in the reply, if there's no doubt about it.
 fn find_kept(draft: [Str], i: Size, reply: [Str]) -> Size? {

@@ -4,10 +4,10 @@ fn fates(passage: Str, reply: Str) -> Text {
   var details = Details()
   details["user"] = "ann"
   draft = passage.split('|').map(text => Drafted(Line.parse(text), details))
-  shown = align(draft, reply.split('|').list()).map(fate => match fate {
-    :kept(at) => "={at + 1}"
-    :edited(at) => "~{at + 1}"
-    :removed => "-"
+  shown = align(draft, reply.split('|').list()).map(fate => {
+    kept = fate.kept.map(at => "={at + 1}") else ""
+    places = kept + fate.edits.map(at => "~{at + 1}").join("")
+    if places.is_empty() { "-" } else { places }
   })
 
   shown.join(" ")
@@ -36,7 +36,6 @@ test "any change to a line is an edit" {
       "SBATCH --MEM=4 JOB.SH",
       "sbatch --mem=4",
       "cd work && sbatch --mem=4 job.sh && squeue --me --long",
-      "sbatch --mem=4 \\|  job.sh",
     ),
   ) == "~1"
 
@@ -45,6 +44,12 @@ test "any change to a line is an edit" {
   expect fates("]]", "  ]]") == "~1"
   expect fates("请先加载模块", "请先加载这个模块") == "~1"
   expect fates("cd work|make all", "cd work; make all") == "~1 ~1"
+}
+
+test "a line that was split or copied is followed to each of its places" {
+  expect fates("sbatch --mem=4 job.sh", "sbatch --mem=4 \\|  job.sh") == "~1~2"
+  expect fates("sbatch --mem=4 a.sh", "sbatch --mem=4 a.sh|Then|sbatch --mem=4 b.sh") == "=1~3"
+  expect fates("make", "make|Then|make") == "~1~3"
 }
 
 test "a command is followed out of a long line into the agent's own sentence" {
@@ -68,13 +73,14 @@ test "no line that was sent is lost, and no two are kept in one place" (
 ) {
   (texts, reply) = (drafted.map(text_of), sent.map(text_of))
   found = align(texts.map(text => Drafted(Line.parse(text), Details())), reply)
+  removed = Fate { kept: none, edits: [] }
   for i, fate in found {
-    if fate is :kept(at) {
-      expect reply[at] == texts[i] and found.count(it => it == fate) == 1
+    if fate.kept is some(at) {
+      expect reply[at] == texts[i] and found.count(it => it.kept == fate.kept) == 1
     }
 
-    if texts[i] != "" and reply.has(texts[i]) { expect fate is not :removed }
-    if texts[i] == "run" and not reply.has("run") { expect fate is :removed }
+    if texts[i] != "" and reply.has(texts[i]) { expect fate != removed }
+    if texts[i] == "run" and not reply.has("run") { expect fate == removed }
   }
 }
 

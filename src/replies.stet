@@ -15,21 +15,24 @@ pub fn add_routes(edit router: http.Router<Text>) {
 data NamedSource { passage: Text, version: Int, details: Details = Details() }
 type NamedSources = List<NamedSource> where it.size <= 10
 
-// `sources` has no default, since a reply that forgot it would never be corrected.
-data NewReply is Json { text: MessageText, sources: NamedSources }
+// Each line may need a review, and one step of a sweep saves all of a reply's.
+type ReplyText = MessageText where it.lines().size <= 1_000, "must have at most 1,000 lines"
 
-// The numbers of a passage's lines, by what became of them.
+// `sources` has no default, since a reply that forgot it would never be corrected.
+data NewReply is Json { text: ReplyText, sources: NamedSources }
+
+// The numbers of a passage's lines, by what became of them. One that was copied may be both kept
+// and edited.
 data SourceView { passage: Text, kept: List<Int>, edited: List<Int>, removed: List<Int> }
 data SentView is Json { number: Int, sources: List<SourceView> }
 
 fn view_of(passage: Str, source: Source, tracked: Tracking) -> SourceView {
   var view = SourceView { passage, kept: [], edited: [], removed: [] }
   for i, line in source.lines {
-    match tracked.traces.first_where(trace => trace.span.start == i)?.is_edited {
-      some(false) => view.kept.push(i + 1)
-      some(true) => view.edited.push(i + 1)
-      none => if not line.source().is_blank() { view.removed.push(i + 1) }
-    }
+    traces = tracked.traces.filter(trace => trace.span.start == i)
+    if traces.any(trace => not trace.is_edited) { view.kept.push(i + 1) }
+    if traces.any(trace => trace.is_edited) { view.edited.push(i + 1) }
+    if traces.is_empty() and not line.source().is_blank() { view.removed.push(i + 1) }
   }
 
   view

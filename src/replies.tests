@@ -18,12 +18,13 @@ test "a reply is aligned with each passage that it combines" {
   })
 }
 
-test "a reply with an unknown source, or none stated, isn't sent" {
+test "a reply that is too long, or has an unknown source or none stated, isn't sent" {
   with_server(() => {
     (ann, gus) = (sign_up("ann"), new_agent("gus"))
     path = open_conversation(ann)
     expect desk.reply(gus, path, ["nothing"], ["make"]).status() == 400
     expect gus.post("{path}/replies", `{"text":"make"}`).status() == 400
+    expect desk.reply(gus, path, [], List.filled(1_001, "a")).status() == 400
     expect desk.reply(gus, "/conversations/nothing", [], ["make"]).status() == 404
     expect ann.get("{path}/messages").int_at("items.size") == 1
   })

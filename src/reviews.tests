@@ -82,3 +82,13 @@ test "when two lines were joined, one answer can't undo the other unseen" {
     expect corrections(ann, path) == ["cd b; gmake"]
   })
 }
+
+test "a kept line is corrected at once, and the agent is asked about their copy of it" {
+  with_server(() => {
+    sent = "sbatch --mem=4 a.sh\nsbatch --mem=4 b.sh"
+    Case { ann, gus, path, .. } =
+      corrected(["sbatch --mem=4 a.sh"], sent, [(1, "sbatch --mem=4G a.sh")])
+    expect corrections(ann, path) == ["sbatch --mem=4G a.sh"]
+    expect gus.get("/reviews").text_at("items.0.was") == "sbatch --mem=4 b.sh"
+  })
+}

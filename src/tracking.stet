@@ -35,32 +35,31 @@ pub fn track(sources: [Source], reply: Str) -> List<Tracking> {
 spec fn is_trace_of(trace: Trace, fates: [Fate]) -> Bool {
   trace.span.end == trace.span.start + 1
     and trace.span.end <= fates.size
-    and match fates[trace.span.start] {
-      :kept(at) => trace.line == at + 1 and not trace.is_edited
-      :edited(at) => trace.line == at + 1 and trace.is_edited
-      :removed => false
+    and if trace.is_edited {
+      fates[trace.span.start].edits.any(at => trace.line == at + 1)
+    } else {
+      fates[trace.span.start].kept is some(at) and trace.line == at + 1
     }
 }
 
 fn tracking_of(source: Source, fates: [Fate]) -> Tracking {
   claim every trace in result.traces { is_trace_of(trace, fates) }
   claim every i in 0..fates.size {
-    fates[i] is :removed or result.traces.any(trace => trace.span.start == i)
+    (fates[i].kept is none and fates[i].edits.size == 0)
+      or result.traces.any(trace => trace.span.start == i)
   }
 
   var traces = List<Trace>(), confirmed = List<DetailName>()
   for i, fate in fates {
     span = Span { start: i, end: i + 1 }
-    match fate {
-      :kept(at) => {
-        traces.push(Trace { span, line: at + 1, is_edited: false })
-        for name in source.lines[i].blanks() {
-          if source.details.has(name) { confirmed.push_unique(name) }
-        }
+    if fate.kept is some(at) {
+      traces.push(Trace { span, line: at + 1, is_edited: false })
+      for name in source.lines[i].blanks() {
+        if source.details.has(name) { confirmed.push_unique(name) }
       }
-      :edited(at) => traces.push(Trace { span, line: at + 1, is_edited: true })
-      :removed => {}
     }
+
+    traces.append(fate.edits.map(at => Trace { span, line: at + 1, is_edited: true }))
   }
 
   Tracking { details: source.details, confirmed, traces }

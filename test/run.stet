@@ -106,10 +106,12 @@ fn largest_passage(agent: web.Client, customer: web.Client) {
 fn hardest_alignment(agent: web.Client, customer: web.Client) {
   passage = save(agent, "a b\n".repeat(200))
   sources = List.filled(10, Source { passage, details: Map() })
-  reply(agent, open(customer), "a\n".repeat(10_000), sources)
+  reply(agent, open(customer), "a a a a a a a a a a\n".repeat(1_000), sources)
   correct(agent, passage, List.filled_by(200, i => Wording { line: i + 1, text: "a c" }))
   wait_for_corrections(agent, passage)
-  if all_items(from => agent.get_json<Page>("/reviews?limit=200&from={from}")).size != 2_000 {
+
+  // Every passage line goes to the first reply line, and the other 999 are taken for copies.
+  if all_items(from => agent.get_json<Page>("/reviews?limit=200&from={from}")).size != 2_999 {
     panic("not every edited line went back to the agent")
   }
 }

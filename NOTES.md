@@ -13,3 +13,15 @@
 5. A message never changes once it's sent.
 6. Several corrections to one line that I haven't read appear as one, with the latest wording.
 7. Only I and the help desk can see my conversations.
+
+## Other rules
+- A reply from an outdated version of a passage is refused with 409, and so is a correction to one.
+- Changing a line's indentation or case is an edit.
+- If a line was drafted several times and fewer copies were sent, its correction goes to the agent, since it's unclear which was removed.
+- A line of the agent's own that resembles a corrected one goes to the agent too, as it may be a copy.
+- A detail is used automatically only if it went out in a line that was kept.
+- "The same line" is one line of one reply. A customer who was sent it in two replies gets a correction for each.
+- Unread corrections that appear as one have the latest one's reason and place in the conversation, so message numbers can skip. One that goes back to the first wording is still shown.
+- Fetching a conversation doesn't mark it as read.
+- Any agent may settle any review. A later correction to the line replaces an open review, or closes it if the customer's wording is right again.
+- Nothing is deleted: there's no route to remove an account, a conversation or a passage.

@@ -1,3 +1,89 @@
 # Corrections Follow the Saved Reply
 
-An HTTP help desk that tracks saved passages through agents' edits, and sends a later correction only to the people who received the faulty line. SPEC.md describes it.
+An HTTP help desk. Agents answer customers with saved passages, which they trim, combine, edit and fill with account details. When a line of a passage turns out to be wrong, the service corrects it in the conversations of just the people who received that line, using their own details. If the agent had edited the line, the correction goes back to that agent.
+
+## Running it
+
+    stet build
+    ADMIN_NAME=boss ADMIN_PASSWORD='a long password' tmp/main
+
+It listens on 127.0.0.1:8080 and saves its data in data/. `HOST`, `PORT` and `DATA` change those. Anyone can join as a customer. The admin is an agent, and appoints the others.
+
+In another shell, with curl and Python:
+
+```sh
+api() { curl -s "127.0.0.1:8080$2" -H "Authorization: Bearer $1" ${3:+--json} ${3:+"$3"}; echo; }
+field() { python3 -c "import json, sys; print(json.load(sys.stdin)['$1'])"; }
+enter() { curl -s "127.0.0.1:8080$1" -d "name=$2&password=a+long+password" | field token; }
+
+agent=$(enter /login boss)
+ann=$(enter /join ann)
+chat=$(api $ann /conversations '{"subject": "Out of memory", "text": "My job dies."}' | field id)
+passage=$(api $agent /passages '{"title": "Submitting",
+  "text": "module load gcc\nsbatch -A {{project}} --mem=4 job.sh"}' | field id)
+
+# The agent drops the first line, and greets Ann.
+api $agent /conversations/$chat/replies '{"text": "Hi Ann,\nsbatch -A astro42 --mem=4 job.sh",
+  "sources": [{"passage": "'$passage'", "version": 1, "details": {"project": "astro42"}}]}'
+
+# Both lines turn out to be wrong.
+api $agent /passages/$passage/corrections '{"version": 1, "reason": "Our advice had a mistake.",
+  "lines": [{"line": 1, "text": "module load gcc/13"},
+            {"line": 2, "text": "sbatch -A {{project}} --mem=4G job.sh"}]}'
+
+# Ann gets one correction: sbatch -A astro42 --mem=4G job.sh
+sleep 1
+api $ann /conversations/$chat/messages
+```
+
+## Routes
+
+Bodies are JSON, and lines and messages are numbered from 1. A list takes `?limit=` and `?from=`, and returns `items` and `next`, which is the following page's `from`. A write that repeats an `idempotency-key` header isn't done twice.
+
+| Route | Who | Body, and what it does |
+|-|-|-|
+| `POST /join`, `POST /login` | anyone | `name`, `password`. Returns a bearer `token`, which `POST /logout` ends |
+| `PUT`, `DELETE /agents/:name` | admin | Appoints or dismisses an agent |
+| `POST /conversations` | customer | `subject`, `text` |
+| `GET /conversations` | both | Your own, or all of them for an agent, with `has_unread` |
+| `GET /conversations/:id/messages` | both | Each has a `type` of `question`, `reply` or `correction`. A correction has the `reply` and `line` that it's about, `was`, `now` and `reason` |
+| `POST /conversations/:id/messages` | customer | `text` |
+| `POST /conversations/:id/read` | customer | `through`, the last message that was read |
+| `POST /conversations/:id/replies` | agent | `text`, and `sources`, each with a `passage`, its `version` and the `details` filled in. Returns which of their lines were `kept`, `edited` and `removed` |
+| `POST /passages` | agent | `title`, `text`. A blank is written `{{name}}`, in a-z, 0-9 and _ |
+| `GET /passages`, `GET /passages/:id` | agent | `is_correcting` is true while corrections are going out |
+| `POST /passages/:id/draft` | agent | `details`. Returns the filled-in `text`, and the details still `missing` |
+| `POST /passages/:id/corrections` | agent | `version`, `reason`, and `lines`, each with a `line` and its new `text`. That may be several lines, or empty to withdraw it |
+| `GET /passages/:id/recipients` | agent | Who received each mistake, with an `outcome` of `sent`, `returned_to_agent` or `already_right` |
+| `GET /reviews` | agent | The corrections that came back to you, or with `?all=true` to anyone. Each has `why`, the passage's `faulty` and `suggested` wording, and the customer's `was` |
+| `POST /reviews/:id/send` | agent | `was` as in the review, `now`, and optionally `reason` |
+| `DELETE /reviews/:id` | agent | Dismisses it, and sends nothing |
+
+A correction goes back to the agent if the line was `edited`, if it `needs_detail` that the customer wasn't sent, or if they have `other_wording` because an earlier correction was held back or rewritten.
+
+| Limit | Size |
+|-|-|
+| A message | 20,000 bytes. A reply has at most 1,000 lines and 10 sources |
+| A passage | 10,000 bytes, 200 lines and 100 blanks |
+| A detail | One line of 500 bytes |
+| A customer | 5,000 messages |
+
+## How sure it is
+
+**Proved**
+- No route or job changes or removes a stored message, or moves a conversation to another customer.
+- Filling in a line puts each detail in its blank byte for byte, and leaves the rest as it was.
+- A line counts as kept only if the reply has it exactly, and a line with text that the reply has exactly never counts as removed. Given what became of a passage's lines, those that were sent are tracked, and no others. Sharing a reply out among several passages is only tested.
+- A correction is judged fit to send automatically just when the line is unedited, the customer has exactly the faulty wording and not the new, and every detail is at hand. It's judged unnecessary just when they have the new wording. Looking up those facts is only tested.
+- Revising a passage records exactly which lines each old line became.
+- Given a line's previous correction, a new one replaces it just when it's unread. Finding that correction is only tested.
+- The check before reading a conversation admits just its customer and agents. That each route makes the check is only tested.
+
+**Checked on every write**
+- A correction is to a line that the alignment found in that reply, and only an agent corrects an edited one.
+- Only the latest of a line's unread corrections is shown.
+- Nobody writes under another's name, only a customer marks their conversation as read, and a passage's versions never change.
+
+**Only tested**
+- Telling an edited line from a removed one, which is a guess from the words that they share. In doubt it asks the agent. A line that's rewritten until under half of its words are left may be taken for removed, and then gets no correction.
+- That each recipient gets a correction once, with their own details, through crashes, disk faults and races. The server is also compared with a plain model, and run on its largest inputs.

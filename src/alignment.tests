@@ -65,6 +65,10 @@ test "a repeated line counts as kept only if it's clear which copy is which" {
   expect fates(passage, "cd a|make -j|ls a|cd b|make|ls b") == "=1 ~2 =3 =4 ~5 =6"
 }
 
+test "a copy of a repeated line is found even if a detail hides its only word" {
+  expect fates(`ls{{user}}|ls{{user}}`, "lsann") == "~1 ~1"
+}
+
 type Command = make | make_all | run | blank
 
 test "no line that was sent is lost, and no two are kept in one place" (

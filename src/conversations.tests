@@ -48,6 +48,7 @@ test "a reply is unread until the customer marks it" {
     expect desk.reply(gus, path, [], ["Try again."]).status() == 201
     expect ann.get("{path}/messages").text_at("items.1.from") == "gus"
 
+    expect gus.get("/conversations/nothing/messages").status() == 404
     expect gus.post("{path}/read", `{"through":2}`).status() == 404
     expect ann.post("{path}/read", `{"through":3}`).status() == 400
     expect ann.get("/conversations").json_at("items.0.has_unread") == "true"

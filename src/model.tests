@@ -5,14 +5,14 @@ import ./desk { new_agent, open_conversation, save_passage, sign_up, with_server
 
 type Customer = ann | bo
 type Tool = make | sbatch | quota
-type Treatment = keep | change | remove
+type Treatment = keep | change | trim | remove
 data Draft { customer: Customer, treatments: [Treatment; 3], is_reversed: Bool }
 type Action = send(Draft) | correct(Tool) | read_all(Customer) | answer | dismiss | crash
 type Actions = List<Action> where it.size <= 20
 
 // The passage has a line for each tool, and no two of them share a word.
 fn wording(tool: Tool, user: Str, revision: Int) -> Text {
-  "{tool.name} {user} {tool.name}{revision}"
+  "{tool.name} {user} {tool.name}{revision} {tool.name}ing {tool.name}ed"
 }
 
 data SentLine {
@@ -44,10 +44,15 @@ fn Model.send(edit self, draft: Draft) -> List<Text> {
   tools: [Tool] = if draft.is_reversed { Tool.all.reversed() } else { Tool.all }
   for tool in tools {
     treatment = draft.treatments[Int(tool)]
-    if treatment is :remove { continue }
-    is_edited = treatment is :change
     text = wording(tool, customer.name, @revisions[Int(tool)])
-    lines.push(if is_edited { "{text} --mine" } else { text })
+    match treatment {
+      :keep => lines.push(text)
+      :change => lines.push("{text} --mine")
+      :trim => lines.push("Please try {tool.name} {customer.name} first.")
+      :remove => continue
+    }
+
+    is_edited = treatment is not :keep
     reply = @last_message[Int(customer)]
     @sent.push(SentLine { customer, reply, line: lines.size, tool, is_edited })
   }

@@ -1,9 +1,8 @@
 # Notes
 
 ## Open questions
-- **Is "the faulty part" a line or a word?** Taken as a line. Any edit to a faulty line sends its correction back to the agent, even if the edit is to other words of it.
-- **Can a passage change without a correction?** Taken as no. To reword one without telling anybody, save a new passage.
-- **Who says which passage a reply came from?** The agent does, along with the details that they filled in. Text from a passage that the reply doesn't name isn't tracked.
+- **When is a detail "whole"?** Taken as all of its characters, in either case, and not as part of a longer word. Punctuation ends a word, so for the user `ann`, `-u ann.lee` goes to the agent too. So does `-uann`.
+- **Is a line "kept exactly from another passage line" if it's unclear which copy is which?** Taken as no. It's reported as edited, and so it can count as an edit of other lines too.
 
 ## Rules that must always hold
 1. I never get a correction for a line that was removed before my reply was sent.
@@ -13,8 +12,13 @@
 5. A message never changes once it's sent.
 6. Several corrections to one line that I haven't read appear as one, with the latest wording.
 7. Only I and the help desk can see my conversations.
+8. If I was sent a faulty command with my own detail beside one of its words, I get the correction or my agent is asked to send it. README.md has the exact rule.
+9. I never get an automatic correction for a line that was removed or edited.
 
 ## Other rules
+- The faulty part is a whole line. Any edit to it sends its correction back to the agent, even if the edit is to other words of it.
+- Every change to a passage is a correction. To reword one without telling anybody, save a new passage.
+- The agent names a reply's passages, and the details that they filled in.
 - A reply from an outdated version of a passage is refused with 409, and so is a correction to one.
 - Changing a line's indentation or case is an edit.
 - If a line was drafted several times and fewer copies were sent, its correction goes to the agent, since it's unclear which was removed.

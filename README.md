@@ -68,12 +68,30 @@ A correction goes back to the agent if the line was `edited`, if it `needs_detai
 | A detail | One line of 500 bytes |
 | A customer | 5,000 messages |
 
+## Kept, edited or removed
+
+A passage's line is **kept** if the reply has it exactly as it was filled in. A line of the reply is an **edit** of it in either of these cases, and with neither the line was **removed**.
+
+- **It has a detail beside the same word.** That's one of the line's filled-in details, whole, next to the same word of the passage's own as in the passage, on the same side. Spaces and punctuation between the two don't matter, and nor does case. So for `scancel -u {{user}} --full`, either `-u ann` or `ann --full` is enough, however long the sentences around them are. `Hi ann` and `-u annabel` aren't.
+- **It's alike in its words,** leaving out details. It has half of the line's words, is mostly made of them, or has three in a row. If several lines are alike, the likeliest is chosen.
+
+A reply's line that was kept from one passage line counts only as that one. Any other may be an edit of several, and gets a review for each that's corrected.
+
+**What can still be missed.** These may count as removed, and then get no correction:
+- A piece of a long line that has no detail and under three words, such as `sbatch --mem` in the agent's own sentence.
+- A command whose detail was changed, or parted from both of its neighbors, as in `scancel --user ann`. Another detail isn't a neighbor, so `{{project}}/{{user}}` isn't found without a word from either side.
+- A command that was kept as a line of its own, when only a sentence that repeats it is corrected. Correct both lines.
+- Text from a passage that the reply doesn't name, or with details other than those it names.
+
+A reply is aligned once, when it's sent, and stays as it was recorded then.
+
 ## How sure it is
 
 **Proved**
 - No route or job changes or removes a stored message, or moves a conversation to another customer.
 - Filling in a line puts each detail in its blank byte for byte, and leaves the rest as it was.
 - A line counts as kept only if the reply has it exactly, and a line with text that the reply has exactly never counts as removed. Given what became of a passage's lines, those that were sent are tracked, and no others. Sharing a reply out among several passages is only tested.
+- A reply's line counts as an edit of every passage line whose detail and neighboring word it has, unless it was kept. Such a pair is found just when both are there with only spaces and punctuation between. Picking the pairs out of a passage's line, and telling whether they're whole, are only tested.
 - A correction is judged fit to send automatically just when the line is unedited, the customer has exactly the faulty wording and not the new, and every detail is at hand. It's judged unnecessary just when they have the new wording. Looking up those facts is only tested.
 - Revising a passage records exactly which lines each old line became.
 - Given a line's previous correction, a new one replaces it just when it's unread. Finding that correction is only tested.
@@ -85,5 +103,5 @@ A correction goes back to the agent if the line was `edited`, if it `needs_detai
 - Nobody writes under another's name, only a customer marks their conversation as read, and a passage's versions never change.
 
 **Only tested**
-- Telling an edited line from a removed one, which is a guess from the words that they share. In doubt it asks the agent. A line that's rewritten until under half of its words are left may be taken for removed, and then gets no correction.
+- Telling an edited line from a removed one by the words that they share, which is a guess. In doubt it asks the agent.
 - That each recipient gets a correction once, with their own details, through crashes, disk faults and races. The server is also compared with a plain model, and run on its largest inputs.

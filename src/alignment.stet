@@ -1,4 +1,5 @@
 // Works out what an agent did with each line of the passages that a reply came from.
+import ./anchor { Anchor }
 import ./likeness
 import ./template { Details, Line }
 
@@ -7,8 +8,8 @@ import ./template { Details, Line }
 // removed line has neither, and nor does a blank one, since it can't be wrong.
 pub data Fate { kept: Size?, edits: List<Size> }
 
-// A passage's line with its details filled in, and the words that it's recognized by once edited.
-pub data Drafted { text: Text, words: List<Text> }
+// A passage's line with its details filled in, and what it's recognized by once edited.
+pub data Drafted { text: Text, words: List<Text>, anchors: List<Anchor> }
 
 // Details don't count as likeness, or a greeting would resemble every path with the same name.
 pub fn Drafted.new(line: Line, details: Details) -> Drafted {
@@ -21,8 +22,11 @@ pub fn Drafted.new(line: Line, details: Details) -> Drafted {
   Drafted {
     text,
     words: if own_words.is_empty() { likeness.words_of_line(text) } else { own_words },
+    anchors: anchor.all_in(line, details),
   }
 }
+
+fn Drafted.has_anchor_in(self, line: [Char]) -> Bool { @anchors.any(it => it.is_in(line)) }
 
 // `draft` has the lines of all of the reply's passages. Lines may have been sent in any order.
 pub fn align(draft: [Drafted], reply: [Str]) -> List<Fate> {
@@ -38,33 +42,51 @@ pub fn align(draft: [Drafted], reply: [Str]) -> List<Fate> {
     }
   }
 
+  // Nor is a line with one of its anchors, unless that's explained by a line that was kept.
+  claim every i in 0..draft.size {
+    every at in 0..reply.size {
+      if draft[i].has_anchor_in(anchor.fold(reply[at])) {
+        result[i].edits.has(at) or result.any(fate => fate.kept == some(at))
+      }
+    }
+  }
+
   texts = draft.map(line => line.text[..])
   kept = List.filled_by(draft.size, i => find_kept(texts, i, reply))
-  edits = find_edits(draft, kept, reply)
+
+  // A line that was kept explains its place in the reply, so that isn't an edit of a similar one.
+  explained = Set.of(kept.filter_map(place => place))
+  edits = find_edits(draft, kept, explained, reply)
+  folded = reply.map(anchor.fold)
   List.filled_by(draft.size, i => {
     var fate = Fate { kept: kept[i], edits: edits[i] }
     if fate.kept is none and fate.edits.is_empty() and not texts[i].is_blank() {
       if reply.find(texts[i]) is some(at) { fate.edits.push(at) }
     }
 
+    // Unlike likeness, an anchor doesn't choose: a line may have those of several in the draft.
+    anchored = positions(reply.size, at => {
+      draft[i].has_anchor_in(folded[at]) and not explained.has(at) and not fate.edits.has(at)
+    })
+
+    fate.edits.append(anchored)
     fate
   })
 }
 
-// For each line of the draft, the lines of the reply that may be edits of it.
-fn find_edits(draft: [Drafted], kept: [Size?], reply: [Str]) -> List<List<Size>> {
-  // A line that was kept explains its place in the reply, so that isn't an edit of a similar one.
-  var is_explained = List.filled(reply.size, false)
-  for place in kept {
-    if place is some(at) { is_explained[at] = true }
-  }
-
+// For each line of the draft, the lines of the reply whose words suggest that they're edits of it.
+fn find_edits(
+  draft: [Drafted],
+  kept: [Size?],
+  explained: Set<Size>,
+  reply: [Str],
+) -> List<List<Size>> {
   (texts, index) = (draft.map(line => line.text[..]), likeness.Index(reply))
   var edits = List.filled(draft.size, List<Size>())
   var likeliest = List.filled(reply.size, Origin { drafted: 0, score: 0 })
   for i, line in draft {
     scores = index.scores(line.words)
-    similar = positions(reply.size, at => scores[at] > 0 and not is_explained[at])
+    similar = positions(reply.size, at => scores[at] > 0 and not explained.has(at))
     for at in similar {
       if scores[at] > likeliest[at].score {
         likeliest[at] = Origin { drafted: i, score: scores[at] }
@@ -105,6 +127,8 @@ fn find_kept(draft: [Str], i: Size, reply: [Str]) -> Size? {
 }
 
 fn positions(size: Size, is_wanted: fn(Size) -> Bool) -> List<Size> {
+  claim every at in 0..size { result.has(at) == is_wanted(at) }
+
   var found = List<Size>()
   for at in 0..size {
     if is_wanted(at) { found.push(at) }

@@ -6,11 +6,13 @@
 // Scripts from here up, such as Chinese, have no spaces, so each character counts as a word.
 const first_unspaced = 0x2E80
 
+pub fn is_unspaced(c: Char) -> Bool { Int(c) >= first_unspaced }
+
 // The runs of letters and digits in `text`.
 pub fn words(text: Str) -> List<Text> {
   var spaced = ""
   for c in text.chars {
-    if Int(c) >= first_unspaced {
+    if is_unspaced(c) {
       spaced.add(" {c} ")
     } else if Int(c) >= 0x80 or c.lower_ascii() is 'a'..='z' | '0'..='9' {
       spaced.push_char(c.lower_ascii())

@@ -44,7 +44,7 @@ fn blank_at(text: Str, at: Size) -> DetailName? {
   DetailName.of(text[at + 2..end])
 }
 
-fn Piece.fill(self, details: Details) -> Text {
+pub fn Piece.fill(self, details: Details) -> Text {
   match self {
     :literal(text) => text
     :blank(name) => if details.get(name) is some(value) { value } else { `{{` + name + `}}` }

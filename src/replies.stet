@@ -15,7 +15,7 @@ pub fn add_routes(edit router: http.Router<Text>) {
 data NamedSource { passage: Text, version: Int, details: Details = Details() }
 type NamedSources = List<NamedSource> where it.size <= 10
 
-// Each line may need a review, and one step of a sweep saves all of a reply's.
+// Each line may need a review for each passage line that it's an edit of.
 type ReplyText = MessageText where it.lines().size <= 1_000, "must have at most 1,000 lines"
 
 // `sources` has no default, since a reply that forgot it would never be corrected.

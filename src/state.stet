@@ -84,8 +84,13 @@ pub MessageIndexes is store.Indexes<MessageKey, Message> {
 }
 
 // Its versions are numbered from 1 to `latest`. It has a `sweep_at` while its corrections are on
-// their way.
-pub data Passage { title: Title, latest: Int, sweep_at: Moment? = none }
+// their way, and a `resume_at` while they have reached only some of a usage's traces.
+pub data Passage {
+  title: Title,
+  latest: Int,
+  sweep_at: Moment? = none,
+  resume_at: TraceKey? = none,
+}
 
 pub data PassageIndexes { sweep: store.Due }
 

@@ -1,7 +1,8 @@
 // The background work that takes a passage's corrections to the replies that used it.
 //
 // Each usage records the version that it has caught up with, and moves on in the same change that
-// saves its corrections. So none is lost or sent twice, wherever the server stops.
+// saves the last of its corrections. A step that ends partway through one saves where it got to. So
+// none is lost or sent twice, wherever the server stops.
 import server/http
 import server/jobs
 import server/saved_state { Tx }
@@ -17,9 +18,14 @@ pub fn start(edit router: http.Router<Text>) {
   router.background(() => jobs.when_due(database, s => s.passages.times(it => it.sweep), sweep))
 }
 
-// Other writers wait for a step, so it ends after this many usages or corrected lines.
+// Other writers wait for a step, so it ends after this many usages, traces or corrected lines.
+// One usage may have 100,000 traces, since each line of a reply may be an edit of many.
 const usages_per_step = 100
+const traces_per_step = 20_000
 const lines_per_step = 300
+
+// What a step has done so far.
+data Work { traces: Int = 0, lines: Int = 0 }
 
 // The usages that a correction has yet to reach, with the furthest behind first.
 fn waiting(state: State, passage: Str) -> List<UsageKey> {
@@ -29,38 +35,57 @@ fn waiting(state: State, passage: Str) -> List<UsageKey> {
 }
 
 fn sweep(edit state: State, edit tx: Tx, passage: Str) {
-  var lines = 0
+  resume_at = state.passages.get(passage)?.resume_at
+  var work = Work {}, stopped_at: TraceKey? = none
   for key in waiting(state, passage) {
-    lines += advance(edit state, edit tx, key)
-    if lines >= lines_per_step { break }
+    stopped_at = advance(edit state, edit tx, key, resume_at, edit work)
+    if work.lines >= lines_per_step or work.traces >= traces_per_step { break }
   }
 
   next = if waiting(state, passage).is_empty() { none } else { some(tx.now + 1ms) }
-  _ = state.passages.update(passage, row => row.sweep_at = next)
+  _ = state.passages.update(passage, row => {
+    row.sweep_at = next
+    row.resume_at = stopped_at
+  })
 }
 
-// Takes a usage to its passage's next version, and returns how many of its lines that changed.
-fn advance(edit state: State, edit tx: Tx, key: UsageKey) -> Int {
+// Takes a usage to its passage's next version, or else returns the trace that the step ended at.
+fn advance(
+  edit state: State,
+  edit tx: Tx,
+  key: UsageKey,
+  resume_at: TraceKey?,
+  edit work: Work,
+) -> TraceKey? {
   var usage = state.usage(key)
   faulty = state.version(usage.passage, usage.version)
   usage.version += 1
   fixed = state.version(usage.passage, usage.version)
   fix = fixed.fix else panic("every version but the first has a fix")
 
-  var changed = 0
+  settled = if resume_at is some((id, reply, source, i)) and (id, reply, source) == key {
+    i
+  } else {
+    0
+  }
+
   for i in 0..usage.tracking.traces.size {
     trace = usage.tracking.traces[i]
     span = revision.follow(trace.span, fix.starts)
     usage.tracking.traces[i].span = span
+    if i < settled { continue }
     change = verdict.change_for(usage.tracking, trace.span.of(faulty.lines), span.of(fixed.lines))
       else continue
 
-    changed += 1
-    settle(edit state, edit tx, (key.0, key.1, key.2, i), usage, trace.span, change, fix.reason)
+    trace_key = (key.0, key.1, key.2, i)
+    if work.lines >= lines_per_step { return trace_key }
+    work.lines += 1
+    settle(edit state, edit tx, trace_key, usage, trace.span, change, fix.reason)
   }
 
+  work.traces += usage.tracking.traces.size
   state.usages.put(key, usage)
-  changed
+  none
 }
 
 // Sends one trace's correction, or hands it to the agent. `usage` has moved on already, and

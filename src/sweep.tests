@@ -1,3 +1,4 @@
+import json
 import tasks
 import server/scenarios { wait }
 import ./desk { corrections, new_agent, open_conversation, save_passage, sign_up, with_server }
@@ -62,6 +63,35 @@ test "a correction reaches more replies than fit in one step" {
     _ = desk.correct(gus, passage, 1, [(1, "make all")])
     wait(5s)
     expect corrections(ann, path).size == usages_per_step + 1
+  })
+}
+
+test "corrections that take several steps for one reply each arrive once" {
+  with_server(() => {
+    (ann, gus) = (sign_up("ann"), new_agent("gus"))
+    lines = List.filled_by(lines_per_step / 2 + 1, i => "make{i}")
+    (path, passage) = (open_conversation(ann), save_passage(gus, [lines.join("\n")]))
+    for _ in 0..3 { _ = desk.reply(gus, path, [passage], [lines.join("\n")]) }
+
+    // The first correction also moves the other lines down, and the second has to find them.
+    fixes = List.filled_by(lines.size, i => (i + 1, if i == 0 { "cd\nls" } else { "gmake{i}" }))
+    _ = desk.correct(gus, passage, 1, fixes)
+    _ = desk.correct(gus, passage, 2, [(3, "cmake1")])
+    scenarios.kill()
+    scenarios.start([])
+    wait(5s)
+
+    unchanged = fixes.map(fix => fix.1).filter(text => text != "gmake1")
+    expect corrections(ann, path) == unchanged + unchanged + unchanged + List.filled(3, "cmake1")
+
+    var outcomes = List<Text>(), from = ""
+    loop {
+      page = json.parse(gus.get("/passages/{passage}/recipients?limit=200&from={from}").body)
+      for item in page.at("items").items() { outcomes.push(item.at("outcome").text()) }
+      from = page.at("next").opt_text() else break
+    }
+
+    expect outcomes == List.filled(3 * (fixes.size + 1), "sent")
   })
 }
 

@@ -116,6 +116,28 @@ fn hardest_alignment(agent: web.Client, customer: web.Client) {
   }
 }
 
+// Every line of the reply has a detail and its word from each of the passage's 100 lines.
+fn most_edits(agent: web.Client, customer: web.Client, sources: Size, corrected: Size) {
+  passage = save(agent, List.filled_by(100, i => "step{i} is to run -u " + `{{a}}`).join("\n"))
+  source = Source { passage, details: Map.of_pairs([("a", "ann")]) }
+  reply(agent, open(customer), "now try -u ann\n".repeat(1_000), List.filled(sources, source))
+  correct(agent, passage, List.filled_by(corrected, i => Wording { line: i + 1, text: "wait" }))
+  wait_for_corrections(agent, passage)
+
+  found = all_items(from => {
+    agent.get_json<Page>("/passages/{passage}/recipients?limit=200&from={from}")
+  })
+
+  if found.size != sources * corrected * 1_000 { panic("a trimmed command was lost or repeated") }
+}
+
+// The longest details, each of which nearly matches at every place in the reply.
+fn longest_search(agent: web.Client, customer: web.Client) {
+  passage = save(agent, (`u {{a}} v` + "\n").repeat(100))
+  source = Source { passage, details: Map.of_pairs([("a", "-".repeat(499) + "+")]) }
+  reply(agent, open(customer), "u" + "-".repeat(19_999), List.filled(10, source))
+}
+
 const many_replies = 3_000
 
 fn main() {
@@ -123,6 +145,9 @@ fn main() {
   (agent, customer) = (enter("/login", "boss"), enter("/join", "ann"))
   largest_passage(agent, customer)
   hardest_alignment(agent, customer)
+  most_edits(agent, customer, sources: 10, corrected: 1)
+  most_edits(agent, customer, sources: 1, corrected: 50)
+  longest_search(agent, customer)
 
   (passage, conversation) = (save(agent, `sbatch --mem=4 {{job}}`), open(customer))
   for i in 0..many_replies {

@@ -91,7 +91,7 @@ A reply is aligned once, when it's sent, and stays as it was recorded then.
 - No route or job changes or removes a stored message, or moves a conversation to another customer.
 - Filling in a line puts each detail in its blank byte for byte, and leaves the rest as it was.
 - A line counts as kept only if the reply has it exactly, and a line with text that the reply has exactly never counts as removed. Given what became of a passage's lines, those that were sent are tracked, and no others. Sharing a reply out among several passages is only tested.
-- A reply's line counts as an edit of every passage line whose detail and neighboring word it has, unless it was kept. Such a pair is found just when both are there with only spaces and punctuation between. Picking the pairs out of a passage's line, and telling whether they're whole, are only tested.
+- A reply's line counts as an edit of every passage line whose detail and neighboring word it has, unless it was kept, and each such edit is tracked. A pair is found just when both are there with only spaces and punctuation between. Picking the pairs out of a passage's line, comparing each part with the reply, and telling punctuation from letters are only tested.
 - A correction is judged fit to send automatically just when the line is unedited, the customer has exactly the faulty wording and not the new, and every detail is at hand. It's judged unnecessary just when they have the new wording. Looking up those facts is only tested.
 - Revising a passage records exactly which lines each old line became.
 - Given a line's previous correction, a new one replaces it just when it's unread. Finding that correction is only tested.

@@ -49,6 +49,13 @@ fn tracking_of(source: Source, fates: [Fate]) -> Tracking {
       or result.traces.any(trace => trace.span.start == i)
   }
 
+  // Each of a line's edits is tracked, and not just one of them.
+  claim every i in 0..fates.size {
+    every at in fates[i].edits {
+      result.traces.any(trace => trace.span.start == i and trace.line == at + 1 and trace.is_edited)
+    }
+  }
+
   var traces = List<Trace>(), confirmed = List<DetailName>()
   for i, fate in fates {
     span = Span { start: i, end: i + 1 }

@@ -73,11 +73,12 @@ A correction goes back to the agent if the line was `edited`, if it `needs_detai
 A passage's line is **kept** if the reply has it exactly as it was filled in. A line of the reply is an **edit** of it in either of these cases, and with neither the line was **removed**.
 
 - **It has a detail beside the same word.** That's one of the line's filled-in details, whole, next to the same word of the passage's own as in the passage, on the same side. Spaces and punctuation between the two don't matter, and nor does case. So for `scancel -u {{user}} --full`, either `-u ann` or `ann --full` is enough, however long the sentences around them are. `Hi ann` and `-u annabel` aren't.
-- **It's alike in its words,** leaving out details. It has half of the line's words, is mostly made of them, or has three in a row. If several lines are alike, the likeliest is chosen.
+- **It's alike in its words,** leaving out details. It has half of the line's words, is mostly made of them, or has three in a row. If it's like several lines, it may count for only the likeliest.
 
 A reply's line that was kept from one passage line counts only as that one. Any other may be an edit of several, and gets a review for each that's corrected.
 
 **What can still be missed.** These may count as removed, and then get no correction:
+- A line that was rewritten until under half of its words are left, with no detail beside its word.
 - A piece of a long line that has no detail and under three words, such as `sbatch --mem` in the agent's own sentence.
 - A command whose detail was changed, or parted from both of its neighbors, as in `scancel --user ann`. Another detail isn't a neighbor, so `{{project}}/{{user}}` isn't found without a word from either side.
 - A command that was kept as a line of its own, when only a sentence that repeats it is corrected. Correct both lines.

@@ -34,7 +34,7 @@ pub fn save_passage(agent: TestClient, lines: [Str]) -> Text {
   agent.post("/passages", body.finish()).text_at("id")
 }
 
-data Source is json.Json { passage: Text, version: Int, details: Map<Text, Text> }
+pub data Source is json.Json { passage: Text, version: Int, details: Map<Text, Text> }
 
 // Sends `lines` as a reply that was made from that version of each of `passages`.
 pub fn reply(
@@ -46,8 +46,11 @@ pub fn reply(
   version: Int = 1,
 ) -> Reply {
   sources = passages.map(passage => Source { passage, version, details: Map.of_pairs(details) })
-  body = json.object().put("text", lines.join("\n")).put("sources", sources)
-  agent.post("{path}/replies", body.finish())
+  reply_from(agent, path, sources, lines.join("\n"))
+}
+
+pub fn reply_from(agent: TestClient, path: Str, sources: List<Source>, text: Str) -> Reply {
+  agent.post("{path}/replies", json.object().put("text", text).put("sources", sources).finish())
 }
 
 data Wording is json.Json { line: Int, text: Text }
@@ -72,6 +75,16 @@ pub fn corrections(reader: TestClient, path: Str) -> List<Text> {
       if item.at("type").text() == "correction" { found.push(item.at("now").text()) }
     }
 
+    from = page.at("next").opt_text() else return found
+  }
+}
+
+// All of a list's items, from each of its pages.
+pub fn items<T: json.Json + Owned>(reader: TestClient, path: Str) -> List<T> {
+  var found = List<T>(), from = ""
+  loop {
+    page = json.parse(reader.get("{path}?limit=200&from={from}").body)
+    found.append(page.at("items").decode<List<T>>())
     from = page.at("next").opt_text() else return found
   }
 }

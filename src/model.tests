@@ -1,145 +1,227 @@
-// Runs generated days at the help desk on both the server and a plain model. The model is told what
-// the agent did with each line, which the server has to work out from the text.
-import server/scenarios { kill, start, wait }
-import ./desk { new_agent, open_conversation, save_passage, sign_up, with_server }
+// A plain model of the help desk, which src/days.tests compares with the server. It's told what the
+// agent did with each line, which the server has to work out from the text.
+import json { Json }
 
-type Customer = ann | bo
-type Tool = make | sbatch | quota
-type Treatment = keep | change | trim | remove
-data Draft { customer: Customer, treatments: [Treatment; 3], is_reversed: Bool }
-type Action = send(Draft) | correct(Tool) | read_all(Customer) | answer | dismiss | crash
-type Actions = List<Action> where it.size <= 20
+pub type Customer = ann | bo
+pub type Passage = building | running
 
-// The passage has a line for each tool, and no two of them share a word.
-fn wording(tool: Tool, user: Str, revision: Int) -> Text {
-  "{tool.name} {user} {tool.name}{revision} {tool.name}ing {tool.name}ed"
-}
+// Chooses from a list, wrapping around at its end.
+pub type Pick = Int where 0 <= it <= 5
 
-data SentLine {
+pub type Treatment = keep | change | trim | remove
+pub type Sources = one(Passage) | both
+
+// The passages' lines take the treatments in turn.
+pub data Draft {
   customer: Customer,
-  reply: Int,
-  line: Int,
-  tool: Tool,
-  is_edited: Bool,
-  is_with_agent: Bool = false,
+  sources: Sources,
+  treatments: [Treatment; 5],
+  is_reversed: Bool,
 }
 
-// `of` is a position in `Model.sent`.
-data Shown { of: Int, now: Text, is_read: Bool = false }
+pub fn Draft.passages(self) -> List<Passage> {
+  match @sources {
+    :one(passage) => [passage]
+    :both => Passage.all
+  }
+}
 
-data Model {
-  revisions: [Int; 3] = [0; 3],
-  last_message: [Int; 2] = [1; 2],
+// Each passage is filled in with other details, so that using the wrong ones shows.
+pub fn Draft.details(self, passage: Passage) -> List<(Text, Text)> {
+  [("user", "{@customer.name}-{passage.name}")]
+}
+
+pub type Change = reword | go_back | split | withdraw
+
+// Of two changes to one line, the first counts.
+pub data Fix { passage: Passage, changes: [(Pick, Change); 2] }
+
+// `sent_as` has the positions in `Model.sent` of this line, and of any that it was split from.
+data Line { topic: Int, revision: Int = 0, earlier: Int? = none, sent_as: List<Int> = [] }
+
+// No two topics share a word.
+fn Line.command(self) -> Text { "tool{@topic} " + `{{user}}` }
+
+fn Line.text(self) -> Text {
+  "{@command()} rev{@topic}x{@revision} in{@topic} out{@topic}"
+}
+
+fn fill(text: Str, details: [(Text, Text)]) -> Text {
+  var filled = Text(text)
+  for (name, value) in details { filled = filled.replace(`{{` + name + `}}`, value) }
+  filled
+}
+
+// A line of a reply.
+pub data Place { customer: Customer, reply: Int, line: Int }
+
+pub data Review { place: Place, why: Text, reason: Text, faulty: Text, was: Text, suggested: Text }
+
+// A passage's line that went out.
+data SentLine { place: Place, details: List<(Text, Text)>, is_edited: Bool, review: Review? = none }
+
+// A correction in a conversation. `from` is none if it was sent automatically.
+pub data Notice is Json { reply: Int, line: Int, was: Text, now: Text, reason: Text, from: Text? }
+
+pub data Recipient is Json { version: Int, customer: Text, reply: Int, line: Int, outcome: Text }
+
+data Saved { lines: List<Line>, version: Int = 1, recipients: List<Recipient> = [] }
+data Inbox { read: List<Notice> = [], unread: List<Notice> = [] }
+
+pub type Model {
+  passages: List<Saved>,
+  topics: Int,
   sent: List<SentLine> = [],
-  shown: List<Shown> = [],
+  wordings: Map<Place, Text> = Map(),
+  inboxes: List<Inbox> = List.filled(Customer.all.size, Inbox {}),
 }
 
-fn Model.version(self) -> Int { 1 + @revisions.sum() }
+pub fn Model.new() -> Model {
+  topics: List<List<Int>> = [[1, 2, 3], [4, 5]]
+  Model {
+    passages: topics.map(each => Saved { lines: each.map(topic => Line { topic }) }),
+    topics: 5,
+  }
+}
 
-// Returns the reply's lines.
-fn Model.send(edit self, draft: Draft) -> List<Text> {
-  customer = draft.customer
-  @last_message[Int(customer)] += 1
-  var lines: List<Text> = ["Hello {customer.name},"]
-  tools: [Tool] = if draft.is_reversed { Tool.all.reversed() } else { Tool.all }
-  for tool in tools {
-    treatment = draft.treatments[Int(tool)]
-    text = wording(tool, customer.name, @revisions[Int(tool)])
+pub fn Model.lines(self, passage: Passage) -> List<Text> {
+  @passages[Int(passage)].lines.map(Line.text)
+}
+
+pub fn Model.version(self, passage: Passage) -> Int { @passages[Int(passage)].version }
+
+pub fn Model.recipients(self, passage: Passage) -> List<Recipient> {
+  @passages[Int(passage)].recipients
+}
+
+pub fn Model.shown(self, customer: Customer) -> List<Notice> {
+  @inboxes[Int(customer)].read + @inboxes[Int(customer)].unread
+}
+
+pub fn Model.reviews(self) -> List<Review> {
+  @sent.filter_map(sent => sent.review.map(review => Review {
+    ..review,
+    was: @wordings[sent.place],
+  }))
+}
+
+// Returns the lines of the reply, which will be the message with that number.
+pub fn Model.send(edit self, draft: Draft, reply: Int) -> List<Text> {
+  var drafted = List<(Passage, Int)>()
+  for passage in draft.passages() {
+    for i in 0..@lines(passage).size { drafted.push((passage, i)) }
+  }
+
+  if draft.is_reversed { drafted.reverse() }
+  var lines: List<Text> = ["Hello {draft.customer.name},"]
+  for turn, (passage, i) in drafted {
+    (line, details) = (@passages[Int(passage)].lines[i], draft.details(passage))
+    treatment = draft.treatments[turn % draft.treatments.size]
+    text = fill(line.text(), details)
     match treatment {
       :keep => lines.push(text)
       :change => lines.push("{text} --mine")
-      :trim => lines.push("Please try {tool.name} {customer.name} first.")
+      :trim => lines.push("Please try {fill(line.command(), details)} first.")
       :remove => continue
     }
 
-    is_edited = treatment is not :keep
-    reply = @last_message[Int(customer)]
-    @sent.push(SentLine { customer, reply, line: lines.size, tool, is_edited })
+    place = Place { customer: draft.customer, reply, line: lines.size }
+    @passages[Int(passage)].lines[i].sent_as.push(@sent.size)
+    @sent.push(SentLine { place, details, is_edited: treatment is not :keep })
+  }
+
+  for i, text in lines {
+    @wordings[Place { customer: draft.customer, reply, line: i + 1 }] = text
   }
 
   lines
 }
 
-fn Model.tell(edit self, of: Int, now: Str) {
-  @last_message[Int(@sent[of].customer)] += 1
-  @shown.retain(shown => shown.of != of or shown.is_read)
-  @shown.push(Shown { of, now })
-}
-
-fn Model.correct(edit self, tool: Tool) {
-  @revisions[Int(tool)] += 1
-  for of, line in copy @sent {
-    if line.tool != tool { continue }
-    if line.is_edited {
-      @sent[of].is_with_agent = true
-    } else {
-      @tell(of, wording(tool, line.customer.name, @revisions[Int(tool)]))
+// Returns the number and the new text of each line that's corrected.
+pub fn Model.correct(edit self, fix: Fix) -> List<(Int, Text)> {
+  faulty = @passages[Int(fix.passage)]
+  var lines = List<Line>(), wordings = List<(Int, Text)>()
+  for i, line in faulty.lines {
+    (_, change) = fix.changes.first_where(it => it.0 % faulty.lines.size == i) else {
+      lines.push(line)
+      continue
     }
+
+    reworded = Line { ..line, revision: faulty.version, earlier: line.revision }
+    @topics += 1
+    replacement: List<Line> = match change {
+      :reword => [reworded]
+      :go_back => [Line { ..reworded, revision: line.earlier else reworded.revision }]
+      :split => [line, Line { topic: @topics, sent_as: line.sent_as }]
+      :withdraw => []
+    }
+
+    wordings.push((i + 1, replacement.map(Line.text).join("\n")))
+    lines.extend(replacement)
   }
+
+  @passages[Int(fix.passage)] = Saved { ..faulty, lines, version: faulty.version + 1 }
+  for of in 0..@sent.size { @follow_up(of, fix.passage, faulty.lines) }
+  wordings
 }
 
-test "the server agrees with a plain model" (first: Draft, rest: Actions) with scenarios {
-  set_time_limit(120s)
-  with_server(() => {
-    (gus, clients) = (new_agent("gus"), Customer.all.map(customer => sign_up(customer.name)))
-    paths = clients.map(client => open_conversation(client))
-    passage =
-      save_passage(gus, Tool.all.map(tool => wording(tool, `{{user}}`, 0)).map(it => it[..]))
-    var model = Model {}, actions: List<Action> = [:send(first)]
-    actions.extend(rest)
-    for step, action in actions {
-      match action {
-        :send(draft) => {
-          lines = model.send(draft)
-          path = paths[Int(draft.customer)]
-          details: [(Text, Text)] = [("user", draft.customer.name)]
-          sent = desk.reply(gus, path, [passage], [lines.join("\n")], details, model.version())
-          expect sent.status() == 201
-        }
-        :correct(tool) => {
-          fixed = wording(tool, `{{user}}`, model.revisions[Int(tool)] + 1)
-          expect desk.correct(gus, passage, model.version(), [(Int(tool) + 1, fixed)]).status()
-            == 201
-          model.correct(tool)
-          wait(2s)
-        }
-        :read_all(customer) => {
-          body = "\{\"through\":{model.last_message[Int(customer)]}}"
-          expect clients[Int(customer)].post("{paths[Int(customer)]}/read", body).status() == 204
-          for edit shown in model.shown {
-            if model.sent[shown.of].customer == customer { shown.is_read = true }
-          }
-        }
-        :answer | :dismiss => if model.sent.any(line => line.is_with_agent) {
-          review = gus.get("/reviews?limit=1")
-          of = model.sent.find_where(line => {
-            paths[Int(line.customer)].ends_with(review.text_at("items.0.conversation"))
-              and (line.reply, line.line)
-                == (review.int_at("items.0.reply"), review.int_at("items.0.line"))
-          }) else panic("the review is about a line that wasn't sent")
+// What the passage with these lines says in place of a line that went out.
+fn Model.wording(self, of: Int, lines: [Line]) -> Text {
+  fill(lines.filter(line => line.sent_as.has(of)).map(Line.text).join("\n"), @sent[of].details)
+}
 
-          expect model.sent[of].is_with_agent
-          model.sent[of].is_with_agent = false
-          (id, was) = (review.text_at("items.0.id"), review.text_at("items.0.was"))
-          if action is :answer {
-            expect desk.answer(gus, id, was, "answer {step}").status() == 201
-            model.tell(of, "answer {step}")
-          } else {
-            expect gus.delete("/reviews/{id}").status() == 204
-          }
-        }
-        :crash => {
-          kill()
-          start([])
-        }
-      }
+fn Model.follow_up(edit self, of: Int, passage: Passage, old_lines: [Line]) {
+  Saved { lines, version, .. } = @passages[Int(passage)]
+  SentLine { place, is_edited, review, .. } = copy @sent[of]
+  (faulty, fixed, was) = (@wording(of, old_lines), @wording(of, lines), @wordings[place])
+  if faulty == fixed { return }
 
-      with_agent = model.sent.count(line => line.is_with_agent)
-      expect gus.get("/reviews?limit=200").int_at("items.size") == with_agent
-      for i, customer in Customer.all {
-        theirs = model.shown.filter(shown => model.sent[shown.of].customer == customer)
-        expect desk.corrections(clients[i], paths[i]) == theirs.map(shown => shown.now)
-      }
+  reason = "Mistake {version - 1}"
+  @sent[of].review = none
+  outcome = if was == fixed {
+    "already_right"
+  } else if is_edited {
+    first_faulty = review?.faulty else faulty
+    @sent[of].review = Review {
+      place,
+      why: "edited",
+      reason,
+      faulty: first_faulty,
+      was,
+      suggested: fixed,
     }
-  })
+
+    "returned_to_agent"
+  } else {
+    @tell(place, fixed, reason, none)
+    "sent"
+  }
+
+  Place { customer, reply, line } = place
+  recipient = Recipient { version, customer: customer.name, reply, line, outcome }
+  @passages[Int(passage)].recipients.push(recipient)
+}
+
+fn Model.tell(edit self, place: Place, now: Str, reason: Str, from: Text?) {
+  Place { customer, reply, line } = place
+  var was = @wordings[place]
+  @wordings[place] = now
+  edit unread = @inboxes[Int(customer)].unread
+  if unread.find_where(shown => (shown.reply, shown.line) == (reply, line)) is some(at) {
+    was = unread.remove(at).was
+  }
+
+  unread.push(Notice { reply, line, was, now, reason, from })
+}
+
+pub fn Model.read_all(edit self, customer: Customer) {
+  @inboxes[Int(customer)] = Inbox { read: @shown(customer) }
+}
+
+// Closes the review at that position in `reviews()`, and sends the agent's wording if there is one.
+pub fn Model.settle(edit self, position: Size, agent: Str, now: Text?) {
+  review = @reviews()[position]
+  open = List.filled_by(@sent.size, of => of).filter(of => @sent[of].review is not none)
+  @sent[open[position]].review = none
+  if now is some(wording) { @tell(review.place, wording, review.reason, agent) }
 }

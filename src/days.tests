@@ -1,0 +1,157 @@
+// Runs generated days at the help desk on both the server and the model in src/model.tests.
+import json { Json }
+import server/scenarios { TestClient, kill, start, wait }
+import ./desk { Source, new_agent, open_conversation, save_passage, sign_up, with_server }
+import ./model { Customer, Draft, Fix, Model, Passage, Pick, Place, Recipient, Review, Notice }
+
+type Action = send(Draft) | correct(Fix) | read_all(Customer) | answer(Pick) | dismiss(Pick) | crash
+type Actions = List<Action> where it.size <= 20
+
+// The lists are by Customer or by Passage.
+data Day {
+  model: Model,
+  gus: TestClient,
+  clients: List<TestClient>,
+  paths: List<Text>,
+  passages: List<Text>,
+}
+
+fn Day.new() -> Day {
+  (plain, gus) = (Model.new(), new_agent("gus"))
+  clients = Customer.all.map(customer => sign_up(customer.name))
+  paths = clients.map(client => open_conversation(client))
+  passages = Passage.all.map(passage => save_passage(gus, [plain.lines(passage).join("\n")]))
+  Day { model: plain, gus, clients, paths, passages }
+}
+
+fn Day.messages(self, customer: Customer) -> List<json.RawJson> {
+  desk.items<json.RawJson>(@clients[Int(customer)], "{@paths[Int(customer)]}/messages")
+}
+
+data Numbered is Json { number: Int, type: Text }
+
+fn Day.last_number(self, customer: Customer) -> Int {
+  @messages(customer).map(item => item.decode<Numbered>().number).last() else 0
+}
+
+fn Day.shown(self, customer: Customer) -> List<Notice> {
+  corrections = @messages(customer).filter(item => item.decode<Numbered>().type == "correction")
+  corrections.map(item => item.decode<Notice>())
+}
+
+data ListedReview is Json {
+  id: Text,
+  conversation: Text,
+  reply: Int,
+  line: Int,
+  why: Text,
+  reason: Text,
+  faulty: Text,
+  was: Text,
+  suggested: Text,
+}
+
+// Each open review, and its id.
+fn Day.reviews(self) -> List<(Review, Text)> {
+  desk.items<ListedReview>(@gus, "/reviews").map(listed => {
+    ListedReview { id, conversation, reply, line, why, reason, faulty, was, suggested } = listed
+    at = @paths.find("/conversations/{conversation}") else panic("an unknown conversation")
+    place = Place { customer: Customer.all[at], reply, line }
+    (Review { place, why, reason, faulty, was, suggested }, id)
+  })
+}
+
+fn Day.send(edit self, draft: Draft) {
+  sources = draft.passages().map(passage => Source {
+    passage: @passages[Int(passage)],
+    version: @model.version(passage),
+    details: Map.of_pairs(draft.details(passage)),
+  })
+
+  number = @last_number(draft.customer) + 1
+  text = @model.send(draft, number).join("\n")
+  expect desk.reply_from(@gus, @paths[Int(draft.customer)], sources, text).int_at("number")
+    == number
+}
+
+fn Day.correct(edit self, fix: Fix) {
+  if @model.lines(fix.passage).is_empty() { return }
+  version = @model.version(fix.passage)
+  expect desk.correct(@gus, @passages[Int(fix.passage)], version, @model.correct(fix)).status()
+    == 201
+  wait(2s)
+}
+
+fn Day.read_all(edit self, customer: Customer) {
+  body = json.object().put("through", @last_number(customer)).finish()
+  expect @clients[Int(customer)].post("{@paths[Int(customer)]}/read", body).status() == 204
+  @model.read_all(customer)
+}
+
+// Answers a review with `now`, or else dismisses it.
+fn Day.settle(edit self, pick: Pick, now: Text?) {
+  open = @model.reviews()
+  if open.is_empty() { return }
+  position = pick % open.size
+  (review, id) = @reviews().first_where(it => it.0 == open[position]) else panic("it isn't listed")
+  if now is some(wording) {
+    expect desk.answer(@gus, id, review.was, wording).status() == 201
+  } else {
+    expect @gus.delete("/reviews/{id}").status() == 204
+  }
+
+  @model.settle(position, "gus", now)
+}
+
+fn in_any_order<T: Shown>(items: [T]) -> List<Text> { items.map(item => "{item}").sorted() }
+
+fn Day.compare(self) {
+  expect in_any_order(@reviews().map(it => it.0)) == in_any_order(@model.reviews())
+  for passage in Passage.all {
+    listed = desk.items<Recipient>(@gus, "/passages/{@passages[Int(passage)]}/recipients")
+    expect in_any_order(listed) == in_any_order(@model.recipients(passage))
+  }
+
+  for customer in Customer.all {
+    (shown, expected) = (@shown(customer), @model.shown(customer))
+    expect in_any_order(shown) == in_any_order(expected)
+
+    // The lines that one correction changes in one reply may come in any order.
+    expect shown.map(it => (it.reply, it.reason)) == expected.map(it => (it.reply, it.reason))
+  }
+}
+
+fn run_day(actions: [Action]) {
+  with_server(() => {
+    var day = Day.new()
+    for step, action in actions {
+      match action {
+        :send(draft) => day.send(draft)
+        :correct(fix) => day.correct(fix)
+        :read_all(customer) => day.read_all(customer)
+        :answer(pick) => day.settle(pick, "answer {step}")
+        :dismiss(pick) => day.settle(pick, none)
+        :crash => {
+          kill()
+          start([])
+        }
+      }
+
+      day.compare()
+    }
+  })
+}
+
+test "the server agrees with a plain model" (first: Draft, rest: Actions) with scenarios {
+  set_time_limit(120s)
+  run_day([Action.send(first)] + rest)
+}
+
+// Generated lists are mostly short, and some cases take several corrections to one line.
+test "it agrees through a long day" (rounds: [(Draft, Fix, Action, Fix, Action); 6])
+    with scenarios {
+  set_time_limit(120s)
+  run_day(rounds.flat_map(((draft, fix, action, next_fix, next_action)) => {
+    [Action.send(draft), :correct(fix), action, :correct(next_fix), next_action]
+  }))
+}

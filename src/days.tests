@@ -4,7 +4,16 @@ import server/scenarios { TestClient, kill, start, wait }
 import ./desk { Source, new_agent, open_conversation, save_passage, sign_up, with_server }
 import ./model { Customer, Draft, Fix, Model, Passage, Pick, Place, Recipient, Review, Notice }
 
-type Action = send(Draft) | correct(Fix) | read_all(Customer) | answer(Pick) | dismiss(Pick) | crash
+// `read` leaves that many of the last messages unread. `accept` sends a review's suggested wording.
+type Action =
+  | send(Draft)
+  | correct(Fix)
+  | read(Customer, Pick)
+  | answer(Pick)
+  | accept(Pick)
+  | dismiss(Pick)
+  | crash
+
 type Actions = List<Action> where it.size <= 20
 
 // The lists are by Customer or by Passage.
@@ -14,6 +23,7 @@ data Day {
   clients: List<TestClient>,
   paths: List<Text>,
   passages: List<Text>,
+  read_through: List<Int> = List.filled(Customer.all.size, 0),
 }
 
 fn Day.new() -> Day {
@@ -34,9 +44,12 @@ fn Day.last_number(self, customer: Customer) -> Int {
   @messages(customer).map(item => item.decode<Numbered>().number).last() else 0
 }
 
-fn Day.shown(self, customer: Customer) -> List<Notice> {
-  corrections = @messages(customer).filter(item => item.decode<Numbered>().type == "correction")
-  corrections.map(item => item.decode<Notice>())
+// Each correction that's shown, and its number.
+fn Day.shown(self, customer: Customer) -> List<(Notice, Int)> {
+  @messages(customer).filter_map(item => {
+    numbered = item.decode<Numbered>()
+    if numbered.type == "correction" { (item.decode<Notice>(), numbered.number) } else { none }
+  })
 }
 
 data ListedReview is Json {
@@ -82,20 +95,25 @@ fn Day.correct(edit self, fix: Fix) {
   wait(2s)
 }
 
-fn Day.read_all(edit self, customer: Customer) {
-  body = json.object().put("through", @last_number(customer)).finish()
+fn Day.read(edit self, customer: Customer, left: Pick) {
+  (from, through) = (@read_through[Int(customer)], max(@last_number(customer) - left, 0))
+  @model.read(customer, @shown(customer).filter(it => from < it.1 <= through).map(it => it.0))
+  @read_through[Int(customer)] = max(from, through)
+  body = json.object().put("through", through).finish()
   expect @clients[Int(customer)].post("{@paths[Int(customer)]}/read", body).status() == 204
-  @model.read_all(customer)
 }
 
-// Answers a review with `now`, or else dismisses it.
-fn Day.settle(edit self, pick: Pick, now: Text?) {
+// Answers a review with the wording that `decide` returns, or dismisses it if there's none.
+fn Day.settle(edit self, pick: Pick, decide: fn(Review) -> Text?) {
   open = @model.reviews()
   if open.is_empty() { return }
   position = pick % open.size
   (review, id) = @reviews().first_where(it => it.0 == open[position]) else panic("it isn't listed")
+  now = decide(review)
   if now is some(wording) {
-    expect desk.answer(@gus, id, review.was, wording).status() == 201
+    status = desk.answer(@gus, id, review.was, wording).status()
+    expect status == if wording == review.was { 400 } else { 201 }
+    if status == 400 { return }
   } else {
     expect @gus.delete("/reviews/{id}").status() == 204
   }
@@ -113,7 +131,7 @@ fn Day.compare(self) {
   }
 
   for customer in Customer.all {
-    (shown, expected) = (@shown(customer), @model.shown(customer))
+    (shown, expected) = (@shown(customer).map(it => it.0), @model.shown(customer))
     expect in_any_order(shown) == in_any_order(expected)
 
     // The lines that one correction changes in one reply may come in any order.
@@ -128,9 +146,10 @@ fn run_day(actions: [Action]) {
       match action {
         :send(draft) => day.send(draft)
         :correct(fix) => day.correct(fix)
-        :read_all(customer) => day.read_all(customer)
-        :answer(pick) => day.settle(pick, "answer {step}")
-        :dismiss(pick) => day.settle(pick, none)
+        :read(customer, left) => day.read(customer, left)
+        :answer(pick) => day.settle(pick, _ => "answer {step}")
+        :accept(pick) => day.settle(pick, review => review.suggested)
+        :dismiss(pick) => day.settle(pick, _ => none)
         :crash => {
           kill()
           start([])

@@ -8,7 +8,9 @@ pub type Passage = building | running
 // Chooses from a list, wrapping around at its end.
 pub type Pick = Int where 0 <= it <= 5
 
-pub type Treatment = keep | change | trim | remove
+// `join` adds the line to the one above, which is then an edit of both. `wrap` breaks it in half,
+// and `repeat` keeps it and says its command again.
+pub type Treatment = keep | change | trim | join | wrap | repeat | remove
 pub type Sources = one(Passage) | both
 
 // The passages' lines take the treatments in turn.
@@ -17,6 +19,7 @@ pub data Draft {
   sources: Sources,
   treatments: [Treatment; 5],
   is_reversed: Bool,
+  has_project: Bool,
 }
 
 pub fn Draft.passages(self) -> List<Passage> {
@@ -28,23 +31,35 @@ pub fn Draft.passages(self) -> List<Passage> {
 
 // Each passage is filled in with other details, so that using the wrong ones shows.
 pub fn Draft.details(self, passage: Passage) -> List<(Text, Text)> {
-  [("user", "{@customer.name}-{passage.name}")]
+  user = ("user", "{@customer.name}-{passage.name}")
+  project = ("project", "\"Ü{Int(@customer)}{Int(passage)}\" \\7")
+  if @has_project { [user, project] } else { [user] }
 }
 
-pub type Change = reword | go_back | split | withdraw
+pub type Change = reword | swap_detail | go_back | split | withdraw
 
 // Of two changes to one line, the first counts.
 pub data Fix { passage: Passage, changes: [(Pick, Change); 2] }
 
+type Detail = user | project
+data Wording { revision: Int = 0, detail: Detail = :user }
+
 // `sent_as` has the positions in `Model.sent` of this line, and of any that it was split from.
-data Line { topic: Int, revision: Int = 0, earlier: Int? = none, sent_as: List<Int> = [] }
+data Line {
+  topic: Int,
+  wording: Wording = Wording {},
+  earlier: Wording? = none,
+  sent_as: List<Int> = [],
+}
 
 // No two topics share a word.
-fn Line.command(self) -> Text { "tool{@topic} " + `{{user}}` }
+fn Line.command(self) -> Text { "tool{@topic} " + `{{` + @wording.detail.name + `}}` }
 
-fn Line.text(self) -> Text {
-  "{@command()} rev{@topic}x{@revision} in{@topic} out{@topic}"
-}
+fn Line.ending(self) -> Text { " in{@topic} out{@topic}" }
+
+fn Line.text(self) -> Text { "{@command()} rev{@topic}x{@wording.revision}{@ending()}" }
+
+fn Line.changed_to(self, wording: Wording) -> Line { Line { ..self, wording, earlier: @wording } }
 
 fn fill(text: Str, details: [(Text, Text)]) -> Text {
   var filled = Text(text)
@@ -57,8 +72,15 @@ pub data Place { customer: Customer, reply: Int, line: Int }
 
 pub data Review { place: Place, why: Text, reason: Text, faulty: Text, was: Text, suggested: Text }
 
-// A passage's line that went out.
-data SentLine { place: Place, details: List<(Text, Text)>, is_edited: Bool, review: Review? = none }
+// A passage's line that went out, with the detail that it was filled in with, if any.
+data SentLine {
+  place: Place,
+  passage: Passage,
+  details: List<(Text, Text)>,
+  detail: Detail?,
+  is_edited: Bool,
+  review: Review? = none,
+}
 
 // A correction in a conversation. `from` is none if it was sent automatically.
 pub data Notice is Json { reply: Int, line: Int, was: Text, now: Text, reason: Text, from: Text? }
@@ -77,11 +99,14 @@ pub type Model {
 }
 
 pub fn Model.new() -> Model {
-  topics: List<List<Int>> = [[1, 2, 3], [4, 5]]
-  Model {
-    passages: topics.map(each => Saved { lines: each.map(topic => Line { topic }) }),
-    topics: 5,
-  }
+  with_project = Wording { detail: :project }
+  building: List<Line> = [
+    Line { topic: 1 },
+    Line { topic: 2, wording: with_project },
+    Line { topic: 3 },
+  ]
+  running: List<Line> = [Line { topic: 4 }, Line { topic: 5, wording: with_project }]
+  Model { passages: [Saved { lines: building }, Saved { lines: running }], topics: 5 }
 }
 
 pub fn Model.lines(self, passage: Passage) -> List<Text> {
@@ -113,21 +138,48 @@ pub fn Model.send(edit self, draft: Draft, reply: Int) -> List<Text> {
   }
 
   if draft.is_reversed { drafted.reverse() }
-  var lines: List<Text> = ["Hello {draft.customer.name},"]
+  var lines: List<Text> = ["Hello {draft.customer.name},"], may_join = true
   for turn, (passage, i) in drafted {
     (line, details) = (@passages[Int(passage)].lines[i], draft.details(passage))
-    treatment = draft.treatments[turn % draft.treatments.size]
-    text = fill(line.text(), details)
-    match treatment {
-      :keep => lines.push(text)
-      :change => lines.push("{text} --mine")
-      :trim => lines.push("Please try {fill(line.command(), details)} first.")
-      :remove => continue
+    (text, command) = (fill(line.text(), details), fill(line.command(), details))
+    is_filled = command != line.command()
+    drawn = draft.treatments[turn % draft.treatments.size]
+    treatment: Treatment = if drawn is :join and not may_join { :change } else { drawn }
+    above = Place { customer: draft.customer, reply, line: lines.size }
+
+    // README.md says that a command without its detail may be missed, so that isn't trimmed.
+    trimmed = "Please try {if is_filled { command } else { text }} first."
+    made: List<Text> = match treatment {
+      :keep => [text]
+      :change => ["{text} --mine"]
+      :trim => [trimmed]
+      :join => ["{lines.remove(lines.size - 1)} && {text}"]
+      :wrap => [text.trim_suffix(line.ending()), line.ending()]
+      :repeat => [text, trimmed]
+      :remove => []
     }
 
-    place = Place { customer: draft.customer, reply, line: lines.size }
-    @passages[Int(passage)].lines[i].sent_as.push(@sent.size)
-    @sent.push(SentLine { place, details, is_edited: treatment is not :keep })
+    // It also says that a line which is like several may count for only the likeliest. That's so
+    // for a second piece or copy that has no detail, once another line is joined to it.
+    if not made.is_empty() {
+      may_join = made.size == 1 or (treatment is :repeat and is_filled)
+    }
+
+    for edit sent in @sent {
+      if treatment is :join and sent.place == above { sent.is_edited = true }
+    }
+
+    for part in made {
+      lines.push(part)
+      @passages[Int(passage)].lines[i].sent_as.push(@sent.size)
+      @sent.push(SentLine {
+        place: Place { ..above, line: lines.size },
+        passage,
+        details,
+        detail: if is_filled { line.wording.detail } else { none },
+        is_edited: part != text,
+      })
+    }
   }
 
   for i, text in lines {
@@ -147,11 +199,13 @@ pub fn Model.correct(edit self, fix: Fix) -> List<(Int, Text)> {
       continue
     }
 
-    reworded = Line { ..line, revision: faulty.version, earlier: line.revision }
+    reworded = Wording { ..line.wording, revision: faulty.version }
+    other_detail: Detail = if line.wording.detail is :user { :project } else { :user }
     @topics += 1
     replacement: List<Line> = match change {
-      :reword => [reworded]
-      :go_back => [Line { ..reworded, revision: line.earlier else reworded.revision }]
+      :reword => [line.changed_to(reworded)]
+      :swap_detail => [line.changed_to(Wording { ..line.wording, detail: other_detail })]
+      :go_back => [line.changed_to(line.earlier else reworded)]
       :split => [line, Line { topic: @topics, sent_as: line.sent_as }]
       :withdraw => []
     }
@@ -170,6 +224,20 @@ fn Model.wording(self, of: Int, lines: [Line]) -> Text {
   fill(lines.filter(line => line.sent_as.has(of)).map(Line.text).join("\n"), @sent[of].details)
 }
 
+// Whether each detail that those lines need went out in a kept line of the same reply and passage.
+fn Model.has_details(self, of: Int, lines: [Line]) -> Bool {
+  SentLine { place, passage, .. } = @sent[of]
+  kept = @sent.filter(other => {
+    not other.is_edited
+      and (other.place.customer, other.place.reply, other.passage)
+        == (place.customer, place.reply, passage)
+  })
+
+  lines.all(
+    line => not line.sent_as.has(of) or kept.any(it => it.detail == some(line.wording.detail))
+  )
+}
+
 fn Model.follow_up(edit self, of: Int, passage: Passage, old_lines: [Line]) {
   Saved { lines, version, .. } = @passages[Int(passage)]
   SentLine { place, is_edited, review, .. } = copy @sent[of]
@@ -178,19 +246,17 @@ fn Model.follow_up(edit self, of: Int, passage: Passage, old_lines: [Line]) {
 
   reason = "Mistake {version - 1}"
   @sent[of].review = none
+  doubts = [
+    ("edited", is_edited),
+    ("other_wording", was != faulty),
+    ("needs_detail", not @has_details(of, lines)),
+  ]
+
   outcome = if was == fixed {
     "already_right"
-  } else if is_edited {
+  } else if doubts.first_where(doubt => doubt.1) is some((why, _)) {
     first_faulty = review?.faulty else faulty
-    @sent[of].review = Review {
-      place,
-      why: "edited",
-      reason,
-      faulty: first_faulty,
-      was,
-      suggested: fixed,
-    }
-
+    @sent[of].review = Review { place, why, reason, faulty: first_faulty, was, suggested: fixed }
     "returned_to_agent"
   } else {
     @tell(place, fixed, reason, none)
@@ -214,8 +280,11 @@ fn Model.tell(edit self, place: Place, now: Str, reason: Str, from: Text?) {
   unread.push(Notice { reply, line, was, now, reason, from })
 }
 
-pub fn Model.read_all(edit self, customer: Customer) {
-  @inboxes[Int(customer)] = Inbox { read: @shown(customer) }
+// `seen` has the unread corrections that the customer has now read.
+pub fn Model.read(edit self, customer: Customer, seen: [Notice]) {
+  edit inbox = @inboxes[Int(customer)]
+  inbox.read.extend(inbox.unread.filter(notice => seen.has(notice)))
+  inbox.unread.retain(notice => not seen.has(notice))
 }
 
 // Closes the review at that position in `reviews()`, and sends the agent's wording if there is one.

@@ -81,10 +81,11 @@ fn Day.send(edit self, draft: Draft) {
     details: Map.of_pairs(draft.details(passage)),
   })
 
-  number = @last_number(draft.customer) + 1
-  text = @model.send(draft, number).join("\n")
-  expect desk.reply_from(@gus, @paths[Int(draft.customer)], sources, text).int_at("number")
-    == number
+  // A correction may take the next number, so the model is told which one the reply got.
+  var rehearsal = copy @model
+  text = rehearsal.send(draft, 0).join("\n")
+  sent = desk.reply_from(@gus, @paths[Int(draft.customer)], sources, text)
+  _ = @model.send(draft, sent.int_at("number"))
 }
 
 fn Day.correct(edit self, fix: Fix) {
@@ -92,7 +93,6 @@ fn Day.correct(edit self, fix: Fix) {
   version = @model.version(fix.passage)
   expect desk.correct(@gus, @passages[Int(fix.passage)], version, @model.correct(fix)).status()
     == 201
-  wait(2s)
 }
 
 fn Day.read(edit self, customer: Customer, left: Pick) {
@@ -123,7 +123,13 @@ fn Day.settle(edit self, pick: Pick, decide: fn(Review) -> Text?) {
 
 fn in_any_order<T: Shown>(items: [T]) -> List<Text> { items.map(item => "{item}").sorted() }
 
+fn Day.is_correcting(self) -> Bool {
+  @passages.any(id => @gus.get("/passages/{id}").json_at("is_correcting") == "true")
+}
+
+// Waits for the corrections to go out, since the model sends them at once.
 fn Day.compare(self) {
+  expect scenarios.becomes_true(10m, () => not @is_correcting())
   expect in_any_order(@reviews().map(it => it.0)) == in_any_order(@model.reviews())
   for passage in Passage.all {
     listed = desk.items<Recipient>(@gus, "/passages/{@passages[Int(passage)]}/recipients")
@@ -131,11 +137,30 @@ fn Day.compare(self) {
   }
 
   for customer in Customer.all {
-    (shown, expected) = (@shown(customer).map(it => it.0), @model.shown(customer))
-    expect in_any_order(shown) == in_any_order(expected)
+    expect in_any_order(@shown(customer).map(it => it.0)) == in_any_order(@model.shown(customer))
+  }
+}
 
-    // The lines that one correction changes in one reply may come in any order.
-    expect shown.map(it => (it.reply, it.reason)) == expected.map(it => (it.reply, it.reason))
+// The lines that one correction changes in one reply may come in any order.
+fn Day.compare_order(self) {
+  for customer in Customer.all {
+    expect @shown(customer).map(((it, _)) => (it.reply, it.reason))
+      == @model.shown(customer).map(it => (it.reply, it.reason))
+  }
+}
+
+fn Day.act(edit self, action: Action, step: Int) {
+  match action {
+    :send(draft) => @send(draft)
+    :correct(fix) => @correct(fix)
+    :read(customer, left) => @read(customer, left)
+    :answer(pick) => @settle(pick, _ => "answer {step}")
+    :accept(pick) => @settle(pick, review => review.suggested)
+    :dismiss(pick) => @settle(pick, _ => none)
+    :crash => {
+      kill()
+      start([])
+    }
   }
 }
 
@@ -143,20 +168,9 @@ fn run_day(actions: [Action]) {
   with_server(() => {
     var day = Day.new()
     for step, action in actions {
-      match action {
-        :send(draft) => day.send(draft)
-        :correct(fix) => day.correct(fix)
-        :read(customer, left) => day.read(customer, left)
-        :answer(pick) => day.settle(pick, _ => "answer {step}")
-        :accept(pick) => day.settle(pick, review => review.suggested)
-        :dismiss(pick) => day.settle(pick, _ => none)
-        :crash => {
-          kill()
-          start([])
-        }
-      }
-
+      day.act(action, step)
       day.compare()
+      day.compare_order()
     }
   })
 }
@@ -173,4 +187,29 @@ test "it agrees through a long day" (rounds: [(Draft, Fix, Action, Fix, Action);
   run_day(rounds.flat_map(((draft, fix, action, next_fix, next_action)) => {
     [Action.send(draft), :correct(fix), action, :correct(next_fix), next_action]
   }))
+}
+
+type FewLines = Int where 1 <= it <= 3
+
+// A step comes between some of the actions, and often ends partway through a reply.
+test "it agrees when replies, corrections and crashes overtake a slow sweep" (
+  rounds: [(Draft, [Fix; 2], Action?); 6],
+  lines: FewLines,
+) with scenarios {
+  set_time_limit(120s)
+  desk.with_slow_server(lines, () => {
+    var day = Day.new()
+    for step, (draft, fixes, other) in rounds {
+      day.send(draft)
+      for fix in fixes { day.correct(fix) }
+      wait(400ms)
+      action = other else continue
+
+      // What these do depends on which corrections have arrived.
+      if action is :read(_, _) | :answer(_) | :accept(_) | :dismiss(_) { day.compare() }
+      day.act(action, step)
+    }
+
+    day.compare()
+  })
 }

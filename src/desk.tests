@@ -2,10 +2,23 @@
 // and clock.
 import json
 import server/scenarios { Reply, TestClient, anonymous, as_user }
-import ./main
+import ./main as server
+import ./sweep
 
-pub fn with_server(scene: fn()) {
-  scenarios.run(main.main, settings: ["ADMIN_NAME=boss", "ADMIN_PASSWORD=boss password"], scene)
+const admin: [Str] = ["ADMIN_NAME=boss", "ADMIN_PASSWORD=boss password"]
+
+pub fn with_server(scene: fn()) { scenarios.run(server.main, settings: admin, scene) }
+
+// Its sweep corrects that many lines each second, so a test can act while corrections go out.
+pub fn with_slow_server(lines: sweep.Count, scene: fn()) {
+  step = "STEP_LINES={lines}"
+  scenarios.run(main, settings: admin + [step[..]], scene)
+}
+
+// A restart only begins afresh in a function with this name.
+fn main() {
+  lines = Env.get("STEP_LINES")?.to_int() else panic("with_slow_server sets it")
+  server.serve(sweep.Pace { usages: 4, lines, pause: 1s })
 }
 
 fn enter(path: Str, name: Str) -> TestClient {

@@ -18,14 +18,14 @@ import ./reviews
 import ./state { admin_role, agent_role, database }
 import ./sweep
 
-fn add_routes(edit router: http.Router<Text>) {
+fn add_routes(edit router: http.Router<Text>, pace: sweep.Pace) {
   accounts.add_routes(edit router)
   conversations.add_routes(edit router)
   passages.add_routes(edit router)
   replies.add_routes(edit router)
   recipients.add_routes(edit router)
   reviews.add_routes(edit router)
-  sweep.start(edit router)
+  sweep.start(edit router, pace)
   router.health("/healthz", () => true)
 }
 
@@ -33,7 +33,9 @@ fn sign_in(request: http.SignInRequest) -> auth.SignIn<Text> {
   members.identify_caller(request, database.members())
 }
 
-pub fn main() {
+pub fn main() { serve(sweep.Pace {}) }
+
+pub fn serve(pace: sweep.Pace) {
   system.private_file_modes()  // so that this machine's other users can't read what it saves
   host = settings.host("HOST") else "127.0.0.1"
   port = settings.port("PORT") else 8080
@@ -50,7 +52,7 @@ pub fn main() {
         http_config,
         sign_in,
         http.coded_errors,
-        add_routes,
+        router => add_routes(edit router, pace),
         store: database.upkeep(),
       )
     })

@@ -14,35 +14,53 @@ import ./state {
 import ./tracking { Span }
 import ./verdict { Change, Verdict }
 
-pub fn start(edit router: http.Router<Text>) {
-  router.background(() => jobs.when_due(database, s => s.passages.times(it => it.sweep), sweep))
-}
+pub type Count = Size where it > 0
 
 // Other writers wait for a step, so it ends after this many usages, traces or corrected lines.
 // One usage may have 100,000 traces, since each line of a reply may be an edit of many.
-const usages_per_step = 100
-const traces_per_step = 20_000
-const lines_per_step = 300
+pub data Pace {
+  usages: Count = 100,
+  traces: Count = 20_000,
+  lines: Count = 300,
+  pause: Duration = 1ms,
+}
+
+pub fn start(edit router: http.Router<Text>, pace: Pace) {
+  router.background(() => {
+    jobs.when_due(
+      database,
+      s => s.passages.times(it => it.sweep),
+      (state, tx, passage) => { sweep(edit state, edit tx, passage, pace) },
+    )
+  })
+}
 
 // What a step has done so far.
 data Work { traces: Int = 0, lines: Int = 0 }
 
 // The usages that a correction has yet to reach, with the furthest behind first.
-fn waiting(state: State, passage: Str) -> List<UsageKey> {
+fn waiting(state: State, passage: Str, limit: Count) -> List<UsageKey> {
   latest = state.passages.get(passage)?.latest else panic("a row that's due is there")
   behind = state.usages.all_by(it => it.version).under(passage).before((passage, latest))
-  behind.limit(usages_per_step).keys()
+  behind.limit(limit).keys()
 }
 
-fn sweep(edit state: State, edit tx: Tx, passage: Str) {
+// A passage has room for one `resume_at`, so that usage is finished before any other is begun.
+fn in_turn(take keys: List<UsageKey>, resume_at: TraceKey?) -> List<UsageKey> {
+  (id, reply, source, _) = resume_at else return keys
+  begun: UsageKey = (id, reply, source)
+  [begun] + keys.filter(key => key != begun)
+}
+
+fn sweep(edit state: State, edit tx: Tx, passage: Str, pace: Pace) {
   resume_at = state.passages.get(passage)?.resume_at
   var work = Work {}, stopped_at: TraceKey? = none
-  for key in waiting(state, passage) {
-    stopped_at = advance(edit state, edit tx, key, resume_at, edit work)
-    if work.lines >= lines_per_step or work.traces >= traces_per_step { break }
+  for key in in_turn(waiting(state, passage, pace.usages), resume_at) {
+    stopped_at = advance(edit state, edit tx, key, resume_at, pace, edit work)
+    if work.lines >= pace.lines or work.traces >= pace.traces { break }
   }
 
-  next = if waiting(state, passage).is_empty() { none } else { some(tx.now + 1ms) }
+  next = if waiting(state, passage, 1).is_empty() { none } else { some(tx.now + pace.pause) }
   _ = state.passages.update(passage, row => {
     row.sweep_at = next
     row.resume_at = stopped_at
@@ -55,6 +73,7 @@ fn advance(
   edit tx: Tx,
   key: UsageKey,
   resume_at: TraceKey?,
+  pace: Pace,
   edit work: Work,
 ) -> TraceKey? {
   var usage = state.usage(key)
@@ -78,7 +97,7 @@ fn advance(
       else continue
 
     trace_key = (key.0, key.1, key.2, i)
-    if work.lines >= lines_per_step { return trace_key }
+    if work.lines >= pace.lines { return trace_key }
     work.lines += 1
     settle(edit state, edit tx, trace_key, usage, trace.span, change, fix.reason)
   }

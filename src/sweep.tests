@@ -5,6 +5,7 @@ import ./desk { corrections, new_agent, open_conversation, save_passage, sign_up
 
 with scenarios
 
+const usual = Pace {}
 const advice: [Str] = ["module load gcc", `sbatch -A {{project}} --mem=4 job.sh`]
 const better = `sbatch -A {{project}} --mem=4G job.sh`
 
@@ -59,17 +60,17 @@ test "a correction reaches more replies than fit in one step" {
   with_server(() => {
     (ann, gus) = (sign_up("ann"), new_agent("gus"))
     (path, passage) = (open_conversation(ann), save_passage(gus, ["make"]))
-    for _ in 0..usages_per_step + 1 { _ = desk.reply(gus, path, [passage], ["make"]) }
+    for _ in 0..usual.usages + 1 { _ = desk.reply(gus, path, [passage], ["make"]) }
     _ = desk.correct(gus, passage, 1, [(1, "make all")])
     wait(5s)
-    expect corrections(ann, path).size == usages_per_step + 1
+    expect corrections(ann, path).size == usual.usages + 1
   })
 }
 
 test "corrections that take several steps for one reply each arrive once" {
   with_server(() => {
     (ann, gus) = (sign_up("ann"), new_agent("gus"))
-    lines = List.filled_by(lines_per_step / 2 + 1, i => "make{i}")
+    lines = List.filled_by(usual.lines / 2 + 1, i => "make{i}")
     (path, passage) = (open_conversation(ann), save_passage(gus, [lines.join("\n")]))
     for _ in 0..3 { _ = desk.reply(gus, path, [passage], [lines.join("\n")]) }
 
@@ -92,6 +93,33 @@ test "corrections that take several steps for one reply each arrive once" {
     }
 
     expect outcomes == List.filled(3 * (fixes.size + 1), "sent")
+  })
+}
+
+test "a reply that a step ended in isn't started again when an earlier one catches up" {
+  desk.with_slow_server(2, () => {
+    (ann, gus) = (sign_up("ann"), new_agent("gus"))
+    (path, passage) = (open_conversation(ann), save_passage(gus, ["a", "b", "x", "y", "z"]))
+    _ = desk.reply(gus, path, [passage], ["a", "b"])
+    _ = desk.reply(gus, path, [passage], ["x", "y"])
+
+    // The first step is used up by the first reply, and a third is sent while the second waits.
+    _ = desk.correct(gus, passage, 1, [(1, "a2"), (2, "b2")])
+    wait(100ms)
+    _ = desk.reply(gus, path, [passage], ["x -j", "y -j", "z -j"], version: 2)
+
+    // The next step brings the second reply to the third's version, and ends inside the third.
+    _ = desk.correct(gus, passage, 2, [(3, "x2"), (4, "y2"), (5, "z2")])
+    wait(100ms)
+    for _ in 0..2 {
+      expect gus.delete("/reviews/{gus.get("/reviews").text_at("items.0.id")}").status() == 204
+    }
+
+    wait(10s)
+    expect corrections(ann, path) == ["a2", "b2", "x2", "y2"]
+    listed = gus.get("/reviews")
+    expect listed.int_at("items.size") == 1 and listed.text_at("items.0.suggested") == "z2"
+    expect gus.get("/passages/{passage}/recipients").int_at("items.size") == 7
   })
 }
 

@@ -28,3 +28,24 @@ pub fn revise(lines: [Line], replacements: Map<Int, List<Line>>) -> Revised {
 pub fn follow(span: Span, starts: [Size]) -> Span {
   Span { start: starts[span.start], end: starts[span.end] }
 }
+
+spec fn replaced(lines: [Line], replacements: Map<Int, List<Line>>, i: Int) -> [Line] {
+  if replacements.has(i) { return replacements[i] }
+  if 0 <= i < lines.size { lines[i..i + 1] } else { [] }
+}
+
+// Following a span gives just what its own lines became, in order. So it's as it was if only other
+// lines were corrected.
+pub proof fn follows_its_own_lines(lines: [Line], replacements: Map<Int, List<Line>>, span: Span) {
+  require span.end <= lines.size
+
+  spec revised = revise(lines, replacements)
+  spec followed = follow(span, revised.starts)
+  claim followed.end <= revised.lines.size
+  claim followed.of(revised.lines)
+    == range_list(span.start, span.end).flat_map(i => replaced(lines, replacements, i))
+
+  claim if every i in span.start..span.end { not replacements.has(i) } {
+    followed.of(revised.lines) == span.of(lines)
+  }
+}

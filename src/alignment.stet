@@ -13,6 +13,8 @@ pub data Drafted { text: Text, words: List<Text>, anchors: List<Anchor> }
 
 // Details don't count as likeness, or a greeting would resemble every path with the same name.
 pub fn Drafted.new(line: Line, details: Details) -> Drafted {
+  claim result.text.bytes == line.filled_bytes(details)
+
   text = line.fill(details)
   own_words = line.pieces.flat_map(piece => match piece {
     :literal(literal) => likeness.words(literal)
@@ -26,7 +28,7 @@ pub fn Drafted.new(line: Line, details: Details) -> Drafted {
   }
 }
 
-fn Drafted.has_anchor_in(self, line: [Char]) -> Bool { @anchors.any(it => it.is_in(line)) }
+pub fn Drafted.has_anchor_in(self, line: [Char]) -> Bool { @anchors.any(it => it.is_in(line)) }
 
 // `draft` has the lines of all of the reply's passages. Lines may have been sent in any order.
 pub fn align(draft: [Drafted], reply: [Str]) -> List<Fate> {

@@ -62,9 +62,13 @@ spec fn bytes_for(piece: Piece, details: Details) -> [u8] {
   }
 }
 
+pub spec fn Line.filled_bytes(self, details: Details) -> [u8] {
+  @pieces.flat_map(piece => bytes_for(piece, details))
+}
+
 // A blank that has no detail stays as it's written. Nothing inside a detail is taken for a blank.
 pub fn Line.fill(self, details: Details) -> Text {
-  claim result.bytes == @pieces.flat_map(piece => bytes_for(piece, details))
+  claim result.bytes == @filled_bytes(details)
 
   var text = ""
   for done, piece in @pieces {

@@ -4,6 +4,7 @@ import server/saved_state { Tx }
 import server/store
 import ./template { Line }
 import ./tracking { Span, Tracking }
+import ./usage_rules
 import ./verdict { Doubt }
 
 // A member, with the name that they had at the time.
@@ -212,8 +213,7 @@ pub State is saved_state.Stored {
 
   fn rules(before: State, after: State, edit tx: Tx) {
     // A new table won't compile until it's listed here.
-    State { conversations, messages, passages: _, versions, usages, reviews: _, findings: _ } =
-      after
+    State { conversations, messages, passages, versions, usages, reviews: _, findings: _ } = after
 
     stays_with_customer = conversations.all_changes(before.conversations, (_, was, now) => {
       now?.customer.id == some(was?.customer.id else tx.user_id)
@@ -274,6 +274,32 @@ pub State is saved_state.Stored {
     })
 
     tx.guard_rule("only an agent adds a version, and it never changes", versions_are_fixed)
+
+    usages_are_true = usages.all_changes(before.usages, (key, was, now) => {
+      was is not none
+        or (now is some(usage) and usage_rules.is_true_to_reply(before, after, key, usage))
+    })
+
+    tx.guard_rule("a usage is of the latest version, and true to its reply", usages_are_true)
+
+    usages_move_on = usages.all_changes(before.usages, (_, was, now) => {
+      usage = was else return true
+      now is some(next) and usage_rules.moves_on(after, usage, next)
+    })
+
+    tx.guard_rule("a usage only moves on to the next version", usages_move_on)
+
+    never_goes_back = passages.all_changes(before.passages, (_, was, now) => {
+      usage_rules.keeps_its_place(before, after, was, now)
+    })
+
+    tx.guard_rule("the sweep resumes where it stopped", never_goes_back)
+
+    all_are_swept = passages.all_changes(before.passages, (id, _, now) => {
+      now is some(passage) and usage_rules.is_swept(after, id, passage)
+    })
+
+    tx.guard_rule("a passage is swept until every usage has caught up", all_are_swept)
 
     tx.guard_rule(
       "a customer writes at most 5,000 messages",

@@ -1,0 +1,61 @@
+// What `State.rules` asks of a usage: that it's true to its reply, and then goes through each of
+// its passage's corrections in turn. None of this calls the code that it checks.
+import ./state { Passage, State, Usage, UsageKey }
+import ./tracking { Trace }
+
+// A usage is saved with its reply. The lines that it says were kept are there, with its details.
+pub fn is_true_to_reply(before: State, after: State, key: UsageKey, usage: Usage) -> Bool {
+  (id, number, _) = key
+  some(:reply(reply)) = after.messages.get((id, number))?.body else return false
+  if before.messages.has((id, number)) or reply.agent != usage.agent { return false }
+  if after.passages.get(usage.passage)?.latest != some(usage.version) { return false }
+
+  (sent, lines) = (reply.text.lines(), after.version(usage.passage, usage.version).lines)
+  var kept_blanks = Set<Text>()
+  for Trace { span, line, is_edited } in usage.tracking.traces {
+    if span.end != span.start + 1 or span.end > lines.size { return false }
+    if not (1 <= line <= sent.size) { return false }
+    if is_edited { continue }
+    if sent[line - 1] != lines[span.start].fill(usage.tracking.details) { return false }
+    for name in lines[span.start].blanks() { kept_blanks.add(name) }
+  }
+
+  usage.tracking.confirmed.all(name => kept_blanks.has(name) and usage.tracking.details.has(name))
+}
+
+// All that changes is the version, by one, and where that version has each trace's lines.
+pub fn moves_on(state: State, was: Usage, now: Usage) -> Bool {
+  fix = state.versions.get((was.passage, was.version + 1))?.fix else return false
+  var expected = Usage { ..was, version: was.version + 1 }
+  for edit trace in expected.tracking.traces {
+    trace.span = tracking.Span {
+      start: fix.starts[trace.span.start],
+      end: fix.starts[trace.span.end],
+    }
+  }
+
+  now == expected
+}
+
+// How many of a usage's traces the correction after its version has reached.
+pub fn traces_reached(passage: Passage?, key: UsageKey) -> Int {
+  if passage?.resume_at is some((id, reply, source, i)) and (id, reply, source) == key {
+    i
+  } else {
+    0
+  }
+}
+
+// A usage that a step ended in is either finished or taken further, and so is never begun again.
+pub fn keeps_its_place(before: State, after: State, was: Passage?, now: Passage?) -> Bool {
+  (id, reply, source, reached) = was?.resume_at else return true
+  key: UsageKey = (id, reply, source)
+  traces_reached(now, key) >= reached
+    or after.usages.get(key)?.version != before.usages.get(key)?.version
+}
+
+// The sweep doesn't rest while a usage is behind.
+pub fn is_swept(state: State, id: Str, passage: Passage) -> Bool {
+  behind = state.usages.all_by(it => it.version).under(id).before((id, passage.latest))
+  passage.sweep_at is not none or behind.limit(1).keys().is_empty()
+}

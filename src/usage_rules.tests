@@ -1,0 +1,86 @@
+import ./sample { broken_rule }
+import ./tracking { Span }
+import ./template
+
+fn broken_by_reply(before: State, spoil: fn(edit Usage)) -> Text {
+  var usage = sample.usage()
+  spoil(edit usage)
+  broken_rule(before, "gus", after => sample.send(edit after, usage))
+}
+
+test "a usage is of the latest version, and true to its reply" {
+  rule = "a usage is of the latest version, and true to its reply"
+  saved = sample.saved()
+  expect broken_by_reply(saved, _ => {}) == ""
+  expect broken_by_reply(saved, it => it.tracking.details["user"] = "bo") == rule
+  expect broken_by_reply(saved, it => it.tracking.traces[1].is_edited = false) == rule
+  expect broken_by_reply(saved, it => it.tracking.traces[1].line = each(0, 4)) == rule
+  expect broken_by_reply(saved, it => it.tracking.traces[0].span = Span { start: 0, end: 1 })
+    == rule
+  expect broken_by_reply(saved, it => it.tracking.traces[0].span = Span { start: 1, end: 3 })
+    == rule
+  expect broken_by_reply(saved, it => it.tracking.confirmed.push("project")) == rule
+  expect broken_by_reply(saved, it => it.agent = sample.person("hal")) == rule
+  expect broken_by_reply(sample.corrected(), _ => {}) == rule
+
+  // Nor can one be added to an earlier reply.
+  late = sample.moved_on()
+  expect broken_rule(sample.corrected(), "gus", it => it.usages.insert(("c", 1, 1), late)) == rule
+}
+
+// Ann was sent no line that this correction changes, so nothing else has to happen.
+fn harmless() -> State {
+  var corrected = sample.corrected(`cd {{user}}`)
+  _ = corrected.versions.update(("p", 2), version => version.lines[3] = template.Line.parse("make"))
+  corrected
+}
+
+fn broken_by_move(spoil: fn(edit Usage)) -> Text {
+  var usage = sample.moved_on()
+  spoil(edit usage)
+  broken_rule(harmless(), "", after => after.usages.put(sample.key(), usage))
+}
+
+test "a usage only moves on to the next version" {
+  rule = "a usage only moves on to the next version"
+  expect broken_by_move(_ => {}) == ""
+  expect broken_by_move(it => it.version = each(1, 3)) == rule
+  expect broken_by_move(it => it.tracking = sample.usage().tracking) == rule
+  expect broken_by_move(it => it.tracking.details["user"] = "bo") == rule
+  expect broken_by_move(it => it.tracking.confirmed.push("project")) == rule
+  expect broken_by_move(it => it.tracking.traces[1].is_edited = false) == rule
+  expect broken_by_move(it => it.tracking.traces.truncate(2)) == rule
+  expect broken_rule(harmless(), "gus", after => after.usages.remove(sample.key())) == rule
+}
+
+fn stop_at(edit after: State, trace: Int?) {
+  _ = after.passages.update(
+    "p",
+    passage => passage.resume_at = trace.map(i => (Text("c"), 1, 0, i)),
+  )
+}
+
+test "the sweep resumes where it stopped" {
+  var partway = harmless()
+  stop_at(edit partway, 1)
+  expect broken_rule(partway, "", after => stop_at(edit after, 2)) == ""
+  expect broken_rule(partway, "", after => stop_at(edit after, each(some(0), none)))
+    == "the sweep resumes where it stopped"
+
+  expect broken_rule(partway, "", after => {
+    stop_at(edit after, none)
+    after.usages.put(sample.key(), sample.moved_on())
+  }) == ""
+}
+
+test "a passage is swept until every usage has caught up" {
+  rule = "a passage is swept until every usage has caught up"
+  is_caught_up = each(true, false)
+  broken = broken_rule(harmless(), "", after => {
+    if is_caught_up { after.usages.put(sample.key(), sample.moved_on()) }
+    _ = after.passages.update("p", passage => passage.sweep_at = none)
+  })
+
+  expect broken == if is_caught_up { "" } else { rule }
+  expect broken_rule(harmless(), "gus", after => after.passages.remove("p")) == rule
+}

@@ -48,10 +48,10 @@ pub fn send(edit sample: State, used: Usage) {
 }
 
 // After that reply, the first line was split, and the next two were corrected.
-pub fn corrected(second_line: Str = `cd /work/{{user}}`) -> State {
+pub fn corrected(second: Str = `cd /work/{{user}}`, third: Str = "make all") -> State {
   var sample = saved()
   send(edit sample, usage())
-  lines: [Str] = ["id", `quota {{project}}`, second_line, "make all", "ls"]
+  lines: [Str] = ["id", `quota {{project}}`, second, third, "ls"]
   sample.versions.insert(("p", 2), version(lines, Fix {
     reason: "A slip",
     starts: [0, 2, 3, 4, 5],

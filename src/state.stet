@@ -2,6 +2,7 @@
 import error
 import server/saved_state { Tx }
 import server/store
+import ./correction_rules
 import ./template { Line }
 import ./tracking { Span, Tracking }
 import ./usage_rules
@@ -213,7 +214,7 @@ pub State is saved_state.Stored {
 
   fn rules(before: State, after: State, edit tx: Tx) {
     // A new table won't compile until it's listed here.
-    State { conversations, messages, passages, versions, usages, reviews: _, findings: _ } = after
+    State { conversations, messages, passages, versions, usages, reviews, findings: _ } = after
 
     stays_with_customer = conversations.all_changes(before.conversations, (_, was, now) => {
       now?.customer.id == some(was?.customer.id else tx.user_id)
@@ -243,20 +244,6 @@ pub State is saved_state.Stored {
     })
 
     tx.guard_rule("a message comes from its sender, who may write there", true_senders)
-
-    only_to_recipients = messages.all_changes(before.messages, ((id, _), _, now) => {
-      some(:correction(correction)) = now?.body else return true
-      usages.all()
-        .under((id, correction.reply))
-        .any(row => row.value().tracking.traces.any(trace => {
-          trace.line == correction.line and (correction.agent is not none or not trace.is_edited)
-        }))
-    })
-
-    tx.guard_rule(
-      "a correction is to a line that was sent, and by an agent if edited",
-      only_to_recipients,
-    )
 
     latest_is_shown = messages.all_changes(before.messages, ((id, _), _, now) => {
       some(:correction(correction)) = now?.body else return true
@@ -300,6 +287,40 @@ pub State is saved_state.Stored {
     })
 
     tx.guard_rule("a passage is swept until every usage has caught up", all_are_swept)
+
+    due = correction_rules.all_due(before, after)
+    only_what_is_due = messages.all_changes(before.messages, (key, _, now) => {
+      some(:correction(correction)) = now?.body else return true
+      correction.agent is not none or correction_rules.is_due(after, due, key, correction)
+    })
+
+    tx.guard_rule(
+      "an automatic correction is a kept line's new wording, with its own details",
+      only_what_is_due,
+    )
+
+    answers_review = messages.all_changes(before.messages, ((id, _), _, now) => {
+      some(:correction(correction)) = now?.body else return true
+      correction.agent is none
+        or correction_rules.closes_review(before, after, correction.place(id))
+    })
+
+    tx.guard_rule("an agent's correction answers a review of that line", answers_review)
+
+    reviews_are_due = reviews.all_changes(before.reviews, (_, _, now) => {
+      review = now else return true
+      due.get(review.trace) is some(line) and correction_rules.asks_about(review, line)
+    })
+
+    tx.guard_rule("a review is of a line that was sent and corrected", reviews_are_due)
+
+    reviews_stay =
+      reviews.all_old_rows(before.reviews, review => tx.role >= agent_role or due.has(review.trace))
+    tx.guard_rule("only an agent or a later correction closes a review", reviews_stay)
+
+    nobody_is_missed =
+      due.all((trace, line) => correction_rules.is_settled(before, after, trace, line))
+    tx.guard_rule("each corrected line reaches its customer or their agent", nobody_is_missed)
 
     tx.guard_rule(
       "a customer writes at most 5,000 messages",

@@ -1,7 +1,7 @@
 // These tests break each rule in `State.rules` on purpose. The routes never do, so nothing else
-// would notice if a rule were weakened or removed.
-
-fn person(name: Str) -> Person { Person { id: name, name } }
+// would notice if a rule were weakened or removed. The rules about usages and corrections are
+// broken in src/usage_rules.tests and src/correction_rules.tests.
+import ./sample { person }
 
 fn open(edit state: State, id: Str, customer: Str) {
   state.conversations.put(id, Conversation {
@@ -26,38 +26,14 @@ fn version(text: Str) -> Version {
   Version { author: person("gus"), at: Moment.epoch(), lines: [Line.parse(text)] }
 }
 
-// A correction to a line of message 2.
-fn correction(line: Int, agent: Person? = none, replaces: Int? = none) -> Message {
-  fixed = Correction {
-    reply: 2,
-    line,
-    was: "make",
-    now: "make all",
-    reason: "A slip",
-    agent,
-    replaces,
-  }
-
-  Message { at: Moment.epoch(), body: :correction(fixed) }
-}
-
-// The first line of the reply was kept, and the second was edited.
-fn usage() -> Usage {
-  span = tracking.Span { start: 0, end: 1 }
-  traces = [1, 2].map(line => tracking.Trace { span, line, is_edited: line == 2 })
-  tracked = Tracking { details: Map(), confirmed: [], traces }
-  Usage { passage: "p", version: 1, agent: person("gus"), tracking: tracked }
-}
-
 // Returns whether the rules let `user_id` make this edit, starting from a State in which Ann has
-// asked a question in the conversation "c". Gus is an agent, who has replied from the passage "p".
+// asked a question in the conversation "c". Gus is an agent, who has replied.
 fn is_allowed(user_id: Str, make_edit: fn(edit State)) -> Bool {
   var before = State {}
   open(edit before, "c", "ann")
   _ = before.append("c", question("ann", "Why?"))
   before.versions.insert(("p", 1), version("make"))
   _ = before.append("c", reply("gus"))
-  before.usages.insert(("c", 2, 0), usage())
   role = if user_id == "gus" { agent_role } else { 0 }
   var after = copy before, tx = saved_state.fake_tx(user_id, Moment.epoch(), role)
   make_edit(edit after)
@@ -110,24 +86,4 @@ test "only an agent adds a version, and it never changes" {
   expect is_allowed("gus", state => state.versions.put(("p", 2), version("make all")))
   expect not is_allowed("ann", state => state.versions.put(("p", 2), version("make all")))
   expect not is_allowed("gus", state => state.versions.put(("p", 1), version("make all")))
-}
-
-test "a correction is to a line that was sent, and by an agent if edited" {
-  expect is_allowed("", state => _ = state.append("c", correction(1)))
-  expect not is_allowed("", state => _ = state.append("c", correction(2)))
-  expect is_allowed("gus", state => _ = state.append("c", correction(2, person("gus"))))
-  expect not is_allowed("ann", state => _ = state.append("c", correction(2, person("ann"))))
-  expect not is_allowed("gus", state => _ = state.append("c", correction(2, person("hal"))))
-  expect not is_allowed("gus", state => _ = state.append("c", correction(3, person("gus"))))
-}
-
-fn correct_twice(edit state: State, replaces: Int?) {
-  _ = state.append("c", correction(1))
-  _ = state.append("c", correction(1, replaces: replaces))
-}
-
-test "only the latest of a line's unread corrections is shown" {
-  expect is_allowed("", state => correct_twice(edit state, 3))
-  expect not is_allowed("", state => correct_twice(edit state, none))
-  expect not is_allowed("", state => _ = state.append("c", correction(1, replaces: 2)))
 }

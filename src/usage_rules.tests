@@ -1,6 +1,5 @@
 import ./sample { broken_rule }
 import ./tracking { Span }
-import ./template
 
 fn broken_by_reply(before: State, spoil: fn(edit Usage)) -> Text {
   var usage = sample.usage()
@@ -29,11 +28,7 @@ test "a usage is of the latest version, and true to its reply" {
 }
 
 // Ann was sent no line that this correction changes, so nothing else has to happen.
-fn harmless() -> State {
-  var corrected = sample.corrected(`cd {{user}}`)
-  _ = corrected.versions.update(("p", 2), version => version.lines[3] = template.Line.parse("make"))
-  corrected
-}
+fn harmless() -> State { sample.corrected(`cd {{user}}`, "make") }
 
 fn broken_by_move(spoil: fn(edit Usage)) -> Text {
   var usage = sample.moved_on()

@@ -1,0 +1,131 @@
+// What `State.rules` asks of corrections and reviews. It works out what a change owes from how far
+// that change took each usage, and calls none of the code that it checks.
+import ./state {
+  Correction, Excerpt, MessageKey, Person, Place, Reason, Review, State, TraceKey, Usage, UsageKey,
+}
+import ./template { Line }
+import ./tracking { Span, Tracking }
+import ./usage_rules
+
+// A line that was sent and has been corrected. `faulty` and `fixed` have its reply's own details.
+pub data Due {
+  place: Place,
+  agent: Person,
+  reason: Reason,
+  excerpt: Excerpt,
+  faulty: Text,
+  fixed: Text,
+  needs_agent: Bool,
+}
+
+// The corrected lines that the change from `before` to `after` went past.
+pub fn all_due(before: State, after: State) -> Map<TraceKey, Due> {
+  var moved = Set<UsageKey>()
+  _ = after.usages.all_changes(before.usages, (key, _, _) => {
+    moved.add(key)
+    true
+  })
+
+  _ = after.passages.all_changes(before.passages, (_, _, now) => {
+    if now?.resume_at is some((id, reply, source, _)) { moved.add((id, reply, source)) }
+    true
+  })
+
+  var due = Map<TraceKey, Due>()
+  for key in moved {
+    (was, now) = (before.usages.get(key) else continue, after.usages.get(key) else continue)
+    var from = usage_rules.traces_reached(before.passages.get(was.passage), key)
+    if now.version != was.version {
+      add_due(edit due, after, key, was, from, was.tracking.traces.size)
+      from = 0
+    }
+
+    add_due(
+      edit due,
+      after,
+      key,
+      now,
+      from,
+      usage_rules.traces_reached(after.passages.get(now.passage), key),
+    )
+  }
+
+  due
+}
+
+// Adds those of the traces `from..to` whose wording is different in the usage's next version.
+fn add_due(
+  edit due: Map<TraceKey, Due>,
+  state: State,
+  key: UsageKey,
+  usage: Usage,
+  from: Int,
+  to: Int,
+) {
+  if from >= to { return }
+  Usage { passage, version, agent, tracking: tracked } = usage
+  (old_lines, next) = (state.version(passage, version).lines, state.version(passage, version + 1))
+  fix = next.fix else panic("every version but the first has a fix")
+  for i in from..to {
+    trace = tracked.traces[i]
+    span = Span { start: fix.starts[trace.span.start], end: fix.starts[trace.span.end] }
+    (was, now) = (trace.span.of(old_lines), span.of(next.lines))
+    if was == now { continue }
+    (faulty, fixed) = (filled(was, tracked), filled(now, tracked))
+    if faulty == fixed { continue }
+    lacks_detail = now.any(line => line.blanks().any(name => not tracked.confirmed.has(name)))
+    due[(key.0, key.1, key.2, i)] = Due {
+      place: Place { conversation: key.0, reply: key.1, line: trace.line },
+      agent,
+      reason: fix.reason,
+      excerpt: Excerpt { version: version + 1, span },
+      faulty,
+      fixed,
+      needs_agent: trace.is_edited or lacks_detail,
+    }
+  }
+}
+
+fn filled(lines: [Line], tracked: Tracking) -> Text {
+  lines.map(line => line.fill(tracked.details)).join("\n")
+}
+
+// The wording that the customer had been given for a line before the message with that number.
+fn wording_before(state: State, place: Place, number: Int) -> Text? {
+  of_line = state.messages.all_with_key(it => it.corrects, place)
+  earlier = of_line.before((place.conversation, number)).reversed().limit(1).values()
+  if earlier.first()?.body is some(:correction(correction)) { return correction.now }
+  some(:reply(reply)) = state.messages.get((place.conversation, place.reply))?.body else return none
+  Text(try reply.text.lines().get(place.line - 1))
+}
+
+// It turns the faulty wording, which the customer had until then, into the corrected one.
+pub fn is_due(state: State, due: Map<TraceKey, Due>, key: MessageKey, sent: Correction) -> Bool {
+  place = sent.place(key.0)
+  due.any((_, line) => {
+    line.place == place
+      and not line.needs_agent
+      and sent.now == line.fixed
+      and sent.reason == line.reason
+      and wording_before(state, place, key.1) == some(line.faulty)
+  })
+}
+
+// Whether the change closed a review of that line.
+pub fn closes_review(before: State, after: State, place: Place) -> Bool {
+  not after.reviews.all_changes(before.reviews, (_, was, now) => {
+    now is not none or was?.place != some(place)
+  })
+}
+
+pub fn asks_about(review: Review, line: Due) -> Bool {
+  (review.place, review.agent, review.fixed) == (line.place, line.agent, line.excerpt)
+}
+
+// Its agent is asked, or the customer has the new wording, or had it when the change began.
+pub fn is_settled(before: State, after: State, trace: TraceKey, line: Due) -> Bool {
+  last = Int.max_value()
+  (after.reviews.find(it => it.trace, trace) is some((_, review)) and asks_about(review, line))
+    or wording_before(after, line.place, last) == some(line.fixed)
+    or wording_before(before, line.place, last) == some(line.fixed)
+}

@@ -1,0 +1,161 @@
+import ./sample { broken_rule, person }
+import ./state { Message }
+
+const automatic = "an automatic correction is a kept line's new wording, with its own details"
+const missed = "each corrected line reaches its customer or their agent"
+
+fn to_kept_line() -> Correction {
+  Correction {
+    reply: 1,
+    line: 1,
+    was: "cd ann",
+    now: "cd /work/ann",
+    reason: "A slip",
+    agent: none,
+  }
+}
+
+fn of_edited_line() -> Review {
+  Review {
+    trace: ("c", 1, 0, 1),
+    place: Place { conversation: "c", reply: 1, line: 2 },
+    agent: person("gus"),
+    reason: "A slip",
+    doubt: :edited,
+    faulty: Excerpt { version: 1, span: Span { start: 2, end: 3 } },
+    fixed: Excerpt { version: 2, span: Span { start: 3, end: 4 } },
+    at: Moment.epoch(),
+  }
+}
+
+// What a step of the sweep saves. As it stands, it's right for `sample.corrected()`.
+data Step {
+  corrections: List<Correction> = [to_kept_line()],
+  reviews: List<Review> = [of_edited_line()],
+  is_finished: Bool = true,
+  stops_at: Int? = none,
+}
+
+fn tell(edit after: State, correction: Correction) {
+  _ = after.append("c", Message { at: Moment.epoch(), body: :correction(correction) })
+}
+
+fn Step.save(self, edit after: State) {
+  for correction in @corrections { tell(edit after, correction) }
+  for i, review in @reviews { after.reviews.insert("r{i}", review) }
+  if @is_finished { after.usages.put(sample.key(), sample.moved_on()) }
+  _ = after.passages.update(
+    "p",
+    passage => passage.resume_at = @stops_at.map(i => (Text("c"), 1, 0, i)),
+  )
+}
+
+fn broken_by(spoil: fn(edit Step), before: State = sample.corrected()) -> Text {
+  var step = Step {}
+  spoil(edit step)
+  broken_rule(before, "", after => step.save(edit after))
+}
+
+fn after_step(step: Step) -> State {
+  var after = sample.corrected()
+  step.save(edit after)
+  after
+}
+
+test "an automatic correction has the passage's new wording, and that reply's details" {
+  expect broken_by(_ => {}) == ""
+  wrong = each("cd /work/bo", "cd /work/Ann", `cd /work/{{user}}`, "cd /tmp/ann", "cd ann")
+  expect broken_by(step => step.corrections[0].now = wrong) == automatic
+  expect broken_by(step => step.corrections[0].reason = "Another slip") == automatic
+
+  // Ann's project was only in the line that was removed.
+  with_project = sample.corrected(`cd {{project}}`)
+  expect broken_by(step => step.corrections[0].now = "cd astro", with_project) == automatic
+}
+
+test "an automatic correction is to the very line that was corrected, if it was kept" {
+  wrong = each(
+    Correction { ..to_kept_line(), line: 3, was: "ls", now: "id\nquota astro" },
+    Correction { ..to_kept_line(), line: 3, was: "ls" },
+    Correction { ..to_kept_line(), line: 2, was: "make -j", now: "make all" },
+    Correction { ..to_kept_line(), line: 4 },
+  )
+
+  expect broken_by(step => step.corrections.push(wrong)) == automatic
+}
+
+test "an automatic correction is sent once, by the step that goes past its line" {
+  again = Correction { ..to_kept_line(), replaces: 2 }
+  expect broken_by(step => step.corrections.push(again)) == automatic
+  expect broken_rule(after_step(Step {}), "", after => tell(edit after, again)) == automatic
+  expect broken_by(step => step.is_finished = false) == automatic
+}
+
+test "each corrected line reaches its customer or their agent" {
+  expect broken_by(step => step.corrections.clear()) == missed
+  expect broken_by(step => step.reviews.clear()) == missed
+
+  // Gus had put his line right by himself.
+  expect broken_by(step => step.reviews.clear(), sample.corrected(third: "make -j")) == ""
+}
+
+test "a step that ends partway owes just the lines that it went past" {
+  first = Step { reviews: [], is_finished: false, stops_at: 1 }
+  expect broken_by(step => step = first) == ""
+  expect broken_by(step => step = Step { ..first, stops_at: 2 }) == missed
+  expect broken_by(step => step.corrections.clear(), after_step(first)) == ""
+  expect broken_by(step => step = Step { corrections: [], reviews: [] }, after_step(first))
+    == missed
+}
+
+test "a review is of a line that was sent and corrected" {
+  right = of_edited_line()
+  wrong = each(
+    Review { ..right, trace: ("c", 1, 0, 2), place: Place { ..right.place, line: 3 } },
+    Review { ..right, place: Place { ..right.place, line: 3 } },
+    Review { ..right, agent: person("hal") },
+    Review { ..right, fixed: right.faulty },
+  )
+
+  expect broken_by(step => step.reviews = [wrong])
+    == "a review is of a line that was sent and corrected"
+}
+
+test "only an agent or a later correction closes a review" {
+  expect broken_rule(after_step(Step {}), "gus", after => after.reviews.remove("r0")) == ""
+  expect broken_rule(after_step(Step {}), each("", "ann"), after => after.reviews.remove("r0"))
+    == "only an agent or a later correction closes a review"
+}
+
+fn broken_by_answer(user_id: Str, agent: Str, line: Int, closes: Bool = true) -> Text {
+  var before = after_step(Step {})
+  _ = before.conversations.update("c", row => row.read_through = row.last_message)
+  broken_rule(before, user_id, after => {
+    if closes { after.reviews.remove("r0") }
+    tell(edit after, Correction {
+      ..to_kept_line(),
+      line,
+      now: "make -j all",
+      agent: person(agent),
+    })
+  })
+}
+
+test "an agent's correction answers a review of that line, under their own name" {
+  rule = "an agent's correction answers a review of that line"
+  expect broken_by_answer("gus", "gus", 2) == ""
+  expect broken_by_answer("gus", "gus", each(1, 3, 4)) == rule
+  expect broken_by_answer("gus", "gus", 2, closes: false) == rule
+
+  forged = "a message comes from its sender, who may write there"
+  expect broken_by_answer("gus", "hal", 2) == forged and broken_by_answer("ann", "ann", 2) == forged
+}
+
+test "only the latest of a line's unread corrections is shown" {
+  rule = "only the latest of a line's unread corrections is shown"
+  var before = sample.corrected()
+  tell(edit before, Correction { ..to_kept_line(), was: "cd", now: "cd ann" })
+  expect broken_by(step => step.corrections[0].replaces = 2, before) == ""
+  expect broken_by(_ => {}, before) == rule
+  expect broken_by(step => step.corrections[0].replaces = 1) == rule
+}

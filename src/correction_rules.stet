@@ -111,6 +111,14 @@ pub fn is_due(state: State, due: Map<TraceKey, Due>, key: MessageKey, sent: Corr
   })
 }
 
+// Its `was` is that of the unread correction that it replaces, or else the line's latest wording.
+pub fn starts_from_known(state: State, key: MessageKey, sent: Correction) -> Bool {
+  replaced =
+    sent.replaces else return wording_before(state, sent.place(key.0), key.1) == some(sent.was)
+  state.messages.get((key.0, replaced))?.body is some(:correction(earlier))
+    and earlier.was == sent.was
+}
+
 // Whether the change closed a review of that line.
 pub fn closes_review(before: State, after: State, place: Place) -> Bool {
   not after.reviews.all_changes(before.reviews, (_, was, now) => {

@@ -135,6 +135,7 @@ fn broken_by_answer(user_id: Str, agent: Str, line: Int, closes: Bool = true) ->
     tell(edit after, Correction {
       ..to_kept_line(),
       line,
+      was: "make -j",
       now: "make -j all",
       agent: person(agent),
     })
@@ -151,11 +152,23 @@ test "an agent's correction answers a review of that line, under their own name"
   expect broken_by_answer("gus", "hal", 2) == forged and broken_by_answer("ann", "ann", 2) == forged
 }
 
-test "only the latest of a line's unread corrections is shown" {
-  rule = "only the latest of a line's unread corrections is shown"
+// Ann hasn't read an earlier correction, which gave her the wording that's now corrected.
+fn with_unread() -> State {
   var before = sample.corrected()
   tell(edit before, Correction { ..to_kept_line(), was: "cd", now: "cd ann" })
-  expect broken_by(step => step.corrections[0].replaces = 2, before) == ""
-  expect broken_by(_ => {}, before) == rule
+  before
+}
+
+test "only the latest of a line's unread corrections is shown" {
+  rule = "only the latest of a line's unread corrections is shown"
+  merged = Correction { ..to_kept_line(), was: "cd", replaces: 2 }
+  expect broken_by(step => step.corrections = [merged], with_unread()) == ""
+  expect broken_by(_ => {}, with_unread()) == rule
   expect broken_by(step => step.corrections[0].replaces = 1) == rule
+}
+
+test "a correction quotes the wording that its customer knows" {
+  rule = "a correction quotes the wording that its customer knows"
+  expect broken_by(step => step.corrections[0].was = "cd bo") == rule
+  expect broken_by(step => step.corrections[0].replaces = 2, with_unread()) == rule
 }

@@ -307,6 +307,13 @@ pub State is saved_state.Stored {
 
     tx.guard_rule("an agent's correction answers a review of that line", answers_review)
 
+    quotes_known = messages.all_changes(before.messages, (key, _, now) => {
+      some(:correction(correction)) = now?.body else return true
+      correction_rules.starts_from_known(after, key, correction)
+    })
+
+    tx.guard_rule("a correction quotes the wording that its customer knows", quotes_known)
+
     reviews_are_due = reviews.all_changes(before.reviews, (_, _, now) => {
       review = now else return true
       due.get(review.trace) is some(line) and correction_rules.asks_about(review, line)

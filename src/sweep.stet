@@ -6,12 +6,12 @@
 import server/http
 import server/jobs
 import server/saved_state { Tx }
+import ./batch
 import ./delivery
 import ./revision
 import ./state {
-  database, Excerpt, Finding, Outcome, Place, Reason, Review, State, TraceKey, Usage, UsageKey,
+  database, Excerpt, Finding, Fix, Outcome, Place, Review, State, TraceKey, Usage, UsageKey,
 }
-import ./tracking { Span }
 import ./verdict { Change, Verdict }
 
 pub type Count = Size where it > 0
@@ -36,7 +36,7 @@ pub fn start(edit router: http.Router<Text>, pace: Pace) {
 }
 
 // What a step has done so far.
-data Work { traces: Int = 0, lines: Int = 0 }
+data Work { traces: Int = 0, lines: Size = 0 }
 
 // The usages that a correction has yet to reach, with the furthest behind first.
 fn waiting(state: State, passage: Str, limit: Count) -> List<UsageKey> {
@@ -47,15 +47,34 @@ fn waiting(state: State, passage: Str, limit: Count) -> List<UsageKey> {
 
 // A passage has room for one `resume_at`, so that usage is finished before any other is begun.
 fn in_turn(take keys: List<UsageKey>, resume_at: TraceKey?) -> List<UsageKey> {
-  (id, reply, source, _) = resume_at else return keys
-  begun: UsageKey = (id, reply, source)
+  begun = usage_of(resume_at else return keys)
   [begun] + keys.filter(key => key != begun)
 }
 
 fn sweep(edit state: State, edit tx: Tx, passage: Str, pace: Pace) {
+  spec saved = (old state).passages.row(passage)?.resume_at
+
+  // A step begins with the usage that the last one ended in, and doesn't come back to it.
+  claim before advance(_, _, key, resume_at, _, _) {
+    resume_at == saved
+      and if saved is some(at) { (key == usage_of(at)) == (advance.calls.size == 0) }
+  }
+
+  // It ends at the first usage that it can't finish, and saves that place and no other.
+  claim before advance(_, _, _, _, _, _) {
+    every advance(_, _, _, _, _, _) returned stop { stop is none }
+  }
+
+  claim if saved is not none { advance called }
+  claim if last advance returned stop and state.passages.row(passage) is some(row) {
+    row.resume_at == stop
+  }
+
   resume_at = state.passages.get(passage)?.resume_at
   var work = Work {}, stopped_at: TraceKey? = none
-  for key in in_turn(waiting(state, passage, pace.usages), resume_at) {
+  for done, key in in_turn(waiting(state, passage, pace.usages), resume_at) {
+    invariant advance.calls.size == done
+
     stopped_at = advance(edit state, edit tx, key, resume_at, pace, edit work)
     if work.lines >= pace.lines or work.traces >= pace.traces { break }
   }
@@ -67,6 +86,8 @@ fn sweep(edit state: State, edit tx: Tx, passage: Str, pace: Pace) {
   })
 }
 
+fn usage_of(trace: TraceKey) -> UsageKey { (trace.0, trace.1, trace.2) }
+
 // Takes a usage to its passage's next version, or else returns the trace that the step ended at.
 fn advance(
   edit state: State,
@@ -76,51 +97,72 @@ fn advance(
   pace: Pace,
   edit work: Work,
 ) -> TraceKey? {
+  // It begins where the last step ended, if that was in this usage, and covers all the rest.
+  claim before batch.next(from, size, _, _) {
+    from == if resume_at is some(at) and usage_of(at) == key { at.3 } else { 0 }
+      and (old state).usages.row(key)?.tracking.traces.size == some(size)
+  }
+
+  // It settles each trace of that batch once, and no other, and returns where the batch ends.
+  claim batch.next.calls.size == 1
+  claim before settle(_, _, trace, _, change, _) {
+    usage_of(trace) == key
+      and last batch.next returned picked
+      and picked.changes.get(settle.calls.size) is some(item)
+      and item.0 == trace.3
+      and item.1 == change
+  }
+
+  claim last batch.next returned picked
+    and settle.calls.size == picked.changes.size
+    and if picked.stops_at is some(stop) {
+      result is some(at) and usage_of(at) == key and at.3 == stop
+    } else {
+      result is none
+    }
+
+  // The usage moves on just when it's finished, and otherwise the step is full.
+  claim state.usages.differs_only_at(old state.usages, key)
+  claim (old state).usages.row(key) is some(was)
+    and state.usages.row(key) is some(now)
+    and now.version == was.version + if result is none { 1 } else { 0 }
+
+  claim result is none or work.lines >= pace.lines
+
   var usage = state.usage(key)
   faulty = state.version(usage.passage, usage.version)
-  usage.version += 1
-  fixed = state.version(usage.passage, usage.version)
+  fixed = state.version(usage.passage, usage.version + 1)
   fix = fixed.fix else panic("every version but the first has a fix")
 
-  settled = if resume_at is some((id, reply, source, i)) and (id, reply, source) == key {
-    i
-  } else {
-    0
+  settled = if resume_at is some(at) and usage_of(at) == key { at.3 } else { 0 }
+  picked = batch.next(settled, usage.tracking.traces.size, pace.lines - work.lines, i => {
+    span = usage.tracking.traces[i].span
+    followed = revision.follow(span, fix.starts)
+    verdict.change_for(usage.tracking, span.of(faulty.lines), followed.of(fixed.lines))
+  })
+
+  for done, (i, change) in picked.changes {
+    invariant settle.calls.size == done
+
+    settle(edit state, edit tx, (key.0, key.1, key.2, i), usage, change, fix)
   }
 
-  for i in 0..usage.tracking.traces.size {
-    trace = usage.tracking.traces[i]
-    span = revision.follow(trace.span, fix.starts)
-    usage.tracking.traces[i].span = span
-    if i < settled { continue }
-    change = verdict.change_for(usage.tracking, trace.span.of(faulty.lines), span.of(fixed.lines))
-      else continue
+  work.lines += picked.changes.size
+  if picked.stops_at is some(i) { return (key.0, key.1, key.2, i) }
 
-    trace_key = (key.0, key.1, key.2, i)
-    if work.lines >= pace.lines { return trace_key }
-    work.lines += 1
-    settle(edit state, edit tx, trace_key, usage, trace.span, change, fix.reason)
-  }
-
+  usage.version += 1
+  for edit trace in usage.tracking.traces { trace.span = revision.follow(trace.span, fix.starts) }
   work.traces += usage.tracking.traces.size
   state.usages.put(key, usage)
   none
 }
 
-// Sends one trace's correction, or hands it to the agent. `usage` has moved on already, and
-// `old_span` is where the trace was in the version before.
-fn settle(
-  edit state: State,
-  edit tx: Tx,
-  key: TraceKey,
-  usage: Usage,
-  old_span: Span,
-  change: Change,
-  reason: Reason,
-) {
+// Sends one trace's correction, or hands it to the agent. `usage` is still at the faulty version.
+fn settle(edit state: State, edit tx: Tx, key: TraceKey, usage: Usage, change: Change, fix: Fix) {
   (conversation, reply, _, position) = key
   trace = usage.tracking.traces[position]
   place = Place { conversation, reply, line: trace.line }
+  (version, reason) = (usage.version + 1, fix.reason)
 
   // An open review is out of date now. Its id goes with it, so that it can't be answered.
   outdated = state.reviews.find(it => it.trace, key)
@@ -128,7 +170,7 @@ fn settle(
 
   decided = verdict.judge(trace, change, delivery.current_wording(state, place))
   finding = Finding { place, outcome: outcome_of(decided) }
-  state.findings.insert((usage.passage, usage.version, tx.new_id()), finding)
+  state.findings.insert((usage.passage, version, tx.new_id()), finding)
   match decided {
     :send => _ = delivery.deliver(edit state, place, change.fixed, reason, none, tx.now)
     :already_right => {}
@@ -141,9 +183,9 @@ fn settle(
       faulty: if outdated is some((_, review)) {
         review.faulty
       } else {
-        Excerpt { version: usage.version - 1, span: old_span }
+        Excerpt { version: usage.version, span: trace.span }
       },
-      fixed: Excerpt { version: usage.version, span: trace.span },
+      fixed: Excerpt { version, span: revision.follow(trace.span, fix.starts) },
       at: tx.now,
     })
   }

@@ -228,7 +228,9 @@ pub State is saved_state.Stored {
       was?.read_through == now?.read_through or now?.customer.id == some(tx.user_id)
     })
 
-    tx.guard_rule("only its customer marks a conversation as read", read_by_customer)
+    kept_read_by_customer =
+      tx.keeps_rule("only its customer marks a conversation as read", read_by_customer)
+    proved require kept_read_by_customer
 
     messages_are_fixed = messages.all_old_rows(before.messages, _ => false)
     kept_messages_are_fixed = tx.keeps_rule("a message never changes", messages_are_fixed)
@@ -243,7 +245,9 @@ pub State is saved_state.Stored {
       none => true
     })
 
-    tx.guard_rule("a message comes from its sender, who may write there", true_senders)
+    kept_true_senders =
+      tx.keeps_rule("a message comes from its sender, who may write there", true_senders)
+    proved require kept_true_senders
 
     latest_is_shown = messages.all_changes(before.messages, ((id, _), _, now) => {
       some(:correction(correction)) = now?.body else return true
@@ -260,7 +264,9 @@ pub State is saved_state.Stored {
       was is none and tx.role >= agent_role
     })
 
-    tx.guard_rule("only an agent adds a version, and it never changes", versions_are_fixed)
+    kept_versions_are_fixed =
+      tx.keeps_rule("only an agent adds a version, and it never changes", versions_are_fixed)
+    proved require kept_versions_are_fixed
 
     usages_are_true = usages.all_changes(before.usages, (key, was, now) => {
       was is not none
@@ -305,7 +311,9 @@ pub State is saved_state.Stored {
         or correction_rules.closes_review(before, after, correction.place(id))
     })
 
-    tx.guard_rule("an agent's correction answers a review of that line", answers_review)
+    kept_answers_review =
+      tx.keeps_rule("an agent's correction answers a review of that line", answers_review)
+    proved require kept_answers_review
 
     quotes_known = messages.all_changes(before.messages, (key, _, now) => {
       some(:correction(correction)) = now?.body else return true

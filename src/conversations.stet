@@ -45,27 +45,17 @@ fn open(caller: SignedIn<Text>, request: Request, new: NewConversation) -> Respo
 
 // The most recently active come first.
 fn list(caller: MaybeStaff<Text>, request: Request, wanted: Wanted) -> Listing<ConversationView> {
-  database.read(request, state => {
-    paging.listing(
-      if access.only_customer(caller) is some(customer) {
-        rows = state.conversations.all_by(it => it.customer).under(customer).reversed()
-        rows.page(wanted.from, wanted.limit, (id, row) => view_of(id, row))
-      } else {
-        rows = state.conversations.all_by(it => it.updated).reversed()
-        rows.page(wanted.from, wanted.limit, (id, row) => view_of(id, row))
-      }
-    )
-  })
+  Listing { items, next } = access.list_conversations(request, caller, wanted)
+  Listing { items: items.map(((id, conversation)) => view_of(id, conversation)), next }
 }
 
 data NewQuestion is Json { text: MessageText }
 
 fn ask(caller: SignedIn<Text>, request: Request, id: Str, new: NewQuestion) -> Response {
-  database.write(request, caller, (state, tx) => {
-    conversation = access.own_conversation(state, tx.user_id, id)
-    question = Question { customer: conversation.customer, text: new.text }
-    number = state.append(id, Message { at: tx.now, body: :question(question) })
-    messages.created(state, id, number)
+  access.write_in_own(request, caller, id, (state, tx, own) => {
+    question = Question { customer: own.conversation.customer, text: new.text }
+    number = state.append(own.id, Message { at: tx.now, body: :question(question) })
+    messages.created(state, own.id, number)
   })
 }
 
@@ -75,24 +65,20 @@ fn list_messages(
   id: Str,
   wanted: Wanted,
 ) -> Listing<MessageView> {
-  database.read(request, state => {
-    access.check_may_read(state, caller, id)
-    messages.page(state, id, wanted)
-  })
+  access.list_messages(request, caller, id, wanted)
 }
 
 // The client names the last message that it showed, so that one which came since stays unread.
 data Read is Json { through: Size }
 
 fn mark_read(caller: SignedIn<Text>, request: Request, id: Str, seen: Read) -> Response {
-  database.write(request, caller, (state, tx) => {
-    var conversation = access.own_conversation(state, tx.user_id, id)
-    if seen.through > conversation.last_message {
+  access.write_in_own(request, caller, id, (state, _, own) => {
+    if seen.through > own.conversation.last_message {
       fail error.bad_request("There is no message with that number.", code: "no_such_message")
     }
 
-    conversation.read_through = max(conversation.read_through, seen.through)
-    state.conversations.put(id, conversation)
+    read_through = max(own.conversation.read_through, seen.through)
+    state.conversations.put(own.id, Conversation { ..own.conversation, read_through })
     http.empty(204)
   })
 }

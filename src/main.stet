@@ -9,6 +9,7 @@ import server/config
 import server/http
 import server/members
 import server/saved_state
+import ./access
 import ./accounts
 import ./conversations
 import ./passages
@@ -18,13 +19,45 @@ import ./reviews
 import ./state { admin_role, agent_role, database }
 import ./sweep
 
-fn add_routes(edit router: http.Router<Text>, pace: sweep.Pace) {
-  accounts.add_routes(edit router)
-  conversations.add_routes(edit router)
+// Only agents' routes and the sweep have the stored data to themselves. Any other route has to go
+// through src/access.stet, apart from those for accounts and the one that opens a conversation.
+claim never uses saved_state.Database.read except [
+  add_agent_routes,
+  access.list_conversations,
+  access.list_messages,
+]
+
+claim never uses saved_state.Database.write except [
+  add_agent_routes,
+  access.write_in_own,
+  conversations.open,
+  accounts.set_role,
+]
+
+claim never uses saved_state.Database.change except [
+  sweep.start,
+  members.sign_up_by_name,
+  members.log_in_by_name,
+  members.log_out,
+  members.add_admin_from_env,
+]
+
+claim never uses saved_state.Database.state except [sweep.start, saved_state.Database.read]
+claim never uses saved_state.Database.watch except [sweep.start]
+
+fn add_agent_routes(edit router: http.Router<Text>) {
+  claim before http.Router.adds(_, route, _) { route.entry is :staff }
+
   passages.add_routes(edit router)
   replies.add_routes(edit router)
   recipients.add_routes(edit router)
   reviews.add_routes(edit router)
+}
+
+fn add_routes(edit router: http.Router<Text>, pace: sweep.Pace) {
+  accounts.add_routes(edit router)
+  conversations.add_routes(edit router)
+  add_agent_routes(edit router)
   sweep.start(edit router, pace)
   router.health("/healthz", () => true)
 }

@@ -1,6 +1,7 @@
 import server/access_test { Customer }
 import server/request_search
-import server/scenarios { wait }
+import server/scenarios { anonymous, wait }
+import server/two_worlds
 import ./desk { log_in, new_agent, open_conversation, save_passage, sign_up, with_server }
 
 // These tests find each route by themselves, starting from what this sends.
@@ -36,4 +37,39 @@ test "each route keeps customers apart" with scenarios {
 test "no sequence of requests breaks a rule" (seed: request_search.Seed) with scenarios {
   set_time_limit(5m)
   request_search.run(with_server, seed, set_up_customer)
+}
+
+// Bo was sent the same passage, and has a correction and a review of his own.
+test "another customer can't tell what's in a conversation" with scenarios {
+  set_time_limit(5m)
+  two_worlds.run(with_server, worlds => {
+    (ann, bo, gus) = (sign_up("ann"), sign_up("bo"), new_agent("gus"))
+    passage = save_passage(gus, [`cd /home/{{user}}`, "make"])
+    (for_ann, for_bo) = (open_conversation(ann), open_conversation(bo))
+    _ = desk.reply(gus, for_bo, [passage], ["cd /home/bo", "make -j"], [("user", "bo")])
+    _ = worlds.secretly_either(
+      owner: ann,
+      outsiders: [bo, anonymous()],
+      () => desk.reply(gus, for_ann, [passage], ["cd /home/alpha", "make"], [("user", "alpha")]),
+      () => desk.reply(gus, for_ann, [passage], ["cd /home/omega", "make"], [("user", "omega")]),
+    )
+
+    _ = desk.correct(gus, passage, 1, [(1, `cd /work/{{user}}`), (2, "make all")])
+    wait(5s)
+  })
+}
+
+test "nor that a message was added to it" with scenarios {
+  set_time_limit(5m)
+  two_worlds.run(with_server, worlds => {
+    (ann, bo) = (sign_up("ann"), sign_up("bo"))
+    (path, _) = (open_conversation(ann), open_conversation(bo))
+    _ = worlds.secretly(
+      owner: ann,
+      outsiders: [bo, anonymous()],
+      () => ann.post("{path}/messages", `{"text":"My password is in the log."}`),
+    )
+
+    _ = bo.post("{path}/read", `{"through":2}`)
+  })
 }

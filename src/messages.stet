@@ -32,6 +32,15 @@ fn view_of(number: Int, message: Message) -> MessageView {
 }
 
 pub fn page(state: State, conversation: Str, wanted: Wanted) -> Listing<MessageView> {
+  // Each item is a message of that conversation, and not one that was replaced.
+  claim every item in result.items {
+    any number: Int {
+      state.messages.row((conversation, number)) is some(message)
+        and item == view_of(number, message)
+        and state.is_shown((conversation, number))
+    }
+  }
+
   rows = state.messages.all().under(conversation)
   paging.listing(rows.page(wanted.from, wanted.limit, (key, message) => {
     if state.is_shown(key) { some(view_of(key.1, message)) } else { none }

@@ -1,4 +1,6 @@
 // Works out what an agent did with each line of the passages that a reply came from.
+part alignment_lemmas
+
 import ./anchor { Anchor }
 import ./likeness
 import ./template { Details, Line }
@@ -53,27 +55,78 @@ pub fn align(draft: [Drafted], reply: [Str]) -> List<Fate> {
     }
   }
 
+  // A line of the reply that was kept from one line of the draft counts as no other.
+  claim every i in 0..draft.size {
+    every j in 0..draft.size {
+      if result[i].kept is some(at) {
+        not result[j].edits.has(at) and (i == j or result[j].kept != some(at))
+      }
+    }
+  }
+
   texts = draft.map(line => line.text[..])
   kept = List.filled_by(draft.size, i => find_kept(texts, i, reply))
 
   // A line that was kept explains its place in the reply, so that isn't an edit of a similar one.
   explained = Set.of(kept.filter_map(place => place))
+  prove every j in 0..draft.size {
+    if kept[j] is some(at) { explained.has(at) and is_paired(texts, j, reply, at) }
+  }
+
+  prove every at in 0..reply.size {
+    if explained.has(at) {
+      any j in 0..draft.size { kept[j] == some(at) }
+    }
+  }
+
+  prove every i in 0..draft.size {
+    every j in 0..draft.size { kept[i] is none or kept[i] != kept[j] or i == j }
+  }
+
   edits = find_edits(draft, kept, explained, reply)
   folded = reply.map(anchor.fold)
-  List.filled_by(draft.size, i => {
+  fates = List.filled_by(draft.size, i => {
     var fate = Fate { kept: kept[i], edits: edits[i] }
     if fate.kept is none and fate.edits.is_empty() and not texts[i].is_blank() {
-      if reply.find(texts[i]) is some(at) { fate.edits.push(at) }
+      // A detail can hide a line's only word, as in `{{from}}→{{to}}`.
+      fate.edits = positions(reply.size, at => reply[at] == texts[i] and not explained.has(at))
+      proof has_unexplained_copy(texts, i, reply, kept)
     }
 
-    // Unlike likeness, an anchor doesn't choose: a line may have those of several in the draft.
-    anchored = positions(reply.size, at => {
-      draft[i].has_anchor_in(folded[at]) and not explained.has(at) and not fate.edits.has(at)
-    })
-
-    fate.edits.append(anchored)
+    add_anchored(edit fate.edits, draft[i], folded, explained)
     fate
   })
+
+  prove every i in 0..draft.size { fates[i].kept == kept[i] }
+  prove every at in 0..reply.size { folded[at] == anchor.fold(reply[at]) }
+  prove every i in 0..draft.size {
+    every at in 0..reply.size {
+      if draft[i].has_anchor_in(folded[at]) { fates[i].edits.has(at) or explained.has(at) }
+    }
+  }
+
+  prove every i in 0..draft.size {
+    every at in fates[i].edits { not explained.has(at) }
+  }
+
+  prove every at in 0..reply.size {
+    if explained.has(at) { fates.any(fate => fate.kept == some(at)) }
+  }
+
+  fates
+}
+
+// Unlike likeness, an anchor doesn't choose: a line may have those of several in the draft.
+fn add_anchored(edit edits: List<Size>, line: Drafted, folded: [List<Char>], explained: Set<Size>) {
+  claim edits.size >= (old edits).size
+  claim every at in edits { (old edits).has(at) or not explained.has(at) }
+  claim every at in 0..folded.size {
+    if line.has_anchor_in(folded[at]) { edits.has(at) or explained.has(at) }
+  }
+
+  edits.append(positions(folded.size, at => {
+    line.has_anchor_in(folded[at]) and not explained.has(at) and not edits.has(at)
+  }))
 }
 
 // For each line of the draft, the lines of the reply whose words suggest that they're edits of it.
@@ -83,10 +136,20 @@ fn find_edits(
   explained: Set<Size>,
   reply: [Str],
 ) -> List<List<Size>> {
+  claim every places in result {
+    every at in places { not explained.has(at) }
+  }
+
   (texts, index) = (draft.map(line => line.text[..]), likeness.Index(reply))
   var edits = List.filled(draft.size, List<Size>())
   var likeliest = List.filled(reply.size, Origin { drafted: 0, score: 0 })
   for i, line in draft {
+    invariant every places in edits {
+      every at in places { not explained.has(at) }
+    }
+
+    invariant every at in 0..likeliest.size { likeliest[at].score <= 0 or not explained.has(at) }
+
     scores = index.scores(line.words)
     similar = positions(reply.size, at => scores[at] > 0 and not explained.has(at))
     for at in similar {
@@ -112,13 +175,36 @@ fn find_edits(
 // The line of the draft that a line of the reply is most like.
 data Origin { drafted: Size, score: Int }
 
+// How many of the lines before `end` are `text`.
+spec fn rank(lines: [Str], end: Int, text: Str) -> Int {
+  claim result >= 0
+
+  if 0 < end <= lines.size {
+    rank(lines, end - 1, text) + if lines[end - 1] == text { 1 } else { 0 }
+  } else {
+    0
+  }
+}
+
+// The reply has as many copies of line `i` as the draft, and `at` is the one in the same turn.
+spec fn is_paired(draft: [Str], i: Int, reply: [Str], at: Int) -> Bool {
+  0 <= i < draft.size
+    and 0 <= at < reply.size
+    and reply[at] == draft[i]
+    and rank(reply, reply.size, draft[i]) == rank(draft, draft.size, draft[i])
+    and rank(reply, at, draft[i]) == rank(draft, i, draft[i])
+}
+
 // Where the draft's line `i` is in the reply, if there's no doubt about it.
 fn find_kept(draft: [Str], i: Size, reply: [Str]) -> Size? {
-  claim if result is some(at) { at < reply.size and reply[at] == draft[i] }
+  claim if result is some(at) { is_paired(draft, i, reply, at) }
 
   text = draft[i]
   if text.is_blank() { return none }
-  copies = positions(reply.size, at => reply[at] == text)
+  copies = copies_of(text, reply)
+
+  proof rank_is_count(draft, draft.size, text)
+  proof rank_is_count(draft, i, text)
 
   // With fewer copies than were drafted, this one may have been removed.
   if copies.size != draft.count(other => other == text) { return none }
@@ -128,8 +214,23 @@ fn find_kept(draft: [Str], i: Size, reply: [Str]) -> Size? {
   if copies.size == 1 or shared_neighbors(draft, i, reply, at) > 0 { at } else { none }
 }
 
+fn copies_of(text: Str, reply: [Str]) -> List<Size> {
+  claim result.size == rank(reply, reply.size, text)
+  claim every k, at in result {
+    at < reply.size and reply[at] == text and rank(reply, at, text) == k
+  }
+
+  var found = List<Size>()
+  for at, line in reply {
+    if line == text { found.push(at) }
+  }
+
+  found
+}
+
 fn positions(size: Size, is_wanted: fn(Size) -> Bool) -> List<Size> {
   claim every at in 0..size { result.has(at) == is_wanted(at) }
+  claim every at in result { at < size }
 
   var found = List<Size>()
   for at in 0..size {

@@ -69,6 +69,12 @@ test "a copy of a repeated line is found even if a detail hides its only word" {
   expect fates(`ls{{user}}|ls{{user}}`, "lsann") == "~1 ~1"
 }
 
+test "each copy is found, and not one that was kept, even if the line has no anchor either" {
+  line = `{{user}}→{{user}}`
+  expect fates("a|{line}|b|{line}", "a|ann→ann|c|ann→ann") == "=1 =2 - ~4"
+  expect fates(line, "ann→ann|Then|ann→ann") == "~1~3"
+}
+
 type Command = make | make_all | run | blank
 
 test "no line that was sent is lost, and no two are kept in one place" (

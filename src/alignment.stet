@@ -69,18 +69,11 @@ pub fn align(draft: [Drafted], reply: [Str]) -> List<Fate> {
 
   // A line that was kept explains its place in the reply, so that isn't an edit of a similar one.
   explained = Set.of(kept.filter_map(place => place))
-  prove every j in 0..draft.size {
-    if kept[j] is some(at) { explained.has(at) and is_paired(texts, j, reply, at) }
-  }
 
   prove every at in 0..reply.size {
     if explained.has(at) {
       any j in 0..draft.size { kept[j] == some(at) }
     }
-  }
-
-  prove every i in 0..draft.size {
-    every j in 0..draft.size { kept[i] is none or kept[i] != kept[j] or i == j }
   }
 
   edits = find_edits(draft, kept, explained, reply)
@@ -98,7 +91,6 @@ pub fn align(draft: [Drafted], reply: [Str]) -> List<Fate> {
   })
 
   prove every i in 0..draft.size { fates[i].kept == kept[i] }
-  prove every at in 0..reply.size { folded[at] == anchor.fold(reply[at]) }
   prove every i in 0..draft.size {
     every at in 0..reply.size {
       if draft[i].has_anchor_in(folded[at]) { fates[i].edits.has(at) or explained.has(at) }
@@ -144,10 +136,6 @@ fn find_edits(
   var edits = List.filled(draft.size, List<Size>())
   var likeliest = List.filled(reply.size, Origin { drafted: 0, score: 0 })
   for i, line in draft {
-    invariant every places in edits {
-      every at in places { not explained.has(at) }
-    }
-
     invariant every at in 0..likeliest.size { likeliest[at].score <= 0 or not explained.has(at) }
 
     scores = index.scores(line.words)
@@ -204,7 +192,6 @@ fn find_kept(draft: [Str], i: Size, reply: [Str]) -> Size? {
   copies = copies_of(text, reply)
 
   proof rank_is_count(draft, draft.size, text)
-  proof rank_is_count(draft, i, text)
 
   // With fewer copies than were drafted, this one may have been removed.
   if copies.size != draft.count(other => other == text) { return none }

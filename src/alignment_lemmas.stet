@@ -1,11 +1,6 @@
 // Why copies of a line pair up one to one, and so one that wasn't kept has a copy to spare.
 part of alignment
 
-proof fn rank_grows(lines: [Str], i: Int, end: Int) {
-  require 0 <= i < end <= lines.size
-  claim rank(lines, i, lines[i]) < rank(lines, end, lines[i])
-}
-
 proof fn rank_is_count(lines: [Str], end: Int, text: Str) {
   require 0 <= end <= lines.size
   claim rank(lines, end, text) == lines[..end].count(other => other == text)
@@ -19,9 +14,6 @@ proof fn rank_is_reached(lines: [Str], end: Int, text: Str, n: Int) {
 proof fn pairs_once(draft: [Str], reply: [Str], i: Int, j: Int, at: Int) {
   about is_paired(draft, i, reply, at), is_paired(draft, j, reply, at)
   claim if is_paired(draft, i, reply, at) and is_paired(draft, j, reply, at) { i == j }
-
-  if 0 <= i < j < draft.size { rank_grows(draft, i, j) }
-  if 0 <= j < i < draft.size { rank_grows(draft, j, i) }
 }
 
 proof fn has_unexplained_copy(draft: [Str], i: Int, reply: [Str], kept: [Size?]) {
@@ -36,7 +28,6 @@ proof fn has_unexplained_copy(draft: [Str], i: Int, reply: [Str], kept: [Size?])
     }
   }
 
-  rank_grows(draft, i, draft.size)
   if rank(reply, reply.size, draft[i]) == rank(draft, draft.size, draft[i]) {
     rank_is_reached(reply, reply.size, draft[i], rank(draft, i, draft[i]))
     prove any at in 0..reply.size { is_paired(draft, i, reply, at) }

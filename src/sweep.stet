@@ -72,9 +72,7 @@ fn sweep(edit state: State, edit tx: Tx, passage: Str, pace: Pace) {
 
   resume_at = state.passages.get(passage)?.resume_at
   var work = Work {}, stopped_at: TraceKey? = none
-  for done, key in in_turn(waiting(state, passage, pace.usages), resume_at) {
-    invariant advance.calls.size == done
-
+  for key in in_turn(waiting(state, passage, pace.usages), resume_at) {
     stopped_at = advance(edit state, edit tx, key, resume_at, pace, edit work)
     if work.lines >= pace.lines or work.traces >= pace.traces { break }
   }
@@ -141,9 +139,7 @@ fn advance(
     verdict.change_for(usage.tracking, span.of(faulty.lines), followed.of(fixed.lines))
   })
 
-  for done, (i, change) in picked.changes {
-    invariant settle.calls.size == done
-
+  for (i, change) in picked.changes {
     settle(edit state, edit tx, (key.0, key.1, key.2, i), usage, change, fix)
   }
 

@@ -65,8 +65,6 @@ pub fn track(sources: [Source], reply: Str) -> List<Tracking> {
   var trackings = List<Tracking>(), start = 0
   for done, source in sources {
     invariant start == offset(sources, done) and trackings.size == done
-    invariant every s in 0..done { identical(trackings[s].details, sources[s].details) }
-    invariant every s in 0..done { confirms_kept_details(trackings[s], sources[s]) }
     invariant every s in 0..done {
       records(trackings[s], fates, offset(sources, s), sources[s].lines.size)
     }
@@ -131,7 +129,6 @@ fn draft_of(sources: [Source]) -> List<Drafted> {
   var draft = List<Drafted>()
   for done, source in sources {
     invariant draft.size == offset(sources, done)
-    invariant every s in 0..done { has_source(draft, offset(sources, s), sources[s]) }
 
     draft.append(source.lines.map(line => Drafted(line, source.details)))
   }

@@ -88,21 +88,39 @@ A reply is aligned once, when it's sent, and stays as it was recorded then.
 
 ## How sure it is
 
-**Proved**
-- No route or job changes or removes a stored message, or moves a conversation to another customer.
+The proofs take the store's and the server library's word for what they do, and for who has signed in.
+
+**Proved of every route and job**
+- A stored message or a passage's version is never changed or removed, and a conversation never moves to another customer.
+- Nobody writes under another's name. Only its customer asks in a conversation or marks it as read, and only an agent replies or adds a version.
+- A correction under an agent's name closes a review of that line.
+- Only agents' routes and the sweep can use the stored data freely. A customer lists only their own conversations, is shown only the messages of one of their own, and gets no further than the check in a write to anyone else's. Opening a conversation and appointing an agent make no such check. What the response to a write says is only tested, and so is that a list leaves nothing out.
+
+**Proved of finding who was sent a line**
 - Filling in a line puts each detail in its blank byte for byte, and leaves the rest as it was.
-- A line counts as kept only if the reply has it exactly, and a line with text that the reply has exactly never counts as removed. Given what became of a passage's lines, those that were sent are tracked, and no others. Sharing a reply out among several passages is only tested.
+- A line counts as kept only if the reply has it exactly, with the details given for its own passage, however many passages the reply combines. That line of the reply then counts as no other. A line with text that the reply has exactly never counts as removed, though that it's kept and not edited is only tested.
 - A reply's line counts as an edit of every passage line whose detail and neighboring word it has, unless it was kept, and each such edit is tracked. A pair is found just when both are there with only spaces and punctuation between. Picking the pairs out of a passage's line, comparing each part with the reply, and telling punctuation from letters are only tested.
-- A correction is judged fit to send automatically just when the line is unedited, the customer has exactly the faulty wording and not the new, and every detail is at hand. It's judged unnecessary just when they have the new wording. Looking up those facts is only tested.
-- Revising a passage records exactly which lines each old line became.
-- Given a line's previous correction, a new one replaces it just when it's unread. Finding that correction is only tested.
-- The check before reading a conversation admits just its customer and agents. That each route makes the check is only tested.
+- Given what became of a passage's lines, those that were sent are tracked, and no others. A detail counts as at hand only if it went out in a kept line.
+
+**Proved of correcting it**
+- Revising a passage records exactly which lines each old line became. Following a line into the next version gives just those, so correcting other lines leaves it alone. That the route saves this record with the version is only tested.
+- A correction is judged fit to send automatically just when the line is unedited, the customer has exactly the faulty wording and not the new, and every detail is at hand. It's judged unnecessary just when they have the new wording. Looking up those facts isn't proved, but what's then done is checked on every write.
+- A step of the sweep that ends partway through a reply saves its place, and the next begins there. Given which of the reply's lines have changed, none is repeated or skipped.
+- Given a line's previous correction, a new one replaces it just when it's unread. Finding that correction isn't proved, but the outcome is checked on every write.
 
 **Checked on every write**
-- A correction is to a line that the alignment found in that reply, and only an agent corrects an edited one.
-- Only the latest of a line's unread corrections is shown.
-- Nobody writes under another's name, only a customer marks their conversation as read, and a passage's versions never change.
+
+A write that breaks one of these saves nothing. They don't look again at older data.
+- A reply is from its passages' latest versions. It has each line that's recorded as kept, with the details that are recorded, and that record never changes except to follow the lines into the next version.
+- An automatic correction is to a line that was kept from the very passage line that was corrected. It's exactly the new wording with that reply's own details, all of which the customer was sent, and they had the faulty wording until then.
+- A review is of a line that was sent and then corrected, and goes to the agent who sent it. Only an agent or a later correction closes it.
+- The sweep passes a corrected line only if the customer has the new wording or their agent is asked. It never goes back over a line, and stays due until every reply has caught up.
+- Only the latest of a line's unread corrections is shown. Its `was` is that of the one it replaces, or else the wording that the customer had.
+- A customer writes at most 5,000 messages.
 
 **Only tested**
-- Telling an edited line from a removed one by the words that they share, which is a guess. In doubt it asks the agent.
-- That each recipient gets a correction once, with their own details, through crashes, disk faults and races. The server is also compared with a plain model, and run on its largest inputs.
+- Telling an edited line from a removed one by the words that they share, which is a guess. In doubt it asks the agent. The checks above believe the answer.
+- That the sweep runs to its end, through crashes, disk faults and races, and the list of recipients that it leaves.
+- That no response tells a customer what's in another's conversation, or that a message was added to it.
+- The server is compared with a plain model, in which agents combine passages, join, wrap and trim lines and leave out details, corrections split, withdraw and restore lines, and customers read partway. That's also done while a slow sweep is overtaken by replies, corrections and crashes. No two of the model's lines are alike, so repeated and similar lines have their own tests.
+- The built server is run on its largest inputs.

@@ -1,7 +1,7 @@
 // What `State.rules` asks of corrections and reviews. It works out what a change owes from how far
 // that change took each usage, and calls none of the code that it checks.
 import ./state {
-  Correction, Excerpt, MessageKey, Person, Place, Reason, Review, State, TraceKey, Usage, UsageKey,
+  Correction, Excerpt, Person, Place, Reason, Review, State, TraceKey, Usage, UsageKey,
 }
 import ./template { Line }
 import ./tracking { Span, Tracking }
@@ -99,24 +99,44 @@ fn wording_before(state: State, place: Place, number: Int) -> Text? {
   Text(try reply.text.lines().get(place.line - 1))
 }
 
-// It turns the faulty wording, which the customer had until then, into the corrected one.
-pub fn is_due(state: State, due: Map<TraceKey, Due>, key: MessageKey, sent: Correction) -> Bool {
-  place = sent.place(key.0)
-  due.any((_, line) => {
-    line.place == place
-      and not line.needs_agent
-      and sent.now == line.fixed
-      and sent.reason == line.reason
-      and wording_before(state, place, key.1) == some(line.faulty)
+// A correction that the change added, and the wording that the customer had until then.
+pub data Told { place: Place, correction: Correction, had: Text? }
+
+pub fn all_told(before: State, after: State) -> List<Told> {
+  var told = List<Told>()
+  _ = after.messages.all_changes(before.messages, ((id, number), _, now) => {
+    if now?.body is some(:correction(correction)) {
+      place = correction.place(id)
+      told.push(Told { place, correction, had: wording_before(after, place, number) })
+    }
+
+    true
+  })
+
+  told
+}
+
+// Each automatic correction turns the faulty wording, which the customer had, into the new one.
+pub fn are_due(told: [Told], due: Map<TraceKey, Due>) -> Bool {
+  var automatic = Map<Place, Due>()
+  for _, line in due {
+    if not line.needs_agent { automatic[line.place] = line }
+  }
+
+  told.all(it => {
+    if it.correction.agent is not none { return true }
+    line = automatic.get(it.place) else return false
+    it.had == some(line.faulty)
+      and it.correction.now == line.fixed
+      and it.correction.reason == line.reason
   })
 }
 
 // Its `was` is that of the unread correction that it replaces, or else the line's latest wording.
-pub fn starts_from_known(state: State, key: MessageKey, sent: Correction) -> Bool {
-  replaced =
-    sent.replaces else return wording_before(state, sent.place(key.0), key.1) == some(sent.was)
-  state.messages.get((key.0, replaced))?.body is some(:correction(earlier))
-    and earlier.was == sent.was
+pub fn starts_from_known(state: State, told: Told) -> Bool {
+  replaced = told.correction.replaces else return told.had == some(told.correction.was)
+  state.messages.get((told.place.conversation, replaced))?.body is some(:correction(earlier))
+    and earlier.was == told.correction.was
 }
 
 // Whether the change closed a review of that line.
@@ -130,10 +150,13 @@ pub fn asks_about(review: Review, line: Due) -> Bool {
   (review.place, review.agent, review.fixed) == (line.place, line.agent, line.excerpt)
 }
 
-// Its agent is asked, or the customer has the new wording, or had it when the change began.
-pub fn is_settled(before: State, after: State, trace: TraceKey, line: Due) -> Bool {
-  last = Int.max_value()
-  (after.reviews.find(it => it.trace, trace) is some((_, review)) and asks_about(review, line))
-    or wording_before(after, line.place, last) == some(line.fixed)
-    or wording_before(before, line.place, last) == some(line.fixed)
+// Each customer is told the new wording, or their agent is asked, or they had it already.
+pub fn are_settled(before: State, after: State, due: Map<TraceKey, Due>, told: [Told]) -> Bool {
+  sent = Map.of(told, it => (it.place, it.correction.now))
+  due.all((trace, line) => {
+    (sent.get(line.place) is some(now) and now == line.fixed)
+      or (after.reviews.find(it => it.trace, trace) is some((_, review))
+        and asks_about(review, line))
+      or wording_before(before, line.place, Int.max_value()) == some(line.fixed)
+  })
 }

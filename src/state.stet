@@ -295,14 +295,10 @@ pub State is saved_state.Stored {
     tx.guard_rule("a passage is swept until every usage has caught up", all_are_swept)
 
     due = correction_rules.all_due(before, after)
-    only_what_is_due = messages.all_changes(before.messages, (key, _, now) => {
-      some(:correction(correction)) = now?.body else return true
-      correction.agent is not none or correction_rules.is_due(after, due, key, correction)
-    })
-
+    told = correction_rules.all_told(before, after)
     tx.guard_rule(
       "an automatic correction is a kept line's new wording, with its own details",
-      only_what_is_due,
+      correction_rules.are_due(told, due),
     )
 
     answers_review = messages.all_changes(before.messages, ((id, _), _, now) => {
@@ -315,11 +311,7 @@ pub State is saved_state.Stored {
       tx.keeps_rule("an agent's correction answers a review of that line", answers_review)
     proved require kept_answers_review
 
-    quotes_known = messages.all_changes(before.messages, (key, _, now) => {
-      some(:correction(correction)) = now?.body else return true
-      correction_rules.starts_from_known(after, key, correction)
-    })
-
+    quotes_known = told.all(it => correction_rules.starts_from_known(after, it))
     tx.guard_rule("a correction quotes the wording that its customer knows", quotes_known)
 
     reviews_are_due = reviews.all_changes(before.reviews, (_, _, now) => {
@@ -333,8 +325,7 @@ pub State is saved_state.Stored {
       reviews.all_old_rows(before.reviews, review => tx.role >= agent_role or due.has(review.trace))
     tx.guard_rule("only an agent or a later correction closes a review", reviews_stay)
 
-    nobody_is_missed =
-      due.all((trace, line) => correction_rules.is_settled(before, after, trace, line))
+    nobody_is_missed = correction_rules.are_settled(before, after, due, told)
     tx.guard_rule("each corrected line reaches its customer or their agent", nobody_is_missed)
 
     tx.guard_rule(

@@ -30,7 +30,7 @@ pub fn start(edit router: http.Router<Text>, pace: Pace) {
     jobs.when_due(
       database,
       s => s.passages.times(it => it.sweep),
-      (state, tx, passage) => { sweep(edit state, edit tx, passage, pace) },
+      (state, tx, passage) => sweep(edit state, edit tx, passage, pace),
     )
   })
 }

@@ -3,6 +3,8 @@ import server/scenarios { TestClient, wait }
 import ./desk {
   Source, corrections, new_agent, open_conversation, save_passage, sign_up, with_server,
 }
+import ./template { Details, Line }
+import ./tracking
 
 // The number in its reply of each line that's waiting for the agent.
 fn asked_about(agent: TestClient) -> List<Int> {
@@ -40,4 +42,57 @@ test "a removed line isn't corrected because its twin was sent twice" with scena
     wait(5s)
     expect corrections(ann, path).is_empty()
   })
+}
+
+// The test below makes replies from three passages. Each has a line of its own among common ones,
+// and the test remembers where each line that's sent came from.
+type Common = purge | load | make
+type FewCommon = List<Common> where it.size <= 2
+data Saved { above: FewCommon, below: FewCommon }
+type Name = cpu | gpu | bigmem
+
+fn Saved.lines(self, name: Name) -> List<Text> {
+  @above.map(it => Text(it.name)) + ["sbatch -p {name.name}"] + @below.map(it => Text(it.name))
+}
+
+type Pick = Int where 0 <= it <= 2
+type Names = List<Name> where 1 <= it.size <= 3
+type Picks = List<Pick> where it.size <= 4
+
+test "a line is kept only where it went, however passages are moved, dropped or repeated" (
+  saved: [Saved; 3],
+  named: Names,
+  picks: Picks,
+  has_remarks: Bool,
+) {
+  sources = named.map(name => tracking.Source {
+    lines: saved[Int(name)].lines(name).map(text => Line.parse(text)),
+    details: Details(),
+  })
+
+  sent = each(named, named.reversed(), picks.map(pick => named[pick % named.size]))
+  var reply = List<Text>(), origins = List<(Name, Int)?>()
+  for name in sent {
+    for i, text in saved[Int(name)].lines(name) {
+      reply.push(text)
+      origins.push((name, i))
+    }
+
+    if has_remarks {
+      reply.push("Let me know.")
+      origins.push(none)
+    }
+  }
+
+  for s, tracked in tracking.track(sources, reply.join("\n")) {
+    kept = tracked.traces.filter(trace => not trace.is_edited)
+    for trace in kept {
+      expect origins[trace.line - 1] == some((named[s], Int(trace.span.start)))
+    }
+
+    // There's no doubt about passages that were sent as they were drafted.
+    if sent == named and Set.of(named).size == named.size {
+      expect kept.size == sources[s].lines.size
+    }
+  }
 }

@@ -21,7 +21,7 @@
 - The agent names a reply's passages, and the details that they filled in.
 - A reply from an outdated version of a passage is refused with 409, and so is a correction to one.
 - Changing a line's indentation or case is an edit.
-- If a line was drafted several times and fewer copies were sent, its correction goes to the agent, since it's unclear which was removed.
+- If a line was drafted several times and fewer copies were sent, its correction goes to the agent, since it's unclear which was removed. So it does if the copies were moved, or if the lines that tell them apart were changed. Those are the nearest lines that were drafted only once.
 - A line of the agent's own that resembles a corrected one goes to the agent too, as it may be a copy.
 - A detail is used automatically only if it went out in a line that was kept.
 - "The same line" is one line of one reply. A customer who was sent it in two replies gets a correction for each.

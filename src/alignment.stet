@@ -2,6 +2,7 @@
 part alignment_lemmas
 
 import ./anchor { Anchor }
+import ./landmarks { Landmarks }
 import ./likeness
 import ./template { Details, Line }
 
@@ -65,7 +66,8 @@ pub fn align(draft: [Drafted], reply: [Str]) -> List<Fate> {
   }
 
   texts = draft.map(line => line.text[..])
-  kept = List.filled_by(draft.size, i => find_kept(texts, i, reply))
+  around = Landmarks(texts, reply)
+  kept = List.filled_by(draft.size, i => find_kept(texts, i, reply, around))
 
   // A line that was kept explains its place in the reply, so that isn't an edit of a similar one.
   explained = Set.of(kept.filter_map(place => place))
@@ -184,7 +186,7 @@ spec fn is_paired(draft: [Str], i: Int, reply: [Str], at: Int) -> Bool {
 }
 
 // Where the draft's line `i` is in the reply, if there's no doubt about it.
-fn find_kept(draft: [Str], i: Size, reply: [Str]) -> Size? {
+fn find_kept(draft: [Str], i: Size, reply: [Str], around: Landmarks) -> Size? {
   claim if result is some(at) { is_paired(draft, i, reply, at) }
 
   text = draft[i]
@@ -198,7 +200,12 @@ fn find_kept(draft: [Str], i: Size, reply: [Str]) -> Size? {
 
   // Copies pair up in order, unless the agent has moved them.
   at = copies[draft[..i].count(other => other == text)]
-  if copies.size == 1 or shared_neighbors(draft, i, reply, at) > 0 { at } else { none }
+  if copies.size == 1 { return at }
+  if shared_neighbors(draft, i, reply, at) > 0 and around.agree(draft, i, reply, at) {
+    at
+  } else {
+    none
+  }
 }
 
 fn copies_of(text: Str, reply: [Str]) -> List<Size> {

@@ -65,6 +65,14 @@ test "a repeated line counts as kept only if it's clear which copy is which" {
   expect fates(passage, "cd a|make -j|ls a|cd b|make|ls b") == "=1 ~2 =3 =4 ~5 =6"
 }
 
+test "a repeated line stays kept when lines near it change, until nothing says which it is" {
+  passage = "cd a|sync|make|ls a|cd b|sync|make|ls b"
+  expect fates(passage, "cd a|sync|make|Next|cd b|sync|make") == "=1 =2 =3 - =5 =6 =7 -"
+  expect fates(passage, "cd a2|sync|make|ls a|cd b|sync|make|ls b") == "~1 =2 =3 =4 =5 =6 =7 =8"
+  expect not fates(passage, "cd b/|sync|make|cd a/|sync|make").has('=')
+  expect fates("sync|make|sync|make", "sync|make|sync|make") == "=1 =2 =3 =4"
+}
+
 test "a copy of a repeated line is found even if a detail hides its only word" {
   expect fates(`ls{{user}}|ls{{user}}`, "lsann") == "~1 ~1"
 }

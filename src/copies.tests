@@ -44,6 +44,30 @@ test "a removed line isn't corrected because its twin was sent twice" with scena
   })
 }
 
+// Sends `sent`, which was made from `lines`, and then corrects the passage's line with that number.
+fn asked_after(lines: [Str], sent: [Str], corrected: Int) -> List<Int> {
+  (ann, gus) = (sign_up("ann"), new_agent("gus"))
+  passage = save_passage(gus, lines)
+  _ = desk.reply(gus, open_conversation(ann), [passage], sent)
+  _ = desk.correct(gus, passage, 1, [(corrected, "Something better")])
+  wait(5s)
+  asked_about(gus)
+}
+
+test "the agent is asked about each copy of a command that a sentence also has" with scenarios {
+  with_server(() => {
+    lines: [Str] = ["Never run make clean as root.", "make clean"]
+    expect asked_after(lines, lines + ["Then, in the other folder:", "make clean"], 2) == [2, 4]
+  })
+}
+
+test "the agent is asked about an exact copy, and not just a line that's like it" with scenarios {
+  with_server(() => {
+    lines: [Str] = ["cd a", "make clean", "cd b", "make clean"]
+    expect asked_after(lines, ["cd a", "cd b", "make clean -n", "Then:", "make clean"], 4) == [3, 5]
+  })
+}
+
 // The test below makes replies from three passages. Each has a line of its own among common ones,
 // and the test remembers where each line that's sent came from.
 type Common = purge | load | make

@@ -47,7 +47,16 @@ pub fn align(draft: [Drafted], reply: [Str]) -> List<Fate> {
     }
   }
 
-  // Nor is a line with one of its anchors, unless that's explained by a line that was kept.
+  // Nor is any one of its copies, unless that's explained by a line that was kept.
+  claim every i in 0..draft.size {
+    every at in 0..reply.size {
+      if reply[at] == draft[i].text and not draft[i].text.is_blank() {
+        result[i].edits.has(at) or result.any(fate => fate.kept == some(at))
+      }
+    }
+  }
+
+  // The same goes for a line with one of its anchors.
   claim every i in 0..draft.size {
     every at in 0..reply.size {
       if draft[i].has_anchor_in(anchor.fold(reply[at])) {

@@ -48,7 +48,18 @@ pub fn track(sources: [Source], reply: Str) -> List<Tracking> {
     }
   }
 
-  // So is each line of the reply that has one of its anchors, unless it was kept from some source.
+  // So is each copy of it, unless that was kept from some source.
+  claim every s in 0..sources.size {
+    every i in 0..sources[s].lines.size {
+      every at in 0..sent.size {
+        if sources[s].reads(i, sent[at]) and not sent[at].is_blank() {
+          result[s].has_edit(i, at) or result.any(tracking => tracking.has_kept(at))
+        }
+      }
+    }
+  }
+
+  // The same goes for each line of the reply that has one of its anchors.
   claim every s in 0..sources.size {
     every i in 0..sources[s].lines.size {
       every at in 0..sent.size {

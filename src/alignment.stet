@@ -31,6 +31,8 @@ pub fn Drafted.new(line: Line, details: Details) -> Drafted {
   }
 }
 
+fn Drafted.is_copied_by(self, line: Str) -> Bool { line == @text and not @text.is_blank() }
+
 pub fn Drafted.has_anchor_in(self, line: [Char]) -> Bool { @anchors.any(it => it.is_in(line)) }
 
 // `draft` has the lines of all of the reply's passages. Lines may have been sent in any order.
@@ -91,20 +93,17 @@ pub fn align(draft: [Drafted], reply: [Str]) -> List<Fate> {
   folded = reply.map(anchor.fold)
   fates = List.filled_by(draft.size, i => {
     var fate = Fate { kept: kept[i], edits: edits[i] }
-    if fate.kept is none and fate.edits.is_empty() and not texts[i].is_blank() {
-      // A detail can hide a line's only word, as in `{{from}}→{{to}}`.
-      fate.edits = positions(reply.size, at => reply[at] == texts[i] and not explained.has(at))
-      proof has_unexplained_copy(texts, i, reply, kept)
-    }
-
-    add_anchored(edit fate.edits, draft[i], folded, explained)
+    add_certain(edit fate.edits, draft[i], reply, folded, explained)
+    proof if kept[i] is none { has_unexplained_copy(texts, i, reply, kept) }
     fate
   })
 
   prove every i in 0..draft.size { fates[i].kept == kept[i] }
   prove every i in 0..draft.size {
     every at in 0..reply.size {
-      if draft[i].has_anchor_in(folded[at]) { fates[i].edits.has(at) or explained.has(at) }
+      if draft[i].is_copied_by(reply[at]) or draft[i].has_anchor_in(folded[at]) {
+        fates[i].edits.has(at) or explained.has(at)
+      }
     }
   }
 
@@ -119,16 +118,26 @@ pub fn align(draft: [Drafted], reply: [Str]) -> List<Fate> {
   fates
 }
 
-// Unlike likeness, an anchor doesn't choose: a line may have those of several in the draft.
-fn add_anchored(edit edits: List<Size>, line: Drafted, folded: [List<Char>], explained: Set<Size>) {
-  claim edits.size >= (old edits).size
+// Unlike likeness, a copy or an anchor doesn't choose: a line may count for several in the draft.
+fn add_certain(
+  edit edits: List<Size>,
+  line: Drafted,
+  reply: [Str],
+  folded: [List<Char>],
+  explained: Set<Size>,
+) {
+  require folded.size == reply.size
   claim every at in edits { (old edits).has(at) or not explained.has(at) }
-  claim every at in 0..folded.size {
-    if line.has_anchor_in(folded[at]) { edits.has(at) or explained.has(at) }
+  claim every at in 0..reply.size {
+    if line.is_copied_by(reply[at]) or line.has_anchor_in(folded[at]) {
+      edits.has(at) or explained.has(at)
+    }
   }
 
-  edits.append(positions(folded.size, at => {
-    line.has_anchor_in(folded[at]) and not explained.has(at) and not edits.has(at)
+  edits.append(positions(reply.size, at => {
+    (line.is_copied_by(reply[at]) or line.has_anchor_in(folded[at]))
+      and not explained.has(at)
+      and not edits.has(at)
   }))
 }
 

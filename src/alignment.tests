@@ -61,8 +61,8 @@ test "a repeated line counts as kept only if it's clear which copy is which" {
   passage = "cd a|make|ls a|cd b|make|ls b"
   expect fates(passage, passage) == "=1 =2 =3 =4 =5 =6"
   expect fates(passage, "cd b|make|ls b") == "- ~2 - =1 ~2 =3"
-  expect fates(passage, "cd b|make|ls b|cd a|make|ls a") == "=4 ~5 =6 =1 ~2 =3"
-  expect fates(passage, "cd a|make -j|ls a|cd b|make|ls b") == "=1 ~2 =3 =4 ~5 =6"
+  expect fates(passage, "cd b|make|ls b|cd a|make|ls a") == "=4 ~5~2 =6 =1 ~2~5 =3"
+  expect fates(passage, "cd a|make -j|ls a|cd b|make|ls b") == "=1 ~2~5 =3 =4 ~5 =6"
 }
 
 test "a repeated line stays kept when lines near it change, until nothing says which it is" {
@@ -79,7 +79,7 @@ test "a copy of a repeated line is found even if a detail hides its only word" {
 
 test "each copy is found, and not one that was kept, even if the line has no anchor either" {
   line = `{{user}}→{{user}}`
-  expect fates("a|{line}|b|{line}", "a|ann→ann|c|ann→ann") == "=1 =2 - ~4"
+  expect fates("a|{line}|b|{line}", "a|ann→ann|c|ann→ann") == "=1 =2~4 - ~4"
   expect fates(line, "ann→ann|Then|ann→ann") == "~1~3"
 }
 

@@ -17,7 +17,7 @@ import ./verdict { Change, Verdict }
 pub type Count = Size where it > 0
 
 // Other writers wait for a step, so it ends after this many usages, traces or corrected lines.
-// One usage may have 100,000 traces, since each line of a reply may be an edit of many.
+// One usage may have 200,000 traces, since each line of a reply may be an edit of many.
 pub data Pace {
   usages: Count = 100,
   traces: Count = 20_000,

@@ -86,6 +86,14 @@ fn messages(customer: web.Client, id: Str) -> List<Item> {
   all_items(from => customer.get_json<Page>("/conversations/{id}/messages?limit=200&from={from}"))
 }
 
+fn count_recipients(agent: web.Client, passage: Str) -> Size {
+  found = all_items(from => {
+    agent.get_json<Page>("/passages/{passage}/recipients?limit=200&from={from}")
+  })
+
+  found.size
+}
+
 // The most lines, blanks and bytes in a passage, with the largest detail in every blank.
 fn largest_passage(agent: web.Client, customer: web.Client) {
   lines = List.filled_by(200, i => "step {i} {if i < 100 { `{{a}}` } else { "" }}".pad_end(48, '.'))
@@ -123,12 +131,19 @@ fn most_edits(agent: web.Client, customer: web.Client, sources: Size, corrected:
   reply(agent, open(customer), "now try -u ann\n".repeat(1_000), List.filled(sources, source))
   correct(agent, passage, List.filled_by(corrected, i => Wording { line: i + 1, text: "wait" }))
   wait_for_corrections(agent, passage)
+  if count_recipients(agent, passage) != sources * corrected * 1_000 {
+    panic("a trimmed command was lost or repeated")
+  }
+}
 
-  found = all_items(from => {
-    agent.get_json<Page>("/passages/{passage}/recipients?limit=200&from={from}")
-  })
-
-  if found.size != sources * corrected * 1_000 { panic("a trimmed command was lost or repeated") }
+// Every line of the reply is a copy of each of the passage's 200 lines, in each of the sources.
+fn most_copies(agent: web.Client, customer: web.Client) {
+  passage = save(agent, "make\n".repeat(200))
+  sources = List.filled(10, Source { passage, details: Map() })
+  reply(agent, open(customer), "make\n".repeat(1_000), sources)
+  correct(agent, passage, [Wording { line: 200, text: "wait" }])
+  wait_for_corrections(agent, passage)
+  if count_recipients(agent, passage) != 10_000 { panic("a copy was lost or repeated") }
 }
 
 // The longest details, each of which nearly matches at every place in the reply.
@@ -147,6 +162,7 @@ fn main() {
   hardest_alignment(agent, customer)
   most_edits(agent, customer, sources: 10, corrected: 1)
   most_edits(agent, customer, sources: 1, corrected: 50)
+  most_copies(agent, customer)
   longest_search(agent, customer)
 
   (passage, conversation) = (save(agent, `sbatch --mem=4 {{job}}`), open(customer))

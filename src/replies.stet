@@ -49,6 +49,9 @@ fn send(caller: Staff<Text>, request: Request, id: Str, new: NewReply) -> Respon
   // A version never changes, so the alignment needn't hold up other writers.
   sources = database.read(request, state => new.sources.map(named => look_up(state, named)))
   trackings = request.compute(() => tracking.track(sources, new.text))
+  views = request.compute(() => {
+    List.filled_by(sources.size, i => view_of(new.sources[i].passage, sources[i], trackings[i]))
+  })
 
   database.write(request, caller, (state, tx) => {
     if not state.conversations.has(id) { fail error.not_found() }
@@ -56,7 +59,6 @@ fn send(caller: Staff<Text>, request: Request, id: Str, new: NewReply) -> Respon
     reply = AgentReply { agent, text: new.text }
     number = state.append(id, Message { at: tx.now, body: :reply(reply) })
 
-    var views = List<SourceView>()
     for i, NamedSource { passage, version, .. } in new.sources {
       // An older version has a known mistake, and its correction may have gone out already.
       state.check_is_latest(passage, version)
@@ -66,8 +68,6 @@ fn send(caller: Staff<Text>, request: Request, id: Str, new: NewReply) -> Respon
         agent,
         tracking: trackings[i],
       })
-
-      views.push(view_of(passage, sources[i], trackings[i]))
     }
 
     Created(SentView { number, sources: views }).respond()

@@ -68,6 +68,13 @@ test "the agent is asked about an exact copy, and not just a line that's like it
   })
 }
 
+test "a removed line doesn't hide the agent's copy of a kept one" with scenarios {
+  with_server(() => {
+    lines: [Str] = ["sbatch --mem=4 a.sh", "sbatch --help"]
+    expect asked_after(lines, ["sbatch --mem=4 a.sh", "sbatch --mem=4 b.sh"], 1) == [2]
+  })
+}
+
 // The test below makes replies from three passages. Each has a line of its own among common ones,
 // and the test remembers where each line that's sent came from.
 type Common = purge | load | make

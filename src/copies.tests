@@ -127,3 +127,36 @@ test "a line is kept only where it went, however passages are moved, dropped or 
     }
   }
 }
+
+type Word = sbatch | mem | time | gpu | job | help
+type Command = List<Word> where 1 <= it.size <= 5
+type Commands = List<Command> where 1 <= it.size <= 4
+
+fn text_of(command: [Word]) -> Text { command.map(word => word.name).join(" ") }
+
+// How many words the two have in common, or 0 if they aren't alike by README.md's rule.
+fn likeness_of(drafted: [Word], sent: [Word]) -> Int {
+  (own, theirs) = (Set.of(drafted), Set.of(sent))
+  shared = own.intersection(theirs).size
+  runs = List.filled_by(max(drafted.size - 2, 0), i => text_of(drafted[i..i + 3]))
+  has_a_run = runs.any(run => text_of(sent).contains(run))
+  if 2 * shared >= own.size or 2 * shared > theirs.size or has_a_run { shared } else { 0 }
+}
+
+test "a line that wasn't kept counts for the one that it's most like, and for none that it's unlike" (
+  drafted: Commands,
+  own_lines: Commands,
+  kept_count: Pick,
+) {
+  sent = drafted.first_items(kept_count) + own_lines
+  lines = drafted.map(command => Line.parse(text_of(command)))
+  source = tracking.Source { lines, details: Details() }
+  traces = tracking.track([source], sent.map(command => text_of(command)).join("\n"))[0].traces
+  for at, command in sent {
+    here = traces.filter(trace => trace.line == at + 1)
+    if here.any(trace => not trace.is_edited) { continue }
+    counted = here.map(trace => likeness_of(drafted[trace.span.start], command))
+    likeliest = drafted.map(line => likeness_of(line, command)).max() else 0
+    expect (counted.max() else 0) == likeliest and not counted.has(0)
+  }
+}

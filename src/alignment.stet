@@ -167,14 +167,18 @@ fn find_edits(
     }
 
     if kept[i] is not none { continue }
-    best = similar.max_by(at => (shared_neighbors(texts, i, reply, at), scores[at], -at))
-    if best is some(at) { edits[i].push(at) }
+    best =
+      similar.max_by(at => (shared_neighbors(texts, i, reply, at), scores[at], -at)) else continue
+    edits[i].push(best)
+
+    // A tie goes to a line that picked it.
+    if scores[best] == likeliest[best].score { likeliest[best].drafted = i }
   }
 
-  // A similar line that's left over is the rest of one that the agent split, or a copy of one.
-  taken = Set.of(edits.flat_map(places => places))
+  // A similar line may also be the rest of one that the agent split, or a copy of one. So it counts
+  // for its likeliest too, even if a line that's less like it has picked it.
   for at, origin in likeliest {
-    if origin.score > 0 and not taken.has(at) { edits[origin.drafted].push(at) }
+    if origin.score > 0 { edits[origin.drafted].push_unique(at) }
   }
 
   edits

@@ -74,7 +74,7 @@ A passage's line is **kept** if the reply has it exactly as it was filled in. A 
 
 - **It's an exact copy, among several.** The line was repeated, and it's unclear which copy is which.
 - **It has a detail beside the same word.** That's one of the line's filled-in details, whole, next to the same word of the passage's own as in the passage, on the same side. Spaces and punctuation between the two don't matter, and nor does case. So for `scancel -u {{user}} --full`, either `-u ann` or `ann --full` is enough, however long the sentences around them are. `Hi ann` and `-u annabel` aren't.
-- **It's alike in its words,** leaving out details. It has half of the line's words, is mostly made of them, or has three in a row. If it's like several lines, it may count for only the likeliest.
+- **It's alike in its words,** leaving out details. It has half of the line's words, is mostly made of them, or has three in a row. Spaces, punctuation and case don't matter here either, and in a script without spaces each character is a word. If it's like several lines, it may count for only the one that it shares the most words with.
 
 A reply's line that was kept from one passage line counts only as that one. Any other may be an edit of several, and gets a review for each that's corrected.
 

@@ -1,7 +1,7 @@
 // Recognizes a passage's line by a customer's detail and the word that's next to it, as in the
 // `-u ann` of `scancel -u {{user}}`. That may be all that's left of a long sentence.
 import unicode
-import ./likeness { is_unspaced }
+import ./likeness { is_gap, is_unspaced }
 import ./template { Details, Line }
 
 // A line's characters, with differences of case taken out.
@@ -59,8 +59,6 @@ fn last_word(text: [Char]) -> Range? {
   (start, end) = try first_word(text.reversed())
   (text.size - end, text.size - start)
 }
-
-fn is_gap(c: Char) -> Bool { c.is_space() or unicode.is_punctuation_or_symbol(c) }
 
 // Whether `text[at - 1]` and `text[at]` are in one word.
 fn splits_word(text: [Char], at: Int) -> Bool {

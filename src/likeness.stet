@@ -2,22 +2,26 @@
 //
 // It leans toward yes. A line that's wrongly taken for edited costs an agent a look, but one that's
 // wrongly taken for removed leaves a customer with the mistake.
+import unicode
 
-// Scripts from here up, such as Chinese, have no spaces, so each character counts as a word.
-const first_unspaced = 0x2E80
+pub fn is_gap(c: Char) -> Bool { c.is_space() or unicode.is_punctuation_or_symbol(c) }
 
-pub fn is_unspaced(c: Char) -> Bool { Int(c) >= first_unspaced }
+// Some scripts have no spaces, so each character counts as a word. These are Thai and Lao, Burmese,
+// Khmer, and everything from Chinese up.
+pub fn is_unspaced(c: Char) -> Bool {
+  Int(c) is 0xE00..=0xEFF | 0x1000..=0x109F | 0x1780..=0x17FF | 0x2E80..=0x10FFFF
+}
 
-// The runs of letters and digits in `text`.
+// The runs of letters and digits in `text`, with differences of case taken out.
 pub fn words(text: Str) -> List<Text> {
   var spaced = ""
   for c in text.chars {
-    if is_unspaced(c) {
-      spaced.add(" {c} ")
-    } else if Int(c) >= 0x80 or c.lower_ascii() is 'a'..='z' | '0'..='9' {
-      spaced.push_char(c.lower_ascii())
-    } else {
+    if is_gap(c) or not unicode.is_printable(c) {
       spaced.push(' ')
+    } else if is_unspaced(c) {
+      spaced.add(" {unicode.fold_char(c)} ")
+    } else {
+      spaced.push_char(unicode.fold_char(c))
     }
   }
 
@@ -27,7 +31,7 @@ pub fn words(text: Str) -> List<Text> {
 // The same, except that a line of punctuation is its own word.
 pub fn words_of_line(text: Str) -> List<Text> {
   found = words(text)
-  if found.is_empty() and not text.is_blank() { [text.trim()] } else { found }
+  if found.is_empty() and not text.is_blank() { [unicode.trim(text)] } else { found }
 }
 
 fn phrases(words: [Text]) -> Set<Text> {

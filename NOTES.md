@@ -3,6 +3,10 @@
 ## Open questions
 - **When is a detail "whole"?** Taken as all of its characters, in either case, and not as part of a longer word. Punctuation ends a word, so for the user `ann`, `-u ann.lee` goes to the agent too. So does `-uann`.
 - **Is a line "kept exactly from another passage line" if it's unclear which copy is which?** Taken as no. It's reported as edited, and so it can count as an edit of other lines too.
+- **Should a repeated line go to the agent whenever a line near it was changed?** Taken as no, if the nearest line that was drafted once is intact on its other side. So if an agent both swaps two passages and edits every line that tells them apart, a correction can land on the other one's identical line. Asking every time would end that, at the cost of more reviews.
+- **Should a line count for every passage line that it's like?** Taken as no, unless it's an exact copy or has a detail beside its word. Counting them all would catch the last miss in README.md's list, at the cost of reviews about lines that only look alike.
+- **Who is asked once an agent has been dismissed?** Their reviews stay under their name, and others see them only with `?all=true`. They could go to the admin instead.
+- **May anyone join?** Taken as yes. Each account can store 100 MB, all of it in memory, so a few can fill the server, and then no customer can write. Invitations, a smaller quota or keeping messages on disk would help.
 
 ## Rules that must always hold
 1. I never get a correction for a line that was removed before my reply was sent.
@@ -21,7 +25,8 @@
 - The agent names a reply's passages, and the details that they filled in.
 - A reply from an outdated version of a passage is refused with 409, and so is a correction to one.
 - Changing a line's indentation or case is an edit.
-- If a line was drafted several times and fewer copies were sent, its correction goes to the agent, since it's unclear which was removed. So it does if the copies were moved, or if the lines that tell them apart were changed. Those are the nearest lines that were drafted only once.
+- If a line was drafted several times and fewer copies were sent, its correction goes to the agent, since it's unclear which was removed.
+- Copies of a line are told apart by the nearest lines above and below that were drafted only once. If a copy was moved from between those, or neither of them was sent unchanged, its correction goes to the agent, who is asked about each copy that it may be.
 - A line of the agent's own that resembles a corrected one goes to the agent too, as it may be a copy.
 - A detail is used automatically only if it went out in a line that was kept.
 - "The same line" is one line of one reply. A customer who was sent it in two replies gets a correction for each.

@@ -67,6 +67,7 @@ A correction goes back to the agent if the line was `edited`, if it `needs_detai
 | A passage | 10,000 bytes, 200 lines and 100 blanks |
 | A detail | One line of 500 bytes |
 | A customer | 5,000 messages |
+| A request's body | 256 KiB |
 
 ## Kept, edited or removed
 
@@ -84,6 +85,7 @@ A reply's line that was kept from one passage line counts only as that one. Any 
 - A command whose detail was changed, or parted from both of its neighbors, as in `scancel --user ann`. Another detail isn't a neighbor, so `{{project}}/{{user}}` isn't found without a word from either side.
 - A command that was kept as a line of its own, when only a sentence that repeats it is corrected. Correct both lines.
 - Text from a passage that the reply doesn't name, or with details other than those it names.
+- A changed copy with no detail beside its word, if it shares as many words with another passage line, which isn't corrected.
 
 A reply is aligned once, when it's sent, and stays as it was recorded then.
 
@@ -95,13 +97,13 @@ The proofs take the store's and the server library's word for what they do, and 
 - A stored message or a passage's version is never changed or removed, and a conversation never moves to another customer.
 - Nobody writes under another's name. Only its customer asks in a conversation or marks it as read, and only an agent replies or adds a version.
 - A correction under an agent's name closes a review of that line.
-- Only agents' routes and the sweep can use the stored data freely. A customer lists only their own conversations, is shown only the messages of one of their own, and gets no further than the check in a write to anyone else's. Opening a conversation and appointing an agent make no such check. What the response to a write says is only tested, and so is that a list leaves nothing out.
+- Only agents' routes and the sweep can use the stored data freely. A customer lists only their own conversations, is shown only the messages of one of their own, and gets no further than the check in a write to anyone else's. Opening a conversation and appointing an agent make no such check. What the response to a write says is only tested, and so are that a list leaves nothing out, that customers don't count as agents, and that only the admin appoints one.
 
 **Proved of finding who was sent a line**
 - Filling in a line puts each detail in its blank byte for byte, and leaves the rest as it was.
-- A line counts as kept only if the reply has it exactly, with the details given for its own passage, however many passages the reply combines. That line of the reply then counts as no other. A line with text that the reply has exactly never counts as removed, though that it's kept and not edited is only tested.
+- A line counts as kept only if the reply has it exactly, with the details given for its own passage, however many passages the reply combines. That line of the reply then counts as no other. A line with text that the reply has exactly never counts as removed, though that it's kept and not edited is only tested, and so is which copy of a repeated line it's kept as.
 - A reply's line counts as an edit of every passage line that it's an exact copy of, or whose detail and neighboring word it has, unless it was kept, and each such edit is tracked. A pair is found just when both are there with only spaces and punctuation between. Picking the pairs out of a passage's line, comparing each part with the reply, and telling punctuation from letters are only tested.
-- Given what became of a passage's lines, those that were sent are tracked, and no others. A detail counts as at hand only if it went out in a kept line.
+- Given what became of a passage's lines, those that were sent are tracked, and no others. A detail counts as at hand only if it went out in a kept line. That the route saves all of this with the reply is only tested.
 
 **Proved of correcting it**
 - Revising a passage records exactly which lines each old line became. Following a line into the next version gives just those, so correcting other lines leaves it alone. That the route saves this record with the version is only tested.
@@ -123,5 +125,5 @@ A write that breaks one of these saves nothing. They don't look again at older d
 - Telling an edited line from a removed one by the words that they share, which is a guess. In doubt it asks the agent. The checks above believe the answer.
 - That the sweep runs to its end, through crashes, disk faults and races, and the list of recipients that it leaves.
 - That no response tells a customer what's in another's conversation, or that a message was added to it.
-- The server is compared with a plain model, in which agents combine passages, join, wrap and trim lines and leave out details, corrections split, withdraw and restore lines, and customers read partway. That's also done while a slow sweep is overtaken by replies, corrections and crashes. No two of the model's lines are alike, so repeated and similar lines have their own tests.
+- The server is compared with a plain model, in which agents combine passages, join, wrap and trim lines and leave out details, corrections split, withdraw and restore lines, and customers read partway. That's also done while a slow sweep is overtaken by replies, corrections and crashes. No two of the model's lines are alike, so repeated and similar lines have their own generated tests.
 - The built server is run on its largest inputs.

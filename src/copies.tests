@@ -1,4 +1,5 @@
 // What happens when a line is in a reply, or in its passages, more than once.
+import json
 import server/scenarios { TestClient, wait }
 import ./desk {
   Source, corrections, new_agent, open_conversation, save_passage, sign_up, with_server,
@@ -72,6 +73,57 @@ test "a removed line doesn't hide the agent's copy of a kept one" with scenarios
   with_server(() => {
     lines: [Str] = ["sbatch --mem=4 a.sh", "sbatch --help"]
     expect asked_after(lines, ["sbatch --mem=4 a.sh", "sbatch --mem=4 b.sh"], 1) == [2]
+  })
+}
+
+const hello: [Str] = ["Thanks for writing."]
+const build: [Str] = ["module load gcc", "make"]
+const on_cpu: [Str] = ["For a CPU job:", "module load gcc", "make"]
+const on_gpu: [Str] = ["For a GPU job:", "module load gcc", "make"]
+const bye: [Str] = ["Write again if it fails."]
+
+// The lines that the customer was told to change, and those that the agent is asked about.
+data Reached { told: List<Int>, asked: List<Int> }
+
+data About is json.Json { line: Int? }
+
+// Sends `sent`, which was made from `named`, and then corrects line 2 of the passage `faulty`.
+fn reached(named: [[Str]], sent: [Str], faulty: [Str], wording: Text) -> Reached {
+  (ann, gus) = (sign_up("ann"), new_agent("gus"))
+  (path, passages) = (open_conversation(ann), named.map(lines => save_passage(gus, lines)))
+  _ = desk.reply(gus, path, passages, sent)
+  position = named.find(faulty) else panic("the faulty passage is one of those named")
+  _ = desk.correct(gus, passages[position], 1, [(2, wording)])
+  wait(5s)
+  told = desk.items<About>(ann, "{path}/messages").filter_map(message => message.line)
+  Reached { told, asked: asked_about(gus) }
+}
+
+test "a passage that was swapped or removed isn't taken for another with a new heading"
+    with scenarios {
+  (first, second) =
+    each(("GPU first:", "Or on a CPU:"), ("For your first CPU job:", "And for the second:"))
+
+  with_server(() => {
+    sent = hello + [first] + build + [second] + build + bye
+    expect reached([hello, on_cpu, on_gpu, bye], sent, on_gpu, "module load nvhpc")
+      == Reached { told: [], asked: [3, 6] }
+  })
+}
+
+test "the agent's own lines don't stop a repeated line from being corrected" with scenarios {
+  with_server(() => {
+    sent = ["Hi Ann,"] + on_cpu + ["That's the first."] + on_gpu
+    expect reached([on_cpu, on_gpu], sent, on_gpu, "module load nvhpc")
+      == Reached { told: [7], asked: [] }
+  })
+}
+
+test "a change to the next passage's heading sends a repeated line to the agent" with scenarios {
+  with_server(() => {
+    sent = on_cpu + ["For your GPU job:"] + build
+    expect reached([on_cpu, on_gpu], sent, on_cpu, "module load gcc/13")
+      == Reached { told: [], asked: [2, 5] }
   })
 }
 

@@ -42,6 +42,14 @@ pub fn align(draft: [Drafted], reply: [Str]) -> List<Fate> {
     if result[i].kept is some(at) { at < reply.size and reply[at] == draft[i].text }
   }
 
+  // A repeated line is kept only if the nearest lines that were drafted once are still around it.
+  spec lines = draft.map(line => line.text[..])
+  claim every i in 0..draft.size {
+    if result[i].kept is some(at) and lines.count(line => line == lines[i]) > 1 {
+      landmarks.is_between_landmarks(lines, i, reply, at)
+    }
+  }
+
   // A line that went out word for word is never lost.
   claim every i in 0..draft.size {
     if reply.has(draft[i].text) and not draft[i].text.is_blank() {

@@ -127,8 +127,8 @@ test "a change to the next passage's heading sends a repeated line to the agent"
   })
 }
 
-// The test below makes replies from three passages. Each has a line of its own among common ones,
-// and the test remembers where each line that's sent came from.
+// The tests below make replies from three passages. Each has a line of its own among common ones,
+// and the tests remember where each line that's sent came from.
 type Common = purge | load | make
 type FewCommon = List<Common> where it.size <= 2
 data Saved { above: FewCommon, below: FewCommon }
@@ -176,6 +176,36 @@ test "a line is kept only where it went, however passages are moved, dropped or 
     // There's no doubt about passages that were sent as they were drafted.
     if sent == named and Set.of(named).size == named.size {
       expect kept.size == sources[s].lines.size
+    }
+  }
+}
+
+type Treatment = keep | reword | remove
+
+// Each passage is named once, since otherwise it has no line that tells it from the others.
+test "a line is kept only where it went, whatever is done to the lines that tell passages apart" (
+  saved: [Saved; 3],
+  treatments: [Treatment; 3],
+  picks: Picks,
+) {
+  sources = Name.all.map(name => tracking.Source {
+    lines: saved[Int(name)].lines(name).map(text => Line.parse(text)),
+    details: Details(),
+  })
+
+  var reply = List<Text>(), origins = List<(Int, Int)>()
+  for s in each<List<Int>>([0, 1, 2], [0, 2, 1], [1, 0, 2], picks.map(pick => Int(pick))) {
+    for i, text in saved[s].lines(Name.all[s]) {
+      treatment: Treatment = if i == saved[s].above.size { treatments[s] } else { :keep }
+      if treatment is :remove { continue }
+      reply.push(if treatment is :reword { "{text} -t 10" } else { text })
+      origins.push((s, i))
+    }
+  }
+
+  for s, tracked in tracking.track(sources, reply.join("\n")) {
+    for trace in tracked.traces.filter(it => not it.is_edited) {
+      expect origins[trace.line - 1] == (s, Int(trace.span.start))
     }
   }
 }

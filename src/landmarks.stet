@@ -1,5 +1,23 @@
 // Tells the copies of a repeated line apart by the lines that were drafted only once.
 
+spec fn is_landmark(draft: [Str], j: Int) -> Bool {
+  0 <= j < draft.size and not draft[j].is_blank() and draft.count(line => line == draft[j]) == 1
+}
+
+// The nearest landmark on each side of the draft's line `i`, where there is one, was sent unchanged
+// on that side of the reply's line `at`.
+pub spec fn is_between_landmarks(draft: [Str], i: Int, reply: [Str], at: Int) -> Bool {
+  every j in 0..i {
+    if is_landmark(draft, j) and every k in j + 1..i { not is_landmark(draft, k) } {
+      any sent in 0..at { reply.get(sent) == some(draft[j]) }
+    }
+  } and every j in i + 1..draft.size {
+    if is_landmark(draft, j) and every k in i + 1..j { not is_landmark(draft, k) } {
+      any sent in at + 1..reply.size { reply.get(sent) == some(draft[j]) }
+    }
+  }
+}
+
 // `in_both` has the draft's lines that the reply has exactly. Neither set has blank lines.
 pub type Landmarks { drafted_once: Set<Text>, in_both: Set<Text> }
 

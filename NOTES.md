@@ -1,10 +1,8 @@
 # Notes
 
 ## Open questions
-- **When is a detail "whole"?** Taken as all of its characters, in either case, and not as part of a longer word. Punctuation ends a word, so for the user `ann`, `-u ann.lee` goes to the agent too. So does `-uann`.
-- **Is a line "kept exactly from another passage line" if it's unclear which copy is which?** Taken as no. It's reported as edited, and so it can count as an edit of other lines too.
-- **Should a repeated line go to the agent whenever a line near it was changed?** Taken as no, if the nearest line that was drafted once is intact on its other side. So if an agent both swaps two passages and edits every line that tells them apart, a correction can land on the other one's identical line. Asking every time would end that, at the cost of more reviews.
-- **Should a line count for every passage line that it's like?** Taken as no, unless it's an exact copy or has a detail beside its word. Counting them all would catch the last miss in README.md's list, at the cost of reviews about lines that only look alike.
+- **What if the line that tells copies apart was itself sent twice?** Taken as sent unchanged, so a repeated line is still kept if one of the two is where it belongs.
+- **What if the lines that tell two passages apart are repeated too,** as when each passage is named twice? Taken as the rule reads, so only lines that were drafted once count. If the agent then swaps those passages and rewords every heading, a correction can still land on the other's identical line.
 - **Who is asked once an agent has been dismissed?** Their reviews stay under their name, and others see them only with `?all=true`. They could go to the admin instead.
 - **May anyone join?** Taken as yes. Each account can store 100 MB, all of it in memory, so a few can fill the server, and then no customer can write. Invitations, a smaller quota or keeping messages on disk would help.
 
@@ -18,6 +16,7 @@
 7. Only I and the help desk can see my conversations.
 8. If I was sent a faulty command with my own detail beside one of its words, I get the correction or my agent is asked to send it. README.md has the exact rule.
 9. I never get an automatic correction for a line that was removed or edited.
+10. If a line near a repeated one was changed or removed, only an agent corrects that repeated line. README.md has the exact rule.
 
 ## Other rules
 - The faulty part is a whole line. Any edit to it sends its correction back to the agent, even if the edit is to other words of it.
@@ -26,7 +25,9 @@
 - A reply from an outdated version of a passage is refused with 409, and so is a correction to one.
 - Changing a line's indentation or case is an edit.
 - If a line was drafted several times and fewer copies were sent, its correction goes to the agent, since it's unclear which was removed.
-- Copies of a line are told apart by the nearest lines above and below that were drafted only once. If a copy was moved from between those, or neither of them was sent unchanged, its correction goes to the agent, who is asked about each copy that it may be.
+- Copies of a line pair up in order. A copy goes to the agent if neither of the lines next to it is as drafted, or if the lines between it and the nearest ones that were drafted once were reordered.
+- A copy that can't be told apart isn't kept, so it can count as an edit of other lines too.
+- A detail is "whole" in either case, and ends at punctuation. So for the user `ann`, `-u ann.lee` goes to the agent too, and so does `-uann`.
 - A line of the agent's own that resembles a corrected one goes to the agent too, as it may be a copy.
 - A detail is used automatically only if it went out in a line that was kept.
 - "The same line" is one line of one reply. A customer who was sent it in two replies gets a correction for each.

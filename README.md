@@ -71,9 +71,11 @@ A correction goes back to the agent if the line was `edited`, if it `needs_detai
 
 ## Kept, edited or removed
 
-A passage's line is **kept** if the reply has it exactly as it was filled in. A line of the reply is an **edit** of it in any of these cases, and with none of them the line was **removed**.
+A passage's line is **kept** if the reply has it exactly as it was filled in. If it was drafted more than once, take the nearest nonblank line above it and the nearest below it that were drafted only once, across all of the reply's passages. It's kept only if each of those that exists was sent unchanged, and the copy is still on the same side of each.
 
-- **It's an exact copy, among several.** The line was repeated, and it's unclear which copy is which.
+A line of the reply is an **edit** of a passage's line in any of these cases. If it wasn't kept and has no edit, the line was **removed**.
+
+- **It's an exact copy, among several.** The line was repeated, and it's unclear which copy is which. The agent is asked about each copy that it may be.
 - **It has a detail beside the same word.** That's one of the line's filled-in details, whole, next to the same word of the passage's own as in the passage, on the same side. Spaces and punctuation between the two don't matter, and nor does case. So for `scancel -u {{user}} --full`, either `-u ann` or `ann --full` is enough, however long the sentences around them are. `Hi ann` and `-u annabel` aren't.
 - **It's alike in its words,** leaving out details. It has half of the line's words, is mostly made of them, or has three in a row. Spaces, punctuation and case don't matter here either, and in a script without spaces each character is a word. If it's like several lines, it may count for only the one that it shares the most words with.
 
@@ -101,7 +103,8 @@ The proofs take the store's and the server library's word for what they do, and 
 
 **Proved of finding who was sent a line**
 - Filling in a line puts each detail in its blank byte for byte, and leaves the rest as it was.
-- A line counts as kept only if the reply has it exactly, with the details given for its own passage, however many passages the reply combines. That line of the reply then counts as no other. A line with text that the reply has exactly never counts as removed, though that it's kept and not edited is only tested, and so is which copy of a repeated line it's kept as.
+- A line counts as kept only if the reply has it exactly, with the details given for its own passage, however many passages the reply combines. That line of the reply then counts as no other. A line with text that the reply has exactly never counts as removed, though that it's kept and not edited is only tested.
+- The alignment keeps a repeated line only as a copy that has the nearest once-drafted line above it and the nearest below it, unchanged and on those sides. That this makes it the right copy is only tested.
 - A reply's line counts as an edit of every passage line that it's an exact copy of, or whose detail and neighboring word it has, unless it was kept, and each such edit is tracked. A pair is found just when both are there with only spaces and punctuation between. Picking the pairs out of a passage's line, comparing each part with the reply, and telling punctuation from letters are only tested.
 - Given what became of a passage's lines, those that were sent are tracked, and no others. A detail counts as at hand only if it went out in a kept line. That the route saves all of this with the reply is only tested.
 

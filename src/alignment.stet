@@ -218,6 +218,9 @@ spec fn is_paired(draft: [Str], i: Int, reply: [Str], at: Int) -> Bool {
 // Where the draft's line `i` is in the reply, if there's no doubt about it.
 fn find_kept(draft: [Str], i: Size, reply: [Str], around: Landmarks) -> Size? {
   claim if result is some(at) { is_paired(draft, i, reply, at) }
+  claim if result is some(at) and around.are_of(draft) and draft.count(it => it == draft[i]) > 1 {
+    landmarks.is_between_landmarks(draft, i, reply, at)
+  }
 
   text = draft[i]
   if text.is_blank() { return none }

@@ -65,12 +65,22 @@ test "a repeated line counts as kept only if it's clear which copy is which" {
   expect fates(passage, "cd a|make -j|ls a|cd b|make|ls b") == "=1 ~2~5 =3 =4 ~5 =6"
 }
 
-test "a repeated line stays kept when lines near it change, until nothing says which it is" {
+test "a repeated line is kept only while the nearest line drafted once is intact on each side" {
   passage = "cd a|sync|make|ls a|cd b|sync|make|ls b"
-  expect fates(passage, "cd a|sync|make|Next|cd b|sync|make") == "=1 =2 =3 - =5 =6 =7 -"
-  expect fates(passage, "cd a2|sync|make|ls a|cd b|sync|make|ls b") == "~1 =2 =3 =4 =5 =6 =7 =8"
+  expect fates(passage, "cd a|sync|make|ls a|Next|cd b|sync|make|ls b") == "=1 =2 =3 =4 =6 =7 =8 =9"
+  expect fates(passage, "cd a|sync|make|Next|cd b|sync|make") == "=1 ~2~6 ~3~7 - =5 ~6~2 ~3~7 -"
+  expect fates(passage, "cd a2|sync|make|ls a|cd b|sync|make|ls b") == "~1 ~2 ~3 =4 =5 =6~2 =7~3 =8"
   expect not fates(passage, "cd b/|sync|make|cd a/|sync|make").has('=')
   expect fates("sync|make|sync|make", "sync|make|sync|make") == "=1 =2 =3 =4"
+}
+
+test "blank lines and those beyond the nearest one drafted once don't count" {
+  expect fates("id|cd a||make|cd b|make||ls|pwd", "cd a|make|cd b|make|ls")
+    == "- =1 - =2 =3 =4 - =5 -"
+}
+
+test "a line that was drafted once and sent twice still tells copies apart" {
+  expect fates("cd a|make|cd b|make|ls", "cd a|make|cd b|make|ls|cd a") == "~1~6 =2 =3 =4 =5"
 }
 
 test "a copy of a repeated line is found even if a detail hides its only word" {
@@ -79,7 +89,8 @@ test "a copy of a repeated line is found even if a detail hides its only word" {
 
 test "each copy is found, and not one that was kept, even if the line has no anchor either" {
   line = `{{user}}→{{user}}`
-  expect fates("a|{line}|b|{line}", "a|ann→ann|c|ann→ann") == "=1 =2~4 - ~4"
+  expect fates("a|{line}|b|{line}", "a|ann→ann|c|ann→ann") == "=1 ~2~4 - ~2~4"
+  expect fates("a|{line}|b|c|{line}", "a|ann→ann|b|d|ann→ann") == "=1 =2~5 =3 - ~5"
   expect fates(line, "ann→ann|Then|ann→ann") == "~1~3"
 }
 

@@ -11,39 +11,52 @@ pub spec fn is_between_landmarks(draft: [Str], i: Int, reply: [Str], at: Int) ->
     if is_landmark(draft, j) and every k in j + 1..i { not is_landmark(draft, k) } {
       any sent in 0..at { reply.get(sent) == some(draft[j]) }
     }
-  } and every j in i + 1..draft.size {
-    if is_landmark(draft, j) and every k in i + 1..j { not is_landmark(draft, k) } {
-      any sent in at + 1..reply.size { reply.get(sent) == some(draft[j]) }
-    }
   }
+    and every j in i + 1..draft.size {
+      if is_landmark(draft, j) and every k in i + 1..j { not is_landmark(draft, k) } {
+        any sent in at + 1..reply.size { reply.get(sent) == some(draft[j]) }
+      }
+    }
 }
 
 // `in_both` has the draft's lines that the reply has exactly. Neither set has blank lines.
 pub type Landmarks { drafted_once: Set<Text>, in_both: Set<Text> }
 
+pub spec fn Landmarks.are_of(self, draft: [Str]) -> Bool {
+  every j in 0..draft.size { @drafted_once.has(draft[j]) == is_landmark(draft, j) }
+}
+
 pub fn Landmarks.new(draft: [Str], reply: [Str]) -> Landmarks {
-  var counts = Map<Text, Int>()
+  claim result.are_of(draft)
+
+  var drafted = Set<Text>(), drafted_once = Set<Text>()
   for line in draft {
-    if not line.is_blank() { counts.increment(line) }
+    if line.is_blank() { continue }
+    drafted.add(line)
+    if draft.count(other => other == line) == 1 { drafted_once.add(line) }
   }
 
-  Landmarks {
-    drafted_once: Set.of(counts.filter((_, count) => count == 1).keys()),
-    in_both: Set.of(reply.filter(line => counts.has(line)).map(line => Text(line))),
-  }
+  in_both = Set.of(reply.filter(line => drafted.has(line)).map(line => Text(line)))
+  Landmarks { drafted_once, in_both }
 }
 
 // Whether the reply's line `at` is where the draft's line `i` was. One side isn't enough, since the
 // landmark there may be another passage's, and the agent may have moved this one away from it.
 pub fn Landmarks.agree(self, draft: [Str], i: Size, reply: [Str], at: Size) -> Bool {
-  (above, below) = (draft[..i].reversed(), draft[i + 1..])
-  (@drafted_once.is_empty() or @nearest_was_sent(above) or @nearest_was_sent(below))
-    and @up_to_landmark(above) == @up_to_landmark(reply[..at].reversed())
-    and @up_to_landmark(below) == @up_to_landmark(reply[at + 1..])
-}
+  claim if result and @are_of(draft) { is_between_landmarks(draft, i, reply, at) }
 
-fn Landmarks.nearest_was_sent(self, lines: [Str]) -> Bool {
-  lines.first_where(line => @drafted_once.has(line)) is some(nearest) and @in_both.has(nearest)
+  (above, below) = (draft[..i], draft[i + 1..])
+  (sent_above, sent_below) = (reply[..at], reply[at + 1..])
+  if above.last_where(line => @drafted_once.has(line)) is some(nearest) {
+    if not sent_above.has(nearest) { return false }
+  }
+
+  if below.first_where(line => @drafted_once.has(line)) is some(nearest) {
+    if not sent_below.has(nearest) { return false }
+  }
+
+  @up_to_landmark(above.reversed()) == @up_to_landmark(sent_above.reversed())
+    and @up_to_landmark(below) == @up_to_landmark(sent_below)
 }
 
 // The lines as far as the first landmark, without those that were added, edited or removed.

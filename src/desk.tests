@@ -93,10 +93,10 @@ pub fn corrections(reader: TestClient, path: Str) -> List<Text> {
 }
 
 // All of a list's items, from each of its pages.
-pub fn items<T: json.Json + Owned>(reader: TestClient, path: Str) -> List<T> {
+pub fn items<T: json.Json + Owned>(reader: TestClient, path: Str, limit: Int = 200) -> List<T> {
   var found = List<T>(), from = ""
   loop {
-    page = json.parse(reader.get("{path}?limit=200&from={from}").body)
+    page = json.parse(reader.get("{path}?limit={limit}&from={from}").body)
     found.append(page.at("items").decode<List<T>>())
     from = page.at("next").opt_text() else return found
   }

@@ -1,5 +1,6 @@
+import json { Json }
 import tasks
-import server/scenarios { TestClient, wait }
+import server/scenarios { TestClient, kill, start, wait }
 import ./desk { corrections, new_agent, open_conversation, save_passage, sign_up, with_server }
 
 with scenarios
@@ -90,5 +91,36 @@ test "a kept line is corrected at once, and the agent is asked about their copy 
       corrected(["sbatch --mem=4 a.sh"], sent, [(1, "sbatch --mem=4G a.sh")])
     expect corrections(ann, path) == ["sbatch --mem=4G a.sh"]
     expect gus.get("/reviews").text_at("items.0.was") == "sbatch --mem=4 b.sh"
+  })
+}
+
+data Listed is Json { agent: Text, line: Int }
+
+// Who wrote the reply, and which line it is, for each review in the reader's own list.
+fn own_list(reader: TestClient, limit: Int = 200) -> List<Text> {
+  desk.items<Listed>(reader, "/reviews", limit).map(it => "{it.agent} {it.line}")
+}
+
+test "a dismissed agent's reviews go to the admin, until they're appointed again" {
+  with_server(() => {
+    lines: [Str] = ["sbatch --mem=4 job.sh", "module load gcc"]
+    sent = "sbatch --mem=4 run.sh\nmodule load gcc cuda"
+    Case { ann, gus, path, passage } = corrected(lines, sent, [(1, "sbatch --mem=4G job.sh")])
+    (boss, hal) = (desk.log_in("boss"), new_agent("hal"))
+    expect own_list(boss).is_empty()
+    expect boss.delete("/agents/gus").status() == 204
+    _ = desk.correct(hal, passage, 2, [(2, "module load gcc/13")])
+    wait(5s)
+    expect own_list(boss) == ["gus 1", "gus 2"] and own_list(boss, limit: 1) == ["gus 1", "gus 2"]
+
+    kill()
+    start([])
+    expect own_list(boss) == ["gus 1", "gus 2"] and own_list(hal).is_empty()
+
+    fixed = "sbatch --mem=4G run.sh"
+    expect desk.answer(boss, first_review(boss), "sbatch --mem=4 run.sh", fixed).status() == 201
+    expect corrections(ann, path) == [fixed]
+    expect boss.put("/agents/gus", "").status() == 204
+    expect own_list(gus) == ["gus 2"] and own_list(boss).is_empty()
   })
 }

@@ -2,9 +2,12 @@
 import json { Json }
 import server/scenarios { TestClient, kill, start, wait }
 import ./desk { Source, new_agent, open_conversation, save_passage, sign_up, with_server }
-import ./model { Customer, Draft, Fix, Model, Passage, Pick, Place, Recipient, Review, Notice }
+import ./model {
+  Agent, Customer, Draft, Fix, Model, Passage, Pick, Place, Recipient, Review, Notice,
+}
 
 // `read` leaves that many of the last messages unread. `accept` sends a review's suggested wording.
+// `change_role` dismisses an agent, or appoints them again.
 type Action =
   | send(Draft)
   | correct(Fix)
@@ -12,14 +15,15 @@ type Action =
   | answer(Pick)
   | accept(Pick)
   | dismiss(Pick)
+  | change_role(Agent)
   | crash
 
 type Actions = List<Action> where it.size <= 20
 
-// The lists are by Customer or by Passage.
+// The lists are by Agent, by Customer or by Passage.
 data Day {
   model: Model,
-  gus: TestClient,
+  agents: List<TestClient>,
   clients: List<TestClient>,
   paths: List<Text>,
   passages: List<Text>,
@@ -27,12 +31,16 @@ data Day {
 }
 
 fn Day.new() -> Day {
-  (plain, gus) = (Model.new(), new_agent("gus"))
+  plain = Model.new()
+  agents = Agent.all.map(it => if it is :boss { desk.log_in(it.name) } else { new_agent(it.name) })
+  gus = agents[Int(Agent.gus)]
   clients = Customer.all.map(customer => sign_up(customer.name))
   paths = clients.map(client => open_conversation(client))
   passages = Passage.all.map(passage => save_passage(gus, [plain.lines(passage).join("\n")]))
-  Day { model: plain, gus, clients, paths, passages }
+  Day { model: plain, agents, clients, paths, passages }
 }
+
+fn Day.acting_for(self, agent: Agent) -> TestClient { @agents[Int(@model.acting_for(agent))] }
 
 fn Day.messages(self, customer: Customer) -> List<json.RawJson> {
   desk.items<json.RawJson>(@clients[Int(customer)], "{@paths[Int(customer)]}/messages")
@@ -54,6 +62,7 @@ fn Day.shown(self, customer: Customer) -> List<(Notice, Int)> {
 
 data ListedReview is Json {
   id: Text,
+  agent: Agent,
   conversation: Text,
   reply: Int,
   line: Int,
@@ -64,13 +73,23 @@ data ListedReview is Json {
   suggested: Text,
 }
 
-// Each open review, and its id.
-fn Day.reviews(self) -> List<(Review, Text)> {
-  desk.items<ListedReview>(@gus, "/reviews").map(listed => {
-    ListedReview { id, conversation, reply, line, why, reason, faulty, was, suggested } = listed
+// Each review in an agent's own list, and its id. The pages are short, so that there are several.
+fn Day.own_list(self, reader: Agent) -> List<(Review, Text)> {
+  desk.items<ListedReview>(@agents[Int(reader)], "/reviews", limit: 5).map(listed => {
+    ListedReview { id, agent, conversation, reply, line, why, reason, faulty, was, suggested } =
+      listed
     at = @paths.find("/conversations/{conversation}") else panic("an unknown conversation")
     place = Place { customer: Customer.all[at], reply, line }
-    (Review { place, why, reason, faulty, was, suggested }, id)
+    (Review { place, agent, why, reason, faulty, was, suggested }, id)
+  })
+}
+
+// Every open review should be in one of the current agents' lists.
+fn Day.reviews(self) -> List<(Review, Text)> {
+  Agent.all.filter(agent => @model.is_agent(agent)).flat_map(agent => {
+    listed = @own_list(agent)
+    expect in_any_order(listed.map(it => it.0)) == in_any_order(@model.own_list(agent))
+    listed
   })
 }
 
@@ -84,14 +103,15 @@ fn Day.send(edit self, draft: Draft) {
   // A correction may take the next number, so the model is told which one the reply got.
   var rehearsal = copy @model
   text = rehearsal.send(draft, 0).join("\n")
-  sent = desk.reply_from(@gus, @paths[Int(draft.customer)], sources, text)
+  sent = desk.reply_from(@acting_for(draft.agent), @paths[Int(draft.customer)], sources, text)
   _ = @model.send(draft, sent.int_at("number"))
 }
 
 fn Day.correct(edit self, fix: Fix) {
   if @model.lines(fix.passage).is_empty() { return }
   version = @model.version(fix.passage)
-  expect desk.correct(@gus, @passages[Int(fix.passage)], version, @model.correct(fix)).status()
+  expect desk.correct(@acting_for(:gus), @passages[Int(fix.passage)], version, @model.correct(fix))
+      .status()
     == 201
 }
 
@@ -111,20 +131,33 @@ fn Day.settle(edit self, pick: Pick, decide: fn(Review) -> Text?) {
   (review, id) = @reviews().first_where(it => it.0 == open[position]) else panic("it isn't listed")
   now = decide(review)
   if now is some(wording) {
-    status = desk.answer(@gus, id, review.was, wording).status()
+    status = desk.answer(@acting_for(:gus), id, review.was, wording).status()
     expect status == if wording == review.was { 400 } else { 201 }
     if status == 400 { return }
   } else {
-    expect @gus.delete("/reviews/{id}").status() == 204
+    expect @acting_for(:gus).delete("/reviews/{id}").status() == 204
   }
 
-  @model.settle(position, "gus", now)
+  @model.settle(position, @model.acting_for(:gus).name, now)
+}
+
+// The admin can't be made an ordinary agent or a customer, so there's always one.
+fn Day.change_role(edit self, agent: Agent) {
+  (boss, path, was_agent) = (@acting_for(:boss), "/agents/{agent.name}", @model.is_agent(agent))
+  if agent is :boss {
+    expect boss.put(path, "").status() == 403 and boss.delete(path).status() == 403
+    return
+  }
+
+  changed = if was_agent { boss.delete(path) } else { boss.put(path, "") }
+  expect changed.status() == 204
+  @model.set_is_agent(agent, not was_agent)
 }
 
 fn in_any_order<T: Shown>(items: [T]) -> List<Text> { items.map(item => "{item}").sorted() }
 
 fn Day.is_correcting(self) -> Bool {
-  @passages.any(id => @gus.get("/passages/{id}").json_at("is_correcting") == "true")
+  @passages.any(id => @acting_for(:gus).get("/passages/{id}").json_at("is_correcting") == "true")
 }
 
 // Waits for the corrections to go out, since the model sends them at once.
@@ -132,7 +165,8 @@ fn Day.compare(self) {
   expect scenarios.becomes_true(10m, () => not @is_correcting())
   expect in_any_order(@reviews().map(it => it.0)) == in_any_order(@model.reviews())
   for passage in Passage.all {
-    listed = desk.items<Recipient>(@gus, "/passages/{@passages[Int(passage)]}/recipients")
+    listed =
+      desk.items<Recipient>(@acting_for(:gus), "/passages/{@passages[Int(passage)]}/recipients")
     expect in_any_order(listed) == in_any_order(@model.recipients(passage))
   }
 
@@ -157,6 +191,7 @@ fn Day.act(edit self, action: Action, step: Int) {
     :answer(pick) => @settle(pick, _ => "answer {step}")
     :accept(pick) => @settle(pick, review => review.suggested)
     :dismiss(pick) => @settle(pick, _ => none)
+    :change_role(agent) => @change_role(agent)
     :crash => {
       kill()
       start([])

@@ -5,6 +5,9 @@ import json { Json }
 pub type Customer = ann | bo
 pub type Passage = building | running
 
+// Boss is the admin.
+pub type Agent = gus | hal | boss
+
 // Chooses from a list, wrapping around at its end.
 pub type Pick = Int where 0 <= it <= 5
 
@@ -16,6 +19,7 @@ pub type Sources = one(Passage) | both
 // The passages' lines take the treatments in turn.
 pub data Draft {
   customer: Customer,
+  agent: Agent,
   sources: Sources,
   treatments: [Treatment; 5],
   is_reversed: Bool,
@@ -70,11 +74,12 @@ fn fill(text: Str, details: [(Text, Text)]) -> Text {
 // A line of a reply.
 pub data Place { customer: Customer, reply: Int, line: Int }
 
-pub data Review { place: Place, why: Text, reason: Text, faulty: Text, was: Text, suggested: Text }
+pub data Review { place: Place, agent: Agent, why: Text, reason: Text, faulty: Text, was: Text, suggested: Text }
 
 // A passage's line that went out, with the detail that it was filled in with, if any.
 data SentLine {
   place: Place,
+  agent: Agent,
   passage: Passage,
   details: List<(Text, Text)>,
   detail: Detail?,
@@ -96,6 +101,7 @@ pub type Model {
   sent: List<SentLine> = [],
   wordings: Map<Place, Text> = Map(),
   inboxes: List<Inbox> = List.filled(Customer.all.size, Inbox {}),
+  dismissed: List<Agent> = [],
 }
 
 pub fn Model.new() -> Model {
@@ -128,6 +134,19 @@ pub fn Model.reviews(self) -> List<Review> {
     ..review,
     was: @wordings[sent.place],
   }))
+}
+
+pub fn Model.is_agent(self, agent: Agent) -> Bool { not @dismissed.has(agent) }
+
+pub fn Model.set_is_agent(edit self, agent: Agent, is_agent: Bool) {
+  if is_agent { @dismissed.retain(other => other != agent) } else { @dismissed.push_unique(agent) }
+}
+
+// The admin does the work of anyone who has been dismissed.
+pub fn Model.acting_for(self, agent: Agent) -> Agent { if @is_agent(agent) { agent } else { :boss } }
+
+pub fn Model.own_list(self, reader: Agent) -> List<Review> {
+  @reviews().filter(review => @acting_for(review.agent) == reader)
 }
 
 // Returns the lines of the reply, which will be the message with that number.
@@ -174,6 +193,7 @@ pub fn Model.send(edit self, draft: Draft, reply: Int) -> List<Text> {
       @passages[Int(passage)].lines[i].sent_as.push(@sent.size)
       @sent.push(SentLine {
         place: Place { ..above, line: lines.size },
+        agent: @acting_for(draft.agent),
         passage,
         details,
         detail: if is_filled { line.wording.detail } else { none },
@@ -240,7 +260,7 @@ fn Model.has_details(self, of: Int, lines: [Line]) -> Bool {
 
 fn Model.follow_up(edit self, of: Int, passage: Passage, old_lines: [Line]) {
   Saved { lines, version, .. } = @passages[Int(passage)]
-  SentLine { place, is_edited, review, .. } = copy @sent[of]
+  SentLine { place, agent, is_edited, review, .. } = copy @sent[of]
   (faulty, fixed, was) = (@wording(of, old_lines), @wording(of, lines), @wordings[place])
   if faulty == fixed { return }
 
@@ -256,7 +276,7 @@ fn Model.follow_up(edit self, of: Int, passage: Passage, old_lines: [Line]) {
     "already_right"
   } else if doubts.first_where(doubt => doubt.1) is some((why, _)) {
     first_faulty = review?.faulty else faulty
-    @sent[of].review = Review { place, why, reason, faulty: first_faulty, was, suggested: fixed }
+    @sent[of].review = Review { place, agent, why, reason, faulty: first_faulty, was, suggested: fixed }
     "returned_to_agent"
   } else {
     @tell(place, fixed, reason, none)

@@ -3,7 +3,6 @@
 ## Open questions
 - **What if the line that tells copies apart was itself sent twice?** Taken as sent unchanged, so a repeated line is still kept if one of the two is where it belongs.
 - **What if the lines that tell two passages apart are repeated too,** as when each passage is named twice? Taken as the rule reads, so only lines that were drafted once count. If the agent then swaps those passages and rewords every heading, a correction can still land on the other's identical line.
-- **Who is asked once an agent has been dismissed?** Their reviews stay under their name, and others see them only with `?all=true`. They could go to the admin instead.
 - **May anyone join?** Taken as yes. Each account can store 100 MB, all of it in memory, so a few can fill the server, and then no customer can write. Invitations, a smaller quota or keeping messages on disk would help.
 
 ## Rules that must always hold
@@ -17,6 +16,7 @@
 8. If I was sent a faulty command with my own detail beside one of its words, I get the correction or my agent is asked to send it. README.md has the exact rule.
 9. I never get an automatic correction for a line that was removed or edited.
 10. If a line near a repeated one was changed or removed, only an agent corrects that repeated line. README.md has the exact rule.
+11. Every open review is in the own list of the admin or of a current agent.
 
 ## Other rules
 - The faulty part is a whole line. Any edit to it sends its correction back to the agent, even if the edit is to other words of it.
@@ -34,4 +34,5 @@
 - Unread corrections that appear as one have the latest one's reason and place in the conversation, so message numbers can skip. One that goes back to the first wording is still shown.
 - Fetching a conversation doesn't mark it as read.
 - Any agent may settle any review. A later correction to the line replaces an open review, or closes it if the customer's wording is right again.
+- A list of reviews is grouped by who wrote the reply, and has each one's oldest first. If a second admin is added, both get the reviews of those who were dismissed.
 - Nothing is deleted: there's no route to remove an account, a conversation or a passage.

@@ -1,6 +1,6 @@
 # Corrections Follow the Saved Reply
 
-An HTTP help desk. Agents answer customers with saved passages, which they trim, combine, edit and fill with account details. When a line of a passage turns out to be wrong, the service corrects it in the conversations of just the people who received that line, using their own details. If the agent had edited the line, the correction goes back to that agent.
+An HTTP help desk. Agents answer customers with saved passages, which they trim, combine, edit and fill with account details. When a line of a passage turns out to be wrong, the service corrects it in the conversations of just the people who received that line, using their own details. If the agent had edited the line, the correction goes back to that agent, or to the admin if they've been dismissed.
 
 ## Running it
 
@@ -55,7 +55,7 @@ Bodies are JSON, and lines and messages are numbered from 1. A list takes `?limi
 | `POST /passages/:id/draft` | agent | `details`. Returns the filled-in `text`, and the details still `missing` |
 | `POST /passages/:id/corrections` | agent | `version`, `reason`, and `lines`, each with a `line` and its new `text`. That may be several lines, or empty to withdraw it |
 | `GET /passages/:id/recipients` | agent | Who received each mistake, with an `outcome` of `sent`, `returned_to_agent` or `already_right` |
-| `GET /reviews` | agent | The corrections that came back to you, or with `?all=true` to anyone. Each has `why`, the passage's `faulty` and `suggested` wording, and the customer's `was` |
+| `GET /reviews` | agent | The corrections that came back to you, or with `?all=true` to anyone. The admin's own list also has those of anyone who isn't an agent now. Each has the `agent` who wrote the reply, `why`, the passage's `faulty` and `suggested` wording, and the customer's `was` |
 | `POST /reviews/:id/send` | agent | `was` as in the review, `now`, and optionally `reason` |
 | `DELETE /reviews/:id` | agent | Dismisses it, and sends nothing |
 
@@ -127,6 +127,7 @@ A write that breaks one of these saves nothing. They don't look again at older d
 **Only tested**
 - Telling an edited line from a removed one by the words that they share, which is a guess. In doubt it asks the agent. The checks above believe the answer.
 - That the sweep runs to its end, through crashes, disk faults and races, and the list of recipients that it leaves.
+- That every open review is in the own list of the admin or of a current agent, once.
 - That no response tells a customer what's in another's conversation, or that a message was added to it.
-- The server is compared with a plain model, in which agents combine passages, join, wrap and trim lines and leave out details, corrections split, withdraw and restore lines, and customers read partway. That's also done while a slow sweep is overtaken by replies, corrections and crashes. No two of the model's lines are alike, so repeated and similar lines have their own generated tests.
+- The server is compared with a plain model, in which agents combine passages, join, wrap and trim lines and leave out details, corrections split, withdraw and restore lines, customers read partway, and agents are dismissed and appointed again. That's also done while a slow sweep is overtaken by replies, corrections and crashes. No two of the model's lines are alike, so repeated and similar lines have their own generated tests.
 - The built server is run on its largest inputs.

@@ -1,10 +1,11 @@
 // Who may do what.
 import error
-import server/http { MaybeStaff, Request, Response, SignedIn }
+import server/http { MaybeStaff, Request, Response, SignedIn, Staff }
+import server/members { Members }
 import server/saved_state { Tx }
 import ./messages { MessageView }
 import ./paging { Listing, Wanted }
-import ./state { database, Conversation, Person, State }
+import ./state { admin_role, agent_role, database, Conversation, Person, Review, State }
 
 // The member who is making a change.
 pub fn author(tx: Tx) -> Person {
@@ -61,6 +62,18 @@ fn conversations_in(
       rows.page(wanted.from, wanted.limit, (id, row) => (id, row))
     }
   )
+}
+
+pub fn is_admin(caller: Staff<Text>) -> Bool { caller.role >= admin_role }
+
+// An agent's own list has the reviews of their replies. The admin's also has those of anyone who
+// isn't an agent now.
+pub fn is_in_own_list(caller: Staff<Text>, review: Review, everyone: Members) -> Bool {
+  review.agent.id == caller.id or (is_admin(caller) and not is_agent(everyone, review.agent))
+}
+
+fn is_agent(everyone: Members, person: Person) -> Bool {
+  everyone.get(person.id) is some(member) and member.role >= agent_role
 }
 
 // A customer's route reaches the stored data through the functions below (see src/main.stet).

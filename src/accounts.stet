@@ -3,7 +3,8 @@ import error
 import server/http { Anyone, NoLimit, Request, Response, SignedIn, Staff }
 import server/members
 import server/verbs { Verbs }
-import ./state { admin_role, agent_role, database }
+import ./access
+import ./state { agent_role, database }
 
 pub fn add_routes(edit router: http.Router<Text>) {
   router.write("POST /logout", log_out)
@@ -39,7 +40,7 @@ fn dismiss(caller: Staff<Text>, request: Request, name: Str) -> Response {
 }
 
 fn set_role(caller: Staff<Text>, request: Request, name: Str, role: Int) -> Response {
-  if caller.role < admin_role { fail error.forbidden() }
+  if not access.is_admin(caller) { fail error.forbidden() }
   database.write(request, caller, (_, tx) => {
     member = error.found(tx.members.by_name(name))
     members.set_role(edit tx, member.id, role, members.as_staff(caller), database)

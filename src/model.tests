@@ -74,7 +74,15 @@ fn fill(text: Str, details: [(Text, Text)]) -> Text {
 // A line of a reply.
 pub data Place { customer: Customer, reply: Int, line: Int }
 
-pub data Review { place: Place, agent: Agent, why: Text, reason: Text, faulty: Text, was: Text, suggested: Text }
+pub data Review {
+  place: Place,
+  agent: Agent,
+  why: Text,
+  reason: Text,
+  faulty: Text,
+  was: Text,
+  suggested: Text,
+}
 
 // A passage's line that went out, with the detail that it was filled in with, if any.
 data SentLine {
@@ -143,7 +151,9 @@ pub fn Model.set_is_agent(edit self, agent: Agent, is_agent: Bool) {
 }
 
 // The admin does the work of anyone who has been dismissed.
-pub fn Model.acting_for(self, agent: Agent) -> Agent { if @is_agent(agent) { agent } else { :boss } }
+pub fn Model.acting_for(self, agent: Agent) -> Agent {
+  if @is_agent(agent) { agent } else { :boss }
+}
 
 pub fn Model.own_list(self, reader: Agent) -> List<Review> {
   @reviews().filter(review => @acting_for(review.agent) == reader)
@@ -276,7 +286,16 @@ fn Model.follow_up(edit self, of: Int, passage: Passage, old_lines: [Line]) {
     "already_right"
   } else if doubts.first_where(doubt => doubt.1) is some((why, _)) {
     first_faulty = review?.faulty else faulty
-    @sent[of].review = Review { place, agent, why, reason, faulty: first_faulty, was, suggested: fixed }
+    @sent[of].review = Review {
+      place,
+      agent,
+      why,
+      reason,
+      faulty: first_faulty,
+      was,
+      suggested: fixed,
+    }
+
     "returned_to_agent"
   } else {
     @tell(place, fixed, reason, none)

@@ -63,10 +63,14 @@ fn list(
   whose: Whose,
   wanted: Wanted,
 ) -> Listing<ReviewView> {
+  everyone = database.members()
   database.read(request, state => {
     by_agent = state.reviews.all_by(it => it.agent)
-    rows = if whose.all { by_agent } else { by_agent.under(caller.id) }
-    paging.listing(rows.page(wanted.from, wanted.limit, (id, review) => view_of(state, id, review)))
+    rows = if whose.all or access.is_admin(caller) { by_agent } else { by_agent.under(caller.id) }
+    paging.listing(rows.page(wanted.from, wanted.limit, (id, review) => {
+      is_listed = whose.all or access.is_in_own_list(caller, review, everyone)
+      if is_listed { some(view_of(state, id, review)) } else { none }
+    }))
   })
 }
 

@@ -153,11 +153,24 @@ fn longest_search(agent: web.Client, customer: web.Client) {
   reply(agent, open(customer), "u" + "-".repeat(19_999), List.filled(10, source))
 }
 
+// The admin's list passes over another agent's 100,000 reviews, unless that agent is dismissed.
+fn most_reviews(admin: web.Client, customer: web.Client) {
+  gus = enter("/join", "gus")
+  _ = admin.request("/agents/gus", web.Request { method: "PUT" })
+  most_edits(gus, customer, sources: 1, corrected: 100)
+  for (method, expected) in [("DELETE", 200), ("PUT", 0)] {
+    _ = admin.request("/agents/gus", web.Request { method })
+    listed = admin.get_json<Page>("/reviews?limit=200").items
+    if listed.size != expected { panic("the admin's list is wrong after a {method}") }
+  }
+}
+
 const many_replies = 3_000
 
 fn main() {
   var server = start()
   (agent, customer) = (enter("/login", "boss"), enter("/join", "ann"))
+  most_reviews(agent, customer)
   largest_passage(agent, customer)
   hardest_alignment(agent, customer)
   most_edits(agent, customer, sources: 10, corrected: 1)

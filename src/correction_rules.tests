@@ -172,3 +172,13 @@ test "a correction quotes the wording that its customer knows" {
   expect broken_by(step => step.corrections[0].was = "cd bo") == rule
   expect broken_by(step => step.corrections[0].replaces = 2, with_unread()) == rule
 }
+
+test "a customer who has written more than the limits allow still gets a correction" {
+  var before = sample.corrected()
+  question = state.Question { customer: person("ann"), text: "x".repeat(1_000) }
+  for _ in 0..5_001 {
+    _ = before.append("c", Message { at: Moment.epoch(), body: :question(question) })
+  }
+
+  expect broken_by(_ => {}, before) == ""
+}

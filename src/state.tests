@@ -87,3 +87,68 @@ test "only an agent adds a version, and it never changes" {
   expect not is_allowed("ann", state => state.versions.put(("p", 2), version("make all")))
   expect not is_allowed("gus", state => state.versions.put(("p", 1), version("make all")))
 }
+
+// A State in which Ann has written that many bytes, as she could before there was a limit.
+fn with_written(total: Int) -> State {
+  var state = State {}
+  open(edit state, "c", "ann")
+  var left = total - state.conversation("c").subject.size
+  while left > 0 {
+    size = min(left, 20_000)
+    _ = state.append("c", question("ann", "x".repeat(size)))
+    left -= size
+  }
+
+  state
+}
+
+type Few = Int where 1 <= it <= 6
+type Room = Int where -5 <= it <= 40
+
+// The sizes are in characters, which take two bytes each.
+type Step = start(subject: Few, text: Few) | ask(Few) | read | be_answered | start_as_other
+type Steps = List<Step> where it.size <= 8
+
+test "a change is refused just when it adds to what a customer wrote, and that passes the limit" (
+  room: Room,
+  steps: Steps,
+) {
+  set_time_limit(120s)
+  var total = 5_000_000 - room, latest = "c"
+  var state = with_written(total)
+  for i, step in steps {
+    var after = copy state
+    (user_id, added) = match step {
+      :start(subject, text) => {
+        row = Conversation { ..state.conversation("c"), subject: "é".repeat(subject) }
+        after.conversations.insert("c{i}", Conversation { ..row, last_message: 0, read_through: 0 })
+        _ = after.append("c{i}", question("ann", "é".repeat(text)))
+        ("ann", 2 * (subject + text))
+      }
+      :ask(text) => {
+        _ = after.append(latest, question("ann", "é".repeat(text)))
+        ("ann", 2 * text)
+      }
+      :read => {
+        _ = after.conversations.update(latest, row => row.read_through = row.last_message)
+        ("ann", 0)
+      }
+      :be_answered => {
+        _ = after.append(latest, reply("gus"))
+        ("gus", 0)
+      }
+      :start_as_other => {
+        open(edit after, "c{i}", "bo")
+        _ = after.append("c{i}", question("bo", "Why?"))
+        ("bo", 0)
+      }
+    }
+
+    is_saved = sample.broken_rule(state, user_id, edited => edited = copy after) == ""
+    expect is_saved == (added == 0 or total + added <= 5_000_000)
+    if not is_saved { continue }
+    state = after
+    total += added
+    if step is :start(_, _) { latest = "c{i}" }
+  }
+}

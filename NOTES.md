@@ -17,6 +17,7 @@
 9. I never get an automatic correction for a line that was removed or edited.
 10. If a line near a repeated one was changed or removed, only an agent corrects that repeated line. README.md has the exact rule.
 11. Every open review is in the own list of the admin or of a current agent.
+12. However much I've written, I still get my corrections.
 
 ## Other rules
 - The faulty part is a whole line. Any edit to it sends its correction back to the agent, even if the edit is to other words of it.

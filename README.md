@@ -66,7 +66,7 @@ A correction goes back to the agent if the line was `edited`, if it `needs_detai
 | A message | 20,000 bytes. A reply has at most 1,000 lines and 10 sources |
 | A passage | 10,000 bytes, 200 lines and 100 blanks |
 | A detail | One line of 500 bytes |
-| A customer | 5,000 messages |
+| A customer | 5,000 messages, and 5,000,000 bytes of subjects and texts across their conversations. A write that would pass either gets 409. Replies and corrections don't count, and still reach them |
 | A request's body | 256 KiB |
 
 ## Kept, edited or removed
@@ -116,18 +116,19 @@ The proofs take the store's and the server library's word for what they do, and 
 
 **Checked on every write**
 
-A write that breaks one of these saves nothing. They don't look again at older data.
+A write that breaks one of these saves nothing. Apart from the last, they don't look again at older data.
 - A reply is from its passages' latest versions. It has each line that's recorded as kept, with the details that are recorded, and that record never changes except to follow the lines into the next version.
 - An automatic correction is to a line that was kept from the very passage line that was corrected. It's exactly the new wording with that reply's own details, all of which the customer was sent, and they had the faulty wording until then.
 - A review is of a line that was sent and then corrected, and goes to the agent who sent it. Only an agent or a later correction closes it.
 - The sweep passes a corrected line only if the customer has the new wording or their agent is asked. It never goes back over a line, and stays due until every reply has caught up.
 - Only the latest of a line's unread corrections is shown. Its `was` is that of the one it replaces, or else the wording that the customer had.
-- A customer writes at most 5,000 messages.
+- A customer writes at most 5,000 messages, and adds no subject or text that would take them past 5,000,000 bytes. Both count what's already stored.
 
 **Only tested**
 - Telling an edited line from a removed one by the words that they share, which is a guess. In doubt it asks the agent. The checks above believe the answer.
 - That the sweep runs to its end, through crashes, disk faults and races, and the list of recipients that it leaves.
 - That every open review is in the own list of the admin or of a current agent, once.
+- That a customer at or over a limit can still read, mark as read, and get replies and corrections.
 - That no response tells a customer what's in another's conversation, or that a message was added to it.
 - The server is compared with a plain model, in which agents combine passages, join, wrap and trim lines and leave out details, corrections split, withdraw and restore lines, customers read partway, and agents are dismissed and appointed again. That's also done while a slow sweep is overtaken by replies, corrections and crashes. No two of the model's lines are alike, so repeated and similar lines have their own generated tests.
 - The built server is run on its largest inputs.

@@ -28,12 +28,17 @@ pub data Conversation {
   read_through: Int = 0,    // the last message that the customer has marked as read
 }
 
-pub data ConversationIndexes { customer: store.Index<(Text, Moment)>, updated: store.Index<Moment> }
+pub data ConversationIndexes {
+  customer: store.Index<(Text, Moment)>,
+  updated: store.Index<Moment>,
+  opened_by: store.Index<Text>,
+}
 
 pub ConversationIndexes is store.Indexes<Text, Conversation> {
   fn add_keys(edit self, _id: Text, conversation: Conversation) {
     @customer.add((conversation.customer.id, conversation.updated))
     @updated.add(conversation.updated)
+    @opened_by.add_amount(conversation.customer.id, conversation.subject.size)
   }
 }
 
@@ -75,7 +80,7 @@ pub data MessageIndexes {
 pub MessageIndexes is store.Indexes<MessageKey, Message> {
   fn add_keys(edit self, key: MessageKey, message: Message) {
     match message.body {
-      :question(question) => @asked_by.add(question.customer.id)
+      :question(question) => @asked_by.add_amount(question.customer.id, question.text.size)
       :reply(_) => {}
       :correction(correction) => {
         @corrects.add(correction.place(key.0))
@@ -206,8 +211,15 @@ pub fn State.append(edit self, id: Str, take message: Message) -> Int {
   number
 }
 
-// Anyone can sign up, so this limits what one customer can store.
+// These limit what one customer can store.
 const max_questions = 5_000
+const max_bytes_written = 5_000_000
+
+// The size of all the subjects and texts that a customer has written.
+fn State.bytes_written_by(self, customer: Str) -> Int {
+  @conversations.sum_by(it => it.opened_by, customer)
+    + @messages.sum_by(it => it.asked_by, customer)
+}
 
 pub State is saved_state.Stored {
   keeps_members = true
@@ -332,6 +344,14 @@ pub State is saved_state.Stored {
       "a customer writes at most 5,000 messages",
       messages.count_by(it => it.asked_by, tx.user_id) <= max_questions,
       message: "You have written too many messages.",
+    )
+
+    // Older data may be over the limit, and its customer can still make changes that add nothing.
+    written = after.bytes_written_by(tx.user_id)
+    tx.guard_rule(
+      "a customer writes at most 5,000,000 bytes",
+      written <= max_bytes_written or written <= before.bytes_written_by(tx.user_id),
+      message: "That would take you over the limit on how much you can write.",
     )
   }
 }

@@ -1,5 +1,6 @@
-import server/scenarios
+import server/scenarios { Reply, anonymous, start }
 import ./desk { new_agent, open_conversation, sign_up, with_server }
+import ./main as server
 
 test "only the admin appoints agents, and a dismissed one loses access" with scenarios {
   with_server(() => {
@@ -13,5 +14,46 @@ test "only the admin appoints agents, and a dismissed one loses access" with sce
     expect gus.get("{path}/messages").status() == 200
     expect boss.delete("/agents/gus").status() == 204
     expect gus.get("{path}/messages").status() == 404
+  })
+}
+
+const code = "sixteen-bytes-ok"
+
+fn join_with(name: Str, sent: Str?) -> Reply {
+  client = if sent is some(value) {
+    anonymous().with_header("join-code", value)
+  } else {
+    anonymous()
+  }
+
+  client.post("/join", "name={name}&password={name}+password", :form)
+}
+
+test "joining needs the server's code, and logging in doesn't" with scenarios {
+  with_server(() => {
+    _ = sign_up("ann")
+    start(["JOIN_CODE={code}"])
+    expect join_with("bob", none).status() == 403
+    expect join_with("bob", "sixteen-bytes-OK").status() == 403
+
+    // A stranger doesn't learn which names are taken.
+    expect join_with("ann", none).status() == 403
+
+    expect join_with("bob", code).text_at("name") == "bob"
+    for name in ["bob", "ann", "boss"] {
+      expect desk.log_in(name).get("/conversations").status() == 200
+    }
+  })
+}
+
+test "without a code, anyone may join whatever they send" with scenarios {
+  with_server(() => { expect join_with("bob", "anything").text_at("name") == "bob" })
+}
+
+test "a code under 16 bytes stops the server at its start" with scenarios {
+  short = each("short", "", "fifteen-bytes-x")
+  scenarios.run(server.main, autostart: false, settings: ["JOIN_CODE={short}"], () => {
+    started = scenarios.start_command("")
+    expect started.wait_for_exit(1m) == some(2) and started.stderr().contains("JOIN_CODE")
   })
 }

@@ -57,3 +57,26 @@ test "a code under 16 bytes stops the server at its start" with scenarios {
     expect started.wait_for_exit(1m) == some(2) and started.stderr().contains("JOIN_CODE")
   })
 }
+
+// A guess is some of the code, with one of its letters perhaps in the other case, and then more.
+type CodePosition = Int where 0 <= it <= 16
+type Extra = List<u8> where it.size <= 2
+
+test "only the exact code makes an account" (kept: CodePosition, upper: CodePosition, extra: Extra)
+    with scenarios {
+  set_time_limit(120s)
+  with_server(() => {
+    start(["JOIN_CODE={code}"])
+    var guess = ""
+    for i in 0..each(kept, code.size) {
+      guess.add(if i == upper { code[i..i + 1].upper_ascii() } else { code[i..i + 1] })
+    }
+
+    for byte in extra { guess.push_char(Char('!' + byte % 94)) }
+    is_right = guess == code
+    expect join_with("bob", guess).status() == if is_right { 200 } else { 403 }
+
+    // The name is taken just if an account was made.
+    expect join_with("bob", code).status() == if is_right { 409 } else { 200 }
+  })
+}

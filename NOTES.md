@@ -3,7 +3,6 @@
 ## Open questions
 - **What if the line that tells copies apart was itself sent twice?** Taken as sent unchanged, so a repeated line is still kept if one of the two is where it belongs.
 - **What if the lines that tell two passages apart are repeated too,** as when each passage is named twice? Taken as the rule reads, so only lines that were drafted once count. If the agent then swaps those passages and rewords every heading, a correction can still land on the other's identical line.
-- **May anyone join?** Taken as yes. Each account can store 100 MB, all of it in memory, so a few can fill the server, and then no customer can write. Invitations, a smaller quota or keeping messages on disk would help.
 
 ## Rules that must always hold
 1. I never get a correction for a line that was removed before my reply was sent.
@@ -36,4 +35,5 @@
 - Fetching a conversation doesn't mark it as read.
 - Any agent may settle any review. A later correction to the line replaces an open review, or closes it if the customer's wording is right again.
 - A list of reviews is grouped by who wrote the reply, and has each one's oldest first. If a second admin is added, both get the reviews of those who were dismissed.
+- The join code is checked before the name and password, so a stranger gets 403 and can't use joining to learn which names are taken.
 - Nothing is deleted: there's no route to remove an account, a conversation or a passage.

@@ -7,7 +7,9 @@ An HTTP help desk. Agents answer customers with saved passages, which they trim,
     stet build
     ADMIN_NAME=boss ADMIN_PASSWORD='a long password' tmp/main
 
-It listens on 127.0.0.1:8080 and saves its data in data/. `HOST`, `PORT` and `DATA` change those. Anyone can join as a customer. The admin is an agent, and appoints the others.
+It listens on 127.0.0.1:8080 and saves its data in data/. `HOST`, `PORT` and `DATA` change those. The admin is an agent, and appoints the others.
+
+**Set `JOIN_CODE` wherever strangers can reach the server.** Joining as a customer then needs a `join-code` header with exactly that value. If it's unset, anyone can make any number of accounts, and fill the server's memory. A code under 16 bytes, even an empty one, stops the server at its start.
 
 In another shell, with curl and Python:
 
@@ -42,7 +44,7 @@ Bodies are JSON, and lines and messages are numbered from 1. A list takes `?limi
 
 | Route | Who | Body, and what it does |
 |-|-|-|
-| `POST /join`, `POST /login` | anyone | `name`, `password`. Returns a bearer `token`, which `POST /logout` ends |
+| `POST /join`, `POST /login` | anyone | `name`, `password`. Returns a bearer `token`, which `POST /logout` ends. If `JOIN_CODE` is set, joining without it in a `join-code` header gets 403 |
 | `PUT`, `DELETE /agents/:name` | admin | Appoints or dismisses an agent |
 | `POST /conversations` | customer | `subject`, `text` |
 | `GET /conversations` | both | Your own, or all of them for an agent, with `has_unread` |
@@ -100,6 +102,7 @@ The proofs take the store's and the server library's word for what they do, and 
 - Nobody writes under another's name. Only its customer asks in a conversation or marks it as read, and only an agent replies or adds a version.
 - A correction under an agent's name closes a review of that line.
 - Only agents' routes and the sweep can use the stored data freely. A customer lists only their own conversations, is shown only the messages of one of their own, and gets no further than the check in a write to anyone else's. Opening a conversation and appointing an agent make no such check. What the response to a write says is only tested, and so are that a list leaves nothing out, that customers don't count as agents, and that only the admin appoints one.
+- Signing up comes only after the request has passed the check of the join code. That the check lets in just the exact value of `JOIN_CODE` is only tested.
 
 **Proved of finding who was sent a line**
 - Filling in a line puts each detail in its blank byte for byte, and leaves the rest as it was.

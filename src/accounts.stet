@@ -1,9 +1,11 @@
 // Signing up, and logging in and out, and appointing agents.
 import error
+import settings
 import server/http { Anyone, NoLimit, Request, Response, SignedIn, Staff }
 import server/members
 import server/verbs { Verbs }
 import ./access
+import ./join_code { JoinCode }
 import ./state { agent_role, database }
 
 pub fn add_routes(edit router: http.Router<Text>) {
@@ -20,6 +22,7 @@ pub fn add_routes(edit router: http.Router<Text>) {
 
 // server/members limits the rate of these two itself.
 fn join(_: Anyone<NoLimit>, request: Request) -> Response {
+  settings.Given<JoinCode>.get().check(request)
   members.sign_up_by_name(request, database)
 }
 

@@ -52,8 +52,8 @@ test "without a code, anyone may join whatever they send" with scenarios {
 
 test "a code under 16 bytes stops the server at its start" with scenarios {
   short = each("short", "", "fifteen-bytes-x")
-  scenarios.run(server.main, autostart: false, settings: ["JOIN_CODE={short}"], () => {
-    started = scenarios.start_command("")
+  scenarios.run(server.main, autostart: false, () => {
+    started = scenarios.start_command("JOIN_CODE='{short}'")
     expect started.wait_for_exit(1m) == some(2) and started.stderr().contains("JOIN_CODE")
   })
 }

@@ -12,6 +12,7 @@ import server/saved_state
 import ./access
 import ./accounts
 import ./conversations
+import ./join_code { JoinCode }
 import ./passages
 import ./recipients
 import ./replies
@@ -45,6 +46,9 @@ claim never uses saved_state.Database.change except [
 claim never uses saved_state.Database.state except [sweep.start, saved_state.Database.read]
 claim never uses saved_state.Database.watch except [sweep.start]
 
+// Nobody signs up until their request has passed the check of the join code.
+claim before members.sign_up_by_name(request, _) { JoinCode.check(_, request) returned _ }
+
 fn add_agent_routes(edit router: http.Router<Text>) {
   claim before http.Router.adds(_, route, _) { route.entry is :staff }
 
@@ -76,7 +80,8 @@ pub fn serve(pace: sweep.Pace) {
 
   // Check the settings first, since opening the data may upgrade it, and that can't be undone.
   http_config.validate(host)
-  with saved_state.Store = database.open() {
+  required = JoinCode.from_env()
+  with saved_state.Store = database.open(), settings.Given = settings.give(required) {
     members.add_admin_from_env("ADMIN_NAME", "ADMIN_PASSWORD", database, admin_role)
     cores.each(config.core_count(port), _ => {
       http.serve(

@@ -3,6 +3,7 @@
 ## Open questions
 - **What if the line that tells copies apart was itself sent twice?** Taken as sent unchanged, so a repeated line is still kept if one of the two is where it belongs.
 - **What if the lines that tell two passages apart are repeated too,** as when each passage is named twice? Taken as the rule reads, so only lines that were drafted once count. If the agent then swaps those passages and rewords every heading, a correction can still land on the other's identical line.
+- **Should a customer's idempotency keys count toward their limit?** Taken as no, since only subjects and texts do. The server library keeps up to 100,000 keys for each account for a day, which is 30 to 50 MB of memory. `JOIN_CODE` keeps strangers from doing that, and `max_idempotency_keys_per_caller` could lower it.
 
 ## Rules that must always hold
 1. I never get a correction for a line that was removed before my reply was sent.

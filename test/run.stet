@@ -165,6 +165,17 @@ fn most_reviews(admin: web.Client, customer: web.Client) {
   }
 }
 
+// Each conversation has 20,300 bytes, so 246 of them fit in a customer's 5,000,000.
+fn most_written() {
+  customer = enter("/join", "bo")
+  for _ in 0..246 { _ = open(customer) }
+  _ = open(customer) catch error.Error(e) {
+    if e.code == "409" { return } else { fail e }
+  }
+
+  panic("a customer wrote more than their limit")
+}
+
 const many_replies = 3_000
 
 fn main() {
@@ -177,6 +188,7 @@ fn main() {
   most_edits(agent, customer, sources: 1, corrected: 50)
   most_copies(agent, customer)
   longest_search(agent, customer)
+  most_written()
 
   (passage, conversation) = (save(agent, `sbatch --mem=4 {{job}}`), open(customer))
   for i in 0..many_replies {

@@ -57,11 +57,13 @@ Bodies are JSON, and lines and messages are numbered from 1. A list takes `?limi
 | `POST /passages/:id/draft` | agent | `details`. Returns the filled-in `text`, and the details still `missing` |
 | `POST /passages/:id/corrections` | agent | `version`, `reason`, and `lines`, each with a `line` and its new `text`. That may be several lines, or empty to withdraw it |
 | `GET /passages/:id/recipients` | agent | Who received each mistake, with an `outcome` of `sent`, `returned_to_agent` or `already_right` |
-| `GET /reviews` | agent | The corrections that came back to you, or with `?all=true` to anyone. The admin's own list also has those of anyone who isn't an agent now. Each has the `agent` who wrote the reply, `why`, the passage's `faulty` and `suggested` wording, and the customer's `was` |
+| `GET /reviews` | agent | The corrections that came back to you, or with `?all=true` to anyone. The admin's own list also has those of anyone who isn't an agent now. Each has the `agent` who wrote the reply, `why`, the passage's `faulty` and `suggested` wording, the customer's `was`, and `merged` |
 | `POST /reviews/:id/send` | agent | `was` as in the review, `now`, and optionally `reason` |
 | `DELETE /reviews/:id` | agent | Dismisses it, and sends nothing |
 
 A correction goes back to the agent if the line was `edited`, if it `needs_detail` that the customer wasn't sent, or if they have `other_wording` because an earlier correction was held back or rewritten.
+
+A review's `merged` is the customer's wording with the correction made in it, for the agent to send as `now` if they agree. The words that `faulty` and `suggested` share at their start and then at their end are set aside. If either has none left, both take back the word before, or else the word after. What remains of `faulty` is then replaced, if `was` has it just once with no letter or digit touching it. Otherwise `merged` is null, as it is if nothing would change, or if either wording is empty or has several lines.
 
 | Limit | Size |
 |-|-|

@@ -6,14 +6,15 @@ import ./model {
   Agent, Customer, Draft, Fix, Model, Passage, Pick, Place, Recipient, Review, Notice,
 }
 
-// `read` leaves that many of the last messages unread. `accept` sends a review's suggested wording.
-// `change_role` dismisses an agent, or appoints them again.
+// `read` leaves that many of the last messages unread. `accept` sends a review's suggested wording,
+// and `merge` its merged line. `change_role` dismisses an agent, or appoints them again.
 type Action =
   | send(Draft)
   | correct(Fix)
   | read(Customer, Pick)
   | answer(Pick)
   | accept(Pick)
+  | merge(Pick)
   | dismiss(Pick)
   | change_role(Agent)
   | crash
@@ -71,16 +72,17 @@ data ListedReview is Json {
   faulty: Text,
   was: Text,
   suggested: Text,
+  merged: Text?,
 }
 
 // Each review in an agent's own list, and its id. The pages are short, so that there are several.
 fn Day.own_list(self, reader: Agent) -> List<(Review, Text)> {
   desk.items<ListedReview>(@agents[Int(reader)], "/reviews", limit: 5).map(listed => {
-    ListedReview { id, agent, conversation, reply, line, why, reason, faulty, was, suggested } =
-      listed
+    ListedReview { id, agent, conversation, reply, line, why, reason, .. } = listed
+    ListedReview { faulty, was, suggested, merged, .. } = listed
     at = @paths.find("/conversations/{conversation}") else panic("an unknown conversation")
     place = Place { customer: Customer.all[at], reply, line }
-    (Review { place, agent, why, reason, faulty, was, suggested }, id)
+    (Review { place, agent, why, reason, faulty, was, suggested, merged }, id)
   })
 }
 
@@ -190,6 +192,7 @@ fn Day.act(edit self, action: Action, step: Int) {
     :read(customer, left) => @read(customer, left)
     :answer(pick) => @settle(pick, _ => "answer {step}")
     :accept(pick) => @settle(pick, review => review.suggested)
+    :merge(pick) => @settle(pick, review => review.merged)
     :dismiss(pick) => @settle(pick, _ => none)
     :change_role(agent) => @change_role(agent)
     :crash => {
@@ -241,7 +244,7 @@ test "it agrees when replies, corrections and crashes overtake a slow sweep" (
       action = other else continue
 
       // What these do depends on which corrections have arrived.
-      if action is :read(_, _) | :answer(_) | :accept(_) | :dismiss(_) { day.compare() }
+      if action is :read(_, _) | :answer(_) | :accept(_) | :merge(_) | :dismiss(_) { day.compare() }
       day.act(action, step)
     }
 

@@ -82,6 +82,50 @@ pub data Review {
   faulty: Text,
   was: Text,
   suggested: Text,
+  merged: Text? = none,
+}
+
+// What's left of each list without the items that they share at their start, and then at their end.
+// It also returns the shared item before those, and the one after.
+fn set_aside(take old: List<Text>, take new: List<Text>) -> (List<Text>, List<Text>, Text?, Text?) {
+  var before: Text? = none, after: Text? = none
+  while not old.is_empty() and old.first() == new.first() {
+    before = old.remove(0)
+    _ = new.remove(0)
+  }
+
+  while not old.is_empty() and old.last() == new.last() {
+    after = old.pop()
+    _ = new.pop()
+  }
+
+  (old, new, before, after)
+}
+
+fn words(text: Str) -> List<Text> { text.split(' ').map(word => Text(word)) }
+
+// The model's passages have single spaces, and it puts no letter outside of ASCII next to a word.
+fn merged(was: Str, faulty: Str, suggested: Str) -> Text? {
+  if [faulty, suggested].any(text => text.is_empty() or text.has('\n')) { return none }
+  (old, new, before, after) = set_aside(words(faulty), words(suggested))
+  (wrong, right) = if not old.is_empty() and not new.is_empty() {
+    (old.join(" "), new.join(" "))
+  } else if before is some(word) {
+    (([word] + old).join(" "), ([word] + new).join(" "))
+  } else {
+    ((old + [try after]).join(" "), (new + [try after]).join(" "))
+  }
+
+  var found = List<Text>()
+  for at in 0..was.size {
+    end = at + wrong.size
+    neighbors = [was.get(at - 1), was.get(end)].filter_map(byte => byte)
+    if was.slice(at, end) == some(wrong) and not neighbors.any(b => b.is_letter() or b.is_digit()) {
+      found.push(was[..at] + right + was[end..])
+    }
+  }
+
+  if found.size == 1 and found[0] != was { found[0] } else { none }
 }
 
 // A passage's line that went out, with the detail that it was filled in with, if any.
@@ -141,6 +185,7 @@ pub fn Model.reviews(self) -> List<Review> {
   @sent.filter_map(sent => sent.review.map(review => Review {
     ..review,
     was: @wordings[sent.place],
+    merged: merged(@wordings[sent.place], review.faulty, review.suggested),
   }))
 }
 

@@ -6,6 +6,7 @@ import server/http { Request, Response, Staff }
 import server/verbs { Verbs }
 import ./access
 import ./delivery
+import ./merging
 import ./messages
 import ./paging { Listing, Wanted }
 import ./state { database, Excerpt, Reason, Review, State, Usage }
@@ -18,7 +19,7 @@ pub fn add_routes(edit router: http.Router<Text>) {
   router.write("DELETE /reviews/:id", dismiss)
 }
 
-data ReviewView is Json {
+data ReviewView {
   id: Text,
   agent: Text,
   conversation: Text,
@@ -30,7 +31,10 @@ data ReviewView is Json {
   faulty: Text,
   was: Text,
   suggested: Text,
+  merged: Text?,
 }
+
+ReviewView is Json { writes_null = true }
 
 fn fill(state: State, usage: Usage, excerpt: Excerpt) -> Text {
   lines = state.version(usage.passage, excerpt.version).lines
@@ -40,6 +44,8 @@ fn fill(state: State, usage: Usage, excerpt: Excerpt) -> Text {
 fn view_of(state: State, id: Str, review: Review) -> ReviewView {
   (conversation, reply, source, _) = review.trace
   usage = state.usage((conversation, reply, source))
+  (faulty, suggested) = (fill(state, usage, review.faulty), fill(state, usage, review.fixed))
+  was = delivery.current_wording(state, review.place)
   ReviewView {
     id,
     agent: review.agent.name,
@@ -49,9 +55,10 @@ fn view_of(state: State, id: Str, review: Review) -> ReviewView {
     passage: usage.passage,
     reason: review.reason,
     why: review.doubt,
-    faulty: fill(state, usage, review.faulty),
-    was: delivery.current_wording(state, review.place),
-    suggested: fill(state, usage, review.fixed),
+    faulty,
+    was,
+    suggested,
+    merged: merging.merged(was, faulty, suggested),
   }
 }
 

@@ -41,6 +41,29 @@ test "a correction that overlaps an edit goes back to the agent who made it" {
   })
 }
 
+test "a review offers the merged line, which the agent can send" {
+  with_server(() => {
+    (line, sent) =
+      (`To clear old files, run purge {{user}} on a login node.`, `Try "purge ann" today.`)
+    Case { ann, gus, path, .. } =
+      corrected([line], sent, [(1, line.replace("purge", "purge --old"))])
+
+    merged = gus.get("/reviews").text_at("items.0.merged")
+    expect merged == `Try "purge --old ann" today.` and corrections(ann, path).is_empty()
+    expect desk.answer(gus, first_review(gus), sent, merged).status() == 201
+    expect corrections(ann, path) == [merged]
+  })
+}
+
+test "the merged line is null if the agent changed the faulty word" {
+  with_server(() => {
+    Case { gus, .. } = corrected(["sbatch --mem=4 job.sh"], "sbatch --mem=48 job.sh", [
+      (1, "sbatch --mem=4G job.sh"),
+    ])
+    expect gus.get("/reviews").json_at("items.0.merged") == "null"
+  })
+}
+
 test "a later correction replaces an open review, and a dismissed one sends nothing" {
   with_server(() => {
     Case { ann, gus, path, passage } = corrected(["make 1"], "make 1 -j", [(1, "make 2")])
@@ -78,6 +101,7 @@ test "when two lines were joined, one answer can't undo the other unseen" {
     }))
 
     expect statuses.sorted() == [201, 409]
+    expect gus.get("/reviews").text_at("items.0.merged") == "cd b; gmake"
     was = gus.get("/reviews").text_at("items.0.was")
     expect desk.answer(gus, first_review(gus), was, "cd b; gmake").status() == 201
     expect corrections(ann, path) == ["cd b; gmake"]

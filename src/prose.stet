@@ -1,0 +1,66 @@
+// Splits wording into parts, and finds and replaces the parts in which two wordings differ.
+
+pub const spaces = ascii_set(" \t")
+
+// Where something is in a text, in bytes.
+pub data Range { start: Size, end: Size } where start <= end
+
+pub fn Range.of(self, text: Str) -> Str { text[@start..@end] }
+
+// A text, and where each of its parts is.
+pub data Parts { text: Str, ranges: List<Range> }
+
+pub fn Parts.all(self) -> List<Str> { @ranges.map(range => range.of(@text)) }
+
+pub fn words(line: Str) -> Parts {
+  var ranges = List<Range>(), start = line.skip(0, spaces)
+  while start < line.size {
+    end = start + line.bytes[start..].find_in_or_end(spaces)
+    ranges.push(Range { start, end })
+    start = line.skip(end, spaces)
+  }
+
+  Parts { text: line, ranges }
+}
+
+// How many parts two wordings share at their start, and then at their end.
+pub data Shared { leading: Size, trailing: Size }
+
+pub fn Shared.new(first: [Str], second: [Str]) -> Shared {
+  most = min(first.size, second.size)
+  var leading = 0, trailing = 0
+  while leading < most and first[leading] == second[leading] { leading += 1 }
+  while leading + trailing < most
+      and first[first.size - 1 - trailing] == second[second.size - 1 - trailing] {
+    trailing += 1
+  }
+
+  Shared { leading, trailing }
+}
+
+// What's left once the shared parts are set aside, if anything is.
+pub fn Parts.without(self, shared: Shared) -> Range? {
+  left = @ranges[shared.leading..@ranges.size - shared.trailing]
+  Range { start: (try left.first()).start, end: (try left.last()).end }
+}
+
+// Where `text` has `part`, if just one of those places counts. They may overlap.
+pub fn find_only(text: Str, part: Str, counts: fn(Range) -> Bool) -> Range? {
+  var found: Range? = none, from = 0
+  while from <= text.size {
+    start = from + (text.bytes[from..].find_bytes(part) else break)
+    range = Range { start, end: start + part.size }
+    if counts(range) {
+      if found is not none { return none }
+      found = range
+    }
+
+    from = start + 1
+  }
+
+  found
+}
+
+pub fn replaced(text: Str, range: Range, replacement: Str) -> Text {
+  text[..range.start] + replacement + text[range.end..]
+}

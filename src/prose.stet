@@ -1,4 +1,6 @@
-// Splits wording into parts, and finds and replaces the parts in which two wordings differ.
+// Splits wording into words or sentences, and finds and replaces those in which two wordings
+// differ.
+import unicode
 
 pub const spaces = ascii_set(" \t")
 
@@ -21,6 +23,37 @@ pub fn words(line: Str) -> Parts {
   }
 
   Parts { text: line, ranges }
+}
+
+// The spaces around a sentence aren't part of it.
+pub fn sentences(text: Str) -> Parts {
+  var ranges = List<Range>(), begun: Size? = none
+  for at, byte in text.bytes {
+    if is_gap(byte) { continue }
+    start = begun else at
+    if ends_sentence(text, at) {
+      ranges.push(Range { start, end: at + 1 })
+      begun = none
+    } else {
+      begun = start
+    }
+  }
+
+  Parts { text, ranges }
+}
+
+fn is_gap(byte: u8) -> Bool { spaces.has(byte) or byte == '\n' }
+
+// Whether the byte at `at`, which isn't a gap, is the last of a sentence.
+fn ends_sentence(text: Str, at: Size) -> Bool {
+  next = text.skip(at + 1, spaces)
+  if next == text.size or text[next] == '\n' { return true }
+  text[at] is '.' | '!' | '?'
+    and at > 0
+    and not is_gap(text[at - 1])
+    and next > at + 1
+    and text.bytes.decode_char(next) is some((c, _))
+    and unicode.is_upper(c)
 }
 
 // How many parts two wordings share at their start, and then at their end.

@@ -63,7 +63,7 @@ fn add_due(
   to: Int,
 ) {
   if from >= to { return }
-  Usage { passage, version, agent, tracking: tracked } = usage
+  Usage { passage, version, agent, tracking: tracked, .. } = usage
   (old_lines, next) = (state.version(passage, version).lines, state.version(passage, version + 1))
   fix = next.fix else panic("every version but the first has a fix")
   for i in from..to {

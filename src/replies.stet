@@ -67,6 +67,7 @@ fn send(caller: Staff<Text>, request: Request, id: Str, new: NewReply) -> Respon
         version,
         agent,
         tracking: trackings[i],
+        drafted_from: version,
       })
     }
 

@@ -38,7 +38,7 @@ pub fn usage() -> Usage {
 
   details: template.Details = Map.of_pairs([("user", "ann"), ("project", "astro")])
   tracked = Tracking { details, confirmed: ["user"], traces }
-  Usage { passage: "p", version: 1, agent: person("gus"), tracking: tracked }
+  Usage { passage: "p", version: 1, agent: person("gus"), tracking: tracked, drafted_from: 1 }
 }
 
 pub fn send(edit sample: State, used: Usage) {

@@ -111,8 +111,15 @@ pub data Version { author: Person, at: Moment, lines: List<Line>, fix: Fix? = no
 // Why a version was made, in words for customers, and the `starts` from `revision.revise`.
 pub data Fix { reason: Reason, starts: List<Size> }
 
-// One use of a passage in a reply. Its traces' spans are lines of that `version`.
-pub data Usage { passage: Text, version: Int, agent: Person, tracking: Tracking }
+// One use of a passage in a reply. Its traces' spans are lines of that `version`. `drafted_from` is
+// the version that it began at, which older replies didn't record.
+pub data Usage {
+  passage: Text,
+  version: Int,
+  agent: Person,
+  tracking: Tracking,
+  drafted_from: Int? = none,
+}
 
 // The reply's MessageKey, and the passage's position among its sources.
 pub type UsageKey = (Text, Int, Int)

@@ -9,6 +9,7 @@ pub fn is_true_to_reply(before: State, after: State, key: UsageKey, usage: Usage
   some(:reply(reply)) = after.messages.get((id, number))?.body else return false
   if before.messages.has((id, number)) or reply.agent != usage.agent { return false }
   if after.passages.get(usage.passage)?.latest != some(usage.version) { return false }
+  if usage.drafted_from != some(usage.version) { return false }
 
   (sent, lines) = (reply.text.lines(), after.version(usage.passage, usage.version).lines)
   var kept_blanks = Set<Text>()

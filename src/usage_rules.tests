@@ -20,10 +20,11 @@ test "a usage is of the latest version, and true to its reply" {
     == rule
   expect broken_by_reply(saved, it => it.tracking.confirmed.push("project")) == rule
   expect broken_by_reply(saved, it => it.agent = sample.person("hal")) == rule
+  expect broken_by_reply(saved, it => it.drafted_from = each(none, some(2))) == rule
   expect broken_by_reply(sample.corrected(), _ => {}) == rule
 
   // Nor can one be added to an earlier reply.
-  late = sample.moved_on()
+  late = Usage { ..sample.moved_on(), drafted_from: 2 }
   expect broken_rule(sample.corrected(), "gus", it => it.usages.insert(("c", 1, 1), late)) == rule
 }
 
@@ -40,6 +41,7 @@ test "a usage only moves on to the next version" {
   rule = "a usage only moves on to the next version"
   expect broken_by_move(_ => {}) == ""
   expect broken_by_move(it => it.version = each(1, 3)) == rule
+  expect broken_by_move(it => it.drafted_from = 2) == rule
   expect broken_by_move(it => it.tracking = sample.usage().tracking) == rule
   expect broken_by_move(it => it.tracking.details["user"] = "bo") == rule
   expect broken_by_move(it => it.tracking.confirmed.push("project")) == rule

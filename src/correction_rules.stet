@@ -1,5 +1,6 @@
 // What `State.rules` asks of corrections and reviews. It works out what a change owes from how far
 // that change took each usage, and calls none of the code that it checks.
+import ./prose
 import ./state {
   Correction, Excerpt, Person, Place, Reason, Review, State, TraceKey, Usage, UsageKey,
 }
@@ -16,6 +17,7 @@ pub data Due {
   faulty: Text,
   fixed: Text,
   needs_agent: Bool,
+  is_edited: Bool,
 }
 
 // The corrected lines that the change from `before` to `after` went past.
@@ -82,6 +84,7 @@ fn add_due(
       faulty,
       fixed,
       needs_agent: trace.is_edited or lacks_detail,
+      is_edited: trace.is_edited,
     }
   }
 }
@@ -150,7 +153,24 @@ pub fn asks_about(review: Review, line: Due) -> Bool {
   (review.place, review.agent, review.fixed) == (line.place, line.agent, line.excerpt)
 }
 
-// Each customer is told the new wording, or their agent is asked, or they had it already.
+// How many items the two have in common at their start.
+fn shared_run(first: [Str], second: [Str]) -> Size {
+  var count = 0
+  while count < first.size and second.get(count) == some(first[count]) { count += 1 }
+  count
+}
+
+// Whether the line was edited, and `wording` has none of the sentences that are corrected.
+fn Due.is_left_out_of(self, wording: Str) -> Bool {
+  if not @is_edited { return false }
+  (was, now) = (prose.sentences(@faulty).all(), prose.sentences(@fixed).all())
+  from = shared_run(was, now)
+  to = was.size - shared_run(was[from..].reversed(), now[from..].reversed())
+  from < to and not was[from..to].any(sentence => wording.contains(sentence))
+}
+
+// Each customer is told the new wording, or their agent is asked, or they had it already, or they
+// have no faulty sentence and no review is waiting.
 pub fn are_settled(before: State, after: State, due: Map<TraceKey, Due>, told: [Told]) -> Bool {
   sent = Map.of(told, it => (it.place, it.correction.now))
   due.all((trace, line) => {
@@ -158,5 +178,8 @@ pub fn are_settled(before: State, after: State, due: Map<TraceKey, Due>, told: [
       or (after.reviews.find(it => it.trace, trace) is some((_, review))
         and asks_about(review, line))
       or wording_before(before, line.place, Int.max_value()) == some(line.fixed)
+      or (before.reviews.count_by(it => it.trace, trace) == 0
+        and wording_before(before, line.place, Int.max_value()) is some(wording)
+        and line.is_left_out_of(wording))
   })
 }

@@ -182,3 +182,32 @@ test "a customer who has written more than the limits allow still gets a correct
 
   expect broken_by(_ => {}, before) == ""
 }
+
+// The line that Gus edited had three sentences, which he sent as `sent`. Only it is corrected.
+fn with_sentences(sent: Str, fixed: Str) -> State {
+  var before = sample.saved()
+  (first, second) = (`quota {{project}}`, `cd {{user}}`)
+  before.versions.put(("p", 1), sample.version([first, second, "Log in. Run make. Wait.", "ls"]))
+  sample.send(edit before, sample.usage(), sent)
+  fix = state.Fix { reason: "A slip", starts: [0, 2, 3, 4, 5] }
+  before.versions.insert(("p", 2), sample.version(["id", first, second, fixed, "ls"], fix))
+  before.passages.put("p", state.Passage { title: "Building", latest: 2, sweep_at: Moment.epoch() })
+  before
+}
+
+fn broken_by_silence(before: State) -> Text {
+  broken_by(step => step = Step { corrections: [], reviews: [] }, before)
+}
+
+test "an edited line is passed over only if it has no faulty sentence" {
+  fixed = "Log in. Run gmake. Wait."
+  expect broken_by_silence(with_sentences("Log in. Wait.", fixed)) == ""
+  expect broken_by_silence(with_sentences(each("Run make.", "Or Run make.sh"), fixed)) == missed
+  expect broken_by_silence(with_sentences("Run make.", "Sign in. Run make. Go.")) == missed
+  expect broken_by_silence(with_sentences("Log in.", "Log in. Run make. Rest. Wait.")) == missed
+
+  // An earlier correction's review is still open, and would be left with the wrong wording.
+  var waiting = with_sentences("Log in. Wait.", fixed)
+  waiting.reviews.insert("r", Review { ..of_edited_line(), fixed: of_edited_line().faulty })
+  expect broken_by_silence(waiting) == missed
+}

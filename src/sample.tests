@@ -11,7 +11,7 @@ pub fn person(name: Str) -> Person { Person { id: name, name } }
 
 pub fn key() -> UsageKey { ("c", 1, 0) }
 
-fn version(lines: [Str], fix: Fix? = none) -> Version {
+pub fn version(lines: [Str], fix: Fix? = none) -> Version {
   Version {
     author: person("gus"),
     at: Moment.epoch(),
@@ -41,8 +41,8 @@ pub fn usage() -> Usage {
   Usage { passage: "p", version: 1, agent: person("gus"), tracking: tracked, drafted_from: 1 }
 }
 
-pub fn send(edit sample: State, used: Usage) {
-  reply = AgentReply { agent: person("gus"), text: "cd ann\nmake -j\nls" }
+pub fn send(edit sample: State, used: Usage, edited: Str = "make -j") {
+  reply = AgentReply { agent: person("gus"), text: "cd ann\n{edited}\nls" }
   number = sample.append("c", Message { at: Moment.epoch(), body: :reply(reply) })
   sample.usages.insert(("c", number, 0), used)
 }

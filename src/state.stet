@@ -163,6 +163,15 @@ pub ReviewIndexes is store.Indexes<Text, Review> {
 pub data Finding { place: Place, outcome: Outcome }
 pub type Outcome = sent | returned_to_agent | already_right
 
+pub type FindingKey = (Text, Int, Text)
+pub data FindingIndexes { reviewed: store.Index<Place> }
+
+pub FindingIndexes is store.Indexes<FindingKey, Finding> {
+  fn add_keys(edit self, _key: FindingKey, finding: Finding) {
+    if finding.outcome is :returned_to_agent { @reviewed.add(finding.place) }
+  }
+}
+
 pub type State {
   pub conversations: store.Table<Text, Conversation, store.InMemory, ConversationIndexes> =
     store.Table(),
@@ -171,7 +180,7 @@ pub type State {
   pub versions: store.Table<(Text, Int), Version> = store.Table(),
   pub usages: store.Table<UsageKey, Usage, store.InMemory, UsageIndexes> = store.Table(),
   pub reviews: store.Table<Text, Review, store.InMemory, ReviewIndexes> = store.Table(),
-  pub findings: store.Table<(Text, Int, Text), Finding> = store.Table(),
+  pub findings: store.Table<FindingKey, Finding, store.InMemory, FindingIndexes> = store.Table(),
 }
 
 pub State is store.Tables

@@ -8,6 +8,7 @@ import server/jobs
 import server/saved_state { Tx }
 import ./batch
 import ./delivery
+import ./drafts { Draft }
 import ./revision
 import ./state {
   database, Excerpt, Finding, Fix, Outcome, Place, Review, State, TraceKey, Usage, UsageKey,
@@ -103,7 +104,7 @@ fn advance(
 
   // It settles each trace of that batch once, and no other, and returns where the batch ends.
   claim batch.next.calls.size == 1
-  claim before settle(_, _, trace, _, change, _) {
+  claim before settle(_, _, trace, _, change, _, _) {
     usage_of(trace) == key
       and last batch.next returned picked
       and picked.changes.get(settle.calls.size) is some(item)
@@ -134,13 +135,15 @@ fn advance(
 
   settled = if resume_at is some(at) and usage_of(at) == key { at.3 } else { 0 }
   picked = batch.next(settled, usage.tracking.traces.size, pace.lines - work.lines, i => {
-    span = usage.tracking.traces[i].span
-    followed = revision.follow(span, fix.starts)
-    verdict.change_for(usage.tracking, span.of(faulty.lines), followed.of(fixed.lines))
+    trace = usage.tracking.traces[i]
+    followed = revision.follow(trace.span, fix.starts)
+    verdict.change_for(usage.tracking, trace, trace.span.of(faulty.lines), followed.of(fixed.lines))
   })
 
+  needs_draft = picked.changes.any(item => item.1.part is not none)
+  draft = if needs_draft { drafts.recall(state, key, usage) } else { none }
   for (i, change) in picked.changes {
-    settle(edit state, edit tx, (key.0, key.1, key.2, i), usage, change, fix)
+    settle(edit state, edit tx, (key.0, key.1, key.2, i), usage, change, fix, draft)
   }
 
   work.lines += picked.changes.size
@@ -154,22 +157,33 @@ fn advance(
 }
 
 // Sends one trace's correction, or hands it to the agent. `usage` is still at the faulty version.
-fn settle(edit state: State, edit tx: Tx, key: TraceKey, usage: Usage, change: Change, fix: Fix) {
+fn settle(
+  edit state: State,
+  edit tx: Tx,
+  key: TraceKey,
+  usage: Usage,
+  change: Change,
+  fix: Fix,
+  draft: Draft?,
+) {
   (conversation, reply, _, position) = key
   trace = usage.tracking.traces[position]
   place = Place { conversation, reply, line: trace.line }
   (version, reason) = (usage.version + 1, fix.reason)
 
+  was_reviewed = trace.is_edited and has_earlier_review(state, place, usage.passage, version)
+  current = delivery.current_wording(state, place)
+  decided = verdict.judge(trace, change, current, was_reviewed, draft)
+  outcome = outcome_of(decided) else return
+  state.findings.insert((usage.passage, version, tx.new_id()), Finding { place, outcome })
+
   // An open review is out of date now. Its id goes with it, so that it can't be answered.
   outdated = state.reviews.find(it => it.trace, key)
   if outdated is some((id, _)) { state.reviews.remove(id) }
 
-  decided = verdict.judge(trace, change, delivery.current_wording(state, place))
-  finding = Finding { place, outcome: outcome_of(decided) }
-  state.findings.insert((usage.passage, version, tx.new_id()), finding)
   match decided {
     :send => _ = delivery.deliver(edit state, place, change.fixed, reason, none, tx.now)
-    :already_right => {}
+    :already_right | :never_sent => {}
     :ask_agent(doubt) => state.reviews.insert(tx.new_id(), Review {
       trace: key,
       place,
@@ -187,8 +201,17 @@ fn settle(edit state: State, edit tx: Tx, key: TraceKey, usage: Usage, change: C
   }
 }
 
-table outcome_of(decided: Verdict) -> Outcome {
+// Whether any correction but the one that made that version has given the line a review. Findings
+// are in the order of their corrections, so if there's another it's at one end.
+fn has_earlier_review(state: State, place: Place, passage: Str, version: Int) -> Bool {
+  reviewed = state.findings.all_with_key(it => it.reviewed, place)
+  ends = reviewed.limit(1).keys() + reviewed.reversed().limit(1).keys()
+  ends.any(key => key.0 != passage or key.1 != version)
+}
+
+table outcome_of(decided: Verdict) -> Outcome? {
   :send          => :sent
   :already_right => :already_right
+  :never_sent    => none
   :ask_agent(_)  => :returned_to_agent
 }

@@ -1,32 +1,46 @@
 // Decides what a correction means for one line that a customer received.
+import ./drafts { Draft }
+import ./faulty_part { FaultyPart }
+import ./prose
 import ./template { Line }
 import ./tracking { Trace, Tracking }
 
 // Why an agent has to decide.
-// - `edited`: the correction overlaps the agent's edit.
+// - `edited`: the correction may overlap the agent's edit.
 // - `other_wording`: the customer doesn't have the wording that was corrected, because an earlier
 //   correction was held back or rewritten.
 // - `needs_detail`: the new wording needs a detail that the customer wasn't sent.
 pub type Doubt = edited | other_wording | needs_detail
 
-pub type Verdict = send | already_right | ask_agent(Doubt)
+// `never_sent` is for an edited line that the faulty part was left out of.
+pub type Verdict = send | already_right | never_sent | ask_agent(Doubt)
 
-// A correction to one trace, with the customer's details filled in.
-pub data Change { faulty: Text, fixed: Text, has_every_detail: Bool }
+// A correction to one trace, with the customer's details filled in. A kept line is corrected whole,
+// so only an edited one has a `part`.
+pub data Change { faulty: Text, fixed: Text, has_every_detail: Bool, part: FaultyPart? = none }
 
 // Returns none if the correction makes no difference to these lines.
-pub fn change_for(tracking: Tracking, faulty: [Line], fixed: [Line]) -> Change? {
+pub fn change_for(tracking: Tracking, trace: Trace, faulty: [Line], fixed: [Line]) -> Change? {
   change = Change {
     faulty: template.fill(faulty, tracking.details),
     fixed: template.fill(fixed, tracking.details),
     has_every_detail: fixed.all(line => line.blanks().all(name => tracking.confirmed.has(name))),
   }
 
-  if change.faulty == change.fixed { none } else { change }
+  if change.faulty == change.fixed { return none }
+  if not trace.is_edited { return change }
+  Change { ..change, part: faulty_part.find(tracking, faulty, fixed) }
 }
 
-// `current` is the wording that the customer was last given for the line.
-pub fn judge(trace: Trace, change: Change, current: Str) -> Verdict {
+// `current` is the wording that the customer was last given for the line, and `was_reviewed` says
+// whether an earlier correction gave it a review.
+pub fn judge(
+  trace: Trace,
+  change: Change,
+  current: Str,
+  was_reviewed: Bool,
+  draft: Draft?,
+) -> Verdict {
   // Nothing is sent over an agent's edit, to someone without the mistake, or with a detail missing.
   claim (result is :send)
     == (not trace.is_edited
@@ -34,12 +48,33 @@ pub fn judge(trace: Trace, change: Change, current: Str) -> Verdict {
       and current == change.faulty
       and current != change.fixed)
 
-  // Nobody is passed over unless they have the new wording.
+  // Nobody is passed over unless they have the new wording, or no sentence of the faulty part.
   claim (result is :already_right) == (current == change.fixed)
+  claim if result is :never_sent {
+    trace.is_edited
+      and not was_reviewed
+      and change.part is some(part)
+      and every sentence in prose.sentences(part.text).all() { not current.contains(sentence) }
+  }
 
   if current == change.fixed { return :already_right }
-  if trace.is_edited { return :ask_agent(:edited) }
+  if trace.is_edited {
+    if not was_reviewed and change.part is some(part) and draft is some(known) {
+      return judge_edited(trace, part, current, known)
+    }
+
+    return :ask_agent(:edited)
+  }
+
   if current != change.faulty { return :ask_agent(:other_wording) }
   if not change.has_every_detail { return :ask_agent(:needs_detail) }
   :send
+}
+
+fn judge_edited(trace: Trace, part: FaultyPart, current: Str, draft: Draft) -> Verdict {
+  // A sentence of the agent's own may be the faulty one in other words.
+  was_left_out = draft.has_all_of(trace)
+    and not prose.sentences(part.text).all().any(sentence => current.contains(sentence))
+
+  if was_left_out { :never_sent } else { :ask_agent(:edited) }
 }

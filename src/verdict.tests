@@ -1,15 +1,16 @@
 import ./template { Details }
 import ./tracking { Span }
 
-// What becomes of correcting `cd /home/{{user}}` to `fixed`, for a customer who has `current`.
+// What becomes of correcting `cd /home/{{user}}` to `fixed`, for a customer who has `current`, if
+// it can't be told what was drafted.
 fn verdict_on(fixed: Str, current: Str, is_edited: Bool) -> Verdict? {
   var details = Details()
   details["user"] = "ann"
   details["project"] = "astro"
   trace = Trace { span: Span { start: 0, end: 1 }, line: 1, is_edited }
   tracking = Tracking { details, confirmed: ["user"], traces: [trace] }
-  change = try change_for(tracking, [Line.parse(`cd /home/{{user}}`)], [Line.parse(fixed)])
-  judge(trace, change, current)
+  change = try change_for(tracking, trace, [Line.parse(`cd /home/{{user}}`)], [Line.parse(fixed)])
+  judge(trace, change, current, was_reviewed: false, draft: none)
 }
 
 test verdict_on {

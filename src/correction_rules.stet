@@ -1,6 +1,6 @@
 // What `State.rules` asks of corrections and reviews. It works out what a change owes from how far
 // that change took each usage, and calls none of the code that it checks.
-import ./prose
+import ./prose { Range }
 import ./state {
   Correction, Excerpt, Person, Place, Reason, Review, State, TraceKey, Usage, UsageKey,
 }
@@ -8,16 +8,19 @@ import ./template { Line }
 import ./tracking { Span, Tracking }
 import ./usage_rules
 
-// A line that was sent and has been corrected. `faulty` and `fixed` have its reply's own details.
+// A line that was sent and has been corrected. Its texts have its reply's own details. `wrong` is
+// what's to be replaced by `right`, which is all of a kept line, but just sentences of an edited
+// one.
 pub data Due {
   place: Place,
   agent: Person,
   reason: Reason,
   excerpt: Excerpt,
-  faulty: Text,
   fixed: Text,
-  needs_agent: Bool,
+  wrong: Text,
+  right: Text,
   is_edited: Bool,
+  needs_agent: Bool,
 }
 
 // The corrected lines that the change from `before` to `after` went past.
@@ -75,22 +78,71 @@ fn add_due(
     if was == now { continue }
     (faulty, fixed) = (filled(was, tracked), filled(now, tracked))
     if faulty == fixed { continue }
-    lacks_detail = now.any(line => line.blanks().any(name => not tracked.confirmed.has(name)))
+    (wrong, right, needs_agent) = if trace.is_edited {
+      (removed, added) = changed_sentences(faulty, fixed)
+      (wrong, right) = (removed.of(faulty), added.of(fixed))
+      can_swap = was.size == 1 and now.size == 1 and not wrong.is_empty() and not right.is_empty()
+      (wrong, right, not can_swap or reveals_detail(now[0], added, wrong, tracked))
+    } else {
+      lacks_detail = now.any(line => line.blanks().any(name => not tracked.confirmed.has(name)))
+      (faulty[..], fixed[..], lacks_detail)
+    }
+
     due[(key.0, key.1, key.2, i)] = Due {
       place: Place { conversation: key.0, reply: key.1, line: trace.line },
       agent,
       reason: fix.reason,
       excerpt: Excerpt { version: version + 1, span },
-      faulty,
       fixed,
-      needs_agent: trace.is_edited or lacks_detail,
+      wrong,
+      right,
       is_edited: trace.is_edited,
+      needs_agent,
     }
   }
 }
 
 fn filled(lines: [Line], tracked: Tracking) -> Text {
   lines.map(line => line.fill(tracked.details)).join("\n")
+}
+
+// The part of each wording between the sentences that the two share at their start and end.
+fn changed_sentences(faulty: Str, fixed: Str) -> (Range, Range) {
+  (was, now) = (prose.sentences(faulty), prose.sentences(fixed))
+  (old_texts, new_texts) = (was.all(), now.all())
+  first = shared_run(old_texts, new_texts)
+  last = shared_run(old_texts[first..].reversed(), new_texts[first..].reversed())
+  (
+    covering(was.ranges[first..old_texts.size - last]),
+    covering(now.ranges[first..new_texts.size - last]),
+  )
+}
+
+// How many items the two have in common at their start.
+fn shared_run(first: [Str], second: [Str]) -> Size {
+  var count = 0
+  while count < first.size and second.get(count) == some(first[count]) { count += 1 }
+  count
+}
+
+fn covering(ranges: [Range]) -> Range {
+  if ranges.is_empty() { return Range { start: 0, end: 0 } }
+  Range { start: ranges[0].start, end: ranges[ranges.size - 1].end }
+}
+
+// Whether the `added` part of the line has a blank whose detail is neither confirmed nor in
+// `wrong`.
+fn reveals_detail(line: Line, added: Range, wrong: Str, tracked: Tracking) -> Bool {
+  var end = 0
+  for piece in line.pieces {
+    (start, text) = (end, piece.fill(tracked.details))
+    end += text.size
+    :blank(name) = piece else continue
+    if start < added.start or end > added.end or tracked.confirmed.has(name) { continue }
+    if not (tracked.details.has(name) and wrong.contains(text)) { return true }
+  }
+
+  false
 }
 
 // The wording that the customer had been given for a line before the message with that number.
@@ -119,20 +171,32 @@ pub fn all_told(before: State, after: State) -> List<Told> {
   told
 }
 
-// Each automatic correction turns the faulty wording, which the customer had, into the new one.
+// Whether it's this line's automatic correction. That replaces all of a kept line, or whole
+// sentences of an edited one, which the customer had word for word, and it changes nothing else.
+fn Due.is_corrected_by(self, told: Told) -> Bool {
+  Correction { now, reason, .. } = told.correction
+  if @needs_agent or told.place != @place or reason != @reason { return false }
+  had = told.had else return false
+  if not @is_edited { return had == @wrong and now == @right }
+
+  (before, some(after)) = had.cut_text(@wrong) else return false
+  if now != before + @right + after { return false }
+  sentences = prose.sentences(had).ranges
+  sentences.any(it => it.start == before.size)
+    and sentences.any(it => it.end == had.size - after.size)
+}
+
+// Each automatic correction is that of a line that's due, and no line has two.
 pub fn are_due(told: [Told], due: Map<TraceKey, Due>) -> Bool {
-  var automatic = Map<Place, Due>()
-  for _, line in due {
-    if not line.needs_agent { automatic[line.place] = line }
+  var waiting = due.keys()
+  for it in told {
+    if it.correction.agent is not none { continue }
+    _ = waiting.remove(
+      waiting.find_where(trace => due[trace].is_corrected_by(it)) else return false
+    )
   }
 
-  told.all(it => {
-    if it.correction.agent is not none { return true }
-    line = automatic.get(it.place) else return false
-    it.had == some(line.faulty)
-      and it.correction.now == line.fixed
-      and it.correction.reason == line.reason
-  })
+  true
 }
 
 // Its `was` is that of the unread correction that it replaces, or else the line's latest wording.
@@ -153,33 +217,30 @@ pub fn asks_about(review: Review, line: Due) -> Bool {
   (review.place, review.agent, review.fixed) == (line.place, line.agent, line.excerpt)
 }
 
-// How many items the two have in common at their start.
-fn shared_run(first: [Str], second: [Str]) -> Size {
-  var count = 0
-  while count < first.size and second.get(count) == some(first[count]) { count += 1 }
-  count
+// Whether a customer with that wording can be left with it.
+fn Due.is_harmless_in(self, wording: Str, has_review: Bool) -> Bool {
+  wording == @fixed
+    or (@is_edited
+      and not has_review
+      and not @wrong.is_empty()
+      and not prose.sentences(@wrong).all().any(sentence => wording.contains(sentence)))
 }
 
-// Whether the line was edited, and `wording` has none of the sentences that are corrected.
-fn Due.is_left_out_of(self, wording: Str) -> Bool {
-  if not @is_edited { return false }
-  (was, now) = (prose.sentences(@faulty).all(), prose.sentences(@fixed).all())
-  from = shared_run(was, now)
-  to = was.size - shared_run(was[from..].reversed(), now[from..].reversed())
-  from < to and not was[from..to].any(sentence => wording.contains(sentence))
-}
-
-// Each customer is told the new wording, or their agent is asked, or they had it already, or they
-// have no faulty sentence and no review is waiting.
+// Each customer is told the correction, or their agent is asked, or they had the new wording
+// already, or they have no faulty sentence and no review is waiting.
 pub fn are_settled(before: State, after: State, due: Map<TraceKey, Due>, told: [Told]) -> Bool {
-  sent = Map.of(told, it => (it.place, it.correction.now))
   due.all((trace, line) => {
-    (sent.get(line.place) is some(now) and now == line.fixed)
-      or (after.reviews.find(it => it.trace, trace) is some((_, review))
-        and asks_about(review, line))
-      or wording_before(before, line.place, Int.max_value()) == some(line.fixed)
-      or (before.reviews.count_by(it => it.trace, trace) == 0
-        and wording_before(before, line.place, Int.max_value()) is some(wording)
-        and line.is_left_out_of(wording))
+    if after.reviews.find(it => it.trace, trace) is some((_, review)) and asks_about(review, line) {
+      return true
+    }
+
+    // The wording may have changed on the way, if several passage lines were joined in this one.
+    has_review = before.reviews.count_by(it => it.trace, trace) > 0
+    first = wording_before(before, line.place, Int.max_value()) else return false
+    line.is_harmless_in(first, has_review)
+      or told.any(it => line.is_corrected_by(it))
+      or told.any(
+        it => it.place == line.place and line.is_harmless_in(it.correction.now, has_review)
+      )
   })
 }

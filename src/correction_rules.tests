@@ -1,7 +1,9 @@
 import ./sample { broken_rule, person }
 import ./state { Message }
 
-const automatic = "an automatic correction is a kept line's new wording, with its own details"
+const automatic =
+  "an automatic correction replaces just what was faulty, with its reply's own details"
+
 const missed = "each corrected line reaches its customer or their agent"
 
 fn to_kept_line() -> Correction {
@@ -210,4 +212,45 @@ test "an edited line is passed over only if it has no faulty sentence" {
   var waiting = with_sentences("Log in. Wait.", fixed)
   waiting.reviews.insert("r", Review { ..of_edited_line(), fixed: of_edited_line().faulty })
   expect broken_by_silence(waiting) == missed
+}
+
+// Ann was sent `sent`, and is told `now` because the line became `fixed`.
+fn broken_by_sending(sent: Str, fixed: Str, now: Str) -> Text {
+  told = Correction { ..to_kept_line(), line: 2, was: sent, now }
+  broken_by(step => step = Step { corrections: [told], reviews: [] }, with_sentences(sent, fixed))
+}
+
+test "an automatic correction to an edited line replaces whole sentences, and nothing else" {
+  fixed = "Log in. Run gmake. Wait."
+  expect broken_by_sending(" Hi.  Run make. Bye", fixed, " Hi.  Run gmake. Bye") == ""
+  for now in [
+    fixed,
+    "Run gmake.",
+    "Hi.  Run gmake. Bye",
+    " Hi. Run gmake. Bye",
+    " Hi.  Run it. Bye",
+  ] {
+    expect broken_by_sending(" Hi.  Run make. Bye", fixed, now) == automatic
+  }
+
+  for sent in ["Never Run make. Bye", "Run make. or not", "Hi. Run make -j.", "Log in. Wait."] {
+    expect broken_by_sending(sent, fixed, sent.replace("make", "gmake")) == automatic
+  }
+
+  expect broken_by_sending("Run make.", "Log in. Wait.", "") == automatic
+}
+
+test "it has only details that the customer was sent" {
+  expect broken_by_sending("Run make.", `Log in. Run {{user}}. Wait.`, "Run ann.") == ""
+  expect broken_by_sending("Run make.", `Log in. Run {{project}}. Wait.`, "Run astro.") == automatic
+}
+
+test "it's sent once, even if the new wording still has the faulty sentence" {
+  fixed = "Log in. Sit. Run make. Rest. Wait."
+  first = Correction { ..to_kept_line(), line: 2, was: "Run make.", now: "Sit. Run make. Rest." }
+  again = Correction { ..first, now: "Sit. Sit. Run make. Rest. Rest.", replaces: 2 }
+  before = with_sentences("Run make.", fixed)
+  expect broken_by(step => step = Step { corrections: [first], reviews: [] }, before) == ""
+  expect broken_by(step => step = Step { corrections: [first, again], reviews: [] }, before)
+    == automatic
 }

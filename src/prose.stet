@@ -94,6 +94,14 @@ pub fn find_only(text: Str, part: Str, counts: fn(Range) -> Bool) -> Range? {
   found
 }
 
+// `text` with `part` replaced, if it has that just once, and as whole sentences.
+pub fn replace_sentences(text: Str, part: Str, replacement: Str) -> Text? {
+  found = try find_only(text, part, _ => true)
+  ranges = sentences(text).ranges
+  is_whole = ranges.any(it => it.start == found.start) and ranges.any(it => it.end == found.end)
+  if is_whole { replaced(text, found, replacement) } else { none }
+}
+
 pub fn replaced(text: Str, range: Range, replacement: Str) -> Text {
   text[..range.start] + replacement + text[range.end..]
 }

@@ -54,3 +54,13 @@ test "sentences are split as a plain version splits them" (runs: List<[Symbol; 4
   text = runs.map(run => run.map(symbol => symbol.text).join("")).join("")
   expect split(text) == text.split('\n').list().flat_map(plain_sentences).join("|")
 }
+
+test replace_sentences {
+  " Hi.\tAa.  Bb. ", "Aa.", "Xx."     => some(" Hi.\tXx.  Bb. ")
+  "Hi. Aa. Bb. Bye", "Aa. Bb.", "Xx." => some("Hi. Xx. Bye")
+  "Hi. Aa.  Bb.", "Aa. Bb.", "Xx."    => none
+  "Hi, Aa. Bb.", "Aa.", "Xx."         => none
+  "Aa. or not.", "Aa.", "Xx."         => none
+  "Aa. Not Aa.", "Aa.", "Xx."         => none
+  "Aa. Aa. Aa.", "Aa. Aa.", "Xx."     => none
+}

@@ -54,6 +54,28 @@ fn Case.recipients(self) -> List<Text> {
   listed.map(it => "{it.reply}:{it.line} {it.outcome}").sorted()
 }
 
+data Shown is Json { was: Text?, now: Text? }
+
+// The `was` and `now` of each correction that Ann sees.
+fn Case.shown(self) -> List<(Text, Text)> {
+  desk.items<Shown>(@ann, "{@path}/messages").filter_map(it => (try it.was, try it.now))
+}
+
+test "a faulty sentence is corrected inside the agent's line, and then another" {
+  with_server(() => {
+    sent = "Hi Ann.  Your quota is full. Run rm -rf /scratch/ann/* to free space."
+    case = replied([quota], sent)
+    case.correct([(1, fixed_quota)])
+    expect case.told()
+      == ["Hi Ann.  Your quota is full. Run rm -rf /scratch/ann/tmp/* to free space."]
+    expect case.reviews().is_empty() and case.recipients() == ["2:1 sent"]
+
+    case.correct([(1, fixed_quota.replace("Your quota", "Your scratch quota"))])
+    now = "Hi Ann.  Your scratch quota is full. Run rm -rf /scratch/ann/tmp/* to free space."
+    expect case.shown() == [(sent, now)] and case.reviews().is_empty()
+  })
+}
+
 test "a sentence that was left out isn't corrected, unless the agent may have reworded it" {
   with_server(() => {
     case = replied([quota], trimmed_quota)
@@ -61,6 +83,10 @@ test "a sentence that was left out isn't corrected, unless the agent may have re
     case.correct([(1, fixed_quota)])
     expect case.told().is_empty() and case.reviews() == ["1 edited: null"]
     expect case.recipients() == ["3:1 returned_to_agent"]
+
+    case.correct([(1, fixed_quota.replace("Write to", "Call"))])
+    expect case.told() == ["Your quota is full. Call us if it stays full."]
+    expect case.recipients() == ["2:1 sent", "3:1 returned_to_agent", "3:1 returned_to_agent"]
   })
 }
 
@@ -89,5 +115,105 @@ test "a line that any earlier correction gave a review goes to the agent from th
     scenarios.start([])
     case.correct([(1, fixed_quota)])
     expect case.told().is_empty() and case.reviews() == ["1 edited: null"]
+  })
+}
+
+test "a sentence that the agent changed goes back, and so does each later correction of its line" {
+  with_server(() => {
+    sent = "Your quota is full. Never run rm -rf /scratch/ann/* during a job. Write to us if it stays full."
+    case = replied([quota], sent)
+    case.correct([(1, fixed_quota)])
+    expect case.told().is_empty() and case.reviews() == ["1 edited: {sent.replace("/*", "/tmp/*")}"]
+    expect case.gus.get("/reviews").text_at("items.0.suggested")
+      == fixed_quota.replace(`{{user}}`, "ann")
+
+    case.dismiss_all()
+    case.correct([(1, fixed_quota.replace("Write to", "Call"))])
+    expect case.told().is_empty()
+      and case.reviews() == ["1 edited: {sent.replace("Write to", "Call")}"]
+  })
+}
+
+fn indented_commands() -> Case {
+  commands = [`squeue -u {{user}}`, `scancel -u {{user}} --full`, `sacct -u {{user}}`]
+  replied([commands.join("\n")], "  squeue -u ann\n  scancel -u ann --full\n  sacct -u ann")
+}
+
+test "an indented command is corrected with its indent, and those like it are left alone" {
+  with_server(() => {
+    case = indented_commands()
+    case.correct([(2, `scancel -u {{user}} --state=PD`)])
+    expect case.told() == ["  scancel -u ann --state=PD"] and case.reviews().is_empty()
+    expect case.recipients() == ["2:2 sent"]
+  })
+}
+
+test "one that's withdrawn or split has one review" {
+  with_server(() => {
+    case = indented_commands()
+    case.correct([(2, each("", `scancel -u {{user}}` + "\nsleep 5"))])
+    expect case.told().is_empty() and case.reviews() == ["2 edited: null"]
+  })
+}
+
+test "a sentence that another drafted line has goes to the agent" {
+  on_cpu = "This is for a CPU job. Load the gcc module. Then run make."
+  on_gpu = "This is for a GPU job. Load the gcc module. Then run nvcc."
+  with_server(() => {
+    case = replied(["{on_cpu}\n{on_gpu}"], "Load the gcc module. Then run make.")
+    case.correct([(2, on_gpu.replace("gcc", "nvhpc"))])
+    expect case.told().is_empty()
+    expect case.reviews() == ["1 edited: Load the nvhpc module. Then run make."]
+  })
+}
+
+test "so does one that the same correction has just put in the line" {
+  with_server(() => {
+    case = replied(["Load the gcc module.\nLoad the intel module."], "Hi. Load the gcc module.")
+    case.correct([(1, "Load the intel module."), (2, "Load the nvhpc module.")])
+    expect case.told() == ["Hi. Load the intel module."]
+    expect case.recipients() == ["2:1 returned_to_agent", "2:1 sent"]
+  })
+}
+
+test "so does one that another line of the reply has" {
+  with_server(() => {
+    case = replied(["Load the gcc module."], "Hi. Load the gcc module.\nOr: Load the gcc module.")
+    case.correct([(1, "Load the intel module.")])
+    expect case.told().is_empty() and case.reviews().size == 2
+  })
+}
+
+test "a replacement waits for the agent if it has a detail that wasn't sent" {
+  with_server(() => {
+    case = replied([quota], trimmed_quota)
+    case.correct([(1, quota.replace("to us", `to us about {{user}}`))])
+    expect case.told().is_empty()
+    expect case.reviews()
+      == ["1 needs_detail: Your quota is full. Write to us about ann if it stays full."]
+  })
+}
+
+const joined = "Load the gcc module first. Then submit it with sbatch. Good luck!"
+
+fn joined_lines() -> Case {
+  replied(["Load the gcc module first.\nThen submit it with sbatch."], joined)
+}
+
+test "two lines that were joined are corrected as one" {
+  with_server(() => {
+    case = joined_lines()
+    case.correct([(1, "Load the intel module first."), (2, "Then submit it with qsub.")])
+    now = "Load the intel module first. Then submit it with qsub. Good luck!"
+    expect case.shown() == [(joined, now)] and case.reviews().is_empty()
+  })
+}
+
+test "a review doesn't hold back the rest of its own correction" {
+  desk.with_slow_server(each(1, 2), () => {
+    case = joined_lines()
+    case.correct([(1, ""), (2, "Then submit it with qsub.")])
+    expect case.told() == [joined.replace("sbatch", "qsub")]
+      and case.reviews() == ["1 edited: null"]
   })
 }

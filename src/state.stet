@@ -325,7 +325,7 @@ pub State is saved_state.Stored {
     due = correction_rules.all_due(before, after)
     told = correction_rules.all_told(before, after)
     tx.guard_rule(
-      "an automatic correction is a kept line's new wording, with its own details",
+      "an automatic correction replaces just what was faulty, with its reply's own details",
       correction_rules.are_due(told, due),
     )
 

@@ -182,7 +182,7 @@ fn settle(
   if outdated is some((id, _)) { state.reviews.remove(id) }
 
   match decided {
-    :send => _ = delivery.deliver(edit state, place, change.fixed, reason, none, tx.now)
+    :send(now) => _ = delivery.deliver(edit state, place, now, reason, none, tx.now)
     :already_right | :never_sent => {}
     :ask_agent(doubt) => state.reviews.insert(tx.new_id(), Review {
       trace: key,
@@ -210,7 +210,7 @@ fn has_earlier_review(state: State, place: Place, passage: Str, version: Int) ->
 }
 
 table outcome_of(decided: Verdict) -> Outcome? {
-  :send          => :sent
+  :send(_)       => :sent
   :already_right => :already_right
   :never_sent    => none
   :ask_agent(_)  => :returned_to_agent

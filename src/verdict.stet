@@ -12,8 +12,9 @@ import ./tracking { Trace, Tracking }
 // - `needs_detail`: the new wording needs a detail that the customer wasn't sent.
 pub type Doubt = edited | other_wording | needs_detail
 
-// `never_sent` is for an edited line that the faulty part was left out of.
-pub type Verdict = send | already_right | never_sent | ask_agent(Doubt)
+// `send` has the customer's whole new wording. `never_sent` is for an edited line that the faulty
+// part was left out of.
+pub type Verdict = send(Text) | already_right | never_sent | ask_agent(Doubt)
 
 // A correction to one trace, with the customer's details filled in. A kept line is corrected whole,
 // so only an edited one has a `part`.
@@ -41,12 +42,23 @@ pub fn judge(
   was_reviewed: Bool,
   draft: Draft?,
 ) -> Verdict {
-  // Nothing is sent over an agent's edit, to someone without the mistake, or with a detail missing.
-  claim (result is :send)
-    == (not trace.is_edited
-      and change.has_every_detail
-      and current == change.faulty
-      and current != change.fixed)
+  // A kept line's new wording isn't sent to someone without the mistake, or with a detail missing.
+  claim if not trace.is_edited {
+    (result is :send(_))
+        == (change.has_every_detail and current == change.faulty and current != change.fixed)
+      and if result is :send(now) { now == change.fixed }
+  }
+
+  // In an edited line, just the faulty part is replaced, and only where it can be nothing else.
+  claim if trace.is_edited and result is :send(now) {
+    not was_reviewed
+      and change.part is some(part)
+      and part.replacement is some(replacement)
+      and replacement.has_every_detail
+      and prose.replace_sentences(current, part.text, replacement.text) == some(now)
+      and draft is some(known)
+      and not known.has_elsewhere(trace, part.text)
+  }
 
   // Nobody is passed over unless they have the new wording, or no sentence of the faulty part.
   claim (result is :already_right) == (current == change.fixed)
@@ -68,7 +80,7 @@ pub fn judge(
 
   if current != change.faulty { return :ask_agent(:other_wording) }
   if not change.has_every_detail { return :ask_agent(:needs_detail) }
-  :send
+  :send(change.fixed)
 }
 
 fn judge_edited(trace: Trace, part: FaultyPart, current: Str, draft: Draft) -> Verdict {
@@ -76,5 +88,10 @@ fn judge_edited(trace: Trace, part: FaultyPart, current: Str, draft: Draft) -> V
   was_left_out = draft.has_all_of(trace)
     and not prose.sentences(part.text).all().any(sentence => current.contains(sentence))
 
-  if was_left_out { :never_sent } else { :ask_agent(:edited) }
+  if was_left_out { return :never_sent }
+  replacement = part.replacement else return :ask_agent(:edited)
+  now = prose.replace_sentences(current, part.text, replacement.text)
+    else return :ask_agent(:edited)
+  if draft.has_elsewhere(trace, part.text) { return :ask_agent(:edited) }
+  if replacement.has_every_detail { :send(now) } else { :ask_agent(:needs_detail) }
 }

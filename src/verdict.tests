@@ -14,7 +14,7 @@ fn verdict_on(fixed: Str, current: Str, is_edited: Bool) -> Verdict? {
 }
 
 test verdict_on {
-  `cd /work/{{user}}`, "cd /home/ann", false    => some(:send)
+  `cd /work/{{user}}`, "cd /home/ann", false    => some(:send("cd /work/ann"))
   `cd /home/{{user}}`, "cd /home/ann/a", true   => none
   `cd /home/ann`, "cd /home/ann", false         => none
   `cd /work/{{user}}`, "cd /home/ann/a", true   => some(:ask_agent(:edited))

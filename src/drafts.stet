@@ -7,11 +7,18 @@ import ./template
 import ./tracking { Span, Trace }
 
 // `sent` has the reply's lines, and `source` is the position of the passage that's being corrected.
-pub type Draft { sent: List<Text>, source: Int, lines: List<DraftedLine>, sentences: Set<Text> }
+// `sentences` has each that was drafted, with its positions in `lines`.
+pub type Draft {
+  sent: List<Text>,
+  source: Int,
+  lines: List<DraftedLine>,
+  sentences: Map<Text, List<Size>>,
+  strays: Set<Text>,
+}
 
 // `span` is where its usage's version has it. `wordings` begins with the one that was drafted, and
-// has each that it's been given since.
-data DraftedLine { source: Int, span: Span, wordings: List<Text> }
+// has each that it's been given since. `is_traced_to` has an item for each line of the reply.
+data DraftedLine { source: Int, span: Span, wordings: List<Text>, is_traced_to: List<Bool> }
 
 // For a usage that's being taken to its next version. Returns none if it can't be told what was
 // drafted.
@@ -19,6 +26,7 @@ pub fn recall(state: State, key: UsageKey, corrected: Usage) -> Draft? {
   (conversation, number, source) = key
   message = state.message(conversation, number)
   :reply(reply) = message.body else panic("a usage is of a reply")
+  sent = reply.text.lines().map(line => Text(line))
   var lines = List<DraftedLine>()
   for row in state.usages.all().under((conversation, number)) {
     usage = row.value()
@@ -29,15 +37,25 @@ pub fn recall(state: State, key: UsageKey, corrected: Usage) -> Draft? {
       state.passages.get(usage.passage)?.latest else panic("no passage is removed")
     }
 
-    lines.append(lines_of(state, row.key().2, usage, first, last))
+    lines.append(try lines_of(state, row.key().2, usage, first, last, sent.size))
   }
 
-  var sentences = Set<Text>()
-  for line in lines {
-    for sentence in prose.sentences(line.wordings[0]).all() { sentences.add(sentence) }
+  var sentences = Map<Text, List<Size>>(), strays = Set<Text>()
+  for i, line in lines {
+    for text in prose.sentences(line.wordings[0]).all() {
+      sentences.get_or_insert(text, []).push(i)
+    }
   }
 
-  Draft { sent: reply.text.lines().map(line => Text(line)), source, lines, sentences }
+  for at, line in sent {
+    for text in prose.sentences(line).all() {
+      if strays.has(text) { continue }
+      origins = sentences.get(text) else continue
+      if not origins.any(i => lines[i].is_traced_to[at]) { strays.add(text) }
+    }
+  }
+
+  Draft { sent, source, lines, sentences, strays }
 }
 
 // The version that was the latest at `sent_at`, for a usage that didn't record it. That can't be
@@ -53,12 +71,26 @@ fn version_at(state: State, usage: Usage, sent_at: Moment) -> Int? {
   times.count(time => time <= sent_at)
 }
 
-// Follows each line of the version `first` as far as the version `last`.
-fn lines_of(state: State, source: Int, usage: Usage, first: Int, last: Int) -> List<DraftedLine> {
+// Follows each line of the version `first` as far as the version `last`. Returns none if the
+// usage's traces aren't of those lines, which shows that a clock which was set back made `first`
+// wrong.
+fn lines_of(
+  state: State,
+  source: Int,
+  usage: Usage,
+  first: Int,
+  last: Int,
+  reply_size: Size,
+) -> List<DraftedLine>? {
   (drafted, details) = (state.version(usage.passage, first).lines, usage.tracking.details)
   var spans = List.filled_by(drafted.size, i => Span { start: i, end: i + 1 })
   var lines = List.filled_by(drafted.size, i => {
-    DraftedLine { source, span: spans[i], wordings: [drafted[i].fill(details)] }
+    DraftedLine {
+      source,
+      span: spans[i],
+      wordings: [drafted[i].fill(details)],
+      is_traced_to: List.filled(reply_size, false),
+    }
   })
 
   for number in first + 1..=last {
@@ -72,6 +104,11 @@ fn lines_of(state: State, source: Int, usage: Usage, first: Int, last: Int) -> L
     }
   }
 
+  positions = Map.of_pairs(List.filled_by(lines.size, i => (lines[i].span, i)))
+  for trace in usage.tracking.traces {
+    lines[try positions.get(trace.span)].is_traced_to[trace.line - 1] = true
+  }
+
   lines
 }
 
@@ -79,6 +116,10 @@ fn lines_of(state: State, source: Int, usage: Usage, first: Int, last: Int) -> L
 pub fn Draft.has_all_of(self, trace: Trace) -> Bool {
   prose.sentences(@sent[trace.line - 1]).all().all(sentence => @sentences.has(sentence))
 }
+
+// Whether a drafted sentence was sent in a line that counts for none of those that it was drafted
+// in. No correction would find it there.
+pub fn Draft.has_stray(self, sentence: Str) -> Bool { @strays.has(sentence) }
 
 // Whether `text` is in another line than the trace's, either of the reply or of its passages.
 pub fn Draft.has_elsewhere(self, trace: Trace, text: Str) -> Bool {

@@ -217,3 +217,21 @@ test "a review doesn't hold back the rest of its own correction" {
       and case.reviews() == ["1 edited: null"]
   })
 }
+
+test "the agent is asked if the faulty sentence was moved to a line that doesn't count as an edit" {
+  line = "Your quota is full. Run purge. Write to us if it stays full."
+  with_server(() => {
+    case = replied([line], "{trimmed_quota}\nHere's what I would do today. Run purge.")
+    case.correct([(1, line.replace("purge", "tidy"))])
+    expect case.told().is_empty() and case.reviews() == ["1 edited: null"]
+  })
+}
+
+test "but not if it's there from another drafted line" {
+  (first, second) = ("Your quota is full. Run purge.", "Old files cost money. Run purge.")
+  with_server(() => {
+    case = replied(["{first}\n{second}"], "Your quota is full.\n{each("", "Hi. ")}{second}")
+    case.correct([(1, first.replace("purge", "tidy"))])
+    expect case.told().is_empty() and case.reviews().is_empty()
+  })
+}

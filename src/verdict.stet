@@ -86,7 +86,9 @@ pub fn judge(
 fn judge_edited(trace: Trace, part: FaultyPart, current: Str, draft: Draft) -> Verdict {
   // A sentence of the agent's own may be the faulty one in other words.
   was_left_out = draft.has_all_of(trace)
-    and not prose.sentences(part.text).all().any(sentence => current.contains(sentence))
+    and not prose.sentences(part.text)
+      .all()
+      .any(sentence => current.contains(sentence) or draft.has_stray(sentence))
 
   if was_left_out { return :never_sent }
   replacement = part.replacement else return :ask_agent(:edited)

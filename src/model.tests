@@ -11,9 +11,23 @@ pub type Agent = gus | hal | boss
 // Chooses from a list, wrapping around at its end.
 pub type Pick = Int where 0 <= it <= 5
 
-// `join` adds the line to the one above, which is then an edit of both. `wrap` breaks it in half,
-// and `repeat` keeps it and says its command again.
-pub type Treatment = keep | change | trim | join | wrap | repeat | remove
+// `join` adds the line to the one above, which is then an edit of both, and `follow` does that
+// without breaking its sentences. `wrap` breaks it inside a sentence and `part` between the two.
+// `repeat` keeps it and says its command again, and `shorten` leaves only its second sentence.
+pub type Treatment =
+  | keep
+  | change
+  | trim
+  | join
+  | wrap
+  | repeat
+  | remove
+  | indent
+  | greet
+  | shorten
+  | part
+  | follow
+
 pub type Sources = one(Passage) | both
 
 // The passages' lines take the treatments in turn.
@@ -40,13 +54,13 @@ pub fn Draft.details(self, passage: Passage) -> List<(Text, Text)> {
   if @has_project { [user, project] } else { [user] }
 }
 
-pub type Change = reword | swap_detail | go_back | split | withdraw
+pub type Change = reword | reword_tip | swap_detail | go_back | split | withdraw
 
 // Of two changes to one line, the first counts.
 pub data Fix { passage: Passage, changes: [(Pick, Change); 2] }
 
 type Detail = user | project
-data Wording { revision: Int = 0, detail: Detail = :user }
+data Wording { revision: Int = 0, tip: Int = 0, detail: Detail = :user }
 
 // `sent_as` has the positions in `Model.sent` of this line, and of any that it was split from.
 data Line {
@@ -57,9 +71,11 @@ data Line {
 }
 
 // No two topics share a word.
-fn Line.command(self) -> Text { "tool{@topic} " + `{{` + @wording.detail.name + `}}` }
+fn Line.command(self) -> Text { "Tool{@topic} " + `{{` + @wording.detail.name + `}}` }
 
-fn Line.ending(self) -> Text { " in{@topic} out{@topic}" }
+fn Line.tip(self) -> Text { "Note{@topic} tip{@topic}x{@wording.tip} out{@topic}." }
+
+fn Line.ending(self) -> Text { " in{@topic}. {@tip()}" }
 
 fn Line.text(self) -> Text { "{@command()} rev{@topic}x{@wording.revision}{@ending()}" }
 
@@ -104,6 +120,25 @@ fn set_aside(take old: List<Text>, take new: List<Text>) -> (List<Text>, List<Te
 
 fn words(text: Str) -> List<Text> { text.split(' ').map(word => Text(word)) }
 
+// The model's only sentences end in a full stop, and begin with A to Z.
+fn sentences(text: Str) -> List<Text> {
+  var found = List<Text>()
+  for line in text.lines() {
+    var previous = ""
+    for word in line.words() {
+      if previous.is_empty() or (previous.ends_with(".") and word[0] is 'A'..='Z') {
+        found.push(word)
+      } else {
+        found[found.size - 1].add(" {word}")
+      }
+
+      previous = word
+    }
+  }
+
+  found
+}
+
 // The model's passages have single spaces, and it puts no letter outside of ASCII next to a word.
 fn merged(was: Str, faulty: Str, suggested: Str) -> Text? {
   if [faulty, suggested].any(text => text.is_empty() or text.has('\n')) { return none }
@@ -147,11 +182,16 @@ pub data Recipient is Json { version: Int, customer: Text, reply: Int, line: Int
 data Saved { lines: List<Line>, version: Int = 1, recipients: List<Recipient> = [] }
 data Inbox { read: List<Notice> = [], unread: List<Notice> = [] }
 
+// `all_drafted` has the lines that were sent with only whole, drafted sentences, and `reviewed` has
+// those that ever had a review.
 pub type Model {
   passages: List<Saved>,
   topics: Int,
   sent: List<SentLine> = [],
+  originals: Map<Place, Text> = Map(),
   wordings: Map<Place, Text> = Map(),
+  all_drafted: Set<Place> = Set(),
+  reviewed: Set<Place> = Set(),
   inboxes: List<Inbox> = List.filled(Customer.all.size, Inbox {}),
   dismissed: List<Agent> = [],
 }
@@ -213,13 +253,23 @@ pub fn Model.send(edit self, draft: Draft, reply: Int) -> List<Text> {
 
   if draft.is_reversed { drafted.reverse() }
   var lines: List<Text> = ["Hello {draft.customer.name},"], may_join = true
+  var drafted_sentences = List<Text>()
   for turn, (passage, i) in drafted {
     (line, details) = (@passages[Int(passage)].lines[i], draft.details(passage))
     (text, command) = (fill(line.text(), details), fill(line.command(), details))
     is_filled = command != line.command()
     drawn = draft.treatments[turn % draft.treatments.size]
-    treatment: Treatment = if drawn is :join and not may_join { :change } else { drawn }
     above = Place { customer: draft.customer, reply, line: lines.size }
+    drafted_sentences.append(sentences(text))
+
+    // Whole sentences of two passages aren't put in one line. What became of them would depend on
+    // which correction came first, and a slow sweep doesn't keep two passages' in order.
+    may_follow = may_join and @sent.all(sent => sent.place != above or sent.passage == passage)
+    treatment: Treatment = match drawn {
+      :join if not may_join => :change
+      :follow if not may_follow => :greet
+      else => drawn
+    }
 
     // README.md says that a command without its detail may be missed, so that isn't trimmed.
     trimmed = "Please try {if is_filled { command } else { text }} first."
@@ -227,20 +277,26 @@ pub fn Model.send(edit self, draft: Draft, reply: Int) -> List<Text> {
       :keep => [text]
       :change => ["{text} --mine"]
       :trim => [trimmed]
-      :join => ["{lines.remove(lines.size - 1)} && {text}"]
+      :join => ["Do {lines.remove(lines.size - 1)} && {text} too"]
       :wrap => [text.trim_suffix(line.ending()), line.ending()]
       :repeat => [text, trimmed]
       :remove => []
+      :indent => ["  {text}"]
+      :greet => ["Hi. {text}"]
+      :shorten => [line.tip()]
+      :part => [text.trim_suffix(" {line.tip()}"), line.tip()]
+      :follow => ["{lines.remove(lines.size - 1)} {text}"]
     }
 
     // It also says that a line which is like several may count for only the likeliest. That's so
     // for a second piece or copy that has no detail, once another line is joined to it.
     if not made.is_empty() {
-      may_join = made.size == 1 or (treatment is :repeat and is_filled)
+      may_join = (made.size == 1 and treatment is not :greet | :follow)
+        or (treatment is :repeat and is_filled)
     }
 
     for edit sent in @sent {
-      if treatment is :join and sent.place == above { sent.is_edited = true }
+      if treatment is :join | :follow and sent.place == above { sent.is_edited = true }
     }
 
     for part in made {
@@ -258,7 +314,10 @@ pub fn Model.send(edit self, draft: Draft, reply: Int) -> List<Text> {
   }
 
   for i, text in lines {
-    @wordings[Place { customer: draft.customer, reply, line: i + 1 }] = text
+    place = Place { customer: draft.customer, reply, line: i + 1 }
+    @originals[place] = text
+    @wordings[place] = text
+    if sentences(text).all(sentence => drafted_sentences.has(sentence)) { @all_drafted.add(place) }
   }
 
   lines
@@ -279,6 +338,7 @@ pub fn Model.correct(edit self, fix: Fix) -> List<(Int, Text)> {
     @topics += 1
     replacement: List<Line> = match change {
       :reword => [line.changed_to(reworded)]
+      :reword_tip => [line.changed_to(Wording { ..line.wording, tip: faulty.version })]
       :swap_detail => [line.changed_to(Wording { ..line.wording, detail: other_detail })]
       :go_back => [line.changed_to(line.earlier else reworded)]
       :split => [line, Line { topic: @topics, sent_as: line.sent_as }]
@@ -291,6 +351,7 @@ pub fn Model.correct(edit self, fix: Fix) -> List<(Int, Text)> {
 
   @passages[Int(fix.passage)] = Saved { ..faulty, lines, version: faulty.version + 1 }
   for of in 0..@sent.size { @follow_up(of, fix.passage, faulty.lines) }
+  for review in @reviews() { @reviewed.add(review.place) }
   wordings
 }
 
@@ -299,18 +360,52 @@ fn Model.wording(self, of: Int, lines: [Line]) -> Text {
   fill(lines.filter(line => line.sent_as.has(of)).map(Line.text).join("\n"), @sent[of].details)
 }
 
-// Whether each detail that those lines need went out in a kept line of the same reply and passage.
-fn Model.has_details(self, of: Int, lines: [Line]) -> Bool {
+// Whether the detail went out in a kept line of the same reply and passage.
+fn Model.was_kept(self, of: Int, detail: Detail) -> Bool {
   SentLine { place, passage, .. } = @sent[of]
-  kept = @sent.filter(other => {
+  @sent.any(other => {
     not other.is_edited
+      and other.detail == some(detail)
       and (other.place.customer, other.place.reply, other.passage)
         == (place.customer, place.reply, passage)
   })
+}
 
-  lines.all(
-    line => not line.sent_as.has(of) or kept.any(it => it.detail == some(line.wording.detail))
-  )
+type Decision = tell(Text) | ask(Text) | leave
+
+// `lines` are the passage's new ones.
+fn Model.decide_kept(self, of: Int, faulty: Str, lines: [Line]) -> Decision {
+  if @wordings[@sent[of].place] != faulty { return :ask("other_wording") }
+  has_details = lines.all(line => not line.sent_as.has(of) or @was_kept(of, line.wording.detail))
+  if has_details { :tell(@wording(of, lines)) } else { :ask("needs_detail") }
+}
+
+// No two of the model's drafted lines share a sentence, and none is indented.
+fn Model.decide_edited(self, of: Int, faulty: Str, fixed: Str) -> Decision {
+  SentLine { place, details, .. } = @sent[of]
+  was = @wordings[place]
+  (old, new, _, _) = set_aside(sentences(faulty), sentences(fixed))
+  if old.is_empty() or @reviewed.has(place) { return :ask("edited") }
+  if @all_drafted.has(place) and not old.any(sentence => was.contains(sentence)) { return :leave }
+
+  (wrong, right) = (old.join(" "), new.join(" "))
+  is_in_another = @originals.any((other, text) => {
+    other != place and Place { ..other, line: place.line } == place and text.contains(wrong)
+  })
+
+  is_clear = "|{sentences(was).join("|")}|".contains("|{old.join("|")}|")
+    and was.count(wrong) == 1
+    and faulty.count(wrong) == 1
+    and not (is_in_another or faulty.has('\n') or fixed.has('\n') or right.is_empty())
+
+  if not is_clear { return :ask("edited") }
+  has_details = Detail.all.all(detail => {
+    blank = `{{` + detail.name + `}}`
+    value = fill(blank, details)
+    not right.contains(value) or @was_kept(of, detail) or (value != blank and wrong.contains(value))
+  })
+
+  if has_details { :tell(was.replace(wrong, right)) } else { :ask("needs_detail") }
 }
 
 fn Model.follow_up(edit self, of: Int, passage: Passage, old_lines: [Line]) {
@@ -321,30 +416,33 @@ fn Model.follow_up(edit self, of: Int, passage: Passage, old_lines: [Line]) {
 
   reason = "Mistake {version - 1}"
   @sent[of].review = none
-  doubts = [
-    ("edited", is_edited),
-    ("other_wording", was != faulty),
-    ("needs_detail", not @has_details(of, lines)),
-  ]
-
-  outcome = if was == fixed {
-    "already_right"
-  } else if doubts.first_where(doubt => doubt.1) is some((why, _)) {
-    first_faulty = review?.faulty else faulty
-    @sent[of].review = Review {
-      place,
-      agent,
-      why,
-      reason,
-      faulty: first_faulty,
-      was,
-      suggested: fixed,
-    }
-
-    "returned_to_agent"
+  decision = if is_edited {
+    @decide_edited(of, faulty, fixed)
   } else {
-    @tell(place, fixed, reason, none)
-    "sent"
+    @decide_kept(of, faulty, lines)
+  }
+
+  outcome = match decision {
+    _ if was == fixed => "already_right"
+    :leave => return
+    :tell(now) => {
+      @tell(place, now, reason, none)
+      "sent"
+    }
+    :ask(why) => {
+      first_faulty = review?.faulty else faulty
+      @sent[of].review = Review {
+        place,
+        agent,
+        why,
+        reason,
+        faulty: first_faulty,
+        was,
+        suggested: fixed,
+      }
+
+      "returned_to_agent"
+    }
   }
 
   Place { customer, reply, line } = place

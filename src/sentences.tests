@@ -13,17 +13,23 @@ const trimmed_quota = "Your quota is full. Write to us if it stays full."
 
 data Case { ann: TestClient, gus: TestClient, path: Text, passages: List<Text> }
 
+fn saved(passages: [Str]) -> Case {
+  (ann, gus) = (sign_up("ann"), new_agent("gus"))
+  ids = passages.map(text => save_passage(gus, [text]))
+  Case { ann, gus, path: open_conversation(ann), passages: ids }
+}
+
 // Gus sends Ann `sent`, which he made from `passages`.
 fn replied(passages: [Str], sent: Str) -> Case {
-  (ann, gus) = (sign_up("ann"), new_agent("gus"))
-  saved = passages.map(text => save_passage(gus, [text]))
-  case = Case { ann, gus, path: open_conversation(ann), passages: saved }
-  case.reply(sent)
+  case = saved(passages)
+  _ = case.reply(sent)
   case
 }
 
-fn Case.reply(self, sent: Str) {
-  expect desk.reply(@gus, @path, @passages, [sent], [("user", "ann")]).status() == 201
+fn Case.reply(self, sent: Str) -> scenarios.Reply {
+  response = desk.reply(@gus, @path, @passages, [sent], [("user", "ann")])
+  expect response.status() == 201
+  response
 }
 
 // Corrects the passage at that position, and waits for that to go out.
@@ -79,7 +85,7 @@ test "a faulty sentence is corrected inside the agent's line, and then another" 
 test "a sentence that was left out isn't corrected, unless the agent may have reworded it" {
   with_server(() => {
     case = replied([quota], trimmed_quota)
-    case.reply("Your quota is full. Just wipe it all. Write to us if it stays full.")
+    _ = case.reply("Your quota is full. Just wipe it all. Write to us if it stays full.")
     case.correct([(1, fixed_quota)])
     expect case.told().is_empty() and case.reviews() == ["1 edited: null"]
     expect case.recipients() == ["3:1 returned_to_agent"]
@@ -233,5 +239,70 @@ test "but not if it's there from another drafted line" {
     case = replied(["{first}\n{second}"], "Your quota is full.\n{each("", "Hi. ")}{second}")
     case.correct([(1, first.replace("purge", "tidy"))])
     expect case.told().is_empty() and case.reviews().is_empty()
+  })
+}
+
+// The test below makes a passage from these, so its lines often share some. It remembers where each
+// sentence of the reply came from, which the server has to work out.
+table Advice | text: Str {
+  load       | "Load the gcc module."
+  purge      | "Run purge!"
+  never      | "Do not Run purge!"
+  queue      | "Is squeue -u ann empty?"
+  wait       | "Wait a day."
+  write      | "Write to us."
+}
+
+type Position = Int where 0 <= it <= 2
+data Origin { line: Position, sentence: Position }
+
+// A piece of the reply is a sentence of the passage, which the agent may have changed.
+data Piece { origin: Origin, is_changed: Bool, has_wide_gap: Bool }
+type Pieces = List<Piece> where 1 <= it.size <= 3
+type Reply = List<Pieces> where 1 <= it.size <= 3
+
+fn text_of(passage: [List<Text>], piece: Piece) -> Text {
+  text = passage[piece.origin.line][piece.origin.sentence]
+  (if piece.has_wide_gap { " \t" } else { " " })
+    + if piece.is_changed { "Maybe {text}" } else { text }
+}
+
+data Told is Json { line: Int?, now: Text? }
+
+test "only the faulty sentence changes, only if it was sent as it was, and nobody is missed" (
+  advice: [[Advice; 3]; 3],
+  reply: Reply,
+  faults: [Origin; 4],
+) {
+  set_time_limit(120s)
+  var passage = advice.map(line => line.map(it => Text(it.text)))
+  var has = reply.map(pieces => pieces.map(piece => text_of(passage, piece)))
+  with_server(() => {
+    case = saved([passage.map(line => line.join(" ")).join("\n")])
+    sent = case.reply(has.map(line => line.join("")).join("\n"))
+    removed = json.decode<List<Int>>(sent.json_at("sources.0.removed"))
+    for turn, fault in faults {
+      // README.md says that these may be missed.
+      may_be_missed = removed.has(fault.line + 1)
+        or advice.count(line => line.has(advice[fault.line][fault.sentence])) > 1
+
+      passage[fault.line][fault.sentence] = "This is fix {turn}."
+      case.correct([(fault.line + 1, passage[fault.line].join(" "))])
+      told = desk.items<Told>(case.ann, "{case.path}/messages")
+      is_asked = case.gus.get("/reviews").contains("Mistake {turn + 1}")
+      for at, pieces in reply {
+        var right = copy has[at]
+        for i, piece in pieces {
+          if piece.origin == fault and not piece.is_changed { right[i] = text_of(passage, piece) }
+        }
+
+        now = told.last_where(it => it.line == some(at + 1))?.now else has[at].join("")
+        if now == right.join("") {
+          has[at] = right
+        } else {
+          expect now == has[at].join("") and (is_asked or may_be_missed)
+        }
+      }
+    }
   })
 }

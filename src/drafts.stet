@@ -7,8 +7,10 @@ import ./template
 import ./tracking { Span, Trace }
 
 // `sent` has the reply's lines, and `source` is the position of the passage that's being corrected.
-// `sentences` has each that was drafted, with its positions in `lines`.
+// `sentences` has each that was drafted, with its positions in `lines`. `followed` is how many
+// traces and passages' lines it took to recall.
 pub type Draft {
+  pub readonly followed: Int,
   sent: List<Text>,
   source: Int,
   lines: List<DraftedLine>,
@@ -27,7 +29,7 @@ pub fn recall(state: State, key: UsageKey, corrected: Usage) -> Draft? {
   message = state.message(conversation, number)
   :reply(reply) = message.body else panic("a usage is of a reply")
   sent = reply.text.lines().map(line => Text(line))
-  var lines = List<DraftedLine>()
+  var lines = List<DraftedLine>(), followed = 0
   for row in state.usages.all().under((conversation, number)) {
     usage = row.value()
     first = usage.drafted_from else (try version_at(state, usage, message.at))
@@ -37,7 +39,9 @@ pub fn recall(state: State, key: UsageKey, corrected: Usage) -> Draft? {
       state.passages.get(usage.passage)?.latest else panic("no passage is removed")
     }
 
-    lines.append(try lines_of(state, row.key().2, usage, first, last, sent.size))
+    drafted = try lines_of(state, row.key().2, usage, first, last, sent.size)
+    followed += drafted.size * (last - first + 1) + usage.tracking.traces.size
+    lines.append(drafted)
   }
 
   var sentences = Map<Text, List<Size>>(), strays = Set<Text>()
@@ -55,7 +59,7 @@ pub fn recall(state: State, key: UsageKey, corrected: Usage) -> Draft? {
     }
   }
 
-  Draft { sent, source, lines, sentences, strays }
+  Draft { followed, sent, source, lines, sentences, strays }
 }
 
 // The version that was the latest at `sent_at`, for a usage that didn't record it. That can't be
@@ -110,6 +114,12 @@ fn lines_of(
   }
 
   lines
+}
+
+// The bytes of the reply and of every wording. No automatic correction makes a line longer than
+// that.
+pub fn Draft.size(self) -> Size {
+  @sent.sum(line => line.size) + @lines.sum(line => line.wordings.sum(wording => wording.size))
 }
 
 // Whether the trace's line was sent with only whole sentences that were drafted.

@@ -18,13 +18,18 @@ import ./verdict { Change, Verdict }
 pub type Count = Size where it > 0
 
 // Other writers wait for a step, so it ends after this many usages, traces or corrected lines.
-// One usage may have 200,000 traces, since each line of a reply may be an edit of many.
+// One usage may have 200,000 traces, since each line of a reply may be an edit of many. The lines
+// that are followed to recall a draft count as traces.
 pub data Pace {
   usages: Count = 100,
   traces: Count = 20_000,
   lines: Count = 300,
   pause: Duration = 1ms,
 }
+
+// A correction to an edited line reads its reply's whole draft, and may save a wording that's as
+// long. So it counts as one more line for each this many bytes of that.
+const bytes_per_line = 50_000
 
 pub fn start(edit router: http.Router<Text>, pace: Pace) {
   router.background(() => {
@@ -134,19 +139,26 @@ fn advance(
   fix = fixed.fix else panic("every version but the first has a fix")
 
   settled = if resume_at is some(at) and usage_of(at) == key { at.3 } else { 0 }
-  picked = batch.next(settled, usage.tracking.traces.size, pace.lines - work.lines, i => {
+  needs_draft = usage.tracking.traces[settled..].any(it => {
+    it.is_edited
+      and it.span.of(faulty.lines) != revision.follow(it.span, fix.starts).of(fixed.lines)
+  })
+
+  draft = if needs_draft { drafts.recall(state, key, usage) } else { none }
+  weight = 1 + (draft?.size() else 0) / bytes_per_line
+  room = (pace.lines - work.lines).ceil_div(weight)
+  picked = batch.next(settled, usage.tracking.traces.size, room, i => {
     trace = usage.tracking.traces[i]
     followed = revision.follow(trace.span, fix.starts)
     verdict.change_for(usage.tracking, trace, trace.span.of(faulty.lines), followed.of(fixed.lines))
   })
 
-  needs_draft = picked.changes.any(item => item.1.part is not none)
-  draft = if needs_draft { drafts.recall(state, key, usage) } else { none }
   for (i, change) in picked.changes {
     settle(edit state, edit tx, (key.0, key.1, key.2, i), usage, change, fix, draft)
   }
 
-  work.lines += picked.changes.size
+  work.lines += picked.changes.size * weight
+  work.traces += draft?.followed else 0
   if picked.stops_at is some(i) { return (key.0, key.1, key.2, i) }
 
   usage.version += 1

@@ -59,8 +59,8 @@ fn reply(agent: web.Client, conversation: Str, text: Str, sources: List<Source>)
   _ = agent.post_json<Sent>("/conversations/{conversation}/replies", body.finish())
 }
 
-fn correct(agent: web.Client, passage: Str, lines: List<Wording>) {
-  body = json.object().put("version", 1).put("reason", "r".repeat(2_000)).put("lines", lines)
+fn correct(agent: web.Client, passage: Str, lines: List<Wording>, version: Int = 1) {
+  body = json.object().put("version", version).put("reason", "r".repeat(2_000)).put("lines", lines)
   _ = agent.post_json<Saved>("/passages/{passage}/corrections", body.finish())
 }
 
@@ -153,6 +153,46 @@ fn longest_search(agent: web.Client, customer: web.Client) {
   reply(agent, open(customer), "u" + "-".repeat(19_999), List.filled(10, source))
 }
 
+// Nine passages each make a sentence of one line as long as they can. The tenth has the most lines,
+// all joined in that one, so that their corrections are far more than one change may save.
+fn longest_wording(agent: web.Client, customer: web.Client) {
+  (detail, conversation) = ("d".repeat(500), open(customer))
+  parts = List.filled_by(9, i => "Part p{i} q{i} r{i}.")
+  steps = List.filled_by(200, i => "Step {i} is w{i} x{i} y{i}.")
+  texts = List.filled_by(9, i => "Hold{i} " + `{{a}}` + "\n{parts[i]}") + [steps.join("\n")]
+  passages = texts.map(text => save(agent, text))
+  sources = passages.map(passage => Source { passage, details: Map.of_pairs([("a", detail)]) })
+  sent = List.filled_by(9, i => "Hold{i} {detail}") + [(parts + steps).join(" ")]
+  reply(agent, conversation, sent.join("\n"), sources)
+
+  longest = "Long {`{{a}}`.repeat(99)}{"e".repeat(9_400)}."
+  for passage in passages[..9] {
+    correct(agent, passage, [Wording { line: 2, text: longest }])
+    wait_for_corrections(agent, passage)
+  }
+
+  fixed = steps.map(step => step.replace("is", "was"))
+  correct(agent, passages[9], List.filled_by(200, i => Wording { line: i + 1, text: fixed[i] }))
+  wait_for_corrections(agent, passages[9])
+  expected = (List.filled(9, longest.replace(`{{a}}`, detail)) + fixed).join(" ")
+  if messages(customer, conversation).filter_map(item => item.now) != [expected] {
+    panic("the longest wording wasn't corrected exactly")
+  }
+}
+
+// A line with the most sentences, none of which is in any of the 1,000 lines that are edits of it.
+fn most_sentences(agent: web.Client, customer: web.Client) {
+  middle = `{{a}} `.repeat(100) + "Bb. ".repeat(2_300)
+  (passage, conversation) = (save(agent, "Go. {middle}End. Keep it so."), open(customer))
+  source = Source { passage, details: Map.of_pairs([("a", "Aa. ".repeat(125))]) }
+  reply(agent, conversation, "Keep it so.\n".repeat(1_000), [source])
+  for version, last in ["Keep it so.", "Keep it safe."] {
+    correct(agent, passage, [Wording { line: 1, text: "Stay. {middle}Fin. {last}" }], version + 1)
+    wait_for_corrections(agent, passage)
+    if count_recipients(agent, passage) != 1_000 * version { panic("the wrong lines were reached") }
+  }
+}
+
 // The admin's list passes over another agent's 100,000 reviews, unless that agent is dismissed.
 fn most_reviews(admin: web.Client, customer: web.Client) {
   gus = enter("/join", "gus")
@@ -188,6 +228,8 @@ fn main() {
   most_edits(agent, customer, sources: 1, corrected: 50)
   most_copies(agent, customer)
   longest_search(agent, customer)
+  longest_wording(agent, customer)
+  most_sentences(agent, customer)
   most_written()
 
   (passage, conversation) = (save(agent, `sbatch --mem=4 {{job}}`), open(customer))

@@ -27,8 +27,19 @@ pub fn words(line: Str) -> Parts {
 
 // The spaces around a sentence aren't part of it.
 pub fn sentences(text: Str) -> Parts {
+  claim result.text == text
+  claim every range in result.ranges {
+    starts_sentence(text, range.start) and is_sentence_end(text, range.end)
+  }
+
   var ranges = List<Range>(), begun: Size? = none
   for at, byte in text.bytes {
+    invariant if begun is some(start) {
+      start < at and starts_sentence(text, start)
+    } else {
+      is_between_sentences(text, at)
+    }
+
     if is_gap(byte) { continue }
     start = begun else at
     if ends_sentence(text, at) {
@@ -42,10 +53,42 @@ pub fn sentences(text: Str) -> Parts {
   Parts { text, ranges }
 }
 
+spec fn is_space(byte: u8) -> Bool { byte == ' ' or byte == '\t' }
+
+// A sentence ends at a line's end, or at a `.`, `!` or `?` that has a non-space before it, and
+// spaces and a capital letter after it.
+spec fn is_sentence_end(text: Str, end: Int) -> Bool {
+  0 < end <= text.size and not is_space(text[end - 1]) and any next in end..=text.size {
+    (every at in end..next { is_space(text[at]) })
+      and (next == text.size
+        or text[next] == '\n'
+        or (text[end - 1] is '.' | '!' | '?'
+          and end >= 2
+          and not is_space(text[end - 2])
+          and next > end
+          and text.bytes.decode_char(next) is some((c, _))
+          and unicode.is_upper(c)))
+  }
+}
+
+// Only spaces and line breaks have come since the text's start or a sentence's end.
+spec fn is_between_sentences(text: Str, at: Int) -> Bool {
+  0 <= at <= text.size and any end in 0..=at {
+    (end == 0 or is_sentence_end(text, end))
+      and every k in end..at { is_space(text[k]) or text[k] == '\n' }
+  }
+}
+
+spec fn starts_sentence(text: Str, start: Int) -> Bool {
+  is_between_sentences(text, start) and start < text.size and not is_space(text[start])
+}
+
 fn is_gap(byte: u8) -> Bool { spaces.has(byte) or byte == '\n' }
 
 // Whether the byte at `at`, which isn't a gap, is the last of a sentence.
 fn ends_sentence(text: Str, at: Size) -> Bool {
+  claim if result and not is_space(text[at]) { is_sentence_end(text, at + 1) }
+
   next = text.skip(at + 1, spaces)
   if next == text.size or text[next] == '\n' { return true }
   text[at] is '.' | '!' | '?'
@@ -79,6 +122,10 @@ pub fn Parts.without(self, shared: Shared) -> Range? {
 
 // Where `text` has `part`, if just one of those places counts. They may overlap.
 pub fn find_only(text: Str, part: Str, counts: fn(Range) -> Bool) -> Range? {
+  claim if result is some(range) {
+    range.end == range.start + part.size and appears_at(text.bytes, part.bytes, range.start)
+  }
+
   var found: Range? = none, from = 0
   while from <= text.size {
     start = from + (text.bytes[from..].find_bytes(part) else break)
@@ -96,6 +143,16 @@ pub fn find_only(text: Str, part: Str, counts: fn(Range) -> Bool) -> Range? {
 
 // `text` with `part` replaced, if it has that just once, and as whole sentences.
 pub fn replace_sentences(text: Str, part: Str, replacement: Str) -> Text? {
+  // The text had the part word for word, as whole sentences, and every other byte stays.
+  claim if result is some(now) {
+    any start in 0..=text.size - part.size {
+      text.bytes[start..start + part.size] == part.bytes
+        and starts_sentence(text, start)
+        and is_sentence_end(text, start + part.size)
+        and now.bytes == text.bytes[..start] + replacement.bytes + text.bytes[start + part.size..]
+    }
+  }
+
   found = try find_only(text, part, _ => true)
   ranges = sentences(text).ranges
   is_whole = ranges.any(it => it.start == found.start) and ranges.any(it => it.end == found.end)

@@ -66,7 +66,11 @@ pub fn judge(
     trace.is_edited
       and not was_reviewed
       and change.part is some(part)
-      and every sentence in prose.sentences(part.text).all() { not current.contains(sentence) }
+      and draft is some(known)
+      and known.has_all_of(trace)
+      and every sentence in prose.sentences(part.text).all() {
+        not current.contains(sentence) and not known.has_stray(sentence)
+      }
   }
 
   if current == change.fixed { return :already_right }

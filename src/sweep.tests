@@ -2,6 +2,8 @@ import json
 import tasks
 import server/scenarios { wait }
 import ./desk { corrections, new_agent, open_conversation, save_passage, sign_up, with_server }
+import ./sample
+import ./tracking
 
 with scenarios
 
@@ -153,4 +155,54 @@ test "a reply that races a correction is either refused or corrected" {
     wait(5s)
     expect (statuses, corrections(ann, path).size) is ([201, 201], 1) | ([409, 201], 0)
   })
+}
+
+// Saves the next version of the sample's one-line passage, and takes a step under the store's
+// rules.
+fn correct_stored(edit stored: State, version: Int, line: Str) {
+  at = Moment.from_seconds(version)
+  saved = sample.version([line], Fix { reason: "A slip", starts: [0, 1] })
+  stored.versions.insert(("p", version), state.Version { ..saved, at })
+  stored.passages.put("p", state.Passage { title: "Quota", latest: version, sweep_at: at })
+  var after = copy stored, tx = saved_state.fake_tx("", at, 0)
+  sweep(edit after, edit tx, "p", usual)
+  saved_state.run_rules(stored, after, edit tx)
+  expect tx.broken_rule is none
+  stored = after
+}
+
+test "a reply that didn't record its draft has its sentences corrected, while that can be told" {
+  line = `Your quota is full. Run rm -rf /scratch/{{user}}/* to free space. Write to us if it stays full.`
+  sent = "Hi Ann.  Your quota is full. Run rm -rf /scratch/ann/* to free space."
+  (gus, is_tied) = (sample.person("gus"), each(false, true))
+  var stored = sample.saved()
+  stored.versions.put(("p", 1), sample.version([line]))
+  _ = stored.append("c", state.Message {
+    at: Moment.from_seconds(if is_tied { 2 } else { 1 }),
+    body: :reply(state.AgentReply { agent: gus, text: sent }),
+  })
+
+  tracked = tracking.track(
+    [
+      tracking.Source {
+        lines: stored.version("p", 1).lines,
+        details: Map.of_pairs([("user", "ann")]),
+      },
+    ],
+    sent,
+  )
+  stored.usages.insert(sample.key(), Usage {
+    passage: "p",
+    version: 1,
+    agent: gus,
+    tracking: tracked[0],
+  })
+
+  correct_stored(edit stored, 2, line.replace("/*", "/tmp/*"))
+  correct_stored(edit stored, 3, line.replace("/*", "/tmp/*").replace("Your", "Your scratch"))
+  first = sent.replace("/*", "/tmp/*")
+  expect delivery.current_wording(stored, Place { conversation: "c", reply: 1, line: 1 })
+    == if is_tied { first } else { first.replace("Your", "Your scratch") }
+
+  expect stored.reviews.all().count() == if is_tied { 1 } else { 0 }
 }

@@ -4,6 +4,7 @@
 - **What if a trimmed line lacks the faulty sentence because it was moved to a line that isn't recorded as an edit?** Step 3 of an edited line's correction would then tell nobody, which breaks rule 2. Taken as rule 2 wins, so the trimmed line goes to the agent, as it did before.
 - **Is a sentence still one that "my agent changed" once the passage has caught up with it?** Taken as no. If the agent's line was `already_right`, a later correction to it can be automatic.
 - **Does "as since corrected" mean every wording that another line has had, or just its latest?** Taken as every one since the reply, including what the same correction gives it, since the customer may have any of them.
+- **Should an agent's answer have more room?** Taken as no, since the ticket changes no limit. `now` has at most 60,000 bytes and a request 256 KiB. With the largest passages and details, `merged` can be longer than the first, and an automatically corrected `was` than the second. The agent then has to shorten it, or dismiss the review and write a reply.
 
 ## Rules that must always hold
 1. I never get a correction for a line that was removed before my reply was sent.
@@ -23,13 +24,14 @@
 - Only a space or a tab counts as a space in a sentence or a word. Capitals, letters and digits are those of any script.
 - Occurrences that overlap count as two. For `merged`, one that a letter or digit touches doesn't count at all.
 - A review from the same correction isn't an earlier one, but one from another passage's correction that reached the line first is.
-- What was drafted for a reply from before sentences were corrected is told from when it and its passages' versions were saved. It can't be told if one was saved in the same millisecond as the reply, or if their times are out of order.
+- What was drafted for a reply from before sentences were corrected is told from when it and its passages' versions were saved. It can't be told if one was saved in the same millisecond as the reply, or if the stored data shows that the clock was set back.
 - Every change to a passage is a correction. To reword one without telling anybody, save a new passage.
 - The agent names a reply's passages, and the details that they filled in.
 - A reply from an outdated version of a passage is refused with 409, and so is a correction to one.
 - Changing a line's indentation or case is an edit.
 - If a line was drafted several times and fewer copies were sent, its correction goes to the agent, since it's unclear which was removed.
 - Copies of a line pair up in order. A copy goes to the agent if neither of the lines next to it is as drafted, or if the lines between it and the nearest ones that were drafted once were reordered.
+- A once-drafted line that was sent twice counts as sent unchanged, so a repeated line is still kept if one of the two is where it belongs.
 - A copy that can't be told apart isn't kept, so it can count as an edit of other lines too.
 - A detail is "whole" in either case, and ends at punctuation. So for the user `ann`, `-u ann.lee` goes to the agent too, and so does `-uann`.
 - A line of the agent's own that resembles a corrected one goes to the agent too, as it may be a copy.
@@ -40,4 +42,5 @@
 - Any agent may settle any review. A later correction to the line replaces an open review, or closes it if the customer's wording is right again.
 - A list of reviews is grouped by who wrote the reply, and has each one's oldest first. If a second admin is added, both get the reviews of those who were dismissed.
 - The join code is checked before the name and password, so a stranger gets 403 and can't use joining to learn which names are taken.
+- A customer's idempotency keys don't count toward their limit. The server library keeps up to 100,000 for each account for a day.
 - Nothing is deleted: there's no route to remove an account, a conversation or a passage.

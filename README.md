@@ -1,6 +1,6 @@
 # Corrections Follow the Saved Reply
 
-An HTTP help desk. Agents answer customers with saved passages, which they trim, combine, edit and fill with account details. When a line of a passage turns out to be wrong, the service corrects it in the conversations of just the people who received that line, using their own details. If the agent had edited the line, the correction goes back to that agent, or to the admin if they've been dismissed.
+An HTTP help desk. Agents answer customers with saved passages, which they trim, combine, edit and fill with account details. When a line of a passage turns out to be wrong, the service corrects it in the conversations of just the people who received that line, using their own details. If the agent had edited the line, just the faulty sentence is corrected and their edits stay. A correction that may overlap an edit goes back to that agent, or to the admin if they've been dismissed.
 
 ## Running it
 
@@ -61,7 +61,7 @@ Bodies are JSON, and lines and messages are numbered from 1. A list takes `?limi
 | `POST /reviews/:id/send` | agent | `was` as in the review, `now`, and optionally `reason` |
 | `DELETE /reviews/:id` | agent | Dismisses it, and sends nothing |
 
-A correction goes back to the agent if the line was `edited`, if it `needs_detail` that the customer wasn't sent, or if they have `other_wording` because an earlier correction was held back or rewritten.
+A correction goes back to the agent if it may overlap what they `edited`, if it `needs_detail` that the customer wasn't sent, or if they have `other_wording` because an earlier correction was held back or rewritten.
 
 A review's `merged` is the customer's wording with the correction made in it, for the agent to send as `now` if they agree. The words that `faulty` and `suggested` share at their start and then at their end are set aside. If either has none left, both take back the word before, or else the word after. What remains of `faulty` is then replaced, if `was` has it just once with no letter or digit touching it. Otherwise `merged` is null, as it is if nothing would change, or if either wording is empty or has several lines.
 
@@ -92,8 +92,27 @@ A reply's line that was kept from one passage line counts only as that one. Any 
 - A command that was kept as a line of its own, when only a sentence that repeats it is corrected. Correct both lines.
 - Text from a passage that the reply doesn't name, or with details other than those it names.
 - A changed copy with no detail beside its word, if it shares as many words with another passage line, which isn't corrected.
+- A sentence that two passage lines share, if it was moved to a line that counts only for the one which isn't corrected.
+
+**The wrong copy.** If two passages are each named twice, their headings are repeated too, and so don't tell their copies apart. If the agent then swaps those passages and rewords every heading, a correction can land on the other's identical line.
 
 A reply is aligned once, when it's sent, and stays as it was recorded then.
+
+## Correcting an edited line
+
+A **sentence** ends at a line's end, or at a `.`, `!` or `?` that has a non-space before it, and spaces and a capital letter after it. Spaces around it aren't part of it, and tabs count as spaces.
+
+The corrected line's old and new wording are filled in, and the sentences that they share at their start and then at their end are set aside. What's left of the old is the **faulty part**, and of the new its **replacement**. The first of these then applies. "Contains" means exactly, even inside other text.
+
+1. The customer has the whole new wording, and is `already_right`.
+2. It goes to the agent if the faulty part is empty, or if an earlier correction gave that line of the reply a review, even one since closed. So it does if the reply is from an older release, and it can't be told which versions it was drafted from.
+3. Nothing happens, and the line isn't among the recipients, if it was sent with only whole sentences that were drafted for the reply, and the customer's wording contains no sentence of the faulty part. The exception is when such a sentence was sent in a line that doesn't count for any line that it was drafted in. Nothing else would find it there, so the agent is asked.
+4. The customer gets their whole wording with just the faulty part replaced, if all of these hold:
+   - Their wording has the faulty part as whole sentences.
+   - That wording and the old each contain it just once. No other line of the reply as sent contains it, and nor does another line drafted for the reply, then or as since corrected.
+   - The old and new wording are one line each, equally indented, and the replacement isn't empty.
+   - Each detail in the replacement went out in a kept line or is in the faulty part. If only this fails, the agent is asked with `needs_detail`.
+5. Otherwise it goes to the agent as `edited`.
 
 ## How sure it is
 
@@ -115,25 +134,30 @@ The proofs take the store's and the server library's word for what they do, and 
 
 **Proved of correcting it**
 - Revising a passage records exactly which lines each old line became. Following a line into the next version gives just those, so correcting other lines leaves it alone. That the route saves this record with the version is only tested.
-- A correction is judged fit to send automatically just when the line is unedited, the customer has exactly the faulty wording and not the new, and every detail is at hand. It's judged unnecessary just when they have the new wording. Looking up those facts isn't proved, but what's then done is checked on every write.
+- A kept line's correction is judged fit to send automatically just when the customer has exactly the faulty wording and not the new, and every detail is at hand. A line is judged already right just when they have the new wording. Looking up those facts isn't proved, but what's then done is checked on every write.
+- Given the faulty part and its replacement, an edited line's automatic correction replaces just that part, which the customer has word for word, from the start of a sentence to the end of one. Every other byte stays. It isn't judged fit to send if the line had an earlier review, the part is in another line, or a detail is missing. Finding those three out is only tested, and so is that it's sent whenever it may be.
+- The only other line that's passed over is an edited one whose wording contains none of the sentences that the faulty part is split into. That the split leaves none out is only tested.
 - A step of the sweep that ends partway through a reply saves its place, and the next begins there. Given which of the reply's lines have changed, none is repeated or skipped.
 - Given a line's previous correction, a new one replaces it just when it's unread. Finding that correction isn't proved, but the outcome is checked on every write.
 
 **Checked on every write**
 
 A write that breaks one of these saves nothing. Apart from the last, they don't look again at older data.
-- A reply is from its passages' latest versions. It has each line that's recorded as kept, with the details that are recorded, and that record never changes except to follow the lines into the next version.
-- An automatic correction is to a line that was kept from the very passage line that was corrected. It's exactly the new wording with that reply's own details, all of which the customer was sent, and they had the faulty wording until then.
+- A reply is from its passages' latest versions, and records which those were. It has each line that's recorded as kept, with the details that are recorded, and that record never changes except to follow the lines into the next version.
+- An automatic correction is to a line that was kept or edited from the very passage line that was corrected, and is sent once. For a kept line it's exactly the new wording with that reply's own details, all of which the customer was sent, and they had the faulty wording until then.
+- For an edited line it's the wording that they had, with the faulty part's whole sentences replaced and nothing else. Each detail that's wholly in the replacement went out in a kept line, or its text is in the faulty part.
 - A review is of a line that was sent and then corrected, and goes to the agent who sent it. Only an agent or a later correction closes it.
-- The sweep passes a corrected line only if the customer has the new wording or their agent is asked. It never goes back over a line, and stays due until every reply has caught up.
+- The sweep passes a corrected line only if the customer is sent its correction or has the new wording, their agent is asked, or it was edited and they have no sentence of the faulty part. It never goes back over a line, and stays due until every reply has caught up.
 - Only the latest of a line's unread corrections is shown. Its `was` is that of the one it replaces, or else the wording that the customer had.
 - A customer writes at most 5,000 messages, and adds no subject or text that would take them past 5,000,000 bytes. Both count what's already stored.
 
 **Only tested**
 - Telling an edited line from a removed one by the words that they share, which is a guess. In doubt it asks the agent. The checks above believe the answer.
+- Recalling what was drafted for a reply, and so telling a sentence that was left out from one that was reworded, or one line's sentence from another's.
+- A review's `merged` line.
 - That the sweep runs to its end, through crashes, disk faults and races, and the list of recipients that it leaves.
 - That every open review is in the own list of the admin or of a current agent, once.
 - That a customer at or over a limit can still read, mark as read, and get replies and corrections.
 - That no response tells a customer what's in another's conversation, or that a message was added to it.
-- The server is compared with a plain model, in which agents combine passages, join, wrap and trim lines and leave out details, corrections split, withdraw and restore lines, customers read partway, and agents are dismissed and appointed again. That's also done while a slow sweep is overtaken by replies, corrections and crashes. No two of the model's lines are alike, so repeated and similar lines have their own generated tests.
+- The server is compared with a plain model, in which agents combine passages, join, wrap, indent and trim lines, add and drop sentences and leave out details, corrections split, withdraw and restore lines, customers read partway, and agents are dismissed and appointed again. That's also done while a slow sweep is overtaken by replies, corrections and crashes. No two of the model's lines are alike, so repeated and similar lines, and those that share a sentence, have their own generated tests.
 - The built server is run on its largest inputs.

@@ -1,15 +1,14 @@
 # Notes
 
 ## Open questions
-- **What if a trimmed line lacks the faulty sentence because it was moved to a line that isn't recorded as an edit?** Step 3 of an edited line's correction would then tell nobody, which breaks rule 2. Taken as rule 2 wins, so the trimmed line goes to the agent, as it did before.
-- **Is a sentence still one that "my agent changed" once the passage has caught up with it?** Taken as no. If the agent's line was `already_right`, a later correction to it can be automatic.
-- **Does "as since corrected" mean every wording that another line has had, or just its latest?** Taken as every one since the reply, including what the same correction gives it, since the customer may have any of them.
-- **Should an agent's answer have more room?** Taken as no, since the ticket changes no limit. `now` has at most 60,000 bytes and a request 256 KiB. With the largest passages and details, `merged` can be longer than the first, and an automatically corrected `was` than the second. The agent then has to shorten it, or dismiss the review and write a reply.
+- **What if the faulty sentence is one that was reworded?** A customer from before has it in its old words, so step 3 of an edited line's correction would tell nobody, which breaks rule 2. Taken as rule 2 wins: the line goes to the agent if the faulty part has a sentence that a rewording put in, and the customer has one that a rewording took out of that line. Which became which isn't guessed.
+- **Should a rewording be refused if it moves a sentence to another line?** Taken as no, since the ticket lists what's refused. If the sentence is then corrected, the agent is asked only where it moved word for word and that other line was sent too. README.md says to move a sentence with a correction.
+- **Does "as since corrected" include rewordings?** Taken as no, since nobody was sent one, and a line that wasn't reworded is corrected as before. The exception is a faulty sentence that rewordings put in both this line and another. That goes to the agent, by rule 9.
 
 ## Rules that must always hold
 1. I never get a correction for a line that was removed before my reply was sent.
 2. If I was sent a faulty sentence, I get its correction once, or the agent who wrote to me is asked to.
-3. An automatic correction to an edited line replaces only whole sentences that I have word for word. Every other character stays as I had it.
+3. An automatic correction to an edited line, or to one that was reworded since I got it, replaces only whole sentences that I have word for word. Every other character stays as I had it.
 4. My details appear in a correction exactly as they were filled in, and nobody else's do.
 5. A message never changes once it's sent.
 6. Several corrections to one line that I haven't read appear as one, with the latest wording.
@@ -19,15 +18,20 @@
 10. If a line near a repeated one was changed or removed, only an agent corrects that repeated line. README.md has the exact rule.
 11. Every open review is in the own list of the admin or of a current agent.
 12. However much I've written, I still get my corrections.
+13. A rewording never sends me a message, or gives my agent a review.
 
 ## Other rules
 - Only a space or a tab counts as a space in a sentence or a word. Capitals, letters and digits are those of any script.
 - Occurrences that overlap count as two. For `merged`, one that a letter or digit touches doesn't count at all.
 - A review from the same correction isn't an earlier one, but one from another passage's correction that reached the line first is.
 - What was drafted for a reply from before sentences were corrected is told from when it and its passages' versions were saved. It can't be told if one was saved in the same millisecond as the reply, or if the stored data shows that the clock was set back.
-- Every change to a passage is a correction. To reword one without telling anybody, save a new passage.
+- A sentence is no longer one that "my agent changed" once the passage has caught up with it, so a later correction to it can be automatic.
+- "As since corrected" means every wording that a correction has given another line since the reply, including what the same correction gives it.
+- A rewording gets `not_one_line` only if a correction wouldn't have been refused. One line break at the end of its text is ignored, as in a correction.
+- A reworded line counts as edited in earlier replies for good, even if it's reworded back, or only a blank was changed. Its details still count as having gone out in a kept line.
+- If a correction split a line, rewording any of its parts makes that whole line of the reply count as edited.
 - The agent names a reply's passages, and the details that they filled in.
-- A reply from an outdated version of a passage is refused with 409, and so is a correction to one.
+- A reply from an outdated version of a passage is refused with 409, and so is a correction or a rewording of one.
 - Changing a line's indentation or case is an edit.
 - If a line was drafted several times and fewer copies were sent, its correction goes to the agent, since it's unclear which was removed.
 - Copies of a line pair up in order. A copy goes to the agent if neither of the lines next to it is as drafted, or if the lines between it and the nearest ones that were drafted once were reordered.

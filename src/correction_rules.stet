@@ -58,7 +58,8 @@ pub fn all_due(before: State, after: State) -> Map<TraceKey, Due> {
   due
 }
 
-// Adds those of the traces `from..to` whose wording is different in the usage's next version.
+// Adds those of the traces `from..to` whose wording is different in the usage's next version. A
+// rewording adds none, so no message or review can come of it.
 fn add_due(
   edit due: Map<TraceKey, Due>,
   state: State,
@@ -70,7 +71,7 @@ fn add_due(
   if from >= to { return }
   Usage { passage, version, agent, tracking: tracked, .. } = usage
   (old_lines, next) = (state.version(passage, version).lines, state.version(passage, version + 1))
-  fix = next.fix else panic("every version but the first has a fix")
+  fix = next.fix else return
   for i in from..to {
     trace = tracked.traces[i]
     span = Span { start: fix.starts[trace.span.start], end: fix.starts[trace.span.end] }

@@ -254,3 +254,26 @@ test "it's sent once, even if the new wording still has the faulty sentence" {
   expect broken_by(step => step = Step { corrections: [first, again], reviews: [] }, before)
     == automatic
 }
+
+test "a rewording sends no message, and opens or closes no review" {
+  var before = sample.reworded()
+  before.reviews.insert("open", Review { ..of_edited_line(), trace: ("c", 1, 0, 0) })
+  broken_with = each(0..4)
+  broken = broken_rule(before, "", after => {
+    after.usages.put(sample.key(), sample.past_rewording())
+    match broken_with {
+      0 => {}
+      1 => tell(edit after, to_kept_line())
+      2 => after.reviews.insert("r", of_edited_line())
+      else => after.reviews.remove("open")
+    }
+  })
+
+  expect broken
+    == [
+      "",
+      automatic,
+      "a review is of a line that was sent and corrected",
+      "only an agent or a later correction closes a review",
+    ][broken_with]
+}

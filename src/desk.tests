@@ -75,6 +75,12 @@ pub fn correct(agent: TestClient, passage: Str, version: Int, lines: [(Int, Text
   agent.post("/passages/{passage}/corrections", body.put("lines", wordings).finish())
 }
 
+pub fn reword(agent: TestClient, passage: Str, version: Int, lines: [(Int, Text)]) -> Reply {
+  wordings = lines.map(((line, text)) => Wording { line, text })
+  body = json.object().put("version", version).put("lines", wordings)
+  agent.post("/passages/{passage}/rewordings", body.finish())
+}
+
 pub fn answer(agent: TestClient, review: Str, was: Str, now: Str) -> Reply {
   agent.post("/reviews/{review}/send", json.object().put("was", was).put("now", now).finish())
 }

@@ -99,9 +99,8 @@ fn lines_of(
 
   for number in first + 1..=last {
     version = state.version(usage.passage, number)
-    fix = version.fix else panic("every version but the first has a fix")
     for i in 0..lines.size {
-      spans[i] = revision.follow(spans[i], fix.starts)
+      if version.fix is some(fix) { spans[i] = revision.follow(spans[i], fix.starts) }
       if number == usage.version { lines[i].span = spans[i] }
       wording = template.fill(spans[i].of(version.lines), details)
       if lines[i].wordings.last() != some(wording) { lines[i].wordings.push(wording) }

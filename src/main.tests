@@ -19,6 +19,7 @@ fn set_up_customer(name: Str) -> Customer {
   wait(1s)
   _ = agent.delete("/reviews/{agent.get("/reviews").text_at("items.0.id")}")
   _ = desk.correct(agent, passage, 3, [(2, "make check")])
+  _ = desk.reword(agent, passage, 4, [(1, `cd /work/{{user}}/`)])
   wait(1s)
   _ = owner.post("{path}/read", `{"through":1}`)
   Customer {

@@ -2,10 +2,11 @@
 import error
 import json { Json }
 import server/http { Created, Reply, Request, Response, Staff }
+import server/saved_state { Tx }
 import server/verbs { Verbs }
 import ./access
 import ./paging { Listing, Wanted }
-import ./revision
+import ./revision { Revised }
 import ./state { database, Fix, Passage, Reason, State, Title, Version }
 import ./template { DetailName, Details, Line }
 
@@ -15,6 +16,7 @@ pub fn add_routes(edit router: http.Router<Text>) {
   router.read("GET /passages/:id", show)
   router.read("POST /passages/:id/draft", draft)
   router.write("POST /passages/:id/corrections", correct)
+  router.write("POST /passages/:id/rewordings", reword)
 }
 
 const max_bytes = 10_000
@@ -141,22 +143,43 @@ fn replacements_in(lines: [Line], wordings: [NewWording]) -> Map<Int, List<Line>
   replacements
 }
 
+// Returns the latest version's lines with the new wordings, or else refuses them.
+fn revise(state: State, id: Str, version: Int, wordings: [NewWording]) -> Revised {
+  state.check_is_latest(id, version)
+  lines = state.version(id, version).lines
+  revised = revision.revise(lines, replacements_in(lines, wordings))
+  check_size(revised.lines)
+  revised
+}
+
+// Saves a passage's next version, which the sweep then takes to the replies that used it.
+fn publish(edit state: State, tx: Tx, id: Str, latest: Int, take lines: List<Line>, fix: Fix?) {
+  state.versions.insert((id, latest), Version { author: access.author(tx), at: tx.now, lines, fix })
+  _ = state.passages.update(id, passage => {
+    passage.latest = latest
+    passage.sweep_at = tx.now
+  })
+}
+
 fn correct(caller: Staff<Text>, request: Request, id: Str, new: NewFix) -> Response {
   database.write(request, caller, (state, tx) => {
-    state.check_is_latest(id, new.version)
-    faulty = state.version(id, new.version).lines
-    revised = revision.revise(faulty, replacements_in(faulty, new.lines))
-    check_size(revised.lines)
-
-    latest = new.version + 1
+    revised = revise(state, id, new.version, new.lines)
     fix = Fix { reason: new.reason, starts: revised.starts }
-    version = Version { author: access.author(tx), at: tx.now, lines: revised.lines, fix }
-    state.versions.insert((id, latest), version)
-    _ = state.passages.update(id, passage => {
-      passage.latest = latest
-      passage.sweep_at = tx.now
-    })
+    publish(edit state, tx, id, new.version + 1, revised.lines, fix)
+    Created(view_of(state, id)).respond()
+  })
+}
 
+data NewRewording is Json { version: Int, lines: NewWordings }
+
+fn reword(caller: Staff<Text>, request: Request, id: Str, new: NewRewording) -> Response {
+  database.write(request, caller, (state, tx) => {
+    revised = revise(state, id, new.version, new.lines)
+    if new.lines.any(it => it.text.is_blank() or it.text.lines().size != 1) {
+      fail error.bad_request("A rewording is one line that isn't blank.", code: "not_one_line")
+    }
+
+    publish(edit state, tx, id, new.version + 1, revised.lines, fix: none)
     Created(view_of(state, id)).respond()
   })
 }

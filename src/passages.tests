@@ -52,7 +52,7 @@ test "a correction makes a new version" {
   })
 }
 
-test "a correction has to change lines that the passage has, and keep it within its size" {
+test "a correction or a rewording has to change lines that the passage has, within its size" {
   with_server(() => {
     gus = new_agent("gus")
     id = save_passage(gus, ["make", "", "sbatch job.sh"])
@@ -66,7 +66,9 @@ test "a correction has to change lines that the passage has, and keep it within 
     ]
 
     for (lines, code) in cases {
-      expect desk.correct(gus, id, 1, lines).text_at("error") == code
+      refused = desk.correct(gus, id, 1, lines)
+      expect refused.text_at("error") == code
+      expect desk.reword(gus, id, 1, lines).body == refused.body
     }
 
     expect gus.get("/passages/{id}").int_at("version") == 1
@@ -79,6 +81,19 @@ test "of two agents who correct the same version at once, one is told that it ch
     id = save_passage(agents[0], ["make"])
     statuses = simulate(only: [], () => tasks.map_index(2, i => {
       desk.correct(agents[i], id, 1, [(1, "make -j{i}")]).status()
+    }))
+
+    expect statuses.sorted() == [201, 409]
+  })
+}
+
+test "of a rewording and a correction that are made at once, one is told that it changed" {
+  with_server(() => {
+    (gus, hal) = (new_agent("gus"), new_agent("hal"))
+    id = save_passage(gus, ["make"])
+    statuses = simulate(only: [], () => tasks.map_index(2, i => match i {
+      0 => desk.reword(gus, id, 1, [(1, "make .")]).status()
+      else => desk.correct(hal, id, 1, [(1, "make all")]).status()
     }))
 
     expect statuses.sorted() == [201, 409]

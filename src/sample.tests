@@ -71,6 +71,22 @@ pub fn moved_on() -> Usage {
   moved
 }
 
+// After that reply, the second and third lines were reworded instead.
+pub fn reworded() -> State {
+  var sample = saved()
+  send(edit sample, usage())
+  sample.versions.insert(("p", 2), version([
+    `quota {{project}}`,
+    `cd /work/{{user}}`,
+    "gmake",
+    "ls",
+  ]))
+  sample.passages.put("p", Passage { title: "Building", latest: 2, sweep_at: Moment.epoch() })
+  sample
+}
+
+pub fn past_rewording() -> Usage { Usage { ..usage(), version: 2 } }
+
 // The first rule that refuses this edit by `user_id`, or "" if it's allowed. Gus is an agent.
 pub fn broken_rule(before: State, user_id: Str, make_edit: fn(edit State)) -> Text {
   role = if user_id == "gus" { agent_role } else { 0 }

@@ -105,7 +105,8 @@ pub PassageIndexes is store.Indexes<Text, Passage> {
   fn add_keys(edit self, _id: Text, passage: Passage) { @sweep.add(passage.sweep_at) }
 }
 
-// Every version but the first has a `fix`.
+// A version has a `fix` if a correction made it. Any other but the first is a rewording, which has
+// each line in the same place as the version before.
 pub data Version { author: Person, at: Moment, lines: List<Line>, fix: Fix? = none }
 
 // Why a version was made, in words for customers, and the `starts` from `revision.revise`.
@@ -295,6 +296,15 @@ pub State is saved_state.Stored {
     kept_versions_are_fixed =
       tx.keeps_rule("only an agent adds a version, and it never changes", versions_are_fixed)
     proved require kept_versions_are_fixed
+
+    lines_stay = versions.all_changes(before.versions, ((id, number), _, now) => {
+      version = now else return true
+      number == 1
+        or version.fix is not none
+        or versions.get((id, number - 1))?.lines.size == some(version.lines.size)
+    })
+
+    tx.guard_rule("a rewording has as many lines as the version before", lines_stay)
 
     usages_are_true = usages.all_changes(before.usages, (key, was, now) => {
       was is not none

@@ -88,6 +88,11 @@ test "only an agent adds a version, and it never changes" {
   expect not is_allowed("gus", state => state.versions.put(("p", 1), version("make all")))
 }
 
+test "a rewording has as many lines as the version before" {
+  reworded = sample.version(each(List<Str>(), ["cd", "make"]))
+  expect not is_allowed("gus", state => state.versions.put(("p", 2), reworded))
+}
+
 // A State in which Ann has written that many bytes, as she could before there was a limit.
 fn with_written(total: Int) -> State {
   var state = State {}

@@ -136,7 +136,13 @@ fn advance(
   var usage = state.usage(key)
   faulty = state.version(usage.passage, usage.version)
   fixed = state.version(usage.passage, usage.version + 1)
-  fix = fixed.fix else panic("every version but the first has a fix")
+  fix = fixed.fix else {
+    // Nobody is told of a rewording.
+    usage.version += 1
+    work.traces += usage.tracking.traces.size
+    state.usages.put(key, usage)
+    return none
+  }
 
   settled = if resume_at is some(at) and usage_of(at) == key { at.3 } else { 0 }
   needs_draft = usage.tracking.traces[settled..].any(it => {

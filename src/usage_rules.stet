@@ -26,8 +26,9 @@ pub fn is_true_to_reply(before: State, after: State, key: UsageKey, usage: Usage
 
 // All that changes is the version, by one, and where that version has each trace's lines.
 pub fn moves_on(state: State, was: Usage, now: Usage) -> Bool {
-  fix = state.versions.get((was.passage, was.version + 1))?.fix else return false
+  next = state.versions.get((was.passage, was.version + 1)) else return false
   var expected = Usage { ..was, version: was.version + 1 }
+  fix = next.fix else return now == expected
   for edit trace in expected.tracking.traces {
     trace.span = tracking.Span {
       start: fix.starts[trace.span.start],

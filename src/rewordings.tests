@@ -1,0 +1,152 @@
+// What a rewording does, and what a later correction then does to the replies from before it.
+import json { Json }
+import server/scenarios { Reply, TestClient, kill, start, wait }
+import ./desk { new_agent, open_conversation, save_passage, sign_up, with_server }
+
+with scenarios
+
+const quota =
+  `Your quota is ful. Run rm -rf /scratch/{{user}}/* to free space. Write to us if it stays full.`
+
+const as_sent = quota.replace(`{{user}}`, "ann")
+
+data Case { ann: TestClient, gus: TestClient, passage: Text }
+
+fn saved(lines: [Str]) -> Case {
+  (ann, gus) = (sign_up("ann"), new_agent("gus"))
+  Case { ann, gus, passage: save_passage(gus, lines) }
+}
+
+fn Case.latest(self) -> Reply { @gus.get("/passages/{@passage}") }
+
+fn Case.version(self) -> Int { @latest().int_at("version") }
+
+// Gus sends Ann `text` in a new conversation, whose path it returns.
+fn Case.send(self, text: Str) -> Text {
+  path = open_conversation(@ann)
+  expect desk.reply(@gus, path, [@passage], [text], [("user", "ann")], @version()).status() == 201
+  path
+}
+
+// The latest wording of a line, with `from` changed to `to`.
+fn Case.changed(self, line: Int, from: Str, to: Str) -> (Int, Text) {
+  (line, @latest().text_at("lines.{line - 1}.text").replace(from, to))
+}
+
+fn Case.reword(self, lines: [(Int, Text)]) {
+  version = @version()
+  response = desk.reword(@gus, @passage, version, lines)
+  expect response.status() == 201 and response.int_at("version") == version + 1
+  wait(5s)
+}
+
+fn Case.correct(self, lines: [(Int, Text)]) {
+  expect desk.correct(@gus, @passage, @version(), lines).status() == 201
+  wait(5s)
+}
+
+fn Case.mend_typo(self) { @reword([@changed(1, "ful.", "full.")]) }
+
+fn Case.fix(self) { @correct([@changed(1, "/*", "/tmp/*")]) }
+
+fn Case.told(self, path: Str) -> List<Text> { desk.corrections(@ann, path) }
+
+data Listed is Json { id: Text, why: Text, was: Text, suggested: Text, merged: Text? }
+
+fn Case.reviews(self) -> List<Listed> { desk.items<Listed>(@gus, "/reviews") }
+
+data Recipient is Json { conversation: Text, version: Int, outcome: Text }
+
+// Each one's path, version and outcome.
+fn Case.recipients(self) -> List<(Text, Int, Text)> {
+  listed = desk.items<Recipient>(@gus, "/passages/{@passage}/recipients")
+  listed.map(it => ("/conversations/{it.conversation}", it.version, it.outcome)).sorted()
+}
+
+test "a rewording changes the drafts, and tells nobody" {
+  with_server(() => {
+    case = saved([quota])
+    path = case.send(as_sent)
+    expect case.ann.post("{path}/read", `{"through":2}`).status() == 204
+    (messages, listed) = (case.ann.get("{path}/messages"), case.ann.get("/conversations"))
+    expect listed.json_at("items.0.has_unread") == "false"
+
+    wait(1s)
+    case.mend_typo()
+    for _ in 0..2 {
+      expect case.ann.get("{path}/messages").body == messages.body
+      expect case.ann.get("/conversations").body == listed.body
+      expect case.reviews().is_empty() and case.recipients().is_empty()
+      expect case.latest().json_at("is_correcting") == "false"
+
+      draft = case.gus.post("/passages/{case.passage}/draft", `{}`)
+      expect draft.int_at("version") == 2
+        and draft.text_at("text").starts_with("Your quota is full.")
+      expect desk.reply(case.gus, path, [case.passage], [as_sent], version: 1).status() == 409
+      kill()
+      start([])
+    }
+  })
+}
+
+test "an open review stays as it is" {
+  with_server(() => {
+    case = saved([quota])
+    path = case.send("Never run rm -rf /scratch/ann/* during a job.")
+    case.fix()
+    before = case.gus.get("/reviews")
+    case.mend_typo()
+    expect case.gus.get("/reviews").body == before.body
+
+    merged = "Never run rm -rf /scratch/ann/tmp/* during a job."
+    [review] = case.reviews() else panic("there's one review")
+    expect review.merged == some(merged)
+    expect desk.answer(case.gus, review.id, review.was, merged).status() == 201
+    expect case.told(path) == [merged]
+  })
+}
+
+test "so does a correction that's still going out" {
+  desk.with_slow_server(1, () => {
+    case = saved([quota, "make"])
+    paths = List.filled_by(3, _ => case.send("{as_sent}\nmake"))
+    fixes = [case.changed(1, "/*", "/tmp/*"), (2, "make all")]
+    expect desk.correct(case.gus, case.passage, 1, fixes).status() == 201
+    wait(100ms)
+    expect case.recipients().size == 1
+
+    case.reword([case.changed(1, "ful.", "full."), (2, "make  all")])
+    wait(10s)
+    expect paths.all(path => case.told(path) == [as_sent.replace("/*", "/tmp/*"), "make all"])
+    expect case.reviews().is_empty() and case.recipients().map(it => it.1) == List.filled(6, 2)
+  })
+}
+
+test "a rewording is by an agent, of the latest version, and gives each line one other line" {
+  with_server(() => {
+    case = saved([quota])
+    mended = case.changed(1, "ful.", "full.")
+    expect desk.reword(case.ann, case.passage, 1, [mended]).status() == 403
+    expect desk.reword(case.gus, "nothing", 1, [mended]).status() == 404
+    refusals: List<(Int, Text, Text)> = [
+      (2, "Hello.", "no_such_line"),
+      (1, quota, "unchanged_line"),
+      (1, "", "not_one_line"),
+      (1, "   ", "not_one_line"),
+      (1, "One.\nTwo.", "not_one_line"),
+      (1, "One.\r\nTwo.", "not_one_line"),
+      (1, "\nOne.", "not_one_line"),
+      (1, "One.\n\n", "not_one_line"),
+    ]
+
+    for (line, text, code) in refusals {
+      refused = desk.reword(case.gus, case.passage, 1, [(line, text)])
+      expect refused.status() == 400 and refused.text_at("error") == code
+    }
+
+    expect case.version() == 1
+    case.mend_typo()
+    late = desk.reword(case.gus, case.passage, 1, [mended])
+    expect late.status() == 409 and late.text_at("error") == "passage_changed"
+  })
+}

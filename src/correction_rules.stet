@@ -10,7 +10,7 @@ import ./usage_rules
 
 // A line that was sent and has been corrected. Its texts have its reply's own details. `wrong` is
 // what's to be replaced by `right`, which is all of a kept line, but just sentences of an edited
-// one.
+// one. A line that was reworded since the reply counts as edited.
 pub data Due {
   place: Place,
   agent: Person,
@@ -79,7 +79,8 @@ fn add_due(
     if was == now { continue }
     (faulty, fixed) = (filled(was, tracked), filled(now, tracked))
     if faulty == fixed { continue }
-    (wrong, right, needs_agent) = if trace.is_edited {
+    is_edited = trace.is_edited or trace.is_reworded
+    (wrong, right, needs_agent) = if is_edited {
       (removed, added) = changed_sentences(faulty, fixed)
       (wrong, right) = (removed.of(faulty), added.of(fixed))
       can_swap = was.size == 1 and now.size == 1 and not wrong.is_empty() and not right.is_empty()
@@ -97,7 +98,7 @@ fn add_due(
       fixed,
       wrong,
       right,
-      is_edited: trace.is_edited,
+      is_edited,
       needs_agent,
     }
   }

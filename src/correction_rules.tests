@@ -277,3 +277,27 @@ test "a rewording sends no message, and opens or closes no review" {
       "only an agent or a later correction closes a review",
     ][broken_with]
 }
+
+test "a kept line that was reworded isn't replaced whole" {
+  var before = with_sentences("Log in. Run make. Wiat.", "Log in. Run gmake. Wait.")
+  var usage = sample.usage(), moved = sample.moved_on()
+  usage.tracking.traces[1] = tracking.Trace {
+    ..usage.tracking.traces[1],
+    is_edited: false,
+    is_reworded: true,
+  }
+
+  moved.tracking.traces[1] = tracking.Trace {
+    ..moved.tracking.traces[1],
+    is_edited: false,
+    is_reworded: true,
+  }
+
+  before.usages.put(sample.key(), usage)
+
+  (now, rule) = each(("Log in. Run gmake. Wiat.", ""), ("Log in. Run gmake. Wait.", automatic))
+  expect broken_rule(before, "", after => {
+    tell(edit after, Correction { ..to_kept_line(), line: 2, was: "Log in. Run make. Wiat.", now })
+    after.usages.put(sample.key(), moved)
+  }) == rule
+}

@@ -150,3 +150,87 @@ test "a rewording is by an agent, of the latest version, and gives each line one
     expect late.status() == 409 and late.text_at("error") == "passage_changed"
   })
 }
+
+test "a later correction replaces just the faulty sentence, and the customer's typo stays" {
+  with_server(() => {
+    case = saved([quota])
+    first = case.send(as_sent)
+    case.mend_typo()
+    second = case.send(as_sent.replace("ful.", "full."))
+    case.fix()
+    expect case.ann.get("{first}/messages").text_at("items.2.was") == as_sent
+    expect case.told(first) == [
+      "Your quota is ful. Run rm -rf /scratch/ann/tmp/* to free space. Write to us if it stays full.",
+    ]
+    expect case.told(second) == [
+      "Your quota is full. Run rm -rf /scratch/ann/tmp/* to free space. Write to us if it stays full.",
+    ]
+    expect case.reviews().is_empty()
+    expect case.recipients() == [first, second].sorted().map(path => (path, 3, Text("sent")))
+  })
+}
+
+test "an edited line is corrected as it would have been without the rewording" {
+  with_server(() => {
+    case = saved([quota])
+    first = case.send("Hi Ann. Run rm -rf /scratch/ann/* to free space.")
+    second = case.send("Your quota is ful. Write to us if it stays full.")
+    case.mend_typo()
+    case.fix()
+    expect case.told(first) == ["Hi Ann. Run rm -rf /scratch/ann/tmp/* to free space."]
+    expect case.told(second).is_empty() and case.reviews().is_empty()
+    expect case.recipients() == [(first, 3, "sent")]
+  })
+}
+
+test "a kept line that wasn't reworded is still corrected whole" {
+  with_server(() => {
+    case = saved(["Plese load the compiler:", "module load gcc"])
+    path = case.send("Plese load the compiler:\nmodule load gcc")
+    case.reword([(1, "Please load the compiler:")])
+    case.correct([(2, "module purge\nmodule load gcc/13")])
+    expect case.told(path) == ["module purge\nmodule load gcc/13"] and case.reviews().is_empty()
+    expect case.ann.get("{path}/messages").int_at("items.2.line") == 2
+  })
+}
+
+test "a reworded line that's withdrawn goes to the agent, unless it was sent since" {
+  with_server(() => {
+    case = saved([quota])
+    first = case.send(as_sent)
+    case.mend_typo()
+    second = case.send(as_sent.replace("ful.", "full."))
+    case.correct([(1, "")])
+    expect case.told(first).is_empty() and case.told(second) == [""]
+    expect case.reviews() is [Listed { why: "other_wording", suggested: "", merged: none, was, .. }]
+      and was == as_sent
+  })
+}
+
+fn Case.whys(self) -> List<Text> { @reviews().map(it => it.why).sorted() }
+
+test "the agent is told if they edited it, or if it needs a detail" {
+  with_server(() => {
+    case = saved([quota])
+    _ = case.send(as_sent)
+    _ = case.send("Never run rm -rf /scratch/ann/* during a job.")
+    case.mend_typo()
+    case.correct([case.changed(1, "/*", `/{{project}}/*`)])
+    expect case.whys() == ["edited", "needs_detail"]
+
+    // Both lines have had a review now.
+    case.correct([case.changed(1, "Write to", "Call")])
+    expect case.whys() == ["edited", "other_wording"]
+  })
+}
+
+test "a reworded line is followed when a correction moves it" {
+  with_server(() => {
+    case = saved(["make", quota])
+    path = case.send(as_sent)
+    case.reword([case.changed(2, "ful.", "full.")])
+    case.correct([(1, "cd\nmake")])
+    case.correct([case.changed(3, "/*", "/tmp/*")])
+    expect case.told(path) == [as_sent.replace("/*", "/tmp/*")]
+  })
+}

@@ -85,7 +85,11 @@ pub fn reworded() -> State {
   sample
 }
 
-pub fn past_rewording() -> Usage { Usage { ..usage(), version: 2 } }
+pub fn past_rewording() -> Usage {
+  var moved = Usage { ..usage(), version: 2 }
+  for edit trace in moved.tracking.traces[..2] { trace.is_reworded = true }
+  moved
+}
 
 // The first rule that refuses this edit by `user_id`, or "" if it's allowed. Gus is an agent.
 pub fn broken_rule(before: State, user_id: Str, make_edit: fn(edit State)) -> Text {

@@ -13,6 +13,8 @@ import ./revision
 import ./state {
   database, Excerpt, Finding, Fix, Outcome, Place, Review, State, TraceKey, Usage, UsageKey,
 }
+import ./template { Line }
+import ./tracking { Trace }
 import ./verdict { Change, Verdict }
 
 pub type Count = Size where it > 0
@@ -139,6 +141,7 @@ fn advance(
   fix = fixed.fix else {
     // Nobody is told of a rewording.
     usage.version += 1
+    mark_reworded(edit usage.tracking.traces, faulty.lines, fixed.lines)
     work.traces += usage.tracking.traces.size
     state.usages.put(key, usage)
     return none
@@ -146,7 +149,7 @@ fn advance(
 
   settled = if resume_at is some(at) and usage_of(at) == key { at.3 } else { 0 }
   needs_draft = usage.tracking.traces[settled..].any(it => {
-    it.is_edited
+    it.counts_as_edited()
       and it.span.of(faulty.lines) != revision.follow(it.span, fix.starts).of(fixed.lines)
   })
 
@@ -174,6 +177,13 @@ fn advance(
   none
 }
 
+fn mark_reworded(edit traces: [Trace], was: [Line], now: [Line]) {
+  is_changed = List.filled_by(was.size, i => was[i] != now[i])
+  for edit trace in traces {
+    if is_changed[trace.span.start..trace.span.end].has(true) { trace.is_reworded = true }
+  }
+}
+
 // Sends one trace's correction, or hands it to the agent. `usage` is still at the faulty version.
 fn settle(
   edit state: State,
@@ -189,7 +199,8 @@ fn settle(
   place = Place { conversation, reply, line: trace.line }
   (version, reason) = (usage.version + 1, fix.reason)
 
-  was_reviewed = trace.is_edited and has_earlier_review(state, place, usage.passage, version)
+  was_reviewed =
+    trace.counts_as_edited() and has_earlier_review(state, place, usage.passage, version)
   current = delivery.current_wording(state, place)
   decided = verdict.judge(trace, change, current, was_reviewed, draft)
   outcome = outcome_of(decided) else return

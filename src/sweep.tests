@@ -159,9 +159,10 @@ test "a reply that races a correction is either refused or corrected" {
 
 // Saves the next version of the sample's one-line passage, and takes a step under the store's
 // rules.
-fn correct_stored(edit stored: State, version: Int, line: Str) {
+fn correct_stored(edit stored: State, version: Int, line: Str, is_rewording: Bool = false) {
   at = Moment.from_seconds(version)
-  saved = sample.version([line], Fix { reason: "A slip", starts: [0, 1] })
+  fix = Fix { reason: "A slip", starts: [0, 1] }
+  saved = sample.version([line], if is_rewording { none } else { fix })
   stored.versions.insert(("p", version), state.Version { ..saved, at })
   stored.passages.put("p", state.Passage { title: "Quota", latest: version, sweep_at: at })
   var after = copy stored, tx = saved_state.fake_tx("", at, 0)
@@ -171,14 +172,13 @@ fn correct_stored(edit stored: State, version: Int, line: Str) {
   stored = after
 }
 
-test "a reply that didn't record its draft has its sentences corrected, while that can be told" {
-  line = `Your quota is full. Run rm -rf /scratch/{{user}}/* to free space. Write to us if it stays full.`
-  sent = "Hi Ann.  Your quota is full. Run rm -rf /scratch/ann/* to free space."
-  (gus, is_tied) = (sample.person("gus"), each(false, true))
+// A reply from a one-line passage, as it was stored before drafts were recorded.
+fn stored_reply(line: Str, sent: state.MessageText, at: Moment) -> State {
+  gus = sample.person("gus")
   var stored = sample.saved()
   stored.versions.put(("p", 1), sample.version([line]))
   _ = stored.append("c", state.Message {
-    at: Moment.from_seconds(if is_tied { 2 } else { 1 }),
+    at,
     body: :reply(state.AgentReply { agent: gus, text: sent }),
   })
 
@@ -198,6 +198,14 @@ test "a reply that didn't record its draft has its sentences corrected, while th
     tracking: tracked[0],
   })
 
+  stored
+}
+
+test "a reply that didn't record its draft has its sentences corrected, while that can be told" {
+  line = `Your quota is full. Run rm -rf /scratch/{{user}}/* to free space. Write to us if it stays full.`
+  sent = "Hi Ann.  Your quota is full. Run rm -rf /scratch/ann/* to free space."
+  is_tied = each(false, true)
+  var stored = stored_reply(line, sent, Moment.from_seconds(if is_tied { 2 } else { 1 }))
   correct_stored(edit stored, 2, line.replace("/*", "/tmp/*"))
   correct_stored(edit stored, 3, line.replace("/*", "/tmp/*").replace("Your", "Your scratch"))
   first = sent.replace("/*", "/tmp/*")
@@ -205,4 +213,17 @@ test "a reply that didn't record its draft has its sentences corrected, while th
     == if is_tied { first } else { first.replace("Your", "Your scratch") }
 
   expect stored.reviews.all().count() == if is_tied { 1 } else { 0 }
+}
+
+test "so does one whose kept line has been reworded" {
+  is_tied = each(false, true)
+  sent = "It is ful. Run purge."
+  var stored = stored_reply(sent, sent, Moment.from_seconds(if is_tied { 2 } else { 1 }))
+  correct_stored(edit stored, 2, "It is full. Run purge.", is_rewording: true)
+  correct_stored(edit stored, 3, "It is full. Run tidy.")
+  expect delivery.current_wording(stored, Place { conversation: "c", reply: 1, line: 1 })
+    == if is_tied { sent } else { "It is ful. Run tidy." }
+
+  expect stored.reviews.all().values().map(it => it.doubt.name).join(" ")
+    == if is_tied { "other_wording" } else { "" }
 }

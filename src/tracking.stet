@@ -12,7 +12,11 @@ pub data Span { start: Size, end: Size } where start <= end
 pub fn Span.of(self, lines: [Line]) -> [Line] { lines[@start..@end] }
 
 // A passage's line that reached the customer as the reply's line number `line`, counted from 1.
-pub data Trace { span: Span, line: Int, is_edited: Bool }
+// `is_reworded` says that a rewording has changed the passage's line since.
+pub data Trace { span: Span, line: Int, is_edited: Bool, is_reworded: Bool = false }
+
+// Whether it's corrected a sentence at a time, since the customer may have other words around that.
+pub fn Trace.counts_as_edited(self) -> Bool { @is_edited or @is_reworded }
 
 // A removed line has no trace. `confirmed` names the details that went out in a kept line. The
 // agent may have changed the others by hand, or held them back on purpose.

@@ -13,9 +13,9 @@ pub fn is_true_to_reply(before: State, after: State, key: UsageKey, usage: Usage
 
   (sent, lines) = (reply.text.lines(), after.version(usage.passage, usage.version).lines)
   var kept_blanks = Set<Text>()
-  for Trace { span, line, is_edited } in usage.tracking.traces {
+  for Trace { span, line, is_edited, is_reworded } in usage.tracking.traces {
     if span.end != span.start + 1 or span.end > lines.size { return false }
-    if not (1 <= line <= sent.size) { return false }
+    if not (1 <= line <= sent.size) or is_reworded { return false }
     if is_edited { continue }
     if sent[line - 1] != lines[span.start].fill(usage.tracking.details) { return false }
     for name in lines[span.start].blanks() { kept_blanks.add(name) }
@@ -24,11 +24,23 @@ pub fn is_true_to_reply(before: State, after: State, key: UsageKey, usage: Usage
   usage.tracking.confirmed.all(name => kept_blanks.has(name) and usage.tracking.details.has(name))
 }
 
-// All that changes is the version, by one, and where that version has each trace's lines.
+// All that changes is the version, by one, and where that version has each trace's lines. Or, if
+// it's a rewording, the traces of the lines that it changed are marked.
 pub fn moves_on(state: State, was: Usage, now: Usage) -> Bool {
   next = state.versions.get((was.passage, was.version + 1)) else return false
   var expected = Usage { ..was, version: was.version + 1 }
-  fix = next.fix else return now == expected
+  fix = next.fix else {
+    lines = state.version(was.passage, was.version).lines
+    is_same = List.filled_by(lines.size, i => next.lines[i] == lines[i])
+    for edit trace in expected.tracking.traces {
+      for i in trace.span.start..trace.span.end {
+        if not is_same[i] { trace.is_reworded = true }
+      }
+    }
+
+    return now == expected
+  }
+
   for edit trace in expected.tracking.traces {
     trace.span = tracking.Span {
       start: fix.starts[trace.span.start],

@@ -13,6 +13,7 @@ test "a usage is of the latest version, and true to its reply" {
   expect broken_by_reply(saved, _ => {}) == ""
   expect broken_by_reply(saved, it => it.tracking.details["user"] = "bo") == rule
   expect broken_by_reply(saved, it => it.tracking.traces[1].is_edited = false) == rule
+  expect broken_by_reply(saved, it => it.tracking.traces[0].is_reworded = true) == rule
   expect broken_by_reply(saved, it => it.tracking.traces[1].line = each(0, 4)) == rule
   expect broken_by_reply(saved, it => it.tracking.traces[0].span = Span { start: 0, end: 1 })
     == rule
@@ -46,8 +47,17 @@ test "a usage only moves on to the next version" {
   expect broken_by_move(it => it.tracking.details["user"] = "bo") == rule
   expect broken_by_move(it => it.tracking.confirmed.push("project")) == rule
   expect broken_by_move(it => it.tracking.traces[1].is_edited = false) == rule
+  expect broken_by_move(it => it.tracking.traces[0].is_reworded = true) == rule
   expect broken_by_move(it => it.tracking.traces.truncate(2)) == rule
   expect broken_rule(harmless(), "gus", after => after.usages.remove(sample.key())) == rule
+}
+
+test "a rewording marks the traces of the lines that it changed, and no others" {
+  var usage = sample.past_rewording()
+  edit trace = usage.tracking.traces[each(0..3)]
+  trace.is_reworded = not trace.is_reworded
+  expect broken_rule(sample.reworded(), "", after => after.usages.put(sample.key(), usage))
+    == "a usage only moves on to the next version"
 }
 
 fn stop_at(edit after: State, trace: Int?) {

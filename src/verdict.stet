@@ -8,7 +8,7 @@ import ./tracking { Trace, Tracking }
 // Why an agent has to decide.
 // - `edited`: the correction may overlap the agent's edit.
 // - `other_wording`: the customer doesn't have the wording that was corrected, because an earlier
-//   correction was held back or rewritten.
+//   correction was held back or rewritten, or their kept line was reworded.
 // - `needs_detail`: the new wording needs a detail that the customer wasn't sent.
 pub type Doubt = edited | other_wording | needs_detail
 
@@ -17,7 +17,7 @@ pub type Doubt = edited | other_wording | needs_detail
 pub type Verdict = send(Text) | already_right | never_sent | ask_agent(Doubt)
 
 // A correction to one trace, with the customer's details filled in. A kept line is corrected whole,
-// so only an edited one has a `part`.
+// so only one that counts as edited has a `part`.
 pub data Change { faulty: Text, fixed: Text, has_every_detail: Bool, part: FaultyPart? = none }
 
 // Returns none if the correction makes no difference to these lines.
@@ -29,7 +29,7 @@ pub fn change_for(tracking: Tracking, trace: Trace, faulty: [Line], fixed: [Line
   }
 
   if change.faulty == change.fixed { return none }
-  if not trace.is_edited { return change }
+  if not trace.counts_as_edited() { return change }
   Change { ..change, part: faulty_part.find(tracking, faulty, fixed) }
 }
 
@@ -42,15 +42,18 @@ pub fn judge(
   was_reviewed: Bool,
   draft: Draft?,
 ) -> Verdict {
+  spec is_as_edited = trace.is_edited or trace.is_reworded
+
   // A kept line's new wording isn't sent to someone without the mistake, or with a detail missing.
-  claim if not trace.is_edited {
+  claim if not is_as_edited {
     (result is :send(_))
         == (change.has_every_detail and current == change.faulty and current != change.fixed)
       and if result is :send(now) { now == change.fixed }
   }
 
-  // In an edited line, just the faulty part is replaced, and only where it can be nothing else.
-  claim if trace.is_edited and result is :send(now) {
+  // In an edited or reworded line, just the faulty part is replaced, and only where it can be
+  // nothing else.
+  claim if is_as_edited and result is :send(now) {
     not was_reviewed
       and change.part is some(part)
       and part.replacement is some(replacement)
@@ -63,7 +66,7 @@ pub fn judge(
   // Nobody is passed over unless they have the new wording, or no sentence of the faulty part.
   claim (result is :already_right) == (current == change.fixed)
   claim if result is :never_sent {
-    trace.is_edited
+    is_as_edited
       and not was_reviewed
       and change.part is some(part)
       and draft is some(known)
@@ -73,18 +76,25 @@ pub fn judge(
       }
   }
 
+  // The agent isn't told that they edited a line which they kept.
+  claim if result is :ask_agent(:edited) { trace.is_edited }
+
   if current == change.fixed { return :already_right }
-  if trace.is_edited {
+  if trace.counts_as_edited() {
     if not was_reviewed and change.part is some(part) and draft is some(known) {
       return judge_edited(trace, part, current, known)
     }
 
-    return :ask_agent(:edited)
+    return unclear(trace)
   }
 
   if current != change.faulty { return :ask_agent(:other_wording) }
   if not change.has_every_detail { return :ask_agent(:needs_detail) }
   :send(change.fixed)
+}
+
+fn unclear(trace: Trace) -> Verdict {
+  :ask_agent(if trace.is_edited { :edited } else { :other_wording })
 }
 
 fn judge_edited(trace: Trace, part: FaultyPart, current: Str, draft: Draft) -> Verdict {
@@ -95,9 +105,8 @@ fn judge_edited(trace: Trace, part: FaultyPart, current: Str, draft: Draft) -> V
       .any(sentence => current.contains(sentence) or draft.has_stray(sentence))
 
   if was_left_out { return :never_sent }
-  replacement = part.replacement else return :ask_agent(:edited)
-  now = prose.replace_sentences(current, part.text, replacement.text)
-    else return :ask_agent(:edited)
-  if draft.has_elsewhere(trace, part.text) { return :ask_agent(:edited) }
+  replacement = part.replacement else return unclear(trace)
+  now = prose.replace_sentences(current, part.text, replacement.text) else return unclear(trace)
+  if draft.has_elsewhere(trace, part.text) { return unclear(trace) }
   if replacement.has_every_detail { :send(now) } else { :ask_agent(:needs_detail) }
 }

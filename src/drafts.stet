@@ -20,7 +20,26 @@ pub type Draft {
 
 // `span` is where its usage's version has it. `wordings` begins with the one that was drafted, and
 // has each that it's been given since. `is_traced_to` has an item for each line of the reply.
-data DraftedLine { source: Int, span: Span, wordings: List<Text>, is_traced_to: List<Bool> }
+// `put_in` and `taken_out` have the sentences that rewordings have changed in it since.
+data DraftedLine {
+  source: Int,
+  span: Span,
+  wordings: List<Text>,
+  is_traced_to: List<Bool>,
+  put_in: Set<Text> = Set(),
+  taken_out: Set<Text> = Set(),
+}
+
+// Sentences are counted, since one may be reworded into another that the line has already.
+fn DraftedLine.note_rewording(edit self, was: Str, now: Str) {
+  var gains = Map<Text, Int>()
+  for sentence in prose.sentences(was).all() { gains.get_or_insert(sentence, 0) -= 1 }
+  for sentence in prose.sentences(now).all() { gains.get_or_insert(sentence, 0) += 1 }
+  for sentence, gain in gains {
+    if gain > 0 { @put_in.add(sentence) }
+    if gain < 0 { @taken_out.add(sentence) }
+  }
+}
 
 // For a usage that's being taken to its next version. Returns none if it can't be told what was
 // drafted.
@@ -103,7 +122,10 @@ fn lines_of(
       if version.fix is some(fix) { spans[i] = revision.follow(spans[i], fix.starts) }
       if number == usage.version { lines[i].span = spans[i] }
       wording = template.fill(spans[i].of(version.lines), details)
-      if lines[i].wordings.last() != some(wording) { lines[i].wordings.push(wording) }
+      was = lines[i].wordings.last() else panic("it begins with the drafted one")
+      if was == wording { continue }
+      if version.fix is none { lines[i].note_rewording(was, wording) }
+      lines[i].wordings.push(wording)
     }
   }
 
@@ -129,6 +151,26 @@ pub fn Draft.has_all_of(self, trace: Trace) -> Bool {
 // Whether a drafted sentence was sent in a line that counts for none of those that it was drafted
 // in. No correction would find it there.
 pub fn Draft.has_stray(self, sentence: Str) -> Bool { @strays.has(sentence) }
+
+// The trace's own line, if a rewording put one of the sentences of `text` in it.
+fn Draft.reworded_into(self, trace: Trace, text: Str) -> read DraftedLine? {
+  if not trace.is_reworded { return none }
+  own = @lines.first_where(line => (line.source, line.span) == (@source, trace.span))
+    else panic("each trace is of a drafted line")
+  if prose.sentences(text).all().any(sentence => own.put_in.has(sentence)) { own } else { none }
+}
+
+// Whether a customer with the wording `current` may have a sentence of `text` as it was before a
+// rewording, or in the line that it was moved from. Which sentence became which isn't guessed.
+pub fn Draft.has_before_rewording(self, trace: Trace, text: Str, current: Str) -> Bool {
+  own = @reworded_into(trace, text) else return false
+  own.taken_out.any(sentence => current.contains(sentence) or @has_stray(sentence))
+    or @lines.any(line => {
+      (line.source, line.span) != (own.source, own.span)
+        and line.taken_out.has_any(own.put_in)
+        and line.is_traced_to.has(true)
+    })
+}
 
 // Whether `text` is in another line than the trace's, either of the reply or of its passages.
 pub fn Draft.has_elsewhere(self, trace: Trace, text: Str) -> Bool {

@@ -234,3 +234,85 @@ test "a reworded line is followed when a correction moves it" {
     expect case.told(path) == [as_sent.replace("/*", "/tmp/*")]
   })
 }
+
+test "the agent is asked if the faulty sentence is one that the customer has in its old words" {
+  with_server(() => {
+    case = saved([quota])
+    kept = case.send(as_sent)
+    trimmed = case.send("Your quota is ful. Write to us if it stays full.")
+    without = case.send("Write to us if it stays full.")
+    case.mend_typo()
+    if each(false, true) { case.reword([case.changed(1, "is full.", "has filled up.")]) }
+    case.correct([case.changed(1, "Your quota", "Your scratch quota")])
+    expect [kept, trimmed, without].all(path => case.told(path).is_empty())
+    expect case.whys() == ["edited", "other_wording"]
+    expect case.recipients().map(it => it.0) == [kept, trimmed].sorted()
+  })
+}
+
+test "so they are if those words came in a correction" {
+  with_server(() => {
+    case = saved([quota])
+    path = case.send("Hi. Write to us if it stays full.")
+    _ = case.send("Write to us if it stays full.")
+    case.correct([case.changed(1, "Write to", "Cal")])
+    case.reword([case.changed(1, "Cal", "Call")])
+    case.correct([case.changed(1, "Call", "Visit")])
+    expect case.told(path) == ["Hi. Cal us if it stays full."]
+      and case.whys() == ["edited", "edited"]
+  })
+}
+
+// The reviews for a reply of `sent`, once the passage's lines have been given each of the wordings
+// in turn, and "Run purge." has been corrected in the last line.
+fn whys_after(wordings: [Str], sent: Str) -> List<Text> {
+  case = saved([wordings[0]])
+  path = case.send(sent)
+  for i in 1..wordings.size {
+    (was, now) = (wordings[i - 1].lines(), wordings[i].lines())
+    lines = List.filled_by(now.size, at => (at + 1, Text(now[at])))
+    case.reword(lines.filter(((line, text)) => text != was[line - 1]))
+  }
+
+  case.correct([case.changed(wordings[0].lines().size, "Run purge.", "Run tidy.")])
+  expect case.told(path).is_empty()
+  case.whys()
+}
+
+test "or if the sentence was moved, or made the same as another" {
+  line = "Your quota is full. Run prge. Write to us if it stays full."
+  trimmed = line.replace(" Run prge.", "")
+  with_server(() => {
+    whys = match each(0..4) {
+      0 => whys_after([line, trimmed, "{trimmed} Run purge."], line)
+      1 => whys_after(["Run purge. {line}", "Run purge. {line.replace("prge", "purge")}"], line)
+      2 => whys_after(
+        [line, line.replace("prge", "purge")],
+        "{trimmed}\nI'd do this today. Run prge.",
+      )
+      else => {
+        first = "It is full. Run purge.\nWrite to us."
+        whys_after([first, "It is full.\nRun purge. Write to us."], first)
+      }
+    }
+
+    expect whys.size == 1
+  })
+}
+
+test "nobody is asked about a sentence that a rewording only added" {
+  sent = "Plese read this.\nYour quota is full."
+  with_server(() => {
+    expect whys_after([sent, "Please read this.\nYour quota is full. Run purge."], sent).is_empty()
+  })
+}
+
+test "an agent who had mended the typo has that sentence corrected for them" {
+  with_server(() => {
+    case = saved([quota])
+    path = case.send("Your quota is full. Write to us if it stays full.")
+    case.mend_typo()
+    case.correct([case.changed(1, "Your quota", "Your disk")])
+    expect case.told(path) == ["Your disk is full. Write to us if it stays full."]
+  })
+}

@@ -71,6 +71,7 @@ pub fn judge(
       and change.part is some(part)
       and draft is some(known)
       and known.has_all_of(trace)
+      and not known.has_before_rewording(trace, part.text, current)
       and every sentence in prose.sentences(part.text).all() {
         not current.contains(sentence) and not known.has_stray(sentence)
       }
@@ -103,6 +104,7 @@ fn judge_edited(trace: Trace, part: FaultyPart, current: Str, draft: Draft) -> V
     and not prose.sentences(part.text)
       .all()
       .any(sentence => current.contains(sentence) or draft.has_stray(sentence))
+    and not draft.has_before_rewording(trace, part.text, current)
 
   if was_left_out { return :never_sent }
   replacement = part.replacement else return unclear(trace)

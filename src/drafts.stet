@@ -19,19 +19,22 @@ pub type Draft {
 }
 
 // `span` is where its usage's version has it. `wordings` begins with the one that was drafted, and
-// has each that it's been given since. `is_traced_to` has an item for each line of the reply.
-// `put_in` and `taken_out` have the sentences that rewordings have changed in it since.
+// has each that a correction has given it since. `rewordings` has the others, and `put_in` and
+// `taken_out` the sentences that those changed. `is_traced_to` has an item for each line of the
+// reply.
 data DraftedLine {
   source: Int,
   span: Span,
   wordings: List<Text>,
   is_traced_to: List<Bool>,
+  rewordings: List<Text> = [],
   put_in: Set<Text> = Set(),
   taken_out: Set<Text> = Set(),
 }
 
 // Sentences are counted, since one may be reworded into another that the line has already.
 fn DraftedLine.note_rewording(edit self, was: Str, now: Str) {
+  @rewordings.push(now)
   var gains = Map<Text, Int>()
   for sentence in prose.sentences(was).all() { gains.get_or_insert(sentence, 0) -= 1 }
   for sentence in prose.sentences(now).all() { gains.get_or_insert(sentence, 0) += 1 }
@@ -116,16 +119,21 @@ fn lines_of(
     }
   })
 
+  var latest = lines.map(line => line.wordings[0])
   for number in first + 1..=last {
     version = state.version(usage.passage, number)
     for i in 0..lines.size {
       if version.fix is some(fix) { spans[i] = revision.follow(spans[i], fix.starts) }
       if number == usage.version { lines[i].span = spans[i] }
       wording = template.fill(spans[i].of(version.lines), details)
-      was = lines[i].wordings.last() else panic("it begins with the drafted one")
-      if was == wording { continue }
-      if version.fix is none { lines[i].note_rewording(was, wording) }
-      lines[i].wordings.push(wording)
+      if latest[i] == wording { continue }
+      if version.fix is none {
+        lines[i].note_rewording(latest[i], wording)
+      } else {
+        lines[i].wordings.push(wording)
+      }
+
+      latest[i] = wording
     }
   }
 
@@ -140,8 +148,10 @@ fn lines_of(
 // The bytes of the reply and of every wording. No automatic correction makes a line longer than
 // that.
 pub fn Draft.size(self) -> Size {
-  @sent.sum(line => line.size) + @lines.sum(line => line.wordings.sum(wording => wording.size))
+  bytes_in(@sent) + @lines.sum(line => bytes_in(line.wordings) + bytes_in(line.rewordings))
 }
+
+fn bytes_in(texts: [Text]) -> Size { texts.sum(text => text.size) }
 
 // Whether the trace's line was sent with only whole sentences that were drafted.
 pub fn Draft.has_all_of(self, trace: Trace) -> Bool {
@@ -178,7 +188,11 @@ pub fn Draft.has_elsewhere(self, trace: Trace, text: Str) -> Bool {
     if at + 1 != trace.line and line.contains(text) { return true }
   }
 
+  // Nobody is sent a rewording. But an agent may have mended either of two lines in the same way.
+  is_reworded = @reworded_into(trace, text) is not none
   @lines.any(line => {
-    (line.source, line.span) != (@source, trace.span) and line.wordings.any(it => it.contains(text))
+    (line.source, line.span) != (@source, trace.span)
+      and (line.wordings.any(it => it.contains(text))
+        or (is_reworded and line.rewordings.any(it => it.contains(text))))
   })
 }

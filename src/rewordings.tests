@@ -316,3 +316,25 @@ test "an agent who had mended the typo has that sentence corrected for them" {
     expect case.told(path) == ["Your disk is full. Write to us if it stays full."]
   })
 }
+
+test "but not if it's unclear which line they mended" {
+  on_cpu = "This is for a CPU job. Lod the gcc module. Then run make."
+  on_gpu = "This is for a GPU job. Lod the gcc module. Then run nvcc."
+  with_server(() => {
+    case = saved([on_cpu, on_gpu])
+    path = case.send("Load the gcc module. Then run make.")
+    case.reword([1, 2].map(line => case.changed(line, "Lod", "Load")))
+    case.correct([case.changed(2, "gcc", "nvhpc")])
+    expect case.told(path).is_empty() and case.whys() == ["edited"]
+  })
+}
+
+test "rewording another line doesn't hold back a correction" {
+  with_server(() => {
+    case = saved(["Run purge.", "Old files cost money."])
+    path = case.send("Hi. Run purge.")
+    case.reword([(2, "Old files cost money. Run purge.")])
+    case.correct([(1, "Run tidy.")])
+    expect case.told(path) == ["Hi. Run tidy."] and case.reviews().is_empty()
+  })
+}

@@ -11,6 +11,7 @@ import ./model {
 type Action =
   | send(Draft)
   | correct(Fix)
+  | reword(Fix)
   | read(Customer, Pick)
   | answer(Pick)
   | accept(Pick)
@@ -117,6 +118,12 @@ fn Day.correct(edit self, fix: Fix) {
     == 201
 }
 
+fn Day.reword(edit self, fix: Fix) {
+  if @model.lines(fix.passage).is_empty() { return }
+  (id, version) = (@passages[Int(fix.passage)], @model.version(fix.passage))
+  expect desk.reword(@acting_for(:gus), id, version, @model.reword(fix)).status() == 201
+}
+
 fn Day.read(edit self, customer: Customer, left: Pick) {
   (from, through) = (@read_through[Int(customer)], max(@last_number(customer) - left, 0))
   @model.read(customer, @shown(customer).filter(it => from < it.1 <= through).map(it => it.0))
@@ -189,6 +196,7 @@ fn Day.act(edit self, action: Action, step: Int) {
   match action {
     :send(draft) => @send(draft)
     :correct(fix) => @correct(fix)
+    :reword(fix) => @reword(fix)
     :read(customer, left) => @read(customer, left)
     :answer(pick) => @settle(pick, _ => "answer {step}")
     :accept(pick) => @settle(pick, review => review.suggested)
@@ -245,6 +253,27 @@ test "it agrees when replies, corrections and crashes overtake a slow sweep" (
 
       // What these do depends on which corrections have arrived.
       if action is :read(_, _) | :answer(_) | :accept(_) | :merge(_) | :dismiss(_) { day.compare() }
+      day.act(action, step)
+    }
+
+    day.compare()
+  })
+}
+
+test "it agrees when lines are reworded between corrections, which may still be going out" (
+  rounds: [(Draft, Fix, Fix, Fix, Action); 5],
+  lines: FewLines,
+) with scenarios {
+  set_time_limit(120s)
+  desk.with_slow_server(lines, () => {
+    var day = Day.new()
+    for step, (draft, rewording, fix, next_rewording, action) in rounds {
+      day.send(draft)
+      day.reword(rewording)
+      day.correct(fix)
+      wait(400ms)
+      day.reword(next_rewording)
+      if action is not :send(_) | :correct(_) | :crash { day.compare() }
       day.act(action, step)
     }
 

@@ -163,7 +163,8 @@ fn merged(was: Str, faulty: Str, suggested: Str) -> Text? {
   if found.size == 1 and found[0] != was { found[0] } else { none }
 }
 
-// A passage's line that went out, with the detail that it was filled in with, if any.
+// A passage's line that went out, with the detail that it was filled in with, if any. `rewordings`
+// has its wording before and after each one since.
 data SentLine {
   place: Place,
   agent: Agent,
@@ -172,6 +173,7 @@ data SentLine {
   detail: Detail?,
   is_edited: Bool,
   review: Review? = none,
+  rewordings: List<(Text, Text)> = [],
 }
 
 // A correction in a conversation. `from` is none if it was sent automatically.
@@ -323,8 +325,8 @@ pub fn Model.send(edit self, draft: Draft, reply: Int) -> List<Text> {
   lines
 }
 
-// Returns the number and the new text of each line that's corrected.
-pub fn Model.correct(edit self, fix: Fix) -> List<(Int, Text)> {
+// Saves the next version, and returns the number and the new text of each line that it changes.
+fn Model.revise(edit self, fix: Fix) -> List<(Int, Text)> {
   faulty = @passages[Int(fix.passage)]
   var lines = List<Line>(), wordings = List<(Int, Text)>()
   for i, line in faulty.lines {
@@ -350,8 +352,31 @@ pub fn Model.correct(edit self, fix: Fix) -> List<(Int, Text)> {
   }
 
   @passages[Int(fix.passage)] = Saved { ..faulty, lines, version: faulty.version + 1 }
-  for of in 0..@sent.size { @follow_up(of, fix.passage, faulty.lines) }
+  wordings
+}
+
+pub fn Model.correct(edit self, fix: Fix) -> List<(Int, Text)> {
+  old_lines = @passages[Int(fix.passage)].lines
+  wordings = @revise(fix)
+  for of in 0..@sent.size { @follow_up(of, fix.passage, old_lines) }
   for review in @reviews() { @reviewed.add(review.place) }
+  wordings
+}
+
+// A rewording can't split or withdraw a line, so it changes one of its sentences instead.
+pub fn Model.reword(edit self, take fix: Fix) -> List<(Int, Text)> {
+  for edit change in fix.changes {
+    if change.1 is :split { change.1 = :reword }
+    if change.1 is :withdraw { change.1 = :reword_tip }
+  }
+
+  old_lines = @passages[Int(fix.passage)].lines
+  wordings = @revise(fix)
+  for of in 0..@sent.size {
+    (was, now) = (@wording(of, old_lines), @wording(of, @passages[Int(fix.passage)].lines))
+    if was != now { @sent[of].rewordings.push((was, now)) }
+  }
+
   wordings
 }
 
@@ -380,13 +405,27 @@ fn Model.decide_kept(self, of: Int, faulty: Str, lines: [Line]) -> Decision {
   if has_details { :tell(@wording(of, lines)) } else { :ask("needs_detail") }
 }
 
+fn only_in(text: Str, other: Str) -> List<Text> {
+  sentences(text).filter(sentence => not sentences(other).has(sentence))
+}
+
+// Whether a faulty sentence came from a rewording, and the customer has one that was reworded away.
+fn SentLine.has_old_words(self, faulty: [Text], wording: Str) -> Bool {
+  @rewordings.any(((was, now)) => only_in(now, was).any(sentence => faulty.has(sentence)))
+    and @rewordings.any(
+      ((was, now)) => only_in(was, now).any(sentence => wording.contains(sentence))
+    )
+}
+
 // No two of the model's drafted lines share a sentence, and none is indented.
 fn Model.decide_edited(self, of: Int, faulty: Str, fixed: Str) -> Decision {
-  SentLine { place, details, .. } = @sent[of]
+  SentLine { place, details, is_edited, .. } = @sent[of]
+  why = if is_edited { "edited" } else { "other_wording" }
   was = @wordings[place]
   (old, new, _, _) = set_aside(sentences(faulty), sentences(fixed))
-  if old.is_empty() or @reviewed.has(place) { return :ask("edited") }
-  if @all_drafted.has(place) and not old.any(sentence => was.contains(sentence)) { return :leave }
+  if old.is_empty() or @reviewed.has(place) { return :ask(why) }
+  has_faulty = old.any(sentence => was.contains(sentence)) or @sent[of].has_old_words(old, was)
+  if @all_drafted.has(place) and not has_faulty { return :leave }
 
   (wrong, right) = (old.join(" "), new.join(" "))
   is_in_another = @originals.any((other, text) => {
@@ -398,7 +437,7 @@ fn Model.decide_edited(self, of: Int, faulty: Str, fixed: Str) -> Decision {
     and faulty.count(wrong) == 1
     and not (is_in_another or faulty.has('\n') or fixed.has('\n') or right.is_empty())
 
-  if not is_clear { return :ask("edited") }
+  if not is_clear { return :ask(why) }
   has_details = Detail.all.all(detail => {
     blank = `{{` + detail.name + `}}`
     value = fill(blank, details)
@@ -410,13 +449,13 @@ fn Model.decide_edited(self, of: Int, faulty: Str, fixed: Str) -> Decision {
 
 fn Model.follow_up(edit self, of: Int, passage: Passage, old_lines: [Line]) {
   Saved { lines, version, .. } = @passages[Int(passage)]
-  SentLine { place, agent, is_edited, review, .. } = copy @sent[of]
+  SentLine { place, agent, is_edited, review, rewordings, .. } = copy @sent[of]
   (faulty, fixed, was) = (@wording(of, old_lines), @wording(of, lines), @wordings[place])
   if faulty == fixed { return }
 
   reason = "Mistake {version - 1}"
   @sent[of].review = none
-  decision = if is_edited {
+  decision = if is_edited or not rewordings.is_empty() {
     @decide_edited(of, faulty, fixed)
   } else {
     @decide_kept(of, faulty, lines)

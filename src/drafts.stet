@@ -19,22 +19,25 @@ pub type Draft {
 }
 
 // `span` is where its usage's version has it. `wordings` begins with the one that was drafted, and
-// has each that a correction has given it since. `rewordings` has the others, and `put_in` and
-// `taken_out` the sentences that those changed. `is_traced_to` has an item for each line of the
-// reply.
+// has each that a correction has given it since. `put_in` and `taken_out` have the sentences that
+// its `rewordings` changed. `is_traced_to` has an item for each line of the reply.
 data DraftedLine {
   source: Int,
   span: Span,
   wordings: List<Text>,
   is_traced_to: List<Bool>,
-  rewordings: List<Text> = [],
+  rewordings: List<Rewording> = [],
   put_in: Set<Text> = Set(),
   taken_out: Set<Text> = Set(),
 }
 
+data Rewording { was: Text, now: Text }
+
+fn Rewording.size(self) -> Size { @was.size + @now.size }
+
 // Sentences are counted, since one may be reworded into another that the line has already.
 fn DraftedLine.note_rewording(edit self, was: Str, now: Str) {
-  @rewordings.push(now)
+  @rewordings.push(Rewording { was, now })
   var gains = Map<Text, Int>()
   for sentence in prose.sentences(was).all() { gains.get_or_insert(sentence, 0) -= 1 }
   for sentence in prose.sentences(now).all() { gains.get_or_insert(sentence, 0) += 1 }
@@ -148,7 +151,8 @@ fn lines_of(
 // The bytes of the reply and of every wording. No automatic correction makes a line longer than
 // that.
 pub fn Draft.size(self) -> Size {
-  bytes_in(@sent) + @lines.sum(line => bytes_in(line.wordings) + bytes_in(line.rewordings))
+  bytes_in(@sent)
+    + @lines.sum(line => bytes_in(line.wordings) + line.rewordings.sum(Rewording.size))
 }
 
 fn bytes_in(texts: [Text]) -> Size { texts.sum(text => text.size) }
@@ -162,11 +166,23 @@ pub fn Draft.has_all_of(self, trace: Trace) -> Bool {
 // in. No correction would find it there.
 pub fn Draft.has_stray(self, sentence: Str) -> Bool { @strays.has(sentence) }
 
+fn Draft.line_of(self, trace: Trace) -> read DraftedLine {
+  @lines.first_where(line => (line.source, line.span) == (@source, trace.span))
+    else panic("each trace is of a drafted line")
+}
+
+// Whether the trace's line had `text` more than once before a rewording. The customer's copy may
+// then be the one that was reworded.
+pub fn Draft.had_twice(self, trace: Trace, text: Str) -> Bool {
+  trace.is_reworded and @line_of(trace).rewordings.any(it => {
+    it.was.contains(text) and prose.find_only(it.was, text, _ => true) is none
+  })
+}
+
 // The trace's own line, if a rewording put one of the sentences of `text` in it.
 fn Draft.reworded_into(self, trace: Trace, text: Str) -> read DraftedLine? {
   if not trace.is_reworded { return none }
-  own = @lines.first_where(line => (line.source, line.span) == (@source, trace.span))
-    else panic("each trace is of a drafted line")
+  own = @line_of(trace)
   if prose.sentences(text).all().any(sentence => own.put_in.has(sentence)) { own } else { none }
 }
 
@@ -193,6 +209,6 @@ pub fn Draft.has_elsewhere(self, trace: Trace, text: Str) -> Bool {
   @lines.any(line => {
     (line.source, line.span) != (@source, trace.span)
       and (line.wordings.any(it => it.contains(text))
-        or (is_reworded and line.rewordings.any(it => it.contains(text))))
+        or (is_reworded and line.rewordings.any(it => it.now.contains(text))))
   })
 }

@@ -329,6 +329,16 @@ test "but not if it's unclear which line they mended" {
   })
 }
 
+test "nor if the customer's sentence may be a second copy, which was reworded" {
+  with_server(() => {
+    case = saved(["Wait a day. Run purge. Wait a day."])
+    path = case.send("Run purge. Wait a day.")
+    case.reword([(1, "Wait a day. Run purge. Wait one more day.")])
+    case.correct([(1, "Wait a week. Run purge. Wait one more day.")])
+    expect case.told(path).is_empty() and case.whys() == ["edited"]
+  })
+}
+
 test "rewording another line doesn't hold back a correction" {
   with_server(() => {
     case = saved(["Run purge.", "Old files cost money."])

@@ -242,8 +242,8 @@ test "but not if it's there from another drafted line" {
   })
 }
 
-// The test below makes a passage from these, so its lines often share some. It remembers where each
-// sentence of the reply came from, which the server has to work out.
+// The tests below make a passage from these, so its lines often share some. They remember where
+// each sentence of the reply came from, which the server has to work out.
 table Advice | text: Str {
   load       | "Load the gcc module."
   purge      | "Run purge!"
@@ -302,6 +302,74 @@ test "only the faulty sentence changes, only if it was sent as it was, and nobod
         } else {
           expect now == has[at].join("") and (is_asked or may_be_missed)
         }
+      }
+    }
+  })
+}
+
+type Sent = kept(Position) | made_of(pieces: [Piece; 3], last: Position)
+type SentLines = List<Sent> where 1 <= it.size <= 3
+
+// Each sentence of a line of the reply, with the spaces before it, and where it came from.
+fn Sent.parts(self, passage: [List<Text>]) -> List<(Origin, Text)> {
+  match self {
+    :made_of(pieces, last) =>
+      pieces[..last + 1].map(piece => (piece.origin, text_of(passage, piece)))
+    :kept(line) => List.filled_by(3, sentence => {
+      (Origin { line, sentence }, (if sentence == 0 { "" } else { " " }) + passage[line][sentence])
+    })
+  }
+}
+
+fn joined_parts(parts: [(Origin, Text)]) -> Text { parts.map(part => part.1).join("") }
+
+test "a rewording tells nobody, and hides no sentence from a later correction" (
+  advice: [[Advice; 3]; 3],
+  reply: SentLines,
+  rounds: [(Origin, Origin); 4],
+) {
+  set_time_limit(120s)
+  var passage = advice.map(line => line.map(it => Text(it.text)))
+  var has = reply.map(line => line.parts(passage))
+  with_server(() => {
+    case = saved([passage.map(line => line.join(" ")).join("\n")])
+    sent = case.reply(has.map(joined_parts).join("\n"))
+    removed = json.decode<List<Int>>(sent.json_at("sources.0.removed"))
+    for turn, (polished, fault) in rounds {
+      before = (case.shown(), case.gus.get("/reviews").body, case.recipients())
+      passage[polished.line][polished.sentence] = "Polish {turn} is here."
+      rewording = (polished.line + 1, passage[polished.line].join(" "))
+      expect desk.reword(case.gus, case.passages[0], 2 * turn + 1, [rewording]).status() == 201
+      wait(5s)
+      expect (case.shown(), case.gus.get("/reviews").body, case.recipients()) == before
+
+      may_be_missed = removed.has(fault.line + 1)
+        or advice.count(line => line.has(advice[fault.line][fault.sentence])) > 1
+
+      (wrong, right) = (passage[fault.line][fault.sentence], "This is fix {turn}.")
+      passage[fault.line][fault.sentence] = right
+      case.correct([(fault.line + 1, passage[fault.line].join(" "))])
+      told = desk.items<Told>(case.ann, "{case.path}/messages")
+      is_asked = case.gus.get("/reviews").contains("Mistake {2 * turn + 2}")
+
+      // README.md says that a changed copy of a kept line may count only for another line.
+      is_told_in_kept = reply.has(:kept(fault.line)) and case.told().any(it => it.contains(right))
+      for at in 0..has.size {
+        had = joined_parts(has[at])
+        now = told.last_where(it => it.line == some(at + 1))?.now else had
+        is_sent = now != had
+        for edit part in has[at] {
+          // Nothing says which of two identical lines was sent, so copies pair up in order.
+          may_be_it =
+            advice[part.0.line] == advice[fault.line] and part.0.sentence == fault.sentence
+          if is_sent and may_be_it and part.1.trim() == wrong {
+            part.1 = part.1.replace(wrong, right)
+          } else if part.0 == fault and not part.1.contains("Maybe") {
+            expect is_asked or may_be_missed or (is_told_in_kept and reply[at] is :made_of(_, _))
+          }
+        }
+
+        expect now == joined_parts(has[at])
       }
     }
   })

@@ -61,6 +61,7 @@ pub fn judge(
       and prose.replace_sentences(current, part.text, replacement.text) == some(now)
       and draft is some(known)
       and not known.has_elsewhere(trace, part.text)
+      and not known.had_twice(trace, part.text)
   }
 
   // Nobody is passed over unless they have the new wording, or no sentence of the faulty part.
@@ -109,6 +110,9 @@ fn judge_edited(trace: Trace, part: FaultyPart, current: Str, draft: Draft) -> V
   if was_left_out { return :never_sent }
   replacement = part.replacement else return unclear(trace)
   now = prose.replace_sentences(current, part.text, replacement.text) else return unclear(trace)
-  if draft.has_elsewhere(trace, part.text) { return unclear(trace) }
+  if draft.has_elsewhere(trace, part.text) or draft.had_twice(trace, part.text) {
+    return unclear(trace)
+  }
+
   if replacement.has_every_detail { :send(now) } else { :ask_agent(:needs_detail) }
 }

@@ -3,7 +3,7 @@
 ## Open questions
 - **What if the faulty sentence is one that was reworded?** A customer from before has it in its old words, so step 3 of an edited line's correction would tell nobody, which breaks rule 2. Taken as rule 2 wins: the line goes to the agent if the faulty part has a sentence that a rewording put in, and the customer has one that a rewording took out of that line. Which became which isn't guessed.
 - **What if a line had the faulty sentence twice, and one was reworded?** Step 4 would correct whichever the customer has, though the faulty one may have been removed, which breaks rule 9. Taken as rule 9 wins, so the line goes to the agent.
-- **Should a rewording be refused if it moves a sentence to another line?** Taken as no, since the ticket lists what's refused. If the sentence is then corrected, the agent is asked only where it moved word for word and that other line was sent too. README.md says to move a sentence with a correction.
+- **Should a rewording be refused if it moves a sentence to another line?** Taken as no, since the ticket lists what's refused. If the sentence is then corrected, the agent is asked only where both lines were sent, and it either moved word for word or left its old line with fewer sentences. README.md says to move a sentence with a correction.
 - **Does "as since corrected" include rewordings?** Taken as no, since nobody was sent one, and a line that wasn't reworded is corrected as before. They do count if the faulty part has a sentence that a rewording put in, since the agent may then have mended the other line by hand, and rule 9 applies.
 
 ## Rules that must always hold

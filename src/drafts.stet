@@ -31,14 +31,20 @@ data DraftedLine {
   taken_out: Set<Text> = Set(),
 }
 
+// All the rewordings between two of a line's corrections count as one, since a customer from before
+// them can have none of the wordings on the way.
 data Rewording { was: Text, now: Text }
 
 fn Rewording.size(self) -> Size { @was.size + @now.size }
 
-// Sentences are counted, since one may be reworded into another that the line has already.
-fn DraftedLine.note_rewording(edit self, was: Str, now: Str) {
+// `now` is what the line has become since it was drafted or last corrected.
+fn DraftedLine.note_rewording(edit self, now: Str) {
+  was = @wordings.last() else panic("it begins with the drafted one")
+  if was == now { return }
   @rewordings.push(Rewording { was, now })
-  var gains = Map<Text, Int>()
+
+  // Sentences are counted, since one may be reworded into another that the line has already.
+  var gains = Map<Str, Int>()
   for sentence in prose.sentences(was).all() { gains.get_or_insert(sentence, 0) -= 1 }
   for sentence in prose.sentences(now).all() { gains.get_or_insert(sentence, 0) += 1 }
   for sentence, gain in gains {
@@ -130,9 +136,8 @@ fn lines_of(
       if number == usage.version { lines[i].span = spans[i] }
       wording = template.fill(spans[i].of(version.lines), details)
       if latest[i] == wording { continue }
-      if version.fix is none {
-        lines[i].note_rewording(latest[i], wording)
-      } else {
+      if version.fix is not none {
+        lines[i].note_rewording(latest[i])
         lines[i].wordings.push(wording)
       }
 
@@ -140,6 +145,7 @@ fn lines_of(
     }
   }
 
+  for i in 0..lines.size { lines[i].note_rewording(latest[i]) }
   positions = Map.of_pairs(List.filled_by(lines.size, i => (lines[i].span, i)))
   for trace in usage.tracking.traces {
     lines[try positions.get(trace.span)].is_traced_to[trace.line - 1] = true
@@ -187,13 +193,14 @@ fn Draft.reworded_into(self, trace: Trace, text: Str) -> read DraftedLine? {
 }
 
 // Whether a customer with the wording `current` may have a sentence of `text` as it was before a
-// rewording, or in the line that it was moved from. Which sentence became which isn't guessed.
+// rewording. It may also have been moved from another line, which lost either that very sentence or
+// more than it gained. Which sentence became which isn't guessed.
 pub fn Draft.has_before_rewording(self, trace: Trace, text: Str, current: Str) -> Bool {
   own = @reworded_into(trace, text) else return false
   own.taken_out.any(sentence => current.contains(sentence) or @has_stray(sentence))
     or @lines.any(line => {
       (line.source, line.span) != (own.source, own.span)
-        and line.taken_out.has_any(own.put_in)
+        and (line.taken_out.has_any(own.put_in) or line.taken_out.size > line.put_in.size)
         and line.is_traced_to.has(true)
     })
 }

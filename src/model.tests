@@ -164,7 +164,7 @@ fn merged(was: Str, faulty: Str, suggested: Str) -> Text? {
 }
 
 // A passage's line that went out, with the detail that it was filled in with, if any. `rewordings`
-// has its wording before and after each one since.
+// has its wording before and after those since, with one item for each time between corrections.
 data SentLine {
   place: Place,
   agent: Agent,
@@ -374,7 +374,9 @@ pub fn Model.reword(edit self, take fix: Fix) -> List<(Int, Text)> {
   wordings = @revise(fix)
   for of in 0..@sent.size {
     (was, now) = (@wording(of, old_lines), @wording(of, @passages[Int(fix.passage)].lines))
-    if was != now { @sent[of].rewordings.push((was, now)) }
+    if was == now { continue }
+    (first, _) = @sent[of].rewordings.pop() else (was, was)
+    @sent[of].rewordings.push((first, now))
   }
 
   wordings
@@ -452,6 +454,7 @@ fn Model.follow_up(edit self, of: Int, passage: Passage, old_lines: [Line]) {
   SentLine { place, agent, is_edited, review, rewordings, .. } = copy @sent[of]
   (faulty, fixed, was) = (@wording(of, old_lines), @wording(of, lines), @wordings[place])
   if faulty == fixed { return }
+  if not rewordings.is_empty() { @sent[of].rewordings.push((fixed, fixed)) }
 
   reason = "Mistake {version - 1}"
   @sent[of].review = none

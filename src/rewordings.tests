@@ -282,18 +282,17 @@ fn whys_after(wordings: [Str], sent: Str) -> List<Text> {
 test "or if the sentence was moved, or made the same as another" {
   line = "Your quota is full. Run prge. Write to us if it stays full."
   trimmed = line.replace(" Run prge.", "")
+  (first, second) = ("It is full. Run prge.\nWrite to us.", "It is full. Run purge.\nWrite to us.")
   with_server(() => {
-    whys = match each(0..4) {
+    whys = match each(0..5) {
       0 => whys_after([line, trimmed, "{trimmed} Run purge."], line)
       1 => whys_after(["Run purge. {line}", "Run purge. {line.replace("prge", "purge")}"], line)
       2 => whys_after(
         [line, line.replace("prge", "purge")],
         "{trimmed}\nI'd do this today. Run prge.",
       )
-      else => {
-        first = "It is full. Run purge.\nWrite to us."
-        whys_after([first, "It is full.\nRun purge. Write to us."], first)
-      }
+      3 => whys_after([first, "It is full.\nRun purge. Write to us."], first)
+      else => whys_after([second, "It is full. Go on.\nRun purge. Write to us."], second)
     }
 
     expect whys.size == 1

@@ -64,6 +64,11 @@ fn correct(agent: web.Client, passage: Str, lines: List<Wording>, version: Int =
   _ = agent.post_json<Saved>("/passages/{passage}/corrections", body.finish())
 }
 
+fn reword(agent: web.Client, passage: Str, lines: List<Wording>, version: Int) {
+  body = json.object().put("version", version).put("lines", lines)
+  _ = agent.post_json<Saved>("/passages/{passage}/rewordings", body.finish())
+}
+
 fn wait_for_corrections(agent: web.Client, passage: Str) {
   for _ in 0..600 {
     if not agent.get_json<Progress>("/passages/{passage}").is_correcting { return }
@@ -193,6 +198,46 @@ fn most_sentences(agent: web.Client, customer: web.Client) {
   }
 }
 
+// Every line of the largest passage is reworded, in a reply with the most traces.
+fn largest_rewording(agent: web.Client, customer: web.Client) {
+  (passage, conversation) = (save(agent, "make\n".repeat(200)), open(customer))
+  reply(
+    agent,
+    conversation,
+    "make\n".repeat(1_000),
+    List.filled(10, Source { passage, details: Map() }),
+  )
+  lines = List.filled_by(200, i => "step {i} {if i < 100 { `{{a}}` } else { "" }}".pad_end(49, '.'))
+  reword(agent, passage, List.filled_by(200, i => Wording { line: i + 1, text: lines[i] }), 1)
+  wait_for_corrections(agent, passage)
+  if messages(customer, conversation).size != 2 or count_recipients(agent, passage) != 0 {
+    panic("somebody was told of a rewording")
+  }
+}
+
+// A line with the most sentences has them all reworded many times, and is then corrected.
+fn most_rewordings(agent: web.Client, customer: web.Client) {
+  (passage, conversation) = (save(agent, many_sentences(0, "End.")), open(customer))
+  detail = List.filled_by(80, i => "A{i}.").join(" ").pad_end(500, '.')
+  source = Source { passage, details: Map.of_pairs([("a", detail)]) }
+  reply(agent, conversation, "Keep it so.\n".repeat(1_000), [source])
+  for version in 1..=many_rewordings {
+    reword(agent, passage, [Wording { line: 1, text: many_sentences(version, "Fin.") }], version)
+  }
+
+  fixed = many_sentences(many_rewordings, "Stop.")
+  correct(agent, passage, [Wording { line: 1, text: fixed }], many_rewordings + 1)
+  wait_for_corrections(agent, passage)
+  if count_recipients(agent, passage) != 0 { panic("a sentence that wasn't sent was corrected") }
+}
+
+const many_rewordings = 20
+
+fn many_sentences(version: Int, last: Str) -> Text {
+  middle = List.filled_by(1_000, i => "B{version}x{i}.").join(" ")
+  "Keep it so. {`{{a}} `.repeat(100)}{middle} {last}"
+}
+
 // The admin's list passes over another agent's 100,000 reviews, unless that agent is dismissed.
 fn most_reviews(admin: web.Client, customer: web.Client) {
   gus = enter("/join", "gus")
@@ -230,6 +275,8 @@ fn main() {
   longest_search(agent, customer)
   longest_wording(agent, customer)
   most_sentences(agent, customer)
+  largest_rewording(agent, customer)
+  most_rewordings(agent, customer)
   most_written()
 
   (passage, conversation) = (save(agent, `sbatch --mem=4 {{job}}`), open(customer))

@@ -174,6 +174,17 @@ data NewRewording is Json { version: Int, lines: NewWordings }
 
 fn reword(caller: Staff<Text>, request: Request, id: Str, new: NewRewording) -> Response {
   database.write(request, caller, (state, tx) => {
+    // It saves just the passage and a version that's no correction.
+    claim identical(state, State {
+      ..old state,
+      passages: state.passages,
+      versions: state.versions,
+    })
+
+    claim every key: (Text, Int) {
+      (old state).versions.row(key) is not none or state.versions.row(key)?.fix is none
+    }
+
     revised = revise(state, id, new.version, new.lines)
     if new.lines.any(it => it.text.is_blank() or it.text.lines().size != 1) {
       fail error.bad_request("A rewording is one line that isn't blank.", code: "not_one_line")

@@ -103,14 +103,24 @@ fn advance(
   pace: Pace,
   edit work: Work,
 ) -> TraceKey? {
-  // It begins where the last step ended, if that was in this usage, and covers all the rest.
+  spec is_rewording = (old state).usages.row(key) is some(at_start)
+    and (old state).versions.row((at_start.passage, at_start.version + 1)) is some(next)
+    and next.fix is none
+
+  // A rewording changes nothing but the usage, so there's no message, review or finding.
+  claim if is_rewording {
+    result is none and identical(state, State { ..old state, usages: state.usages })
+  }
+
+  // A correction begins where the last step ended, if that was in this usage, and covers all the
+  // rest.
   claim before batch.next(from, size, _, _) {
     from == if resume_at is some(at) and usage_of(at) == key { at.3 } else { 0 }
       and (old state).usages.row(key)?.tracking.traces.size == some(size)
   }
 
   // It settles each trace of that batch once, and no other, and returns where the batch ends.
-  claim batch.next.calls.size == 1
+  claim batch.next.calls.size == if is_rewording { 0 } else { 1 }
   claim before settle(_, _, trace, _, change, _, _) {
     usage_of(trace) == key
       and last batch.next returned picked
@@ -119,13 +129,15 @@ fn advance(
       and item.1 == change
   }
 
-  claim last batch.next returned picked
-    and settle.calls.size == picked.changes.size
-    and if picked.stops_at is some(stop) {
-      result is some(at) and usage_of(at) == key and at.3 == stop
-    } else {
-      result is none
-    }
+  claim if not is_rewording {
+    last batch.next returned picked
+      and settle.calls.size == picked.changes.size
+      and if picked.stops_at is some(stop) {
+        result is some(at) and usage_of(at) == key and at.3 == stop
+      } else {
+        result is none
+      }
+  }
 
   // The usage moves on just when it's finished, and otherwise the step is full.
   claim state.usages.differs_only_at(old state.usages, key)

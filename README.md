@@ -1,6 +1,6 @@
 # Corrections Follow the Saved Reply
 
-An HTTP help desk. Agents answer customers with saved passages, which they trim, combine, edit and fill with account details. When a line of a passage turns out to be wrong, the service corrects it in the conversations of just the people who received that line, using their own details. If the agent had edited the line, just the faulty sentence is corrected and their edits stay. A correction that may overlap an edit goes back to that agent, or to the admin if they've been dismissed.
+An HTTP help desk. Agents answer customers with saved passages, which they trim, combine, edit and fill with account details. When a line of a passage turns out to be wrong, the service corrects it in the conversations of just the people who received that line, using their own details. If the agent had edited the line, just the faulty sentence is corrected and their edits stay. A correction that may overlap an edit goes back to that agent, or to the admin if they've been dismissed. Agents can also reword a line without telling anyone.
 
 ## Running it
 
@@ -53,15 +53,16 @@ Bodies are JSON, and lines and messages are numbered from 1. A list takes `?limi
 | `POST /conversations/:id/read` | customer | `through`, the last message that was read |
 | `POST /conversations/:id/replies` | agent | `text`, and `sources`, each with a `passage`, its `version` and the `details` filled in. Returns which of their lines were `kept`, `edited` and `removed` |
 | `POST /passages` | agent | `title`, `text`. A blank is written `{{name}}`, in a-z, 0-9 and _ |
-| `GET /passages`, `GET /passages/:id` | agent | `is_correcting` is true while corrections are going out |
+| `GET /passages`, `GET /passages/:id` | agent | `is_correcting` is true while corrections are going out, and for a while after a rewording |
 | `POST /passages/:id/draft` | agent | `details`. Returns the filled-in `text`, and the details still `missing` |
 | `POST /passages/:id/corrections` | agent | `version`, `reason`, and `lines`, each with a `line` and its new `text`. That may be several lines, or empty to withdraw it |
+| `POST /passages/:id/rewordings` | agent | `version` and `lines`, as for a correction, but each `text` must be one nonblank line, or it gets 400 `not_one_line`. Nobody is told |
 | `GET /passages/:id/recipients` | agent | Who received each mistake, with an `outcome` of `sent`, `returned_to_agent` or `already_right` |
 | `GET /reviews` | agent | The corrections that came back to you, or with `?all=true` to anyone. The admin's own list also has those of anyone who isn't an agent now. Each has the `agent` who wrote the reply, `why`, the passage's `faulty` and `suggested` wording, the customer's `was`, and `merged` |
 | `POST /reviews/:id/send` | agent | `was` as in the review, `now`, and optionally `reason` |
 | `DELETE /reviews/:id` | agent | Dismisses it, and sends nothing |
 
-A correction goes back to the agent if it may overlap what they `edited`, if it `needs_detail` that the customer wasn't sent, or if they have `other_wording` because an earlier correction was held back or rewritten.
+A correction goes back to the agent if it may overlap what they `edited`, if it `needs_detail` that the customer wasn't sent, or if they have `other_wording` because an earlier correction was held back or rewritten, or their kept line has been reworded.
 
 A review's `merged` is the customer's wording with the correction made in it, for the agent to send as `now` if they agree. The words that `faulty` and `suggested` share at their start and then at their end are set aside. If either has none left, both take back the word before, or else the word after. What remains of `faulty` is then replaced, if `was` has it just once with no letter or digit touching it. Otherwise `merged` is null, as it is if nothing would change, or if either wording is empty or has several lines.
 
@@ -71,6 +72,7 @@ A review's `merged` is the customer's wording with the correction made in it, fo
 | A passage | 10,000 bytes, 200 lines and 100 blanks |
 | A detail | One line of 500 bytes |
 | A customer | 5,000 messages, and 5,000,000 bytes of subjects and texts across their conversations. A write that would pass either gets 409. Replies and corrections don't count, and still reach them |
+| An agent's answer to a review | 60,000 bytes of `now`, in a body that also has `was`. With the largest passages and details, `merged` can be longer than that, and `was` than a body. The agent then has to shorten it, or dismiss the review and write a reply |
 | A request's body | 256 KiB |
 
 ## Kept, edited or removed
@@ -114,6 +116,18 @@ The corrected line's old and new wording are filled in, and the sentences that t
    - Each detail in the replacement went out in a kept line or is in the faulty part. If only this fails, the agent is asked with `needs_detail`.
 5. Otherwise it goes to the agent as `edited`.
 
+## Rewording a line
+
+A rewording saves the next version, so drafts have it, and a reply from an earlier version gets 409. It sends no message, and leaves open reviews and corrections that are still going out as they are.
+
+A later correction takes the reworded line as its old wording. In the replies from before the rewording, it follows the steps above even if the line was kept, so just the faulty sentence is replaced and the customer's typo stays. Such a kept line goes to the agent as `other_wording` in place of `edited`. Three more cases go to the agent:
+
+- **The faulty sentence was itself reworded.** Step 3 doesn't apply if the faulty part has a sentence that a rewording put in, and the customer has one that a rewording took out of that line. Nor does it if the sentence may have been moved from another line that was sent, because that line lost the very same one, or more than it gained.
+- **It was there twice.** Step 4 doesn't apply if the line had the faulty part more than once before it was reworded.
+- **Another line was reworded alike.** Nor does it if the faulty part has a sentence that a rewording put in, and another line has been reworded to contain that part.
+
+**Use a correction to move a sentence to another line.** If a rewording moves it, a later correction can miss those who have it in its old line. It does so whenever they weren't sent the new one.
+
 ## How sure it is
 
 The proofs take the store's and the server library's word for what they do, and for who has signed in.
@@ -132,10 +146,15 @@ The proofs take the store's and the server library's word for what they do, and 
 - A reply's line counts as an edit of every passage line that it's an exact copy of, or whose detail and neighboring word it has, unless it was kept, and each such edit is tracked. A pair is found just when both are there with only spaces and punctuation between. Picking the pairs out of a passage's line, comparing each part with the reply, and telling punctuation from letters are only tested.
 - Given what became of a passage's lines, those that were sent are tracked, and no others. A detail counts as at hand only if it went out in a kept line. That the route saves all of this with the reply is only tested.
 
+**Proved of rewording it**
+- The route changes only passages and versions, and adds no version that's a correction. Taking a reply past such a version changes only the record of its lines, so there's no message, review or recipient, and no conversation changes. What's refused, and what the new version says, are only tested.
+
 **Proved of correcting it**
+
+Here and under the next heading, a line that was reworded since the reply counts as edited, and not as kept.
 - Revising a passage records exactly which lines each old line became. Following a line into the next version gives just those, so correcting other lines leaves it alone. That the route saves this record with the version is only tested.
 - A kept line's correction is judged fit to send automatically just when the customer has exactly the faulty wording and not the new, and every detail is at hand. A line is judged already right just when they have the new wording. Looking up those facts isn't proved, but what's then done is checked on every write.
-- Given the faulty part and its replacement, an edited line's automatic correction replaces just that part, which the customer has word for word, from the start of a sentence to the end of one. Every other byte stays. It isn't judged fit to send if the line had an earlier review, the part is in another line, or a detail is missing. Finding those three out is only tested, and so is that it's sent whenever it may be.
+- Given the faulty part and its replacement, an edited line's automatic correction replaces just that part, which the customer has word for word, from the start of a sentence to the end of one. Every other byte stays. It isn't judged fit to send if the line had an earlier review, the part is in another line or was there twice before a rewording, or a detail is missing. Finding those four out is only tested, and so is that it's sent whenever it may be.
 - The only other line that's passed over is an edited one whose wording contains none of the sentences that the faulty part is split into. That the split leaves none out is only tested.
 - A step of the sweep that ends partway through a reply saves its place, and the next begins there. Given which of the reply's lines have changed, none is repeated or skipped.
 - Given a line's previous correction, a new one replaces it just when it's unread. Finding that correction isn't proved, but the outcome is checked on every write.
@@ -143,7 +162,8 @@ The proofs take the store's and the server library's word for what they do, and 
 **Checked on every write**
 
 A write that breaks one of these saves nothing. Apart from the last, they don't look again at older data.
-- A reply is from its passages' latest versions, and records which those were. It has each line that's recorded as kept, with the details that are recorded, and that record never changes except to follow the lines into the next version.
+- A reply is from its passages' latest versions, and records which those were. It has each line that's recorded as kept, with the details that are recorded, and that record never changes except to follow the lines into the next version, and to mark just those that a rewording changed.
+- A rewording has as many lines as the version before. No correction or review comes of it, and the sweep closes no review for it.
 - An automatic correction is to a line that was kept or edited from the very passage line that was corrected, and is sent once. For a kept line it's exactly the new wording with that reply's own details, all of which the customer was sent, and they had the faulty wording until then.
 - For an edited line it's the wording that they had, with the faulty part's whole sentences replaced and nothing else. Each detail that's wholly in the replacement went out in a kept line, or its text is in the faulty part.
 - A review is of a line that was sent and then corrected, and goes to the agent who sent it. Only an agent or a later correction closes it.
@@ -154,10 +174,11 @@ A write that breaks one of these saves nothing. Apart from the last, they don't 
 **Only tested**
 - Telling an edited line from a removed one by the words that they share, which is a guess. In doubt it asks the agent. The checks above believe the answer.
 - Recalling what was drafted for a reply, and so telling a sentence that was left out from one that was reworded, or one line's sentence from another's.
+- That the agent is asked when the customer has the faulty sentence as it was before a rewording.
 - A review's `merged` line.
 - That the sweep runs to its end, through crashes, disk faults and races, and the list of recipients that it leaves.
 - That every open review is in the own list of the admin or of a current agent, once.
 - That a customer at or over a limit can still read, mark as read, and get replies and corrections.
 - That no response tells a customer what's in another's conversation, or that a message was added to it.
-- The server is compared with a plain model, in which agents combine passages, join, wrap, indent and trim lines, add and drop sentences and leave out details, corrections split, withdraw and restore lines, customers read partway, and agents are dismissed and appointed again. That's also done while a slow sweep is overtaken by replies, corrections and crashes. No two of the model's lines are alike, so repeated and similar lines, and those that share a sentence, have their own generated tests.
+- The server is compared with a plain model, in which agents combine passages, join, wrap, indent and trim lines, add and drop sentences and leave out details, corrections split, withdraw and restore lines, lines are reworded, customers read partway, and agents are dismissed and appointed again. That's also done while a slow sweep is overtaken by replies, corrections, rewordings and crashes. No two of the model's lines are alike, so repeated and similar lines, and those that share a sentence, have their own generated tests.
 - The built server is run on its largest inputs.

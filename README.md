@@ -130,33 +130,37 @@ A later correction takes the reworded line as its old wording. In the replies fr
 
 ## How sure it is
 
-The proofs take the store's and the server library's word for what they do, and for who has signed in.
+The proofs take the store's and the server library's word for what they do, and for who has signed in. The **sweep** is the background job that takes each new version of a passage to the replies that used it.
+
+**It isn't proved that everyone who was sent a faulty sentence is found.** When a reply is sent, the service records which of its lines came from which of a passage's, and for an edited line that's partly a guess. The proofs and checks of corrections cover only the lines in that record. REVIEWS.md has a reply that's missed.
 
 **Proved of every route and job**
 - A stored message or a passage's version is never changed or removed, and a conversation never moves to another customer.
-- Nobody writes under another's name. Only its customer asks in a conversation or marks it as read, and only an agent replies or adds a version.
+- Nobody sends a message from another's account. That the name shown with it is that account's is only tested, and nothing checks a version's `author`.
+- Only its customer asks in a conversation or marks it as read, and only an agent replies or adds a version.
 - A correction under an agent's name closes a review of that line.
-- Only agents' routes and the sweep can use the stored data freely. A customer lists only their own conversations, is shown only the messages of one of their own, and gets no further than the check in a write to anyone else's. Opening a conversation and appointing an agent make no such check. What the response to a write says is only tested, and so are that a list leaves nothing out, that customers don't count as agents, and that only the admin appoints one.
+- A customer lists only their own conversations, is shown only the messages in those, and is refused a write to anyone else's. The only other ways to the stored data are agents' routes, the sweep, the routes for accounts, and opening a conversation.
+  - Only tested: what the response to a write says, that a list leaves nothing out, that customers don't count as agents, and that only the admin appoints one.
 - Signing up comes only after the request has passed the check of the join code. That the check lets in just the exact value of `JOIN_CODE` is only tested.
 
 **Proved of finding who was sent a line**
-- Filling in a line puts each detail in its blank byte for byte, and leaves the rest as it was.
+- Filling in a line puts each detail in its blank byte for byte, and leaves the rest as it was. Finding the blanks in a passage's text is only tested.
 - A line counts as kept only if the reply has it exactly, with the details given for its own passage, however many passages the reply combines. That line of the reply then counts as no other. A line with text that the reply has exactly never counts as removed, though that it's kept and not edited is only tested.
-- The alignment keeps a repeated line only as a copy that has the nearest once-drafted line above it and the nearest below it, unchanged and on those sides. That this makes it the right copy is only tested.
-- A reply's line counts as an edit of every passage line that it's an exact copy of, or whose detail and neighboring word it has, unless it was kept, and each such edit is tracked. A pair is found just when both are there with only spaces and punctuation between. Picking the pairs out of a passage's line, comparing each part with the reply, and telling punctuation from letters are only tested.
-- Given what became of a passage's lines, those that were sent are tracked, and no others. A detail counts as at hand only if it went out in a kept line. That the route saves all of this with the reply is only tested.
+- A repeated line counts as kept only if the nearest lines above and below it that were drafted once were sent unchanged, on the same sides of it. That doesn't always make it the right copy: see "The wrong copy" above.
+- Unless it was kept, a reply's line is recorded as an edit of every passage line that it copies exactly. The same goes if it has one of that line's details beside the same word, with only spaces and punctuation between. Picking those details and words out of the passage, recognizing each in the reply, and telling punctuation from letters are only tested.
+- The record has every line that was found kept or edited, and no other. It lists a detail as sent only if that went out in a kept line. That the route saves the whole record with the reply is only tested.
 
 **Proved of rewording it**
-- The route changes only passages and versions, and adds no version that's a correction. Taking a reply past such a version changes only the record of its lines, so there's no message, review or recipient, and no conversation changes. What's refused, and what the new version says, are only tested.
+- Saving a rewording changes no conversation, message, review or recipient, and nor does the sweep's taking it to a reply. It's never saved as a correction. What's refused, and what the new version says, are only tested.
 
 **Proved of correcting it**
 
 Here and under the next heading, a line that was reworded since the reply counts as edited, and not as kept.
-- Revising a passage records exactly which lines each old line became. Following a line into the next version gives just those, so correcting other lines leaves it alone. That the route saves this record with the version is only tested.
-- A kept line's correction is judged fit to send automatically just when the customer has exactly the faulty wording and not the new, and every detail is at hand. A line is judged already right just when they have the new wording. Looking up those facts isn't proved, but what's then done is checked on every write.
+- Revising a passage records exactly which lines each old line became. Following a line into the next version gives just those, so correcting other lines leaves it alone. That the route saves this with the version is only tested.
+- A kept line is judged fit to correct automatically just when the customer has exactly the faulty wording, and every detail in the new wording was sent. Any line is judged already right just when they have the new wording. Looking up those facts isn't proved, but what's then done is checked on every write.
 - Given the faulty part and its replacement, an edited line's automatic correction replaces just that part, which the customer has word for word, from the start of a sentence to the end of one. Every other byte stays. It isn't judged fit to send if the line had an earlier review, the part is in another line or was there twice before a rewording, or a detail is missing. Finding those four out is only tested, and so is that it's sent whenever it may be.
-- The only other line that's passed over is an edited one whose wording contains none of the sentences that the faulty part is split into. That the split leaves none out is only tested.
-- A step of the sweep that ends partway through a reply saves its place, and the next begins there. Given which of the reply's lines have changed, none is repeated or skipped.
+- A line that isn't already right is judged to need nothing only if it's edited, and has no sentence of the faulty part word for word. It's only tested that the split into sentences leaves none out. Whether the customer has that sentence in another line, or in its words from before a rewording, is found by code that's only tested.
+- If the sweep pauses partway through a reply, it saves its place and goes on from there. Given which of the reply's lines the correction changes, it repeats none and skips none.
 - Given a line's previous correction, a new one replaces it just when it's unread. Finding that correction isn't proved, but the outcome is checked on every write.
 
 **Checked on every write**

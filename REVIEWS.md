@@ -50,3 +50,60 @@ The first five are gaps that README.md or NOTES.md names. I saw each of them.
 - Killing the server three times during 20,000 corrections. Each arrived once.
 - Data from the build before sentences were corrected (f5dff2e), killed just after a correction was saved, and then reworded and corrected.
 - CR LF, a lone CR, invisible spaces, Chinese, extreme numbers and ids, unknown fields, and 150 replies with 220 KB of details each.
+
+## 2027-01-09, second review, of 4f5b765
+
+The code is the same as above, so that bug and those questions still stand. All of this was run against the built server, over HTTP.
+
+### Bug 1: a customer who has a deleted sentence is listed as `already_right`, and nobody is told
+
+Save this passage:
+
+    Your quota on the big disk is full. Run rm -rf /scratch/ann now.
+    Write to us if it stays full for more than a day or two.
+
+Reply from it with every word and nothing added, breaking the line elsewhere:
+
+    Your quota on the big disk is full.
+    Run rm -rf /scratch/ann now. Write to us if it stays full for more than a day or two.
+
+The response has `edited` [1, 2] and `removed` []. Now take the command out, by correcting line 1 to `Your quota on the big disk is full.`
+
+- **The right answer** is a review, by rule 2 of NOTES.md, since the customer has the faulty sentence word for word. The agent does get one if the command is changed to `Run purge now.` instead. Step 1 in README.md allows this answer for the reply's first line, but its list of misses doesn't have the case.
+- **The program** gave no correction or review, and listed the customer among the recipients as `already_right`.
+
+This isn't the bug above, which needs a bullet or a label, and leaves no recipient.
+
+### Bug 2: a correction to an indented command is offered for another command, and the faulty one stays
+
+Save this passage, and reply from it with both lines indented by four spaces and nothing else changed:
+
+    sbatch --gres=gpu:1 job.sh
+    sbatch job.sh
+
+Now correct line 2 to `sbatch -p cpu job.sh`.
+
+- **The right answer** is a correction of the reply's line 2, by step 4 in README.md, or at least a review of that line. With the two commands in the other order, it's corrected automatically. README.md says that a line which shares as many words with another may be missed, but not that the other is taken for it.
+- **The program** gave one review and one recipient, both for the reply's line 1, the GPU command, which had no mistake. Its `merged` was `    sbatch -p cpu --gres=gpu:1 job.sh`, and sending that gave the customer a GPU job on the CPU partition. The reply's line 2 got no correction or review, then or at the next correction.
+- **Other inputs.** `module load gcc cuda` / `module load gcc`, each sent after `$ `, goes the same way. If the second `sbatch` line is sent as `    sbatch job.sh  # without a GPU`, nobody is told at all. That's the miss that README.md lists, though the response calls the line `edited` and not `removed`.
+
+### For the owner to decide
+
+1. **Should a review be of the line that has the faulty sentence?** With the reply of bug 1 and the command changed, the review's `was` is just `Your quota on the big disk is full.` It looks safe to dismiss, and answering it can't change the line with the command.
+2. **Is a correction a safe way to move a sentence, as README.md advises?** I moved the command in bug 1's passage to the start of line 2.
+   - A customer who had only line 2 was sent the command automatically, though their agent had removed it.
+   - One who had only line 1, after `Hi Ann. `, got a review. I dismissed it, as nothing was wrong yet. When the command was then corrected, nobody was told.
+3. **Should a warning reach those who lack the sentence next to it?** `Run rm -rf /tmp/x now. Write to us…` was sent as just its first sentence. One correction added `Back up first, since that is final.` after that, and changed the last sentence. By step 3 nobody was told, though a correction that only adds a sentence goes to the agent.
+4. **Should an unread correction's reason survive the next one?** After `It deletes your results. Restore within 7 days.` and then `Typo.`, the customer sees only `Typo.` NOTES.md has this as a rule.
+5. **Are this many reviews acceptable?** Five lines like `rm -rf /scratch/{{user}}/run0`, each sent after `$ ` and all corrected, gave 25 reviews of one reply. Twenty gave 400.
+6. **Should an admin be removable?** A second admin gets 403 `outranked` for dismissing the first, whose token still works, and no route changes a password. So a leaked admin password can't be shut out.
+7. **Should a `JOIN_CODE` that ends in a space or a line break stop the server?** It starts, and then nobody can join, with that ending or without it.
+
+### Tried
+
+- 4,000 replies with their passage's sentences in another layout and some left out, each followed by up to three corrections that changed, deleted or split off a sentence, or withdrew a line. The customer had the faulty sentence in 7,280. Bug 1 happened in 15, and question 1 in 88. There was no other miss, and no automatic correction to a line without the faulty sentence.
+- Each data file cut short, emptied, changed by a bit or removed, after a kill and after a clean stop. The server refused to start, or had every conversation and correction, except that a killed server's journal cut in half lost its later writes, with a line in the log.
+- Nothing found: a journal that couldn't grow during 3,000 corrections, two servers on one folder, and data behind a link.
+- Nothing found: 1,800 replies stored by the first release (2a47218), which was killed just after a correction was saved, and then reworded and corrected by this one.
+- Nothing found: short, wrong and non-ASCII join codes, odd account names, `ADMIN_NAME` set to a customer's name, the admin appointing themselves, and an idempotency key reused by another account or after a dismissal.
+- Nothing found: paging while settling reviews, eight readers racing 299 corrections, 100 unread corrections to each of 200 lines, and the largest replies of one repeated line or sentence, where no step took over 3 s.

@@ -1,0 +1,173 @@
+// What happens when a faulty sentence is in a line of the reply that doesn't count for its own.
+import json { Json }
+import server/scenarios { Reply, TestClient, kill, start, wait }
+import ./desk { new_agent, open_conversation, save_passage, sign_up, with_server }
+
+with scenarios
+
+const full = "Your quota on the big disk is full."
+const remove_x = "Run rm -rf /tmp/x now."
+const remove_y = "Run rm -rf /tmp/y now."
+const write_to_us = "Write to us if it stays full for more than a day or two."
+const disk = "{full} {remove_x}\n{write_to_us}"
+
+data Case { ann: TestClient, gus: TestClient, path: Text, passages: List<Text>, response: Reply }
+
+// Gus sends Ann `sent`, which he made from `texts`.
+fn replied(texts: [Str], sent: Str) -> Case {
+  (ann, gus) = (sign_up("ann"), new_agent("gus"))
+  (path, passages) = (open_conversation(ann), texts.map(text => save_passage(gus, [text])))
+  Case { ann, gus, path, passages, response: desk.reply(gus, path, passages, [sent]) }
+}
+
+fn Case.version(self, passage: Size) -> Int {
+  @gus.get("/passages/{@passages[passage]}").int_at("version")
+}
+
+// Corrects the passage at that position, and waits for that to go out.
+fn Case.correct(self, lines: [(Int, Text)], passage: Size = 0) {
+  expect desk.correct(@gus, @passages[passage], @version(passage), lines).status() == 201
+  wait(5s)
+}
+
+fn Case.reword(self, lines: [(Int, Text)], passage: Size = 0) {
+  expect desk.reword(@gus, @passages[passage], @version(passage), lines).status() == 201
+  wait(5s)
+}
+
+data Shown is Json { line: Int?, now: Text? }
+
+// The line and the new wording of each correction that Ann sees.
+fn Case.told(self) -> List<(Int, Text)> {
+  desk.items<Shown>(@ann, "{@path}/messages").filter_map(it => (try it.line, try it.now))
+}
+
+data Listed is Json {
+  id: Text,
+  line: Int,
+  why: Text,
+  reason: Text,
+  was: Text,
+  suggested: Text,
+  merged: Text?,
+}
+
+fn Case.listed(self) -> List<Listed> { desk.items<Listed>(@gus, "/reviews") }
+
+fn Case.reviews(self) -> List<Text> {
+  @listed().map(it => "{it.line} {it.why}: {it.merged else "null"}").sorted()
+}
+
+data Recipient is Json { line: Int, outcome: Text }
+
+fn Case.recipients(self) -> List<Text> {
+  listed = desk.items<Recipient>(@gus, "/passages/{@passages[0]}/recipients")
+  listed.map(it => "{it.line} {it.outcome}").sorted()
+}
+
+test "the review is of the command that has the mistake, and not of one that's like it" {
+  comment = each("", "  # no GPU")
+  with_server(() => {
+    case = replied(
+      ["sbatch --gres=gpu:1 job.sh\nsbatch job.sh"],
+      "    sbatch --gres=gpu:1 job.sh\n    sbatch job.sh{comment}",
+    )
+
+    case.correct([(2, "sbatch -p cpu job.sh")])
+    expect case.reviews() == ["2 edited:     sbatch -p cpu job.sh{comment}"]
+    expect case.recipients() == ["2 returned_to_agent"]
+
+    case.correct([(2, "sbatch -p short job.sh")])
+    expect case.listed() is [Listed { line: 2, suggested: "sbatch -p short job.sh", .. }]
+    expect case.told().is_empty()
+  })
+}
+
+test "the agent is asked about a deleted sentence that they put on the next line" {
+  with_server(() => {
+    was = "{remove_x} {write_to_us}"
+    case = replied([disk], "{full}\n{was}")
+    case.correct([(1, full)])
+    expect case.reviews() == ["2 edited: null"] and case.told().is_empty()
+    expect case.recipients() == ["1 already_right", "2 returned_to_agent"]
+
+    review = case.listed()[0]
+    expect review.was == was
+    expect desk.answer(case.gus, review.id, was, write_to_us).status() == 201
+    expect case.told() == [(2, write_to_us)]
+  })
+}
+
+test "a moved sentence is reviewed where it is, even behind a bullet" {
+  bullet = each("- ", "")
+  with_server(() => {
+    case = replied([disk], "{full}\n{bullet}{remove_x} {write_to_us}")
+    case.correct([(1, "{full} {remove_y}")])
+    expect case.reviews() == ["2 edited: {bullet}{remove_y} {write_to_us}"]
+    expect case.told().is_empty()
+  })
+}
+
+test "a sentence that a rewording moved is reviewed in its old line" {
+  sent = each(Text("{full} {remove_x}"), disk)
+  is_in_two_steps = each(false, true)
+  with_server(() => {
+    case = replied([disk], sent)
+    moves: List<(Int, Text)> = [(1, full), (2, "{remove_x} {write_to_us}")]
+    for rewording in moves.chunks(if is_in_two_steps { 1 } else { 2 }) { case.reword(rewording) }
+    expect case.reviews().is_empty() and case.recipients().is_empty()
+
+    kill()
+    start([])
+    case.correct([(2, "{remove_y} {write_to_us}")])
+    expect case.reviews() == ["1 other_wording: {full} {remove_y}"] and case.told().is_empty()
+    expect case.recipients() == ["1 returned_to_agent"]
+  })
+}
+
+test "a sentence is found even if its line was removed" {
+  with_server(() => {
+    greeting = "Hello Ann, thanks for writing in today."
+    case = replied(["{full} Run purge. {write_to_us}"], "{greeting} Run purge.")
+    expect case.response.json_at("sources.0.removed") == "[1]"
+    case.correct([(1, "{full} Run purge --old. {write_to_us}")])
+    expect case.reviews() == ["1 edited: {greeting} Run purge --old."] and case.told().is_empty()
+  })
+}
+
+test "nobody is asked about a sentence that wasn't sent" {
+  (sent, is_moved) = each(
+    (Text("{full}\n{write_to_us}"), false),
+    (Text("{full}\n{write_to_us}"), true),
+    (Text(write_to_us), true),
+  )
+
+  with_server(() => {
+    case = replied([disk], sent)
+    if is_moved {
+      case.reword([(1, full), (2, "{remove_x} {write_to_us}")])
+      case.correct([(2, "{remove_y} {write_to_us}")])
+    } else {
+      case.correct([(1, "{full} {remove_y}")])
+    }
+
+    expect case.reviews().is_empty() and case.recipients().is_empty() and case.told().is_empty()
+  })
+}
+
+test "nor about a kept line whose own passage line still had the sentence" {
+  both = "module load gcc cuda\nmodule load gcc"
+  first: (Int, Text) = (1, "module load gcc/13 cuda")
+  second: (Int, Text) = (2, "module load gcc/13")
+  (sent, fixes, told) = each<(Str, List<(Int, Text)>, List<(Int, Text)>)>(
+    (both, [second], [second]),
+    (both, [first, second], [first, second]),
+    ("module load gcc cuda", [second], []),
+  )
+
+  with_server(() => {
+    case = replied([both], sent)
+    case.correct(fixes)
+    expect case.told() == told and case.reviews().is_empty()
+  })
+}

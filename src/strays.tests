@@ -171,3 +171,110 @@ test "nor about a kept line whose own passage line still had the sentence" {
     expect case.told() == told and case.reviews().is_empty()
   })
 }
+
+// The test below makes a passage from these, so its lines often share some, or parts of some.
+table Advice | text: Str {
+  load       | "Load the gcc module."
+  purge      | "Run purge!"
+  never      | "Do not Run purge!"
+  queue      | "Is squeue -u ann empty?"
+  wait       | "Wait a day."
+  write      | "Write to us if it stays full for more than a week."
+}
+
+// What an agent puts in front of a line.
+table Lead | text: Str {
+  nothing  | ""
+  indent   | "    "
+  bullet   | "- "
+  number   | "2)"
+  greeting | "Hello Ann, thanks for writing in today. "
+  letter   | "é"
+}
+
+type Position = Int where 0 <= it <= 2
+data Origin { line: Position, sentence: Position }
+type Origins = List<Origin> where 1 <= it.size <= 3
+type Sent = kept(Position) | made_of(Lead, Origins)
+type SentLines = List<Sent> where 1 <= it.size <= 4
+
+// A rewording may move a sentence to the start of another line. A correction then changes or
+// deletes one, and the agent may send the first `merged` that they're offered.
+data Round { move: (Origin, Position)?, fault: Origin, deletes: Bool, sends_merged: Bool }
+
+fn Origin.position_in(self, passage: [List<Text>]) -> Size { @sentence % passage[@line].size }
+
+// Only "é" is ever put right against a sentence's first letter.
+fn says(wording: Str, sentence: Str) -> Bool {
+  wording.count(sentence) > wording.count("é{sentence}")
+}
+
+fn Case.wordings(self, sent: [Text]) -> List<Text> {
+  var wordings = copy sent
+  for (line, now) in @told() { wordings[line - 1] = now }
+  wordings
+}
+
+test "the very line that has a faulty sentence is corrected or shown, and not one without it" (
+  advice: [[Advice; 3]; 3],
+  reply: SentLines,
+  rounds: [Round; 4],
+) {
+  set_time_limit(120s)
+  var passage = advice.map(line => line.map(it => Text(it.text)))
+  drafted = passage.map(line => line.join(" "))
+  sent = reply.map(line => match line {
+    :kept(at) => drafted[at]
+    :made_of(lead, origins) =>
+      lead.text + origins.map(it => passage[it.line][it.sentence]).join(" ")
+  })
+
+  with_server(() => {
+    case = replied([drafted.join("\n")], sent.join("\n"))
+    kept = json.decode<List<Int>>(case.response.json_at("sources.0.kept")).map(line => line - 1)
+    var ever_shown = Set<Int>(), lost_a_sentence = Set<Int>()
+    for turn, Round { move, fault, deletes, sends_merged } in rounds {
+      if move is some((from, to)) and from.line != to and passage[from.line].size > 1 {
+        moved = passage[from.line].remove(from.position_in(passage))
+        passage[to].insert(0, moved)
+        case.reword([from.line, to].map(at => (at + 1, passage[at].join(" "))))
+        lost_a_sentence.add(from.line)
+      }
+
+      (had, position) = (case.wordings(sent), fault.position_in(passage))
+      wrong = passage[fault.line].remove(position)
+      if not deletes or passage[fault.line].is_empty() {
+        passage[fault.line].insert(position, "This is fix {turn}.")
+      }
+
+      (fixed, reason) = (passage[fault.line].join(" "), "Mistake {case.version(0)}")
+      case.correct([(fault.line + 1, fixed)])
+      (has, listed) = (case.wordings(sent), case.listed())
+      for at, wording in had {
+        is_shown = listed.any(it => (it.line, it.reason) == (at + 1, reason))
+        is_still_said = kept.any(other => {
+          other != fault.line
+            and drafted[other] == sent[at]
+            and says(passage[other].join(" "), wrong)
+        })
+
+        if says(wording, wrong) {
+          expect has[at] != wording or is_shown or wording == fixed or is_still_said
+        }
+
+        // The agent's own words, or those that a line lost, may be the faulty sentence reworded.
+        is_plain = reply[at] is :kept(_) | :made_of(:nothing | :indent, _)
+          and not ever_shown.has(at)
+          and not lost_a_sentence.has(fault.line)
+
+        if is_plain and not wording.contains(wrong) { expect not is_shown and has[at] == wording }
+        if is_shown { ever_shown.add(at) }
+      }
+
+      if sends_merged and listed.first_where(it => it.merged is not none) is some(review) {
+        merged = review.merged else panic("it was picked for having one")
+        expect desk.answer(case.gus, review.id, review.was, merged).status() == 201
+      }
+    }
+  })
+}

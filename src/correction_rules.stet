@@ -10,7 +10,8 @@ import ./usage_rules
 
 // A line that was sent and has been corrected. Its texts have its reply's own details. `wrong` is
 // what's to be replaced by `right`, which is all of a kept line, but just sentences of an edited
-// one. A line that was reworded since the reply counts as edited.
+// one. A line that was reworded since the reply counts as edited, and so does one in which a faulty
+// sentence was found. `needs_review` says that this very correction found one there.
 pub data Due {
   place: Place,
   agent: Person,
@@ -21,6 +22,7 @@ pub data Due {
   right: Text,
   is_edited: Bool,
   needs_agent: Bool,
+  needs_review: Bool,
 }
 
 // The corrected lines that the change from `before` to `after` went past.
@@ -41,7 +43,9 @@ pub fn all_due(before: State, after: State) -> Map<TraceKey, Due> {
     (was, now) = (before.usages.get(key) else continue, after.usages.get(key) else continue)
     var from = usage_rules.traces_reached(before.passages.get(was.passage), key)
     if now.version != was.version {
-      add_due(edit due, after, key, was, from, was.tracking.traces.size)
+      // Another rule refuses a usage that gains any other trace.
+      finished = usage_rules.with_found(after, was, now) else continue
+      add_due(edit due, after, key, finished, from, finished.tracking.traces.size)
       from = 0
     }
 
@@ -79,12 +83,13 @@ fn add_due(
     if was == now { continue }
     (faulty, fixed) = (filled(was, tracked), filled(now, tracked))
     if faulty == fixed { continue }
-    is_edited = trace.is_edited or trace.is_reworded
+    is_found = trace.found_by is not none
+    is_edited = trace.is_edited or trace.is_reworded or is_found
     (wrong, right, needs_agent) = if is_edited {
       (removed, added) = changed_sentences(faulty, fixed)
       (wrong, right) = (removed.of(faulty), added.of(fixed))
       can_swap = was.size == 1 and now.size == 1 and not wrong.is_empty() and not right.is_empty()
-      (wrong, right, not can_swap or reveals_detail(now[0], added, wrong, tracked))
+      (wrong, right, is_found or not can_swap or reveals_detail(now[0], added, wrong, tracked))
     } else {
       lacks_detail = now.any(line => line.blanks().any(name => not tracked.confirmed.has(name)))
       (faulty[..], fixed[..], lacks_detail)
@@ -100,6 +105,7 @@ fn add_due(
       right,
       is_edited,
       needs_agent,
+      needs_review: trace.found_by == some(version + 1),
     }
   }
 }
@@ -235,6 +241,8 @@ pub fn are_settled(before: State, after: State, due: Map<TraceKey, Due>, told: [
     if after.reviews.find(it => it.trace, trace) is some((_, review)) and asks_about(review, line) {
       return true
     }
+
+    if line.needs_review { return false }
 
     // The wording may have changed on the way, if several passage lines were joined in this one.
     has_review = before.reviews.count_by(it => it.trace, trace) > 0

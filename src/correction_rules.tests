@@ -301,3 +301,25 @@ test "a kept line that was reworded isn't replaced whole" {
     after.usages.put(sample.key(), moved)
   }) == rule
 }
+
+test "a line in which a faulty sentence was found gets a review, and no automatic correction" {
+  // Only the line that became "make all" is corrected, and it's found in the reply's last line too.
+  var before = sample.corrected(second: `cd {{user}}`), usage = sample.moved_on()
+  had = each("make", "make all")
+  tell(edit before, Correction { ..to_kept_line(), line: 3, was: "ls", now: had })
+  usage.tracking.traces.push(tracking.Trace { ..usage.tracking.traces[1], line: 3, found_by: 2 })
+
+  review = of_edited_line()
+  of_found = Review { ..review, trace: ("c", 1, 0, 3), place: Place { ..review.place, line: 3 } }
+  sent = Correction { ..to_kept_line(), line: 3, was: "ls", now: "make all", replaces: 2 }
+  (corrections, reviews, rule) = each<(List<Correction>, List<Review>, Str)>(
+    ([], [review, of_found], ""),
+    ([], [review], missed),
+    ([sent], [review, of_found], automatic),
+  )
+
+  expect broken_rule(before, "", after => {
+    Step { corrections, reviews }.save(edit after)
+    after.usages.put(sample.key(), usage)
+  }) == rule
+}

@@ -148,6 +148,7 @@ fn lines_of(
   for i in 0..lines.size { lines[i].note_rewording(latest[i]) }
   positions = Map.of_pairs(List.filled_by(lines.size, i => (lines[i].span, i)))
   for trace in usage.tracking.traces {
+    if trace.found_by is not none { continue }  // It may be of just a part of a line that was split.
     lines[try positions.get(trace.span)].is_traced_to[trace.line - 1] = true
   }
 

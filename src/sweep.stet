@@ -214,7 +214,7 @@ fn settle(
   was_reviewed =
     trace.counts_as_edited() and has_earlier_review(state, place, usage.passage, version)
   current = delivery.current_wording(state, place)
-  decided = verdict.judge(trace, change, current, was_reviewed, draft)
+  decided = verdict.judge(trace, version, change, current, was_reviewed, draft)
   outcome = outcome_of(decided) else return
   state.findings.insert((usage.passage, version, tx.new_id()), Finding { place, outcome })
 

@@ -13,12 +13,23 @@ pub fn Span.of(self, lines: [Line]) -> [Line] { lines[@start..@end] }
 
 // A passage's line that reached the customer as the reply's line number `line`, counted from 1.
 // `is_reworded` says that a rewording has changed the passage's line since.
-pub data Trace { span: Span, line: Int, is_edited: Bool, is_reworded: Bool = false }
+//
+// A trace has a `found_by` if it wasn't recorded with the reply, but added by the correction that
+// made that version, whose faulty sentence was in the line. Then it `is_edited` unless the line was
+// kept from another.
+pub data Trace {
+  span: Span,
+  line: Int,
+  is_edited: Bool,
+  is_reworded: Bool = false,
+  found_by: Int? = none,
+}
 
-// Whether it's corrected a sentence at a time, since the customer may have other words around that.
-pub fn Trace.counts_as_edited(self) -> Bool { @is_edited or @is_reworded }
+// Whether the customer may have other words around a faulty sentence, so that the line can't be
+// replaced whole.
+pub fn Trace.counts_as_edited(self) -> Bool { @is_edited or @is_reworded or @found_by is not none }
 
-// A removed line has no trace. `confirmed` names the details that went out in a kept line. The
+// A removed line begins with no trace. `confirmed` names the details that went out in a kept line. The
 // agent may have changed the others by hand, or held them back on purpose.
 pub data Tracking { details: Details, confirmed: List<DetailName>, traces: List<Trace> }
 

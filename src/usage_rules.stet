@@ -1,7 +1,7 @@
 // What `State.rules` asks of a usage: that it's true to its reply, and then goes through each of
 // its passage's corrections in turn. None of this calls the code that it checks.
 import ./state { Passage, State, Usage, UsageKey }
-import ./tracking { Trace }
+import ./tracking { Span, Trace }
 
 // A usage is saved with its reply. The lines that it says were kept are there, with its details.
 pub fn is_true_to_reply(before: State, after: State, key: UsageKey, usage: Usage) -> Bool {
@@ -13,9 +13,9 @@ pub fn is_true_to_reply(before: State, after: State, key: UsageKey, usage: Usage
 
   (sent, lines) = (reply.text.lines(), after.version(usage.passage, usage.version).lines)
   var kept_blanks = Set<Text>()
-  for Trace { span, line, is_edited, is_reworded } in usage.tracking.traces {
+  for Trace { span, line, is_edited, is_reworded, found_by } in usage.tracking.traces {
     if span.end != span.start + 1 or span.end > lines.size { return false }
-    if not (1 <= line <= sent.size) or is_reworded { return false }
+    if not (1 <= line <= sent.size) or is_reworded or found_by is not none { return false }
     if is_edited { continue }
     if sent[line - 1] != lines[span.start].fill(usage.tracking.details) { return false }
     for name in lines[span.start].blanks() { kept_blanks.add(name) }
@@ -24,11 +24,40 @@ pub fn is_true_to_reply(before: State, after: State, key: UsageKey, usage: Usage
   usage.tracking.confirmed.all(name => kept_blanks.has(name) and usage.tracking.details.has(name))
 }
 
-// All that changes is the version, by one, and where that version has each trace's lines. Or, if
-// it's a rewording, the traces of the lines that it changed are marked.
+// `was`, with the traces that `now` has gained. Returns none unless each was found by the next
+// correction, and is of one line that this changes.
+pub fn with_found(state: State, was: Usage, now: Usage) -> Usage? {
+  (known, traces) = (was.tracking.traces.size, now.tracking.traces)
+  if traces.size <= known { return was }
+  next = try state.versions.get((was.passage, was.version + 1))
+  (starts, lines) = ((try next.fix).starts, state.version(was.passage, was.version).lines)
+
+  // The lines that are corrected, by where `now` has them. Withdrawn ones may share a place.
+  var corrected = Map<Span, Span>()
+  for i in 0..lines.size {
+    (span, followed) =
+      (Span { start: i, end: i + 1 }, Span { start: starts[i], end: starts[i + 1] })
+    if span.of(lines) == followed.of(next.lines) { continue }
+    corrected[if now.version == was.version { span } else { followed }] = span
+  }
+
+  var grown = copy was
+  for trace in traces[known..] {
+    if trace.found_by != some(was.version + 1) { return none }
+    grown.tracking.traces.push(Trace { ..trace, span: try corrected.get(trace.span) })
+  }
+
+  grown
+}
+
+// Apart from gaining such traces, all that changes is the version, by one, and where that version
+// has each trace's lines. Or, if it's a rewording, the traces of the lines that it changed are
+// marked.
 pub fn moves_on(state: State, was: Usage, now: Usage) -> Bool {
   next = state.versions.get((was.passage, was.version + 1)) else return false
-  var expected = Usage { ..was, version: was.version + 1 }
+  var expected = with_found(state, was, now) else return false
+  if now.version == was.version { return now == expected and now != was }
+  expected.version += 1
   fix = next.fix else {
     lines = state.version(was.passage, was.version).lines
     is_same = List.filled_by(lines.size, i => next.lines[i] == lines[i])
@@ -42,10 +71,7 @@ pub fn moves_on(state: State, was: Usage, now: Usage) -> Bool {
   }
 
   for edit trace in expected.tracking.traces {
-    trace.span = tracking.Span {
-      start: fix.starts[trace.span.start],
-      end: fix.starts[trace.span.end],
-    }
+    trace.span = Span { start: fix.starts[trace.span.start], end: fix.starts[trace.span.end] }
   }
 
   now == expected

@@ -1,5 +1,4 @@
 import ./sample { broken_rule }
-import ./tracking { Span }
 
 fn broken_by_reply(before: State, spoil: fn(edit Usage)) -> Text {
   var usage = sample.usage()
@@ -14,6 +13,7 @@ test "a usage is of the latest version, and true to its reply" {
   expect broken_by_reply(saved, it => it.tracking.details["user"] = "bo") == rule
   expect broken_by_reply(saved, it => it.tracking.traces[1].is_edited = false) == rule
   expect broken_by_reply(saved, it => it.tracking.traces[0].is_reworded = true) == rule
+  expect broken_by_reply(saved, it => it.tracking.traces[0].found_by = 2) == rule
   expect broken_by_reply(saved, it => it.tracking.traces[1].line = each(0, 4)) == rule
   expect broken_by_reply(saved, it => it.tracking.traces[0].span = Span { start: 0, end: 1 })
     == rule
@@ -50,6 +50,23 @@ test "a usage only moves on to the next version" {
   expect broken_by_move(it => it.tracking.traces[0].is_reworded = true) == rule
   expect broken_by_move(it => it.tracking.traces.truncate(2)) == rule
   expect broken_rule(harmless(), "gus", after => after.usages.remove(sample.key())) == rule
+}
+
+test "it gains only traces that the next correction found, of a line that this changes" {
+  rule = "a usage only moves on to the next version"
+  right = Trace { span: Span { start: 0, end: 1 }, line: 3, is_edited: false, found_by: 2 }
+  (before, trace, broken) = each(
+    (harmless(), right, ""),
+    (harmless(), Trace { ..right, found_by: none }, rule),
+    (harmless(), Trace { ..right, found_by: 3 }, rule),
+    (harmless(), Trace { ..right, span: Span { start: 1, end: 2 } }, rule),
+    (harmless(), Trace { ..right, span: Span { start: 0, end: 2 } }, rule),
+    (sample.reworded(), Trace { ..right, span: Span { start: 1, end: 2 } }, rule),
+  )
+
+  var usage = sample.usage()
+  usage.tracking.traces.push(trace)
+  expect broken_rule(before, "", after => after.usages.put(sample.key(), usage)) == broken
 }
 
 test "a rewording marks the traces of the lines that it changed, and no others" {

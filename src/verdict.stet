@@ -33,16 +33,23 @@ pub fn change_for(tracking: Tracking, trace: Trace, faulty: [Line], fixed: [Line
   Change { ..change, part: faulty_part.find(tracking, faulty, fixed) }
 }
 
-// `current` is the wording that the customer was last given for the line, and `was_reviewed` says
-// whether an earlier correction gave it a review.
+// `version` is the one that the correction made. `current` is the wording that the customer was
+// last given for the line, and `was_reviewed` says whether an earlier correction gave it a review.
 pub fn judge(
   trace: Trace,
+  version: Int,
   change: Change,
   current: Str,
   was_reviewed: Bool,
   draft: Draft?,
 ) -> Verdict {
-  spec is_as_edited = trace.is_edited or trace.is_reworded
+  spec is_as_edited = trace.is_edited or trace.is_reworded or trace.found_by is not none
+
+  // A line in which a faulty sentence was found goes to the agent, and so does each later
+  // correction that it still needs.
+  claim if trace.found_by is some(finder) and (finder == version or current != change.fixed) {
+    result == :ask_agent(if trace.is_edited { :edited } else { :other_wording })
+  }
 
   // A kept line's new wording isn't sent to someone without the mistake, or with a detail missing.
   claim if not is_as_edited {
@@ -65,7 +72,7 @@ pub fn judge(
   }
 
   // Nobody is passed over unless they have the new wording, or no sentence of the faulty part.
-  claim (result is :already_right) == (current == change.fixed)
+  claim (result is :already_right) == (current == change.fixed and trace.found_by != some(version))
   claim if result is :never_sent {
     is_as_edited
       and not was_reviewed
@@ -81,7 +88,8 @@ pub fn judge(
   // The agent isn't told that they edited a line which they kept.
   claim if result is :ask_agent(:edited) { trace.is_edited }
 
-  if current == change.fixed { return :already_right }
+  if current == change.fixed and trace.found_by != some(version) { return :already_right }
+  if trace.found_by is not none { return unclear(trace) }
   if trace.counts_as_edited() {
     if not was_reviewed and change.part is some(part) and draft is some(known) {
       return judge_edited(trace, part, current, known)

@@ -10,7 +10,7 @@ fn verdict_on(fixed: Str, current: Str, is_edited: Bool) -> Verdict? {
   trace = Trace { span: Span { start: 0, end: 1 }, line: 1, is_edited }
   tracking = Tracking { details, confirmed: ["user"], traces: [trace] }
   change = try change_for(tracking, trace, [Line.parse(`cd /home/{{user}}`)], [Line.parse(fixed)])
-  judge(trace, change, current, was_reviewed: false, draft: none)
+  judge(trace, 2, change, current, was_reviewed: false, draft: none)
 }
 
 test verdict_on {
@@ -23,4 +23,19 @@ test verdict_on {
   `cd /work/{{user}}`, "cd /old/ann", false     => some(:ask_agent(:other_wording))
   `cd /work/{{group}}`, "cd /home/ann", false   => some(:ask_agent(:needs_detail))
   `cd /work/{{project}}`, "cd /home/ann", false => some(:ask_agent(:needs_detail))
+}
+
+// The same for a line that the correction which made version `found_by` found a faulty sentence in.
+fn verdict_on_found(found_by: Int, current: Str, is_edited: Bool) -> Verdict {
+  trace = Trace { span: Span { start: 0, end: 1 }, line: 1, is_edited, found_by }
+  change = Change { faulty: "make", fixed: "make all", has_every_detail: true }
+  judge(trace, 3, change, current, was_reviewed: false, draft: none)
+}
+
+test verdict_on_found {
+  3, "make", true     => :ask_agent(:edited)
+  3, "make", false    => :ask_agent(:other_wording)
+  3, "make all", true => :ask_agent(:edited)
+  2, "make", false    => :ask_agent(:other_wording)
+  2, "make all", true => :already_right
 }

@@ -12,9 +12,22 @@ fn latest_correction(state: State, place: Place) -> (Int, Correction)? {
 // The wording that the customer was last given for a line, whether or not they've read it.
 pub fn current_wording(state: State, place: Place) -> Text {
   if latest_correction(state, place) is some((_, correction)) { return correction.now }
-  :reply(reply) =
-    state.message(place.conversation, place.reply).body else panic("a place is in a reply")
-  reply.text.lines()[place.line - 1]
+  text_of(state, place.conversation, place.reply).lines()[place.line - 1]
+}
+
+// The same for each line of a reply.
+pub fn current_wordings(state: State, conversation: Str, reply: Int) -> List<Text> {
+  text = text_of(state, conversation, reply)
+  sent = text.lines()
+  List.filled_by(sent.size, at => {
+    latest = latest_correction(state, Place { conversation, reply, line: at + 1 })
+    if latest is some((_, correction)) { correction.now } else { Text(sent[at]) }
+  })
+}
+
+fn text_of(state: State, conversation: Str, number: Int) -> Text {
+  :reply(reply) = state.message(conversation, number).body else panic("a place is in a reply")
+  reply.text
 }
 
 // An unread correction is replaced, and the new one starts from the wording that the customer

@@ -7,25 +7,29 @@ import ./template
 import ./tracking { Span, Trace }
 
 // `sent` has the reply's lines, and `source` is the position of the passage that's being corrected.
-// `sentences` has each that was drafted, with its positions in `lines`. `followed` is how many
-// traces and passages' lines it took to recall.
+// `sentences` has each that was drafted, with its positions in `lines`, and `displaced` has those
+// that were sent in a line which counts for none of these. `taken_out` has those of all the lines.
+// `followed` is how many traces and passages' lines it took to recall.
 pub type Draft {
   pub readonly followed: Int,
   sent: List<Text>,
   source: Int,
   lines: List<DraftedLine>,
   sentences: Map<Text, List<Size>>,
-  strays: Set<Text>,
+  displaced: Set<Text>,
+  taken_out: Set<Text>,
 }
 
 // `span` is where its usage's version has it. `wordings` begins with the one that was drafted, and
 // has each that a correction has given it since. `put_in` and `taken_out` have the sentences that
-// its `rewordings` changed. `is_traced_to` has an item for each line of the reply.
+// its `rewordings` changed. `is_traced_to` has an item for each line of the reply, and
+// `had_stray` says whether a correction has found one of its sentences in another.
 data DraftedLine {
   source: Int,
   span: Span,
   wordings: List<Text>,
   is_traced_to: List<Bool>,
+  had_stray: Bool = false,
   rewordings: List<Rewording> = [],
   put_in: Set<Text> = Set(),
   taken_out: Set<Text> = Set(),
@@ -75,8 +79,9 @@ pub fn recall(state: State, key: UsageKey, corrected: Usage) -> Draft? {
     lines.append(drafted)
   }
 
-  var sentences = Map<Text, List<Size>>(), strays = Set<Text>()
+  var sentences = Map<Text, List<Size>>(), displaced = Set<Text>(), taken_out = Set<Text>()
   for i, line in lines {
+    taken_out.add_all(line.taken_out)
     for text in prose.sentences(line.wordings[0]).all() {
       sentences.get_or_insert(text, []).push(i)
     }
@@ -84,13 +89,13 @@ pub fn recall(state: State, key: UsageKey, corrected: Usage) -> Draft? {
 
   for at, line in sent {
     for text in prose.sentences(line).all() {
-      if strays.has(text) { continue }
+      if displaced.has(text) { continue }
       origins = sentences.get(text) else continue
-      if not origins.any(i => lines[i].is_traced_to[at]) { strays.add(text) }
+      if not origins.any(i => lines[i].is_traced_to[at]) { displaced.add(text) }
     }
   }
 
-  Draft { followed, sent, source, lines, sentences, strays }
+  Draft { followed, sent, source, lines, sentences, displaced, taken_out }
 }
 
 // The version that was the latest at `sent_at`, for a usage that didn't record it. That can't be
@@ -147,9 +152,18 @@ fn lines_of(
 
   for i in 0..lines.size { lines[i].note_rewording(latest[i]) }
   positions = Map.of_pairs(List.filled_by(lines.size, i => (lines[i].span, i)))
-  for trace in usage.tracking.traces {
-    if trace.found_by is not none { continue }  // It may be of just a part of a line that was split.
-    lines[try positions.get(trace.span)].is_traced_to[trace.line - 1] = true
+  var is_found = List.filled(lines.last()?.span.end else 0, false)
+  for Trace { span, line, found_by, .. } in usage.tracking.traces {
+    if found_by is none {
+      lines[try positions.get(span)].is_traced_to[line - 1] = true
+    } else {
+      // It may be of just a part of a line that was split.
+      for i in span.start..span.end { is_found[i] = true }
+    }
+  }
+
+  for edit line in lines {
+    line.had_stray = is_found[line.span.start..line.span.end].has(true)
   }
 
   lines
@@ -168,10 +182,6 @@ fn bytes_in(texts: [Text]) -> Size { texts.sum(text => text.size) }
 pub fn Draft.has_all_of(self, trace: Trace) -> Bool {
   prose.sentences(@sent[trace.line - 1]).all().all(sentence => @sentences.has(sentence))
 }
-
-// Whether a drafted sentence was sent in a line that counts for none of those that it was drafted
-// in. No correction would find it there.
-pub fn Draft.has_stray(self, sentence: Str) -> Bool { @strays.has(sentence) }
 
 fn Draft.line_of(self, trace: Trace) -> read DraftedLine {
   @lines.first_where(line => (line.source, line.span) == (@source, trace.span))
@@ -194,16 +204,24 @@ fn Draft.reworded_into(self, trace: Trace, text: Str) -> read DraftedLine? {
 }
 
 // Whether a customer with the wording `current` may have a sentence of `text` as it was before a
-// rewording. It may also have been moved from another line, which lost either that very sentence or
-// more than it gained. Which sentence became which isn't guessed.
+// rewording. Which sentence became which isn't guessed.
 pub fn Draft.has_before_rewording(self, trace: Trace, text: Str, current: Str) -> Bool {
   own = @reworded_into(trace, text) else return false
-  own.taken_out.any(sentence => current.contains(sentence) or @has_stray(sentence))
-    or @lines.any(line => {
-      (line.source, line.span) != (own.source, own.span)
-        and (line.taken_out.has_any(own.put_in) or line.taken_out.size > line.put_in.size)
-        and line.is_traced_to.has(true)
-    })
+  own.taken_out.any(sentence => current.contains(sentence)) or @may_be_moved_and_reworded(own, text)
+}
+
+// Whether they may have it in its old words in another line, because the agent put it there, or
+// because that line lost one of this one's new sentences, or more than it gained. A sentence that
+// moved word for word is a stray, and is reviewed where it is.
+fn Draft.may_be_moved_and_reworded(self, own: DraftedLine, text: Str) -> Bool {
+  has_new_words =
+    prose.sentences(text).all().any(it => own.put_in.has(it) and not @taken_out.has(it))
+  if own.had_stray or not has_new_words { return false }
+  own.taken_out.has_any(@displaced) or @lines.any(line => {
+    (line.source, line.span) != (own.source, own.span)
+      and (line.taken_out.has_any(own.put_in) or line.taken_out.size > line.put_in.size)
+      and line.is_traced_to.has(true)
+  })
 }
 
 // Whether `text` is in another line than the trace's, either of the reply or of its passages.

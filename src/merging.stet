@@ -1,7 +1,6 @@
 // Merges a correction into an agent's own wording, word by word. That's only a guess, so it's
 // offered to the agent and never sent automatically.
-import unicode
-import ./prose { Range, Shared }
+import ./prose { Shared }
 
 // `was` with the change from `faulty` to `suggested` made in it, if it's clear where that goes.
 pub fn merged(was: Str, faulty: Str, suggested: Str) -> Text? {
@@ -21,15 +20,6 @@ pub fn merged(was: Str, faulty: Str, suggested: Str) -> Text? {
   wrong = (try old_words.without(shared)).of(faulty)
   right = (try new_words.without(shared)).of(suggested)
   if wrong == right { return none }
-  prose.replaced(was, try prose.find_only(was, wrong, range => stands_apart(was, range)), right)
-}
-
-// Whether no letter or digit touches that range of the text.
-fn stands_apart(text: Str, range: Range) -> Bool {
-  var before = text[..range.start], after = text[range.end..]
-  not (is_letter_or_digit(before.next_back()) or is_letter_or_digit(after.next_char()))
-}
-
-fn is_letter_or_digit(neighbor: Char?) -> Bool {
-  neighbor is some(c) and (unicode.is_letter(c) or unicode.is_digit(c))
+  found = try prose.find_only(was, wrong, range => prose.stands_apart(was, range))
+  prose.replaced(was, found, right)
 }

@@ -141,6 +141,16 @@ pub fn find_only(text: Str, part: Str, counts: fn(Range) -> Bool) -> Range? {
   found
 }
 
+// Whether no letter or digit touches that range of the text.
+pub fn stands_apart(text: Str, range: Range) -> Bool {
+  var before = text[..range.start], after = text[range.end..]
+  not (is_letter_or_digit(before.next_back()) or is_letter_or_digit(after.next_char()))
+}
+
+fn is_letter_or_digit(neighbor: Char?) -> Bool {
+  neighbor is some(c) and (unicode.is_letter(c) or unicode.is_digit(c))
+}
+
 // `text` with `part` replaced, if it has that just once, and as whole sentences.
 pub fn replace_sentences(text: Str, part: Str, replacement: Str) -> Text? {
   // The text had the part word for word, as whole sentences, and every other byte stays.

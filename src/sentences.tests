@@ -229,16 +229,20 @@ test "the agent is asked if the faulty sentence was moved to a line that doesn't
   with_server(() => {
     case = replied([line], "{trimmed_quota}\nHere's what I would do today. Run purge.")
     case.correct([(1, line.replace("purge", "tidy"))])
-    expect case.told().is_empty() and case.reviews() == ["1 edited: null"]
+    expect case.told().is_empty()
+    expect case.reviews() == ["2 edited: Here's what I would do today. Run tidy."]
   })
 }
 
-test "but not if it's there from another drafted line" {
+test "but not if it's in a line that was kept from another drafted line" {
   (first, second) = ("Your quota is full. Run purge.", "Old files cost money. Run purge.")
+  (greeting, reviews) =
+    each<(Str, List<Text>)>(("", []), ("Hi. ", ["2 edited: Hi. Old files cost money. Run tidy."]))
+
   with_server(() => {
-    case = replied(["{first}\n{second}"], "Your quota is full.\n{each("", "Hi. ")}{second}")
+    case = replied(["{first}\n{second}"], "Your quota is full.\n{greeting}{second}")
     case.correct([(1, first.replace("purge", "tidy"))])
-    expect case.told().is_empty() and case.reviews().is_empty()
+    expect case.told().is_empty() and case.reviews() == reviews
   })
 }
 
@@ -279,13 +283,8 @@ test "only the faulty sentence changes, only if it was sent as it was, and nobod
   var has = reply.map(pieces => pieces.map(piece => text_of(passage, piece)))
   with_server(() => {
     case = saved([passage.map(line => line.join(" ")).join("\n")])
-    sent = case.reply(has.map(line => line.join("")).join("\n"))
-    removed = json.decode<List<Int>>(sent.json_at("sources.0.removed"))
+    _ = case.reply(has.map(line => line.join("")).join("\n"))
     for turn, fault in faults {
-      // README.md says that these may be missed.
-      may_be_missed = removed.has(fault.line + 1)
-        or advice.count(line => line.has(advice[fault.line][fault.sentence])) > 1
-
       passage[fault.line][fault.sentence] = "This is fix {turn}."
       case.correct([(fault.line + 1, passage[fault.line].join(" "))])
       told = desk.items<Told>(case.ann, "{case.path}/messages")
@@ -300,7 +299,7 @@ test "only the faulty sentence changes, only if it was sent as it was, and nobod
         if now == right.join("") {
           has[at] = right
         } else {
-          expect now == has[at].join("") and (is_asked or may_be_missed)
+          expect now == has[at].join("") and is_asked
         }
       }
     }
@@ -343,6 +342,7 @@ test "a rewording tells nobody, and hides no sentence from a later correction" (
       wait(5s)
       expect (case.shown(), case.gus.get("/reviews").body, case.recipients()) == before
 
+      // README.md says that these may be missed, if the sentence was reworded.
       may_be_missed = removed.has(fault.line + 1)
         or advice.count(line => line.has(advice[fault.line][fault.sentence])) > 1
 

@@ -172,6 +172,127 @@ test "nor about a kept line whose own passage line still had the sentence" {
   })
 }
 
+test "another passage's kept line is judged by what that said just before the correction" {
+  (first, second) = ("It is full. Run purge.", "Files cost money. Run purge.")
+  is_reworded_first = each(false, true)
+
+  // The second passage's sweep is held up by an earlier reply, so it's behind the first one's.
+  desk.with_slow_server(1, () => {
+    (ann, gus) = (sign_up("ann"), new_agent("gus"))
+    (path, passages) =
+      (open_conversation(ann), [first, "ls\n{second}"].map(it => save_passage(gus, [it])))
+    for _ in 0..3 { _ = desk.reply(gus, path, passages[1..], ["ls"]) }
+    response = desk.reply(gus, path, passages, [second])
+    case = Case { ann, gus, path, passages, response }
+
+    expect desk.correct(gus, passages[1], 1, [(1, "cd\nls")]).status() == 201
+    for step in if is_reworded_first { [0, 1] } else { [1, 0] } {
+      wait(10ms)
+      saved = if step == 0 {
+        desk.reword(gus, passages[1], 2, [(3, "Files cost money.")])
+      } else {
+        desk.correct(gus, passages[0], 1, [(1, "It is full. Run tidy.")])
+      }
+
+      expect saved.status() == 201
+    }
+
+    wait(1m)
+    expect case.reviews().join("")
+      == if is_reworded_first { "1 other_wording: Files cost money. Run tidy." } else { "" }
+  })
+}
+
+test "what a correction itself puts in a line isn't taken for a faulty sentence" {
+  times_named = each(1, 2)
+  desk.with_slow_server(each(1, 9), () => {
+    (ann, gus) = (sign_up("ann"), new_agent("gus"))
+    lines: [Str] = ["Load gcc. Then ask for 4 GB.", "Wait a day or two. Run purge."]
+    (path, passage) = (open_conversation(ann), save_passage(gus, lines))
+    passages = List.filled(times_named, passage)
+    response = desk.reply(
+      gus,
+      path,
+      passages,
+      [lines.join("\n")].flat_map(it => List.filled(times_named, it[..])),
+    )
+    case = Case { ann, gus, path, passages, response }
+    case.correct([(1, "Load gcc. Run purge."), (2, "Wait a day or two.")])
+    expect case.told().size == 2 * times_named and case.reviews().is_empty()
+  })
+}
+
+test "a passage that's named twice gives one review, and has each one's details looked for" {
+  with_server(() => {
+    (ann, gus) = (sign_up("ann"), new_agent("gus"))
+    line = "{full} Run purge. Ask " + `{{name}}` + ". {write_to_us}"
+    (path, passage) = (open_conversation(ann), save_passage(gus, [line]))
+    sources = ["Al", "Bo"].map(name => {
+      desk.Source { passage, version: 1, details: Map.of_pairs([("name", name)]) }
+    })
+
+    sent = "Here's what I'd do today. Run purge.\nThanks again for your patience - Ask Bo."
+    response = desk.reply_from(gus, path, sources, sent)
+    case = Case { ann, gus, path, passages: [passage], response }
+    case.correct([(1, line.replace("purge", "tidy").replace("Ask", "Call"))])
+    expect case.listed().map(it => (it.line, it.suggested.contains("Bo"))).sorted()
+      == [(1, false), (2, true)]
+  })
+}
+
+test "it's the present wording that counts" {
+  (now, reviews) = each<(Str, List<Text>)>(
+    ("Call us.", []),
+    ("Call us.\n{remove_x}"[..], ["2 edited: Call us.\n{remove_y}"]),
+  )
+
+  with_server(() => {
+    case = replied([disk], "{full}\n{each("", "{remove_x} ")}{write_to_us} Bye.")
+    case.correct([(2, "")])
+    review = case.listed()[0]
+    expect desk.answer(case.gus, review.id, review.was, now).status() == 201
+    case.correct([(1, "{full} {remove_y}")])
+    expect case.reviews() == reviews
+  })
+}
+
+test "a line that's found stays with the agent, and the reply's other lines are still corrected" {
+  with_server(() => {
+    case = replied([disk], "Hi. {write_to_us}\nHello Ann, thanks for writing in today. Run purge.")
+    case.correct([(1, "{full}\nRun purge. Rest a while.")])
+    case.correct([(2, "Run tidy. Rest a while.")])
+    expect case.reviews() == ["2 edited: Hello Ann, thanks for writing in today. Run tidy."]
+    review = case.listed()[0]
+    expect desk.answer(case.gus, review.id, review.was, "Run tidy. Bye.").status() == 201
+
+    // It counts for just that part of the line that was split.
+    case.correct([(1, "It is full."), (3, "Call us.")])
+    expect case.reviews().is_empty() and case.told() == [(2, "Run tidy. Bye."), (1, "Hi. Call us.")]
+    case.correct([(2, "Run clean. Rest a while.")])
+    expect case.reviews() == ["2 edited: Run clean. Bye."]
+  })
+}
+
+test "its review replaces the one for a sentence that may have been moved and reworded" {
+  with_server(() => {
+    sent = "It is full. Then Run purge.\nWrite to us."
+    case = replied([sent], sent)
+    case.reword([(1, "It is full."), (2, "Run purge. Write to us.")])
+    case.correct([(2, "Run tidy. Write to us.")])
+    expect case.reviews() == ["1 other_wording: It is full. Then Run tidy."]
+  })
+}
+
+test "a letter or a digit that touches a sentence makes it another" {
+  (sent, count) = each(("(make)", 1), ("gmake, make", 1), ("gmake", 0), ("make2", 0), ("émake", 0))
+  with_server(() => {
+    case = replied([full], "Hello Ann, it may help to try {sent} today.")
+    case.correct([(1, "{full}\nmake")])
+    case.correct([(2, "")])
+    expect case.reviews().size == count
+  })
+}
+
 // The test below makes a passage from these, so its lines often share some, or parts of some.
 table Advice | text: Str {
   load       | "Load the gcc module."

@@ -13,6 +13,7 @@ import ./revision
 import ./state {
   database, Excerpt, Finding, Fix, Outcome, Place, Review, State, TraceKey, Usage, UsageKey,
 }
+import ./strays { Correcting }
 import ./template { Line }
 import ./tracking { Trace }
 import ./verdict { Change, Verdict }
@@ -21,7 +22,7 @@ pub type Count = Size where it > 0
 
 // Other writers wait for a step, so it ends after this many usages, traces or corrected lines.
 // One usage may have 200,000 traces, since each line of a reply may be an edit of many. The lines
-// that are followed to recall a draft count as traces.
+// that are followed to recall a draft count as traces, and so does the search for strays.
 pub data Pace {
   usages: Count = 100,
   traces: Count = 20_000,
@@ -112,11 +113,16 @@ fn advance(
     result is none and identical(state, State { ..old state, usages: state.usages })
   }
 
-  // A correction begins where the last step ended, if that was in this usage, and covers all the
-  // rest.
+  // A correction begins where the last step ended, if that was in this usage, or else with a search
+  // for strays. It covers all the rest of the traces, and those that the search found.
   claim before batch.next(from, size, _, _) {
     from == if resume_at is some(at) and usage_of(at) == key { at.3 } else { 0 }
-      and (old state).usages.row(key)?.tracking.traces.size == some(size)
+      and (old state).usages.row(key) is some(was)
+      and if from == 0 {
+        last strays.find returned found and size == was.tracking.traces.size + found.traces.size
+      } else {
+        size == was.tracking.traces.size
+      }
   }
 
   // It settles each trace of that batch once, and no other, and returns where the batch ends.
@@ -160,6 +166,22 @@ fn advance(
   }
 
   settled = if resume_at is some(at) and usage_of(at) == key { at.3 } else { 0 }
+
+  // This comes first, so that what the correction itself puts in a line isn't taken for a stray.
+  if settled == 0 {
+    correcting = Correcting {
+      faulty: faulty.lines,
+      fixed: fixed.lines,
+      starts: fix.starts,
+      at: fixed.at,
+    }
+
+    found = strays.find(state, key, usage, correcting)
+    usage.tracking.traces.extend(found.traces)
+    work.traces += found.effort
+    if not found.traces.is_empty() { state.usages.put(key, usage) }
+  }
+
   needs_draft = usage.tracking.traces[settled..].any(it => {
     it.counts_as_edited()
       and it.span.of(faulty.lines) != revision.follow(it.span, fix.starts).of(fixed.lines)

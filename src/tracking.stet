@@ -29,8 +29,8 @@ pub data Trace {
 // replaced whole.
 pub fn Trace.counts_as_edited(self) -> Bool { @is_edited or @is_reworded or @found_by is not none }
 
-// A removed line begins with no trace. `confirmed` names the details that went out in a kept line. The
-// agent may have changed the others by hand, or held them back on purpose.
+// A removed line begins with no trace. `confirmed` names the details that went out in a kept line.
+// The agent may have changed the others by hand, or held them back on purpose.
 pub data Tracking { details: Details, confirmed: List<DetailName>, traces: List<Trace> }
 
 // Returns one Tracking for each source.

@@ -80,9 +80,7 @@ pub fn judge(
       and draft is some(known)
       and known.has_all_of(trace)
       and not known.has_before_rewording(trace, part.text, current)
-      and every sentence in prose.sentences(part.text).all() {
-        not current.contains(sentence) and not known.has_stray(sentence)
-      }
+      and every sentence in prose.sentences(part.text).all() { not current.contains(sentence) }
   }
 
   // The agent isn't told that they edited a line which they kept.
@@ -110,9 +108,7 @@ fn unclear(trace: Trace) -> Verdict {
 fn judge_edited(trace: Trace, part: FaultyPart, current: Str, draft: Draft) -> Verdict {
   // A sentence of the agent's own may be the faulty one in other words.
   was_left_out = draft.has_all_of(trace)
-    and not prose.sentences(part.text)
-      .all()
-      .any(sentence => current.contains(sentence) or draft.has_stray(sentence))
+    and not prose.sentences(part.text).all().any(sentence => current.contains(sentence))
     and not draft.has_before_rewording(trace, part.text, current)
 
   if was_left_out { return :never_sent }

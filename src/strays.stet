@@ -1,0 +1,155 @@
+// Finds strays, which are a correction's faulty sentences in lines of a reply that don't count for
+// the line that was corrected. The agent or a rewording may have moved a sentence, or the alignment
+// may have guessed wrong, so this goes by the wording that the customer has now.
+import extra/multi_search { Searcher }
+import ./delivery
+import ./faulty_part
+import ./prose { Range }
+import ./revision
+import ./state { Fix, State, Usage, UsageKey }
+import ./template { Line }
+import ./tracking { Span, Trace, Tracking }
+
+// The lines of a passage before and after a correction, which was saved `at` that time.
+pub data Correcting { faulty: [Line], fixed: [Line], starts: [Size], at: Moment }
+
+// `traces` has one for each line of the reply that has a stray, and each corrected line that this
+// is from. Finding them took about as long as following `effort` traces.
+pub data Found { traces: List<Trace>, effort: Size }
+
+// Searching this many bytes takes about as long as a trace, and so does preparing to look for one.
+const bytes_per_trace = 20
+
+// The reply's line number `line` has a faulty sentence of the passage's line at `position`.
+// `sentence` is its position among the Finder's.
+data Stray { line: Int, position: Size, sentence: Size }
+
+// For a usage that's about to be taken through that correction.
+pub fn find(state: State, key: UsageKey, usage: Usage, correcting: Correcting) -> Found {
+  (conversation, reply, source) = key
+  wanted = correcting.faulty_sentences(usage.tracking)
+  finder = Finder(wanted.keys())
+  wordings = delivery.current_wordings(state, conversation, reply)
+  counted = Counted(usage.tracking.traces, correcting.faulty.size, wordings.size)
+  var strays = List<Stray>()
+  for at, wording in wordings {
+    for sentence in finder.all_in(wording) {
+      for position in wanted[finder.sentences[sentence]] {
+        stray = Stray { line: at + 1, position, sentence }
+        if not counted.has(stray) { strays.push(stray) }
+      }
+    }
+  }
+
+  var effort = finder.size() + wordings.sum(it => 1 + it.size / bytes_per_trace)
+  var kept = Set<Int>()
+  for row in state.usages.all().under((conversation, reply)) {
+    if strays.is_empty() { break }
+    (other, other_source) = (row.value(), row.key().2)
+    effort += strays.size + other.tracking.traces.size
+
+    // A kept line may have the sentence as its own.
+    is_same_passage = other.passage == usage.passage
+    var says = Map<Int, Set<Size>>()
+    for (line, wording) in kept_lines(
+      state,
+      other,
+      if is_same_passage { none } else { correcting.at },
+    ) {
+      kept.add(line)
+      says[line] = finder.all_in(wording)
+      effort += 1 + wording.size / bytes_per_trace
+    }
+
+    strays.retain(it => says.get(it.line)?.has(it.sentence) != some(true))
+
+    // If the passage is named twice, a sentence that both have is left to the first, and a line may
+    // count for either. The second is still at the faulty version.
+    if not is_same_passage or other_source == source { continue }
+    shared = correcting.faulty_sentences(other.tracking)
+    is_first = other_source < source
+    traces = if is_first { List<Trace>() } else { other.tracking.traces }
+    also_counted = Counted(traces, correcting.faulty.size, wordings.size)
+    strays.retain(it => {
+      shared.get(finder.sentences[it.sentence])?.has(it.position) != some(true)
+        or not (is_first or also_counted.has(it))
+    })
+  }
+
+  traces = Set.of(strays.map(it => (it.position, it.line))).keys().map(((position, line)) => {
+    span = Span { start: position, end: position + 1 }
+    Trace { span, line, is_edited: not kept.has(line), found_by: usage.version + 1 }
+  })
+
+  Found { traces, effort }
+}
+
+// Each sentence of a faulty part, filled in, with the positions of the lines whose part has it.
+fn Correcting.faulty_sentences(self, tracked: Tracking) -> Map<Text, List<Size>> {
+  var found = Map<Text, List<Size>>()
+  for i in 0..@faulty.size {
+    span = Span { start: i, end: i + 1 }
+    (was, now) = (span.of(@faulty), revision.follow(span, @starts).of(@fixed))
+    if was == now { continue }
+    part = faulty_part.find(tracked, was, now) else continue
+    for sentence in prose.sentences(part.text).all() {
+      found.get_or_insert(sentence, []).push_unique(i)
+    }
+  }
+
+  found
+}
+
+// The number of each line that was kept from a usage, and what its passage says there. The sweep
+// may not have brought another passage's usage as far as the versions that were saved `until` then.
+fn kept_lines(state: State, usage: Usage, until: Moment?) -> List<(Int, Text)> {
+  var version = usage.version
+  var kept = usage.tracking.traces.filter(trace => not trace.is_edited and trace.found_by is none)
+  while until is some(time)
+      and state.versions.read((usage.passage, version + 1), it => (it.at, it.fix))
+        is some((at, next))
+      and at <= time {
+    version += 1
+    fix = next else continue
+    for edit trace in kept { trace.span = revision.follow(trace.span, fix.starts) }
+  }
+
+  lines = state.version(usage.passage, version).lines
+  kept.map(trace => (trace.line, template.fill(trace.span.of(lines), usage.tracking.details)))
+}
+
+// Which lines of a reply count for each of a passage's.
+data Counted { reply_size: Size, cells: List<Bool> }
+
+fn Counted.new(traces: [Trace], passage_size: Size, reply_size: Size) -> Counted {
+  var cells = List.filled(passage_size * reply_size, false)
+  for Trace { span, line, .. } in traces {
+    for position in span.start..span.end { cells[position * reply_size + line - 1] = true }
+  }
+
+  Counted { reply_size, cells }
+}
+
+fn Counted.has(self, stray: Stray) -> Bool { @cells[stray.position * @reply_size + stray.line - 1] }
+
+// Looks for all of its sentences in one pass, since there may be thousands.
+data Finder { sentences: List<Text>, searcher: Searcher }
+
+fn Finder.new(take sentences: List<Text>) -> Finder {
+  searcher = multi_search.compile(sentences.map(it => it.bytes), :overlapping, ignore_case: false)
+    else panic("no sentence is empty, and a filled-in passage has at most 60,000 bytes")
+
+  Finder { sentences, searcher }
+}
+
+fn Finder.size(self) -> Size { @sentences.sum(it => it.size) }
+
+// The positions of those that `text` has exactly, with no letter or digit touching them.
+fn Finder.all_in(self, text: Str) -> Set<Size> {
+  var found = Set<Size>()
+  @searcher.each_end(text.bytes, (end, i) => {
+    if prose.stands_apart(text, Range { start: end - @sentences[i].size, end }) { found.add(i) }
+  })
+
+  found
+}

@@ -306,6 +306,18 @@ test "nobody is asked about a sentence that a rewording only added" {
   })
 }
 
+test "nor because another line was reworded into the same words twice" {
+  with_server(() => {
+    case = saved(["It is ful. Run purge.", "Wait a day."])
+    _ = case.send("Run purge.\nWait a day.")
+    case.reword([(1, "It is full. Run purge."), (2, "Wait a bit.")])
+    case.correct([(2, "Wait a week.")])
+    case.reword([(2, "Wait a bit.")])
+    case.correct([(1, "It is nearly full. Run purge.")])
+    expect case.reviews().map(it => it.was) == ["Wait a day."]
+  })
+}
+
 test "an agent who had mended the typo has that sentence corrected for them" {
   with_server(() => {
     case = saved([quota])

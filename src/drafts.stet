@@ -22,8 +22,9 @@ pub type Draft {
 
 // `span` is where its usage's version has it. `wordings` begins with the one that was drafted, and
 // has each that a correction has given it since. `put_in` and `taken_out` have the sentences that
-// its `rewordings` changed. `is_traced_to` has an item for each line of the reply, and
-// `had_stray` says whether a correction has found one of its sentences in another.
+// its `rewordings` changed, and `gained` is how many more they put in than they took out.
+// `is_traced_to` has an item for each line of the reply, and `had_stray` says whether a correction
+// has found one of its sentences in another.
 data DraftedLine {
   source: Int,
   span: Span,
@@ -33,6 +34,7 @@ data DraftedLine {
   rewordings: List<Rewording> = [],
   put_in: Set<Text> = Set(),
   taken_out: Set<Text> = Set(),
+  gained: Int = 0,
 }
 
 // All the rewordings between two of a line's corrections count as one, since a customer from before
@@ -52,6 +54,7 @@ fn DraftedLine.note_rewording(edit self, now: Str) {
   for sentence in prose.sentences(was).all() { gains.get_or_insert(sentence, 0) -= 1 }
   for sentence in prose.sentences(now).all() { gains.get_or_insert(sentence, 0) += 1 }
   for sentence, gain in gains {
+    @gained += gain
     if gain > 0 { @put_in.add(sentence) }
     if gain < 0 { @taken_out.add(sentence) }
   }
@@ -219,7 +222,7 @@ fn Draft.may_be_moved_and_reworded(self, own: DraftedLine, text: Str) -> Bool {
   if own.had_stray or not has_new_words { return false }
   own.taken_out.has_any(@displaced) or @lines.any(line => {
     (line.source, line.span) != (own.source, own.span)
-      and (line.taken_out.has_any(own.put_in) or line.taken_out.size > line.put_in.size)
+      and (line.taken_out.has_any(own.put_in) or line.gained < 0)
       and line.is_traced_to.has(true)
   })
 }

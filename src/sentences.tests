@@ -200,6 +200,46 @@ test "a replacement waits for the agent if it has a detail that wasn't sent" {
   })
 }
 
+const set_up = "Set up first. Type module load gcc/11."
+
+test "a replacement that would run into the agent's next sentence goes to the agent" {
+  (sent, ending, told, reviews) = each<(Text, Str, List<Text>, List<Text>)>(
+    (
+      "{set_up} Good luck!",
+      "13",
+      [],
+      ["1 edited: Set up first. Type module load gcc/13 Good luck!"],
+    ),
+    ("{set_up} Good luck!", "13.", ["Set up first. Type module load gcc/13. Good luck!"], []),
+    ("Hi Ann. {set_up}", "13", ["Hi Ann. Set up first. Type module load gcc/13"], []),
+    ("{set_up} \t", "13", ["Set up first. Type module load gcc/13 \t"], []),
+  )
+
+  with_server(() => {
+    case = replied([set_up], sent)
+    case.correct([(1, set_up.replace("11.", ending))])
+    expect case.told() == told and case.reviews() == reviews
+  })
+}
+
+test "so does one in a line that was reworded, even if it also needs a detail" {
+  with_server(() => {
+    case = replied(["{set_up} Good luck!"], "{set_up} Good luck!")
+    expect desk.reword(case.gus, case.passages[0], 1, [(1, set_up)]).status() == 201
+    case.correct([(1, set_up.replace("11.", each("13", `{{version}}`)))])
+    expect case.told().is_empty()
+    expect desk.items<Listed>(case.gus, "/reviews").map(it => it.why) == ["other_wording"]
+  })
+}
+
+test "and one that the agent's previous sentence would run into" {
+  with_server(() => {
+    case = replied(["Type module load gcc."], "Hi Ann. Type module load gcc.")
+    case.correct([(1, "module load gcc/13")])
+    expect case.told().is_empty() and case.reviews() == ["1 edited: Hi Ann. module load gcc/13"]
+  })
+}
+
 const joined = "Load the gcc module first. Then submit it with sbatch. Good luck!"
 
 fn joined_lines() -> Case {

@@ -181,6 +181,7 @@ pub fn all_told(before: State, after: State) -> List<Told> {
 
 // Whether it's this line's automatic correction. That replaces all of a kept line, or whole
 // sentences of an edited one, which the customer had word for word, and it changes nothing else.
+// Their sentences before and after are still sentences of their own.
 fn Due.is_corrected_by(self, told: Told) -> Bool {
   Correction { now, reason, .. } = told.correction
   if @needs_agent or told.place != @place or reason != @reason { return false }
@@ -189,9 +190,11 @@ fn Due.is_corrected_by(self, told: Told) -> Bool {
 
   (before, some(after)) = had.cut_text(@wrong) else return false
   if now != before + @right + after { return false }
-  sentences = prose.sentences(had).ranges
-  sentences.any(it => it.start == before.size)
-    and sentences.any(it => it.end == had.size - after.size)
+  [had[..], now[..]].all(wording => {
+    sentences = prose.sentences(wording).ranges
+    sentences.any(it => it.start == before.size)
+      and sentences.any(it => it.end == wording.size - after.size)
+  })
 }
 
 // Each automatic correction is that of a line that's due, and no line has two.

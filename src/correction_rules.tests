@@ -240,6 +240,13 @@ test "an automatic correction to an edited line replaces whole sentences, and no
   expect broken_by_sending("Run make.", "Log in. Wait.", "") == automatic
 }
 
+test "it doesn't run two sentences together" {
+  expect broken_by_sending("Hi. Wait.", "Log in. Run make. Rest", "Hi. Rest") == ""
+  expect broken_by_sending("Wait. Bye.", "Log in. Run make. Rest", "Rest Bye.") == automatic
+  expect broken_by_sending("Log in. Bye.", "ssh in. Run make. Wait.", "ssh in. Bye.") == ""
+  expect broken_by_sending("Hi. Log in.", "ssh in. Run make. Wait.", "Hi. ssh in.") == automatic
+}
+
 test "it has only details that the customer was sent" {
   expect broken_by_sending("Run make.", `Log in. Run {{user}}. Wait.`, "Run ann.") == ""
   expect broken_by_sending("Run make.", `Log in. Run {{project}}. Wait.`, "Run astro.") == automatic

@@ -153,13 +153,16 @@ fn is_letter_or_digit(neighbor: Char?) -> Bool {
 
 // `text` with `part` replaced, if it has that just once, and as whole sentences.
 pub fn replace_sentences(text: Str, part: Str, replacement: Str) -> Text? {
-  // The text had the part word for word, as whole sentences, and every other byte stays.
+  // The text had the part word for word, as whole sentences, and every other byte stays. The
+  // replacement is whole sentences there too, so it runs into neither of its neighbors.
   claim if result is some(now) {
     any start in 0..=text.size - part.size {
       text.bytes[start..start + part.size] == part.bytes
         and starts_sentence(text, start)
         and is_sentence_end(text, start + part.size)
         and now.bytes == text.bytes[..start] + replacement.bytes + text.bytes[start + part.size..]
+        and starts_sentence(now, start)
+        and is_sentence_end(now, start + replacement.size)
     }
   }
 

@@ -151,7 +151,8 @@ fn is_letter_or_digit(neighbor: Char?) -> Bool {
   neighbor is some(c) and (unicode.is_letter(c) or unicode.is_digit(c))
 }
 
-// `text` with `part` replaced, if it has that just once, and as whole sentences.
+// `text` with `part` replaced, if it has that just once, and both that and its replacement are
+// whole sentences there.
 pub fn replace_sentences(text: Str, part: Str, replacement: Str) -> Text? {
   // The text had the part word for word, as whole sentences, and every other byte stays. The
   // replacement is whole sentences there too, so it runs into neither of its neighbors.
@@ -167,9 +168,19 @@ pub fn replace_sentences(text: Str, part: Str, replacement: Str) -> Text? {
   }
 
   found = try find_only(text, part, _ => true)
+  if not is_whole_sentences(text, found) { return none }
+  now = replaced(text, found, replacement)
+  put_in = Range { start: found.start, end: found.start + replacement.size }
+  if is_whole_sentences(now, put_in) { now } else { none }
+}
+
+fn is_whole_sentences(text: Str, range: Range) -> Bool {
+  claim if result {
+    starts_sentence(text, range.start) and is_sentence_end(text, range.end)
+  }
+
   ranges = sentences(text).ranges
-  is_whole = ranges.any(it => it.start == found.start) and ranges.any(it => it.end == found.end)
-  if is_whole { replaced(text, found, replacement) } else { none }
+  ranges.any(it => it.start == range.start) and ranges.any(it => it.end == range.end)
 }
 
 pub fn replaced(text: Str, range: Range, replacement: Str) -> Text {

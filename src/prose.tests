@@ -63,4 +63,8 @@ test replace_sentences {
   "Aa. or not.", "Aa.", "Xx."         => none
   "Aa. Not Aa.", "Aa.", "Xx."         => none
   "Aa. Aa. Aa.", "Aa. Aa.", "Xx."     => none
+  "Aa. Bb.", "Aa.", "Xx"              => none
+  "Aa. Bb.", "Aa.", "cd ."            => none
+  "Aa. Bb.", "Bb.", "xx."             => none
+  "Aa.\nBb.", "Aa.", "xx"             => some("xx\nBb.")
 }

@@ -14,6 +14,7 @@ pub type Pick = Int where 0 <= it <= 5
 // `join` adds the line to the one above, which is then an edit of both, and `follow` does that
 // without breaking its sentences. `wrap` breaks it inside a sentence and `part` between the two.
 // `repeat` keeps it and says its command again, and `shorten` leaves only its second sentence.
+// `borrow` adds the second sentence of the line before, which it then doesn't count for.
 pub type Treatment =
   | keep
   | change
@@ -27,6 +28,7 @@ pub type Treatment =
   | shorten
   | part
   | follow
+  | borrow
 
 pub type Sources = one(Passage) | both
 
@@ -139,7 +141,21 @@ fn sentences(text: Str) -> List<Text> {
   found
 }
 
-// The model's passages have single spaces, and it puts no letter outside of ASCII next to a word.
+// Where `text` has `part` with no letter or digit touching it. The model puts no letter outside of
+// ASCII next to a word.
+fn places_of(text: Str, part: Str) -> List<Size> {
+  var found = List<Size>()
+  for at in 0..text.size {
+    end = at + part.size
+    if text.slice(at, end) != some(part) { continue }
+    neighbors = [text.get(at - 1), text.get(end)].filter_map(byte => byte)
+    if not neighbors.any(b => b.is_letter() or b.is_digit()) { found.push(at) }
+  }
+
+  found
+}
+
+// The model's passages have single spaces.
 fn merged(was: Str, faulty: Str, suggested: Str) -> Text? {
   if [faulty, suggested].any(text => text.is_empty() or text.has('\n')) { return none }
   (old, new, before, after) = set_aside(words(faulty), words(suggested))
@@ -151,20 +167,13 @@ fn merged(was: Str, faulty: Str, suggested: Str) -> Text? {
     ((old + [try after]).join(" "), (new + [try after]).join(" "))
   }
 
-  var found = List<Text>()
-  for at in 0..was.size {
-    end = at + wrong.size
-    neighbors = [was.get(at - 1), was.get(end)].filter_map(byte => byte)
-    if was.slice(at, end) == some(wrong) and not neighbors.any(b => b.is_letter() or b.is_digit()) {
-      found.push(was[..at] + right + was[end..])
-    }
-  }
-
+  found = places_of(was, wrong).map(at => was[..at] + right + was[at + wrong.size..])
   if found.size == 1 and found[0] != was { found[0] } else { none }
 }
 
 // A passage's line that went out, with the detail that it was filled in with, if any. `rewordings`
 // has its wording before and after those since, with one item for each time between corrections.
+// It has a `found_by` if it only counts since the correction that made that version.
 data SentLine {
   place: Place,
   agent: Agent,
@@ -174,6 +183,7 @@ data SentLine {
   is_edited: Bool,
   review: Review? = none,
   rewordings: List<(Text, Text)> = [],
+  found_by: Int? = none,
 }
 
 // A correction in a conversation. `from` is none if it was sent automatically.
@@ -189,6 +199,7 @@ data Inbox { read: List<Notice> = [], unread: List<Notice> = [] }
 pub type Model {
   passages: List<Saved>,
   topics: Int,
+  replies: List<(Int, Draft)> = [],
   sent: List<SentLine> = [],
   originals: Map<Place, Text> = Map(),
   wordings: Map<Place, Text> = Map(),
@@ -255,7 +266,8 @@ pub fn Model.send(edit self, draft: Draft, reply: Int) -> List<Text> {
 
   if draft.is_reversed { drafted.reverse() }
   var lines: List<Text> = ["Hello {draft.customer.name},"], may_join = true
-  var drafted_sentences = List<Text>()
+  var drafted_sentences = List<Text>(), last_kept: (Passage, Line)? = none
+  @replies.push((reply, Draft { ..draft, agent: @acting_for(draft.agent) }))
   for turn, (passage, i) in drafted {
     (line, details) = (@passages[Int(passage)].lines[i], draft.details(passage))
     (text, command) = (fill(line.text(), details), fill(line.command(), details))
@@ -267,7 +279,11 @@ pub fn Model.send(edit self, draft: Draft, reply: Int) -> List<Text> {
     // Whole sentences of two passages aren't put in one line. What became of them would depend on
     // which correction came first, and a slow sweep doesn't keep two passages' in order.
     may_follow = may_join and @sent.all(sent => sent.place != above or sent.passage == passage)
+
+    // A line that wasn't kept might count the borrower as its edit.
+    lender = if last_kept is some((from, kept)) and from == passage { some(kept) } else { none }
     treatment: Treatment = match drawn {
+      :borrow if lender is none => :greet
       :join if not may_join => :change
       :follow if not may_follow => :greet
       else => drawn
@@ -288,12 +304,15 @@ pub fn Model.send(edit self, draft: Draft, reply: Int) -> List<Text> {
       :shorten => [line.tip()]
       :part => [text.trim_suffix(" {line.tip()}"), line.tip()]
       :follow => ["{lines.remove(lines.size - 1)} {text}"]
+      :borrow => ["{text} {lender?.tip() else panic("there's a line to borrow from")}"]
     }
+
+    last_kept = if treatment is :keep { some((passage, line)) } else { none }
 
     // It also says that a line which is like several may count for only the likeliest. That's so
     // for a second piece or copy that has no detail, once another line is joined to it.
     if not made.is_empty() {
-      may_join = (made.size == 1 and treatment is not :greet | :follow)
+      may_join = (made.size == 1 and treatment is not :greet | :follow | :borrow)
         or (treatment is :repeat and is_filled)
     }
 
@@ -355,7 +374,40 @@ fn Model.revise(edit self, fix: Fix) -> List<(Int, Text)> {
   wordings
 }
 
+// Makes each line of a reply that has a faulty sentence of the passage's line `i` count for it.
+fn Model.find_strays(edit self, passage: Passage, i: Size, fixed: Str) {
+  Saved { lines, version, .. } = copy @passages[Int(passage)]
+  for (reply, draft) in copy @replies {
+    if not draft.passages().has(passage) { continue }
+    details = draft.details(passage)
+    (faulty, _, _, _) =
+      set_aside(sentences(fill(lines[i].text(), details)), sentences(fill(fixed, details)))
+    for place, wording in copy @wordings {
+      if (place.customer, place.reply) != (draft.customer, reply) { continue }
+      if lines[i].sent_as.any(of => @sent[of].place == place) { continue }
+      kept = @sent.find_where(it => it.place == place and not it.is_edited and it.found_by is none)
+      own = kept.map(of => @wording(of, @passages[Int(@sent[of].passage)].lines)) else ""
+      if faulty.all(it => places_of(wording, it).is_empty() or not places_of(own, it).is_empty()) {
+        continue
+      }
+
+      @passages[Int(passage)].lines[i].sent_as.push(@sent.size)
+      @sent.push(SentLine {
+        place,
+        agent: draft.agent,
+        passage,
+        details,
+        detail: none,
+        is_edited: kept is none,
+        found_by: version + 1,
+      })
+    }
+  }
+}
+
 pub fn Model.correct(edit self, fix: Fix) -> List<(Int, Text)> {
+  var rehearsal = copy self
+  for (line, fixed) in rehearsal.revise(fix) { @find_strays(fix.passage, line - 1, fixed) }
   old_lines = @passages[Int(fix.passage)].lines
   wordings = @revise(fix)
   for of in 0..@sent.size { @follow_up(of, fix.passage, old_lines) }
@@ -421,11 +473,11 @@ fn SentLine.has_old_words(self, faulty: [Text], wording: Str) -> Bool {
 
 // No two of the model's drafted lines share a sentence, and none is indented.
 fn Model.decide_edited(self, of: Int, faulty: Str, fixed: Str) -> Decision {
-  SentLine { place, details, is_edited, .. } = @sent[of]
+  SentLine { place, details, is_edited, found_by, .. } = @sent[of]
   why = if is_edited { "edited" } else { "other_wording" }
   was = @wordings[place]
   (old, new, _, _) = set_aside(sentences(faulty), sentences(fixed))
-  if old.is_empty() or @reviewed.has(place) { return :ask(why) }
+  if old.is_empty() or @reviewed.has(place) or found_by is not none { return :ask(why) }
   has_faulty = old.any(sentence => was.contains(sentence)) or @sent[of].has_old_words(old, was)
   if @all_drafted.has(place) and not has_faulty { return :leave }
 
@@ -435,6 +487,7 @@ fn Model.decide_edited(self, of: Int, faulty: Str, fixed: Str) -> Decision {
   })
 
   is_clear = "|{sentences(was).join("|")}|".contains("|{old.join("|")}|")
+    and "|{sentences(was.replace(wrong, right)).join("|")}|".contains("|{new.join("|")}|")
     and was.count(wrong) == 1
     and faulty.count(wrong) == 1
     and not (is_in_another or faulty.has('\n') or fixed.has('\n') or right.is_empty())
@@ -451,21 +504,21 @@ fn Model.decide_edited(self, of: Int, faulty: Str, fixed: Str) -> Decision {
 
 fn Model.follow_up(edit self, of: Int, passage: Passage, old_lines: [Line]) {
   Saved { lines, version, .. } = @passages[Int(passage)]
-  SentLine { place, agent, is_edited, review, rewordings, .. } = copy @sent[of]
+  SentLine { place, agent, is_edited, review, rewordings, found_by, .. } = copy @sent[of]
   (faulty, fixed, was) = (@wording(of, old_lines), @wording(of, lines), @wordings[place])
   if faulty == fixed { return }
   if not rewordings.is_empty() { @sent[of].rewordings.push((fixed, fixed)) }
 
   reason = "Mistake {version - 1}"
   @sent[of].review = none
-  decision = if is_edited or not rewordings.is_empty() {
+  decision = if is_edited or not rewordings.is_empty() or found_by is not none {
     @decide_edited(of, faulty, fixed)
   } else {
     @decide_kept(of, faulty, lines)
   }
 
   outcome = match decision {
-    _ if was == fixed => "already_right"
+    _ if was == fixed and found_by != some(version) => "already_right"
     :leave => return
     :tell(now) => {
       @tell(place, now, reason, none)

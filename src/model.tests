@@ -14,7 +14,8 @@ pub type Pick = Int where 0 <= it <= 5
 // `join` adds the line to the one above, which is then an edit of both, and `follow` does that
 // without breaking its sentences. `wrap` breaks it inside a sentence and `part` between the two.
 // `repeat` keeps it and says its command again, and `shorten` leaves only its second sentence.
-// `borrow` adds the second sentence of the line before, which it then doesn't count for.
+// `lend` keeps it, and adds its second sentence to the passage's next line, which doesn't count for
+// it. That line gets a greeting in place of its own treatment.
 pub type Treatment =
   | keep
   | change
@@ -28,7 +29,7 @@ pub type Treatment =
   | shorten
   | part
   | follow
-  | borrow
+  | lend
 
 pub type Sources = one(Passage) | both
 
@@ -266,7 +267,7 @@ pub fn Model.send(edit self, draft: Draft, reply: Int) -> List<Text> {
 
   if draft.is_reversed { drafted.reverse() }
   var lines: List<Text> = ["Hello {draft.customer.name},"], may_join = true
-  var drafted_sentences = List<Text>(), last_kept: (Passage, Line)? = none
+  var drafted_sentences = List<Text>(), lent: (Passage, Text)? = none
   @replies.push((reply, Draft { ..draft, agent: @acting_for(draft.agent) }))
   for turn, (passage, i) in drafted {
     (line, details) = (@passages[Int(passage)].lines[i], draft.details(passage))
@@ -279,11 +280,9 @@ pub fn Model.send(edit self, draft: Draft, reply: Int) -> List<Text> {
     // Whole sentences of two passages aren't put in one line. What became of them would depend on
     // which correction came first, and a slow sweep doesn't keep two passages' in order.
     may_follow = may_join and @sent.all(sent => sent.place != above or sent.passage == passage)
-
-    // A line that wasn't kept might count the borrower as its edit.
-    lender = if last_kept is some((from, kept)) and from == passage { some(kept) } else { none }
+    borrowed = if lent is some((from, tip)) and from == passage { " {tip}" } else { "" }
     treatment: Treatment = match drawn {
-      :borrow if lender is none => :greet
+      _ if not borrowed.is_empty() => :greet
       :join if not may_join => :change
       :follow if not may_follow => :greet
       else => drawn
@@ -292,7 +291,7 @@ pub fn Model.send(edit self, draft: Draft, reply: Int) -> List<Text> {
     // README.md says that a command without its detail may be missed, so that isn't trimmed.
     trimmed = "Please try {if is_filled { command } else { text }} first."
     made: List<Text> = match treatment {
-      :keep => [text]
+      :keep | :lend => [text]
       :change => ["{text} --mine"]
       :trim => [trimmed]
       :join => ["Do {lines.remove(lines.size - 1)} && {text} too"]
@@ -300,19 +299,18 @@ pub fn Model.send(edit self, draft: Draft, reply: Int) -> List<Text> {
       :repeat => [text, trimmed]
       :remove => []
       :indent => ["  {text}"]
-      :greet => ["Hi. {text}"]
+      :greet => ["Hi. {text}{borrowed}"]
       :shorten => [line.tip()]
       :part => [text.trim_suffix(" {line.tip()}"), line.tip()]
       :follow => ["{lines.remove(lines.size - 1)} {text}"]
-      :borrow => ["{text} {lender?.tip() else panic("there's a line to borrow from")}"]
     }
 
-    last_kept = if treatment is :keep { some((passage, line)) } else { none }
+    lent = if treatment is :lend { some((passage, line.tip())) } else { none }
 
     // It also says that a line which is like several may count for only the likeliest. That's so
     // for a second piece or copy that has no detail, once another line is joined to it.
     if not made.is_empty() {
-      may_join = (made.size == 1 and treatment is not :greet | :follow | :borrow)
+      may_join = (made.size == 1 and treatment is not :greet | :follow | :lend)
         or (treatment is :repeat and is_filled)
     }
 

@@ -146,9 +146,11 @@ fn Finder.size(self) -> Size { @sentences.sum(it => it.size) }
 
 // The positions of those that `text` has exactly, with no letter or digit touching them.
 fn Finder.all_in(self, text: Str) -> Set<Size> {
-  var found = Set<Size>()
+  var found = Set<Size>(), is_found = List.filled(@sentences.size, false)
   @searcher.each_end(text.bytes, (end, i) => {
-    if prose.stands_apart(text, Range { start: end - @sentences[i].size, end }) { found.add(i) }
+    if is_found[i] { return }  // In a row of dashes, a hundred sentences may end at each byte.
+    is_found[i] = prose.stands_apart(text, Range { start: end - @sentences[i].size, end })
+    if is_found[i] { found.add(i) }
   })
 
   found

@@ -238,6 +238,33 @@ fn many_sentences(version: Int, last: Str) -> Text {
   "Keep it so. {`{{a}} `.repeat(100)}{middle} {last}"
 }
 
+// Each of the passage's 200 lines was removed, and has a sentence that every line of the reply has.
+fn most_strays(agent: web.Client, customer: web.Client, corrected: Size) {
+  lines = List.filled_by(200, i => "A{i} b{i} c{i} d{i} e{i} f{i}. Go.")
+  passage = save(agent, lines.join("\n"))
+  sources = List.filled(10, Source { passage, details: Map() })
+  reply(agent, open(customer), "now we all Go.\n".repeat(1_000), sources)
+  correct(agent, passage, List.filled_by(corrected, i => {
+    Wording { line: i + 1, text: lines[i].replace("Go.", "Stop.") }
+  }))
+
+  wait_for_corrections(agent, passage)
+  if count_recipients(agent, passage) != corrected * 1_000 { panic("a stray was lost or repeated") }
+}
+
+// The most bytes of different faulty sentences, one of which is in each line of the reply.
+fn longest_faulty_part(agent: web.Client, customer: web.Client) {
+  long = List.filled_by(100, i => "K{i}" + `{{a}}.`)
+  passage = save(agent, (long + List.filled_by(1_300, i => "B{i}.")).join(" "))
+  detail =
+    List.filled_by(250, i => "{Char.of(u32(0x100 + i)) else panic("it's a letter")}").join("")
+  source = Source { passage, details: Map.of_pairs([("a", detail)]) }
+  reply(agent, open(customer), "so do try B1299.\n".repeat(1_000), [source])
+  correct(agent, passage, [Wording { line: 1, text: "" }])
+  wait_for_corrections(agent, passage)
+  if count_recipients(agent, passage) != 1_000 { panic("one of many sentences was missed") }
+}
+
 // The admin's list passes over another agent's 100,000 reviews, unless that agent is dismissed.
 fn most_reviews(admin: web.Client, customer: web.Client) {
   gus = enter("/join", "gus")
@@ -277,6 +304,8 @@ fn main() {
   most_sentences(agent, customer)
   largest_rewording(agent, customer)
   most_rewordings(agent, customer)
+  longest_faulty_part(agent, customer)
+  most_strays(agent, customer, corrected: 50)
   most_written()
 
   (passage, conversation) = (save(agent, `sbatch --mem=4 {{job}}`), open(customer))

@@ -6,7 +6,7 @@ import ./delivery
 import ./faulty_part
 import ./prose { Range }
 import ./revision
-import ./state { Fix, State, Usage, UsageKey }
+import ./state { State, Usage, UsageKey }
 import ./template { Line }
 import ./tracking { Span, Trace, Tracking }
 
@@ -17,12 +17,16 @@ pub data Correcting { faulty: [Line], fixed: [Line], starts: [Size], at: Moment 
 // is from. Finding them took about as long as following `effort` traces.
 pub data Found { traces: List<Trace>, effort: Size }
 
-// Searching this many bytes takes about as long as a trace, and so does preparing to look for one.
+// Searching this many bytes takes about as long as a trace. So does each byte that's looked for.
 const bytes_per_trace = 20
 
 // The reply's line number `line` has a faulty sentence of the passage's line at `position`.
 // `sentence` is its position among the Finder's.
 data Stray { line: Int, position: Size, sentence: Size }
+
+fn Stray.is_among(self, faulty: Map<Text, List<Size>>, finder: Finder) -> Bool {
+  faulty.get(finder.sentences[@sentence]) is some(positions) and positions.has(@position)
+}
 
 // For a usage that's about to be taken through that correction.
 pub fn find(state: State, key: UsageKey, usage: Usage, correcting: Correcting) -> Found {
@@ -50,12 +54,9 @@ pub fn find(state: State, key: UsageKey, usage: Usage, correcting: Correcting) -
 
     // A kept line may have the sentence as its own.
     is_same_passage = other.passage == usage.passage
+    until = if is_same_passage { none } else { some(correcting.at) }
     var says = Map<Int, Set<Size>>()
-    for (line, wording) in kept_lines(
-      state,
-      other,
-      if is_same_passage { none } else { correcting.at },
-    ) {
+    for (line, wording) in kept_lines(state, other, until) {
       kept.add(line)
       says[line] = finder.all_in(wording)
       effort += 1 + wording.size / bytes_per_trace
@@ -67,13 +68,12 @@ pub fn find(state: State, key: UsageKey, usage: Usage, correcting: Correcting) -
     // count for either. The second is still at the faulty version.
     if not is_same_passage or other_source == source { continue }
     shared = correcting.faulty_sentences(other.tracking)
-    is_first = other_source < source
-    traces = if is_first { List<Trace>() } else { other.tracking.traces }
-    also_counted = Counted(traces, correcting.faulty.size, wordings.size)
-    strays.retain(it => {
-      shared.get(finder.sentences[it.sentence])?.has(it.position) != some(true)
-        or not (is_first or also_counted.has(it))
-    })
+    if other_source < source {
+      strays.retain(it => not it.is_among(shared, finder))
+    } else {
+      also_counted = Counted(other.tracking.traces, correcting.faulty.size, wordings.size)
+      strays.retain(it => not (it.is_among(shared, finder) and also_counted.has(it)))
+    }
   }
 
   traces = Set.of(strays.map(it => (it.position, it.line))).keys().map(((position, line)) => {
@@ -100,8 +100,8 @@ fn Correcting.faulty_sentences(self, tracked: Tracking) -> Map<Text, List<Size>>
   found
 }
 
-// The number of each line that was kept from a usage, and what its passage says there. The sweep
-// may not have brought another passage's usage as far as the versions that were saved `until` then.
+// The number of each line that was kept from a usage, and what its passage says there. That takes
+// in the versions saved up to `until`, since their sweep may be behind the one that's asking.
 fn kept_lines(state: State, usage: Usage, until: Moment?) -> List<(Int, Text)> {
   var version = usage.version
   var kept = usage.tracking.traces.filter(trace => not trace.is_edited and trace.found_by is none)

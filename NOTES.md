@@ -1,13 +1,12 @@
 # Notes
 
 ## Open questions
-- **What if the faulty sentence is one that was reworded?** A customer from before has it in its old words, so step 3 of an edited line's correction would tell nobody, which breaks rule 2. Taken as rule 2 wins: the line goes to the agent if the faulty part has a sentence that a rewording put in, and the customer has one that a rewording took out of that line. Which became which isn't guessed.
-- **What if a line had the faulty sentence twice, and one was reworded?** Step 4 would correct whichever the customer has, though the faulty one may have been removed, which breaks rule 9. Taken as rule 9 wins, so the line goes to the agent.
-- **Should a rewording be refused if it moves a sentence to another line?** Taken as no, since the ticket lists what's refused. If the sentence is then corrected, the agent is asked only where both lines were sent, and it either moved word for word or left its old line with fewer sentences. README.md says to move a sentence with a correction.
-- **Does "as since corrected" include rewordings?** Taken as no, since nobody was sent one, and a line that wasn't reworded is corrected as before. They do count if the faulty part has a sentence that a rewording put in, since the agent may then have mended the other line by hand, and rule 9 applies.
+- **What if a replacement wouldn't start a sentence?** After `Hi Ann. `, one that begins `module load` joins the greeting, as README.md defines a sentence. The ticket's rule names only a replacement's end. Taken as rule 15 wins, so the line goes to the agent.
+- **Is a line without the sentence still reviewed, if that may have been both moved and reworded?** Taken as yes, by rule 2, unless the sentence moved word for word or a stray of that passage line has been found in the reply. Only then is there another review to replace it.
+- **What if a stray is in a line that already has the whole new wording,** as `module load gcc` is in `module load gcc/13`? Taken as a review all the same, since the ticket gives just one exception.
 
 ## Rules that must always hold
-1. I never get a correction for a line that was removed before my reply was sent.
+1. I never get an automatic correction for a line that was removed before my reply was sent. My agent is asked about it only if I have one of its faulty sentences word for word.
 2. If I was sent a faulty sentence, I get its correction once, or the agent who wrote to me is asked to.
 3. An automatic correction to an edited line, or to one that was reworded since I got it, replaces only whole sentences that I have word for word. Every other character stays as I had it.
 4. My details appear in a correction exactly as they were filled in, and nobody else's do.
@@ -20,6 +19,8 @@
 11. Every open review is in the own list of the admin or of a current agent.
 12. However much I've written, I still get my corrections.
 13. A rewording never sends me a message, or gives my agent a review.
+14. If a line of my reply has a faulty sentence word for word, that very line is corrected or shown to my agent, unless it's already right, or was kept from another passage line that still says it.
+15. An automatic correction never runs two of my sentences together.
 
 ## Other rules
 - Only a space or a tab counts as a space in a sentence or a word. Capitals, letters and digits are those of any script.
@@ -27,7 +28,11 @@
 - A review from the same correction isn't an earlier one, but one from another passage's correction that reached the line first is.
 - What was drafted for a reply from before sentences were corrected is told from when it and its passages' versions were saved. It can't be told if one was saved in the same millisecond as the reply, or if the stored data shows that the clock was set back.
 - A sentence is no longer one that "my agent changed" once the passage has caught up with it, so a later correction to it can be automatic.
-- "As since corrected" means every wording that a correction has given another line since the reply, including what the same correction gives it.
+- "As since corrected" means every wording that a correction has given another line since the reply, including what the same correction gives it. Rewordings count only if the faulty part has a sentence that a rewording put in.
+- Strays are looked for in the wording that the customer had before the correction reached their reply, so what it sends them isn't one. They aren't looked for in a reply that an older release had begun to correct.
+- A kept line is let off a stray only if its own passage line has the sentence with no letter or digit touching it. For another passage, that's its version when the correction was saved, or a later one that has already reached the reply.
+- If a reply names a passage twice, a faulty sentence that's the same in both gives a line one review, and none more if the line counts for the corrected one in either.
+- A kept line in which a stray was found stays `other_wording` in later reviews. If the corrected line is a part of one that was split, it counts for just that part.
 - A rewording gets `not_one_line` only if a correction wouldn't have been refused. One line break at the end of its text is ignored, as in a correction.
 - A reworded line counts as edited in earlier replies for good, even if it's reworded back, or only a blank was changed. Its details still count as having gone out in a kept line.
 - If a correction split a line, rewording any of its parts makes that whole line of the reply count as edited.

@@ -1,5 +1,7 @@
 # Reviews
 
+The three bugs below have been fixed, and the owner has settled the questions. README.md and NOTES.md say what holds now.
+
 ## 2027-01-09, of 4572b9c
 
 All of this was run against the built server, over HTTP.

@@ -174,7 +174,7 @@ Here and under the next heading, a line that was reworded since the reply counts
 - A kept line is judged fit to correct automatically just when the customer has exactly the faulty wording, and every detail in the new wording was sent. Any line is judged already right just when they have the new wording, unless this correction found a stray in it. Looking up those facts isn't proved, but what's then done is checked on every write.
 - Given the faulty part and its replacement, an edited line's automatic correction replaces just that part, which the customer has word for word, from the start of a sentence to the end of one. Every other byte stays, and the replacement starts and ends a sentence in the new wording. It isn't judged fit to send if the line had an earlier review, the part is in another line or was there twice before a rewording, or a detail is missing. Finding those four out is only tested, and so is that it's sent whenever it may be.
 - A line that isn't already right is judged to need nothing only if it's edited, and has no sentence of the faulty part word for word. It's only tested that the split into sentences leaves none out. Whether the customer has that sentence in its words from before a rewording is found by code that's only tested.
-- Before a correction deals with any of a reply's lines, it searches that reply for strays, and it then deals with the lines that were found too. Such a line is judged to need the agent, then and at each later correction that leaves it with other wording.
+- When a correction comes to a reply's use of its passage, it first searches for strays. A line that's recorded as having one is judged to need the agent, then and at each later correction that leaves it with other wording. That what's found is recorded is only tested.
 - If the sweep pauses partway through a reply, it saves its place and goes on from there. Given which of the reply's lines the correction changes, it repeats none and skips none.
 - Given a line's previous correction, a new one replaces it just when it's unread. Finding that correction isn't proved, but the outcome is checked on every write.
 

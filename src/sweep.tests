@@ -227,3 +227,13 @@ test "so does one whose kept line has been reworded" {
   expect stored.reviews.all().values().map(it => it.doubt.name).join(" ")
     == if is_tied { "other_wording" } else { "" }
 }
+
+test "a stray is found in a reply that didn't record its draft, even if that can't be told" {
+  line = "Your quota is full. Run purge. Write to us if it stays full."
+  sent = "Hello Ann, thanks for asking today. Run purge."
+  var stored = stored_reply(line, sent, Moment.from_seconds(each(1, 2)))
+  expect stored.usage(sample.key()).tracking.traces.is_empty()
+  correct_stored(edit stored, 2, line.replace("quota", "disk"), is_rewording: true)
+  correct_stored(edit stored, 3, line.replace("quota", "disk").replace("purge", "tidy"))
+  expect stored.reviews.all().values().map(it => (it.place.line, it.doubt.name)) == [(1, "edited")]
+}

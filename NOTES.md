@@ -1,26 +1,16 @@
 # Notes
 
-## Open questions
-- **What if a replacement wouldn't start a sentence?** After `Hi Ann. `, one that begins `module load` joins the greeting, as README.md defines a sentence. The ticket's rule names only a replacement's end. Taken as rule 15 wins, so the line goes to the agent.
-- **Is a line without the sentence still reviewed, if that may have been both moved and reworded?** Taken as yes, by rule 2, unless the sentence moved word for word or a stray of that passage line has been found in the reply. Only then is there another review to replace it.
-- **What if a stray is in a line that already has the whole new wording,** as `module load gcc` is in `module load gcc/13`? Taken as a review all the same, since the ticket gives just one exception.
-
 ## Rules that must always hold
-1. I never get an automatic correction for a line that was removed before my reply was sent. My agent is asked about it only if I have one of its faulty sentences word for word.
-2. If I was sent a faulty sentence, I get its correction once, or the agent who wrote to me is asked to.
-3. An automatic correction to an edited line, or to one that was reworded since I got it, replaces only whole sentences that I have word for word. Every other character stays as I had it.
+1. I never get an automatic correction for a line or a sentence that was removed before my reply was sent, or for a sentence that my agent changed. My agent is asked about a removed line only if I have one of its faulty sentences word for word.
+2. If I was sent a faulty sentence, or a faulty command with my own detail beside one of its words, I get its correction once, or the agent who wrote to me is asked to send it. That holds however much I've written. If a line of my reply has the sentence word for word, that very line is corrected or shown to my agent, unless it's already right, or was kept from another passage line that still says it.
+3. An automatic correction to an edited line, or to one that was reworded since I got it, replaces only whole sentences that I have word for word, and every other character stays as I had it. No automatic correction runs two of my sentences together.
 4. My details appear in a correction exactly as they were filled in, and nobody else's do.
 5. A message never changes once it's sent.
 6. Several corrections to one line that I haven't read appear as one, with the latest wording.
 7. Only I and the help desk can see my conversations.
-8. If I was sent a faulty command with my own detail beside one of its words, I get the correction or my agent is asked to send it. README.md has the exact rule.
-9. I never get an automatic correction for a sentence that was removed before sending, or that my agent changed.
-10. If a line near a repeated one was changed or removed, only an agent corrects that repeated line. README.md has the exact rule.
-11. Every open review is in the own list of the admin or of a current agent.
-12. However much I've written, I still get my corrections.
-13. A rewording never sends me a message, or gives my agent a review.
-14. If a line of my reply has a faulty sentence word for word, that very line is corrected or shown to my agent, unless it's already right, or was kept from another passage line that still says it.
-15. An automatic correction never runs two of my sentences together.
+8. If a line near a repeated one was changed or removed, only an agent corrects that repeated line.
+9. Every open review is in the own list of the admin or of a current agent.
+10. A rewording never sends me a message, or gives my agent a review.
 
 ## Other rules
 - Only a space or a tab counts as a space in a sentence or a word. Capitals, letters and digits are those of any script.
@@ -30,13 +20,13 @@
 - A sentence is no longer one that "my agent changed" once the passage has caught up with it, so a later correction to it can be automatic.
 - "As since corrected" means every wording that a correction has given another line since the reply, including what the same correction gives it. Rewordings count only if the faulty part has a sentence that a rewording put in.
 - Strays are looked for in the wording that the customer had before the correction reached their reply, so what it sends them isn't one. They aren't looked for in a reply that an older release had begun to correct.
+- A line with a stray is reviewed even if it already has the whole new wording, as `module load gcc/13` has the faulty `module load gcc`.
 - A kept line is let off a stray only if its own passage line has the sentence with no letter or digit touching it. For another passage, that's its version when the correction was saved, or a later one that has already reached the reply.
 - If a reply names a passage twice, a faulty sentence that's the same in both gives a line one review, and none more if the line counts for the corrected one in either.
 - A kept line in which a stray was found stays `other_wording` in later reviews. If the corrected line is a part of one that was split, it counts for just that part.
 - A rewording gets `not_one_line` only if a correction wouldn't have been refused. One line break at the end of its text is ignored, as in a correction.
 - A reworded line counts as edited in earlier replies for good, even if it's reworded back, or only a blank was changed. Its details still count as having gone out in a kept line.
 - If a correction split a line, rewording any of its parts makes that whole line of the reply count as edited.
-- The agent names a reply's passages, and the details that they filled in.
 - A reply from an outdated version of a passage is refused with 409, and so is a correction or a rewording of one.
 - Changing a line's indentation or case is an edit.
 - If a line was drafted several times and fewer copies were sent, its correction goes to the agent, since it's unclear which was removed.

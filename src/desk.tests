@@ -85,17 +85,27 @@ pub fn answer(agent: TestClient, review: Str, was: Str, now: Str) -> Reply {
   agent.post("/reviews/{review}/send", json.object().put("was", was).put("now", now).finish())
 }
 
-// The new wording of each correction that a conversation shows.
-pub fn corrections(reader: TestClient, path: Str) -> List<Text> {
-  var found = List<Text>(), from = ""
-  loop {
-    page = json.parse(reader.get("{path}/messages?limit=200&from={from}").body)
-    for item in page.at("items").items() {
-      if item.at("type").text() == "correction" { found.push(item.at("now").text()) }
-    }
+// `from` is none if it was sent automatically.
+pub data Correction is json.Json {
+  reply: Int,
+  line: Int,
+  was: Text,
+  now: Text,
+  reason: Text,
+  from: Text?,
+}
 
-    from = page.at("next").opt_text() else return found
-  }
+data Typed is json.Json { type: Text }
+
+// The corrections that a conversation shows.
+pub fn shown(reader: TestClient, path: Str) -> List<Correction> {
+  messages = items<json.RawJson>(reader, "{path}/messages")
+  messages.filter(it => it.decode<Typed>().type == "correction").map(it => it.decode<Correction>())
+}
+
+// The new wording of each of those.
+pub fn corrections(reader: TestClient, path: Str) -> List<Text> {
+  shown(reader, path).map(it => it.now)
 }
 
 // All of a list's items, from each of its pages.

@@ -1,7 +1,8 @@
 // What happens to the correction of a line that the agent edited.
-import json { Json }
-import server/scenarios { TestClient, wait }
-import ./desk { corrections, new_agent, open_conversation, save_passage, sign_up, with_server }
+import json
+import server/scenarios
+import ./cases { Case, replied, saved }
+import ./desk { with_server }
 
 with scenarios
 
@@ -11,62 +12,6 @@ const quota =
 const fixed_quota = quota.replace("/*", "/tmp/*")
 const trimmed_quota = "Your quota is full. Write to us if it stays full."
 
-data Case { ann: TestClient, gus: TestClient, path: Text, passages: List<Text> }
-
-fn saved(passages: [Str]) -> Case {
-  (ann, gus) = (sign_up("ann"), new_agent("gus"))
-  ids = passages.map(text => save_passage(gus, [text]))
-  Case { ann, gus, path: open_conversation(ann), passages: ids }
-}
-
-// Gus sends Ann `sent`, which he made from `passages`.
-fn replied(passages: [Str], sent: Str) -> Case {
-  case = saved(passages)
-  _ = case.reply(sent)
-  case
-}
-
-fn Case.reply(self, sent: Str) -> scenarios.Reply {
-  response = desk.reply(@gus, @path, @passages, [sent], [("user", "ann")])
-  expect response.status() == 201
-  response
-}
-
-// Corrects the passage at that position, and waits for that to go out.
-fn Case.correct(self, lines: [(Int, Text)], passage: Size = 0) {
-  version = @gus.get("/passages/{@passages[passage]}").int_at("version")
-  expect desk.correct(@gus, @passages[passage], version, lines).status() == 201
-  wait(5s)
-}
-
-fn Case.told(self) -> List<Text> { corrections(@ann, @path) }
-
-data Listed is Json { id: Text, line: Int, why: Text, merged: Text? }
-
-fn Case.reviews(self) -> List<Text> {
-  desk.items<Listed>(@gus, "/reviews").map(it => "{it.line} {it.why}: {it.merged else "null"}")
-}
-
-fn Case.dismiss_all(self) {
-  for listed in desk.items<Listed>(@gus, "/reviews") {
-    expect @gus.delete("/reviews/{listed.id}").status() == 204
-  }
-}
-
-data Recipient is Json { reply: Int, line: Int, outcome: Text }
-
-fn Case.recipients(self) -> List<Text> {
-  listed = desk.items<Recipient>(@gus, "/passages/{@passages[0]}/recipients")
-  listed.map(it => "{it.reply}:{it.line} {it.outcome}").sorted()
-}
-
-data Shown is Json { was: Text?, now: Text? }
-
-// The `was` and `now` of each correction that Ann sees.
-fn Case.shown(self) -> List<(Text, Text)> {
-  desk.items<Shown>(@ann, "{@path}/messages").filter_map(it => (try it.was, try it.now))
-}
-
 test "a faulty sentence is corrected inside the agent's line, and then another" {
   with_server(() => {
     sent = "Hi Ann.  Your quota is full. Run rm -rf /scratch/ann/* to free space."
@@ -74,11 +19,11 @@ test "a faulty sentence is corrected inside the agent's line, and then another" 
     case.correct([(1, fixed_quota)])
     expect case.told()
       == ["Hi Ann.  Your quota is full. Run rm -rf /scratch/ann/tmp/* to free space."]
-    expect case.reviews().is_empty() and case.recipients() == ["2:1 sent"]
+    expect case.reviews().is_empty() and case.outcomes() == ["2:1 sent"]
 
     case.correct([(1, fixed_quota.replace("Your quota", "Your scratch quota"))])
     now = "Hi Ann.  Your scratch quota is full. Run rm -rf /scratch/ann/tmp/* to free space."
-    expect case.shown() == [(sent, now)] and case.reviews().is_empty()
+    expect case.shown().map(it => (it.was, it.now)) == [(sent, now)] and case.reviews().is_empty()
   })
 }
 
@@ -87,12 +32,12 @@ test "a sentence that was left out isn't corrected, unless the agent may have re
     case = replied([quota], trimmed_quota)
     _ = case.reply("Your quota is full. Just wipe it all. Write to us if it stays full.")
     case.correct([(1, fixed_quota)])
-    expect case.told().is_empty() and case.reviews() == ["1 edited: null"]
-    expect case.recipients() == ["3:1 returned_to_agent"]
+    expect case.told().is_empty() and case.asked() == ["1 edited: null"]
+    expect case.outcomes() == ["3:1 returned_to_agent"]
 
     case.correct([(1, fixed_quota.replace("Write to", "Call"))])
     expect case.told() == ["Your quota is full. Call us if it stays full."]
-    expect case.recipients() == ["2:1 sent", "3:1 returned_to_agent", "3:1 returned_to_agent"]
+    expect case.outcomes() == ["2:1 sent", "3:1 returned_to_agent", "3:1 returned_to_agent"]
   })
 }
 
@@ -100,7 +45,7 @@ test "a line may be made of any of the reply's passages, with the faulty sentenc
   with_server(() => {
     case = replied([quota, `Hello {{user}}! We can help.`], "  Hello ann!\t{trimmed_quota}")
     case.correct([(1, each(fixed_quota, quota.replace("Run rm", "Run\nrm")))])
-    expect case.told().is_empty() and case.reviews().is_empty() and case.recipients().is_empty()
+    expect case.reached_nobody()
   })
 }
 
@@ -108,7 +53,7 @@ test "a correction that only adds a sentence goes to the agent" {
   with_server(() => {
     case = replied([quota], trimmed_quota)
     case.correct([(1, "{quota} Thanks.")])
-    expect case.told().is_empty() and case.reviews() == ["1 edited: null"]
+    expect case.told().is_empty() and case.asked() == ["1 edited: null"]
   })
 }
 
@@ -120,7 +65,7 @@ test "a line that any earlier correction gave a review goes to the agent from th
     scenarios.kill()
     scenarios.start([])
     case.correct([(1, fixed_quota)])
-    expect case.told().is_empty() and case.reviews() == ["1 edited: null"]
+    expect case.told().is_empty() and case.asked() == ["1 edited: null"]
   })
 }
 
@@ -129,14 +74,14 @@ test "a sentence that the agent changed goes back, and so does each later correc
     sent = "Your quota is full. Never run rm -rf /scratch/ann/* during a job. Write to us if it stays full."
     case = replied([quota], sent)
     case.correct([(1, fixed_quota)])
-    expect case.told().is_empty() and case.reviews() == ["1 edited: {sent.replace("/*", "/tmp/*")}"]
+    expect case.told().is_empty() and case.asked() == ["1 edited: {sent.replace("/*", "/tmp/*")}"]
     expect case.gus.get("/reviews").text_at("items.0.suggested")
       == fixed_quota.replace(`{{user}}`, "ann")
 
     case.dismiss_all()
     case.correct([(1, fixed_quota.replace("Write to", "Call"))])
     expect case.told().is_empty()
-      and case.reviews() == ["1 edited: {sent.replace("Write to", "Call")}"]
+      and case.asked() == ["1 edited: {sent.replace("Write to", "Call")}"]
   })
 }
 
@@ -150,7 +95,7 @@ test "an indented command is corrected with its indent, and those like it are le
     case = indented_commands()
     case.correct([(2, `scancel -u {{user}} --state=PD`)])
     expect case.told() == ["  scancel -u ann --state=PD"] and case.reviews().is_empty()
-    expect case.recipients() == ["2:2 sent"]
+    expect case.outcomes() == ["2:2 sent"]
   })
 }
 
@@ -158,7 +103,7 @@ test "one that's withdrawn or split has one review" {
   with_server(() => {
     case = indented_commands()
     case.correct([(2, each("", `scancel -u {{user}}` + "\nsleep 5"))])
-    expect case.told().is_empty() and case.reviews() == ["2 edited: null"]
+    expect case.told().is_empty() and case.asked() == ["2 edited: null"]
   })
 }
 
@@ -169,7 +114,7 @@ test "a sentence that another drafted line has goes to the agent" {
     case = replied(["{on_cpu}\n{on_gpu}"], "Load the gcc module. Then run make.")
     case.correct([(2, on_gpu.replace("gcc", "nvhpc"))])
     expect case.told().is_empty()
-    expect case.reviews() == ["1 edited: Load the nvhpc module. Then run make."]
+    expect case.asked() == ["1 edited: Load the nvhpc module. Then run make."]
   })
 }
 
@@ -178,7 +123,7 @@ test "so does one that the same correction has just put in the line" {
     case = replied(["Load the gcc module.\nLoad the intel module."], "Hi. Load the gcc module.")
     case.correct([(1, "Load the intel module."), (2, "Load the nvhpc module.")])
     expect case.told() == ["Hi. Load the intel module."]
-    expect case.recipients() == ["2:1 returned_to_agent", "2:1 sent"]
+    expect case.outcomes() == ["2:1 returned_to_agent", "2:1 sent"]
   })
 }
 
@@ -195,7 +140,7 @@ test "a replacement waits for the agent if it has a detail that wasn't sent" {
     case = replied([quota], trimmed_quota)
     case.correct([(1, quota.replace("to us", `to us about {{user}}`))])
     expect case.told().is_empty()
-    expect case.reviews()
+    expect case.asked()
       == ["1 needs_detail: Your quota is full. Write to us about ann if it stays full."]
   })
 }
@@ -218,7 +163,7 @@ test "a replacement that would run into the agent's next sentence goes to the ag
   with_server(() => {
     case = replied([set_up], sent)
     case.correct([(1, set_up.replace("11.", ending))])
-    expect case.told() == told and case.reviews() == reviews
+    expect case.told() == told and case.asked() == reviews
   })
 }
 
@@ -228,7 +173,7 @@ test "so does one in a line that was reworded, even if it also needs a detail" {
     expect desk.reword(case.gus, case.passages[0], 1, [(1, set_up)]).status() == 201
     case.correct([(1, set_up.replace("11.", each("13", `{{version}}`)))])
     expect case.told().is_empty()
-    expect desk.items<Listed>(case.gus, "/reviews").map(it => it.why) == ["other_wording"]
+    expect case.reviews().map(it => it.why) == ["other_wording"]
   })
 }
 
@@ -236,7 +181,7 @@ test "and one that the agent's previous sentence would run into" {
   with_server(() => {
     case = replied(["Type module load gcc."], "Hi Ann. Type module load gcc.")
     case.correct([(1, "module load gcc/13")])
-    expect case.told().is_empty() and case.reviews() == ["1 edited: Hi Ann. module load gcc/13"]
+    expect case.told().is_empty() and case.asked() == ["1 edited: Hi Ann. module load gcc/13"]
   })
 }
 
@@ -251,7 +196,7 @@ test "two lines that were joined are corrected as one" {
     case = joined_lines()
     case.correct([(1, "Load the intel module first."), (2, "Then submit it with qsub.")])
     now = "Load the intel module first. Then submit it with qsub. Good luck!"
-    expect case.shown() == [(joined, now)] and case.reviews().is_empty()
+    expect case.shown().map(it => (it.was, it.now)) == [(joined, now)] and case.reviews().is_empty()
   })
 }
 
@@ -259,8 +204,7 @@ test "a review doesn't hold back the rest of its own correction" {
   desk.with_slow_server(each(1, 2), () => {
     case = joined_lines()
     case.correct([(1, ""), (2, "Then submit it with qsub.")])
-    expect case.told() == [joined.replace("sbatch", "qsub")]
-      and case.reviews() == ["1 edited: null"]
+    expect case.told() == [joined.replace("sbatch", "qsub")] and case.asked() == ["1 edited: null"]
   })
 }
 
@@ -270,7 +214,7 @@ test "the agent is asked if the faulty sentence was moved to a line that doesn't
     case = replied([line], "{trimmed_quota}\nHere's what I would do today. Run purge.")
     case.correct([(1, line.replace("purge", "tidy"))])
     expect case.told().is_empty()
-    expect case.reviews() == ["2 edited: Here's what I would do today. Run tidy."]
+    expect case.asked() == ["2 edited: Here's what I would do today. Run tidy."]
   })
 }
 
@@ -282,7 +226,7 @@ test "but not if it's in a line that was kept from another drafted line" {
   with_server(() => {
     case = replied(["{first}\n{second}"], "Your quota is full.\n{greeting}{second}")
     case.correct([(1, first.replace("purge", "tidy"))])
-    expect case.told().is_empty() and case.reviews() == reviews
+    expect case.told().is_empty() and case.asked() == reviews
   })
 }
 
@@ -311,8 +255,6 @@ fn text_of(passage: [List<Text>], piece: Piece) -> Text {
     + if piece.is_changed { "Maybe {text}" } else { text }
 }
 
-data Told is Json { line: Int?, now: Text? }
-
 test "only the faulty sentence changes, only if it was sent as it was, and nobody is missed" (
   advice: [[Advice; 3]; 3],
   reply: Reply,
@@ -327,7 +269,7 @@ test "only the faulty sentence changes, only if it was sent as it was, and nobod
     for turn, fault in faults {
       passage[fault.line][fault.sentence] = "This is fix {turn}."
       case.correct([(fault.line + 1, passage[fault.line].join(" "))])
-      told = desk.items<Told>(case.ann, "{case.path}/messages")
+      told = case.shown()
       is_asked = case.gus.get("/reviews").contains("Mistake {turn + 1}")
       for at, pieces in reply {
         var right = copy has[at]
@@ -335,7 +277,7 @@ test "only the faulty sentence changes, only if it was sent as it was, and nobod
           if piece.origin == fault and not piece.is_changed { right[i] = text_of(passage, piece) }
         }
 
-        now = told.last_where(it => it.line == some(at + 1))?.now else has[at].join("")
+        now = told.last_where(it => it.line == at + 1)?.now else has[at].join("")
         if now == right.join("") {
           has[at] = right
         } else {
@@ -377,9 +319,7 @@ test "a rewording tells nobody, and hides no sentence from a later correction" (
     for turn, (polished, fault) in rounds {
       before = (case.shown(), case.gus.get("/reviews").body, case.recipients())
       passage[polished.line][polished.sentence] = "Polish {turn} is here."
-      rewording = (polished.line + 1, passage[polished.line].join(" "))
-      expect desk.reword(case.gus, case.passages[0], 2 * turn + 1, [rewording]).status() == 201
-      wait(5s)
+      case.reword([(polished.line + 1, passage[polished.line].join(" "))])
       expect (case.shown(), case.gus.get("/reviews").body, case.recipients()) == before
 
       // README.md says that these may be missed, if the sentence was reworded.
@@ -389,14 +329,14 @@ test "a rewording tells nobody, and hides no sentence from a later correction" (
       (wrong, right) = (passage[fault.line][fault.sentence], "This is fix {turn}.")
       passage[fault.line][fault.sentence] = right
       case.correct([(fault.line + 1, passage[fault.line].join(" "))])
-      told = desk.items<Told>(case.ann, "{case.path}/messages")
+      told = case.shown()
       is_asked = case.gus.get("/reviews").contains("Mistake {2 * turn + 2}")
 
       // README.md says that a changed copy of a kept line may count only for another line.
       is_told_in_kept = reply.has(:kept(fault.line)) and case.told().any(it => it.contains(right))
       for at in 0..has.size {
         had = joined_parts(has[at])
-        now = told.last_where(it => it.line == some(at + 1))?.now else had
+        now = told.last_where(it => it.line == at + 1)?.now else had
         is_sent = now != had
         for edit part in has[at] {
           // Nothing says which of two identical lines was sent, so copies pair up in order.

@@ -1,6 +1,6 @@
-import json
 import tasks
 import server/scenarios { wait }
+import ./cases
 import ./desk { corrections, new_agent, open_conversation, save_passage, sign_up, with_server }
 import ./sample
 import ./tracking
@@ -87,13 +87,8 @@ test "corrections that take several steps for one reply each arrive once" {
     unchanged = fixes.map(fix => fix.1).filter(text => text != "gmake1")
     expect corrections(ann, path) == unchanged + unchanged + unchanged + List.filled(3, "cmake1")
 
-    var outcomes = List<Text>(), from = ""
-    loop {
-      page = json.parse(gus.get("/passages/{passage}/recipients?limit=200&from={from}").body)
-      for item in page.at("items").items() { outcomes.push(item.at("outcome").text()) }
-      from = page.at("next").opt_text() else break
-    }
-
+    outcomes =
+      desk.items<cases.Recipient>(gus, "/passages/{passage}/recipients").map(it => it.outcome)
     expect outcomes == List.filled(3 * (fixes.size + 1), "sent")
   })
 }

@@ -1,7 +1,8 @@
 // What happens when a faulty sentence is in a line of the reply that doesn't count for its own.
-import json { Json }
-import server/scenarios { Reply, TestClient, kill, start, wait }
-import ./desk { new_agent, open_conversation, save_passage, sign_up, with_server }
+import json
+import server/scenarios { kill, start, wait }
+import ./cases { Case, Review, replied, saved }
+import ./desk { with_server }
 
 with scenarios
 
@@ -11,59 +12,8 @@ const remove_y = "Run rm -rf /tmp/y now."
 const write_to_us = "Write to us if it stays full for more than a day or two."
 const disk = "{full} {remove_x}\n{write_to_us}"
 
-data Case { ann: TestClient, gus: TestClient, path: Text, passages: List<Text>, response: Reply }
-
-// Gus sends Ann `sent`, which he made from `texts`.
-fn replied(texts: [Str], sent: Str) -> Case {
-  (ann, gus) = (sign_up("ann"), new_agent("gus"))
-  (path, passages) = (open_conversation(ann), texts.map(text => save_passage(gus, [text])))
-  Case { ann, gus, path, passages, response: desk.reply(gus, path, passages, [sent]) }
-}
-
-fn Case.version(self, passage: Size) -> Int {
-  @gus.get("/passages/{@passages[passage]}").int_at("version")
-}
-
-// Corrects the passage at that position, and waits for that to go out.
-fn Case.correct(self, lines: [(Int, Text)], passage: Size = 0) {
-  expect desk.correct(@gus, @passages[passage], @version(passage), lines).status() == 201
-  wait(5s)
-}
-
-fn Case.reword(self, lines: [(Int, Text)], passage: Size = 0) {
-  expect desk.reword(@gus, @passages[passage], @version(passage), lines).status() == 201
-  wait(5s)
-}
-
-data Shown is Json { line: Int?, now: Text? }
-
 // The line and the new wording of each correction that Ann sees.
-fn Case.told(self) -> List<(Int, Text)> {
-  desk.items<Shown>(@ann, "{@path}/messages").filter_map(it => (try it.line, try it.now))
-}
-
-data Listed is Json {
-  id: Text,
-  line: Int,
-  why: Text,
-  reason: Text,
-  was: Text,
-  suggested: Text,
-  merged: Text?,
-}
-
-fn Case.listed(self) -> List<Listed> { desk.items<Listed>(@gus, "/reviews") }
-
-fn Case.reviews(self) -> List<Text> {
-  @listed().map(it => "{it.line} {it.why}: {it.merged else "null"}").sorted()
-}
-
-data Recipient is Json { line: Int, outcome: Text }
-
-fn Case.recipients(self) -> List<Text> {
-  listed = desk.items<Recipient>(@gus, "/passages/{@passages[0]}/recipients")
-  listed.map(it => "{it.line} {it.outcome}").sorted()
-}
+fn Case.told_by_line(self) -> List<(Int, Text)> { @shown().map(it => (it.line, it.now)) }
 
 test "the review is of the command that has the mistake, and not of one that's like it" {
   comment = each("", "  # no GPU")
@@ -74,11 +24,11 @@ test "the review is of the command that has the mistake, and not of one that's l
     )
 
     case.correct([(2, "sbatch -p cpu job.sh")])
-    expect case.reviews() == ["2 edited:     sbatch -p cpu job.sh{comment}"]
-    expect case.recipients() == ["2 returned_to_agent"]
+    expect case.asked() == ["2 edited:     sbatch -p cpu job.sh{comment}"]
+    expect case.outcomes() == ["2:2 returned_to_agent"]
 
     case.correct([(2, "sbatch -p short job.sh")])
-    expect case.listed() is [Listed { line: 2, suggested: "sbatch -p short job.sh", .. }]
+    expect case.reviews() is [Review { line: 2, suggested: "sbatch -p short job.sh", .. }]
     expect case.told().is_empty()
   })
 }
@@ -88,13 +38,13 @@ test "the agent is asked about a deleted sentence that they put on the next line
     was = "{remove_x} {write_to_us}"
     case = replied([disk], "{full}\n{was}")
     case.correct([(1, full)])
-    expect case.reviews() == ["2 edited: null"] and case.told().is_empty()
-    expect case.recipients() == ["1 already_right", "2 returned_to_agent"]
+    expect case.asked() == ["2 edited: null"] and case.told().is_empty()
+    expect case.outcomes() == ["2:1 already_right", "2:2 returned_to_agent"]
 
-    review = case.listed()[0]
+    review = case.reviews()[0]
     expect review.was == was
-    expect desk.answer(case.gus, review.id, was, write_to_us).status() == 201
-    expect case.told() == [(2, write_to_us)]
+    case.answer(review, write_to_us)
+    expect case.told_by_line() == [(2, write_to_us)]
   })
 }
 
@@ -103,7 +53,7 @@ test "a moved sentence is reviewed where it is, even behind a bullet" {
   with_server(() => {
     case = replied([disk], "{full}\n{bullet}{remove_x} {write_to_us}")
     case.correct([(1, "{full} {remove_y}")])
-    expect case.reviews() == ["2 edited: {bullet}{remove_y} {write_to_us}"]
+    expect case.asked() == ["2 edited: {bullet}{remove_y} {write_to_us}"]
     expect case.told().is_empty()
   })
 }
@@ -120,18 +70,18 @@ test "a sentence that a rewording moved is reviewed in its old line" {
     kill()
     start([])
     case.correct([(2, "{remove_y} {write_to_us}")])
-    expect case.reviews() == ["1 other_wording: {full} {remove_y}"] and case.told().is_empty()
-    expect case.recipients() == ["1 returned_to_agent"]
+    expect case.asked() == ["1 other_wording: {full} {remove_y}"] and case.told().is_empty()
+    expect case.outcomes() == ["2:1 returned_to_agent"]
   })
 }
 
 test "a sentence is found even if its line was removed" {
   with_server(() => {
     greeting = "Hello Ann, thanks for writing in today."
-    case = replied(["{full} Run purge. {write_to_us}"], "{greeting} Run purge.")
-    expect case.response.json_at("sources.0.removed") == "[1]"
+    case = saved(["{full} Run purge. {write_to_us}"])
+    expect case.reply("{greeting} Run purge.").json_at("sources.0.removed") == "[1]"
     case.correct([(1, "{full} Run purge --old. {write_to_us}")])
-    expect case.reviews() == ["1 edited: {greeting} Run purge --old."] and case.told().is_empty()
+    expect case.asked() == ["1 edited: {greeting} Run purge --old."] and case.told().is_empty()
   })
 }
 
@@ -151,7 +101,7 @@ test "nobody is asked about a sentence that wasn't sent" {
       case.correct([(1, "{full} {remove_y}")])
     }
 
-    expect case.reviews().is_empty() and case.recipients().is_empty() and case.told().is_empty()
+    expect case.reached_nobody()
   })
 }
 
@@ -168,7 +118,7 @@ test "nor about a kept line whose own passage line still had the sentence" {
   with_server(() => {
     case = replied([both], sent)
     case.correct(fixes)
-    expect case.told() == told and case.reviews().is_empty()
+    expect case.told_by_line() == told and case.reviews().is_empty()
   })
 }
 
@@ -178,27 +128,25 @@ test "another passage's kept line is judged by what that said just before the co
 
   // The second passage's sweep is held up by an earlier reply, so it's behind the first one's.
   desk.with_slow_server(1, () => {
-    (ann, gus) = (sign_up("ann"), new_agent("gus"))
-    (path, passages) =
-      (open_conversation(ann), [first, "ls\n{second}"].map(it => save_passage(gus, [it])))
+    case = saved([first, "ls\n{second}"])
+    Case { gus, path, passages, .. } = case
     for _ in 0..3 { _ = desk.reply(gus, path, passages[1..], ["ls"]) }
-    response = desk.reply(gus, path, passages, [second])
-    case = Case { ann, gus, path, passages, response }
+    _ = case.reply(second)
 
     expect desk.correct(gus, passages[1], 1, [(1, "cd\nls")]).status() == 201
     for step in if is_reworded_first { [0, 1] } else { [1, 0] } {
       wait(10ms)
-      saved = if step == 0 {
+      response = if step == 0 {
         desk.reword(gus, passages[1], 2, [(3, "Files cost money.")])
       } else {
         desk.correct(gus, passages[0], 1, [(1, "It is full. Run tidy.")])
       }
 
-      expect saved.status() == 201
+      expect response.status() == 201
     }
 
     wait(1m)
-    expect case.reviews().join("")
+    expect case.asked().join("")
       == if is_reworded_first { "1 other_wording: Files cost money. Run tidy." } else { "" }
   })
 }
@@ -206,17 +154,10 @@ test "another passage's kept line is judged by what that said just before the co
 test "what a correction itself puts in a line isn't taken for a faulty sentence" {
   times_named = each(1, 2)
   desk.with_slow_server(each(1, 9), () => {
-    (ann, gus) = (sign_up("ann"), new_agent("gus"))
-    lines: [Str] = ["Load gcc. Then ask for 4 GB.", "Wait a day or two. Run purge."]
-    (path, passage) = (open_conversation(ann), save_passage(gus, lines))
-    passages = List.filled(times_named, passage)
-    response = desk.reply(
-      gus,
-      path,
-      passages,
-      [lines.join("\n")].flat_map(it => List.filled(times_named, it[..])),
-    )
-    case = Case { ann, gus, path, passages, response }
+    text = "Load gcc. Then ask for 4 GB.\nWait a day or two. Run purge."
+    var case = saved([text])
+    case.passages = List.filled(times_named, case.passages[0])
+    _ = case.reply(List.filled(times_named, text).join("\n"))
     case.correct([(1, "Load gcc. Run purge."), (2, "Wait a day or two.")])
     expect case.told().size == 2 * times_named and case.reviews().is_empty()
   })
@@ -224,18 +165,16 @@ test "what a correction itself puts in a line isn't taken for a faulty sentence"
 
 test "a passage that's named twice gives one review, and has each one's details looked for" {
   with_server(() => {
-    (ann, gus) = (sign_up("ann"), new_agent("gus"))
     line = "{full} Run purge. Ask " + `{{name}}` + ". {write_to_us}"
-    (path, passage) = (open_conversation(ann), save_passage(gus, [line]))
+    case = saved([line])
     sources = ["Al", "Bo"].map(name => {
-      desk.Source { passage, version: 1, details: Map.of_pairs([("name", name)]) }
+      desk.Source { passage: case.passages[0], version: 1, details: Map.of_pairs([("name", name)]) }
     })
 
     sent = "Here's what I'd do today. Run purge.\nThanks again for your patience - Ask Bo."
-    response = desk.reply_from(gus, path, sources, sent)
-    case = Case { ann, gus, path, passages: [passage], response }
+    _ = desk.reply_from(case.gus, case.path, sources, sent)
     case.correct([(1, line.replace("purge", "tidy").replace("Ask", "Call"))])
-    expect case.listed().map(it => (it.line, it.suggested.contains("Bo"))).sorted()
+    expect case.reviews().map(it => (it.line, it.suggested.contains("Bo"))).sorted()
       == [(1, false), (2, true)]
   })
 }
@@ -249,10 +188,9 @@ test "it's the present wording that counts" {
   with_server(() => {
     case = replied([disk], "{full}\n{each("", "{remove_x} ")}{write_to_us} Bye.")
     case.correct([(2, "")])
-    review = case.listed()[0]
-    expect desk.answer(case.gus, review.id, review.was, now).status() == 201
+    case.answer(case.reviews()[0], now)
     case.correct([(1, "{full} {remove_y}")])
-    expect case.reviews() == reviews
+    expect case.asked() == reviews
   })
 }
 
@@ -261,15 +199,15 @@ test "a line that's found stays with the agent, and the reply's other lines are 
     case = replied([disk], "Hi. {write_to_us}\nHello Ann, thanks for writing in today. Run purge.")
     case.correct([(1, "{full}\nRun purge. Rest a while.")])
     case.correct([(2, "Run tidy. Rest a while.")])
-    expect case.reviews() == ["2 edited: Hello Ann, thanks for writing in today. Run tidy."]
-    review = case.listed()[0]
-    expect desk.answer(case.gus, review.id, review.was, "Run tidy. Bye.").status() == 201
+    expect case.asked() == ["2 edited: Hello Ann, thanks for writing in today. Run tidy."]
+    case.answer(case.reviews()[0], "Run tidy. Bye.")
 
     // It counts for just that part of the line that was split.
     case.correct([(1, "It is full."), (3, "Call us.")])
-    expect case.reviews().is_empty() and case.told() == [(2, "Run tidy. Bye."), (1, "Hi. Call us.")]
+    expect case.reviews().is_empty()
+      and case.told_by_line() == [(2, "Run tidy. Bye."), (1, "Hi. Call us.")]
     case.correct([(2, "Run clean. Rest a while.")])
-    expect case.reviews() == ["2 edited: Run clean. Bye."]
+    expect case.asked() == ["2 edited: Run clean. Bye."]
   })
 }
 
@@ -279,7 +217,7 @@ test "its review replaces the one for a sentence that may have been moved and re
     case = replied([sent], sent)
     case.reword([(1, "It is full."), (2, "Run purge. Write to us.")])
     case.correct([(2, "Run tidy. Write to us.")])
-    expect case.reviews() == ["1 other_wording: It is full. Then Run tidy."]
+    expect case.asked() == ["1 other_wording: It is full. Then Run tidy."]
   })
 }
 
@@ -332,7 +270,7 @@ fn says(wording: Str, sentence: Str) -> Bool {
 
 fn Case.wordings(self, sent: [Text]) -> List<Text> {
   var wordings = copy sent
-  for (line, now) in @told() { wordings[line - 1] = now }
+  for (line, now) in @told_by_line() { wordings[line - 1] = now }
   wordings
 }
 
@@ -351,8 +289,9 @@ test "the very line that has a faulty sentence is corrected or shown, and not on
   })
 
   with_server(() => {
-    case = replied([drafted.join("\n")], sent.join("\n"))
-    kept = json.decode<List<Int>>(case.response.json_at("sources.0.kept")).map(line => line - 1)
+    case = saved([drafted.join("\n")])
+    response = case.reply(sent.join("\n"))
+    kept = json.decode<List<Int>>(response.json_at("sources.0.kept")).map(line => line - 1)
     var ever_shown = Set<Int>(), lost_a_sentence = Set<Int>()
     for turn, Round { move, fault, deletes, sends_merged } in rounds {
       if move is some((from, to)) and from.line != to and passage[from.line].size > 1 {
@@ -368,9 +307,9 @@ test "the very line that has a faulty sentence is corrected or shown, and not on
         passage[fault.line].insert(position, "This is fix {turn}.")
       }
 
-      (fixed, reason) = (passage[fault.line].join(" "), "Mistake {case.version(0)}")
+      (fixed, reason) = (passage[fault.line].join(" "), "Mistake {case.version()}")
       case.correct([(fault.line + 1, fixed)])
-      (has, listed) = (case.wordings(sent), case.listed())
+      (has, listed) = (case.wordings(sent), case.reviews())
       for at, wording in had {
         is_shown = listed.any(it => (it.line, it.reason) == (at + 1, reason))
         is_still_said = kept.any(other => {
@@ -393,8 +332,7 @@ test "the very line that has a faulty sentence is corrected or shown, and not on
       }
 
       if sends_merged and listed.first_where(it => it.merged is not none) is some(review) {
-        merged = review.merged else panic("it was picked for having one")
-        expect desk.answer(case.gus, review.id, review.was, merged).status() == 201
+        case.answer(review, review.merged else panic("it was picked for having one"))
       }
     }
   })

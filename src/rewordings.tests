@@ -1,7 +1,7 @@
 // What a rewording does, and what a later correction then does to the replies from before it.
-import json { Json }
-import server/scenarios { Reply, TestClient, kill, start, wait }
-import ./desk { new_agent, open_conversation, save_passage, sign_up, with_server }
+import server/scenarios { kill, start, wait }
+import ./cases { Case, Review, replied, saved }
+import ./desk { open_conversation, with_server }
 
 with scenarios
 
@@ -10,22 +10,11 @@ const quota =
 
 const as_sent = quota.replace(`{{user}}`, "ann")
 
-data Case { ann: TestClient, gus: TestClient, passage: Text }
-
-fn saved(lines: [Str]) -> Case {
-  (ann, gus) = (sign_up("ann"), new_agent("gus"))
-  Case { ann, gus, passage: save_passage(gus, lines) }
-}
-
-fn Case.latest(self) -> Reply { @gus.get("/passages/{@passage}") }
-
-fn Case.version(self) -> Int { @latest().int_at("version") }
-
-// Gus sends Ann `text` in a new conversation, whose path it returns.
-fn Case.send(self, text: Str) -> Text {
-  path = open_conversation(@ann)
-  expect desk.reply(@gus, path, [@passage], [text], [("user", "ann")], @version()).status() == 201
-  path
+// Gus sends Ann `sent` in a new conversation, which the result is about.
+fn Case.reply_apart(self, sent: Str) -> Case {
+  apart = Case { ..self, path: open_conversation(@ann) }
+  _ = apart.reply(sent)
+  apart
 }
 
 // The latest wording of a line, with `from` changed to `to`.
@@ -33,40 +22,21 @@ fn Case.changed(self, line: Int, from: Str, to: Str) -> (Int, Text) {
   (line, @latest().text_at("lines.{line - 1}.text").replace(from, to))
 }
 
-fn Case.reword(self, lines: [(Int, Text)]) {
-  version = @version()
-  response = desk.reword(@gus, @passage, version, lines)
-  expect response.status() == 201 and response.int_at("version") == version + 1
-  wait(5s)
-}
-
-fn Case.correct(self, lines: [(Int, Text)]) {
-  expect desk.correct(@gus, @passage, @version(), lines).status() == 201
-  wait(5s)
-}
-
 fn Case.mend_typo(self) { @reword([@changed(1, "ful.", "full.")]) }
 
 fn Case.fix(self) { @correct([@changed(1, "/*", "/tmp/*")]) }
 
-fn Case.told(self, path: Str) -> List<Text> { desk.corrections(@ann, path) }
-
-data Listed is Json { id: Text, why: Text, was: Text, suggested: Text, merged: Text? }
-
-fn Case.reviews(self) -> List<Listed> { desk.items<Listed>(@gus, "/reviews") }
-
-data Recipient is Json { conversation: Text, version: Int, outcome: Text }
-
-// Each one's path, version and outcome.
-fn Case.recipients(self) -> List<(Text, Int, Text)> {
-  listed = desk.items<Recipient>(@gus, "/passages/{@passage}/recipients")
-  listed.map(it => ("/conversations/{it.conversation}", it.version, it.outcome)).sorted()
+// Each recipient's path, version and outcome.
+fn Case.reached(self) -> List<(Text, Int, Text)> {
+  @recipients().map(it => ("/conversations/{it.conversation}", it.version, it.outcome)).sorted()
 }
+
+fn Case.whys(self) -> List<Text> { @reviews().map(it => it.why).sorted() }
 
 test "a rewording changes the drafts, and tells nobody" {
   with_server(() => {
-    case = saved([quota])
-    path = case.send(as_sent)
+    case = replied([quota], as_sent)
+    path = case.path
     expect case.ann.post("{path}/read", `{"through":2}`).status() == 204
     (messages, listed) = (case.ann.get("{path}/messages"), case.ann.get("/conversations"))
     expect listed.json_at("items.0.has_unread") == "false"
@@ -79,10 +49,10 @@ test "a rewording changes the drafts, and tells nobody" {
       expect case.reviews().is_empty() and case.recipients().is_empty()
       expect case.latest().json_at("is_correcting") == "false"
 
-      draft = case.gus.post("/passages/{case.passage}/draft", `{}`)
+      draft = case.gus.post("/passages/{case.passages[0]}/draft", `{}`)
       expect draft.int_at("version") == 2
         and draft.text_at("text").starts_with("Your quota is full.")
-      expect desk.reply(case.gus, path, [case.passage], [as_sent], version: 1).status() == 409
+      expect desk.reply(case.gus, path, case.passages, [as_sent], version: 1).status() == 409
       kill()
       start([])
     }
@@ -91,8 +61,7 @@ test "a rewording changes the drafts, and tells nobody" {
 
 test "an open review stays as it is" {
   with_server(() => {
-    case = saved([quota])
-    path = case.send("Never run rm -rf /scratch/ann/* during a job.")
+    case = replied([quota], "Never run rm -rf /scratch/ann/* during a job.")
     case.fix()
     before = case.gus.get("/reviews")
     case.mend_typo()
@@ -101,24 +70,25 @@ test "an open review stays as it is" {
     merged = "Never run rm -rf /scratch/ann/tmp/* during a job."
     [review] = case.reviews() else panic("there's one review")
     expect review.merged == some(merged)
-    expect desk.answer(case.gus, review.id, review.was, merged).status() == 201
-    expect case.told(path) == [merged]
+    case.answer(review, merged)
+    expect case.told() == [merged]
   })
 }
 
 test "so does a correction that's still going out" {
   desk.with_slow_server(1, () => {
-    case = saved([quota, "make"])
-    paths = List.filled_by(3, _ => case.send("{as_sent}\nmake"))
+    case = saved(["{quota}\nmake"])
+    replies = List.filled_by(3, _ => case.reply_apart("{as_sent}\nmake"))
     fixes = [case.changed(1, "/*", "/tmp/*"), (2, "make all")]
-    expect desk.correct(case.gus, case.passage, 1, fixes).status() == 201
+    expect desk.correct(case.gus, case.passages[0], 1, fixes).status() == 201
     wait(100ms)
     expect case.recipients().size == 1
 
     case.reword([case.changed(1, "ful.", "full."), (2, "make  all")])
     wait(10s)
-    expect paths.all(path => case.told(path) == [as_sent.replace("/*", "/tmp/*"), "make all"])
-    expect case.reviews().is_empty() and case.recipients().map(it => it.1) == List.filled(6, 2)
+    expect replies.all(it => it.told() == [as_sent.replace("/*", "/tmp/*"), "make all"])
+    expect case.reviews().is_empty()
+      and case.recipients().map(it => it.version) == List.filled(6, 2)
   })
 }
 
@@ -126,7 +96,7 @@ test "a rewording is by an agent, of the latest version, and gives each line one
   with_server(() => {
     case = saved([quota])
     mended = case.changed(1, "ful.", "full.")
-    expect desk.reword(case.ann, case.passage, 1, [mended]).status() == 403
+    expect desk.reword(case.ann, case.passages[0], 1, [mended]).status() == 403
     expect desk.reword(case.gus, "nothing", 1, [mended]).status() == 404
     refusals: List<(Int, Text, Text)> = [
       (2, "Hello.", "no_such_line"),
@@ -140,13 +110,13 @@ test "a rewording is by an agent, of the latest version, and gives each line one
     ]
 
     for (line, text, code) in refusals {
-      refused = desk.reword(case.gus, case.passage, 1, [(line, text)])
+      refused = desk.reword(case.gus, case.passages[0], 1, [(line, text)])
       expect refused.status() == 400 and refused.text_at("error") == code
     }
 
     expect case.version() == 1
     case.mend_typo()
-    late = desk.reword(case.gus, case.passage, 1, [mended])
+    late = desk.reword(case.gus, case.passages[0], 1, [mended])
     expect late.status() == 409 and late.text_at("error") == "passage_changed"
   })
 }
@@ -154,66 +124,65 @@ test "a rewording is by an agent, of the latest version, and gives each line one
 test "a later correction replaces just the faulty sentence, and the customer's typo stays" {
   with_server(() => {
     case = saved([quota])
-    first = case.send(as_sent)
+    first = case.reply_apart(as_sent)
     case.mend_typo()
-    second = case.send(as_sent.replace("ful.", "full."))
+    second = case.reply_apart(as_sent.replace("ful.", "full."))
     case.fix()
-    expect case.ann.get("{first}/messages").text_at("items.2.was") == as_sent
-    expect case.told(first) == [
+    expect case.ann.get("{first.path}/messages").text_at("items.2.was") == as_sent
+    expect first.told() == [
       "Your quota is ful. Run rm -rf /scratch/ann/tmp/* to free space. Write to us if it stays full.",
     ]
-    expect case.told(second) == [
+    expect second.told() == [
       "Your quota is full. Run rm -rf /scratch/ann/tmp/* to free space. Write to us if it stays full.",
     ]
     expect case.reviews().is_empty()
-    expect case.recipients() == [first, second].sorted().map(path => (path, 3, Text("sent")))
+    expect case.reached() == [first.path, second.path].sorted().map(path => (path, 3, Text("sent")))
   })
 }
 
 test "an edited line is corrected as it would have been without the rewording" {
   with_server(() => {
     case = saved([quota])
-    first = case.send("Hi Ann. Run rm -rf /scratch/ann/* to free space.")
-    second = case.send("Your quota is ful. Write to us if it stays full.")
+    first = case.reply_apart("Hi Ann. Run rm -rf /scratch/ann/* to free space.")
+    second = case.reply_apart("Your quota is ful. Write to us if it stays full.")
     case.mend_typo()
     case.fix()
-    expect case.told(first) == ["Hi Ann. Run rm -rf /scratch/ann/tmp/* to free space."]
-    expect case.told(second).is_empty() and case.reviews().is_empty()
-    expect case.recipients() == [(first, 3, "sent")]
+    expect first.told() == ["Hi Ann. Run rm -rf /scratch/ann/tmp/* to free space."]
+    expect second.told().is_empty() and case.reviews().is_empty()
+    expect case.reached() == [(first.path, 3, "sent")]
   })
 }
 
 test "a kept line that wasn't reworded is still corrected whole" {
   with_server(() => {
-    case = saved(["Plese load the compiler:", "module load gcc"])
-    path = case.send("Plese load the compiler:\nmodule load gcc")
+    case = replied(
+      ["Plese load the compiler:\nmodule load gcc"],
+      "Plese load the compiler:\nmodule load gcc",
+    )
     case.reword([(1, "Please load the compiler:")])
     case.correct([(2, "module purge\nmodule load gcc/13")])
-    expect case.told(path) == ["module purge\nmodule load gcc/13"] and case.reviews().is_empty()
-    expect case.ann.get("{path}/messages").int_at("items.2.line") == 2
+    expect case.told() == ["module purge\nmodule load gcc/13"] and case.reviews().is_empty()
+    expect case.shown()[0].line == 2
   })
 }
 
 test "a reworded line that's withdrawn goes to the agent, unless it was sent since" {
   with_server(() => {
     case = saved([quota])
-    first = case.send(as_sent)
+    first = case.reply_apart(as_sent)
     case.mend_typo()
-    second = case.send(as_sent.replace("ful.", "full."))
+    second = case.reply_apart(as_sent.replace("ful.", "full."))
     case.correct([(1, "")])
-    expect case.told(first).is_empty() and case.told(second) == [""]
-    expect case.reviews() is [Listed { why: "other_wording", suggested: "", merged: none, was, .. }]
+    expect first.told().is_empty() and second.told() == [""]
+    expect case.reviews() is [Review { why: "other_wording", suggested: "", merged: none, was, .. }]
       and was == as_sent
   })
 }
 
-fn Case.whys(self) -> List<Text> { @reviews().map(it => it.why).sorted() }
-
 test "the agent is told if they edited it, or if it needs a detail" {
   with_server(() => {
-    case = saved([quota])
-    _ = case.send(as_sent)
-    _ = case.send("Never run rm -rf /scratch/ann/* during a job.")
+    case = replied([quota], as_sent)
+    _ = case.reply_apart("Never run rm -rf /scratch/ann/* during a job.")
     case.mend_typo()
     case.correct([case.changed(1, "/*", `/{{project}}/*`)])
     expect case.whys() == ["edited", "needs_detail"]
@@ -226,48 +195,44 @@ test "the agent is told if they edited it, or if it needs a detail" {
 
 test "a reworded line is followed when a correction moves it" {
   with_server(() => {
-    case = saved(["make", quota])
-    path = case.send(as_sent)
+    case = replied(["make\n{quota}"], as_sent)
     case.reword([case.changed(2, "ful.", "full.")])
     case.correct([(1, "cd\nmake")])
     case.correct([case.changed(3, "/*", "/tmp/*")])
-    expect case.told(path) == [as_sent.replace("/*", "/tmp/*")]
+    expect case.told() == [as_sent.replace("/*", "/tmp/*")]
   })
 }
 
 test "the agent is asked if the faulty sentence is one that the customer has in its old words" {
   with_server(() => {
     case = saved([quota])
-    kept = case.send(as_sent)
-    trimmed = case.send("Your quota is ful. Write to us if it stays full.")
-    without = case.send("Write to us if it stays full.")
+    kept = case.reply_apart(as_sent)
+    trimmed = case.reply_apart("Your quota is ful. Write to us if it stays full.")
+    without = case.reply_apart("Write to us if it stays full.")
     case.mend_typo()
     if each(false, true) { case.reword([case.changed(1, "is full.", "has filled up.")]) }
     case.correct([case.changed(1, "Your quota", "Your scratch quota")])
-    expect [kept, trimmed, without].all(path => case.told(path).is_empty())
+    expect [kept, trimmed, without].all(it => it.told().is_empty())
     expect case.whys() == ["edited", "other_wording"]
-    expect case.recipients().map(it => it.0) == [kept, trimmed].sorted()
+    expect case.reached().map(it => it.0) == [kept.path, trimmed.path].sorted()
   })
 }
 
 test "so they are if those words came in a correction" {
   with_server(() => {
-    case = saved([quota])
-    path = case.send("Hi. Write to us if it stays full.")
-    _ = case.send("Write to us if it stays full.")
+    case = replied([quota], "Hi. Write to us if it stays full.")
+    _ = case.reply_apart("Write to us if it stays full.")
     case.correct([case.changed(1, "Write to", "Cal")])
     case.reword([case.changed(1, "Cal", "Call")])
     case.correct([case.changed(1, "Call", "Visit")])
-    expect case.told(path) == ["Hi. Cal us if it stays full."]
-      and case.whys() == ["edited", "edited"]
+    expect case.told() == ["Hi. Cal us if it stays full."] and case.whys() == ["edited", "edited"]
   })
 }
 
 // The reviews for a reply of `sent`, once the passage's lines have been given each of the wordings
 // in turn, and "Run purge." has been corrected in the last line.
 fn whys_after(wordings: [Str], sent: Str) -> List<Text> {
-  case = saved([wordings[0]])
-  path = case.send(sent)
+  case = replied([wordings[0]], sent)
   for i in 1..wordings.size {
     (was, now) = (wordings[i - 1].lines(), wordings[i].lines())
     lines = List.filled_by(now.size, at => (at + 1, Text(now[at])))
@@ -275,7 +240,7 @@ fn whys_after(wordings: [Str], sent: Str) -> List<Text> {
   }
 
   case.correct([case.changed(wordings[0].lines().size, "Run purge.", "Run tidy.")])
-  expect case.told(path).is_empty()
+  expect case.told().is_empty()
   case.whys()
 }
 
@@ -308,8 +273,7 @@ test "nobody is asked about a sentence that a rewording only added" {
 
 test "nor because another line was reworded into the same words twice" {
   with_server(() => {
-    case = saved(["It is ful. Run purge.", "Wait a day."])
-    _ = case.send("Run purge.\nWait a day.")
+    case = replied(["It is ful. Run purge.\nWait a day."], "Run purge.\nWait a day.")
     case.reword([(1, "It is full. Run purge."), (2, "Wait a bit.")])
     case.correct([(2, "Wait a week.")])
     case.reword([(2, "Wait a bit.")])
@@ -320,11 +284,10 @@ test "nor because another line was reworded into the same words twice" {
 
 test "an agent who had mended the typo has that sentence corrected for them" {
   with_server(() => {
-    case = saved([quota])
-    path = case.send("Your quota is full. Write to us if it stays full.")
+    case = replied([quota], "Your quota is full. Write to us if it stays full.")
     case.mend_typo()
     case.correct([case.changed(1, "Your quota", "Your disk")])
-    expect case.told(path) == ["Your disk is full. Write to us if it stays full."]
+    expect case.told() == ["Your disk is full. Write to us if it stays full."]
   })
 }
 
@@ -332,30 +295,27 @@ test "but not if it's unclear which line they mended" {
   on_cpu = "This is for a CPU job. Lod the gcc module. Then run make."
   on_gpu = "This is for a GPU job. Lod the gcc module. Then run nvcc."
   with_server(() => {
-    case = saved([on_cpu, on_gpu])
-    path = case.send("Load the gcc module. Then run make.")
+    case = replied(["{on_cpu}\n{on_gpu}"], "Load the gcc module. Then run make.")
     case.reword([1, 2].map(line => case.changed(line, "Lod", "Load")))
     case.correct([case.changed(2, "gcc", "nvhpc")])
-    expect case.told(path).is_empty() and case.whys() == ["edited"]
+    expect case.told().is_empty() and case.whys() == ["edited"]
   })
 }
 
 test "nor if the customer's sentence may be a second copy, which was reworded" {
   with_server(() => {
-    case = saved(["Wait a day. Run purge. Wait a day."])
-    path = case.send("Run purge. Wait a day.")
+    case = replied(["Wait a day. Run purge. Wait a day."], "Run purge. Wait a day.")
     case.reword([(1, "Wait a day. Run purge. Wait one more day.")])
     case.correct([(1, "Wait a week. Run purge. Wait one more day.")])
-    expect case.told(path).is_empty() and case.whys() == ["edited"]
+    expect case.told().is_empty() and case.whys() == ["edited"]
   })
 }
 
 test "rewording another line doesn't hold back a correction" {
   with_server(() => {
-    case = saved(["Run purge.", "Old files cost money."])
-    path = case.send("Hi. Run purge.")
+    case = replied(["Run purge.\nOld files cost money."], "Hi. Run purge.")
     case.reword([(2, "Old files cost money. Run purge.")])
     case.correct([(1, "Run tidy.")])
-    expect case.told(path) == ["Hi. Run tidy."] and case.reviews().is_empty()
+    expect case.told() == ["Hi. Run tidy."] and case.reviews().is_empty()
   })
 }

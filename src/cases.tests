@@ -21,6 +21,13 @@ pub fn replied(passages: [Str], sent: Str) -> Case {
   case
 }
 
+// The passage has then been corrected.
+pub fn corrected(passage: Str, sent: Str, fixes: [(Int, Text)]) -> Case {
+  case = replied([passage], sent)
+  case.correct(fixes)
+  case
+}
+
 // Gus sends Ann `sent`, which he made from the latest version of each passage.
 pub fn Case.reply(self, sent: Str, details: [(Text, Text)] = [("user", "ann")]) -> Reply {
   sources = List.filled_by(@passages.size, i => {

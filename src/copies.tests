@@ -1,58 +1,42 @@
 // What happens when a line is in a reply, or in its passages, more than once.
-import json
-import server/scenarios { TestClient, wait }
-import ./desk {
-  Source, corrections, new_agent, open_conversation, save_passage, sign_up, with_server,
-}
+import server/scenarios
+import ./cases { Case, corrected, replied }
+import ./desk { Source, with_server }
 import ./template { Details, Line }
 import ./tracking
 
 // The number in its reply of each line that's waiting for the agent.
-fn asked_about(agent: TestClient) -> List<Int> {
-  listed = agent.get("/reviews")
-  List.filled_by(listed.int_at("items.size"), i => listed.int_at("items.{i}.line")).sorted()
-}
+fn Case.lines_asked(self) -> List<Int> { @reviews().map(it => it.line).sorted() }
 
 test "one job's steps aren't corrected with another's details" with scenarios {
   with_server(() => {
-    (ann, gus) = (sign_up("ann"), new_agent("gus"))
-    passage = save_passage(gus, ["module purge", "module load gcc", `sbatch {{job}}`])
-    path = open_conversation(ann)
+    case = cases.saved(["module purge\nmodule load gcc\n" + `sbatch {{job}}`])
     jobs: List<Text> = ["a.sh", "b.sh"]
-    sources = jobs.map(job => Source { passage, version: 1, details: Map.of_pairs([("job", job)]) })
+    sources = jobs.map(job => Source {
+      passage: case.passages[0],
+      version: 1,
+      details: Map.of_pairs([("job", job)]),
+    })
+
     steps = jobs.reversed().map(job => "module purge\nmodule load gcc\nsbatch {job}")
-    _ = desk.reply_from(gus, path, sources, steps.join("\n"))
-    _ = desk.correct(gus, passage, 1, [(1, `module purge; check {{job}}`)])
-    wait(5s)
-    expect corrections(ann, path).is_empty() and Set.of(asked_about(gus)) == Set.of([1, 4])
+    _ = desk.reply_from(case.gus, case.path, sources, steps.join("\n"))
+    case.correct([(1, `module purge; check {{job}}`)])
+    expect case.told().is_empty() and Set.of(case.lines_asked()) == Set.of([1, 4])
   })
 }
 
 test "a removed line isn't corrected because its twin was sent twice" with scenarios {
   with_server(() => {
-    (ann, gus) = (sign_up("ann"), new_agent("gus"))
-    for_gpu: [Str] = ["For a GPU:", "module purge", "make"]
-    passages = [
-      save_passage(gus, ["On the login nodes:", "module purge", "make"]),
-      save_passage(gus, for_gpu),
-    ]
-
-    path = open_conversation(ann)
-    _ = desk.reply(gus, path, passages, for_gpu + for_gpu)
-    _ = desk.correct(gus, passages[0], 1, [(3, "nice make")])
-    wait(5s)
-    expect corrections(ann, path).is_empty()
+    for_gpu = "For a GPU:\nmodule purge\nmake"
+    case = replied(["On the login nodes:\nmodule purge\nmake", for_gpu], "{for_gpu}\n{for_gpu}")
+    case.correct([(3, "nice make")])
+    expect case.told().is_empty()
   })
 }
 
 // Sends `sent`, which was made from `lines`, and then corrects the passage's line with that number.
-fn asked_after(lines: [Str], sent: [Str], corrected: Int) -> List<Int> {
-  (ann, gus) = (sign_up("ann"), new_agent("gus"))
-  passage = save_passage(gus, lines)
-  _ = desk.reply(gus, open_conversation(ann), [passage], sent)
-  _ = desk.correct(gus, passage, 1, [(corrected, "Something better")])
-  wait(5s)
-  asked_about(gus)
+fn asked_after(lines: [Str], sent: [Str], faulty: Int) -> List<Int> {
+  corrected(lines.join("\n"), sent.join("\n"), [(faulty, "Something better")]).lines_asked()
 }
 
 test "the agent is asked about each copy of a command that a sentence also has" with scenarios {
@@ -85,18 +69,12 @@ const bye: [Str] = ["Write again if it fails."]
 // The lines that the customer was told to change, and those that the agent is asked about.
 data Reached { told: List<Int>, asked: List<Int> }
 
-data About is json.Json { line: Int? }
-
 // Sends `sent`, which was made from `named`, and then corrects line 2 of the passage `faulty`.
 fn reached(named: [[Str]], sent: [Str], faulty: [Str], wording: Text) -> Reached {
-  (ann, gus) = (sign_up("ann"), new_agent("gus"))
-  (path, passages) = (open_conversation(ann), named.map(lines => save_passage(gus, lines)))
-  _ = desk.reply(gus, path, passages, sent)
-  position = named.find(faulty) else panic("the faulty passage is one of those named")
-  _ = desk.correct(gus, passages[position], 1, [(2, wording)])
-  wait(5s)
-  told = desk.items<About>(ann, "{path}/messages").filter_map(message => message.line)
-  Reached { told, asked: asked_about(gus) }
+  texts = named.map(lines => lines.join("\n"))
+  case = replied(texts.map(text => text[..]), sent.join("\n"))
+  case.correct([(2, wording)], named.find(faulty) else panic("it's one of those named"))
+  Reached { told: case.shown().map(it => it.line), asked: case.lines_asked() }
 }
 
 test "a passage that was swapped or removed isn't taken for another with a new heading"

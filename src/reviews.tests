@@ -1,28 +1,17 @@
 import json { Json }
 import tasks
 import server/scenarios { TestClient, kill, start, wait }
-import ./desk { corrections, new_agent, open_conversation, save_passage, sign_up, with_server }
+import ./cases { Case, corrected }
+import ./desk { corrections, new_agent, with_server }
 
 with scenarios
-
-data Case { ann: TestClient, gus: TestClient, path: Text, passage: Text }
-
-// Gus sends Ann `sent`, which he made from `lines`, and then those are corrected.
-fn corrected(lines: [Str], sent: Str, fixes: [(Int, Text)]) -> Case {
-  (ann, gus) = (sign_up("ann"), new_agent("gus"))
-  (path, passage) = (open_conversation(ann), save_passage(gus, lines))
-  _ = desk.reply(gus, path, [passage], [sent], [("user", "ann")])
-  _ = desk.correct(gus, passage, 1, fixes)
-  wait(5s)
-  Case { ann, gus, path, passage }
-}
 
 fn first_review(agent: TestClient) -> Text { agent.get("/reviews").text_at("items.0.id") }
 
 test "a correction that overlaps an edit goes back to the agent who made it" {
   with_server(() => {
     Case { ann, gus, path, .. } =
-      corrected([`cd /home/{{user}}`], "cd /home/ann/run", [(1, `cd /work/{{user}}`)])
+      corrected(`cd /home/{{user}}`, "cd /home/ann/run", [(1, `cd /work/{{user}}`)])
 
     hal = new_agent("hal")
     expect corrections(ann, path).is_empty()
@@ -45,8 +34,7 @@ test "a review offers the merged line, which the agent can send" {
   with_server(() => {
     (line, sent) =
       (`To clear old files, run purge {{user}} on a login node.`, `Try "purge ann" today.`)
-    Case { ann, gus, path, .. } =
-      corrected([line], sent, [(1, line.replace("purge", "purge --old"))])
+    Case { ann, gus, path, .. } = corrected(line, sent, [(1, line.replace("purge", "purge --old"))])
 
     merged = gus.get("/reviews").text_at("items.0.merged")
     expect merged == `Try "purge --old ann" today.` and corrections(ann, path).is_empty()
@@ -57,18 +45,17 @@ test "a review offers the merged line, which the agent can send" {
 
 test "the merged line is null if the agent changed the faulty word" {
   with_server(() => {
-    Case { gus, .. } = corrected(["sbatch --mem=4 job.sh"], "sbatch --mem=48 job.sh", [
-      (1, "sbatch --mem=4G job.sh"),
-    ])
+    Case { gus, .. } =
+      corrected("sbatch --mem=4 job.sh", "sbatch --mem=48 job.sh", [(1, "sbatch --mem=4G job.sh")])
     expect gus.get("/reviews").json_at("items.0.merged") == "null"
   })
 }
 
 test "a later correction replaces an open review, and a dismissed one sends nothing" {
   with_server(() => {
-    Case { ann, gus, path, passage } = corrected(["make 1"], "make 1 -j", [(1, "make 2")])
+    Case { ann, gus, path, passages } = corrected("make 1", "make 1 -j", [(1, "make 2")])
     outdated = first_review(gus)
-    _ = desk.correct(gus, passage, 2, [(1, "make 3")])
+    _ = desk.correct(gus, passages[0], 2, [(1, "make 3")])
     wait(5s)
     listed = gus.get("/reviews")
     expect listed.int_at("items.size") == 1 and listed.text_at("items.0.suggested") == "make 3"
@@ -82,9 +69,9 @@ test "a later correction replaces an open review, and a dismissed one sends noth
 
 test "a correction that needs a new detail waits for the agent, until it's taken back" {
   with_server(() => {
-    Case { ann, gus, path, passage } = corrected(["quota"], "quota", [(1, `quota {{project}}`)])
+    Case { ann, gus, path, passages } = corrected("quota", "quota", [(1, `quota {{project}}`)])
     expect gus.get("/reviews").text_at("items.0.why") == "needs_detail"
-    _ = desk.correct(gus, passage, 2, [(1, "quota")])
+    _ = desk.correct(gus, passages[0], 2, [(1, "quota")])
     wait(5s)
     expect gus.get("/reviews").int_at("items.size") == 0 and corrections(ann, path).is_empty()
   })
@@ -92,8 +79,7 @@ test "a correction that needs a new detail waits for the agent, until it's taken
 
 test "when two lines were joined, one answer can't undo the other unseen" {
   with_server(() => {
-    Case { ann, gus, path, .. } =
-      corrected(["cd a", "make"], "cd a; make", [(1, "cd b"), (2, "gmake")])
+    Case { ann, gus, path, .. } = corrected("cd a\nmake", "cd a; make", [(1, "cd b"), (2, "gmake")])
     listed = gus.get("/reviews")
     wordings = ["cd b; make", "cd a; gmake"]
     statuses = simulate(only: [], () => tasks.map_index(2, i => {
@@ -112,7 +98,7 @@ test "a kept line is corrected at once, and the agent is asked about their copy 
   with_server(() => {
     sent = "sbatch --mem=4 a.sh\nsbatch --mem=4 b.sh"
     Case { ann, gus, path, .. } =
-      corrected(["sbatch --mem=4 a.sh"], sent, [(1, "sbatch --mem=4G a.sh")])
+      corrected("sbatch --mem=4 a.sh", sent, [(1, "sbatch --mem=4G a.sh")])
     expect corrections(ann, path) == ["sbatch --mem=4G a.sh"]
     expect gus.get("/reviews").text_at("items.0.was") == "sbatch --mem=4 b.sh"
   })
@@ -127,13 +113,13 @@ fn own_list(reader: TestClient, limit: Int = 200) -> List<Text> {
 
 test "a dismissed agent's reviews go to the admin, until they're appointed again" {
   with_server(() => {
-    lines: [Str] = ["sbatch --mem=4 job.sh", "module load gcc"]
+    lines = "sbatch --mem=4 job.sh\nmodule load gcc"
     sent = "sbatch --mem=4 run.sh\nmodule load gcc cuda"
-    Case { ann, gus, path, passage } = corrected(lines, sent, [(1, "sbatch --mem=4G job.sh")])
+    Case { ann, gus, path, passages } = corrected(lines, sent, [(1, "sbatch --mem=4G job.sh")])
     (boss, hal) = (desk.log_in("boss"), new_agent("hal"))
     expect own_list(boss).is_empty()
     expect boss.delete("/agents/gus").status() == 204
-    _ = desk.correct(hal, passage, 2, [(2, "module load gcc/13")])
+    _ = desk.correct(hal, passages[0], 2, [(2, "module load gcc/13")])
     wait(5s)
     expect own_list(boss) == ["gus 1", "gus 2"] and own_list(boss, limit: 1) == ["gus 1", "gus 2"]
 

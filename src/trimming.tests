@@ -1,6 +1,7 @@
 // What happens when an agent trims a passage's sentence down to its command.
-import server/scenarios { TestClient, wait }
-import ./desk { corrections, new_agent, open_conversation, save_passage, sign_up, with_server }
+import server/scenarios
+import ./cases { corrected }
+import ./desk { with_server }
 import ./template { Details, Line }
 import ./tracking { Source }
 
@@ -12,103 +13,76 @@ const cancel = sentence(`scancel -u {{user}} --full`)
 const fixed_cancel = sentence(`scancel -u {{user}} --state=PD`)
 const trimmed_cancel = "I would just try scancel -u ann --full for now, then tell me how it goes."
 
-// `fates` has the lines that the reply was said to have kept, edited and removed.
-data Case { ann: TestClient, gus: TestClient, path: Text, passage: Text, fates: Text }
-
-// Gus sends Ann `sent`, which he made from `lines`, and then the last of those becomes `fixed`.
-fn corrected(
-  lines: [Str],
-  sent: [Str],
-  fixed: Str,
-  details: [(Text, Text)] = [("user", "ann")],
-) -> Case {
-  (ann, gus) = (sign_up("ann"), new_agent("gus"))
-  (path, passage) = (open_conversation(ann), save_passage(gus, lines))
-  reply = desk.reply(gus, path, [passage], sent, details)
-  fates = ["kept", "edited", "removed"].map(fate => reply.json_at("sources.0.{fate}")).join(" ")
-  expect desk.correct(gus, passage, 1, [(lines.size, fixed)]).status() == 201
-  wait(5s)
-  Case { ann, gus, path, passage, fates }
-}
-
-// Each item of a list, as some of its fields.
-fn rows(agent: TestClient, path: Str, fields: [Str]) -> List<Text> {
-  listed = agent.get(path)
-  List.filled_by(listed.int_at("items.size"), i => {
-    fields.map(field => listed.text_at("items.{i}.{field}")).join(" ")
-  })
-}
-
-fn Case.reviews(self) -> List<Text> { rows(@gus, "/reviews", ["line", "why"]) }
-
-fn Case.recipients(self) -> List<Text> {
-  rows(@gus, "/passages/{@passage}/recipients", ["customer", "line", "outcome"]).sorted()
-}
-
-fn Case.reached_nobody(self) -> Bool {
-  corrections(@ann, @path).is_empty() and @reviews().is_empty() and @recipients().is_empty()
+// The lines that a reply was said to have kept, edited and removed.
+fn fates(response: scenarios.Reply) -> Text {
+  ["kept", "edited", "removed"].map(fate => response.json_at("sources.0.{fate}")).join(" ")
 }
 
 test "a command in the agent's own sentence goes back to the agent" with scenarios {
   with_server(() => {
     sent = "Hi Ann, {trimmed_cancel}"
-    case = corrected([cancel], [sent], fixed_cancel)
-    expect case.fates == "[] [1] []" and case.reviews() == ["1 edited"]
-    expect case.recipients() == ["ann 1 returned_to_agent"]
-    expect corrections(case.ann, case.path).is_empty()
-
-    review = case.gus.get("/reviews")
-    expect review.text_at("items.0.was") == sent
-    expect review.text_at("items.0.suggested") == sentence("scancel -u ann --state=PD")
-
+    case = cases.saved([cancel])
+    expect fates(case.reply(sent)) == "[] [1] []"
+    case.correct([(1, fixed_cancel)])
     now = sent.replace("--full", "--state=PD")
-    expect desk.answer(case.gus, review.text_at("items.0.id"), sent, now).status() == 201
-    expect corrections(case.ann, case.path) == [now]
+    expect case.asked() == ["1 edited: {now}"] and case.told().is_empty()
+    expect case.outcomes() == ["2:1 returned_to_agent"] and case.recipients()[0].customer == "ann"
+
+    review = case.reviews()[0]
+    expect review.was == sent and review.suggested == sentence("scancel -u ann --state=PD")
+    case.answer(review, now)
+    expect case.told() == [now]
   })
 }
 
 test "a command that's mostly details is found alone on its line" with scenarios {
   with_server(() => {
-    case = corrected(
-      [sentence(`cd /scratch/{{project}}/{{user}}`)],
-      ["Hi Ann,", "Please try:", "cd /scratch/ast-2027-042/ann.lee", "Best, Gus"],
-      sentence(`cd /work/{{project}}/{{user}}`),
-      [("project", "ast-2027-042"), ("user", "ann.lee")],
-    )
+    case = cases.saved([sentence(`cd /scratch/{{project}}/{{user}}`)])
+    _ = case.reply("Hi Ann,\nPlease try:\ncd /scratch/ast-2027-042/ann.lee\nBest, Gus", [
+      ("project", "ast-2027-042"),
+      ("user", "ann.lee"),
+    ])
 
-    expect case.reviews() == ["3 edited"]
+    case.correct([(1, sentence(`cd /work/{{project}}/{{user}}`))])
+    expect case.asked() == ["3 edited: cd /work/ast-2027-042/ann.lee"]
   })
 }
 
-test "the word after a detail is enough" with scenarios {
+test "a detail with just the word after it counts as its command" with scenarios {
   with_server(() => {
     sent = "It may be quicker if you connect as ann@login1 today."
-    case = corrected([sentence(`ssh {{user}}@login1`)], [sent], sentence(`ssh {{user}}@login2`))
-    expect case.reviews() == ["1 edited"]
+    case = corrected(sentence(`ssh {{user}}@login1`), sent, [(1, sentence(`ssh {{user}}@login2`))])
+    expect case.asked() == ["1 edited: {sent.replace("login1", "login2")}"]
   })
 }
 
 test "a greeting, or a longer name, isn't the command" with scenarios {
   sent = each("Hi ann, your job has finished.", "It seems that -u annabel is holding those nodes.")
   with_server(() => {
-    case = corrected([cancel], [sent], fixed_cancel)
-    expect case.fates == "[] [] [1]" and case.reached_nobody()
+    case = cases.saved([cancel])
+    expect fates(case.reply(sent)) == "[] [] [1]"
+    case.correct([(1, fixed_cancel)])
+    expect case.reached_nobody()
   })
 }
 
 test "a line that was kept isn't also the command of another" with scenarios {
   with_server(() => {
-    case = corrected([`squeue -u {{user}}`, cancel], ["Hello,", "squeue -u ann"], fixed_cancel)
-    expect case.fates == "[1] [] [2]" and case.reached_nobody()
+    case = cases.saved([`squeue -u {{user}}` + "\n{cancel}"])
+    expect fates(case.reply("Hello,\nsqueue -u ann")) == "[1] [] [2]"
+    case.correct([(2, fixed_cancel)])
+    expect case.reached_nobody()
   })
 }
 
 test "a kept sentence is corrected at once, and its repeated command goes back" with scenarios {
   with_server(() => {
-    case = corrected([cancel], [sentence("scancel -u ann --full"), trimmed_cancel], fixed_cancel)
-    expect corrections(case.ann, case.path) == [sentence("scancel -u ann --state=PD")]
-    expect case.reviews() == ["2 edited"]
-    expect case.recipients() == ["ann 1 sent", "ann 2 returned_to_agent"]
+    sent = "{sentence("scancel -u ann --full")}\n{trimmed_cancel}"
+    case = corrected(cancel, sent, [(1, fixed_cancel)])
+    expect case.told() == [sentence("scancel -u ann --state=PD")]
+    expect case.asked() == ["2 edited: {trimmed_cancel.replace("--full", "--state=PD")}"]
+    expect case.outcomes() == ["2:1 sent", "2:2 returned_to_agent"]
+    expect case.recipients().all(it => it.customer == "ann")
   })
 }
 

@@ -1,7 +1,9 @@
 // What a rewording does, and what a later correction then does to the replies from before it.
+import json
 import server/scenarios { kill, start, wait }
 import ./cases { Case, Review, replied, saved }
 import ./desk { open_conversation, with_server }
+import ./drawn { Origin, Piece, Position, Sent }
 
 with scenarios
 
@@ -317,5 +319,84 @@ test "rewording another line doesn't hold back a correction" {
     case.reword([(2, "Old files cost money. Run purge.")])
     case.correct([(1, "Run tidy.")])
     expect case.told() == ["Hi. Run tidy."] and case.reviews().is_empty()
+  })
+}
+
+test "so does one in a line that was reworded, even if it also needs a detail" {
+  set_up = "Set up first. Type module load gcc/11."
+  with_server(() => {
+    case = replied(["{set_up} Good luck!"], "{set_up} Good luck!")
+    expect desk.reword(case.gus, case.passages[0], 1, [(1, set_up)]).status() == 201
+    case.correct([(1, set_up.replace("11.", each("13", `{{version}}`)))])
+    expect case.told().is_empty()
+    expect case.whys() == ["other_wording"]
+  })
+}
+
+// The line has the pieces up to the `last`.
+data Pieces { all: [Piece; 3], last: Position }
+type SentLines = List<Sent<Pieces>> where 1 <= it.size <= 3
+
+// Each sentence of a line of the reply, with the spaces before it, and where it came from.
+fn parts_of(sent: Sent<Pieces>, passage: [List<Text>]) -> List<(Origin, Text)> {
+  match sent {
+    :made_of(pieces) =>
+      pieces.all[..pieces.last + 1].map(piece => (piece.origin, piece.text(passage)))
+    :kept(line) => List.filled_by(3, sentence => {
+      (Origin { line, sentence }, (if sentence == 0 { "" } else { " " }) + passage[line][sentence])
+    })
+  }
+}
+
+fn joined_parts(parts: [(Origin, Text)]) -> Text { parts.map(part => part.1).join("") }
+
+test "a rewording tells nobody, and hides no sentence from a later correction" (
+  advice: drawn.Passage,
+  reply: SentLines,
+  rounds: [(Origin, Origin); 4],
+) {
+  set_time_limit(120s)
+  var passage = drawn.sentences_of(advice)
+  var has = reply.map(line => parts_of(line, passage))
+  with_server(() => {
+    case = saved([passage.map(line => line.join(" ")).join("\n")])
+    sent = case.reply(has.map(joined_parts).join("\n"))
+    removed = json.decode<List<Int>>(sent.json_at("sources.0.removed"))
+    for turn, (polished, fault) in rounds {
+      before = (case.shown(), case.gus.get("/reviews").body, case.recipients())
+      passage[polished.line][polished.sentence] = "Polish {turn} is here."
+      case.reword([(polished.line + 1, passage[polished.line].join(" "))])
+      expect (case.shown(), case.gus.get("/reviews").body, case.recipients()) == before
+
+      // README.md says that these may be missed, if the sentence was reworded.
+      may_be_missed = removed.has(fault.line + 1)
+        or advice.count(line => line.has(advice[fault.line][fault.sentence])) > 1
+
+      (wrong, right) = (passage[fault.line][fault.sentence], "This is fix {turn}.")
+      passage[fault.line][fault.sentence] = right
+      case.correct([(fault.line + 1, passage[fault.line].join(" "))])
+      told = case.shown()
+      is_asked = case.gus.get("/reviews").contains("Mistake {2 * turn + 2}")
+
+      // README.md says that a changed copy of a kept line may count only for another line.
+      is_told_in_kept = reply.has(:kept(fault.line)) and case.told().any(it => it.contains(right))
+      for at in 0..has.size {
+        had = joined_parts(has[at])
+        now = told.last_where(it => it.line == at + 1)?.now else had
+        is_sent = now != had
+        for edit part in has[at] {
+          // Nothing says which of two identical lines was sent, so copies pair up in order.
+          may_be_it =
+            advice[part.0.line] == advice[fault.line] and part.0.sentence == fault.sentence
+          if is_sent and may_be_it and part.1.trim() == wrong {
+            part.1 = part.1.replace(wrong, right)
+          } else if part.0 == fault and not part.1.contains("Maybe") {
+            expect is_asked or may_be_missed or (is_told_in_kept and reply[at] is :made_of(_))
+          }
+        }
+
+        expect now == joined_parts(has[at])
+      }
+    }
   })
 }

@@ -1,8 +1,8 @@
 // What happens to the correction of a line that the agent edited.
-import json
 import server/scenarios
 import ./cases { Case, replied, saved }
 import ./desk { with_server }
+import ./drawn { Origin, Piece }
 
 with scenarios
 
@@ -167,16 +167,6 @@ test "a replacement that would run into the agent's next sentence goes to the ag
   })
 }
 
-test "so does one in a line that was reworded, even if it also needs a detail" {
-  with_server(() => {
-    case = replied(["{set_up} Good luck!"], "{set_up} Good luck!")
-    expect desk.reword(case.gus, case.passages[0], 1, [(1, set_up)]).status() == 201
-    case.correct([(1, set_up.replace("11.", each("13", `{{version}}`)))])
-    expect case.told().is_empty()
-    expect case.reviews().map(it => it.why) == ["other_wording"]
-  })
-}
-
 test "and one that the agent's previous sentence would run into" {
   with_server(() => {
     case = replied(["Type module load gcc."], "Hi Ann. Type module load gcc.")
@@ -208,61 +198,17 @@ test "a review doesn't hold back the rest of its own correction" {
   })
 }
 
-test "the agent is asked if the faulty sentence was moved to a line that doesn't count as an edit" {
-  line = "Your quota is full. Run purge. Write to us if it stays full."
-  with_server(() => {
-    case = replied([line], "{trimmed_quota}\nHere's what I would do today. Run purge.")
-    case.correct([(1, line.replace("purge", "tidy"))])
-    expect case.told().is_empty()
-    expect case.asked() == ["2 edited: Here's what I would do today. Run tidy."]
-  })
-}
-
-test "but not if it's in a line that was kept from another drafted line" {
-  (first, second) = ("Your quota is full. Run purge.", "Old files cost money. Run purge.")
-  (greeting, reviews) =
-    each<(Str, List<Text>)>(("", []), ("Hi. ", ["2 edited: Hi. Old files cost money. Run tidy."]))
-
-  with_server(() => {
-    case = replied(["{first}\n{second}"], "Your quota is full.\n{greeting}{second}")
-    case.correct([(1, first.replace("purge", "tidy"))])
-    expect case.told().is_empty() and case.asked() == reviews
-  })
-}
-
-// The tests below make a passage from these, so its lines often share some. They remember where
-// each sentence of the reply came from, which the server has to work out.
-table Advice | text: Str {
-  load       | "Load the gcc module."
-  purge      | "Run purge!"
-  never      | "Do not Run purge!"
-  queue      | "Is squeue -u ann empty?"
-  wait       | "Wait a day."
-  write      | "Write to us."
-}
-
-type Position = Int where 0 <= it <= 2
-data Origin { line: Position, sentence: Position }
-
-// A piece of the reply is a sentence of the passage, which the agent may have changed.
-data Piece { origin: Origin, is_changed: Bool, has_wide_gap: Bool }
 type Pieces = List<Piece> where 1 <= it.size <= 3
 type Reply = List<Pieces> where 1 <= it.size <= 3
 
-fn text_of(passage: [List<Text>], piece: Piece) -> Text {
-  text = passage[piece.origin.line][piece.origin.sentence]
-  (if piece.has_wide_gap { " \t" } else { " " })
-    + if piece.is_changed { "Maybe {text}" } else { text }
-}
-
 test "only the faulty sentence changes, only if it was sent as it was, and nobody is missed" (
-  advice: [[Advice; 3]; 3],
+  advice: drawn.Passage,
   reply: Reply,
   faults: [Origin; 4],
 ) {
   set_time_limit(120s)
-  var passage = advice.map(line => line.map(it => Text(it.text)))
-  var has = reply.map(pieces => pieces.map(piece => text_of(passage, piece)))
+  var passage = drawn.sentences_of(advice)
+  var has = reply.map(pieces => pieces.map(piece => piece.text(passage)))
   with_server(() => {
     case = saved([passage.map(line => line.join(" ")).join("\n")])
     _ = case.reply(has.map(line => line.join("")).join("\n"))
@@ -274,7 +220,7 @@ test "only the faulty sentence changes, only if it was sent as it was, and nobod
       for at, pieces in reply {
         var right = copy has[at]
         for i, piece in pieces {
-          if piece.origin == fault and not piece.is_changed { right[i] = text_of(passage, piece) }
+          if piece.origin == fault and not piece.is_changed { right[i] = piece.text(passage) }
         }
 
         now = told.last_where(it => it.line == at + 1)?.now else has[at].join("")
@@ -283,73 +229,6 @@ test "only the faulty sentence changes, only if it was sent as it was, and nobod
         } else {
           expect now == has[at].join("") and is_asked
         }
-      }
-    }
-  })
-}
-
-type Sent = kept(Position) | made_of(pieces: [Piece; 3], last: Position)
-type SentLines = List<Sent> where 1 <= it.size <= 3
-
-// Each sentence of a line of the reply, with the spaces before it, and where it came from.
-fn Sent.parts(self, passage: [List<Text>]) -> List<(Origin, Text)> {
-  match self {
-    :made_of(pieces, last) =>
-      pieces[..last + 1].map(piece => (piece.origin, text_of(passage, piece)))
-    :kept(line) => List.filled_by(3, sentence => {
-      (Origin { line, sentence }, (if sentence == 0 { "" } else { " " }) + passage[line][sentence])
-    })
-  }
-}
-
-fn joined_parts(parts: [(Origin, Text)]) -> Text { parts.map(part => part.1).join("") }
-
-test "a rewording tells nobody, and hides no sentence from a later correction" (
-  advice: [[Advice; 3]; 3],
-  reply: SentLines,
-  rounds: [(Origin, Origin); 4],
-) {
-  set_time_limit(120s)
-  var passage = advice.map(line => line.map(it => Text(it.text)))
-  var has = reply.map(line => line.parts(passage))
-  with_server(() => {
-    case = saved([passage.map(line => line.join(" ")).join("\n")])
-    sent = case.reply(has.map(joined_parts).join("\n"))
-    removed = json.decode<List<Int>>(sent.json_at("sources.0.removed"))
-    for turn, (polished, fault) in rounds {
-      before = (case.shown(), case.gus.get("/reviews").body, case.recipients())
-      passage[polished.line][polished.sentence] = "Polish {turn} is here."
-      case.reword([(polished.line + 1, passage[polished.line].join(" "))])
-      expect (case.shown(), case.gus.get("/reviews").body, case.recipients()) == before
-
-      // README.md says that these may be missed, if the sentence was reworded.
-      may_be_missed = removed.has(fault.line + 1)
-        or advice.count(line => line.has(advice[fault.line][fault.sentence])) > 1
-
-      (wrong, right) = (passage[fault.line][fault.sentence], "This is fix {turn}.")
-      passage[fault.line][fault.sentence] = right
-      case.correct([(fault.line + 1, passage[fault.line].join(" "))])
-      told = case.shown()
-      is_asked = case.gus.get("/reviews").contains("Mistake {2 * turn + 2}")
-
-      // README.md says that a changed copy of a kept line may count only for another line.
-      is_told_in_kept = reply.has(:kept(fault.line)) and case.told().any(it => it.contains(right))
-      for at in 0..has.size {
-        had = joined_parts(has[at])
-        now = told.last_where(it => it.line == at + 1)?.now else had
-        is_sent = now != had
-        for edit part in has[at] {
-          // Nothing says which of two identical lines was sent, so copies pair up in order.
-          may_be_it =
-            advice[part.0.line] == advice[fault.line] and part.0.sentence == fault.sentence
-          if is_sent and may_be_it and part.1.trim() == wrong {
-            part.1 = part.1.replace(wrong, right)
-          } else if part.0 == fault and not part.1.contains("Maybe") {
-            expect is_asked or may_be_missed or (is_told_in_kept and reply[at] is :made_of(_, _))
-          }
-        }
-
-        expect now == joined_parts(has[at])
       }
     }
   })

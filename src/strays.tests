@@ -3,6 +3,7 @@ import json
 import server/scenarios { kill, start, wait }
 import ./cases { Case, Review, replied, saved }
 import ./desk { with_server }
+import ./drawn { Origin, Position, Sent }
 
 with scenarios
 
@@ -72,6 +73,29 @@ test "a sentence that a rewording moved is reviewed in its old line" {
     case.correct([(2, "{remove_y} {write_to_us}")])
     expect case.asked() == ["1 other_wording: {full} {remove_y}"] and case.told().is_empty()
     expect case.outcomes() == ["2:1 returned_to_agent"]
+  })
+}
+
+test "the agent is asked if the faulty sentence was moved to a line that doesn't count as an edit" {
+  line = "Your quota is full. Run purge. Write to us if it stays full."
+  with_server(() => {
+    case =
+      replied([line], "{line.replace(" Run purge.", "")}\nHere's what I would do today. Run purge.")
+    case.correct([(1, line.replace("purge", "tidy"))])
+    expect case.told().is_empty()
+    expect case.asked() == ["2 edited: Here's what I would do today. Run tidy."]
+  })
+}
+
+test "but not if it's in a line that was kept from another drafted line" {
+  (first, second) = ("Your quota is full. Run purge.", "Old files cost money. Run purge.")
+  (greeting, reviews) =
+    each<(Str, List<Text>)>(("", []), ("Hi. ", ["2 edited: Hi. Old files cost money. Run tidy."]))
+
+  with_server(() => {
+    case = replied(["{first}\n{second}"], "Your quota is full.\n{greeting}{second}")
+    case.correct([(1, first.replace("purge", "tidy"))])
+    expect case.told().is_empty() and case.asked() == reviews
   })
 }
 
@@ -231,16 +255,6 @@ test "a letter or a digit that touches a sentence makes it another" {
   })
 }
 
-// The test below makes a passage from these, so its lines often share some, or parts of some.
-table Advice | text: Str {
-  load       | "Load the gcc module."
-  purge      | "Run purge!"
-  never      | "Do not Run purge!"
-  queue      | "Is squeue -u ann empty?"
-  wait       | "Wait a day."
-  write      | "Write to us if it stays full for more than a week."
-}
-
 // What an agent puts in front of a line.
 table Lead | text: Str {
   nothing  | ""
@@ -251,11 +265,8 @@ table Lead | text: Str {
   letter   | "é"
 }
 
-type Position = Int where 0 <= it <= 2
-data Origin { line: Position, sentence: Position }
 type Origins = List<Origin> where 1 <= it.size <= 3
-type Sent = kept(Position) | made_of(Lead, Origins)
-type SentLines = List<Sent> where 1 <= it.size <= 4
+type SentLines = List<Sent<(Lead, Origins)>> where 1 <= it.size <= 4
 
 // A rewording may move a sentence to the start of another line. A correction then changes or
 // deletes one, and the agent may send the first `merged` that they're offered.
@@ -275,16 +286,16 @@ fn Case.wordings(self, sent: [Text]) -> List<Text> {
 }
 
 test "the very line that has a faulty sentence is corrected or shown, and not one without it" (
-  advice: [[Advice; 3]; 3],
+  advice: drawn.Passage,
   reply: SentLines,
   rounds: [Round; 4],
 ) {
   set_time_limit(120s)
-  var passage = advice.map(line => line.map(it => Text(it.text)))
+  var passage = drawn.sentences_of(advice)
   drafted = passage.map(line => line.join(" "))
   sent = reply.map(line => match line {
     :kept(at) => drafted[at]
-    :made_of(lead, origins) =>
+    :made_of((lead, origins)) =>
       lead.text + origins.map(it => passage[it.line][it.sentence]).join(" ")
   })
 
@@ -323,7 +334,7 @@ test "the very line that has a faulty sentence is corrected or shown, and not on
         }
 
         // The agent's own words, or those that a line lost, may be the faulty sentence reworded.
-        is_plain = reply[at] is :kept(_) | :made_of(:nothing | :indent, _)
+        is_plain = reply[at] is :kept(_) | :made_of((:nothing | :indent, _))
           and not ever_shown.has(at)
           and not lost_a_sentence.has(fault.line)
 

@@ -4,13 +4,13 @@ fn is_found(saved: Str, sent: Str) -> Bool {
   all_in(Line.parse(saved), details).any(anchor => anchor.is_in(fold(sent)))
 }
 
-test "the word has to be the nearest one, on the same side" {
+test "a detail's word has to be the nearest one, on the same side" {
   saved = `scancel -u {{user}} --full now`
   expect is_found(saved, each("-u ann", "ann --full", "menu ann, or -u ann"))
   expect not is_found(saved, each("", "ann", "ann -u", "full ann", "scancel ann", "-u for ann"))
 }
 
-test "spaces and punctuation between the two don't matter, and nor does case" {
+test "spaces and punctuation between a detail and its word don't matter, and nor does case" {
   expect is_found(`-u {{user}}`, each("-uann", "u=\t'ann'", "—u\u{a0}“ann”", "-U Ann."))
   expect is_found(`ÉTAT {{name}}`, "état ann.lee")
 }

@@ -240,19 +240,19 @@ test "an automatic correction to an edited line replaces whole sentences, and no
   expect broken_by_sending("Run make.", "Log in. Wait.", "") == automatic
 }
 
-test "it doesn't run two sentences together" {
+test "an automatic correction doesn't run two sentences together" {
   expect broken_by_sending("Hi. Wait.", "Log in. Run make. Rest", "Hi. Rest") == ""
   expect broken_by_sending("Wait. Bye.", "Log in. Run make. Rest", "Rest Bye.") == automatic
   expect broken_by_sending("Log in. Bye.", "ssh in. Run make. Wait.", "ssh in. Bye.") == ""
   expect broken_by_sending("Hi. Log in.", "ssh in. Run make. Wait.", "Hi. ssh in.") == automatic
 }
 
-test "it has only details that the customer was sent" {
+test "an automatic correction to an edited line has only details that the customer was sent" {
   expect broken_by_sending("Run make.", `Log in. Run {{user}}. Wait.`, "Run ann.") == ""
   expect broken_by_sending("Run make.", `Log in. Run {{project}}. Wait.`, "Run astro.") == automatic
 }
 
-test "it's sent once, even if the new wording still has the faulty sentence" {
+test "a correction is sent once, even if the new wording still has the faulty sentence" {
   fixed = "Log in. Sit. Run make. Rest. Wait."
   first = Correction { ..to_kept_line(), line: 2, was: "Run make.", now: "Sit. Run make. Rest." }
   again = Correction { ..first, now: "Sit. Sit. Run make. Rest. Rest.", replaces: 2 }
@@ -309,7 +309,7 @@ test "a kept line that was reworded isn't replaced whole" {
   }) == rule
 }
 
-test "a line in which a faulty sentence was found gets a review, and no automatic correction" {
+test "a line with a stray gets a review, and no automatic correction" {
   // Only the line that became "make all" is corrected, and it's found in the reply's last line too.
   var before = sample.corrected(second: `cd {{user}}`), usage = sample.moved_on()
   had = each("make", "make all")

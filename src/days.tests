@@ -227,8 +227,9 @@ test "the server agrees with a plain model" (first: Draft, rest: Actions) with s
 }
 
 // Generated lists are mostly short, and some cases take several corrections to one line.
-test "it agrees through a long day" (rounds: [(Draft, Fix, Action, Fix, Action); 6])
-    with scenarios {
+test "the server agrees with the model through a long day" (
+  rounds: [(Draft, Fix, Action, Fix, Action); 6],
+) with scenarios {
   set_time_limit(120s)
   run_day(rounds.flat_map(((draft, fix, action, next_fix, next_action)) => {
     [Action.send(draft), :correct(fix), action, :correct(next_fix), next_action]
@@ -238,7 +239,7 @@ test "it agrees through a long day" (rounds: [(Draft, Fix, Action, Fix, Action);
 type FewLines = Int where 1 <= it <= 3
 
 // A step comes between some of the actions, and often ends partway through a reply.
-test "it agrees when replies, corrections and crashes overtake a slow sweep" (
+test "the model agrees when replies, corrections and crashes overtake a slow sweep" (
   rounds: [(Draft, [Fix; 2], Action?); 6],
   lines: FewLines,
 ) with scenarios {
@@ -260,7 +261,7 @@ test "it agrees when replies, corrections and crashes overtake a slow sweep" (
   })
 }
 
-test "it agrees when lines are reworded between corrections, which may still be going out" (
+test "the model agrees when lines are reworded between corrections, which may still be going out" (
   rounds: [(Draft, Fix, Fix, Fix, Action); 5],
   lines: FewLines,
 ) with scenarios {

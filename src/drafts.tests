@@ -97,7 +97,7 @@ test "there's no draft unless it can be told for every passage" {
   expect recalled(two_passages(), 70, "Own.", [usage_of("q", 3, 2), usage_of("r", 2, none)]) is none
 }
 
-test "nor if the times point to a version whose lines aren't those that were traced" {
+test "there's no draft if the times point to a version whose lines aren't those that were traced" {
   var usage = usage_of("q", 3, none)
   usage.tracking.traces.push(Trace { span: Span { start: 0, end: 2 }, line: 1, is_edited: true })
   expect recalled(two_passages(), 30, "Own.", [usage]) is not none

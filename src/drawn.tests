@@ -3,13 +3,13 @@
 
 // There are few, so a passage's lines often share some, or parts of some.
 pub table Advice | text: Str {
-  load       | "Load the gcc module."
-  purge      | "Run purge!"
-  never      | "Do not Run purge!"
-  queue      | "Is squeue -u ann empty?"
-  wait       | "Wait a day."
-  write      | "Write to us."
-  write_long | "Write to us if it stays full for more than a week."
+  load           | "Load the gcc module."
+  purge          | "Run purge!"
+  never          | "Do not Run purge!"
+  queue          | "Is squeue -u ann empty?"
+  wait           | "Wait a day."
+  write          | "Write to us."
+  write_long     | "Write to us if it stays full for more than a week."
 }
 
 // A passage has three lines of three sentences.

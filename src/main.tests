@@ -60,7 +60,7 @@ test "another customer can't tell what's in a conversation" with scenarios {
   })
 }
 
-test "nor that a message was added to it" with scenarios {
+test "another customer can't tell that a message was added to a conversation" with scenarios {
   set_time_limit(5m)
   two_worlds.run(with_server, worlds => {
     (ann, bo) = (sign_up("ann"), sign_up("bo"))

@@ -16,7 +16,7 @@ test "added or dropped words take back the word before, or else the word after" 
   expect merged("so b", "a b", "a new b") is none
 }
 
-test "the words have to be there just once, with no letter or digit touching them" {
+test "words are merged only if they're there just once, with no letter or digit touching them" {
   expect merged("use us, thus", "us", "them") == "use them, thus"
   expect merged("«us»", "us", "them") == "«them»"
   expect merged(each("us or us", "use", "4us", "éus", "us٣", "US", ""), "us", "them") is none

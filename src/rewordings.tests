@@ -61,7 +61,7 @@ test "a rewording changes the drafts, and tells nobody" {
   })
 }
 
-test "an open review stays as it is" {
+test "a rewording leaves an open review as it is" {
   with_server(() => {
     case = replied([quota], "Never run rm -rf /scratch/ann/* during a job.")
     case.fix()
@@ -77,7 +77,7 @@ test "an open review stays as it is" {
   })
 }
 
-test "so does a correction that's still going out" {
+test "a rewording leaves a correction that's still going out as it is" {
   desk.with_slow_server(1, () => {
     case = saved(["{quota}\nmake"])
     replies = List.filled_by(3, _ => case.reply_apart("{as_sent}\nmake"))
@@ -181,7 +181,7 @@ test "a reworded line that's withdrawn goes to the agent, unless it was sent sin
   })
 }
 
-test "the agent is told if they edited it, or if it needs a detail" {
+test "a reworded line's review says if the agent edited it, or if it needs a detail" {
   with_server(() => {
     case = replied([quota], as_sent)
     _ = case.reply_apart("Never run rm -rf /scratch/ann/* during a job.")
@@ -220,7 +220,7 @@ test "the agent is asked if the faulty sentence is one that the customer has in 
   })
 }
 
-test "so they are if those words came in a correction" {
+test "the agent is asked if a correction gave the customer the faulty sentence in its old words" {
   with_server(() => {
     case = replied([quota], "Hi. Write to us if it stays full.")
     _ = case.reply_apart("Write to us if it stays full.")
@@ -246,7 +246,7 @@ fn whys_after(wordings: [Str], sent: Str) -> List<Text> {
   case.whys()
 }
 
-test "or if the sentence was moved, or made the same as another" {
+test "the agent is asked if a reworded faulty sentence was moved, or made the same as another" {
   line = "Your quota is full. Run prge. Write to us if it stays full."
   trimmed = line.replace(" Run prge.", "")
   (first, second) = ("It is full. Run prge.\nWrite to us.", "It is full. Run purge.\nWrite to us.")
@@ -273,7 +273,7 @@ test "nobody is asked about a sentence that a rewording only added" {
   })
 }
 
-test "nor because another line was reworded into the same words twice" {
+test "a line isn't reviewed because another was reworded into the same words twice" {
   with_server(() => {
     case = replied(["It is ful. Run purge.\nWait a day."], "Run purge.\nWait a day.")
     case.reword([(1, "It is full. Run purge."), (2, "Wait a bit.")])
@@ -293,7 +293,7 @@ test "an agent who had mended the typo has that sentence corrected for them" {
   })
 }
 
-test "but not if it's unclear which line they mended" {
+test "a sentence whose typo the agent mended goes back if it's unclear which line it's from" {
   on_cpu = "This is for a CPU job. Lod the gcc module. Then run make."
   on_gpu = "This is for a GPU job. Lod the gcc module. Then run nvcc."
   with_server(() => {
@@ -304,7 +304,7 @@ test "but not if it's unclear which line they mended" {
   })
 }
 
-test "nor if the customer's sentence may be a second copy, which was reworded" {
+test "a sentence goes to the agent if it may be a second copy, which was reworded" {
   with_server(() => {
     case = replied(["Wait a day. Run purge. Wait a day."], "Run purge. Wait a day.")
     case.reword([(1, "Wait a day. Run purge. Wait one more day.")])
@@ -322,7 +322,7 @@ test "rewording another line doesn't hold back a correction" {
   })
 }
 
-test "so does one in a line that was reworded, even if it also needs a detail" {
+test "a run-on replacement in a reworded line goes to the agent, even if it also needs a detail" {
   set_up = "Set up first. Type module load gcc/11."
   with_server(() => {
     case = replied(["{set_up} Good luck!"], "{set_up} Good luck!")

@@ -99,7 +99,7 @@ test "an indented command is corrected with its indent, and those like it are le
   })
 }
 
-test "one that's withdrawn or split has one review" {
+test "an indented command that's withdrawn or split has one review" {
   with_server(() => {
     case = indented_commands()
     case.correct([(2, each("", `scancel -u {{user}}` + "\nsleep 5"))])
@@ -118,7 +118,7 @@ test "a sentence that another drafted line has goes to the agent" {
   })
 }
 
-test "so does one that the same correction has just put in the line" {
+test "a sentence that the same correction has just put in the line goes to the agent" {
   with_server(() => {
     case = replied(["Load the gcc module.\nLoad the intel module."], "Hi. Load the gcc module.")
     case.correct([(1, "Load the intel module."), (2, "Load the nvhpc module.")])
@@ -127,7 +127,7 @@ test "so does one that the same correction has just put in the line" {
   })
 }
 
-test "so does one that another line of the reply has" {
+test "a sentence that another line of the reply has goes to the agent" {
   with_server(() => {
     case = replied(["Load the gcc module."], "Hi. Load the gcc module.\nOr: Load the gcc module.")
     case.correct([(1, "Load the intel module.")])
@@ -167,7 +167,7 @@ test "a replacement that would run into the agent's next sentence goes to the ag
   })
 }
 
-test "and one that the agent's previous sentence would run into" {
+test "a replacement that the agent's previous sentence would run into goes to the agent" {
   with_server(() => {
     case = replied(["Type module load gcc."], "Hi Ann. Type module load gcc.")
     case.correct([(1, "module load gcc/13")])

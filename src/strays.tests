@@ -87,7 +87,7 @@ test "the agent is asked if the faulty sentence was moved to a line that doesn't
   })
 }
 
-test "but not if it's in a line that was kept from another drafted line" {
+test "a sentence that two drafted lines have is a stray in the other only if that was edited" {
   (first, second) = ("Your quota is full. Run purge.", "Old files cost money. Run purge.")
   (greeting, reviews) =
     each<(Str, List<Text>)>(("", []), ("Hi. ", ["2 edited: Hi. Old files cost money. Run tidy."]))
@@ -99,7 +99,7 @@ test "but not if it's in a line that was kept from another drafted line" {
   })
 }
 
-test "a sentence is found even if its line was removed" {
+test "a stray is found even if its own line was removed" {
   with_server(() => {
     greeting = "Hello Ann, thanks for writing in today."
     case = saved(["{full} Run purge. {write_to_us}"])
@@ -129,7 +129,7 @@ test "nobody is asked about a sentence that wasn't sent" {
   })
 }
 
-test "nor about a kept line whose own passage line still had the sentence" {
+test "nobody is asked about a kept line whose own passage line still had the faulty sentence" {
   both = "module load gcc cuda\nmodule load gcc"
   first: (Int, Text) = (1, "module load gcc/13 cuda")
   second: (Int, Text) = (2, "module load gcc/13")
@@ -203,7 +203,7 @@ test "a passage that's named twice gives one review, and has each one's details 
   })
 }
 
-test "it's the present wording that counts" {
+test "strays are looked for in the customer's present wording" {
   (now, reviews) = each<(Str, List<Text>)>(
     ("Call us.", []),
     ("Call us.\n{remove_x}"[..], ["2 edited: Call us.\n{remove_y}"]),
@@ -218,7 +218,7 @@ test "it's the present wording that counts" {
   })
 }
 
-test "a line that's found stays with the agent, and the reply's other lines are still corrected" {
+test "a line with a stray stays with the agent, and the reply's other lines are still corrected" {
   with_server(() => {
     case = replied([disk], "Hi. {write_to_us}\nHello Ann, thanks for writing in today. Run purge.")
     case.correct([(1, "{full}\nRun purge. Rest a while.")])
@@ -235,7 +235,7 @@ test "a line that's found stays with the agent, and the reply's other lines are 
   })
 }
 
-test "its review replaces the one for a sentence that may have been moved and reworded" {
+test "a stray's review replaces the one for a sentence that may have been moved and reworded" {
   with_server(() => {
     sent = "It is full. Then Run purge.\nWrite to us."
     case = replied([sent], sent)

@@ -210,7 +210,7 @@ test "a reply that didn't record its draft has its sentences corrected, while th
   expect stored.reviews.all().count() == if is_tied { 1 } else { 0 }
 }
 
-test "so does one whose kept line has been reworded" {
+test "a reply that didn't record its draft has a reworded line corrected, while that can be told" {
   is_tied = each(false, true)
   sent = "It is ful. Run purge."
   var stored = stored_reply(sent, sent, Moment.from_seconds(if is_tied { 2 } else { 1 }))

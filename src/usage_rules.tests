@@ -52,7 +52,7 @@ test "a usage only moves on to the next version" {
   expect broken_rule(harmless(), "gus", after => after.usages.remove(sample.key())) == rule
 }
 
-test "it gains only traces that the next correction found, of a line that this changes" {
+test "a usage gains only the traces of strays, from lines that its next correction changes" {
   rule = "a usage only moves on to the next version"
   right = Trace { span: Span { start: 0, end: 1 }, line: 3, is_edited: false, found_by: 2 }
   (before, trace, broken) = each(

@@ -1,7 +1,7 @@
 // These tests break each rule in `State.rules` on purpose. The routes never do, so nothing else
 // would notice if a rule were weakened or removed. The rules about usages and corrections are
 // broken in src/usage_rules.tests and src/correction_rules.tests.
-import ./sample { person }
+import ./sample { broken_rule, person, version }
 
 fn open(edit state: State, id: Str, customer: Str) {
   state.conversations.put(id, Conversation {
@@ -22,47 +22,44 @@ fn reply(agent: Str) -> Message {
   }
 }
 
-fn version(text: Str) -> Version {
-  Version { author: person("gus"), at: Moment.epoch(), lines: [Line.parse(text)] }
-}
-
-// Returns whether the rules let `user_id` make this edit, starting from a State in which Ann has
-// asked a question in the conversation "c". Gus is an agent, who has replied.
-fn is_allowed(user_id: Str, make_edit: fn(edit State)) -> Bool {
+// The rule that refuses this edit by `user_id`, or "" if none does. One that has a message for
+// the customer is known by that. Ann has asked a question in the conversation "c". Gus has saved a
+// passage of one line, and has replied.
+fn broken_by(user_id: Str, make_edit: fn(edit State)) -> Text {
   var before = State {}
   open(edit before, "c", "ann")
   _ = before.append("c", question("ann", "Why?"))
-  before.versions.insert(("p", 1), version("make"))
+  before.versions.insert(("p", 1), version(["make"]))
   _ = before.append("c", reply("gus"))
-  role = if user_id == "gus" { agent_role } else { 0 }
-  var after = copy before, tx = saved_state.fake_tx(user_id, Moment.epoch(), role)
-  make_edit(edit after)
-  saved_state.run_rules(before, after, edit tx)
-  tx.broken_rule is none
+  broken_rule(before, user_id, make_edit)
 }
 
+const forged = "a message comes from its sender, who may write there"
+
 test "a conversation stays with the customer who opened it" {
-  expect is_allowed("bo", state => open(edit state, "d", "bo"))
-  expect not is_allowed("bo", state => open(edit state, "d", "ann"))
-  expect not is_allowed("bo", state => open(edit state, "c", "bo"))
-  expect not is_allowed("ann", state => state.conversations.remove("c"))
+  rule = "a conversation stays with the customer who opened it"
+  expect broken_by("bo", state => open(edit state, "d", "bo")) == ""
+  expect broken_by("bo", state => open(edit state, "d", "ann")) == rule
+  expect broken_by("bo", state => open(edit state, "c", "bo")) == rule
+  expect broken_by("ann", state => state.conversations.remove("c")) == rule
 }
 
 test "a message never changes" {
-  expect not is_allowed("ann", state => state.messages.put(("c", 1), question("ann", "How?")))
-  expect not is_allowed("ann", state => state.messages.remove(("c", 1)))
+  rule = "a message never changes"
+  expect broken_by("ann", state => state.messages.put(("c", 1), question("ann", "How?"))) == rule
+  expect broken_by("ann", state => state.messages.remove(("c", 1))) == rule
 }
 
 test "only its customer asks in a conversation" {
-  expect is_allowed("ann", state => _ = state.append("c", question("ann", "How?")))
-  expect not is_allowed("ann", state => _ = state.append("c", question("bo", "How?")))
-  expect not is_allowed("bo", state => _ = state.append("c", question("bo", "How?")))
+  expect broken_by("ann", state => _ = state.append("c", question("ann", "How?"))) == ""
+  expect broken_by("ann", state => _ = state.append("c", question("bo", "How?"))) == forged
+  expect broken_by("bo", state => _ = state.append("c", question("bo", "How?"))) == forged
 }
 
 test "only an agent replies, and under their own name" {
-  expect is_allowed("gus", state => _ = state.append("c", reply("gus")))
-  expect not is_allowed("gus", state => _ = state.append("c", reply("hal")))
-  expect not is_allowed("ann", state => _ = state.append("c", reply("ann")))
+  expect broken_by("gus", state => _ = state.append("c", reply("gus"))) == ""
+  expect broken_by("gus", state => _ = state.append("c", reply("hal"))) == forged
+  expect broken_by("ann", state => _ = state.append("c", reply("ann"))) == forged
 }
 
 fn mark_read(edit state: State) {
@@ -70,7 +67,8 @@ fn mark_read(edit state: State) {
 }
 
 test "only its customer marks a conversation as read" {
-  expect is_allowed("ann", mark_read) and not is_allowed("gus", mark_read)
+  expect broken_by("ann", mark_read) == ""
+  expect broken_by("gus", mark_read) == "only its customer marks a conversation as read"
 }
 
 fn ask_until(edit state: State, total: Int) {
@@ -78,19 +76,22 @@ fn ask_until(edit state: State, total: Int) {
 }
 
 test "a customer writes at most 5,000 messages" {
-  expect is_allowed("ann", state => ask_until(edit state, 5_000))
-  expect not is_allowed("ann", state => ask_until(edit state, 5_001))
+  expect broken_by("ann", state => ask_until(edit state, 5_000)) == ""
+  expect broken_by("ann", state => ask_until(edit state, 5_001))
+    == "You have written too many messages."
 }
 
 test "only an agent adds a version, and it never changes" {
-  expect is_allowed("gus", state => state.versions.put(("p", 2), version("make all")))
-  expect not is_allowed("ann", state => state.versions.put(("p", 2), version("make all")))
-  expect not is_allowed("gus", state => state.versions.put(("p", 1), version("make all")))
+  rule = "only an agent adds a version, and it never changes"
+  expect broken_by("gus", state => state.versions.put(("p", 2), version(["make all"]))) == ""
+  expect broken_by("ann", state => state.versions.put(("p", 2), version(["make all"]))) == rule
+  expect broken_by("gus", state => state.versions.put(("p", 1), version(["make all"]))) == rule
 }
 
 test "a rewording has as many lines as the version before" {
-  reworded = sample.version(each(List<Str>(), ["cd", "make"]))
-  expect not is_allowed("gus", state => state.versions.put(("p", 2), reworded))
+  reworded = version(each(List<Str>(), ["cd", "make"]))
+  expect broken_by("gus", state => state.versions.put(("p", 2), reworded))
+    == "a rewording has as many lines as the version before"
 }
 
 // A State in which Ann has written that many bytes, as she could before there was a limit.
@@ -149,8 +150,14 @@ test "a change is refused just when it adds to what a customer wrote, and that p
       }
     }
 
-    is_saved = sample.broken_rule(state, user_id, edited => edited = copy after) == ""
-    expect is_saved == (added == 0 or total + added <= 5_000_000)
+    is_saved = added == 0 or total + added <= 5_000_000
+    expect broken_rule(state, user_id, edited => edited = copy after)
+      == if is_saved {
+        ""
+      } else {
+        "That would take you over the limit on how much you can write."
+      }
+
     if not is_saved { continue }
     state = after
     total += added

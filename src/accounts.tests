@@ -17,6 +17,16 @@ test "only the admin appoints agents, and a dismissed one loses access" with sce
   })
 }
 
+test "a new ADMIN_PASSWORD doesn't change the admin's password" with scenarios {
+  with_server(() => {
+    scenarios.kill()
+    start(["ADMIN_PASSWORD=another password"])
+    for (password, status) in [("boss+password", 200), ("another+password", 401)] {
+      expect anonymous().post("/login", "name=boss&password={password}", :form).status() == status
+    }
+  })
+}
+
 const code = "sixteen-bytes-ok"
 
 fn join_with(name: Str, sent: Str?) -> Reply {

@@ -95,7 +95,8 @@ pub data Correction is json.Json {
   from: Text?,
 }
 
-data Typed is json.Json { type: Text }
+// Any message.
+pub data Typed is json.Json { type: Text }
 
 // The corrections that a conversation shows.
 pub fn shown(reader: TestClient, path: Str) -> List<Correction> {

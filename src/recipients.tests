@@ -1,4 +1,5 @@
 import server/scenarios { wait }
+import ./cases
 import ./desk { new_agent, open_conversation, save_passage, sign_up, with_server }
 
 test "agents see who received a mistake, and what was done for each" with scenarios {
@@ -26,5 +27,17 @@ test "agents see who received a mistake, and what was done for each" with scenar
 
     expect found.sorted() == ["ann sent", "bo returned_to_agent", "cy already_right"]
     expect gus.get("/passages/nothing/recipients").status() == 404
+  })
+}
+
+test "the latest correction's recipients come first, in pages of 1 to 200" with scenarios {
+  with_server(() => {
+    case = cases.replied(["make 1"], "make 1")
+    for text in ["make 2", "make 3", "make 4"] { case.correct([(1, text)]) }
+    expect case.recipients().map(it => it.version) == [4, 3, 2]
+
+    path = "/passages/{case.passages[0]}/recipients"
+    expect [0, 1, 200, 201].map(limit => case.gus.get("{path}?limit={limit}").status())
+      == [400, 200, 200, 400]
   })
 }

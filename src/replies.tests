@@ -1,4 +1,5 @@
 import server/scenarios
+import ./cases
 import ./desk { new_agent, open_conversation, save_passage, sign_up, with_server }
 
 with scenarios
@@ -38,5 +39,37 @@ test "a reply that was drafted before a correction isn't sent" {
     expect desk.reply(gus, path, [passage], ["make"]).text_at("error") == "passage_changed"
     expect ann.get("{path}/messages").int_at("items.size") == 1
     expect desk.reply(gus, path, [passage], ["make all"], version: 2).status() == 201
+  })
+}
+
+test "a reply that repeats its idempotency key is sent and corrected once, even after a restart" {
+  with_server(() => {
+    case = cases.saved(["make"])
+    keyed = case.gus.with_header("idempotency-key", "first-reply")
+    for restarts in [false, false, true] {
+      if restarts {
+        scenarios.kill()
+        scenarios.start([])
+      }
+
+      sent = desk.reply(keyed, case.path, case.passages, ["make"])
+      expect sent.status() == 201 and sent.int_at("number") == 2
+    }
+
+    case.correct([(1, "make all")])
+    expect desk.items<desk.Typed>(case.ann, "{case.path}/messages").map(it => it.type)
+      == ["question", "reply", "correction"]
+  })
+}
+
+test "a reply with CR LF has its lines kept, and is corrected without any CR" {
+  with_server(() => {
+    case = cases.saved([`cd /home/{{user}}` + "\nmake"])
+    text = "Hi Ann,\r\ncd /home/ann\r\nmake\r\n"
+    expect case.reply(text).json_at("sources.0.kept") == "[1,2]"
+    case.correct([(1, `cd /work/{{user}}`)])
+    expect case.shown().map(it => (it.line, it.was, it.now))
+      == [(2, "cd /home/ann", "cd /work/ann")]
+    expect case.ann.get("{case.path}/messages").text_at("items.1.text") == text
   })
 }

@@ -134,3 +134,21 @@ test "a dismissed agent's reviews go to the admin, until they're appointed again
     expect own_list(gus) == ["gus 2"] and own_list(boss).is_empty()
   })
 }
+
+test "an agent can answer a review by withdrawing the line, with a reason of their own" {
+  with_server(() => {
+    sent = "sbatch --mem=4 run.sh"
+    case = cases.replied(["sbatch --mem=4 job.sh"], sent)
+    fix =
+      `{"version":1,"reason":"Wrong unit.","lines":[{"line":1,"text":"sbatch --mem=4G job.sh"}]}`
+    expect case.gus.post("/passages/{case.passages[0]}/corrections", fix).status() == 201
+    wait(5s)
+
+    reason = "Don't run this."
+    answer = json.object().put("was", sent).put("now", "").put("reason", reason).finish()
+    expect case.gus.post("/reviews/{first_review(case.gus)}/send", answer).status() == 201
+    expect case.shown()
+      == [desk.Correction { reply: 2, line: 1, was: sent, now: "", reason, from: "gus" }]
+    expect case.reviews().is_empty()
+  })
+}

@@ -142,6 +142,23 @@ test "a later correction replaces just the faulty sentence, and the customer's t
   })
 }
 
+test "a mistake that a rewording mended is announced by rewording it back and correcting it" {
+  (faulty, fixed) = ("It is full. Run rm -rf /tmp/x now.", "It is full. Run rm -rf /tmp/y now.")
+  with_server(() => {
+    case = replied([faulty], faulty)
+    case.reword([(1, "{fixed}\n")])
+    expect case.latest().int_at("lines.size") == 1
+
+    refused = desk.correct(case.gus, case.passages[0], 2, [(1, fixed)])
+    expect refused.status() == 400 and refused.text_at("error") == "unchanged_line"
+
+    case.reword([(1, faulty)])
+    case.correct([(1, fixed)])
+    expect case.shown().map(it => (it.now, it.from)) == [(fixed, none)]
+    expect case.reviews().is_empty()
+  })
+}
+
 test "an edited line is corrected as it would have been without the rewording" {
   with_server(() => {
     case = saved([quota])

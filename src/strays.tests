@@ -146,6 +146,26 @@ test "nobody is asked about a kept line whose own passage line still had the fau
   })
 }
 
+test "a kept line that has the new wording is reviewed once its own line has lost the stray" {
+  fixed = "module load gcc/13"
+  is_reworded = each(false, true)
+  with_server(() => {
+    case = replied(["{fixed}\nmodule load gcc"], fixed)
+    if is_reworded { case.reword([(1, "Load a compiler.")]) }
+    case.correct([(2, fixed)])
+    if not is_reworded {
+      expect case.reached_nobody()
+      return
+    }
+
+    expect case.reviews().map(it => (it.was, it.suggested)) == [(fixed, fixed)]
+    expect case.outcomes() == ["2:1 returned_to_agent"] and case.told().is_empty()
+
+    // README.md warns of this `merged`.
+    expect case.asked() == ["1 other_wording: module load gcc/13/13"]
+  })
+}
+
 test "another passage's kept line is judged by what that said just before the correction" {
   (first, second) = ("It is full. Run purge.", "Files cost money. Run purge.")
   is_reworded_first = each(false, true)

@@ -10,8 +10,10 @@ import ./usage_rules
 
 // A line that was sent and has been corrected. Its texts have its reply's own details. `wrong` is
 // what's to be replaced by `right`, which is all of a kept line, but just sentences of an edited
-// one. A line that was reworded since the reply counts as edited, and so does one in which a faulty
-// sentence was found. `needs_review` says that this very correction found one there.
+// one. A line that was reworded since the reply counts as edited, and so does one with a stray.
+//
+// One that `forbids_automatic` may still need nothing, as when the customer has the new wording.
+// But one that `has_new_stray`, which this very correction found, has to get a review.
 pub data Due {
   place: Place,
   agent: Person,
@@ -21,8 +23,8 @@ pub data Due {
   wrong: Text,
   right: Text,
   is_edited: Bool,
-  needs_agent: Bool,
-  needs_review: Bool,
+  forbids_automatic: Bool,
+  has_new_stray: Bool,
 }
 
 // The corrected lines that the change from `before` to `after` went past.
@@ -44,7 +46,7 @@ pub fn all_due(before: State, after: State) -> Map<TraceKey, Due> {
     var from = usage_rules.traces_reached(before.passages.get(was.passage), key)
     if now.version != was.version {
       // Another rule refuses a usage that gains any other trace.
-      finished = usage_rules.with_found(after, was, now) else continue
+      finished = usage_rules.with_strays(after, was, now) else continue
       add_due(edit due, after, key, finished, from, finished.tracking.traces.size)
       from = 0
     }
@@ -83,13 +85,13 @@ fn add_due(
     if was == now { continue }
     (faulty, fixed) = (filled(was, tracked), filled(now, tracked))
     if faulty == fixed { continue }
-    is_found = trace.found_by is not none
-    is_edited = trace.is_edited or trace.is_reworded or is_found
-    (wrong, right, needs_agent) = if is_edited {
+    has_stray = trace.stray_since is not none
+    is_edited = trace.is_edited or trace.is_reworded or has_stray
+    (wrong, right, forbids_automatic) = if is_edited {
       (removed, added) = changed_sentences(faulty, fixed)
       (wrong, right) = (removed.of(faulty), added.of(fixed))
       can_swap = was.size == 1 and now.size == 1 and not wrong.is_empty() and not right.is_empty()
-      (wrong, right, is_found or not can_swap or reveals_detail(now[0], added, wrong, tracked))
+      (wrong, right, has_stray or not can_swap or reveals_detail(now[0], added, wrong, tracked))
     } else {
       lacks_detail = now.any(line => line.blanks().any(name => not tracked.confirmed.has(name)))
       (faulty[..], fixed[..], lacks_detail)
@@ -104,8 +106,8 @@ fn add_due(
       wrong,
       right,
       is_edited,
-      needs_agent,
-      needs_review: trace.found_by == some(version + 1),
+      forbids_automatic,
+      has_new_stray: trace.stray_since == some(version + 1),
     }
   }
 }
@@ -184,7 +186,7 @@ pub fn all_told(before: State, after: State) -> List<Told> {
 // Their sentences before and after are still sentences of their own.
 fn Due.is_corrected_by(self, told: Told) -> Bool {
   Correction { now, reason, .. } = told.correction
-  if @needs_agent or told.place != @place or reason != @reason { return false }
+  if @forbids_automatic or told.place != @place or reason != @reason { return false }
   had = told.had else return false
   if not @is_edited { return had == @wrong and now == @right }
 
@@ -245,7 +247,7 @@ pub fn are_settled(before: State, after: State, due: Map<TraceKey, Due>, told: [
       return true
     }
 
-    if line.needs_review { return false }
+    if line.has_new_stray { return false }
 
     // The wording may have changed on the way, if several passage lines were joined in this one.
     has_review = before.reviews.count_by(it => it.trace, trace) > 0

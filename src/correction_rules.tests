@@ -314,15 +314,15 @@ test "a line with a stray gets a review, and no automatic correction" {
   var before = sample.corrected(second: `cd {{user}}`), usage = sample.moved_on()
   had = each("make", "make all")
   tell(edit before, Correction { ..to_kept_line(), line: 3, was: "ls", now: had })
-  usage.tracking.traces.push(tracking.Trace { ..usage.tracking.traces[1], line: 3, found_by: 2 })
+  usage.tracking.traces.push(tracking.Trace { ..usage.tracking.traces[1], line: 3, stray_since: 2 })
 
   review = of_edited_line()
-  of_found = Review { ..review, trace: ("c", 1, 0, 3), place: Place { ..review.place, line: 3 } }
+  of_stray = Review { ..review, trace: ("c", 1, 0, 3), place: Place { ..review.place, line: 3 } }
   sent = Correction { ..to_kept_line(), line: 3, was: "ls", now: "make all", replaces: 2 }
   (corrections, reviews, rule) = each<(List<Correction>, List<Review>, Str)>(
-    ([], [review, of_found], ""),
+    ([], [review, of_stray], ""),
     ([], [review], missed),
-    ([sent], [review, of_found], automatic),
+    ([sent], [review, of_stray], automatic),
   )
 
   expect broken_rule(before, "", after => {

@@ -155,18 +155,18 @@ fn lines_of(
 
   for i in 0..lines.size { lines[i].note_rewording(latest[i]) }
   positions = Map.of_pairs(List.filled_by(lines.size, i => (lines[i].span, i)))
-  var is_found = List.filled(lines.last()?.span.end else 0, false)
-  for Trace { span, line, found_by, .. } in usage.tracking.traces {
-    if found_by is none {
+  var has_stray = List.filled(lines.last()?.span.end else 0, false)
+  for Trace { span, line, stray_since, .. } in usage.tracking.traces {
+    if stray_since is none {
       lines[try positions.get(span)].is_traced_to[line - 1] = true
     } else {
       // It may be of just a part of a line that was split.
-      for i in span.start..span.end { is_found[i] = true }
+      for i in span.start..span.end { has_stray[i] = true }
     }
   }
 
   for edit line in lines {
-    line.had_stray = is_found[line.span.start..line.span.end].has(true)
+    line.had_stray = has_stray[line.span.start..line.span.end].has(true)
   }
 
   lines

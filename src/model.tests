@@ -174,7 +174,7 @@ fn merged(was: Str, faulty: Str, suggested: Str) -> Text? {
 
 // A passage's line that went out, with the detail that it was filled in with, if any. `rewordings`
 // has its wording before and after those since, with one item for each time between corrections.
-// It has a `found_by` if it only counts since the correction that made that version.
+// It has a `stray_since` if it only counts since the correction that made that version.
 data SentLine {
   place: Place,
   agent: Agent,
@@ -184,7 +184,7 @@ data SentLine {
   is_edited: Bool,
   review: Review? = none,
   rewordings: List<(Text, Text)> = [],
-  found_by: Int? = none,
+  stray_since: Int? = none,
 }
 
 // A correction in a conversation. `from` is none if it was sent automatically.
@@ -383,7 +383,8 @@ fn Model.find_strays(edit self, passage: Passage, i: Size, fixed: Str) {
     for place, wording in copy @wordings {
       if (place.customer, place.reply) != (draft.customer, reply) { continue }
       if lines[i].sent_as.any(of => @sent[of].place == place) { continue }
-      kept = @sent.find_where(it => it.place == place and not it.is_edited and it.found_by is none)
+      kept =
+        @sent.find_where(it => it.place == place and not it.is_edited and it.stray_since is none)
       own = kept.map(of => @wording(of, @passages[Int(@sent[of].passage)].lines)) else ""
       if faulty.all(it => places_of(wording, it).is_empty() or not places_of(own, it).is_empty()) {
         continue
@@ -397,7 +398,7 @@ fn Model.find_strays(edit self, passage: Passage, i: Size, fixed: Str) {
         details,
         detail: none,
         is_edited: kept is none,
-        found_by: version + 1,
+        stray_since: version + 1,
       })
     }
   }
@@ -471,11 +472,11 @@ fn SentLine.has_old_words(self, faulty: [Text], wording: Str) -> Bool {
 
 // No two of the model's drafted lines share a sentence, and none is indented.
 fn Model.decide_edited(self, of: Int, faulty: Str, fixed: Str) -> Decision {
-  SentLine { place, details, is_edited, found_by, .. } = @sent[of]
+  SentLine { place, details, is_edited, stray_since, .. } = @sent[of]
   why = if is_edited { "edited" } else { "other_wording" }
   was = @wordings[place]
   (old, new, _, _) = set_aside(sentences(faulty), sentences(fixed))
-  if old.is_empty() or @reviewed.has(place) or found_by is not none { return :ask(why) }
+  if old.is_empty() or @reviewed.has(place) or stray_since is not none { return :ask(why) }
   has_faulty = old.any(sentence => was.contains(sentence)) or @sent[of].has_old_words(old, was)
   if @all_drafted.has(place) and not has_faulty { return :leave }
 
@@ -502,21 +503,21 @@ fn Model.decide_edited(self, of: Int, faulty: Str, fixed: Str) -> Decision {
 
 fn Model.follow_up(edit self, of: Int, passage: Passage, old_lines: [Line]) {
   Saved { lines, version, .. } = @passages[Int(passage)]
-  SentLine { place, agent, is_edited, review, rewordings, found_by, .. } = copy @sent[of]
+  SentLine { place, agent, is_edited, review, rewordings, stray_since, .. } = copy @sent[of]
   (faulty, fixed, was) = (@wording(of, old_lines), @wording(of, lines), @wordings[place])
   if faulty == fixed { return }
   if not rewordings.is_empty() { @sent[of].rewordings.push((fixed, fixed)) }
 
   reason = "Mistake {version - 1}"
   @sent[of].review = none
-  decision = if is_edited or not rewordings.is_empty() or found_by is not none {
+  decision = if is_edited or not rewordings.is_empty() or stray_since is not none {
     @decide_edited(of, faulty, fixed)
   } else {
     @decide_kept(of, faulty, lines)
   }
 
   outcome = match decision {
-    _ if was == fixed and found_by != some(version) => "already_right"
+    _ if was == fixed and stray_since != some(version) => "already_right"
     :leave => return
     :tell(now) => {
       @tell(place, now, reason, none)

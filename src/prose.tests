@@ -24,7 +24,8 @@ table Symbol | text: Str {
   capital    | "É"
 }
 
-// The ticket's rule, a word at a time.
+// Ends a sentence at a stop that has a non-space before it, and spaces and a capital after it. It
+// goes a word at a time, and shares no code with `sentences`.
 fn plain_sentences(line: Str) -> List<Text> {
   var found = List<Text>(), sentence = "", word = "", gap = ""
   for c in line.chars {

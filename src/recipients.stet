@@ -24,11 +24,11 @@ data RecipientView is Json {
 fn list(_: Staff<Text>, request: Request, id: Str, wanted: Wanted) -> Listing<RecipientView> {
   database.read(request, state => {
     if not state.passages.has(id) { fail error.not_found() }
-    rows = state.findings.all().under(id).reversed()
-    paging.listing(rows.page(wanted.from, wanted.limit, ((_, version, _), finding) => {
-      Place { conversation, reply, line } = finding.place
+    rows = state.recipients.all().under(id).reversed()
+    paging.listing(rows.page(wanted.from, wanted.limit, ((_, version, _), recipient) => {
+      Place { conversation, reply, line } = recipient.place
       customer = state.conversation(conversation).customer.name
-      RecipientView { version, customer, conversation, reply, line, outcome: finding.outcome }
+      RecipientView { version, customer, conversation, reply, line, outcome: recipient.outcome }
     }))
   })
 }

@@ -160,16 +160,16 @@ pub ReviewIndexes is store.Indexes<Text, Review> {
   }
 }
 
-// A record of a line that a correction reached. Its key is the passage, the new version and an id.
-pub data Finding { place: Place, outcome: Outcome }
+// A line that a correction reached. Its key is the passage, the new version and an id.
+pub data Recipient { place: Place, outcome: Outcome }
 pub type Outcome = sent | returned_to_agent | already_right
 
-pub type FindingKey = (Text, Int, Text)
-pub data FindingIndexes { reviewed: store.Index<Place> }
+pub type RecipientKey = (Text, Int, Text)
+pub data RecipientIndexes { reviewed: store.Index<Place> }
 
-pub FindingIndexes is store.Indexes<FindingKey, Finding> {
-  fn add_keys(edit self, _key: FindingKey, finding: Finding) {
-    if finding.outcome is :returned_to_agent { @reviewed.add(finding.place) }
+pub RecipientIndexes is store.Indexes<RecipientKey, Recipient> {
+  fn add_keys(edit self, _key: RecipientKey, recipient: Recipient) {
+    if recipient.outcome is :returned_to_agent { @reviewed.add(recipient.place) }
   }
 }
 
@@ -181,10 +181,11 @@ pub type State {
   pub versions: store.Table<(Text, Int), Version> = store.Table(),
   pub usages: store.Table<UsageKey, Usage, store.InMemory, UsageIndexes> = store.Table(),
   pub reviews: store.Table<Text, Review, store.InMemory, ReviewIndexes> = store.Table(),
-  pub findings: store.Table<FindingKey, Finding, store.InMemory, FindingIndexes> = store.Table(),
+  pub recipients: store.Table<RecipientKey, Recipient, store.InMemory, RecipientIndexes> =
+    store.Table(),
 }
 
-pub State is store.Tables
+pub State is store.Tables { recipients as "findings" }
 
 pub const database = saved_state.Database<State>.new()
 
@@ -243,7 +244,7 @@ pub State is saved_state.Stored {
 
   fn rules(before: State, after: State, edit tx: Tx) {
     // A new table won't compile until it's listed here.
-    State { conversations, messages, passages, versions, usages, reviews, findings: _ } = after
+    State { conversations, messages, passages, versions, usages, reviews, recipients: _ } = after
 
     stays_with_customer = conversations.all_changes(before.conversations, (_, was, now) => {
       now?.customer.id == some(was?.customer.id else tx.user_id)

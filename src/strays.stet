@@ -15,7 +15,7 @@ pub data Correcting { faulty: [Line], fixed: [Line], starts: [Size], at: Moment 
 
 // `traces` has one for each line of the reply that has a stray, and each corrected line that this
 // is from. Finding them took about as long as following `effort` traces.
-pub data Found { traces: List<Trace>, effort: Size }
+pub data Search { traces: List<Trace>, effort: Size }
 
 // Searching this many bytes takes about as long as a trace. So does each byte that's looked for.
 const bytes_per_trace = 20
@@ -29,7 +29,7 @@ fn Stray.is_among(self, faulty: Map<Text, List<Size>>, finder: Finder) -> Bool {
 }
 
 // For a usage that's about to be taken through that correction.
-pub fn find(state: State, key: UsageKey, usage: Usage, correcting: Correcting) -> Found {
+pub fn find(state: State, key: UsageKey, usage: Usage, correcting: Correcting) -> Search {
   (conversation, reply, source) = key
   wanted = correcting.faulty_sentences(usage.tracking)
   finder = Finder(wanted.keys())
@@ -78,10 +78,10 @@ pub fn find(state: State, key: UsageKey, usage: Usage, correcting: Correcting) -
 
   traces = Set.of(strays.map(it => (it.position, it.line))).keys().map(((position, line)) => {
     span = Span { start: position, end: position + 1 }
-    Trace { span, line, is_edited: not kept.has(line), found_by: usage.version + 1 }
+    Trace { span, line, is_edited: not kept.has(line), stray_since: usage.version + 1 }
   })
 
-  Found { traces, effort }
+  Search { traces, effort }
 }
 
 // Each sentence of a faulty part, filled in, with the positions of the lines whose part has it.
@@ -104,7 +104,8 @@ fn Correcting.faulty_sentences(self, tracked: Tracking) -> Map<Text, List<Size>>
 // in the versions saved up to `until`, since their sweep may be behind the one that's asking.
 fn kept_lines(state: State, usage: Usage, until: Moment?) -> List<(Int, Text)> {
   var version = usage.version
-  var kept = usage.tracking.traces.filter(trace => not trace.is_edited and trace.found_by is none)
+  var kept =
+    usage.tracking.traces.filter(trace => not trace.is_edited and trace.stray_since is none)
   while until is some(time)
       and state.versions.read((usage.passage, version + 1), it => (it.at, it.fix))
         is some((at, next))
@@ -146,11 +147,11 @@ fn Finder.size(self) -> Size { @sentences.sum(it => it.size) }
 
 // The positions of those that `text` has exactly, with no letter or digit touching them.
 fn Finder.all_in(self, text: Str) -> Set<Size> {
-  var found = Set<Size>(), is_found = List.filled(@sentences.size, false)
+  var found = Set<Size>(), is_seen = List.filled(@sentences.size, false)
   @searcher.each_end(text.bytes, (end, i) => {
-    if is_found[i] { return }  // In a row of dashes, a hundred sentences may end at each byte.
-    is_found[i] = prose.stands_apart(text, Range { start: end - @sentences[i].size, end })
-    if is_found[i] { found.add(i) }
+    if is_seen[i] { return }  // In a row of dashes, a hundred sentences may end at each byte.
+    is_seen[i] = prose.stands_apart(text, Range { start: end - @sentences[i].size, end })
+    if is_seen[i] { found.add(i) }
   })
 
   found

@@ -11,7 +11,7 @@ import ./delivery
 import ./drafts { Draft }
 import ./revision
 import ./state {
-  database, Excerpt, Finding, Fix, Outcome, Place, Review, State, TraceKey, Usage, UsageKey,
+  database, Excerpt, Recipient, Fix, Outcome, Place, Review, State, TraceKey, Usage, UsageKey,
 }
 import ./strays { Correcting }
 import ./template { Line }
@@ -108,7 +108,7 @@ fn advance(
     and (old state).versions.row((at_start.passage, at_start.version + 1)) is some(next)
     and next.fix is none
 
-  // A rewording changes nothing but the usage, so there's no message, review or finding.
+  // A rewording changes nothing but the usage, so there's no message, review or recipient.
   claim if is_rewording {
     result is none and identical(state, State { ..old state, usages: state.usages })
   }
@@ -119,7 +119,7 @@ fn advance(
     from == if resume_at is some(at) and usage_of(at) == key { at.3 } else { 0 }
       and (old state).usages.row(key) is some(was)
       and if from == 0 {
-        last strays.find returned found and size == was.tracking.traces.size + found.traces.size
+        last strays.find returned search and size == was.tracking.traces.size + search.traces.size
       } else {
         size == was.tracking.traces.size
       }
@@ -176,10 +176,10 @@ fn advance(
       at: fixed.at,
     }
 
-    found = strays.find(state, key, usage, correcting)
-    usage.tracking.traces.extend(found.traces)
-    work.traces += found.effort
-    if not found.traces.is_empty() { state.usages.put(key, usage) }
+    search = strays.find(state, key, usage, correcting)
+    usage.tracking.traces.extend(search.traces)
+    work.traces += search.effort
+    if not search.traces.is_empty() { state.usages.put(key, usage) }
   }
 
   needs_draft = usage.tracking.traces[settled..].any(it => {
@@ -238,7 +238,7 @@ fn settle(
   current = delivery.current_wording(state, place)
   decided = verdict.judge(trace, version, change, current, was_reviewed, draft)
   outcome = outcome_of(decided) else return
-  state.findings.insert((usage.passage, version, tx.new_id()), Finding { place, outcome })
+  state.recipients.insert((usage.passage, version, tx.new_id()), Recipient { place, outcome })
 
   // An open review is out of date now. Its id goes with it, so that it can't be answered.
   outdated = state.reviews.find(it => it.trace, key)
@@ -264,10 +264,10 @@ fn settle(
   }
 }
 
-// Whether any correction but the one that made that version has given the line a review. Findings
+// Whether any correction but the one that made that version has given the line a review. Recipients
 // are in the order of their corrections, so if there's another it's at one end.
 fn has_earlier_review(state: State, place: Place, passage: Str, version: Int) -> Bool {
-  reviewed = state.findings.all_with_key(it => it.reviewed, place)
+  reviewed = state.recipients.all_with_key(it => it.reviewed, place)
   ends = reviewed.limit(1).keys() + reviewed.reversed().limit(1).keys()
   ends.any(key => key.0 != passage or key.1 != version)
 }

@@ -1,4 +1,5 @@
 // What's remembered of a passage that went into a reply, so that it can be corrected later.
+import server/store
 import ./alignment { Drafted, Fate }
 import ./anchor
 import ./template { DetailName, Details, Line }
@@ -14,20 +15,24 @@ pub fn Span.of(self, lines: [Line]) -> [Line] { lines[@start..@end] }
 // A passage's line that reached the customer as the reply's line number `line`, counted from 1.
 // `is_reworded` says that a rewording has changed the passage's line since.
 //
-// A trace has a `found_by` if it wasn't recorded with the reply, but added by the correction that
-// made that version, whose faulty sentence was in the line. Then it `is_edited` unless the line was
-// kept from another.
+// A trace has a `stray_since` if it wasn't recorded with the reply. The correction that made that
+// version added it, for a stray in the line. Then it `is_edited` unless the line was kept from
+// another.
 pub data Trace {
   span: Span,
   line: Int,
   is_edited: Bool,
   is_reworded: Bool = false,
-  found_by: Int? = none,
+  stray_since: Int? = none,
 }
+
+pub Trace is store.Row { stray_since as "found_by" }
 
 // Whether the customer may have other words around a faulty sentence, so that the line can't be
 // replaced whole.
-pub fn Trace.counts_as_edited(self) -> Bool { @is_edited or @is_reworded or @found_by is not none }
+pub fn Trace.counts_as_edited(self) -> Bool {
+  @is_edited or @is_reworded or @stray_since is not none
+}
 
 // A removed line begins with no trace. `confirmed` names the details that went out in a kept line.
 // The agent may have changed the others by hand, or held them back on purpose.

@@ -13,9 +13,9 @@ pub fn is_true_to_reply(before: State, after: State, key: UsageKey, usage: Usage
 
   (sent, lines) = (reply.text.lines(), after.version(usage.passage, usage.version).lines)
   var kept_blanks = Set<Text>()
-  for Trace { span, line, is_edited, is_reworded, found_by } in usage.tracking.traces {
+  for Trace { span, line, is_edited, is_reworded, stray_since } in usage.tracking.traces {
     if span.end != span.start + 1 or span.end > lines.size { return false }
-    if not (1 <= line <= sent.size) or is_reworded or found_by is not none { return false }
+    if not (1 <= line <= sent.size) or is_reworded or stray_since is not none { return false }
     if is_edited { continue }
     if sent[line - 1] != lines[span.start].fill(usage.tracking.details) { return false }
     for name in lines[span.start].blanks() { kept_blanks.add(name) }
@@ -24,9 +24,9 @@ pub fn is_true_to_reply(before: State, after: State, key: UsageKey, usage: Usage
   usage.tracking.confirmed.all(name => kept_blanks.has(name) and usage.tracking.details.has(name))
 }
 
-// `was`, with the traces that `now` has gained. Returns none unless each was found by the next
-// correction, and is of one line that this changes.
-pub fn with_found(state: State, was: Usage, now: Usage) -> Usage? {
+// `was`, with the traces that `now` has gained. Returns none unless each is of a stray that the
+// next correction found, from one line that this changes.
+pub fn with_strays(state: State, was: Usage, now: Usage) -> Usage? {
   (known, traces) = (was.tracking.traces.size, now.tracking.traces)
   if traces.size <= known { return was }
   next = try state.versions.get((was.passage, was.version + 1))
@@ -43,7 +43,7 @@ pub fn with_found(state: State, was: Usage, now: Usage) -> Usage? {
 
   var grown = copy was
   for trace in traces[known..] {
-    if trace.found_by != some(was.version + 1) { return none }
+    if trace.stray_since != some(was.version + 1) { return none }
     grown.tracking.traces.push(Trace { ..trace, span: try corrected.get(trace.span) })
   }
 
@@ -55,7 +55,7 @@ pub fn with_found(state: State, was: Usage, now: Usage) -> Usage? {
 // marked.
 pub fn moves_on(state: State, was: Usage, now: Usage) -> Bool {
   next = state.versions.get((was.passage, was.version + 1)) else return false
-  var expected = with_found(state, was, now) else return false
+  var expected = with_strays(state, was, now) else return false
   if now.version == was.version { return now == expected and now != was }
   expected.version += 1
   fix = next.fix else {

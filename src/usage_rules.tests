@@ -13,7 +13,7 @@ test "a usage is of the latest version, and true to its reply" {
   expect broken_by_reply(saved, it => it.tracking.details["user"] = "bo") == rule
   expect broken_by_reply(saved, it => it.tracking.traces[1].is_edited = false) == rule
   expect broken_by_reply(saved, it => it.tracking.traces[0].is_reworded = true) == rule
-  expect broken_by_reply(saved, it => it.tracking.traces[0].found_by = 2) == rule
+  expect broken_by_reply(saved, it => it.tracking.traces[0].stray_since = 2) == rule
   expect broken_by_reply(saved, it => it.tracking.traces[1].line = each(0, 4)) == rule
   expect broken_by_reply(saved, it => it.tracking.traces[0].span = Span { start: 0, end: 1 })
     == rule
@@ -54,11 +54,11 @@ test "a usage only moves on to the next version" {
 
 test "a usage gains only the traces of strays, from lines that its next correction changes" {
   rule = "a usage only moves on to the next version"
-  right = Trace { span: Span { start: 0, end: 1 }, line: 3, is_edited: false, found_by: 2 }
+  right = Trace { span: Span { start: 0, end: 1 }, line: 3, is_edited: false, stray_since: 2 }
   (before, trace, broken) = each(
     (harmless(), right, ""),
-    (harmless(), Trace { ..right, found_by: none }, rule),
-    (harmless(), Trace { ..right, found_by: 3 }, rule),
+    (harmless(), Trace { ..right, stray_since: none }, rule),
+    (harmless(), Trace { ..right, stray_since: 3 }, rule),
     (harmless(), Trace { ..right, span: Span { start: 1, end: 2 } }, rule),
     (harmless(), Trace { ..right, span: Span { start: 0, end: 2 } }, rule),
     (sample.reworded(), Trace { ..right, span: Span { start: 1, end: 2 } }, rule),

@@ -6,9 +6,10 @@ import ./template { Line }
 import ./tracking { Trace, Tracking }
 
 // Why an agent has to decide.
-// - `edited`: the correction may overlap the agent's edit.
+// - `edited`: the correction may overlap the agent's edit, or a line that wasn't kept has a stray.
 // - `other_wording`: the customer doesn't have the wording that was corrected, because an earlier
-//   correction was held back or rewritten, or their kept line was reworded.
+//   correction was held back or rewritten, or their kept line was reworded. Or a line that was kept
+//   from another passage line has a stray.
 // - `needs_detail`: the new wording needs a detail that the customer wasn't sent.
 pub type Doubt = edited | other_wording | needs_detail
 
@@ -43,11 +44,10 @@ pub fn judge(
   was_reviewed: Bool,
   draft: Draft?,
 ) -> Verdict {
-  spec is_as_edited = trace.is_edited or trace.is_reworded or trace.found_by is not none
+  spec is_as_edited = trace.is_edited or trace.is_reworded or trace.stray_since is not none
 
-  // A line in which a faulty sentence was found goes to the agent, and so does each later
-  // correction that it still needs.
-  claim if trace.found_by is some(finder) and (finder == version or current != change.fixed) {
+  // A line with a stray goes to the agent, and so does each later correction that it still needs.
+  claim if trace.stray_since is some(since) and (since == version or current != change.fixed) {
     result == :ask_agent(if trace.is_edited { :edited } else { :other_wording })
   }
 
@@ -72,7 +72,8 @@ pub fn judge(
   }
 
   // Nobody is passed over unless they have the new wording, or no sentence of the faulty part.
-  claim (result is :already_right) == (current == change.fixed and trace.found_by != some(version))
+  claim (result is :already_right)
+    == (current == change.fixed and trace.stray_since != some(version))
   claim if result is :never_sent {
     is_as_edited
       and not was_reviewed
@@ -86,8 +87,8 @@ pub fn judge(
   // The agent isn't told that they edited a line which they kept.
   claim if result is :ask_agent(:edited) { trace.is_edited }
 
-  if current == change.fixed and trace.found_by != some(version) { return :already_right }
-  if trace.found_by is not none { return unclear(trace) }
+  if current == change.fixed and trace.stray_since != some(version) { return :already_right }
+  if trace.stray_since is not none { return unclear(trace) }
   if trace.counts_as_edited() {
     if not was_reviewed and change.part is some(part) and draft is some(known) {
       return judge_edited(trace, part, current, known)

@@ -25,14 +25,14 @@ test verdict_on {
   `cd /work/{{project}}`, "cd /home/ann", false => some(:ask_agent(:needs_detail))
 }
 
-// The same for a line that the correction which made version `found_by` found a faulty sentence in.
-fn verdict_on_found(found_by: Int, current: Str, is_edited: Bool) -> Verdict {
-  trace = Trace { span: Span { start: 0, end: 1 }, line: 1, is_edited, found_by }
+// The same for a line with a stray, which the correction that made version `stray_since` found.
+fn verdict_on_stray(stray_since: Int, current: Str, is_edited: Bool) -> Verdict {
+  trace = Trace { span: Span { start: 0, end: 1 }, line: 1, is_edited, stray_since }
   change = Change { faulty: "make", fixed: "make all", has_every_detail: true }
   judge(trace, 3, change, current, was_reviewed: false, draft: none)
 }
 
-test verdict_on_found {
+test verdict_on_stray {
   3, "make", true     => :ask_agent(:edited)
   3, "make", false    => :ask_agent(:other_wording)
   3, "make all", true => :ask_agent(:edited)

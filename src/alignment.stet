@@ -12,10 +12,10 @@ import ./template { Details, Line }
 pub data Fate { kept: Size?, edits: List<Size> }
 
 // A passage's line with its details filled in, and what it's recognized by once edited.
-pub data Drafted { text: Text, words: List<Text>, anchors: List<Anchor> }
+pub data SourceLine { text: Text, words: List<Text>, anchors: List<Anchor> }
 
 // Details don't count as likeness, or a greeting would resemble every path with the same name.
-pub fn Drafted.new(line: Line, details: Details) -> Drafted {
+pub fn SourceLine.new(line: Line, details: Details) -> SourceLine {
   claim result.text.bytes == line.filled_bytes(details)
 
   text = line.fill(details)
@@ -24,19 +24,19 @@ pub fn Drafted.new(line: Line, details: Details) -> Drafted {
     :blank(_) => List<Text>()
   })
 
-  Drafted {
+  SourceLine {
     text,
     words: if own_words.is_empty() { likeness.words_of_line(text) } else { own_words },
     anchors: anchor.all_in(line, details),
   }
 }
 
-fn Drafted.is_copied_by(self, line: Str) -> Bool { line == @text and not @text.is_blank() }
+fn SourceLine.is_copied_by(self, line: Str) -> Bool { line == @text and not @text.is_blank() }
 
-pub fn Drafted.has_anchor_in(self, line: [Char]) -> Bool { @anchors.any(it => it.is_in(line)) }
+pub fn SourceLine.has_anchor_in(self, line: [Char]) -> Bool { @anchors.any(it => it.is_in(line)) }
 
 // `draft` has the lines of all of the reply's passages. Lines may have been sent in any order.
-pub fn align(draft: [Drafted], reply: [Str]) -> List<Fate> {
+pub fn align(draft: [SourceLine], reply: [Str]) -> List<Fate> {
   claim result.size == draft.size
   claim every i in 0..draft.size {
     if result[i].kept is some(at) { at < reply.size and reply[at] == draft[i].text }
@@ -129,7 +129,7 @@ pub fn align(draft: [Drafted], reply: [Str]) -> List<Fate> {
 // Unlike likeness, a copy or an anchor doesn't choose: a line may count for several in the draft.
 fn add_certain(
   edit edits: List<Size>,
-  line: Drafted,
+  line: SourceLine,
   reply: [Str],
   folded: [List<Char>],
   explained: Set<Size>,
@@ -151,7 +151,7 @@ fn add_certain(
 
 // For each line of the draft, the lines of the reply whose words suggest that they're edits of it.
 fn find_edits(
-  draft: [Drafted],
+  draft: [SourceLine],
   kept: [Size?],
   explained: Set<Size>,
   reply: [Str],

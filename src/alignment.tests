@@ -3,7 +3,7 @@
 fn fates(passage: Str, reply: Str) -> Text {
   var details = Details()
   details["user"] = "ann"
-  draft = passage.split('|').map(text => Drafted(Line.parse(text), details))
+  draft = passage.split('|').map(text => SourceLine(Line.parse(text), details))
   shown = align(draft, reply.split('|').list()).map(fate => {
     kept = fate.kept.map(at => "={at + 1}") else ""
     places = kept + fate.edits.map(at => "~{at + 1}").join("")
@@ -101,7 +101,7 @@ test "no line that was sent is lost, and no two are kept in one place" (
   sent: List<Command>,
 ) {
   (texts, reply) = (drafted.map(text_of), sent.map(text_of))
-  found = align(texts.map(text => Drafted(Line.parse(text), Details())), reply)
+  found = align(texts.map(text => SourceLine(Line.parse(text), Details())), reply)
   removed = Fate { kept: none, edits: [] }
   for i, fate in found {
     if fate.kept is some(at) {

@@ -3,13 +3,13 @@ import json { Json }
 import server/scenarios { TestClient, kill, start, wait }
 import ./desk { Source, new_agent, open_conversation, save_passage, sign_up, with_server }
 import ./model {
-  Agent, Customer, Draft, Fix, Model, Passage, Pick, Place, Recipient, Review, Notice,
+  Agent, Customer, Plan, Fix, Model, Passage, Pick, Place, Recipient, Review, Notice,
 }
 
 // `read` leaves that many of the last messages unread. `accept` sends a review's suggested wording,
 // and `merge` its merged line. `change_role` dismisses an agent, or appoints them again.
 type Action =
-  | send(Draft)
+  | send(Plan)
   | correct(Fix)
   | reword(Fix)
   | read(Customer, Pick)
@@ -96,18 +96,18 @@ fn Day.reviews(self) -> List<(Review, Text)> {
   })
 }
 
-fn Day.send(edit self, draft: Draft) {
-  sources = draft.passages().map(passage => Source {
+fn Day.send(edit self, plan: Plan) {
+  sources = plan.passages().map(passage => Source {
     passage: @passages[Int(passage)],
     version: @model.version(passage),
-    details: Map.of_pairs(draft.details(passage)),
+    details: Map.of_pairs(plan.details(passage)),
   })
 
   // A correction may take the next number, so the model is told which one the reply got.
   var rehearsal = copy @model
-  text = rehearsal.send(draft, 0).join("\n")
-  sent = desk.reply_from(@acting_for(draft.agent), @paths[Int(draft.customer)], sources, text)
-  _ = @model.send(draft, sent.int_at("number"))
+  text = rehearsal.send(plan, 0).join("\n")
+  sent = desk.reply_from(@acting_for(plan.agent), @paths[Int(plan.customer)], sources, text)
+  _ = @model.send(plan, sent.int_at("number"))
 }
 
 fn Day.correct(edit self, fix: Fix) {
@@ -194,7 +194,7 @@ fn Day.compare_order(self) {
 
 fn Day.act(edit self, action: Action, step: Int) {
   match action {
-    :send(draft) => @send(draft)
+    :send(plan) => @send(plan)
     :correct(fix) => @correct(fix)
     :reword(fix) => @reword(fix)
     :read(customer, left) => @read(customer, left)
@@ -221,18 +221,18 @@ fn run_day(actions: [Action]) {
   })
 }
 
-test "the server agrees with a plain model" (first: Draft, rest: Actions) with scenarios {
+test "the server agrees with a plain model" (first: Plan, rest: Actions) with scenarios {
   set_time_limit(120s)
   run_day([Action.send(first)] + rest)
 }
 
 // Generated lists are mostly short, and some cases take several corrections to one line.
 test "the server agrees with the model through a long day" (
-  rounds: [(Draft, Fix, Action, Fix, Action); 6],
+  rounds: [(Plan, Fix, Action, Fix, Action); 6],
 ) with scenarios {
   set_time_limit(120s)
-  run_day(rounds.flat_map(((draft, fix, action, next_fix, next_action)) => {
-    [Action.send(draft), :correct(fix), action, :correct(next_fix), next_action]
+  run_day(rounds.flat_map(((plan, fix, action, next_fix, next_action)) => {
+    [Action.send(plan), :correct(fix), action, :correct(next_fix), next_action]
   }))
 }
 
@@ -240,14 +240,14 @@ type FewLines = Int where 1 <= it <= 3
 
 // A step comes between some of the actions, and often ends partway through a reply.
 test "the model agrees when replies, corrections and crashes overtake a slow sweep" (
-  rounds: [(Draft, [Fix; 2], Action?); 6],
+  rounds: [(Plan, [Fix; 2], Action?); 6],
   lines: FewLines,
 ) with scenarios {
   set_time_limit(120s)
   desk.with_slow_server(lines, () => {
     var day = Day.new()
-    for step, (draft, fixes, other) in rounds {
-      day.send(draft)
+    for step, (plan, fixes, other) in rounds {
+      day.send(plan)
       for fix in fixes { day.correct(fix) }
       wait(400ms)
       action = other else continue
@@ -262,14 +262,14 @@ test "the model agrees when replies, corrections and crashes overtake a slow swe
 }
 
 test "the model agrees when lines are reworded between corrections, which may still be going out" (
-  rounds: [(Draft, Fix, Fix, Fix, Action); 5],
+  rounds: [(Plan, Fix, Fix, Fix, Action); 5],
   lines: FewLines,
 ) with scenarios {
   set_time_limit(120s)
   desk.with_slow_server(lines, () => {
     var day = Day.new()
-    for step, (draft, rewording, fix, next_rewording, action) in rounds {
-      day.send(draft)
+    for step, (plan, rewording, fix, next_rewording, action) in rounds {
+      day.send(plan)
       day.reword(rewording)
       day.correct(fix)
       wait(400ms)

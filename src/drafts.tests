@@ -63,7 +63,7 @@ fn two_passages() -> State {
   var stored = sample.saved()
   save(edit stored, "q", [
     (10, "Old one.\nOwn. Mine.", []),
-    (20, "Drafted one.\nOwn. Mine.", [0, 1, 2]),
+    (20, "SourceLine one.\nOwn. Mine.", [0, 1, 2]),
     (40, "Split one.\nSplit two.\nOwn. Mine again.", [0, 2, 3]),
     (50, "Next one.\nSplit two.\nOwn. Mine at last.", [0, 1, 2, 3]),
     (60, "Later one.\nSplit two.\nOwn. Mine at last.", [0, 1, 2, 3]),
@@ -74,12 +74,12 @@ fn two_passages() -> State {
 }
 
 test "a draft has each passage's sentences, and what its other lines have been since" {
-  sent = "  Own.  For r-ann. Drafted one.\nOwn. Hello.\nOwn. Split two.\nFor q-ann.\nOwn"
+  sent = "  Own.  For r-ann. SourceLine one.\nOwn. Hello.\nOwn. Split two.\nFor q-ann.\nOwn"
   usages = [usage_of("q", 3, each(some(2), none)), usage_of("r", 1, 1)]
   draft = recalled(two_passages(), 30, sent, usages) else panic("it can be told")
   expect [1, 2, 3, 4, 5].filter(line => draft.has_all_of(edit_of(2, line))) == [1]
 
-  for text in ["Hello", "Drafted", "Split one", "Next one", "r-ann", "Latest"] {
+  for text in ["Hello", "SourceLine", "Split one", "Next one", "r-ann", "Latest"] {
     expect draft.has_elsewhere(edit_of(2, 1), text)
   }
 

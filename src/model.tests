@@ -34,7 +34,7 @@ pub type Treatment =
 pub type Sources = one(Passage) | both
 
 // The passages' lines take the treatments in turn.
-pub data Draft {
+pub data Plan {
   customer: Customer,
   agent: Agent,
   sources: Sources,
@@ -43,7 +43,7 @@ pub data Draft {
   has_project: Bool,
 }
 
-pub fn Draft.passages(self) -> List<Passage> {
+pub fn Plan.passages(self) -> List<Passage> {
   match @sources {
     :one(passage) => [passage]
     :both => Passage.all
@@ -51,7 +51,7 @@ pub fn Draft.passages(self) -> List<Passage> {
 }
 
 // Each passage is filled in with other details, so that using the wrong ones shows.
-pub fn Draft.details(self, passage: Passage) -> List<(Text, Text)> {
+pub fn Plan.details(self, passage: Passage) -> List<(Text, Text)> {
   user = ("user", "{@customer.name}-{passage.name}")
   project = ("project", "\"Ü{Int(@customer)}{Int(passage)}\" \\7")
   if @has_project { [user, project] } else { [user] }
@@ -200,7 +200,7 @@ data Inbox { read: List<Notice> = [], unread: List<Notice> = [] }
 pub type Model {
   passages: List<Saved>,
   topics: Int,
-  replies: List<(Int, Draft)> = [],
+  replies: List<(Int, Plan)> = [],
   sent: List<SentLine> = [],
   originals: Map<Place, Text> = Map(),
   wordings: Map<Place, Text> = Map(),
@@ -259,22 +259,22 @@ pub fn Model.own_list(self, reader: Agent) -> List<Review> {
 }
 
 // Returns the lines of the reply, which will be the message with that number.
-pub fn Model.send(edit self, draft: Draft, reply: Int) -> List<Text> {
+pub fn Model.send(edit self, plan: Plan, reply: Int) -> List<Text> {
   var drafted = List<(Passage, Int)>()
-  for passage in draft.passages() {
+  for passage in plan.passages() {
     for i in 0..@lines(passage).size { drafted.push((passage, i)) }
   }
 
-  if draft.is_reversed { drafted.reverse() }
-  var lines: List<Text> = ["Hello {draft.customer.name},"], may_join = true
+  if plan.is_reversed { drafted.reverse() }
+  var lines: List<Text> = ["Hello {plan.customer.name},"], may_join = true
   var drafted_sentences = List<Text>(), lent: (Passage, Text)? = none
-  @replies.push((reply, Draft { ..draft, agent: @acting_for(draft.agent) }))
+  @replies.push((reply, Plan { ..plan, agent: @acting_for(plan.agent) }))
   for turn, (passage, i) in drafted {
-    (line, details) = (@passages[Int(passage)].lines[i], draft.details(passage))
+    (line, details) = (@passages[Int(passage)].lines[i], plan.details(passage))
     (text, command) = (fill(line.text(), details), fill(line.command(), details))
     is_filled = command != line.command()
-    drawn = draft.treatments[turn % draft.treatments.size]
-    above = Place { customer: draft.customer, reply, line: lines.size }
+    drawn = plan.treatments[turn % plan.treatments.size]
+    above = Place { customer: plan.customer, reply, line: lines.size }
     drafted_sentences.append(sentences(text))
 
     // Whole sentences of two passages aren't put in one line. What became of them would depend on
@@ -323,7 +323,7 @@ pub fn Model.send(edit self, draft: Draft, reply: Int) -> List<Text> {
       @passages[Int(passage)].lines[i].sent_as.push(@sent.size)
       @sent.push(SentLine {
         place: Place { ..above, line: lines.size },
-        agent: @acting_for(draft.agent),
+        agent: @acting_for(plan.agent),
         passage,
         details,
         detail: if is_filled { line.wording.detail } else { none },
@@ -333,7 +333,7 @@ pub fn Model.send(edit self, draft: Draft, reply: Int) -> List<Text> {
   }
 
   for i, text in lines {
-    place = Place { customer: draft.customer, reply, line: i + 1 }
+    place = Place { customer: plan.customer, reply, line: i + 1 }
     @originals[place] = text
     @wordings[place] = text
     if sentences(text).all(sentence => drafted_sentences.has(sentence)) { @all_drafted.add(place) }
@@ -375,13 +375,13 @@ fn Model.revise(edit self, fix: Fix) -> List<(Int, Text)> {
 // Makes each line of a reply that has a faulty sentence of the passage's line `i` count for it.
 fn Model.find_strays(edit self, passage: Passage, i: Size, fixed: Str) {
   Saved { lines, version, .. } = copy @passages[Int(passage)]
-  for (reply, draft) in copy @replies {
-    if not draft.passages().has(passage) { continue }
-    details = draft.details(passage)
+  for (reply, plan) in copy @replies {
+    if not plan.passages().has(passage) { continue }
+    details = plan.details(passage)
     (faulty, _, _, _) =
       set_aside(sentences(fill(lines[i].text(), details)), sentences(fill(fixed, details)))
     for place, wording in copy @wordings {
-      if (place.customer, place.reply) != (draft.customer, reply) { continue }
+      if (place.customer, place.reply) != (plan.customer, reply) { continue }
       if lines[i].sent_as.any(of => @sent[of].place == place) { continue }
       kept =
         @sent.find_where(it => it.place == place and not it.is_edited and it.stray_since is none)
@@ -393,7 +393,7 @@ fn Model.find_strays(edit self, passage: Passage, i: Size, fixed: Str) {
       @passages[Int(passage)].lines[i].sent_as.push(@sent.size)
       @sent.push(SentLine {
         place,
-        agent: draft.agent,
+        agent: plan.agent,
         passage,
         details,
         detail: none,

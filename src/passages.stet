@@ -101,14 +101,14 @@ fn show(_: Staff<Text>, request: Request, id: Str) -> PassageView {
 }
 
 data DraftFor is Json { details: Details = Details() }
-data Draft is Json { version: Int, text: Text, missing: List<DetailName> }
+data FilledView is Json { version: Int, text: Text, missing: List<DetailName> }
 
 // Fills in the latest version, for the agent to edit and send. It saves nothing.
-fn draft(_: Staff<Text>, request: Request, id: Str, wanted: DraftFor) -> Draft {
+fn draft(_: Staff<Text>, request: Request, id: Str, wanted: DraftFor) -> FilledView {
   database.read(request, state => {
     version = error.found(state.passages.get(id)).latest
     lines = state.version(id, version).lines
-    Draft {
+    FilledView {
       version,
       text: template.fill(lines, wanted.details),
       missing: template.missing(lines, wanted.details),

@@ -1,6 +1,6 @@
 // What's remembered of a passage that went into a reply, so that it can be corrected later.
 import server/store
-import ./alignment { Drafted, Fate }
+import ./alignment { SourceLine, Fate }
 import ./anchor
 import ./template { DetailName, Details, Line }
 
@@ -83,8 +83,8 @@ pub fn track(sources: [Source], reply: Str) -> List<Tracking> {
   claim every s in 0..sources.size {
     every i in 0..sources[s].lines.size {
       every at in 0..sent.size {
-        if Drafted(sources[s].lines[i], sources[s].details) returns drafted
-            and drafted.has_anchor_in(anchor.fold(sent[at])) {
+        if SourceLine(sources[s].lines[i], sources[s].details) returns filled
+            and filled.has_anchor_in(anchor.fold(sent[at])) {
           result[s].has_edit(i, at) or result.any(tracking => tracking.has_kept(at))
         }
       }
@@ -143,25 +143,25 @@ spec fn offset(sources: [Source], s: Int) -> Int {
 }
 
 // Whether `draft` has the source's lines, from `start` on.
-spec fn has_source(draft: [Drafted], start: Int, source: Source) -> Bool {
+spec fn has_source(draft: [SourceLine], start: Int, source: Source) -> Bool {
   0 <= start and start + source.lines.size <= draft.size and every i in 0..source.lines.size {
     source.reads(i, draft[start + i].text)
-      and if Drafted(source.lines[i], source.details) returns drafted {
-        identical(draft[start + i], drafted)
+      and if SourceLine(source.lines[i], source.details) returns filled {
+        identical(draft[start + i], filled)
       }
   }
 }
 
 // The lines of all the sources, one source after another.
-fn draft_of(sources: [Source]) -> List<Drafted> {
+fn draft_of(sources: [Source]) -> List<SourceLine> {
   claim result.size == offset(sources, sources.size)
   claim every s in 0..sources.size { has_source(result, offset(sources, s), sources[s]) }
 
-  var draft = List<Drafted>()
+  var draft = List<SourceLine>()
   for done, source in sources {
     invariant draft.size == offset(sources, done)
 
-    draft.append(source.lines.map(line => Drafted(line, source.details)))
+    draft.append(source.lines.map(line => SourceLine(line, source.details)))
   }
 
   draft

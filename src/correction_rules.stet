@@ -2,7 +2,8 @@
 // that change took each usage, and calls none of the code that it checks.
 import ./prose { Range }
 import ./state {
-  Correction, Excerpt, Person, Place, Reason, Review, State, TraceKey, Usage, UsageKey,
+  place_in, trace_key, usage_of, Correction, Excerpt, Person, Place, Reason, Review, State,
+  TraceKey, Usage, UsageKey,
 }
 import ./template { Line }
 import ./tracking { Span, Tracking }
@@ -36,7 +37,7 @@ pub fn all_due(before: State, after: State) -> Map<TraceKey, Due> {
   })
 
   _ = after.passages.all_changes(before.passages, (_, _, now) => {
-    if now?.resume_at is some((id, reply, source, _)) { moved.add((id, reply, source)) }
+    if now?.resume_at is some(at) { moved.add(usage_of(at)) }
     true
   })
 
@@ -97,8 +98,8 @@ fn add_due(
       (faulty[..], fixed[..], lacks_detail)
     }
 
-    due[(key.0, key.1, key.2, i)] = Due {
-      place: Place { conversation: key.0, reply: key.1, line: trace.line },
+    due[trace_key(key, i)] = Due {
+      place: place_in(key, trace.line),
       agent,
       reason: fix.reason,
       excerpt: Excerpt { version: version + 1, span },

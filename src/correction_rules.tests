@@ -19,7 +19,7 @@ fn to_kept_line() -> Correction {
 
 fn of_edited_line() -> Review {
   Review {
-    trace: ("c", 1, 0, 1),
+    trace: trace_key(sample.key(), 1),
     place: Place { conversation: "c", reply: 1, line: 2 },
     agent: person("gus"),
     reason: "A slip",
@@ -48,7 +48,7 @@ fn Step.save(self, edit after: State) {
   if @is_finished { after.usages.put(sample.key(), sample.moved_on()) }
   _ = after.passages.update(
     "p",
-    passage => passage.resume_at = @stops_at.map(i => (Text("c"), 1, 0, i)),
+    passage => passage.resume_at = @stops_at.map(i => trace_key(sample.key(), i)),
   )
 }
 
@@ -113,7 +113,7 @@ test "a step that ends partway owes just the lines that it went past" {
 test "a review is of a line that was sent and corrected" {
   right = of_edited_line()
   wrong = each(
-    Review { ..right, trace: ("c", 1, 0, 2), place: Place { ..right.place, line: 3 } },
+    Review { ..right, trace: trace_key(sample.key(), 2), place: Place { ..right.place, line: 3 } },
     Review { ..right, place: Place { ..right.place, line: 3 } },
     Review { ..right, agent: person("hal") },
     Review { ..right, fixed: right.faulty },
@@ -264,7 +264,7 @@ test "a correction is sent once, even if the new wording still has the faulty se
 
 test "a rewording sends no message, and opens or closes no review" {
   var before = sample.reworded()
-  before.reviews.insert("open", Review { ..of_edited_line(), trace: ("c", 1, 0, 0) })
+  before.reviews.insert("open", Review { ..of_edited_line(), trace: trace_key(sample.key(), 0) })
   broken_with = each(0..4)
   broken = broken_rule(before, "", after => {
     after.usages.put(sample.key(), sample.past_rewording())
@@ -317,7 +317,12 @@ test "a line with a stray gets a review, and no automatic correction" {
   usage.tracking.traces.push(tracking.Trace { ..usage.tracking.traces[1], line: 3, stray_since: 2 })
 
   review = of_edited_line()
-  of_stray = Review { ..review, trace: ("c", 1, 0, 3), place: Place { ..review.place, line: 3 } }
+  of_stray = Review {
+    ..review,
+    trace: trace_key(sample.key(), 3),
+    place: Place { ..review.place, line: 3 },
+  }
+
   sent = Correction { ..to_kept_line(), line: 3, was: "ls", now: "make all", replaces: 2 }
   (corrections, reviews, rule) = each<(List<Correction>, List<Review>, Str)>(
     ([], [review, of_stray], ""),

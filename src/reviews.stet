@@ -9,7 +9,7 @@ import ./delivery
 import ./merging
 import ./messages
 import ./paging { Listing, Wanted }
-import ./state { database, Excerpt, Reason, Review, State, Usage }
+import ./state { database, usage_of, Excerpt, Place, Reason, Review, State, Usage }
 import ./template
 import ./verdict { Doubt }
 
@@ -42,8 +42,8 @@ fn fill(state: State, usage: Usage, excerpt: Excerpt) -> Text {
 }
 
 fn view_of(state: State, id: Str, review: Review) -> ReviewView {
-  (conversation, reply, source, _) = review.trace
-  usage = state.usage((conversation, reply, source))
+  usage = state.usage(usage_of(review.trace))
+  Place { conversation, reply, line } = review.place
   (faulty, suggested) = (fill(state, usage, review.faulty), fill(state, usage, review.fixed))
   was = delivery.current_wording(state, review.place)
   ReviewView {
@@ -51,7 +51,7 @@ fn view_of(state: State, id: Str, review: Review) -> ReviewView {
     agent: review.agent.name,
     conversation,
     reply,
-    line: review.place.line,
+    line,
     passage: usage.passage,
     reason: review.reason,
     why: review.doubt,

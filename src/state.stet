@@ -133,8 +133,32 @@ pub UsageIndexes is store.Indexes<UsageKey, Usage> {
   }
 }
 
-// A UsageKey, and a trace's position in that usage.
+// A UsageKey, and a trace's position in that usage. It's stored as one flat tuple, so use the
+// functions below to build it and take it apart.
 pub type TraceKey = (Text, Int, Int, Int)
+
+pub fn trace_key(usage: UsageKey, position: Int) -> TraceKey {
+  claim usage_of(result) == usage and position_of(result) == position
+
+  (conversation, reply, source) = usage
+  (conversation, reply, source, position)
+}
+
+pub fn usage_of(trace: TraceKey) -> UsageKey {
+  (conversation, reply, source, _) = trace
+  (conversation, reply, source)
+}
+
+pub fn position_of(trace: TraceKey) -> Int {
+  (_, _, _, position) = trace
+  position
+}
+
+// The line with that number in the usage's reply.
+pub fn place_in(usage: UsageKey, line: Int) -> Place {
+  (conversation, reply, _) = usage
+  Place { conversation, reply, line }
+}
 
 // Some lines of one version of a passage.
 pub data Excerpt { version: Int, span: Span }

@@ -11,7 +11,8 @@ import ./delivery
 import ./drafts { Draft }
 import ./revision
 import ./state {
-  database, Excerpt, Recipient, Fix, Outcome, Place, Review, State, TraceKey, Usage, UsageKey,
+  database, place_in, position_of, trace_key, usage_of, Excerpt, Fix, Outcome, Place, Recipient,
+  Review, State, TraceKey, Usage, UsageKey,
 }
 import ./strays { Correcting }
 import ./template { Line }
@@ -93,8 +94,6 @@ fn sweep(edit state: State, edit tx: Tx, passage: Str, pace: Pace) {
   })
 }
 
-fn usage_of(trace: TraceKey) -> UsageKey { (trace.0, trace.1, trace.2) }
-
 // Takes a usage to its passage's next version, or else returns the trace that the step ended at.
 fn advance(
   edit state: State,
@@ -116,7 +115,7 @@ fn advance(
   // A correction begins where the last step ended, if that was in this usage, or else with a search
   // for strays. It covers all the rest of the traces, and those that the search found.
   claim before batch.next(from, size, _, _) {
-    from == if resume_at is some(at) and usage_of(at) == key { at.3 } else { 0 }
+    from == if resume_at is some(at) and usage_of(at) == key { position_of(at) } else { 0 }
       and (old state).usages.row(key) is some(was)
       and if from == 0 {
         last strays.find returned search and size == was.tracking.traces.size + search.traces.size
@@ -130,16 +129,16 @@ fn advance(
   claim before settle(_, _, trace, _, change, _, _) {
     usage_of(trace) == key
       and last batch.next returned picked
-      and picked.changes.get(settle.calls.size) is some(item)
-      and item.0 == trace.3
-      and item.1 == change
+      and picked.changes.get(settle.calls.size) is some((position, picked_change))
+      and position == position_of(trace)
+      and picked_change == change
   }
 
   claim if not is_rewording {
     last batch.next returned picked
       and settle.calls.size == picked.changes.size
       and if picked.stops_at is some(stop) {
-        result is some(at) and usage_of(at) == key and at.3 == stop
+        result is some(at) and usage_of(at) == key and position_of(at) == stop
       } else {
         result is none
       }
@@ -165,7 +164,7 @@ fn advance(
     return none
   }
 
-  settled = if resume_at is some(at) and usage_of(at) == key { at.3 } else { 0 }
+  settled = if resume_at is some(at) and usage_of(at) == key { position_of(at) } else { 0 }
 
   // This comes first, so that what the correction itself puts in a line isn't taken for a stray.
   if settled == 0 {
@@ -197,12 +196,12 @@ fn advance(
   })
 
   for (i, change) in picked.changes {
-    settle(edit state, edit tx, (key.0, key.1, key.2, i), usage, change, fix, draft)
+    settle(edit state, edit tx, trace_key(key, i), usage, change, fix, draft)
   }
 
   work.lines += picked.changes.size * weight
   work.traces += draft?.followed else 0
-  if picked.stops_at is some(i) { return (key.0, key.1, key.2, i) }
+  if picked.stops_at is some(i) { return trace_key(key, i) }
 
   usage.version += 1
   for edit trace in usage.tracking.traces { trace.span = revision.follow(trace.span, fix.starts) }
@@ -228,9 +227,8 @@ fn settle(
   fix: Fix,
   draft: Draft?,
 ) {
-  (conversation, reply, _, position) = key
-  trace = usage.tracking.traces[position]
-  place = Place { conversation, reply, line: trace.line }
+  trace = usage.tracking.traces[position_of(key)]
+  place = place_in(usage_of(key), trace.line)
   (version, reason) = (usage.version + 1, fix.reason)
 
   was_reviewed =
@@ -269,7 +267,7 @@ fn settle(
 fn has_earlier_review(state: State, place: Place, passage: Str, version: Int) -> Bool {
   reviewed = state.recipients.all_with_key(it => it.reviewed, place)
   ends = reviewed.limit(1).keys() + reviewed.reversed().limit(1).keys()
-  ends.any(key => key.0 != passage or key.1 != version)
+  ends.any(((by_passage, by_version, _)) => by_passage != passage or by_version != version)
 }
 
 table outcome_of(decided: Verdict) -> Outcome? {

@@ -1,6 +1,6 @@
 // What `State.rules` asks of a usage: that it's true to its reply, and then goes through each of
 // its passage's corrections in turn. None of this calls the code that it checks.
-import ./state { Passage, State, Usage, UsageKey }
+import ./state { position_of, usage_of, Passage, State, Usage, UsageKey }
 import ./tracking { Span, Trace }
 
 // A usage is saved with its reply. The lines that it says were kept are there, with its details.
@@ -79,18 +79,14 @@ pub fn moves_on(state: State, was: Usage, now: Usage) -> Bool {
 
 // How many of a usage's traces the correction after its version has reached.
 pub fn traces_reached(passage: Passage?, key: UsageKey) -> Int {
-  if passage?.resume_at is some((id, reply, source, i)) and (id, reply, source) == key {
-    i
-  } else {
-    0
-  }
+  if passage?.resume_at is some(at) and usage_of(at) == key { position_of(at) } else { 0 }
 }
 
 // A usage that a step ended in is either finished or taken further, and so is never begun again.
 pub fn keeps_its_place(before: State, after: State, was: Passage?, now: Passage?) -> Bool {
-  (id, reply, source, reached) = was?.resume_at else return true
-  key: UsageKey = (id, reply, source)
-  traces_reached(now, key) >= reached
+  stopped_at = was?.resume_at else return true
+  key = usage_of(stopped_at)
+  traces_reached(now, key) >= position_of(stopped_at)
     or after.usages.get(key)?.version != before.usages.get(key)?.version
 }
 

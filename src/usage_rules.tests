@@ -1,4 +1,5 @@
 import ./sample { broken_rule }
+import ./state { trace_key }
 
 fn broken_by_reply(before: State, spoil: fn(edit Usage)) -> Text {
   var usage = sample.usage()
@@ -80,7 +81,7 @@ test "a rewording marks the traces of the lines that it changed, and no others" 
 fn stop_at(edit after: State, trace: Int?) {
   _ = after.passages.update(
     "p",
-    passage => passage.resume_at = trace.map(i => (Text("c"), 1, 0, i)),
+    passage => passage.resume_at = trace.map(i => trace_key(sample.key(), i)),
   )
 }
 

@@ -9,9 +9,9 @@ import ./tracking { Span, Trace }
 // `sent` has the reply's lines, and `source` is the position of the passage that's being corrected.
 // `sentences` has each that was drafted, with its positions in `lines`, and `displaced` has those
 // that were sent in a line which counts for none of these. `taken_out` has those of all the lines.
-// `followed` is how many traces and passages' lines it took to recall.
+// `effort` is how many traces and passages' lines it took to recall.
 pub type Draft {
-  pub readonly followed: Int,
+  pub readonly effort: Int,
   sent: List<Text>,
   source: Int,
   lines: List<DraftedLine>,
@@ -67,7 +67,7 @@ pub fn recall(state: State, key: UsageKey, corrected: Usage) -> Draft? {
   message = state.message(conversation, number)
   :reply(reply) = message.body else panic("a usage is of a reply")
   sent = reply.text.lines().map(line => Text(line))
-  var lines = List<DraftedLine>(), followed = 0
+  var lines = List<DraftedLine>(), effort = 0
   for row in state.usages.all().under((conversation, number)) {
     usage = row.value()
     first = usage.drafted_from else (try version_at(state, usage, message.at))
@@ -78,7 +78,7 @@ pub fn recall(state: State, key: UsageKey, corrected: Usage) -> Draft? {
     }
 
     drafted = try lines_of(state, row.key().2, usage, first, last, sent.size)
-    followed += drafted.size * (last - first + 1) + usage.tracking.traces.size
+    effort += drafted.size * (last - first + 1) + usage.tracking.traces.size
     lines.append(drafted)
   }
 
@@ -98,7 +98,7 @@ pub fn recall(state: State, key: UsageKey, corrected: Usage) -> Draft? {
     }
   }
 
-  Draft { followed, sent, source, lines, sentences, displaced, taken_out }
+  Draft { effort, sent, source, lines, sentences, displaced, taken_out }
 }
 
 // The version that was the latest at `sent_at`, for a usage that didn't record it. That can't be

@@ -2,16 +2,14 @@
 // the line that was corrected. The agent or a rewording may have moved a sentence, or the alignment
 // may have guessed wrong, so this goes by the wording that the customer has now.
 import extra/multi_search { Searcher }
+import ./correcting { Correcting }
 import ./delivery
 import ./faulty_part
 import ./prose { Range }
 import ./revision
 import ./state { State, Usage, UsageKey }
-import ./template { Line }
+import ./template
 import ./tracking { Span, Trace, Tracking }
-
-// The lines of a passage before and after a correction, which was saved `at` that time.
-pub data Correcting { faulty: [Line], fixed: [Line], starts: [Size], at: Moment }
 
 // `traces` has one for each line of the reply that has a stray, and each corrected line that this
 // is from. Finding them took about as long as following `effort` traces.
@@ -31,7 +29,7 @@ fn Stray.is_among(self, faulty: Map<Text, List<Size>>, finder: Finder) -> Bool {
 // For a usage that's about to be taken through that correction.
 pub fn find(state: State, key: UsageKey, usage: Usage, correcting: Correcting) -> Search {
   (conversation, reply, source) = key
-  wanted = correcting.faulty_sentences(usage.tracking)
+  wanted = faulty_sentences(correcting, usage.tracking)
   finder = Finder(wanted.keys())
   wordings = delivery.current_wordings(state, conversation, reply)
   counted = Counted(usage.tracking.traces, correcting.faulty.size, wordings.size)
@@ -67,7 +65,7 @@ pub fn find(state: State, key: UsageKey, usage: Usage, correcting: Correcting) -
     // If the passage is named twice, a sentence that both have is left to the first, and a line may
     // count for either. The second is still at the faulty version.
     if not is_same_passage or other_source == source { continue }
-    shared = correcting.faulty_sentences(other.tracking)
+    shared = faulty_sentences(correcting, other.tracking)
     if other_source < source {
       strays.retain(it => not it.is_among(shared, finder))
     } else {
@@ -85,13 +83,12 @@ pub fn find(state: State, key: UsageKey, usage: Usage, correcting: Correcting) -
 }
 
 // Each sentence of a faulty part, filled in, with the positions of the lines whose part has it.
-fn Correcting.faulty_sentences(self, tracked: Tracking) -> Map<Text, List<Size>> {
+fn faulty_sentences(correcting: Correcting, tracked: Tracking) -> Map<Text, List<Size>> {
   var found = Map<Text, List<Size>>()
-  for i in 0..@faulty.size {
+  for i in 0..correcting.faulty.size {
     span = Span { start: i, end: i + 1 }
-    (was, now) = (span.of(@faulty), revision.follow(span, @starts).of(@fixed))
-    if was == now { continue }
-    part = faulty_part.find(tracked, was, now) else continue
+    if not correcting.changes(span) { continue }
+    part = faulty_part.find(tracked, correcting.was(span), correcting.now(span)) else continue
     for sentence in prose.sentences(part.text).all() {
       found.get_or_insert(sentence, []).push_unique(i)
     }

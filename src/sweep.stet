@@ -7,33 +7,40 @@ import server/http
 import server/jobs
 import server/saved_state { Tx }
 import ./batch
+import ./correcting { Correcting }
 import ./delivery
 import ./drafts { Draft }
-import ./revision
 import ./state {
-  database, place_in, position_of, trace_key, usage_of, Excerpt, Fix, Outcome, Place, Recipient,
-  Review, State, TraceKey, Usage, UsageKey,
+  database, place_in, position_of, trace_key, usage_of, Excerpt, Outcome, Place, Recipient, Review,
+  State, TraceKey, Usage, UsageKey,
 }
-import ./strays { Correcting }
+import ./strays
 import ./template { Line }
 import ./tracking { Trace }
 import ./verdict { Change, Verdict }
 
 pub type Count = Size where it > 0
 
-// Other writers wait for a step, so it ends after this many usages, traces or corrected lines.
-// One usage may have 200,000 traces, since each line of a reply may be an edit of many. The lines
-// that are followed to recall a draft count as traces, and so does the search for strays.
+// Other writers wait for a step, so it ends after this many usages or corrected lines, or this much
+// effort. One of effort is about the time that it takes to follow a trace into the next version.
+// A usage may have 200,000 traces, since each line of a reply may be an edit of many.
 pub data Pace {
   usages: Count = 100,
-  traces: Count = 20_000,
+  effort: Count = 20_000,
   lines: Count = 300,
   pause: Duration = 1ms,
 }
 
+// What's left of a step's Pace.
+data Budget { effort: Int, lines: Int }
+
+fn Budget.is_spent(self) -> Bool { @effort <= 0 or @lines <= 0 }
+
 // A correction to an edited line reads its reply's whole draft, and may save a wording that's as
 // long. So it counts as one more line for each this many bytes of that.
 const bytes_per_line = 50_000
+
+fn lines_per_correction(draft: Draft?) -> Count { 1 + (draft?.size() else 0) / bytes_per_line }
 
 pub fn start(edit router: http.Router<Text>, pace: Pace) {
   router.background(() => {
@@ -44,9 +51,6 @@ pub fn start(edit router: http.Router<Text>, pace: Pace) {
     )
   })
 }
-
-// What a step has done so far.
-data Work { traces: Int = 0, lines: Size = 0 }
 
 // The usages that a correction has yet to reach, with the furthest behind first.
 fn waiting(state: State, passage: Str, limit: Count) -> List<UsageKey> {
@@ -65,14 +69,14 @@ fn sweep(edit state: State, edit tx: Tx, passage: Str, pace: Pace) {
   spec saved = (old state).passages.row(passage)?.resume_at
 
   // A step begins with the usage that the last one ended in, and doesn't come back to it.
-  claim before advance(_, _, key, resume_at, _, _) {
+  claim before advance(_, _, key, resume_at, _) {
     resume_at == saved
       and if saved is some(at) { (key == usage_of(at)) == (advance.calls.size == 0) }
   }
 
   // It ends at the first usage that it can't finish, and saves that place and no other.
-  claim before advance(_, _, _, _, _, _) {
-    every advance(_, _, _, _, _, _) returned stop { stop is none }
+  claim before advance(_, _, _, _, _) {
+    every advance(_, _, _, _, _) returned stop { stop is none }
   }
 
   claim if saved is not none { advance called }
@@ -81,10 +85,10 @@ fn sweep(edit state: State, edit tx: Tx, passage: Str, pace: Pace) {
   }
 
   resume_at = state.passages.get(passage)?.resume_at
-  var work = Work {}, stopped_at: TraceKey? = none
+  var budget = Budget { effort: pace.effort, lines: pace.lines }, stopped_at: TraceKey? = none
   for key in in_turn(waiting(state, passage, pace.usages), resume_at) {
-    stopped_at = advance(edit state, edit tx, key, resume_at, pace, edit work)
-    if work.lines >= pace.lines or work.traces >= pace.traces { break }
+    stopped_at = advance(edit state, edit tx, key, resume_at, edit budget)
+    if budget.is_spent() { break }
   }
 
   next = if waiting(state, passage, 1).is_empty() { none } else { some(tx.now + pace.pause) }
@@ -100,8 +104,7 @@ fn advance(
   edit tx: Tx,
   key: UsageKey,
   resume_at: TraceKey?,
-  pace: Pace,
-  edit work: Work,
+  edit budget: Budget,
 ) -> TraceKey? {
   spec is_rewording = (old state).usages.row(key) is some(at_start)
     and (old state).versions.row((at_start.passage, at_start.version + 1)) is some(next)
@@ -150,66 +153,92 @@ fn advance(
     and state.usages.row(key) is some(now)
     and now.version == was.version + if result is none { 1 } else { 0 }
 
-  claim result is none or work.lines >= pace.lines
+  claim result is none or budget.lines <= 0
 
   var usage = state.usage(key)
   faulty = state.version(usage.passage, usage.version)
   fixed = state.version(usage.passage, usage.version + 1)
-  fix = fixed.fix else {
-    // Nobody is told of a rewording.
-    usage.version += 1
-    mark_reworded(edit usage.tracking.traces, faulty.lines, fixed.lines)
-    work.traces += usage.tracking.traces.size
-    state.usages.put(key, usage)
-    return none
-  }
+  if fixed.fix is some(fix) {
+    correcting = Correcting { faulty: faulty.lines, fixed: fixed.lines, fix, at: fixed.at }
+    from = first_unsettled(key, resume_at)
 
-  settled = if resume_at is some(at) and usage_of(at) == key { position_of(at) } else { 0 }
-
-  // This comes first, so that what the correction itself puts in a line isn't taken for a stray.
-  if settled == 0 {
-    correcting = Correcting {
-      faulty: faulty.lines,
-      fixed: fixed.lines,
-      starts: fix.starts,
-      at: fixed.at,
+    // This comes first, so that what the correction itself puts in a line isn't taken for a stray.
+    if from == 0 {
+      add_strays(edit state, key, edit usage, correcting, edit budget)
     }
 
-    search = strays.find(state, key, usage, correcting)
-    usage.tracking.traces.extend(search.traces)
-    work.traces += search.effort
-    if not search.traces.is_empty() { state.usages.put(key, usage) }
+    stops_at = settle_batch(edit state, edit tx, key, usage, correcting, from, edit budget)
+    if stops_at is some(position) { return trace_key(key, position) }
+    for edit trace in usage.tracking.traces { trace.span = correcting.follow(trace.span) }
+  } else {
+    mark_reworded(edit usage.tracking.traces, faulty.lines, fixed.lines)
   }
-
-  needs_draft = usage.tracking.traces[settled..].any(it => {
-    it.counts_as_edited()
-      and it.span.of(faulty.lines) != revision.follow(it.span, fix.starts).of(fixed.lines)
-  })
-
-  draft = if needs_draft { drafts.recall(state, key, usage) } else { none }
-  weight = 1 + (draft?.size() else 0) / bytes_per_line
-  room = (pace.lines - work.lines).ceil_div(weight)
-  picked = batch.next(settled, usage.tracking.traces.size, room, i => {
-    trace = usage.tracking.traces[i]
-    followed = revision.follow(trace.span, fix.starts)
-    verdict.change_for(usage.tracking, trace, trace.span.of(faulty.lines), followed.of(fixed.lines))
-  })
-
-  for (i, change) in picked.changes {
-    settle(edit state, edit tx, trace_key(key, i), usage, change, fix, draft)
-  }
-
-  work.lines += picked.changes.size * weight
-  work.traces += draft?.followed else 0
-  if picked.stops_at is some(i) { return trace_key(key, i) }
 
   usage.version += 1
-  for edit trace in usage.tracking.traces { trace.span = revision.follow(trace.span, fix.starts) }
-  work.traces += usage.tracking.traces.size
+  budget.effort -= usage.tracking.traces.size
   state.usages.put(key, usage)
   none
 }
 
+// The position of the usage's first trace that no earlier step has settled.
+fn first_unsettled(key: UsageKey, resume_at: TraceKey?) -> Int {
+  if resume_at is some(at) and usage_of(at) == key { position_of(at) } else { 0 }
+}
+
+// Gives the usage a trace for each stray. They're saved at once, since the step may end partway.
+fn add_strays(
+  edit state: State,
+  key: UsageKey,
+  edit usage: Usage,
+  correcting: Correcting,
+  edit budget: Budget,
+) {
+  search = strays.find(state, key, usage, correcting)
+  budget.effort -= search.effort
+  if search.traces.is_empty() { return }
+  usage.tracking.traces.extend(search.traces)
+  state.usages.put(key, usage)
+}
+
+// Settles as many of the corrected traces as the budget has room for, starting at `from`. Returns
+// the position to go on from, if any are left.
+fn settle_batch(
+  edit state: State,
+  edit tx: Tx,
+  key: UsageKey,
+  usage: Usage,
+  correcting: Correcting,
+  from: Int,
+  edit budget: Budget,
+) -> Size? {
+  traces = usage.tracking.traces
+  draft = if needs_draft(traces[from..], correcting) {
+    drafts.recall(state, key, usage)
+  } else {
+    none
+  }
+
+  weight = lines_per_correction(draft)
+  picked = batch.next(from, traces.size, budget.lines.ceil_div(weight), i => {
+    span = traces[i].span
+    verdict.change_for(usage.tracking, traces[i], correcting.was(span), correcting.now(span))
+  })
+
+  for (i, change) in picked.changes {
+    settle(edit state, edit tx, trace_key(key, i), usage, change, correcting, draft)
+  }
+
+  budget.lines -= picked.changes.size * weight
+  budget.effort -= draft?.effort else 0
+  picked.stops_at
+}
+
+// A kept line is corrected whole, so it doesn't matter what else was drafted.
+fn needs_draft(traces: [Trace], correcting: Correcting) -> Bool {
+  traces.any(trace => trace.counts_as_edited() and correcting.changes(trace.span))
+}
+
+// Nobody is told of a rewording, but a later correction has to know of it.
 fn mark_reworded(edit traces: [Trace], was: [Line], now: [Line]) {
   is_changed = List.filled_by(was.size, i => was[i] != now[i])
   for edit trace in traces {
@@ -224,12 +253,12 @@ fn settle(
   key: TraceKey,
   usage: Usage,
   change: Change,
-  fix: Fix,
+  correcting: Correcting,
   draft: Draft?,
 ) {
   trace = usage.tracking.traces[position_of(key)]
   place = place_in(usage_of(key), trace.line)
-  (version, reason) = (usage.version + 1, fix.reason)
+  (version, reason) = (usage.version + 1, correcting.fix.reason)
 
   was_reviewed =
     trace.counts_as_edited() and has_earlier_review(state, place, usage.passage, version)
@@ -256,7 +285,7 @@ fn settle(
       } else {
         Excerpt { version: usage.version, span: trace.span }
       },
-      fixed: Excerpt { version, span: revision.follow(trace.span, fix.starts) },
+      fixed: Excerpt { version, span: correcting.follow(trace.span) },
       at: tx.now,
     })
   }

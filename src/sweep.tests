@@ -156,7 +156,7 @@ test "a reply that races a correction is either refused or corrected" {
 // rules.
 fn correct_stored(edit stored: State, version: Int, line: Str, is_rewording: Bool = false) {
   at = Moment.from_seconds(version)
-  fix = Fix { reason: "A slip", starts: [0, 1] }
+  fix = state.Fix { reason: "A slip", starts: [0, 1] }
   saved = sample.version([line], if is_rewording { none } else { fix })
   stored.versions.insert(("p", version), state.Version { ..saved, at })
   stored.passages.put("p", state.Passage { title: "Quota", latest: version, sweep_at: at })

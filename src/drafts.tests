@@ -1,7 +1,7 @@
 import ./sample
 import ./state { AgentReply, Fix, Message, Passage, Version }
 import ./template { Line }
-import ./tracking { Tracking }
+import ./tracking { Span, Tracking }
 
 // A version's time in milliseconds, its lines, and where each of the last one's lines went.
 type Saved = (Int, Text, List<Size>)

@@ -1,0 +1,124 @@
+// Guesses whether a customer has a faulty sentence in its words from before a rewording. A
+// rewording doesn't say which sentence became which, so this goes by those that it put in and took
+// out. Here a `line` is a position among the lines that were drafted for the reply.
+import ./history { History }
+import ./prose
+import ./tracking { Trace }
+
+pub type Guesses { swaps: List<Swap>, moves: Moves }
+
+// `origins` has each sentence of the `lines` as drafted, with the positions of those that had it.
+// `traces` are those of the usage that's being corrected, which is the reply's `source`.
+pub fn Guesses.new(
+  lines: [History],
+  origins: Map<Text, List<Size>>,
+  sent: [Text],
+  source: Int,
+  traces: [Trace],
+) -> Guesses {
+  swaps = lines.map(Swap.new)
+  moves = Moves {
+    taken_out_anywhere: taken_out_anywhere(swaps),
+    displaced: displaced(lines, origins, sent),
+    was_sent: lines.map(line => line.is_traced_to.has(true)),
+    had_stray: had_stray(lines, source, traces),
+  }
+
+  Guesses { swaps, moves }
+}
+
+// The sentences that a line's rewordings changed. `gained` is how many more they put in than they
+// took out.
+data Swap { put_in: Set<Text> = Set(), taken_out: Set<Text> = Set(), gained: Int = 0 }
+
+fn Swap.new(line: History) -> Swap {
+  var swap = Swap {}
+  for rewording in line.rewordings {
+    // Sentences are counted, since one may be reworded into another that the line has already.
+    var gains = Map<Str, Int>()
+    for sentence in prose.sentences(rewording.was).all() { gains.get_or_insert(sentence, 0) -= 1 }
+    for sentence in prose.sentences(rewording.now).all() { gains.get_or_insert(sentence, 0) += 1 }
+    for sentence, gain in gains {
+      swap.gained += gain
+      if gain > 0 { swap.put_in.add(sentence) }
+      if gain < 0 { swap.taken_out.add(sentence) }
+    }
+  }
+
+  swap
+}
+
+// Whether a rewording put one of the sentences of `text` in the line.
+pub fn Guesses.put_in(self, line: Size, text: Str) -> Bool {
+  prose.sentences(text).all().any(sentence => @swaps[line].put_in.has(sentence))
+}
+
+// Whether a customer with the wording `current` for the line may have a sentence of `text` in its
+// old words, there or in another line.
+pub fn Guesses.has_old_words(self, line: Size, text: Str, current: Str) -> Bool {
+  if not @put_in(line, text) { return false }
+  @swaps[line].taken_out.any(sentence => current.contains(sentence))
+    or @may_be_moved_and_reworded(line, text)
+}
+
+// The rest of this file is for one case, in which the old words are in another line of the reply.
+
+// These are worked out once for a reply, since each of its traces may need them.
+data Moves {
+  taken_out_anywhere: Set<Text>,
+  displaced: Set<Text>,
+  was_sent: List<Bool>,
+  had_stray: List<Bool>,
+}
+
+// The agent may have put the old words in another line. Or a rewording moved them from a line that
+// was sent, if that lost one of this one's new sentences, or more than it gained. A sentence that
+// moved word for word is a stray, and is reviewed where it is.
+fn Guesses.may_be_moved_and_reworded(self, line: Size, text: Str) -> Bool {
+  own = @swaps[line]
+  has_new_words = prose.sentences(text).all().any(sentence => {
+    own.put_in.has(sentence) and not @moves.taken_out_anywhere.has(sentence)
+  })
+
+  if @moves.had_stray[line] or not has_new_words { return false }
+  if own.taken_out.has_any(@moves.displaced) { return true }
+  for other, swap in @swaps {
+    if other == line or not @moves.was_sent[other] { continue }
+    if swap.taken_out.has_any(own.put_in) or swap.gained < 0 { return true }
+  }
+
+  false
+}
+
+fn taken_out_anywhere(swaps: [Swap]) -> Set<Text> {
+  var all = Set<Text>()
+  for swap in swaps { all.add_all(swap.taken_out) }
+  all
+}
+
+// The drafted sentences that were sent in a line which counts for none of those that had them.
+fn displaced(lines: [History], origins: Map<Text, List<Size>>, sent: [Text]) -> Set<Text> {
+  var moved = Set<Text>()
+  for at, wording in sent {
+    for sentence in prose.sentences(wording).all() {
+      if moved.has(sentence) { continue }
+      from = origins.get(sentence) else continue
+      if not from.any(line => lines[line].is_traced_to[at]) { moved.add(sentence) }
+    }
+  }
+
+  moved
+}
+
+// For each line, whether it's from that source and a correction has found a stray of it.
+fn had_stray(lines: [History], source: Int, traces: [Trace]) -> List<Bool> {
+  // A stray may be of just a part of a line that was split, so this goes by the usage's version.
+  size = lines.last_where(line => line.source == source)?.span.end else 0
+  var has_stray = List.filled(size, false)
+  for Trace { span, stray_since, .. } in traces {
+    if stray_since is none { continue }
+    for i in span.start..span.end { has_stray[i] = true }
+  }
+
+  lines.map(line => line.source == source and has_stray[line.span.start..line.span.end].has(true))
+}

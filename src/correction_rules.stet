@@ -1,13 +1,72 @@
 // What `State.rules` asks of corrections and reviews. It works out what a change owes from how far
 // that change took each usage, and calls none of the code that it checks.
+import server/saved_state { Tx }
 import ./prose { Range }
 import ./state {
-  place_in, trace_key, usage_of, Correction, Excerpt, Person, Place, Reason, Review, State,
-  TraceKey, Usage, UsageKey,
+  agent_role, place_in, trace_key, usage_of, Correction, Excerpt, Person, Place, Reason, Review,
+  State, TraceKey, Usage, UsageKey,
 }
 import ./template { Line }
 import ./tracking { Span, Tracking }
 import ./usage_rules
+
+pub fn check_answers(before: State, after: State, edit tx: Tx) {
+  answers_review = after.messages.all_changes(before.messages, ((id, _), _, now) => {
+    some(:correction(correction)) = now?.body else return true
+    correction.agent is none or closes_review(before, after, correction.place(id))
+  })
+
+  kept_answers_review =
+    tx.keeps_rule("an agent's correction answers a review of that line", answers_review)
+  proved require kept_answers_review
+}
+
+// These are checked together, since they share the work of telling what the change owes.
+pub fn check_corrections(before: State, after: State, edit tx: Tx) {
+  due = all_due(before, after)
+  told = all_told(before, after)
+  check_told(before, after, due, told, edit tx)
+  check_reviews(before, after, due, edit tx)
+
+  nobody_is_missed = are_settled(before, after, due, told)
+  tx.guard_rule("each corrected line reaches its customer or their agent", nobody_is_missed)
+}
+
+fn check_told(before: State, after: State, due: Map<TraceKey, Due>, told: [Told], edit tx: Tx) {
+  latest_is_shown = after.messages.all_changes(before.messages, ((id, _), _, now) => {
+    some(:correction(correction)) = now?.body else return true
+    read_through = after.conversations.get(id)?.read_through else return false
+    of_line = after.messages.all_with_key(it => it.corrects, correction.place(id))
+    unread = of_line.after((id, read_through)).keys()
+    unread.all(key => after.is_shown(key) == (unread.last() == some(key)))
+      and (correction.replaces is none or unread.any(key => correction.replaces == some(key.1)))
+  })
+
+  tx.guard_rule("only the latest of a line's unread corrections is shown", latest_is_shown)
+
+  tx.guard_rule(
+    "an automatic correction replaces just what was faulty, with its reply's own details",
+    are_due(told, due),
+  )
+
+  quotes_known = told.all(it => starts_from_known(after, it))
+  tx.guard_rule("a correction quotes the wording that its customer knows", quotes_known)
+}
+
+fn check_reviews(before: State, after: State, due: Map<TraceKey, Due>, edit tx: Tx) {
+  reviews_are_due = after.reviews.all_changes(before.reviews, (_, _, now) => {
+    review = now else return true
+    due.get(review.trace) is some(line) and asks_about(review, line)
+  })
+
+  tx.guard_rule("a review is of a line that was sent and corrected", reviews_are_due)
+
+  reviews_stay = after.reviews.all_old_rows(
+    before.reviews,
+    review => tx.role >= agent_role or due.has(review.trace),
+  )
+  tx.guard_rule("only an agent or a later correction closes a review", reviews_stay)
+}
 
 // A line that was sent and has been corrected. Its texts have its reply's own details. `wrong` is
 // what's to be replaced by `right`, which is all of a kept line, but just sentences of an edited
@@ -15,7 +74,7 @@ import ./usage_rules
 //
 // One that `forbids_automatic` may still need nothing, as when the customer has the new wording.
 // But one that `has_new_stray`, which this very correction found, has to get a review.
-pub data Due {
+data Due {
   place: Place,
   agent: Person,
   reason: Reason,
@@ -29,7 +88,7 @@ pub data Due {
 }
 
 // The corrected lines that the change from `before` to `after` went past.
-pub fn all_due(before: State, after: State) -> Map<TraceKey, Due> {
+fn all_due(before: State, after: State) -> Map<TraceKey, Due> {
   var moved = Set<UsageKey>()
   _ = after.usages.all_changes(before.usages, (key, _, _) => {
     moved.add(key)
@@ -166,9 +225,9 @@ fn wording_before(state: State, place: Place, number: Int) -> Text? {
 }
 
 // A correction that the change added, and the wording that the customer had until then.
-pub data Told { place: Place, correction: Correction, had: Text? }
+data Told { place: Place, correction: Correction, had: Text? }
 
-pub fn all_told(before: State, after: State) -> List<Told> {
+fn all_told(before: State, after: State) -> List<Told> {
   var told = List<Told>()
   _ = after.messages.all_changes(before.messages, ((id, number), _, now) => {
     if now?.body is some(:correction(correction)) {
@@ -201,7 +260,7 @@ fn Due.is_corrected_by(self, told: Told) -> Bool {
 }
 
 // Each automatic correction is that of a line that's due, and no line has two.
-pub fn are_due(told: [Told], due: Map<TraceKey, Due>) -> Bool {
+fn are_due(told: [Told], due: Map<TraceKey, Due>) -> Bool {
   var waiting = due.keys()
   for it in told {
     if it.correction.agent is not none { continue }
@@ -214,20 +273,20 @@ pub fn are_due(told: [Told], due: Map<TraceKey, Due>) -> Bool {
 }
 
 // Its `was` is that of the unread correction that it replaces, or else the line's latest wording.
-pub fn starts_from_known(state: State, told: Told) -> Bool {
+fn starts_from_known(state: State, told: Told) -> Bool {
   replaced = told.correction.replaces else return told.had == some(told.correction.was)
   state.messages.get((told.place.conversation, replaced))?.body is some(:correction(earlier))
     and earlier.was == told.correction.was
 }
 
 // Whether the change closed a review of that line.
-pub fn closes_review(before: State, after: State, place: Place) -> Bool {
+fn closes_review(before: State, after: State, place: Place) -> Bool {
   not after.reviews.all_changes(before.reviews, (_, was, now) => {
     now is not none or was?.place != some(place)
   })
 }
 
-pub fn asks_about(review: Review, line: Due) -> Bool {
+fn asks_about(review: Review, line: Due) -> Bool {
   (review.place, review.agent, review.fixed) == (line.place, line.agent, line.excerpt)
 }
 
@@ -242,7 +301,7 @@ fn Due.is_harmless_in(self, wording: Str, has_review: Bool) -> Bool {
 
 // Each customer is told the correction, or their agent is asked, or they had the new wording
 // already, or they have no faulty sentence and no review is waiting.
-pub fn are_settled(before: State, after: State, due: Map<TraceKey, Due>, told: [Told]) -> Bool {
+fn are_settled(before: State, after: State, due: Map<TraceKey, Due>, told: [Told]) -> Bool {
   due.all((trace, line) => {
     if after.reviews.find(it => it.trace, trace) is some((_, review)) and asks_about(review, line) {
       return true

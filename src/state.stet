@@ -1,12 +1,14 @@
-// The stored data, and the rules that every change to it follows.
+// The stored data. `State.rules` names the modules with the rules that every change to it follows.
 import error
 import server/saved_state { Tx }
 import server/store
+import ./conversation_rules
 import ./correction_rules
 import ./template { Line }
 import ./tracking { Span, Tracking }
 import ./usage_rules
 import ./verdict { Doubt }
+import ./version_rules
 
 // A member, with the name that they had at the time.
 pub data Person { id: Text, name: Text }
@@ -253,156 +255,33 @@ pub fn State.append(edit self, id: Str, take message: Message) -> Int {
   number
 }
 
-// These limit what one customer can store.
-const max_questions = 5_000
-const max_bytes_written = 5_000_000
-
-// The size of all the subjects and texts that a customer has written.
-fn State.bytes_written_by(self, customer: Str) -> Int {
-  @conversations.sum_by(it => it.opened_by, customer)
-    + @messages.sum_by(it => it.asked_by, customer)
-}
-
 pub State is saved_state.Stored {
   keeps_members = true
 
+  // Each rule is in the module of its subject. None of them calls the code that it checks.
   fn rules(before: State, after: State, edit tx: Tx) {
-    // A new table won't compile until it's listed here.
-    State { conversations, messages, passages, versions, usages, reviews, recipients: _ } = after
+    // A new table won't compile until it's listed here, so that it isn't left without rules.
+    State {
+      conversations: _,
+      messages: _,
+      passages: _,
+      versions: _,
+      usages: _,
+      reviews: _,
+      recipients: _,
+    } = after
 
-    stays_with_customer = conversations.all_changes(before.conversations, (_, was, now) => {
-      now?.customer.id == some(was?.customer.id else tx.user_id)
-    })
+    conversation_rules.check_conversations(before, after, edit tx)
+    conversation_rules.check_messages(before, after, edit tx)
+    conversation_rules.check_limits(before, after, edit tx)
+    version_rules.check_versions(before, after, edit tx)
+    usage_rules.check_usages(before, after, edit tx)
+    usage_rules.check_sweep(before, after, edit tx)
+    correction_rules.check_answers(before, after, edit tx)
+    correction_rules.check_corrections(before, after, edit tx)
 
-    kept_stays_with_customer =
-      tx.keeps_rule("a conversation stays with the customer who opened it", stays_with_customer)
-    proved require kept_stays_with_customer
-
-    read_by_customer = conversations.all_changes(before.conversations, (_, was, now) => {
-      was?.read_through == now?.read_through or now?.customer.id == some(tx.user_id)
-    })
-
-    kept_read_by_customer =
-      tx.keeps_rule("only its customer marks a conversation as read", read_by_customer)
-    proved require kept_read_by_customer
-
-    messages_are_fixed = messages.all_old_rows(before.messages, _ => false)
-    kept_messages_are_fixed = tx.keeps_rule("a message never changes", messages_are_fixed)
-    proved require kept_messages_are_fixed
-
-    true_senders = messages.all_changes(before.messages, ((id, _), _, now) => match now?.body {
-      some(:question(question)) => question.customer.id == tx.user_id
-        and conversations.get(id)?.customer.id == some(tx.user_id)
-      some(:reply(reply)) => reply.agent.id == tx.user_id and tx.role >= agent_role
-      some(:correction(correction)) => correction.agent is none
-        or (correction.agent?.id == some(tx.user_id) and tx.role >= agent_role)
-      none => true
-    })
-
-    kept_true_senders =
-      tx.keeps_rule("a message comes from its sender, who may write there", true_senders)
-    proved require kept_true_senders
-
-    latest_is_shown = messages.all_changes(before.messages, ((id, _), _, now) => {
-      some(:correction(correction)) = now?.body else return true
-      read_through = conversations.get(id)?.read_through else return false
-      of_line = messages.all_with_key(it => it.corrects, correction.place(id))
-      unread = of_line.after((id, read_through)).keys()
-      unread.all(key => after.is_shown(key) == (unread.last() == some(key)))
-        and (correction.replaces is none or unread.any(key => correction.replaces == some(key.1)))
-    })
-
-    tx.guard_rule("only the latest of a line's unread corrections is shown", latest_is_shown)
-
-    versions_are_fixed = versions.all_changes(before.versions, (_, was, _) => {
-      was is none and tx.role >= agent_role
-    })
-
-    kept_versions_are_fixed =
-      tx.keeps_rule("only an agent adds a version, and it never changes", versions_are_fixed)
-    proved require kept_versions_are_fixed
-
-    lines_stay = versions.all_changes(before.versions, ((id, number), _, now) => {
-      version = now else return true
-      number == 1
-        or version.fix is not none
-        or versions.get((id, number - 1))?.lines.size == some(version.lines.size)
-    })
-
-    tx.guard_rule("a rewording has as many lines as the version before", lines_stay)
-
-    usages_are_true = usages.all_changes(before.usages, (key, was, now) => {
-      was is not none
-        or (now is some(usage) and usage_rules.is_true_to_reply(before, after, key, usage))
-    })
-
-    tx.guard_rule("a usage is of the latest version, and true to its reply", usages_are_true)
-
-    usages_move_on = usages.all_changes(before.usages, (_, was, now) => {
-      usage = was else return true
-      now is some(next) and usage_rules.moves_on(after, usage, next)
-    })
-
-    tx.guard_rule("a usage only moves on to the next version", usages_move_on)
-
-    never_goes_back = passages.all_changes(before.passages, (_, was, now) => {
-      usage_rules.keeps_its_place(before, after, was, now)
-    })
-
-    tx.guard_rule("the sweep resumes where it stopped", never_goes_back)
-
-    all_are_swept = passages.all_changes(before.passages, (id, _, now) => {
-      now is some(passage) and usage_rules.is_swept(after, id, passage)
-    })
-
-    tx.guard_rule("a passage is swept until every usage has caught up", all_are_swept)
-
-    due = correction_rules.all_due(before, after)
-    told = correction_rules.all_told(before, after)
-    tx.guard_rule(
-      "an automatic correction replaces just what was faulty, with its reply's own details",
-      correction_rules.are_due(told, due),
-    )
-
-    answers_review = messages.all_changes(before.messages, ((id, _), _, now) => {
-      some(:correction(correction)) = now?.body else return true
-      correction.agent is none
-        or correction_rules.closes_review(before, after, correction.place(id))
-    })
-
-    kept_answers_review =
-      tx.keeps_rule("an agent's correction answers a review of that line", answers_review)
-    proved require kept_answers_review
-
-    quotes_known = told.all(it => correction_rules.starts_from_known(after, it))
-    tx.guard_rule("a correction quotes the wording that its customer knows", quotes_known)
-
-    reviews_are_due = reviews.all_changes(before.reviews, (_, _, now) => {
-      review = now else return true
-      due.get(review.trace) is some(line) and correction_rules.asks_about(review, line)
-    })
-
-    tx.guard_rule("a review is of a line that was sent and corrected", reviews_are_due)
-
-    reviews_stay =
-      reviews.all_old_rows(before.reviews, review => tx.role >= agent_role or due.has(review.trace))
-    tx.guard_rule("only an agent or a later correction closes a review", reviews_stay)
-
-    nobody_is_missed = correction_rules.are_settled(before, after, due, told)
-    tx.guard_rule("each corrected line reaches its customer or their agent", nobody_is_missed)
-
-    tx.guard_rule(
-      "a customer writes at most 5,000 messages",
-      messages.count_by(it => it.asked_by, tx.user_id) <= max_questions,
-      message: "You have written too many messages.",
-    )
-
-    // Older data may be over the limit, and its customer can still make changes that add nothing.
-    written = after.bytes_written_by(tx.user_id)
-    tx.guard_rule(
-      "a customer writes at most 5,000,000 bytes",
-      written <= max_bytes_written or written <= before.bytes_written_by(tx.user_id),
-      message: "That would take you over the limit on how much you can write.",
-    )
+    // A function passes its callees' `proved require` lines on to its own callers only if it has
+    // one too. So this is what has the rules above proved of each route and job.
+    proved require true
   }
 }

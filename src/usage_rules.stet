@@ -1,10 +1,40 @@
 // What `State.rules` asks of a usage: that it's true to its reply, and then goes through each of
 // its passage's corrections in turn. None of this calls the code that it checks.
+import server/saved_state { Tx }
 import ./state { position_of, usage_of, Passage, State, Usage, UsageKey }
 import ./tracking { Span, Trace }
 
+pub fn check_usages(before: State, after: State, edit tx: Tx) {
+  usages_are_true = after.usages.all_changes(before.usages, (key, was, now) => {
+    was is not none or (now is some(usage) and is_true_to_reply(before, after, key, usage))
+  })
+
+  tx.guard_rule("a usage is of the latest version, and true to its reply", usages_are_true)
+
+  usages_move_on = after.usages.all_changes(before.usages, (_, was, now) => {
+    usage = was else return true
+    now is some(next) and moves_on(after, usage, next)
+  })
+
+  tx.guard_rule("a usage only moves on to the next version", usages_move_on)
+}
+
+pub fn check_sweep(before: State, after: State, edit tx: Tx) {
+  never_goes_back = after.passages.all_changes(before.passages, (_, was, now) => {
+    keeps_its_place(before, after, was, now)
+  })
+
+  tx.guard_rule("the sweep resumes where it stopped", never_goes_back)
+
+  all_are_swept = after.passages.all_changes(before.passages, (id, _, now) => {
+    now is some(passage) and is_swept(after, id, passage)
+  })
+
+  tx.guard_rule("a passage is swept until every usage has caught up", all_are_swept)
+}
+
 // A usage is saved with its reply. The lines that it says were kept are there, with its details.
-pub fn is_true_to_reply(before: State, after: State, key: UsageKey, usage: Usage) -> Bool {
+fn is_true_to_reply(before: State, after: State, key: UsageKey, usage: Usage) -> Bool {
   (id, number, _) = key
   some(:reply(reply)) = after.messages.get((id, number))?.body else return false
   if before.messages.has((id, number)) or reply.agent != usage.agent { return false }
@@ -53,7 +83,7 @@ pub fn with_strays(state: State, was: Usage, now: Usage) -> Usage? {
 // Apart from gaining such traces, all that changes is the version, by one, and where that version
 // has each trace's lines. Or, if it's a rewording, the traces of the lines that it changed are
 // marked.
-pub fn moves_on(state: State, was: Usage, now: Usage) -> Bool {
+fn moves_on(state: State, was: Usage, now: Usage) -> Bool {
   next = state.versions.get((was.passage, was.version + 1)) else return false
   var expected = with_strays(state, was, now) else return false
   if now.version == was.version { return now == expected and now != was }
@@ -83,7 +113,7 @@ pub fn traces_reached(passage: Passage?, key: UsageKey) -> Int {
 }
 
 // A usage that a step ended in is either finished or taken further, and so is never begun again.
-pub fn keeps_its_place(before: State, after: State, was: Passage?, now: Passage?) -> Bool {
+fn keeps_its_place(before: State, after: State, was: Passage?, now: Passage?) -> Bool {
   stopped_at = was?.resume_at else return true
   key = usage_of(stopped_at)
   traces_reached(now, key) >= position_of(stopped_at)
@@ -91,7 +121,7 @@ pub fn keeps_its_place(before: State, after: State, was: Passage?, now: Passage?
 }
 
 // The sweep doesn't rest while a usage is behind.
-pub fn is_swept(state: State, id: Str, passage: Passage) -> Bool {
+fn is_swept(state: State, id: Str, passage: Passage) -> Bool {
   behind = state.usages.all_by(it => it.version).under(id).before((id, passage.latest))
   passage.sweep_at is not none or behind.limit(1).keys().is_empty()
 }

@@ -1,7 +1,7 @@
-// These tests break each rule in `State.rules` on purpose. The routes never do, so nothing else
-// would notice if a rule were weakened or removed. The rules about usages and corrections are
-// broken in src/usage_rules.tests and src/correction_rules.tests.
-import ./sample { broken_rule, person, version }
+// These tests break each rule on purpose, as do those of the other modules of rules. The routes
+// never do, so nothing else would notice if a rule were weakened or removed.
+import ./sample { broken_rule, person }
+import ./state { AgentReply, Conversation, Message, MessageText, Question }
 
 fn open(edit state: State, id: Str, customer: Str) {
   state.conversations.put(id, Conversation {
@@ -22,14 +22,12 @@ fn reply(agent: Str) -> Message {
   }
 }
 
-// The rule that refuses this edit by `user_id`, or "" if none does. One that has a message for
-// the customer is known by that. Ann has asked a question in the conversation "c". Gus has saved a
-// passage of one line, and has replied.
+// The rule that refuses this edit by `user_id`, or "" if none does. One that has a message for the
+// customer is known by that. Ann has asked a question in the conversation "c", and Gus has replied.
 fn broken_by(user_id: Str, make_edit: fn(edit State)) -> Text {
   var before = State {}
   open(edit before, "c", "ann")
   _ = before.append("c", question("ann", "Why?"))
-  before.versions.insert(("p", 1), version(["make"]))
   _ = before.append("c", reply("gus"))
   broken_rule(before, user_id, make_edit)
 }
@@ -79,19 +77,6 @@ test "a customer writes at most 5,000 messages" {
   expect broken_by("ann", state => ask_until(edit state, 5_000)) == ""
   expect broken_by("ann", state => ask_until(edit state, 5_001))
     == "You have written too many messages."
-}
-
-test "only an agent adds a version, and it never changes" {
-  rule = "only an agent adds a version, and it never changes"
-  expect broken_by("gus", state => state.versions.put(("p", 2), version(["make all"]))) == ""
-  expect broken_by("ann", state => state.versions.put(("p", 2), version(["make all"]))) == rule
-  expect broken_by("gus", state => state.versions.put(("p", 1), version(["make all"]))) == rule
-}
-
-test "a rewording has as many lines as the version before" {
-  reworded = version(each(List<Str>(), ["cd", "make"]))
-  expect broken_by("gus", state => state.versions.put(("p", 2), reworded))
-    == "a rewording has as many lines as the version before"
 }
 
 // A State in which Ann has written that many bytes, as she could before there was a limit.

@@ -17,14 +17,7 @@ pub fn Guesses.new(
   traces: [Trace],
 ) -> Guesses {
   swaps = lines.map(Swap.new)
-  moves = Moves {
-    taken_out_anywhere: taken_out_anywhere(swaps),
-    displaced: displaced(lines, origins, sent),
-    was_sent: lines.map(line => line.is_traced_to.has(true)),
-    had_stray: had_stray(lines, source, traces),
-  }
-
-  Guesses { swaps, moves }
+  Guesses { moves: Moves(lines, swaps, origins, sent, source, traces), swaps }
 }
 
 // The sentences that a line's rewordings changed. `gained` is how many more they put in than they
@@ -63,12 +56,33 @@ pub fn Guesses.has_old_words(self, line: Size, text: Str, current: Str) -> Bool 
 
 // The rest of this file is for one case, in which the old words are in another line of the reply.
 
-// These are worked out once for a reply, since each of its traces may need them.
+// These are worked out once for a reply, since each of its traces may need them. `losers` are the
+// lines that were sent, and have lost a sentence to a rewording.
 data Moves {
-  taken_out_anywhere: Set<Text>,
-  displaced: Set<Text>,
-  was_sent: List<Bool>,
+  taken_out_anywhere: Set<Text> = Set(),
+  losers: List<Size> = [],
+  displaced: Set<Text> = Set(),
   had_stray: List<Bool>,
+}
+
+fn Moves.new(
+  lines: [History],
+  swaps: [Swap],
+  origins: Map<Text, List<Size>>,
+  sent: [Text],
+  source: Int,
+  traces: [Trace],
+) -> Moves {
+  var moves = Moves { had_stray: had_stray(lines, source, traces) }
+  for line, swap in swaps {
+    if swap.taken_out.is_empty() { continue }
+    moves.taken_out_anywhere.add_all(swap.taken_out)
+    if lines[line].is_traced_to.has(true) { moves.losers.push(line) }
+  }
+
+  // It only matters where the agent put a sentence if that's been reworded since.
+  if not moves.taken_out_anywhere.is_empty() { moves.displaced = displaced(lines, origins, sent) }
+  moves
 }
 
 // The agent may have put the old words in another line. Or a rewording moved them from a line that
@@ -81,19 +95,9 @@ fn Guesses.may_be_moved_and_reworded(self, line: Size, text: Str) -> Bool {
   })
 
   if @moves.had_stray[line] or not has_new_words { return false }
-  if own.taken_out.has_any(@moves.displaced) { return true }
-  for other, swap in @swaps {
-    if other == line or not @moves.was_sent[other] { continue }
-    if swap.taken_out.has_any(own.put_in) or swap.gained < 0 { return true }
-  }
-
-  false
-}
-
-fn taken_out_anywhere(swaps: [Swap]) -> Set<Text> {
-  var all = Set<Text>()
-  for swap in swaps { all.add_all(swap.taken_out) }
-  all
+  own.taken_out.has_any(@moves.displaced) or @moves.losers.any(other => {
+    other != line and (@swaps[other].taken_out.has_any(own.put_in) or @swaps[other].gained < 0)
+  })
 }
 
 // The drafted sentences that were sent in a line which counts for none of those that had them.

@@ -41,7 +41,7 @@ pub fn recall(state: State, key: UsageKey, corrected: Usage) -> Draft? {
   }
 
   sentences = sentences_in(lines)
-  guesses = Guesses(lines, sentences, sent, source, corrected.tracking.traces)
+  guesses = Guesses(lines, sentences, sent, source, corrected.tracking.strays())
   Draft { effort, sent, source, lines, sentences, guesses }
 }
 

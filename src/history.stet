@@ -40,7 +40,7 @@ pub fn of_usage(
   })
 
   follow(edit lines, state, usage, first, last)
-  if mark_traced(edit lines, usage.tracking.traces) { lines } else { none }
+  if mark_traced(edit lines, usage.tracking.recorded()) { lines } else { none }
 }
 
 fn follow(edit lines: [History], state: State, usage: Usage, first: Int, last: Int) {
@@ -70,12 +70,10 @@ fn History.note_rewording(edit self, now: Str) {
   if was != now { @rewordings.push(Rewording { was, now }) }
 }
 
-// Marks where each line went when the reply was sent, so a stray's trace doesn't count. Returns
-// false if a trace is of none of the lines.
+// Marks where each line went when the reply was sent. Returns false if a trace is of none of them.
 fn mark_traced(edit lines: [History], traces: [Trace]) -> Bool {
   positions = Map.of_pairs(List.filled_by(lines.size, i => (lines[i].span, i)))
-  for Trace { span, line, stray_since, .. } in traces {
-    if stray_since is not none { continue }
+  for Trace { span, line, .. } in traces {
     lines[positions.get(span) else return false].is_traced_to[line - 1] = true
   }
 

@@ -8,16 +8,16 @@ import ./tracking { Trace }
 pub type Guesses { swaps: List<Swap>, moves: Moves }
 
 // `origins` has each sentence of the `lines` as drafted, with the positions of those that had it.
-// `traces` are those of the usage that's being corrected, which is the reply's `source`.
+// `strays` are those of the usage that's being corrected, which is the reply's `source`.
 pub fn Guesses.new(
   lines: [History],
   origins: Map<Text, List<Size>>,
   sent: [Text],
   source: Int,
-  traces: [Trace],
+  strays: [Trace],
 ) -> Guesses {
   swaps = lines.map(Swap.new)
-  Guesses { moves: Moves(lines, swaps, origins, sent, source, traces), swaps }
+  Guesses { moves: Moves(lines, swaps, origins, sent, source, strays), swaps }
 }
 
 // The sentences that a line's rewordings changed. `gained` is how many more they put in than they
@@ -71,9 +71,9 @@ fn Moves.new(
   origins: Map<Text, List<Size>>,
   sent: [Text],
   source: Int,
-  traces: [Trace],
+  strays: [Trace],
 ) -> Moves {
-  var moves = Moves { had_stray: had_stray(lines, source, traces) }
+  var moves = Moves { had_stray: had_stray(lines, source, strays) }
   for line, swap in swaps {
     if swap.taken_out.is_empty() { continue }
     moves.taken_out_anywhere.add_all(swap.taken_out)
@@ -115,12 +115,11 @@ fn displaced(lines: [History], origins: Map<Text, List<Size>>, sent: [Text]) -> 
 }
 
 // For each line, whether it's from that source and a correction has found a stray of it.
-fn had_stray(lines: [History], source: Int, traces: [Trace]) -> List<Bool> {
+fn had_stray(lines: [History], source: Int, strays: [Trace]) -> List<Bool> {
   // A stray may be of just a part of a line that was split, so this goes by the usage's version.
   size = lines.last_where(line => line.source == source)?.span.end else 0
   var has_stray = List.filled(size, false)
-  for Trace { span, stray_since, .. } in traces {
-    if stray_since is none { continue }
+  for Trace { span, .. } in strays {
     for i in span.start..span.end { has_stray[i] = true }
   }
 

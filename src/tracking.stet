@@ -38,6 +38,12 @@ pub fn Trace.counts_as_edited(self) -> Bool {
 // The agent may have changed the others by hand, or held them back on purpose.
 pub data Tracking { details: Details, confirmed: List<DetailName>, traces: List<Trace> }
 
+// A correction adds its strays' traces at the end, after those that were recorded with the reply.
+fn Tracking.first_stray(self) -> Size { @traces.partition_point(it => it.stray_since is none) }
+
+pub fn Tracking.recorded(self) -> [Trace] { @traces[..@first_stray()] }
+pub fn Tracking.strays(self) -> [Trace] { @traces[@first_stray()..] }
+
 // Returns one Tracking for each source.
 pub fn track(sources: [Source], reply: Str) -> List<Tracking> {
   spec sent = reply.lines()

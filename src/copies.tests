@@ -194,7 +194,7 @@ type Commands = List<Command> where 1 <= it.size <= 4
 
 fn text_of(command: [Word]) -> Text { command.map(word => word.name).join(" ") }
 
-// How many words the two have in common, or 0 if they aren't alike by README.md's rule.
+// How many words the two have in common, or 0 if they aren't alike by NOTES.md's rule.
 fn likeness_of(drafted: [Word], sent: [Word]) -> Int {
   (own, theirs) = (Set.of(drafted), Set.of(sent))
   shared = own.intersection(theirs).size

@@ -171,7 +171,7 @@ type Parts = List<Part> where it.size <= 5
 // A line of the reply is some parts in the agent's own sentence.
 type OwnLines = List<(Parts, Gap)> where it.size <= 4
 
-// README.md's rule, on parts that are already told apart. A `*` between two is punctuation.
+// NOTES.md's rule, on parts that are already told apart. A `*` between two is punctuation.
 fn has_a_pair(sent: [Part], command: Command) -> Bool {
   saved = command.parts()
   [saved[..2], saved[saved.size - 2..]].any(pair => {

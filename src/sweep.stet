@@ -11,8 +11,8 @@ import ./correcting { Correcting }
 import ./delivery
 import ./drafts { Draft }
 import ./state {
-  database, place_in, position_of, trace_key, usage_of, Excerpt, Outcome, Place, Recipient, Review,
-  State, TraceKey, Usage, UsageKey,
+  database, place_in, position_of, trace_key, usage_of, Excerpt, MessageKey, Outcome, Place,
+  Recipient, Review, State, TraceKey, Usage, UsageKey,
 }
 import ./strays
 import ./template { Line }
@@ -154,6 +154,7 @@ fn advance(
     and now.version == was.version + if result is none { 1 } else { 0 }
 
   claim result is none or budget.lines <= 0
+  claim adds_only_automatic(old state, state)
 
   var usage = state.usage(key)
   faulty = state.version(usage.passage, usage.version)
@@ -178,6 +179,16 @@ fn advance(
   budget.effort -= usage.tracking.traces.size
   state.usages.put(key, usage)
   none
+}
+
+// Each message is as it was, or else is a new correction under nobody's name.
+spec fn adds_only_automatic(before: State, after: State) -> Bool {
+  every key: MessageKey {
+    identical(after.messages.row(key), before.messages.row(key))
+      or (before.messages.row(key) is none
+        and after.messages.row(key)?.body is some(:correction(correction))
+        and correction.agent is none)
+  }
 }
 
 // The position of the usage's first trace that no earlier step has settled.

@@ -84,6 +84,9 @@ fn sweep(edit state: State, edit tx: Tx, passage: Str, pace: Pace) {
     row.resume_at == stop
   }
 
+  // The proofs of the rules on who may send a message rest on this.
+  claim adds_only_automatic(old state, state)
+
   resume_at = state.passages.get(passage)?.resume_at
   var budget = Budget { effort: pace.effort, lines: pace.lines }, stopped_at: TraceKey? = none
   for key in in_turn(waiting(state, passage, pace.usages), resume_at) {
